@@ -1,0 +1,84 @@
+// Decides which measurements to query, and guesses at the slip behind one.
+import ./species { Species, Tolerance }
+import ./units { Centimeters, Grams, Length, Measurement, Weight }
+
+pub table Doubt | label: Str {
+  too_heavy     | "heavy"
+  too_light     | "light"
+  too_long      | "long"
+}
+
+// A scale on a moving deck can be a gram out, which is a large share of a very small fish.
+const scale_error: Grams = 1
+
+const most_typical_tenths = 10_000_000_000_000
+
+pub type TypicalWeight = Grams where 0 <= it.units <= most_typical_tenths
+
+// The weights that pass without a query, including both ends.
+pub data WeightRange { lightest: Grams, heaviest: Grams }
+
+pub fn typical_weight(species: Species, length: Length) -> TypicalWeight {
+  tenths = (species.typical_grams(F64(length)) * 10.0).round()
+  Grams.units(tenths.to_int(0, most_typical_tenths) else panic("a species' limits rule this out"))
+}
+
+pub fn weight_range(typical: TypicalWeight, tolerance: Tolerance) -> WeightRange {
+  // A typical fish is never queried.
+  claim result.lightest <= typical <= result.heaviest
+
+  margin = max(Grams.units(typical.units * tolerance / 100), scale_error)
+  WeightRange { lightest: max(typical - margin, 0), heaviest: typical + margin }
+}
+
+pub fn expected_range(species: Species, length: Length) -> WeightRange {
+  weight_range(typical_weight(species, length), species.tolerance)
+}
+
+pub fn doubt_about(measurement: Measurement, species: Species) -> Doubt? {
+  spec typical = typical_weight(species, measurement.length).units
+  spec excess = measurement.weight.units - typical
+  spec allowed = typical * species.tolerance
+  spec is_long = measurement.length > species.longest
+
+  claim (result == :too_long) == is_long
+  claim (result == :too_heavy) == (not is_long and excess > 10 and excess * 100 > allowed)
+  claim (result == :too_light) == (not is_long and -excess > 10 and -excess * 100 > allowed)
+
+  // No tolerance lets twice the typical weight through, for a fish that should weigh over a gram.
+  claim if typical > 10 and measurement.weight.units >= typical * 2 { result is not none }
+
+  range = expected_range(species, measurement.length)
+  if measurement.length > species.longest { return :too_long }
+  if measurement.weight > range.heaviest { return :too_heavy }
+  if measurement.weight < range.lightest { return :too_light }
+  none
+}
+
+// A mistake in typing that would explain a queried measurement.
+pub type Slip = swapped | weight_was(Weight) | length_was(Length)
+
+// This is only ever shown as a hint. Nothing replaces a measurement with a guess.
+pub fn likely_slip(measurement: Measurement, species: Species) -> Slip? {
+  (length, weight) = (measurement.length.units, measurement.weight.units)
+  if plausible(weight, length, species) is not none { return :swapped }
+  for shifted in [weight / 10, weight * 10] {
+    if plausible(length, shifted, species) is some(meant) { return :weight_was(meant.weight) }
+  }
+
+  for shifted in [length / 10, length * 10] {
+    if plausible(shifted, weight, species) is some(meant) { return :length_was(meant.length) }
+  }
+
+  none
+}
+
+// Returns the measurement with these tenths of a centimeter and of a gram, unless it's doubtful.
+fn plausible(length_tenths: Int, weight_tenths: Int, species: Species) -> Measurement? {
+  measurement = Measurement {
+    length: try Length.of(Centimeters.units(length_tenths)),
+    weight: try Weight.of(Grams.units(weight_tenths)),
+  }
+
+  if doubt_about(measurement, species) is none { measurement } else { none }
+}

@@ -1,0 +1,35 @@
+import ./fixtures { cubefish, sized }
+
+test "a weight is queried once it's more than the tolerance from the typical one" {
+  // 30% of 270 g is 81 g.
+  expect doubt_about(sized(30, 351.0), cubefish()) is none
+  expect doubt_about(sized(30, 351.1), cubefish()) == :too_heavy
+  expect doubt_about(sized(30, 189.0), cubefish()) is none
+  expect doubt_about(sized(30, 188.9), cubefish()) == :too_light
+}
+
+test "a tiny fish isn't queried for being a gram out" {
+  // A typical one of 4 cm weighs 0.6 g.
+  expect doubt_about(sized(4, 1.6), cubefish()) is none
+  expect doubt_about(sized(4, 1.7), cubefish()) == :too_heavy
+}
+
+test "a fish that's longer than its species grows is queried, even if its weight fits" {
+  expect doubt_about(sized(80, 5120), cubefish()) is none
+  expect doubt_about(sized(80.1, 5120), cubefish()) == :too_long
+}
+
+test "the usual slips are recognized" {
+  expect likely_slip(sized(30, 2700), cubefish()) == :weight_was(270)
+  expect likely_slip(sized(30, 27), cubefish()) == :weight_was(270)
+  expect likely_slip(sized(305, 270), cubefish()) == :length_was(30.5)
+  expect likely_slip(sized(3, 270), cubefish()) == :length_was(30)
+  expect likely_slip(sized(270, 30), cubefish()) == :swapped
+  expect likely_slip(sized(30, 400), cubefish()) is none
+}
+
+test "the most extreme species and fish can still be judged" {
+  giant = Species { ..cubefish(), coefficient: 1.0, exponent: 4.0, longest: 999.9 }
+  expect doubt_about(sized(999.9, 2_000_000), giant) == :too_light
+  expect doubt_about(sized(0.1, 0.1), giant) is none
+}
