@@ -1,7 +1,15 @@
+import ./fish { Fish }
+import ./sheet { Grade, HaulId, Sheet, SpeciesId }
 import ./species { Species, preset }
 import ./units { Length, Measurement, Weight }
+
+pub const first_sheet = Sheet { haul: HaulId(1), species: SpeciesId(1) }
 
 // Its weights are easy to work out by hand: 10 g at 10 cm, 80 g at 20 cm and 270 g at 30 cm.
 pub fn cubefish() -> Species { preset("Cubefish", :one_cm, 0.01, 3.0, 80) }
 
 pub fn sized(length: Length, weight: Weight) -> Measurement { Measurement { length, weight } }
+
+pub fn a_fish(length: Length, grade: Grade = :unsorted) -> Fish {
+  Fish { sheet: first_sheet, grade, measurement: sized(length, 250) }
+}

@@ -1,0 +1,30 @@
+import ./plausibility { Doubt }
+import ./sheet { Grade, Sheet }
+import ./units { Measurement }
+
+pub type Envelope = Int where 1 <= it <= 999_999_999, "Enter a whole number from 1 to 999,999,999."
+
+pub type EarBone =
+  | not_needed
+  // It has been asked for, and the technician has yet to answer.
+  | due
+  | collected(Envelope)
+  // It was broken or lost, so it doesn't count toward the target.
+  | missed
+
+pub data Fish {
+  sheet: Sheet,
+  grade: Grade,
+  measurement: Measurement,
+  // The query that the technician answered by confirming the measurement.
+  confirmed: Doubt? = none,
+  ear_bone: EarBone = :not_needed,
+  // A mistaken entry is struck out and never erased. It then counts toward nothing.
+  is_struck: Bool = false,
+}
+
+pub fn Fish.envelope(self) -> Envelope? {
+  if @ear_bone is :collected(envelope) { envelope } else { none }
+}
+
+pub fn Fish.counts_on(self, sheet: Sheet) -> Bool { @sheet == sheet and not @is_struck }
