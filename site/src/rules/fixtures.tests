@@ -1,7 +1,8 @@
+import ./basket { Basket, BasketId }
 import ./fish { Fish }
 import ./sheet { Grade, HaulId, Sheet, SpeciesId }
 import ./species { Species, preset }
-import ./units { Length, Measurement, Weight }
+import ./units { BasketWeight, Length, Measurement, Weight }
 
 pub const first_sheet = Sheet { haul: HaulId(1), species: SpeciesId(1) }
 
@@ -12,4 +13,8 @@ pub fn sized(length: Length, weight: Weight) -> Measurement { Measurement { leng
 
 pub fn a_fish(length: Length, grade: Grade = :unsorted) -> Fish {
   Fish { sheet: first_sheet, grade, measurement: sized(length, 250) }
+}
+
+pub fn a_basket(grade: Grade, weight: BasketWeight, is_sample: Bool = false) -> Basket {
+  Basket { id: BasketId(1), sheet: first_sheet, grade, weight, is_sample }
 }

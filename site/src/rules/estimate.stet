@@ -1,0 +1,98 @@
+// The estimated numbers at each length, for one species in a whole haul.
+import ./basket { Basket }
+import ./fish { Fish }
+import ./length_class { ClassWidth, LengthClass, class_count, is_within, tally }
+import ./sample { Estimated, Sample, sample_of }
+import ./sheet { Grade, Sheet }
+import ./units { Kilograms }
+
+// What one grade adds to one length class.
+pub data Share { grade: Grade, measured: Size, estimated: Estimated }
+
+// It has a share for each of the estimate's samples, in their order.
+pub data ClassEstimate { key class: LengthClass, shares: List<Share> }
+
+pub fn ClassEstimate.measured(self) -> Int { @shares.sum(share => share.measured) }
+pub fn ClassEstimate.total(self) -> Estimated { @shares.sum(share => share.estimated) }
+
+// It has a sample for each grade that's in use, and the classes in which a fish was measured.
+pub data Estimate { samples: List<Sample>, classes: List<ClassEstimate> }
+
+spec fn is_scaled_from(share: Share, sample: Sample, class: Int, width: ClassWidth) -> Bool {
+  share.grade == sample.grade
+    and share.measured == sample.measurements.count(it => is_within(it.length, class, width))
+    and share.estimated == sample.scale(share.measured)
+}
+
+spec fn is_empty_class(samples: [Sample], class: Int, width: ClassWidth) -> Bool {
+  every sample in samples {
+    sample.measurements.count(it => is_within(it.length, class, width)) == 0
+  }
+}
+
+pub fn estimate(baskets: [Basket], all_fish: [Fish], sheet: Sheet, width: ClassWidth) -> Estimate {
+  claim result.samples == Grade.all
+    .map(grade => sample_of(baskets, all_fish, sheet, grade))
+    .filter(sample => sample.caught > 0 or not sample.measurements.is_empty())
+
+  claim result.classes == by_class(result.samples, width)
+
+  all_samples = Grade.all.map(grade => sample_of(baskets, all_fish, sheet, grade))
+  samples = all_samples.filter(sample => sample.is_in_use())
+  Estimate { classes: by_class(samples, width), samples }
+}
+
+fn by_class(samples: [Sample], width: ClassWidth) -> List<ClassEstimate> {
+  // Each grade's fish are scaled by that grade's own weights.
+  claim every row in result {
+    row.shares.size == samples.size and every at in 0..samples.size {
+      is_scaled_from(row.shares[at], samples[at], row.class, width)
+    }
+  }
+
+  // Every class that has a fish in it is listed, and only once.
+  claim every class in 0..class_count {
+    result.any(row => row.class == class) or is_empty_class(samples, class, width)
+  }
+
+  claim every at in 1..result.size { result[at - 1].class < result[at].class }
+
+  tallies = samples.map(sample => tally(sample.measurements.map(it => it.length), width))
+  var rows = List<ClassEstimate>()
+  for class in 0..class_count {
+    invariant every done in 0..class {
+      rows.any(row => row.class == done) or is_empty_class(samples, done, width)
+    }
+
+    if tallies.all(counts => counts[class] == 0) { continue }
+    shares = List.filled_by(samples.size, at => share_of(samples[at], tallies[at][class]))
+    rows.push(ClassEstimate { class, shares })
+  }
+
+  rows
+}
+
+fn share_of(sample: Sample, measured: Size) -> Share {
+  Share { grade: sample.grade, measured, estimated: sample.scale(measured) }
+}
+
+pub fn Estimate.total(self) -> Estimated { @samples.sum(sample => sample.total()) }
+pub fn Estimate.measured(self) -> Int { @samples.sum(sample => sample.count()) }
+pub fn Estimate.caught(self) -> Kilograms { @samples.sum(sample => sample.caught) }
+
+// Whether some of the catch is left out, because a grade has no sample basket or no fish.
+pub fn Estimate.is_partial(self) -> Bool {
+  @samples.any(sample => sample.gap() is some(:no_sample_basket | :no_fish))
+}
+
+// Each fish counts as many times as it's scaled, so the mean is the catch's and not the sample's.
+pub fn Estimate.mean_length(self) -> F64? {
+  var centimeters = 0.0, fish = 0.0
+  for sample in @samples {
+    factor = sample.factor() else continue
+    centimeters += factor * F64(sample.measurements.sum(it => it.length))
+    fish += factor * F64(sample.count())
+  }
+
+  if fish > 0.0 { centimeters / fish } else { none }
+}
