@@ -38,8 +38,8 @@ test "small and large fish are scaled separately, even where they share a class"
 }
 
 test "other hauls, other species and struck fish are left out" {
-  other_haul = Sheet { ..first_sheet, haul: HaulId(2) }
-  other_species = Sheet { ..first_sheet, species: SpeciesId(2) }
+  other_haul = Sheet { ..first_sheet, haul: HaulId(9) }
+  other_species = Sheet { ..first_sheet, species: SpeciesId(9) }
   var baskets = sorted_baskets(), all_fish = sorted_fish()
   for sheet in [other_haul, other_species] {
     baskets.push(Basket { ..a_basket(:small, 50), sheet })

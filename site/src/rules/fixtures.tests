@@ -1,10 +1,12 @@
 import ./basket { Basket, BasketId }
 import ./fish { Fish }
+import ./haul { Haul }
 import ./sheet { Grade, HaulId, Sheet, SpeciesId }
 import ./species { Species, preset }
+import ./survey { Survey }
 import ./units { BasketWeight, Length, Measurement, Weight }
 
-pub const first_sheet = Sheet { haul: HaulId(1), species: SpeciesId(1) }
+pub const first_sheet = Sheet { haul: HaulId(2), species: SpeciesId(1) }
 
 // Its weights are easy to work out by hand: 10 g at 10 cm, 80 g at 20 cm and 270 g at 30 cm.
 pub fn cubefish() -> Species { preset("Cubefish", :one_cm, 0.01, 3.0, 80) }
@@ -17,4 +19,12 @@ pub fn a_fish(length: Length, grade: Grade = :unsorted) -> Fish {
 
 pub fn a_basket(grade: Grade, weight: BasketWeight, is_sample: Bool = false) -> Basket {
   Basket { id: BasketId(1), sheet: first_sheet, grade, weight, is_sample }
+}
+
+// It has cubefish and haul 1, which make up `first_sheet`.
+pub fn small_survey() -> Survey {
+  var survey = Survey("Test cruise")
+  _ = survey.save_species(none, cubefish())
+  _ = survey.save_haul(none, Haul { number: 1, minutes: 30 })
+  survey
 }

@@ -1,0 +1,124 @@
+// Everything that's recorded on one voyage.
+import unicode
+import ./basket { Basket, BasketId }
+import ./estimate { Estimate, estimate }
+import ./fish { Fish }
+import ./fish_log { FishLog, keeps_the_record }
+import ./haul { Haul }
+import ./sample { Sample, sample_of }
+import ./sheet { Grade, HaulId, Sheet, SpeciesId }
+import ./species { Species }
+import ./units { BasketWeight }
+
+pub type SurveyName = Text where not it.is_blank(), "Enter a name for the survey."
+
+pub type Survey {
+  pub readonly name: SurveyName,
+  pub readonly species: Map<SpeciesId, Species> = Map(),
+  pub readonly hauls: Map<HaulId, Haul> = Map(),
+  pub readonly baskets: List<Basket> = [],
+  pub readonly log: FishLog = FishLog(),
+  last_id: Int = 0,
+}
+  // Every fish and basket has its haul and its species.
+  claim every fish in @log.all {
+    @hauls.has(fish.sheet.haul) and @species.has(fish.sheet.species)
+  }
+  claim every basket in @baskets {
+    @hauls.has(basket.sheet.haul) and @species.has(basket.sheet.species)
+  }
+  claim every method { keeps_the_record(old @log.all, @log.all) }
+
+// `gone` means that what was to be changed isn't there, as when another tab has removed it.
+pub type SurveyRefusal = gone | haul_number_taken | species_name_taken | in_use
+
+pub fn Survey.new(take name: SurveyName) -> Survey { Survey { name } }
+
+pub fn Survey.rename(edit self, take name: SurveyName) { @name = name }
+
+pub fn Survey.has(self, sheet: Sheet) -> Bool {
+  @hauls.has(sheet.haul) and @species.has(sheet.species)
+}
+
+// Changes the haul that has this id, or adds one if there's no id.
+pub fn Survey.save_haul(edit self, id: HaulId?, take haul: Haul) -> HaulId {
+  if id is some(known) and not @hauls.has(known) { fail SurveyRefusal.gone }
+  if @hauls.any((other_id, other) => other_id != id and other.number == haul.number) {
+    fail SurveyRefusal.haul_number_taken
+  }
+
+  saved_id = id else HaulId(@new_id())
+  @hauls[saved_id] = haul
+  saved_id
+}
+
+// Changes the species that has this id, or adds one if there's no id.
+pub fn Survey.save_species(edit self, id: SpeciesId?, take species: Species) -> SpeciesId {
+  if id is some(known) and not @species.has(known) { fail SurveyRefusal.gone }
+  name = unicode.name_key(species.name)
+  if @species.any((other_id, other) => other_id != id and unicode.name_key(other.name) == name) {
+    fail SurveyRefusal.species_name_taken
+  }
+
+  saved_id = id else SpeciesId(@new_id())
+  @species[saved_id] = species
+  saved_id
+}
+
+// Whether any fish or basket is on one of these sheets. A fish that's struck out is still on its.
+pub fn Survey.has_entries(self, is_wanted: fn(Sheet) -> Bool) -> Bool {
+  @baskets.any(basket => is_wanted(basket.sheet)) or @log.all.any(fish => is_wanted(fish.sheet))
+}
+
+pub fn Survey.remove_haul(edit self, id: HaulId) {
+  if @has_entries(sheet => sheet.haul == id) { fail SurveyRefusal.in_use }
+  @hauls.retain((other, _) => other != id)
+}
+
+pub fn Survey.remove_species(edit self, id: SpeciesId) {
+  if @has_entries(sheet => sheet.species == id) { fail SurveyRefusal.in_use }
+  @species.retain((other, _) => other != id)
+}
+
+pub fn Survey.add_basket(
+  edit self,
+  sheet: Sheet,
+  grade: Grade,
+  weight: BasketWeight,
+  is_sample: Bool,
+) {
+  if not @has(sheet) { fail SurveyRefusal.gone }
+  id = BasketId(@new_id())
+  @baskets.push(Basket { id, sheet, grade, weight, is_sample })
+}
+
+pub fn Survey.set_sampled(edit self, id: BasketId, is_sample: Bool) {
+  position = @baskets.find_where(basket => basket.id == id) else fail SurveyRefusal.gone
+  @baskets[position].is_sample = is_sample
+}
+
+pub fn Survey.remove_basket(edit self, id: BasketId) { @baskets.retain(basket => basket.id != id) }
+
+pub fn Survey.add_fish(edit self, fish: Fish) {
+  if not @has(fish.sheet) { fail SurveyRefusal.gone }
+  @log.add(fish)
+}
+
+pub fn Survey.replace_fish(edit self, position: Size, fish: Fish) {
+  if position >= @log.all.size or not @has(fish.sheet) { fail SurveyRefusal.gone }
+  @log.replace(position, fish)
+}
+
+fn Survey.new_id(edit self) -> Int {
+  @last_id += 1
+  @last_id
+}
+
+pub fn Survey.sample(self, sheet: Sheet, grade: Grade) -> Sample {
+  sample_of(@baskets, @log.all, sheet, grade)
+}
+
+pub fn Survey.estimate_for(self, sheet: Sheet) -> Estimate {
+  species = @species.get(sheet.species) else return Estimate { samples: [], classes: [] }
+  estimate(@baskets, @log.all, sheet, species.class_width)
+}

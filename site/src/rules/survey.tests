@@ -1,0 +1,33 @@
+import ./fixtures { a_fish, cubefish, first_sheet, small_survey }
+
+test "two hauls can't have one number, but a haul can keep its own" {
+  var survey = small_survey()
+  expect survey.save_haul(none, Haul { number: 1 }) fails :haul_number_taken
+  _ = survey.save_haul(first_sheet.haul, Haul { number: 1, station: "A4" })
+  expect survey.hauls.values() == [Haul { number: 1, station: "A4" }]
+}
+
+test "two species can't have one name, however it's spelled" {
+  var survey = small_survey()
+  expect survey.save_species(none, Species {
+    ..cubefish(),
+    name: " CUBEFISH",
+  }) fails :species_name_taken
+}
+
+test "a haul or a species can only be removed while nothing is recorded for it" {
+  var survey = small_survey()
+  survey.add_basket(first_sheet, :small, 5, true)
+  expect survey.remove_haul(first_sheet.haul) fails :in_use
+  expect survey.remove_species(first_sheet.species) fails :in_use
+  survey.remove_basket(survey.baskets[0].id)
+  survey.remove_haul(first_sheet.haul)
+  expect survey.add_fish(a_fish(30)) fails SurveyRefusal.gone
+  expect survey.save_haul(first_sheet.haul, Haul { number: 1 }) fails :gone
+}
+
+test "a struck fish keeps its haul from being removed" {
+  var survey = small_survey()
+  survey.add_fish(Fish { ..a_fish(30), is_struck: true })
+  expect survey.remove_haul(first_sheet.haul) fails :in_use
+}
