@@ -1,0 +1,98 @@
+// What happens at the measuring board: a fish is recorded or queried, its ear bone is asked for,
+// and a mistake is put right.
+import ./fish { EarBone, Envelope, Fish }
+import ./plausibility { Doubt, doubt_about }
+import ./sheet { Grade, Sheet }
+import ./species { Species }
+import ./survey { Survey, SurveyRefusal }
+import ./targets { needs_ear_bone }
+import ./units { Measurement }
+
+// The measurement is doubtful, and isn't taken until it's sent again as confirmed.
+pub data Queried { doubt: Doubt }
+
+pub data Reading { grade: Grade, measurement: Measurement, is_confirmed: Bool = false }
+
+pub fn record(edit survey: Survey, sheet: Sheet, reading: Reading) {
+  spec before = old survey.log.all
+  claim if fails { survey.log.all == before }
+  claim if old survey.has(sheet) and old survey.species.get(sheet.species) is some(species) {
+    // A doubtful fish is taken only once it's confirmed, and any other is taken at once.
+    succeeds == (reading.is_confirmed or doubt_about(reading.measurement, species) is none)
+  }
+
+  // It's recorded as entered, and its ear bone is asked for just when its class is short.
+  claim if succeeds and old survey.species.get(sheet.species) is some(species) {
+    survey.log.all
+      == before + [
+        Fish {
+          sheet,
+          grade: reading.grade,
+          measurement: reading.measurement,
+          confirmed: doubt_about(reading.measurement, species),
+          ear_bone: if needs_ear_bone(reading.measurement.length, before, sheet, species) {
+            :due
+          } else {
+            :not_needed
+          },
+        },
+      ]
+  }
+
+  survey.add_fish(examine(survey, sheet, reading))
+}
+
+// Returns the entry that this reading calls for.
+fn examine(survey: Survey, sheet: Sheet, reading: Reading) -> Fish {
+  species = survey.species.get(sheet.species) else fail SurveyRefusal.gone
+  confirmed = doubt_about(reading.measurement, species)
+  if confirmed is some(doubt) and not reading.is_confirmed { fail Queried { doubt } }
+
+  is_short = needs_ear_bone(reading.measurement.length, survey.log.all, sheet, species)
+  Fish {
+    sheet,
+    grade: reading.grade,
+    measurement: reading.measurement,
+    confirmed,
+    ear_bone: if is_short { :due } else { :not_needed },
+  }
+}
+
+// A changed measurement is queried as a new one is, and may land in a class that's short.
+pub fn correct(edit survey: Survey, position: Size, reading: Reading, envelope: Envelope?) {
+  before = fish_at(survey, position)
+  var fish = Fish { ..before, grade: reading.grade }
+  if reading.measurement != before.measurement {
+    fish = Fish { ..examine(survey, before.sheet, reading), is_struck: before.is_struck }
+  }
+
+  if envelope is some(number) {
+    fish.ear_bone = :collected(number)
+  } else if before.ear_bone is :collected(_) | :missed {
+    fish.ear_bone = :missed
+  }
+
+  survey.replace_fish(position, fish)
+}
+
+// Answers the request for a fish's ear bone, with no envelope if it couldn't be collected. An
+// answer that comes second, as from another tab, can't replace the first.
+pub fn answer_ear_bone(edit survey: Survey, position: Size, envelope: Envelope?) {
+  fish = fish_at(survey, position)
+  if fish.ear_bone != :due { fail SurveyRefusal.gone }
+  ear_bone: EarBone = if envelope is some(number) { :collected(number) } else { :missed }
+  survey.replace_fish(position, Fish { ..fish, ear_bone })
+}
+
+pub fn set_struck(edit survey: Survey, position: Size, is_struck: Bool) {
+  survey.replace_fish(position, Fish { ..fish_at(survey, position), is_struck })
+}
+
+// Returns the position of a fish on this sheet whose ear bone is still being asked for.
+pub fn awaiting_ear_bone(survey: Survey, sheet: Sheet) -> Size? {
+  survey.log.all.find_last_where(fish => fish.counts_on(sheet) and fish.ear_bone == :due)
+}
+
+fn fish_at(survey: Survey, position: Size) -> Fish {
+  survey.log.all.get(position) else fail SurveyRefusal.gone
+}

@@ -1,0 +1,76 @@
+import ./fixtures { cubefish, first_sheet, sized, small_survey }
+import ./haul { Haul }
+import ./units { Length, Weight }
+
+fn reading(length: Length, weight: Weight, is_confirmed: Bool = false) -> Reading {
+  Reading { grade: :unsorted, measurement: sized(length, weight), is_confirmed }
+}
+
+// Records a fish of about 30 cm, and collects its ear bone if that's asked for.
+fn is_asked(edit survey: Survey, length: Length, sheet: Sheet = first_sheet) -> Bool {
+  record(edit survey, sheet, reading(length, 280))
+  position = awaiting_ear_bone(survey, sheet) else return false
+  envelope = survey.log.next_envelope()
+  answer_ear_bone(edit survey, position, envelope)
+  true
+}
+
+test "ear bones are asked for until a class has its target" {
+  var survey = small_survey()
+  expect is_asked(edit survey, 30) and is_asked(edit survey, 30.9)
+  expect not is_asked(edit survey, 30.5)
+  expect is_asked(edit survey, 29.9) and is_asked(edit survey, 31)
+}
+
+test "an ear bone that's missed or struck out leaves its class short" {
+  var survey = small_survey()
+  record(edit survey, first_sheet, reading(30, 280))
+  answer_ear_bone(edit survey, 0, none)
+  expect is_asked(edit survey, 30) and is_asked(edit survey, 30)
+  set_struck(edit survey, 1, true)
+  expect is_asked(edit survey, 30) and not is_asked(edit survey, 30)
+}
+
+test "a target starts over in each haul, unless it's for the whole survey" {
+  var survey = small_survey()
+  second = Sheet { ..first_sheet, haul: survey.save_haul(none, Haul { number: 2 }) }
+  expect is_asked(edit survey, 30) and is_asked(edit survey, 30)
+  expect is_asked(edit survey, 30, sheet: second)
+  _ = survey.save_species(first_sheet.species, Species { ..cubefish(), target_scope: :survey })
+  expect not is_asked(edit survey, 30, sheet: second)
+}
+
+test "a second answer doesn't replace the first" {
+  var survey = small_survey()
+  expect is_asked(edit survey, 30)
+  expect answer_ear_bone(edit survey, 0, none) fails SurveyRefusal.gone
+}
+
+test "an odd fish is recorded only once it's confirmed, and keeps its flag if the protocol changes" {
+  var survey = small_survey()
+  expect record(edit survey, first_sheet, reading(30, 400)) fails Queried { doubt: :too_heavy }
+  record(edit survey, first_sheet, reading(30, 400, is_confirmed: true))
+  _ = survey.save_species(first_sheet.species, Species { ..cubefish(), tolerance: 90 })
+  correct(edit survey, 0, reading(30, 400), 12)
+  expect survey.log.all.map(it => (it.measurement, it.confirmed, it.envelope()))
+    == [(sized(30, 400), :too_heavy, 12)]
+  expect correct(edit survey, 0, reading(30, 270), 12) fails :measurement_confirmed
+}
+
+test "a correction is queried too, and asks for an ear bone if its new class is short" {
+  var survey = small_survey()
+  for _ in 0..3 { _ = is_asked(edit survey, 30) }
+  expect correct(edit survey, 2, reading(40, 280), none) fails Queried { doubt: :too_light }
+  correct(edit survey, 2, reading(30.5, 280), none)
+  expect awaiting_ear_bone(survey, first_sheet) is none
+  correct(edit survey, 2, reading(31, 280), none)
+  expect awaiting_ear_bone(survey, first_sheet) == 2
+}
+
+test "a corrected fish takes its ear bone to its new class" {
+  var survey = small_survey()
+  for _ in 0..2 { _ = is_asked(edit survey, 30) }
+  correct(edit survey, 0, reading(31, 280), 1)
+  expect is_asked(edit survey, 30)
+  expect is_asked(edit survey, 31) and not is_asked(edit survey, 31)
+}
