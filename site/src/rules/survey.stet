@@ -1,4 +1,5 @@
 // Everything that's recorded on one voyage.
+import json { Json }
 import unicode
 import ./basket { Basket, BasketId }
 import ./estimate { Estimate, estimate }
@@ -29,10 +30,22 @@ pub type Survey {
   }
   claim every method { keeps_the_record(old @log.all, @log.all) }
 
+pub Survey is Json
+
 // `gone` means that what was to be changed isn't there, as when another tab has removed it.
 pub type SurveyRefusal = gone | haul_number_taken | species_name_taken | in_use
 
 pub fn Survey.new(take name: SurveyName) -> Survey { Survey { name } }
+
+pub fn Survey.with_species(take name: SurveyName, all_species: [Species]) -> Survey {
+  var survey = Survey(name)
+  for species in all_species {
+    id = SpeciesId(survey.new_id())
+    survey.species[id] = species
+  }
+
+  survey
+}
 
 pub fn Survey.rename(edit self, take name: SurveyName) { @name = name }
 

@@ -1,0 +1,17 @@
+// The survey, which is saved in the browser after every change. Each change is made to the newest
+// saved survey, which another tab may have added to.
+import storage
+import ../rules/haul { Haul }
+import ../rules/sheet { HaulId }
+import ../rules/species { starting_species }
+import ../rules/survey { Survey }
+
+// The `:unsent` area outlasts a crash of the browser, which could otherwise lose a minute of fish.
+live slot =
+  storage.slot("survey", Survey.with_species("My survey", starting_species()), area: :unsent)
+
+pub live survey = @slot.value
+
+pub fn save_haul(id: HaulId?, haul: Haul) -> HaulId { @slot.change(it => it.save_haul(id, haul)) }
+
+pub fn remove_haul(id: HaulId) { @slot.change(it => it.remove_haul(id)) }

@@ -1,0 +1,62 @@
+import calls { Edit }
+import editing { Draft }
+import ../rules/haul { Haul }
+import ../rules/sheet { HaulId }
+import ../state/place
+import ../state/store
+import ./parts { FormDialog, Problem }
+import ./wording { explain }
+
+// Edits the haul that has this id, or a new one if there's no id.
+pub view HaulDialog(id: HaulId?, haul: Haul, on.close) {
+  var draft = Draft.of(haul)
+  var problem: Text? = none
+
+  fn save(change: Edit<Haul>) {
+    entered = change.over(haul)
+    saved_id = store.save_haul(id, entered) catch refusal {
+      @problem = explain(refusal)
+      return
+    }
+
+    place.open_haul(saved_id)
+    on.close()
+  }
+
+  fn remove(known: HaulId) {
+    store.remove_haul(known) catch refusal {
+      @problem = explain(refusal)
+      return
+    }
+
+    on.close()
+  }
+
+  <FormDialog title={if id is none { "New haul" } else { "Haul details" }} on.close={on.close()}>
+    <form edits={edit @draft} key={id} on.submit={save(form)}>
+      <div class="fields">
+        <label>"Haul number" <input inputmode="numeric" value={edit @draft.number}/></label>
+        <label>"Station" <input value={edit @draft.station} autofocus/></label>
+        <label>"Gear" <input value={edit @draft.gear}/></label>
+        <label>"Date" <input type="date" value={edit @draft.date}/></label>
+        <label>"Start time" <input type="time" value={edit @draft.start}/></label>
+        <label>"Tow (minutes)" <input inputmode="numeric" value={edit @draft.minutes}/></label>
+        <label>"Latitude" <input value={edit @draft.latitude}/></label>
+        <label>"Longitude" <input value={edit @draft.longitude}/></label>
+        <label>"Depth (m)" <input inputmode="numeric" value={edit @draft.depth}/></label>
+      </div>
+      <label>"Notes" <textarea value={edit @draft.notes}></textarea></label>
+      <small>
+        "Only the number is needed now. Positions are in decimal degrees, negative for south and west."
+      </small>
+      <Problem message={@problem}/>
+      <footer>
+        <button class="primary">"Save haul"</button>
+        <button type="button" on.click={on.close()}>"Cancel"</button>
+        if id is some(known) and not store.survey.has_entries(sheet => sheet.haul == known) {
+          <button type="button" class="danger end" on.click={remove(known)}>"Remove haul"</button>
+        }
+      </footer>
+    </form>
+  </FormDialog>
+}

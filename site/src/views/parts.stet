@@ -1,0 +1,13 @@
+import widgets/dialog
+
+// A click outside doesn't close it, since that's easily done on a moving deck.
+pub view FormDialog(title: Str, children: view(), on.close) {
+  <dialog.AlertDialog class="form-dialog" aria-label={title} on.close={on.close()}>
+    <h2>{title}</h2>
+    children()
+  </dialog.AlertDialog>
+}
+
+pub view Problem(message: Text?) {
+  if message is some(text) { <p class="alert danger" role="alert">{text}</p> }
+}
