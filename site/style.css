@@ -41,6 +41,45 @@ h2 { font-size: 1.05rem }
 .haul-header select { inline-size: auto; max-inline-size: 14rem }
 .haul-notes { font-style: italic }
 
+.species-picker { display: flex; flex-wrap: wrap; gap: 0.375rem }
+.species-picker button { border-radius: 2rem }
+
+.species-picker button, .haul-header button, .heading > button:not(.primary) {
+  background: var(--card);
+  box-shadow: inset 0 0 0 1px var(--border);
+}
+
+.species-picker button[aria-pressed="true"] {
+  background: var(--primary);
+  color: var(--primary-foreground);
+  box-shadow: none;
+}
+
+.has-entries::before, .grade-label::before {
+  content: "";
+  display: inline-block;
+  inline-size: 0.55em;
+  block-size: 0.55em;
+  border-radius: 50%;
+  background: var(--grade, currentColor);
+}
+
+.grade-label::before { margin-inline-end: 0.45em; vertical-align: 0.08em }
+.grade-unsorted { --grade: light-dark(#64798a, #9db1c0) }
+.grade-small { --grade: light-dark(#1899a6, #43c8d4) }
+.grade-large { --grade: light-dark(#3b4aa8, #96a3ff) }
+
+.panel {
+  display: flex;
+  flex-direction: column;
+  gap: 0.75rem;
+  min-inline-size: 0;
+  padding: 1rem 1.125rem;
+  border: 1px solid var(--border);
+  border-radius: 14px;
+  background: var(--card);
+}
+
 .form-dialog { inline-size: min(40rem, 100vw - 2rem); max-inline-size: none; text-align: start }
 
 .fields {

@@ -10,3 +10,8 @@ pub fn open_survey(survey: Survey = small_survey()) -> BrowserTab {
   tab.reload()
   tab
 }
+
+pub fn weigh(tab: BrowserTab, grade: Str, kilograms: Str) {
+  tab.type("{grade} basket weight (kg)", kilograms)
+  tab.press("enter")
+}

@@ -1,10 +1,12 @@
 // The survey, which is saved in the browser after every change. Each change is made to the newest
 // saved survey, which another tab may have added to.
 import storage
+import ../rules/basket { BasketId }
 import ../rules/haul { Haul }
-import ../rules/sheet { HaulId }
+import ../rules/sheet { Grade, HaulId, Sheet }
 import ../rules/species { starting_species }
 import ../rules/survey { Survey }
+import ../rules/units { BasketWeight }
 
 // The `:unsent` area outlasts a crash of the browser, which could otherwise lose a minute of fish.
 live slot =
@@ -15,3 +17,13 @@ pub live survey = @slot.value
 pub fn save_haul(id: HaulId?, haul: Haul) -> HaulId { @slot.change(it => it.save_haul(id, haul)) }
 
 pub fn remove_haul(id: HaulId) { @slot.change(it => it.remove_haul(id)) }
+
+pub fn add_basket(sheet: Sheet, grade: Grade, weight: BasketWeight, is_sample: Bool) {
+  @slot.change(it => it.add_basket(sheet, grade, weight, is_sample))
+}
+
+pub fn set_sampled(id: BasketId, is_sample: Bool) {
+  @slot.change(it => it.set_sampled(id, is_sample))
+}
+
+pub fn remove_basket(id: BasketId) { @slot.change(it => it.remove_basket(id)) }

@@ -1,4 +1,5 @@
 import widgets/dialog
+import ../rules/sheet { Grade }
 
 // A click outside doesn't close it, since that's easily done on a moving deck.
 pub view FormDialog(title: Str, children: view(), on.close) {
@@ -10,4 +11,8 @@ pub view FormDialog(title: Str, children: view(), on.close) {
 
 pub view Problem(message: Text?) {
   if message is some(text) { <p class="alert danger" role="alert">{text}</p> }
+}
+
+pub view GradeLabel(grade: Grade) {
+  <span class="grade-label grade-{grade.name}">{grade.label}</span>
 }

@@ -1,5 +1,7 @@
 // The words and figures that several views share.
+import locale
 import ../rules/survey { SurveyRefusal }
+import ../rules/units { Kilograms }
 
 pub table explain(refusal: SurveyRefusal) -> Str {
   :gone               => "That has been changed in another tab, so nothing was saved."
@@ -7,3 +9,7 @@ pub table explain(refusal: SurveyRefusal) -> Str {
   :species_name_taken => "Another species already has that name."
   :in_use             => "That can't be removed, because it has baskets or fish."
 }
+
+pub fn kilograms(weight: Kilograms) -> Text { "{locale.number(F64(weight))} kg" }
+
+pub fn times(factor: F64) -> Text { "×{locale.number(factor, decimals: 2)}" }

@@ -1,0 +1,102 @@
+import icons { Icon }
+import widgets/toasts
+import ../rules/basket { Basket }
+import ../rules/sample { Sample }
+import ../rules/sheet { Grade, Sheet }
+import ../rules/units { BasketWeight }
+import ../state/store
+import ./parts { GradeLabel }
+import ./wording { kilograms, times }
+
+table purpose(grade: Grade) -> Str {
+  :unsorted => "For a catch that isn't split by size."
+  :small    => "For the mass of small fish, of which a basket or two will do."
+  :large    => "For the few large fish, which are often all measured."
+}
+
+pub view BasketsStep(sheet: Sheet) {
+  <p class="muted">
+    "Weigh every basket, and tick those whose fish you'll measure. Each grade is scaled up by its own weights."
+  </p>
+  <div class="grades">
+    for grade in Grade.all { <GradeBaskets sheet={sheet} grade={grade}/> }
+  </div>
+}
+
+view GradeBaskets(sheet: Sheet, grade: Grade) {
+  live baskets = store.survey.baskets.filter(it => it.sheet == sheet and it.grade == grade)
+
+  // A grade often has only one basket, which is then its sample.
+  fn add(weight: BasketWeight) { store.add_basket(sheet, grade, weight, @baskets.is_empty()) }
+
+  <section class="panel grade-{grade.name}" aria-label="{grade.label} baskets">
+    <h2><GradeLabel grade={grade}/></h2>
+    <form
+      class="add"
+      on.submit={
+        add(form)
+        form.reset()
+      }
+    >
+      <input
+        name="weight"
+        inputmode="decimal"
+        autocomplete="off"
+        placeholder="Net weight in kg"
+        aria-label="{grade.label} basket weight (kg)"
+      />
+      <button aria-label="Add {grade.name} basket">"Add"</button>
+    </form>
+    if @baskets.is_empty() {
+      <p class="muted">{purpose(grade)}</p>
+    } else {
+      <ol tabindex="-1">
+        for index, basket in @baskets { <BasketRow basket={basket} number={index + 1}/> }
+      </ol>
+      <Totals sample={store.survey.sample(sheet, grade)}/>
+    }
+  </section>
+}
+
+view BasketRow(basket: Basket, number: Int) {
+  live name = "{basket.grade.name} basket {number}"
+
+  <li class.is-sample={basket.is_sample}>
+    <Icon name={icons.shopping_basket}/>
+    <strong>{kilograms(basket.weight)}</strong>
+    <label>
+      <input
+        type="checkbox"
+        aria-label="Sample {@name}"
+        checked={basket.is_sample}
+        on.change={store.set_sampled(basket.id, checked)}
+      />
+      "Sample"
+    </label>
+    <button class="ghost icon small" aria-label="Remove {@name}" on.click={remove(basket)}>
+      <Icon name={icons.x}/>
+    </button>
+  </li>
+}
+
+view Totals(sample: Sample) {
+  <dl class="totals">
+    <div><dt>"Caught"</dt><dd>{kilograms(sample.caught)}</dd></div>
+    <div><dt>"Sampled"</dt><dd>{kilograms(sample.sampled)}</dd></div>
+    <div><dt>"Scaled by"</dt><dd>{sample.factor().map(times) else "–"}</dd></div>
+  </dl>
+  if sample.factor() is none {
+    <p class="alert warning">"Tick at least one basket, or this grade can't be scaled up."</p>
+  }
+}
+
+action remove(basket: Basket) {
+  overlap if running
+
+  store.remove_basket(basket.id)
+  if await toasts.show_with_button("Removed the basket of {kilograms(basket.weight)}.", "Undo") {
+    store.add_basket(basket.sheet, basket.grade, basket.weight, basket.is_sample) catch _ {
+      toasts.show("That basket's haul or species has been removed.", kind: :error)
+    }
+  }
+}
