@@ -41,6 +41,11 @@ h2 { font-size: 1.05rem }
 .haul-header select { inline-size: auto; max-inline-size: 14rem }
 .haul-notes { font-style: italic }
 
+.steps { counter-reset: step; font-size: 1.05rem }
+.steps [role="tab"] { font-size: inherit }
+.steps [role="tab"]::before { counter-increment: step; content: counter(step) / ""; opacity: 0.55 }
+.step { display: flex; flex-direction: column; gap: 1rem; margin: 0; padding: 0 }
+
 .species-picker { display: flex; flex-wrap: wrap; gap: 0.375rem }
 .species-picker button { border-radius: 2rem }
 
@@ -68,6 +73,8 @@ h2 { font-size: 1.05rem }
 .grade-unsorted { --grade: light-dark(#64798a, #9db1c0) }
 .grade-small { --grade: light-dark(#1899a6, #43c8d4) }
 .grade-large { --grade: light-dark(#3b4aa8, #96a3ff) }
+
+.tone-query { --tone: var(--query); --tone-wash: var(--query-wash) }
 
 .panel {
   display: flex;

@@ -1,7 +1,8 @@
 // The steps that the page tests share.
 import json
 import test_tabs { BrowserTab, open_tab }
-import ./rules/fixtures { small_survey }
+import ./rules/fixtures { cubefish, first_sheet, small_survey }
+import ./rules/species { Species }
 import ./rules/survey { Survey }
 
 pub fn open_survey(survey: Survey = small_survey()) -> BrowserTab {
@@ -11,7 +12,26 @@ pub fn open_survey(survey: Survey = small_survey()) -> BrowserTab {
   tab
 }
 
+// For the tests that aren't about ear bones.
+pub fn without_ear_bones() -> Survey {
+  var survey = small_survey()
+  _ = survey.save_species(first_sheet.species, Species { ..cubefish(), target: 0 })
+  survey
+}
+
 pub fn weigh(tab: BrowserTab, grade: Str, kilograms: Str) {
   tab.type("{grade} basket weight (kg)", kilograms)
   tab.press("enter")
+}
+
+// Enters a fish as it's done from the keypad.
+pub fn measure(tab: BrowserTab, length: Str, weight: Str) {
+  tab.type("Length (cm)", length)
+  tab.press("enter")
+  tab.type("Weight (g)", weight)
+  tab.press("enter")
+}
+
+pub fn saved_survey(tab: BrowserTab) -> Survey {
+  json.decode<Survey>(tab.stored(:unsent, "survey") else panic("nothing is saved"))
 }

@@ -1,10 +1,22 @@
 // Where the technician is in the survey. Each tab has its own place, which outlasts a reload.
 import json { Json }
 import storage
-import ../rules/sheet { HaulId, Sheet, SpeciesId }
+import ../rules/sheet { Grade, HaulId, Sheet, SpeciesId }
 import ./store
 
-data Place { haul: HaulId? = none, species: SpeciesId? = none }
+pub table Step | label: Str {
+  baskets      | "Weigh baskets"
+  measure      | "Measure fish"
+}
+
+data Place {
+  haul: HaulId? = none,
+  species: SpeciesId? = none,
+  step: Step = :measure,
+  // The grade that's being measured on each sheet.
+  grades: Map<Sheet, Grade> = Map(),
+}
+
 Place is Json
 
 live slot = storage.slot("place", Place {}, area: :session)
@@ -38,3 +50,15 @@ task hold_place {
 pub fn open_haul(id: HaulId) { @slot.change(place => place.haul = id) }
 
 pub fn open_species(id: SpeciesId) { @slot.change(place => place.species = id) }
+
+pub live step = @slot.value.step
+
+pub fn open_step(chosen: Step) { @slot.change(place => place.step = chosen) }
+
+// Until one is chosen, it's the grade of the first sample basket.
+pub fn grade_on(open: Sheet) -> Grade {
+  first_sample = store.survey.baskets.first_where(it => it.sheet == open and it.is_sample)
+  @slot.value.grades.get(open) else first_sample?.grade else :unsorted
+}
+
+pub fn choose_grade(open: Sheet, grade: Grade) { @slot.change(place => place.grades[open] = grade) }

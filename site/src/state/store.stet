@@ -3,6 +3,7 @@
 import storage
 import ../rules/basket { BasketId }
 import ../rules/haul { Haul }
+import ../rules/recording { Reading }
 import ../rules/sheet { Grade, HaulId, Sheet }
 import ../rules/species { starting_species }
 import ../rules/survey { Survey }
@@ -27,3 +28,7 @@ pub fn set_sampled(id: BasketId, is_sample: Bool) {
 }
 
 pub fn remove_basket(id: BasketId) { @slot.change(it => it.remove_basket(id)) }
+
+pub fn record(sheet: Sheet, reading: Reading) {
+  @slot.change((edit it) => recording.record(edit it, sheet, reading))
+}

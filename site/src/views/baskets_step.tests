@@ -5,6 +5,7 @@ with test_tabs
 
 test "each grade has its own totals and its own rate" {
   tab = open_survey()
+  tab.click("Weigh baskets")
   for kilos in ["4", "30.5", "25.5"] { weigh(tab, "Small", kilos) }
   for kilos in ["20", "10.125"] { weigh(tab, "Large", kilos) }
   expect tab.texts(css(".grade-small dd")) == ["60 kg", "4 kg", "×15.00"]
@@ -19,6 +20,7 @@ test "each grade has its own totals and its own rate" {
 
 test "a second Enter, or a weight that makes no sense, adds no basket" {
   tab = open_survey()
+  tab.click("Weigh baskets")
   weigh(tab, "Small", "4")
   tab.press("enter")
   for typed in ["0", "-3", "heavy"] { weigh(tab, "Small", typed) }
@@ -28,6 +30,7 @@ test "a second Enter, or a weight that makes no sense, adds no basket" {
 
 test "a basket that's removed by mistake can be put back" {
   tab = open_survey()
+  tab.click("Weigh baskets")
   for kilos in ["4", "8"] { weigh(tab, "Small", kilos) }
   tab.click("Remove small basket 1")
   expect tab.texts(css("li strong")) == ["8 kg"]

@@ -20,6 +20,7 @@ pub view HaulDialog(id: HaulId?, haul: Haul, on.close) {
     }
 
     place.open_haul(saved_id)
+    if id is none { place.open_step(:baskets) }
     on.close()
   }
 

@@ -1,16 +1,18 @@
 import icons { Icon }
+import widgets/tabs
 import ../rules/sheet { Sheet }
-import ../state/place
+import ../rules/species { Species }
+import ../state/place { Step }
 import ../state/store
 import ./baskets_step { BasketsStep }
 import ./haul_header { HaulHeader, NewHaulButton }
+import ./measure_step { MeasureStep }
 
 pub view HaulScreen() {
   if place.haul_id is some(id) and store.survey.hauls.get(id) is some(haul) {
     <HaulHeader key={id} id={id} haul={haul}/>
-    if place.sheet is some(sheet) {
-      <SpeciesPicker sheet={sheet}/>
-      <BasketsStep key={sheet} sheet={sheet}/>
+    if place.sheet is some(sheet) and store.survey.species.get(sheet.species) is some(species) {
+      <Steps sheet={sheet} species={species}/>
     } else {
       <p class="empty">"This survey has no species yet."</p>
     }
@@ -24,6 +26,28 @@ pub view HaulScreen() {
       <NewHaulButton class="primary"/>
     </div>
   }
+}
+
+view Steps(sheet: Sheet, species: Species) {
+  <div class="heading screen-only">
+    <tabs.Tabs
+      id="steps"
+      class="steps"
+      aria-label="Steps"
+      items={Step.all}
+      selected={place.step}
+      on.select={place.open_step(value)}
+    >
+      view label(step) { {step.label} }
+    </tabs.Tabs>
+    <SpeciesPicker sheet={sheet}/>
+  </div>
+  <tabs.Panel id="steps" class="step">
+    match place.step {
+      :baskets => <BasketsStep key={sheet} sheet={sheet}/>
+      :measure => <MeasureStep key={sheet} sheet={sheet} species={species}/>
+    }
+  </tabs.Panel>
 }
 
 view SpeciesPicker(sheet: Sheet) {

@@ -1,0 +1,13 @@
+.entry { display: grid; grid-template-columns: 1fr 1fr auto; align-items: end; gap: 0.75rem }
+
+.entry input, .entry button { block-size: 3.5rem; margin: 0 }
+.entry input { font-size: 1.9rem; font-weight: 650; font-variant-numeric: tabular-nums }
+.entry button { padding-inline: 1.25rem; font-size: 1.05rem }
+
+.last-fish { color: var(--muted-foreground) }
+.last-fish strong { color: var(--foreground) }
+
+@media (width < 32rem) {
+  .entry { grid-template-columns: 1fr 1fr }
+  .entry button { grid-column: 1 / -1; inline-size: 100%; block-size: 3rem }
+}

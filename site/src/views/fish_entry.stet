@@ -1,0 +1,78 @@
+import ../rules/plausibility { Doubt }
+import ../rules/recording { Queried, Reading }
+import ../rules/sheet { Grade, Sheet }
+import ../rules/species { Species }
+import ../rules/units { Length, Measurement, Weight }
+import ../state/place
+import ../state/store
+import ./query { Query }
+import ./wording { centimeters, grams }
+
+pub view FishEntry(sheet: Sheet, species: Species, grade: Grade) {
+  var length: Length? = none
+  var weight: Weight? = none
+
+  // Typing clears this, so that what's confirmed is always what was queried.
+  var doubt: Doubt? = none
+
+  live measurement = if @length is some(length) and @weight is some(weight) {
+    some(Measurement { length, weight })
+  } else {
+    none
+  }
+
+  fn record(is_confirmed: Bool) {
+    entered =
+      @measurement else return Window.focus(if @length is none { "length" } else { "weight" })
+    store.record(sheet, Reading {
+      grade,
+      measurement: entered,
+      is_confirmed,
+    }) catch Queried(query) {
+      @doubt = query.doubt
+      return
+    }
+
+    // Once measuring has begun, a change to the baskets mustn't change the grade.
+    place.choose_grade(sheet, grade)
+    start_over()
+  }
+
+  fn start_over() {
+    (@length, @weight, @doubt) = (none, none, none)
+    Window.focus("length")
+  }
+
+  <form class="entry" on.submit={record(false)} on.input={@doubt = none}>
+    <label>
+      "Length (cm)" <input id="length" inputmode="decimal" autocomplete="off" value={edit @length}/>
+    </label>
+    <label>
+      "Weight (g)" <input id="weight" inputmode="decimal" autocomplete="off" value={edit @weight}/>
+    </label>
+    <button class="primary">"Record fish"</button>
+  </form>
+  if @doubt is some(doubt) and @measurement is some(measurement) {
+    <Query
+      doubt={doubt}
+      measurement={measurement}
+      species={species}
+      on.answer={if value { record(true) } else { start_over() }}
+    />
+  } else {
+    <LastFish sheet={sheet}/>
+  }
+}
+
+view LastFish(sheet: Sheet) {
+  <p class="last-fish" role="status">
+    if store.survey.log.all.find_last_where(fish => fish.counts_on(sheet)) is some(position) {
+      fish = store.survey.log.all[position]
+      "Last recorded: fish {position + 1}, "
+      <strong>"{centimeters(fish.measurement.length)}, {grams(fish.measurement.weight)}"</strong>
+      if fish.confirmed is some(doubt) { ", confirmed {doubt.label}" }
+    } else {
+      "Type a length, press Enter, type a weight, and press Enter again."
+    }
+  </p>
+}

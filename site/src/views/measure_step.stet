@@ -1,0 +1,55 @@
+import ../rules/sample { Sample }
+import ../rules/sheet { Grade, Sheet }
+import ../rules/species { Species }
+import ../state/place
+import ../state/store
+import ./fish_entry { FishEntry }
+import ./parts { GradeLabel }
+import ./wording { in_kilograms, kilograms }
+
+pub view MeasureStep(sheet: Sheet, species: Species) {
+  live grade = place.grade_on(sheet)
+
+  <div class="bench">
+    <section class="panel">
+      <div class="heading">
+        <h2>"{species.name} on the board"</h2>
+        <div class="segmented" role="group" aria-label="Grade being measured">
+          for choice in Grade.all {
+            <button
+              aria-pressed={choice == @grade}
+              on.click={
+                place.choose_grade(sheet, choice)
+                Window.focus("length")
+              }
+            >
+              <GradeLabel grade={choice}/>
+            </button>
+          }
+        </div>
+      </div>
+      <FishEntry sheet={sheet} species={species} grade={@grade}/>
+      <Progress sample={store.survey.sample(sheet, @grade)}/>
+    </section>
+  </div>
+}
+
+// Shows how much of the sample baskets' weight the measured fish account for.
+view Progress(sample: Sample) {
+  <div class="progress grade-{sample.grade.name}">
+    if sample.sampled > 0 {
+      <progress
+        aria-label="Share of the sample measured"
+        value={F64(sample.fish_weight()) / 1000.0}
+        max={F64(sample.sampled)}
+      ></progress>
+      <p class.warning={sample.gap() == :fish_too_heavy}>
+        "{sample.count()} {sample.grade.name} fish measured: {in_kilograms(sample.fish_weight())} of the {kilograms(sample.sampled)} sampled"
+      </p>
+    } else {
+      <p class="warning">
+        "There's no sample basket of {sample.grade.name} fish yet, so they can't be scaled up."
+      </p>
+    }
+  </div>
+}

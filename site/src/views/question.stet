@@ -1,0 +1,38 @@
+import widgets/shortcuts { Command }
+
+// A question that interrupts the measuring. It takes the focus itself, and is answered by Y or N
+// but never by Enter, so that someone who is typing with her eyes on the fish can't answer it
+// unseen.
+pub view Question(title: Str, yes: Str, no: Str, children: view(), on.answer: Bool, ...section) {
+  var listener = shortcuts.Listener()
+  live commands = [
+    Command { id: true, label: yes, keys: "y" },
+    Command { id: false, label: no, keys: "n" },
+  ]
+
+  fn press(event: KeyEvent) {
+    answer = @listener.press(event, @commands) else return
+    on.answer(answer)
+  }
+
+  <section
+    class="question"
+    ...
+    role="alertdialog"
+    aria-label={title}
+    tabindex="-1"
+    autofocus
+    on.keydown={press(event)}
+  >
+    <h2>{title}</h2>
+    children()
+    <div class="row">
+      <button class="yes" aria-label={yes} aria-keyshortcuts="Y" on.click={on.answer(true)}>
+        {yes}<kbd>"Y"</kbd>
+      </button>
+      <button aria-label={no} aria-keyshortcuts="N" on.click={on.answer(false)}>
+        {no}<kbd>"N"</kbd>
+      </button>
+    </div>
+  </section>
+}
