@@ -7,7 +7,7 @@
   --font-size: 15px;
   --deck: light-dark(#eef3f4, #0b1418);
   --bar: #0c2c3a;
-  --ear-bone: light-dark(#b36a00, #f2b544);
+  --ear-bone: light-dark(#9c5a00, #f2b544);
   --ear-bone-wash: light-dark(#fff3d6, #3a2c0d);
   --query: light-dark(#bf2f38, #ff8f8f);
   --query-wash: light-dark(#fdeceb, #3d1a1c);
@@ -74,6 +74,7 @@ h2 { font-size: 1.05rem }
 .grade-small { --grade: light-dark(#1899a6, #43c8d4) }
 .grade-large { --grade: light-dark(#3b4aa8, #96a3ff) }
 
+.tone-ear-bone { --tone: var(--ear-bone); --tone-wash: var(--ear-bone-wash) }
 .tone-query { --tone: var(--query); --tone-wash: var(--query-wash) }
 
 .panel {

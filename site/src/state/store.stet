@@ -2,6 +2,7 @@
 // saved survey, which another tab may have added to.
 import storage
 import ../rules/basket { BasketId }
+import ../rules/fish { Envelope }
 import ../rules/haul { Haul }
 import ../rules/recording { Reading }
 import ../rules/sheet { Grade, HaulId, Sheet }
@@ -31,4 +32,8 @@ pub fn remove_basket(id: BasketId) { @slot.change(it => it.remove_basket(id)) }
 
 pub fn record(sheet: Sheet, reading: Reading) {
   @slot.change((edit it) => recording.record(edit it, sheet, reading))
+}
+
+pub fn answer_ear_bone(position: Size, envelope: Envelope?) {
+  @slot.change((edit it) => recording.answer_ear_bone(edit it, position, envelope))
 }

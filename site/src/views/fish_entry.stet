@@ -1,10 +1,12 @@
+import ../rules/fish { EarBone }
 import ../rules/plausibility { Doubt }
-import ../rules/recording { Queried, Reading }
+import ../rules/recording { Queried, Reading, awaiting_ear_bone }
 import ../rules/sheet { Grade, Sheet }
 import ../rules/species { Species }
 import ../rules/units { Length, Measurement, Weight }
 import ../state/place
 import ../state/store
+import ./ear_bone_request { EarBoneRequest }
 import ./query { Query }
 import ./wording { centimeters, grams }
 
@@ -15,6 +17,8 @@ pub view FishEntry(sheet: Sheet, species: Species, grade: Grade) {
   // Typing clears this, so that what's confirmed is always what was queried.
   var doubt: Doubt? = none
 
+  live awaited = awaiting_ear_bone(store.survey, sheet)
+  live is_held_up = @awaited is not none
   live measurement = if @length is some(length) and @weight is some(weight) {
     some(Measurement { length, weight })
   } else {
@@ -45,14 +49,36 @@ pub view FishEntry(sheet: Sheet, species: Species, grade: Grade) {
 
   <form class="entry" on.submit={record(false)} on.input={@doubt = none}>
     <label>
-      "Length (cm)" <input id="length" inputmode="decimal" autocomplete="off" value={edit @length}/>
+      "Length (cm)"
+      <input
+        id="length"
+        inputmode="decimal"
+        autocomplete="off"
+        value={edit @length}
+        disabled={@is_held_up}
+      />
     </label>
     <label>
-      "Weight (g)" <input id="weight" inputmode="decimal" autocomplete="off" value={edit @weight}/>
+      "Weight (g)"
+      <input
+        id="weight"
+        inputmode="decimal"
+        autocomplete="off"
+        value={edit @weight}
+        disabled={@is_held_up}
+      />
     </label>
-    <button class="primary">"Record fish"</button>
+    <button class="primary" disabled={@is_held_up}>"Record fish"</button>
   </form>
-  if @doubt is some(doubt) and @measurement is some(measurement) {
+  if @awaited is some(position) {
+    <EarBoneRequest
+      key={position}
+      position={position}
+      fish={store.survey.log.all[position]}
+      species={species}
+      on.answered={Window.focus("length")}
+    />
+  } else if @doubt is some(doubt) and @measurement is some(measurement) {
     <Query
       doubt={doubt}
       measurement={measurement}
@@ -71,8 +97,18 @@ view LastFish(sheet: Sheet) {
       "Last recorded: fish {position + 1}, "
       <strong>"{centimeters(fish.measurement.length)}, {grams(fish.measurement.weight)}"</strong>
       if fish.confirmed is some(doubt) { ", confirmed {doubt.label}" }
+      ". {outcome(fish.ear_bone)}"
     } else {
       "Type a length, press Enter, type a weight, and press Enter again."
     }
   </p>
+}
+
+fn outcome(ear_bone: EarBone) -> Text {
+  match ear_bone {
+    :not_needed => "No ear bone is needed."
+    :due => "Its ear bone is wanted."
+    :collected(envelope) => "Its ear bone is in envelope {envelope}."
+    :missed => "Its ear bone was missed."
+  }
 }

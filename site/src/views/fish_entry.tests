@@ -13,7 +13,8 @@ test "Enter goes from the length to the weight, and then on to the next fish" {
   tab.press("enter")
   expect tab.is_focused("Length (cm)")
   expect tab.value("Length (cm)") == "" and tab.value("Weight (g)") == ""
-  expect tab.texts(css(".last-fish")) == ["Last recorded: fish 1, 30.5 cm, 280 g"]
+  expect tab.texts(css(".last-fish"))
+    == ["Last recorded: fish 1, 30.5 cm, 280 g. No ear bone is needed."]
 }
 
 test "a fish that's half entered or unreadable isn't recorded" {
@@ -44,7 +45,8 @@ test "a confirmed fish is recorded as entered, and not as the hint has it" {
   expect tab.texts(css(".question p")) == ["Cubefish seldom grow past 80 cm. Was it 30.5 cm?"]
   tab.press("y")
   tab.reload()
-  expect tab.texts(css(".last-fish")) == ["Last recorded: fish 1, 305 cm, 270 g, confirmed long"]
+  expect tab.texts(css(".last-fish"))
+    == ["Last recorded: fish 1, 305 cm, 270 g, confirmed long. No ear bone is needed."]
 }
 
 test "changing a queried entry withdraws the query" {

@@ -10,9 +10,10 @@ pub view Question(title: Str, yes: Str, no: Str, children: view(), on.answer: Bo
     Command { id: false, label: no, keys: "n" },
   ]
 
+  // One question can follow another, so a held key only counts once.
   fn press(event: KeyEvent) {
     answer = @listener.press(event, @commands) else return
-    on.answer(answer)
+    if not event.repeat { on.answer(answer) }
   }
 
   <section
