@@ -5,6 +5,7 @@
 :root {
   --radius: 10px;
   --font-size: 15px;
+  --gutter: clamp(0.75rem, 2vw, 1.5rem);
   --deck: light-dark(#eef3f4, #0b1418);
   --bar: #0c2c3a;
   --ear-bone: light-dark(#9c5a00, #f2b544);
@@ -15,7 +16,10 @@
 
 body { background: var(--deck) }
 
-.shell > header { background: var(--bar) }
+.shell > header {
+  padding-inline: max(var(--gutter), (100% - 82rem) / 2 + var(--gutter));
+  background: var(--bar);
+}
 
 .shell > main {
   display: flex;
@@ -24,11 +28,12 @@ body { background: var(--deck) }
   inline-size: 100%;
   max-inline-size: 82rem;
   margin-inline: auto;
-  padding: 1rem clamp(0.75rem, 2vw, 1.5rem) 3rem;
+  padding: 1rem var(--gutter) 3rem;
 }
 
 h1 { font-size: 1.5rem }
 h2 { font-size: 1.05rem }
+.panel h2 { margin: 0 }
 
 .haul-header, .heading {
   display: flex;
@@ -36,6 +41,13 @@ h2 { font-size: 1.05rem }
   align-items: center;
   justify-content: space-between;
   gap: 0.5rem 1rem;
+}
+
+.example-notice {
+  padding: 0.45rem 0.875rem;
+  border-radius: var(--radius);
+  background: color-mix(in srgb, var(--primary) 13%, transparent);
+  font-size: 0.93rem;
 }
 
 .haul-header select { inline-size: auto; max-inline-size: 14rem }

@@ -2,6 +2,7 @@ import icons { Icon }
 import widgets/toasts
 import ./state/store
 import ./views/haul_screen { HaulScreen }
+import ./views/new_survey { ExampleNotice }
 
 view Page() {
   <div class="shell">
@@ -9,7 +10,10 @@ view Page() {
       <span class="brand"><Icon name={icons.fish}/>"Catch Sampling Sheet"</span>
       <span>{store.survey.name}</span>
     </header>
-    <main><HaulScreen/></main>
+    <main>
+      <ExampleNotice/>
+      <HaulScreen/>
+    </main>
   </div>
   <toasts.ToastList/>
 }

@@ -47,6 +47,8 @@ task hold_place {
   if @haul_id is some(id) { open_haul(id) }
 }
 
+pub fn start_over() { @slot.set(Place { haul: store.survey.hauls.keys().last() }) }
+
 pub fn open_haul(id: HaulId) { @slot.change(place => place.haul = id) }
 
 pub fn open_species(id: SpeciesId) { @slot.change(place => place.species = id) }
@@ -55,10 +57,11 @@ pub live step = @slot.value.step
 
 pub fn open_step(chosen: Step) { @slot.change(place => place.step = chosen) }
 
-// Until one is chosen, it's the grade of the first sample basket.
+// Until one is chosen, it's the grade of the latest fish, or else of the first sample basket.
 pub fn grade_on(open: Sheet) -> Grade {
+  latest_fish = store.survey.log.all.last_where(it => it.counts_on(open))
   first_sample = store.survey.baskets.first_where(it => it.sheet == open and it.is_sample)
-  @slot.value.grades.get(open) else first_sample?.grade else :unsorted
+  @slot.value.grades.get(open) else latest_fish?.grade else first_sample?.grade else :unsorted
 }
 
 pub fn choose_grade(open: Sheet, grade: Grade) { @slot.change(place => place.grades[open] = grade) }

@@ -2,19 +2,20 @@
 // saved survey, which another tab may have added to.
 import storage
 import ../rules/basket { BasketId }
+import ../rules/example { example_survey }
 import ../rules/fish { Envelope }
 import ../rules/haul { Haul }
 import ../rules/recording { Reading }
 import ../rules/sheet { Grade, HaulId, Sheet }
-import ../rules/species { starting_species }
 import ../rules/survey { Survey }
 import ../rules/units { BasketWeight }
 
 // The `:unsent` area outlasts a crash of the browser, which could otherwise lose a minute of fish.
-live slot =
-  storage.slot("survey", Survey.with_species("My survey", starting_species()), area: :unsent)
+live slot = storage.slot("survey", example_survey(), area: :unsent)
 
 pub live survey = @slot.value
+
+pub fn replace_survey(replacement: Survey) { @slot.set(replacement) }
 
 pub fn save_haul(id: HaulId?, haul: Haul) -> HaulId { @slot.change(it => it.save_haul(id, haul)) }
 

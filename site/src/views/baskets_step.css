@@ -1,7 +1,6 @@
 .grades {
   display: grid;
   grid-template-columns: repeat(auto-fit, minmax(min(18rem, 100%), 1fr));
-  align-items: start;
   gap: 1rem;
 }
 
@@ -27,6 +26,7 @@ li.is-sample { background: color-mix(in srgb, var(--grade) 14%, transparent) }
   display: flex;
   justify-content: space-between;
   gap: 1rem;
+  margin-block-start: auto;
   padding-block-start: 0.75rem;
   border-block-start: 1px solid var(--border);
 }

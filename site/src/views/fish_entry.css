@@ -2,7 +2,7 @@
 
 .entry input, .entry button { block-size: 3.5rem; margin: 0 }
 .entry input { font-size: 1.9rem; font-weight: 650; font-variant-numeric: tabular-nums }
-.entry button { padding-inline: 1.25rem; font-size: 1.05rem }
+.entry button { align-self: end; padding-inline: 1.25rem; font-size: 1.05rem }
 
 .last-fish { color: var(--muted-foreground) }
 .last-fish strong { color: var(--foreground) }

@@ -37,7 +37,7 @@ pub view FishEntry(sheet: Sheet, species: Species, grade: Grade) {
       return
     }
 
-    // Once measuring has begun, a change to the baskets mustn't change the grade.
+    // Once measuring has begun, correcting or striking out a fish mustn't change the grade.
     place.choose_grade(sheet, grade)
     start_over()
   }
