@@ -89,7 +89,11 @@ h2 { font-size: 1.05rem }
 .tone-ear-bone { --tone: var(--ear-bone); --tone-wash: var(--ear-bone-wash) }
 .tone-query { --tone: var(--query); --tone-wash: var(--query-wash) }
 
+.panel table :is(th, td) { block-size: 2.125rem; padding-block: 0.2rem }
+.panel small { color: var(--muted-foreground) }
+
 .panel {
+  --background: var(--card);
   display: flex;
   flex-direction: column;
   gap: 0.75rem;

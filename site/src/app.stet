@@ -1,5 +1,6 @@
 import icons { Icon }
 import widgets/toasts
+import widgets/tooltips
 import ./state/store
 import ./views/haul_screen { HaulScreen }
 import ./views/new_survey { ExampleNotice }
@@ -16,4 +17,5 @@ view Page() {
     </main>
   </div>
   <toasts.ToastList/>
+  <tooltips.Tooltips/>
 }

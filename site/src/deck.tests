@@ -1,6 +1,6 @@
 // The steps that the page tests share.
 import json
-import test_tabs { BrowserTab, open_tab }
+import test_tabs { BrowserTab, css, open_tab }
 import ./rules/fixtures { cubefish, first_sheet, small_survey }
 import ./rules/species { Species }
 import ./rules/survey { Survey }
@@ -34,4 +34,16 @@ pub fn measure(tab: BrowserTab, length: Str, weight: Str) {
 
 pub fn saved_survey(tab: BrowserTab) -> Survey {
   json.decode<Survey>(tab.stored(:unsent, "survey") else panic("nothing is saved"))
+}
+
+// Returns each row of a table, with " | " between its cells.
+pub fn rows_of(tab: BrowserTab, table: Str) -> List<Text> {
+  cells = tab.texts(css("{table} tbody tr[aria-rowindex] > *"))
+  cells.chunks(max(tab.count(css("{table} thead th")), 1)).map(row => row.join(" | "))
+}
+
+// Returns the number in an attribute of a drawing, such as 12.5 for "12.5%".
+pub fn number_in(tab: BrowserTab, selector: Str, attribute: Str) -> F64 {
+  text = tab.attribute(css(selector), attribute) else panic("there's no such attribute")
+  text.replace("%", "").to_float() else panic("the attribute isn't a number")
 }

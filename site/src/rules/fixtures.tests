@@ -1,5 +1,5 @@
 import ./basket { Basket, BasketId }
-import ./fish { Fish }
+import ./fish { EarBone, Fish }
 import ./haul { Haul }
 import ./sheet { Grade, HaulId, Sheet, SpeciesId }
 import ./species { Species, preset }
@@ -27,4 +27,24 @@ pub fn small_survey() -> Survey {
   _ = survey.save_species(none, cubefish())
   _ = survey.save_haul(none, Haul { number: 1, minutes: 30 })
   survey
+}
+
+// A tenth of its small fish are measured, and two thirds of its large ones. Both grades have a fish
+// in the 30 cm class, which has its two ear bones.
+pub fn sorted_survey() -> Survey {
+  var survey = small_survey()
+  survey.add_basket(first_sheet, :small, 0.445, true)
+  survey.add_basket(first_sheet, :small, 4.005, false)
+  survey.add_basket(first_sheet, :large, 0.9, true)
+  survey.add_basket(first_sheet, :large, 0.45, false)
+  survey.add_fish(entry(:small, sized(20, 80), :collected(11)))
+  survey.add_fish(entry(:small, sized(20.9, 90), :missed))
+  survey.add_fish(entry(:small, sized(30, 270), :collected(12)))
+  survey.add_fish(entry(:large, sized(30.5, 300), :collected(13)))
+  survey.add_fish(entry(:large, sized(39, 600), :collected(14)))
+  survey
+}
+
+fn entry(grade: Grade, measurement: Measurement, ear_bone: EarBone) -> Fish {
+  Fish { sheet: first_sheet, grade, measurement, ear_bone }
 }

@@ -7,6 +7,7 @@ import ./store
 pub table Step | label: Str {
   baskets      | "Weigh baskets"
   measure      | "Measure fish"
+  estimate     | "Scale up"
 }
 
 data Place {

@@ -1,10 +1,12 @@
 import icons { Icon }
 import widgets/tabs
+import ../rules/haul { Haul }
 import ../rules/sheet { Sheet }
 import ../rules/species { Species }
 import ../state/place { Step }
 import ../state/store
 import ./baskets_step { BasketsStep }
+import ./estimate_step { EstimateStep }
 import ./haul_header { HaulHeader, NewHaulButton }
 import ./measure_step { MeasureStep }
 
@@ -12,7 +14,7 @@ pub view HaulScreen() {
   if place.haul_id is some(id) and store.survey.hauls.get(id) is some(haul) {
     <HaulHeader key={id} id={id} haul={haul}/>
     if place.sheet is some(sheet) and store.survey.species.get(sheet.species) is some(species) {
-      <Steps sheet={sheet} species={species}/>
+      <Steps sheet={sheet} haul={haul} species={species}/>
     } else {
       <p class="empty">"This survey has no species yet."</p>
     }
@@ -28,7 +30,7 @@ pub view HaulScreen() {
   }
 }
 
-view Steps(sheet: Sheet, species: Species) {
+view Steps(sheet: Sheet, haul: Haul, species: Species) {
   <div class="heading screen-only">
     <tabs.Tabs
       id="steps"
@@ -46,6 +48,7 @@ view Steps(sheet: Sheet, species: Species) {
     match place.step {
       :baskets => <BasketsStep key={sheet} sheet={sheet}/>
       :measure => <MeasureStep key={sheet} sheet={sheet} species={species}/>
+      :estimate => <EstimateStep key={sheet} sheet={sheet} haul={haul} species={species}/>
     }
   </tabs.Panel>
 }

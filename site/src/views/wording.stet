@@ -1,6 +1,7 @@
 // The words and figures that several views share.
 import locale
 import ../rules/fish_log { LogRefusal }
+import ../rules/sample { Estimated }
 import ../rules/survey { SurveyRefusal }
 import ../rules/units { Centimeters, Grams, Kilograms }
 
@@ -27,3 +28,7 @@ pub fn kilograms(weight: Kilograms) -> Text { "{locale.number(F64(weight))} kg" 
 pub fn times(factor: F64) -> Text { "×{locale.number(factor, decimals: 2)}" }
 
 pub fn in_kilograms(weight: Grams) -> Text { "{locale.number(F64(weight) / 1000.0)} kg" }
+
+pub fn tenths(estimated: Estimated) -> Text { locale.number(F64(estimated), decimals: 1) }
+
+pub fn whole(number: F64) -> Text { locale.number(number, decimals: 0) }
