@@ -3,6 +3,7 @@ import ../rules/sheet { Grade, Sheet }
 import ../rules/species { Species }
 import ../state/place
 import ../state/store
+import ./ear_bone_tally { EarBoneTally }
 import ./fish_entry { FishEntry }
 import ./parts { GradeLabel }
 import ./wording { in_kilograms, kilograms }
@@ -32,6 +33,7 @@ pub view MeasureStep(sheet: Sheet, species: Species) {
       <Progress sample={store.survey.sample(sheet, @grade)}/>
     </section>
   </div>
+  <EarBoneTally sheet={sheet} species={species}/>
 }
 
 // Shows how much of the sample baskets' weight the measured fish account for.
