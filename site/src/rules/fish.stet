@@ -28,3 +28,13 @@ pub fn Fish.envelope(self) -> Envelope? {
 }
 
 pub fn Fish.counts_on(self, sheet: Sheet) -> Bool { @sheet == sheet and not @is_struck }
+
+// What a reader of the record should know about this fish, such as "confirmed heavy, struck out".
+pub fn Fish.notes(self) -> Text {
+  var notes = List<Text>()
+  if @confirmed is some(doubt) { notes.push("confirmed {doubt.label}") }
+  if @ear_bone == :due and not @is_struck { notes.push("ear bone due") }
+  if @ear_bone == :missed { notes.push("ear bone missed") }
+  if @is_struck { notes.push("struck out") }
+  notes.join(", ")
+}

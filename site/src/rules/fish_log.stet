@@ -67,6 +67,15 @@ fn FishLog.check_envelope(self, fish: Fish, position: Size) {
   }
 }
 
+pub fn FishLog.positions_where(self, is_wanted: fn(Fish) -> Bool) -> List<Size> {
+  var positions = List<Size>()
+  for position, fish in @all {
+    if is_wanted(fish) { positions.push(position) }
+  }
+
+  positions
+}
+
 // Envelopes come in numbered stacks, so this is the first free number after the latest fish's.
 pub fn FishLog.next_envelope(self) -> Envelope? {
   claim result is none or @all.all(fish => fish.envelope() != result)

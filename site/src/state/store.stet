@@ -38,3 +38,11 @@ pub fn record(sheet: Sheet, reading: Reading) {
 pub fn answer_ear_bone(position: Size, envelope: Envelope?) {
   @slot.change((edit it) => recording.answer_ear_bone(edit it, position, envelope))
 }
+
+pub fn correct(position: Size, reading: Reading, envelope: Envelope?) {
+  @slot.change((edit it) => recording.correct(edit it, position, reading, envelope))
+}
+
+pub fn set_struck(position: Size, is_struck: Bool) {
+  @slot.change((edit it) => recording.set_struck(edit it, position, is_struck))
+}

@@ -58,6 +58,6 @@ test "a haul that's added in another tab doesn't move this one" {
   other = open_tab("/")
   other.click("New haul")
   other.click("Save haul")
-  expect tab.count(css("option")) == 2
+  expect tab.count(css(".haul-header option")) == 2
   expect tab.texts(css("h1")) == ["Haul 1"]
 }

@@ -1,3 +1,4 @@
+import extra/data_table { column }
 import ../rules/sample { Sample }
 import ../rules/sheet { Grade, Sheet }
 import ../rules/species { Species }
@@ -5,6 +6,7 @@ import ../state/place
 import ../state/store
 import ./ear_bone_tally { EarBoneTally }
 import ./fish_entry { FishEntry }
+import ./fish_table { FishTable }
 import ./parts { GradeLabel }
 import ./wording { in_kilograms, kilograms }
 
@@ -34,6 +36,23 @@ pub view MeasureStep(sheet: Sheet, species: Species) {
     </section>
   </div>
   <EarBoneTally sheet={sheet} species={species}/>
+  <Record sheet={sheet}/>
+}
+
+view Record(sheet: Sheet) {
+  <section class="panel">
+    <h2>"The record"</h2>
+    <FishTable
+      positions={store.survey.log.positions_where(fish => fish.sheet == sheet)}
+      columns={[
+        column("number", "Fish"), column("grade", "Grade"), column("length", "Length, cm"),
+        column("weight", "Weight, g"), column("envelope", "Envelope no."),
+      ]}
+      default_sort="-number"
+      label="Measured fish"
+      empty="No fish have been measured yet."
+    />
+  </section>
 }
 
 // Shows how much of the sample baskets' weight the measured fish account for.

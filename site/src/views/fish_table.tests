@@ -1,0 +1,71 @@
+import test_tabs { css }
+import ../deck { measure, open_survey, rows_of }
+import ../rules/fixtures { sorted_survey }
+
+with test_tabs
+
+test "the record lists the newest fish first" {
+  tab = open_survey(survey: sorted_survey())
+  expect rows_of(tab, ".fish-table") == [
+    "5 | Large | 39.0 | 600.0 | 14 |  | ",
+    "4 | Large | 30.5 | 300.0 | 13 |  | ",
+    "3 | Small | 30.0 | 270.0 | 12 |  | ",
+    "2 | Small | 20.9 | 90.0 |  | ear bone missed | ",
+    "1 | Small | 20.0 | 80.0 | 11 |  | ",
+  ]
+}
+
+test "a struck fish stays in the record with its envelope, and counts again once it's restored" {
+  tab = open_survey(survey: sorted_survey())
+  tab.click("Strike out fish 5")
+  expect rows_of(tab, ".fish-table")[0] == "5 | Large | 39.0 | 600.0 | 14 | struck out | "
+  expect tab.is_visible("1 large fish measured: 0.3 kg of the 0.9 kg sampled")
+  measure(tab, "39", "590")
+  expect tab.value("Envelope") == "15"
+  tab.click("Strike out fish 6")
+  tab.click("Restore fish 5")
+  expect tab.is_visible("2 large fish measured: 0.9 kg of the 0.9 kg sampled")
+  expect not tab.is_disabled("Length (cm)")
+}
+
+test "a fish can be corrected, but not into another's envelope" {
+  tab = open_survey(survey: sorted_survey())
+  tab.click("Correct fish 5")
+  tab.type("Length in cm", "38")
+  tab.type("Size grade", "Small")
+  tab.type("Envelope number", "11")
+  tab.click("Save fish")
+  expect tab.is_visible("Envelope 11 already belongs to fish 1.")
+  tab.type("Envelope number", "41")
+  tab.click("Save fish")
+  expect rows_of(tab, ".fish-table")[0] == "5 | Small | 38.0 | 600.0 | 41 |  | "
+}
+
+test "an odd correction is queried, and once it's confirmed it can't be changed" {
+  tab = open_survey(survey: sorted_survey())
+  tab.click("Correct fish 5")
+  tab.type("Weight in g", "6000")
+  tab.click("Save fish")
+  expect tab.texts(css(".question h2")) == ["6,000 g is heavy for 39 cm"]
+  tab.type("Weight in g", "900")
+  expect tab.count(css(".question")) == 0
+  tab.click("Save fish")
+  tab.press("y")
+
+  tab.click("Correct fish 5")
+  expect tab.is_disabled("Length in cm") and tab.is_disabled("Weight in g")
+  tab.type("Envelope number", "")
+  tab.click("Save fish")
+  expect rows_of(tab, ".fish-table")[0]
+    == "5 | Large | 39.0 | 900.0 |  | confirmed heavy, ear bone missed | "
+}
+
+test "a correction that's abandoned at its query changes nothing" {
+  tab = open_survey(survey: sorted_survey())
+  tab.click("Correct fish 5")
+  tab.type("Weight in g", "6000")
+  tab.click("Save fish")
+  tab.press("escape")
+  expect tab.count(css("dialog")) == 0
+  expect rows_of(tab, ".fish-table")[0] == "5 | Large | 39.0 | 600.0 | 14 |  | "
+}
