@@ -6,24 +6,25 @@ import ../rules/species { Species }
 import ../rules/units { Length, Measurement, Weight }
 import ../state/place
 import ../state/store
+import ./board { Board }
 import ./ear_bone_request { EarBoneRequest }
 import ./query { Query }
 import ./wording { centimeters, grams }
 
-pub view FishEntry(sheet: Sheet, species: Species, grade: Grade) {
-  var length: Length? = none
-  var weight: Weight? = none
-
+pub view FishEntry(
+  sheet: Sheet,
+  species: Species,
+  grade: Grade,
+  edit length: Length?,
+  edit weight: Weight?,
+) {
   // Typing clears this, so that what's confirmed is always what was queried.
   var doubt: Doubt? = none
 
+  live latest = store.survey.log.all.find_last_where(fish => fish.counts_on(sheet))
   live awaited = awaiting_ear_bone(store.survey, sheet)
   live is_held_up = @awaited is not none
-  live measurement = if @length is some(length) and @weight is some(weight) {
-    some(Measurement { length, weight })
-  } else {
-    none
-  }
+  live measurement = Measurement.from_parts(@length, @weight)
 
   fn record(is_confirmed: Bool) {
     entered =
@@ -86,13 +87,20 @@ pub view FishEntry(sheet: Sheet, species: Species, grade: Grade) {
       on.answer={if value { record(true) } else { start_over() }}
     />
   } else {
-    <LastFish sheet={sheet}/>
+    // The last fish stays on the board until the next is begun.
+    last = if @length is none {
+      @latest.map(at => store.survey.log.all[at].measurement)
+    } else {
+      none
+    }
+    <Board species={species} length={last?.length else @length} weight={last?.weight else @weight}/>
+    <LastFish latest={@latest}/>
   }
 }
 
-view LastFish(sheet: Sheet) {
+view LastFish(latest: Size?) {
   <p class="last-fish" role="status">
-    if store.survey.log.all.find_last_where(fish => fish.counts_on(sheet)) is some(position) {
+    if latest is some(position) {
       fish = store.survey.log.all[position]
       "Last recorded: fish {position + 1}, "
       <strong>"{centimeters(fish.measurement.length)}, {grams(fish.measurement.weight)}"</strong>

@@ -2,15 +2,20 @@ import extra/data_table { column }
 import ../rules/sample { Sample }
 import ../rules/sheet { Grade, Sheet }
 import ../rules/species { Species }
+import ../rules/units { Length, Measurement, Weight }
 import ../state/place
 import ../state/store
 import ./ear_bone_tally { EarBoneTally }
 import ./fish_entry { FishEntry }
 import ./fish_table { FishTable }
 import ./parts { GradeLabel }
+import ./weight_chart { WeightChart }
 import ./wording { in_kilograms, kilograms }
 
 pub view MeasureStep(sheet: Sheet, species: Species) {
+  var length: Length? = none
+  var weight: Weight? = none
+
   live grade = place.grade_on(sheet)
 
   <div class="bench">
@@ -31,9 +36,16 @@ pub view MeasureStep(sheet: Sheet, species: Species) {
           }
         </div>
       </div>
-      <FishEntry sheet={sheet} species={species} grade={@grade}/>
+      <FishEntry
+        sheet={sheet}
+        species={species}
+        grade={@grade}
+        length={edit @length}
+        weight={edit @weight}
+      />
       <Progress sample={store.survey.sample(sheet, @grade)}/>
     </section>
+    <WeightChart sheet={sheet} species={species} typed={Measurement.from_parts(@length, @weight)}/>
   </div>
   <EarBoneTally sheet={sheet} species={species}/>
   <Record sheet={sheet}/>

@@ -1,0 +1,41 @@
+import test_tabs { BrowserTab, css }
+import ../deck { measure, number_in, open_survey }
+import ../rules/fixtures { sorted_survey }
+
+with test_tabs
+
+fn center_of(tab: BrowserTab, selector: Str) -> (F64, F64) {
+  (number_in(tab, selector, "cx"), number_in(tab, selector, "cy"))
+}
+
+test "the board's fish reaches its length on the ruler, and is as fat as its weight" {
+  tab = open_survey()
+  expect tab.count(css(".board .fish")) == 0
+  tab.type("Length (cm)", "15")
+  expect tab.texts(css(".board text"))[2] == "15"
+  expect number_in(tab, ".reading", "x1") == number_in(tab, ".board text:nth-of-type(3)", "x")
+
+  // The ruler's 55 cm are 570 units, so 20 cm is 207. 180 g is 1.5 squared times the typical
+  // weight.
+  tab.type("Length (cm)", "20")
+  tab.type("Weight (g)", "180")
+  expect tab.attribute(css(".board .fish"), "transform") == "translate(14 58) scale(2.07 3.11)"
+}
+
+test "the chart plots each fish that counts, over the band in which none is queried" {
+  tab = open_survey(survey: sorted_survey())
+  expect tab.texts(css(".x-tick")) == ["15", "20", "25", "30", "35", "40", "45"]
+  expect tab.texts(css(".y-tick")) == ["0", "200", "400", "600", "800"]
+  expect center_of(tab, ".dot:nth-of-type(5)") == (80.0, 25.0)
+
+  // At 30 cm it runs from 189 g to 351 g.
+  outline = tab.attribute(css(".band"), "points") else ""
+  expect outline.contains(" 50.0,76.4 ") and outline.contains(" 50.0,56.1 ")
+
+  measure(tab, "30", "400")
+  expect center_of(tab, ".typed") == (50.0, 50.0)
+  tab.press("y")
+  expect center_of(tab, ".odd") == (50.0, 50.0) and tab.count(css(".typed")) == 0
+  tab.click("Strike out fish 6")
+  expect tab.count(css(".dot")) == 5
+}
