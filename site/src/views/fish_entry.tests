@@ -32,7 +32,7 @@ test "a heavy fish is queried, and Enter doesn't confirm it" {
   tab.press("enter")
   expect tab.texts(css(".question h2, .question p")) == [
     "2,700 g is heavy for 30 cm",
-    "Cubefish of this length usually weigh 189 g to 351 g. Was it 270 g?",
+    "Cubefish of this length usually weigh 189 g to 351 g. It may be a slip for 270 g. Is the entry right?",
   ]
   tab.press("n")
   expect tab.is_focused("Length (cm)") and tab.value("Length (cm)") == ""
@@ -42,7 +42,8 @@ test "a heavy fish is queried, and Enter doesn't confirm it" {
 test "a confirmed fish is recorded as entered, and not as the hint has it" {
   tab = open_survey(survey: without_ear_bones())
   measure(tab, "305", "270")
-  expect tab.texts(css(".question p")) == ["Cubefish seldom grow past 80 cm. Was it 30.5 cm?"]
+  expect tab.texts(css(".question p"))
+    == ["Cubefish seldom grow past 80 cm. It may be a slip for 30.5 cm. Is the entry right?"]
   tab.press("y")
   tab.reload()
   expect tab.texts(css(".last-fish"))

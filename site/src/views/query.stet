@@ -15,7 +15,8 @@ pub view Query(doubt: Doubt, measurement: Measurement, species: Species, on.answ
   >
     <p>
       {reason(doubt, measurement, species)}
-      if likely_slip(measurement, species) is some(slip) { " " <strong>{hint(slip)}</strong> }
+      if likely_slip(measurement, species) is some(slip) { " {hint(slip)}" }
+      " " <strong>"Is the entry right?"</strong>
     </p>
   </Question>
 }
@@ -37,10 +38,11 @@ fn reason(doubt: Doubt, measurement: Measurement, species: Species) -> Text {
   "{species.name} of this length usually weigh {grams(range.lightest)} to {grams(range.heaviest)}."
 }
 
+// A hint isn't put as a question, since Y would then seem to accept it.
 fn hint(slip: Slip) -> Text {
   match slip {
-    :swapped => "Are the length and weight swapped?"
-    :weight_was(weight) => "Was it {grams(weight)}?"
-    :length_was(length) => "Was it {centimeters(length)}?"
+    :swapped => "The length and weight may be swapped."
+    :weight_was(weight) => "It may be a slip for {grams(weight)}."
+    :length_was(length) => "It may be a slip for {centimeters(length)}."
   }
 }
