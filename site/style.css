@@ -89,11 +89,12 @@ h2 { font-size: 1.05rem }
 .tone-ear-bone { --tone: var(--ear-bone); --tone-wash: var(--ear-bone-wash) }
 .tone-query { --tone: var(--query); --tone-wash: var(--query-wash) }
 
+.panel table tr { --row-background: var(--card) }
+.panel table thead th { background: var(--card) }
 .panel table :is(th, td) { block-size: 2.125rem; padding-block: 0.2rem }
 .panel small { color: var(--muted-foreground) }
 
 .panel {
-  --background: var(--card);
   display: flex;
   flex-direction: column;
   gap: 0.75rem;
@@ -112,6 +113,8 @@ h2 { font-size: 1.05rem }
   align-items: start;
   gap: 0.75rem;
 }
+
+.fields.in-pairs { grid-template-columns: repeat(auto-fit, minmax(14rem, 1fr)) }
 
 @media print {
   body { background: none }

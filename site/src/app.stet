@@ -1,21 +1,43 @@
 import icons { Icon }
+import router
 import widgets/toasts
 import widgets/tooltips
 import ./state/store
 import ./views/haul_screen { HaulScreen }
 import ./views/new_survey { ExampleNotice }
+import ./views/protocol_screen { ProtocolScreen }
+
+type Screen = haul | protocol
+
+// The screen is in the query and not the path, so that any host of plain files can serve the page.
+live screen = Screen.from_name(router.query("screen") else "") else :haul
 
 view Page() {
   <div class="shell">
     <header class="dark">
-      <span class="brand"><Icon name={icons.fish}/>"Catch Sampling Sheet"</span>
+      <span class="brand"><Icon name={icons.fish_symbol}/>"Catch Sampling Sheet"</span>
+      <nav>
+        <ScreenLink to={:haul}><Icon name={icons.clipboard_list}/>"Haul sheet"</ScreenLink>
+        <ScreenLink to={:protocol}><Icon name={icons.ruler}/>"Protocol"</ScreenLink>
+      </nav>
       <span>{store.survey.name}</span>
     </header>
     <main>
-      <ExampleNotice/>
-      <HaulScreen/>
+      match @screen {
+        :haul => {
+          <ExampleNotice/>
+          <HaulScreen/>
+        }
+        :protocol => <ProtocolScreen/>
+      }
     </main>
   </div>
   <toasts.ToastList/>
   <tooltips.Tooltips/>
+}
+
+view ScreenLink(to: Screen, children: view()) {
+  <a href="?screen={to.name}" aria-current={if to == @screen { "page" }}>
+    children()
+  </a>
 }

@@ -6,7 +6,8 @@ import ../rules/example { example_survey }
 import ../rules/fish { Envelope }
 import ../rules/haul { Haul }
 import ../rules/recording { Reading }
-import ../rules/sheet { Grade, HaulId, Sheet }
+import ../rules/sheet { Grade, HaulId, Sheet, SpeciesId }
+import ../rules/species { Species }
 import ../rules/survey { Survey }
 import ../rules/units { BasketWeight }
 
@@ -20,6 +21,12 @@ pub fn replace_survey(replacement: Survey) { @slot.set(replacement) }
 pub fn save_haul(id: HaulId?, haul: Haul) -> HaulId { @slot.change(it => it.save_haul(id, haul)) }
 
 pub fn remove_haul(id: HaulId) { @slot.change(it => it.remove_haul(id)) }
+
+pub fn save_species(id: SpeciesId?, species: Species) {
+  _ = @slot.change(it => it.save_species(id, species))
+}
+
+pub fn remove_species(id: SpeciesId) { @slot.change(it => it.remove_species(id)) }
 
 pub fn add_basket(sheet: Sheet, grade: Grade, weight: BasketWeight, is_sample: Bool) {
   @slot.change(it => it.add_basket(sheet, grade, weight, is_sample))

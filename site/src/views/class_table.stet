@@ -1,17 +1,17 @@
 import fields
-import extra/data_table { Column, Query, column }
+import extra/data_table { Column, column }
 import ../rules/estimate { ClassEstimate, Estimate }
-import ../rules/length_class { ClassWidth, LengthClass, class_count }
+import ../rules/length_class { ClassWidth, LengthClass }
 import ../rules/sample { Estimated }
 import ../rules/sheet { Grade }
+import ./parts { one_page }
 import ./wording { tenths }
 
 data ClassRow { class: LengthClass, measured: Int, total: Estimated }
 ClassRow is fields.Fields
 
 pub view ClassTable(estimate: Estimate, width: ClassWidth) {
-  // Every class is on one page.
-  var query = Query { page_size: class_count }
+  var query = one_page()
 
   live rows = estimate.classes.map(it => ClassRow {
     class: it.class,

@@ -16,7 +16,7 @@ pub view HaulScreen() {
     if place.sheet is some(sheet) and store.survey.species.get(sheet.species) is some(species) {
       <Steps sheet={sheet} haul={haul} species={species}/>
     } else {
-      <p class="empty">"This survey has no species yet."</p>
+      <p class="empty">"This survey has no species yet. Add one under Protocol."</p>
     }
   } else {
     <div class="empty">

@@ -1,3 +1,4 @@
+import extra/data_table { Query }
 import widgets/dialog
 import ../rules/sheet { Grade }
 
@@ -16,3 +17,6 @@ pub view Problem(message: Text?) {
 pub view GradeLabel(grade: Grade) {
   <span class="grade-label grade-{grade.name}">{grade.label}</span>
 }
+
+// The query for a table that has no buttons for paging, and so has to show all of its rows.
+pub fn one_page() -> Query { Query { page_size: 1_000_000 } }

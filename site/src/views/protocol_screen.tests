@@ -1,0 +1,52 @@
+import test_tabs { css }
+import ../deck { measure, open_survey, rows_of }
+import ../rules/fixtures { sorted_survey }
+
+with test_tabs
+
+test "a new species is queried and sampled by its own figures" {
+  tab = open_survey()
+  tab.click("Protocol")
+  tab.click("Add a species")
+  tab.type("Name", "cubefish")
+  tab.type("Coefficient a", "0.002")
+  tab.type("Query a weight off by more than (%)", "50")
+  tab.type("Ear bones per class", "1")
+  tab.type("Counted", "over the whole survey")
+  expect tab.is_visible("These pass without a query: 27 g to 81 g at 30 cm.")
+  tab.click("Save species")
+  expect tab.is_visible("Another species already has that name.")
+  tab.type("Name", "Eel")
+  tab.click("Save species")
+  expect rows_of(tab, ".species-table") == [
+    "Cubefish | 1 cm | 2 per class in each haul | ±30%: 189 g to 351 g at 30 cm | 80 cm | ",
+    "Eel | 1 cm | 1 per class over the whole survey | ±50%: 27 g to 81 g at 30 cm | 100 cm | ",
+  ]
+
+  tab.click("Haul sheet")
+  tab.click("Eel")
+  measure(tab, "30", "270")
+  expect tab.texts(css(".question h2")) == ["270 g is heavy for 30 cm"]
+}
+
+test "wider classes regroup the fish that are already measured" {
+  tab = open_survey(survey: sorted_survey())
+  tab.click("Protocol")
+  tab.click("Edit Cubefish")
+  expect not tab.is_visible("Remove species")
+  tab.type("Length classes", "5 cm")
+  tab.click("Save species")
+  tab.back()
+  tab.click("Scale up")
+  expect rows_of(tab, ".class-table").map(row => row.cut(' ').0)
+    == ["20.0–24.9", "30.0–34.9", "35.0–39.9"]
+}
+
+test "a survey with no species says where to add one" {
+  tab = open_survey()
+  tab.click("Protocol")
+  tab.click("Edit Cubefish")
+  tab.click("Remove species")
+  tab.click("Haul sheet")
+  expect tab.is_visible("This survey has no species yet. Add one under Protocol.")
+}
