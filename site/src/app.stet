@@ -3,11 +3,12 @@ import router
 import widgets/toasts
 import widgets/tooltips
 import ./state/store
+import ./views/envelopes_screen { EnvelopesScreen }
 import ./views/haul_screen { HaulScreen }
 import ./views/new_survey { ExampleNotice }
 import ./views/protocol_screen { ProtocolScreen }
 
-type Screen = haul | protocol
+type Screen = haul | envelopes | protocol
 
 // The screen is in the query and not the path, so that any host of plain files can serve the page.
 live screen = Screen.from_name(router.query("screen") else "") else :haul
@@ -18,6 +19,7 @@ view Page() {
       <span class="brand"><Icon name={icons.fish_symbol}/>"Catch Sampling Sheet"</span>
       <nav>
         <ScreenLink to={:haul}><Icon name={icons.clipboard_list}/>"Haul sheet"</ScreenLink>
+        <ScreenLink to={:envelopes}><Icon name={icons.mail}/>"Envelopes"</ScreenLink>
         <ScreenLink to={:protocol}><Icon name={icons.ruler}/>"Protocol"</ScreenLink>
       </nav>
       <span>{store.survey.name}</span>
@@ -28,6 +30,7 @@ view Page() {
           <ExampleNotice/>
           <HaulScreen/>
         }
+        :envelopes => <EnvelopesScreen/>
         :protocol => <ProtocolScreen/>
       }
     </main>

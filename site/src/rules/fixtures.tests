@@ -45,6 +45,24 @@ pub fn sorted_survey() -> Survey {
   survey
 }
 
+// To the sorted survey, this adds a heavy dab in haul 1, and a dab with no basket in haul 2.
+pub fn mixed_survey() -> Survey {
+  var survey = sorted_survey()
+  dab = survey.save_species(none, Species { ..cubefish(), name: "Dab", class_width: :two_cm })
+  in_first = Sheet { ..first_sheet, species: dab }
+  in_second = Sheet { haul: survey.save_haul(none, Haul { number: 2 }), species: dab }
+  survey.add_basket(in_first, :unsorted, 0.05, true)
+  survey.add_basket(in_first, :unsorted, 0.15, false)
+  survey.add_fish(Fish {
+    ..entry(:unsorted, sized(15, 50), :due),
+    sheet: in_first,
+    confirmed: :too_heavy,
+  })
+
+  survey.add_fish(Fish { ..entry(:unsorted, sized(10, 10), :collected(7)), sheet: in_second })
+  survey
+}
+
 fn entry(grade: Grade, measurement: Measurement, ear_bone: EarBone) -> Fish {
   Fish { sheet: first_sheet, grade, measurement, ear_bone }
 }

@@ -11,6 +11,8 @@ import ./parts { GradeLabel }
 
 data FishRow {
   number: Int,
+  haul: Int,
+  species: Text,
   grade: Grade,
   length: Length,
   weight: Weight,
@@ -86,6 +88,8 @@ fn row_for(survey: Survey, position: Size) -> FishRow? {
   fish = try survey.log.all.get(position)
   FishRow {
     number: position + 1,
+    haul: survey.hauls[fish.sheet.haul].number,
+    species: survey.species[fish.sheet.species].name,
     grade: fish.grade,
     length: fish.measurement.length,
     weight: fish.measurement.weight,
