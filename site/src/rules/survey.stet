@@ -127,6 +127,12 @@ fn Survey.new_id(edit self) -> Int {
   @last_id
 }
 
+// Returns this haul's sheets that have a basket or a fish on them.
+pub fn Survey.sheets_in(self, haul: HaulId) -> List<Sheet> {
+  sheets = @species.keys().map(species => Sheet { haul, species })
+  sheets.filter(sheet => @has_entries(other => other == sheet))
+}
+
 pub fn Survey.sample(self, sheet: Sheet, grade: Grade) -> Sample {
   sample_of(@baskets, @log.all, sheet, grade)
 }

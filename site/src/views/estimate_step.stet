@@ -6,6 +6,7 @@ import ../rules/sheet { Sheet }
 import ../rules/species { Species }
 import ../state/store
 import ./class_table { ClassTable }
+import ./haul_summary { HaulSummary }
 import ./length_chart { LengthChart }
 import ./parts { GradeLabel }
 import ./wording { in_kilograms, kilograms, tenths, whole }
@@ -17,6 +18,7 @@ pub view EstimateStep(sheet: Sheet, haul: Haul, species: Species) {
     <p class="panel empty">
       "{species.name} has no baskets or fish in this haul, so there's nothing to scale up yet."
     </p>
+    if store.survey.has_entries(it => it.haul == sheet.haul) { <HaulSummary haul={sheet.haul}/> }
   } else {
     for sample in @estimate.samples key sample.grade {
       if warning_about(sample) is some(warning) { <p class="alert warning">{warning}</p> }
@@ -31,6 +33,7 @@ pub view EstimateStep(sheet: Sheet, haul: Haul, species: Species) {
             for sample in @estimate.samples key sample.grade { <Working sample={sample}/> }
           </ul>
         </section>
+        <HaulSummary haul={sheet.haul}/>
       </div>
       <section class="panel">
         <h2>"Estimated numbers by size"</h2>
