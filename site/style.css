@@ -105,6 +105,12 @@ h2 { font-size: 1.05rem }
   background: var(--card);
 }
 
+.side-by-side {
+  display: grid;
+  grid-template-columns: repeat(auto-fit, minmax(min(28rem, 100%), 1fr));
+  gap: 1rem;
+}
+
 .form-dialog { inline-size: min(40rem, 100vw - 2rem); max-inline-size: none; text-align: start }
 
 .fields {

@@ -4,11 +4,12 @@ import widgets/toasts
 import widgets/tooltips
 import ./state/store
 import ./views/envelopes_screen { EnvelopesScreen }
+import ./views/files_screen { FilesScreen }
 import ./views/haul_screen { HaulScreen }
 import ./views/new_survey { ExampleNotice }
 import ./views/protocol_screen { ProtocolScreen }
 
-type Screen = haul | envelopes | protocol
+type Screen = haul | envelopes | protocol | files
 
 // The screen is in the query and not the path, so that any host of plain files can serve the page.
 live screen = Screen.from_name(router.query("screen") else "") else :haul
@@ -21,6 +22,7 @@ view Page() {
         <ScreenLink to={:haul}><Icon name={icons.clipboard_list}/>"Haul sheet"</ScreenLink>
         <ScreenLink to={:envelopes}><Icon name={icons.mail}/>"Envelopes"</ScreenLink>
         <ScreenLink to={:protocol}><Icon name={icons.ruler}/>"Protocol"</ScreenLink>
+        <ScreenLink to={:files}><Icon name={icons.folder}/>"Files"</ScreenLink>
       </nav>
       <span>{store.survey.name}</span>
     </header>
@@ -32,6 +34,7 @@ view Page() {
         }
         :envelopes => <EnvelopesScreen/>
         :protocol => <ProtocolScreen/>
+        :files => <FilesScreen/>
       }
     </main>
   </div>

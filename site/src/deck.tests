@@ -47,3 +47,8 @@ pub fn number_in(tab: BrowserTab, selector: Str, attribute: Str) -> F64 {
   text = tab.attribute(css(selector), attribute) else panic("there's no such attribute")
   text.replace("%", "").to_float() else panic("the attribute isn't a number")
 }
+
+pub fn last_download(tab: BrowserTab) -> Text {
+  downloads = tab.downloads()
+  downloads[downloads.size - 1].body.utf8_lossy()
+}

@@ -18,7 +18,7 @@ pub view MeasureStep(sheet: Sheet, species: Species) {
 
   live grade = place.grade_on(sheet)
 
-  <div class="bench">
+  <div class="side-by-side">
     <section class="panel">
       <div class="heading">
         <h2>"{species.name} on the board"</h2>
@@ -69,7 +69,7 @@ view Record(sheet: Sheet) {
 
 // Shows how much of the sample baskets' weight the measured fish account for.
 view Progress(sample: Sample) {
-  <div class="progress grade-{sample.grade.name}">
+  <div class="progress">
     if sample.sampled > 0 {
       <progress
         aria-label="Share of the sample measured"
