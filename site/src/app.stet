@@ -1,8 +1,10 @@
 import icons { Icon }
 import router
+import widgets/dialog
 import widgets/toasts
 import widgets/tooltips
 import ./state/store
+import ./views/backup { SaveFailure, UnreadableSurvey }
 import ./views/envelopes_screen { EnvelopesScreen }
 import ./views/files_screen { FilesScreen }
 import ./views/haul_screen { HaulScreen }
@@ -27,17 +29,11 @@ view Page() {
       <span>{store.survey.name}</span>
     </header>
     <main>
-      match @screen {
-        :haul => {
-          <ExampleNotice/>
-          <HaulScreen/>
-        }
-        :envelopes => <EnvelopesScreen/>
-        :protocol => <ProtocolScreen/>
-        :files => <FilesScreen/>
-      }
+      if store.has_save_failed { <SaveFailure/> }
+      if store.is_unreadable { <UnreadableSurvey/> } else { <CurrentScreen/> }
     </main>
   </div>
+  <dialog.ConfirmDialog/>
   <toasts.ToastList/>
   <tooltips.Tooltips/>
 }
@@ -46,4 +42,16 @@ view ScreenLink(to: Screen, children: view()) {
   <a href="?screen={to.name}" aria-current={if to == @screen { "page" }}>
     children()
   </a>
+}
+
+view CurrentScreen() {
+  match @screen {
+    :haul => {
+      <ExampleNotice/>
+      <HaulScreen/>
+    }
+    :envelopes => <EnvelopesScreen/>
+    :protocol => <ProtocolScreen/>
+    :files => <FilesScreen/>
+  }
 }

@@ -8,15 +8,29 @@ import ../rules/haul { Haul }
 import ../rules/recording { Reading }
 import ../rules/sheet { Grade, HaulId, Sheet, SpeciesId }
 import ../rules/species { Species }
-import ../rules/survey { Survey }
+import ../rules/survey { Survey, SurveyName }
 import ../rules/units { BasketWeight }
 
+const storage_key = "survey"
+
 // The `:unsent` area outlasts a crash of the browser, which could otherwise lose a minute of fish.
-live slot = storage.slot("survey", example_survey(), area: :unsent)
+live slot = storage.slot(storage_key, example_survey(), area: :unsent, shows_notice: false)
 
 pub live survey = @slot.value
+pub live is_unreadable = @slot.is_unreadable
+pub live has_save_failed = @slot.has_failed
 
-pub fn replace_survey(replacement: Survey) { @slot.set(replacement) }
+// An Undo that's waiting uses this to tell that its survey has gone.
+pub var times_replaced = 0
+
+pub fn saved_text() -> Text { Storage.get(:unsent, storage_key) else "" }
+
+pub fn replace_survey(replacement: Survey) {
+  @slot.set(replacement)
+  @times_replaced += 1
+}
+
+pub fn rename(name: SurveyName) { @slot.change(it => it.rename(name)) }
 
 pub fn save_haul(id: HaulId?, haul: Haul) -> HaulId { @slot.change(it => it.save_haul(id, haul)) }
 

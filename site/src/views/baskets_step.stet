@@ -94,7 +94,9 @@ action remove(basket: Basket) {
   overlap if running
 
   store.remove_basket(basket.id)
+  times_replaced = store.times_replaced
   if await toasts.show_with_button("Removed the basket of {kilograms(basket.weight)}.", "Undo") {
+    if store.times_replaced != times_replaced { return }
     store.add_basket(basket.sheet, basket.grade, basket.weight, basket.is_sample) catch _ {
       toasts.show("That basket's haul or species has been removed.", kind: :error)
     }

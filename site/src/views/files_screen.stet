@@ -2,6 +2,7 @@ import browser
 import icons { Icon }
 import ../rules/reports { Report }
 import ../state/store
+import ./backup { SurveyPanel }
 
 pub view FilesScreen() {
   <hgroup>
@@ -22,6 +23,7 @@ pub view FilesScreen() {
         }
       </ul>
     </section>
+    <SurveyPanel/>
   </div>
 }
 

@@ -1,0 +1,88 @@
+import json
+import test_tabs { BrowserTab, css, open_tab }
+import ../deck { last_download, measure, open_survey, saved_survey, without_ear_bones }
+import ../rules/fixtures { mixed_survey, sorted_survey }
+
+with test_tabs
+
+fn open_backup(tab: BrowserTab, text: Str) {
+  tab.click("Files")
+  tab.add_file("backup.json", "application/json", text.bytes)
+  tab.type(css("input[type=file]"), "backup.json")
+}
+
+test "a backup brings the whole survey to another browser, once that's agreed to" {
+  tab = open_survey(survey: mixed_survey())
+  tab.click("Files")
+  tab.click("Download a backup")
+
+  other = open_tab("/", browser: "laptop")
+  open_backup(other, last_download(tab))
+  expect other.has_text(css("dialog"), "opens “Test cruise”, with its 2 hauls and 7 fish.")
+  other.click("Cancel")
+  expect other.value("Name") == "Example survey"
+  open_backup(other, last_download(tab))
+  other.click("Erase and open")
+  expect saved_survey(other) == mixed_survey()
+}
+
+test "a backup that's cut short or breaks a rule isn't opened" {
+  sound = json.encode(mixed_survey())
+  damaged = each(
+    Text(sound.first_bytes(200)),
+    sound.replace(`"collected":12`, `"collected":11`),
+    sound.replace(`"haul":2`, `"haul":99`),
+  )
+  expect damaged != sound
+
+  tab = open_survey()
+  open_backup(tab, damaged)
+  expect tab.has_text(css(".toast"), "Nothing was changed.")
+  expect saved_survey(tab).log.all.is_empty()
+}
+
+test "Undo doesn't put a basket into a survey that has replaced its own" {
+  tab = open_survey(survey: sorted_survey())
+  tab.click("Weigh baskets")
+  tab.click("Remove small basket 1")
+  open_backup(tab, json.encode(sorted_survey()))
+  tab.click("Erase and open")
+  tab.click("Undo")
+  expect saved_survey(tab) == sorted_survey()
+}
+
+test "a survey can be renamed, but not to nothing" {
+  tab = open_survey()
+  tab.click("Files")
+  for name in ["Autumn", " "] {
+    tab.type("Name", name)
+    tab.press("enter")
+  }
+
+  expect saved_survey(tab).name == "Autumn"
+}
+
+test "fish that the browser has no room for are still in a backup" {
+  tab = open_survey(survey: without_ear_bones())
+  tab.set_storage_full(true)
+  measure(tab, "30", "270")
+  measure(tab, "20", "80")
+  tab.click("Download a backup")
+  expect json.decode<Survey>(last_download(tab)).log.all.size == 2
+
+  tab.set_storage_full(false)
+  measure(tab, "10", "10")
+  expect saved_survey(tab).log.all.size == 3 and not tab.is_visible("Download a backup")
+}
+
+test "a saved survey that can't be read is offered as a file, and nothing can be entered over it" {
+  tab = open_survey()
+  tab.store(:unsent, "survey", "scrambled")
+  tab.reload()
+  expect not tab.is_visible("Record fish")
+  tab.click("Download it")
+  expect last_download(tab) == "scrambled"
+  tab.click("Start again")
+  tab.click("Erase it")
+  expect tab.is_visible("No hauls yet")
+}
