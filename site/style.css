@@ -21,6 +21,8 @@ body { background: var(--deck) }
   background: var(--bar);
 }
 
+.survey-name { min-inline-size: 0; overflow: hidden; text-overflow: ellipsis; white-space: nowrap }
+
 .shell > main {
   display: flex;
   flex-direction: column;
@@ -33,7 +35,7 @@ body { background: var(--deck) }
 
 h1 { font-size: 1.5rem }
 h2 { font-size: 1.05rem }
-.panel h2 { margin: 0 }
+.panel > h2, .heading > h2 { margin: 0 }
 
 .haul-header, .heading {
   display: flex;
@@ -91,7 +93,6 @@ h2 { font-size: 1.05rem }
 
 .panel table tr { --row-background: var(--card) }
 .panel table thead th { background: var(--card) }
-.panel table :is(th, td) { block-size: 2.125rem; padding-block: 0.2rem }
 .panel small { color: var(--muted-foreground) }
 
 .panel {
@@ -113,6 +114,8 @@ h2 { font-size: 1.05rem }
 
 .form-dialog { inline-size: min(40rem, 100vw - 2rem); max-inline-size: none; text-align: start }
 
+.form-dialog form > p { margin-block: 0 }
+
 .fields {
   display: grid;
   grid-template-columns: repeat(auto-fit, minmax(9.5rem, 1fr));
@@ -122,7 +125,23 @@ h2 { font-size: 1.05rem }
 
 .fields.in-pairs { grid-template-columns: repeat(auto-fit, minmax(14rem, 1fr)) }
 
+@media (width >= 48rem) {
+  .shell nav a { color: #c4d6dc }
+  .shell nav a:is([aria-current], :hover) { background: #ffffff1f; color: white }
+  .panel table :is(th, td) { block-size: 2.125rem; padding-block: 0.2rem }
+  .panel .class-table td { block-size: 1.5rem; padding-block: 0.05rem }
+}
+
+@media (width < 40rem) {
+  .haul-header > .row { flex-wrap: nowrap; inline-size: 100% }
+  .haul-header select { flex: 1; min-inline-size: 0 }
+  .steps { font-size: 0.95rem }
+  .panel { padding-inline: 0.75rem }
+  .panel .class-table :is(th, td) { padding-inline: 0.3rem; white-space: normal }
+}
+
 @media print {
+  .shell > header { background: none; color-scheme: light }
   body { background: none }
   .screen-only { display: none }
 }

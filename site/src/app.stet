@@ -26,7 +26,7 @@ view Page() {
         <ScreenLink to={:protocol}><Icon name={icons.ruler}/>"Protocol"</ScreenLink>
         <ScreenLink to={:files}><Icon name={icons.folder}/>"Files"</ScreenLink>
       </nav>
-      <span>{store.survey.name}</span>
+      <span class="survey-name">{store.survey.name}</span>
     </header>
     <main>
       if store.has_save_failed { <SaveFailure/> }

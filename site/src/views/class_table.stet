@@ -42,14 +42,17 @@ pub view ClassTable(estimate: Estimate, width: ClassWidth) {
 
 // A lone grade gets no column, since that would repeat the total.
 fn columns_for(estimate: Estimate) -> List<Column> {
-  var columns: List<Column> = [column("class", "Length (cm)"), column("measured", "Measured")]
+  var columns: List<Column> = [
+    column("class", "Length (cm)", sortable: false),
+    column("measured", "Measured", sortable: false),
+  ]
   if estimate.samples.size > 1 {
     for sample in estimate.samples {
       columns.push(column(sample.grade.name, sample.grade.label, numeric: true, has_data: false))
     }
   }
 
-  columns.push(column("total", "Whole haul"))
+  columns.push(column("total", "Whole haul", sortable: false))
   columns
 }
 

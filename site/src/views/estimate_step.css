@@ -10,8 +10,5 @@
 
 @media screen and (width >= 62rem) {
   .report { grid-template-columns: 4fr 3fr }
-}
-
-@media screen {
-  .report :global(.class-table) { max-height: 38rem }
+  .summary { --plot-height: 20rem }
 }

@@ -1,3 +1,4 @@
+import icons { Icon }
 import locale
 import ../rules/estimate { Estimate }
 import ../rules/haul { Haul }
@@ -26,7 +27,12 @@ pub view EstimateStep(sheet: Sheet, haul: Haul, species: Species) {
     <div class="report">
       <div class="summary">
         <section class="panel">
-          <h2>"{species.name} in the whole haul"</h2>
+          <div class="heading">
+            <h2>"{species.name} in the whole haul"</h2>
+            <button class="small screen-only" on.click={Window.print()}>
+              <Icon name={icons.printer}/>"Print"
+            </button>
+          </div>
           <Figures estimate={@estimate} haul={haul}/>
           <LengthChart estimate={@estimate} width={species.class_width}/>
           <ul class="working" aria-label="How each grade is scaled">

@@ -15,7 +15,7 @@ table Status   | label: Str {
   partial      | "Unfinished"
   ear_bone_due | "Ear bone due"
   unbalanced   | "Check weights"
-  complete     | "Complete"
+  balanced     | "Weights agree"
 }
 
 data CatchRow {
@@ -46,12 +46,7 @@ pub view HaulSummary(haul: HaulId) {
 
   <section class="panel">
     <h2>"All species in this haul"</h2>
-    <data_table.Table
-      table={@table}
-      label="All species in this haul"
-      cards={false}
-      class="catch-table"
-    >
+    <data_table.Table table={@table} label="All species in this haul" class="catch-table">
       view cell(row, field) {
         match field {
           "species" => <button
@@ -66,8 +61,8 @@ pub view HaulSummary(haul: HaulId) {
           "total" => <strong>{tenths(row.total)}</strong>
           else => <span
             class="status"
-            class.success={row.status == :complete}
-            class.warning={row.status != :complete}
+            class.success={row.status == :balanced}
+            class.warning={row.status != :balanced}
           >
             {row.status.label}
           </span>
@@ -92,5 +87,5 @@ fn row_for(survey: Survey, sheet: Sheet) -> CatchRow {
 fn status_of(estimate: Estimate, is_ear_bone_due: Bool) -> Status {
   if estimate.is_partial() { return :partial }
   if is_ear_bone_due { return :ear_bone_due }
-  if estimate.samples.any(sample => sample.gap() is not none) { :unbalanced } else { :complete }
+  if estimate.samples.any(sample => sample.gap() is not none) { :unbalanced } else { :balanced }
 }

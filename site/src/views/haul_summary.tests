@@ -10,7 +10,7 @@ test "each species in a haul is listed with what's left to do" {
   expect rows_of(tab, ".catch-table") == ["Dab | 0 kg | 1 | 0.0 | Unfinished"]
   tab.type("Open a haul", "Haul 1")
   expect rows_of(tab, ".catch-table")
-    == ["Cubefish | 5.8 kg | 5 | 33.0 | Complete", "Dab | 0.2 kg | 1 | 4.0 | Ear bone due"]
+    == ["Cubefish | 5.8 kg | 5 | 33.0 | Weights agree", "Dab | 0.2 kg | 1 | 4.0 | Ear bone due"]
 
   tab.click("Show Dab")
   tab.click("Measure fish")

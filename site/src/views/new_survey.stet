@@ -9,7 +9,7 @@ pub view ExampleNotice() {
 
   if store.survey.name == example_name {
     <p class="example-notice screen-only">
-      "This haul is made up. Try a haddock of 47 cm and 980 g, and then one of 30 cm and 2600 g. "
+      "This survey is made up. Try a haddock of 47 cm and 980 g, and then one of 30 cm and 2600 g. "
       <button class="link" on.click={@is_starting = true}>"Start your own survey"</button>
     </p>
   }

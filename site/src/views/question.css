@@ -12,6 +12,7 @@
 h2 { color: var(--tone); font-size: 1.35rem }
 
 button {
+  flex: 1 0 auto;
   min-block-size: 2.75rem;
   background: var(--card);
   box-shadow: inset 0 0 0 1px var(--tone);

@@ -1,0 +1,27 @@
+import test_tabs { css, open_tab }
+import ./deck { open_survey }
+import ./rules/fixtures { mixed_survey }
+
+with test_tabs
+
+test "every screen fits a phone, with no estimate cut off" {
+  set_time_limit(120s)
+  tab = open_tab("/")
+  tab.resize(375, 800)
+  for control in ["Envelopes", "Protocol", "Files", "Haul sheet", "Weigh baskets", "Scale up"] {
+    tab.click(control)
+    expect not tab.overflows_horizontally(css("html"))
+  }
+
+  expect not tab.overflows_horizontally(css(".class-table"))
+}
+
+test "random use never breaks the page, or leaves a survey that it can't read" {
+  set_time_limit(120s)
+  tab = open_survey(survey: mixed_survey())
+  tab.type("Open a haul", "Haul 1")
+  tab.click(each("Weigh baskets", "Measure fish", "Scale up", "Protocol"))
+  tab.run_random_steps(120)
+  tab.visit("/")
+  expect not tab.is_visible("The saved survey can't be read")
+}
