@@ -21,7 +21,8 @@ body { background: var(--deck) }
   background: var(--bar);
 }
 
-.survey-name { min-inline-size: 0; overflow: hidden; text-overflow: ellipsis; white-space: nowrap }
+.shell > header button { background: none }
+.survey-name { max-inline-size: 20vw; overflow: hidden; text-overflow: ellipsis; white-space: nowrap }
 
 .shell > main {
   display: flex;

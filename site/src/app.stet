@@ -3,6 +3,7 @@ import router
 import widgets/dialog
 import widgets/toasts
 import widgets/tooltips
+import ./state/chime
 import ./state/store
 import ./views/backup { SaveFailure, UnreadableSurvey }
 import ./views/envelopes_screen { EnvelopesScreen }
@@ -26,7 +27,18 @@ view Page() {
         <ScreenLink to={:protocol}><Icon name={icons.ruler}/>"Protocol"</ScreenLink>
         <ScreenLink to={:files}><Icon name={icons.folder}/>"Files"</ScreenLink>
       </nav>
-      <span class="survey-name">{store.survey.name}</span>
+      <div class="row">
+        <span class="survey-name wide-only">{store.survey.name}</span>
+        <button
+          class="ghost icon screen-only"
+          aria-label="Chime at each question"
+          data-tip="Chime at each question"
+          aria-pressed={chime.is_on}
+          on.click={chime.toggle()}
+        >
+          <Icon name={if chime.is_on { icons.volume_2 } else { icons.volume_x }}/>
+        </button>
+      </div>
     </header>
     <main>
       if store.has_save_failed { <SaveFailure/> }

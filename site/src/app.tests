@@ -25,3 +25,11 @@ test "random use never breaks the page, or leaves a survey that it can't read" {
   tab.visit("/")
   expect not tab.is_visible("The saved survey can't be read")
 }
+
+test "the chimes stay off once they're turned off" {
+  tab = open_survey()
+  expect tab.attribute("Chime at each question", "aria-pressed") == "true"
+  tab.click("Chime at each question")
+  tab.reload()
+  expect tab.attribute("Chime at each question", "aria-pressed") == "false"
+}

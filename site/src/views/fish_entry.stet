@@ -4,6 +4,7 @@ import ../rules/recording { Queried, Reading, awaiting_ear_bone }
 import ../rules/sheet { Grade, Sheet }
 import ../rules/species { Species }
 import ../rules/units { Length, Measurement, Weight }
+import ../state/chime
 import ../state/place
 import ../state/store
 import ./board { Board }
@@ -35,12 +36,14 @@ pub view FishEntry(
       is_confirmed,
     }) catch Queried(query) {
       @doubt = query.doubt
+      chime.play(:query)
       return
     }
 
     // Once measuring has begun, correcting or striking out a fish mustn't change the grade.
     place.choose_grade(sheet, grade)
     start_over()
+    if @is_held_up { chime.play(:ear_bone) }
   }
 
   fn start_over() {

@@ -1,0 +1,40 @@
+// The sounds that make a technician look up from the fish when the page has a question.
+import browser
+import storage
+
+// An ear bone rises, and a query falls.
+pub table Chime | first_hertz: F64 | second_hertz: F64 {
+  ear_bone      | 660.0            | 990.0
+  query         | 330.0            | 220.0
+}
+
+const note_seconds = 0.16
+
+live setting = storage.slot("chimes", true)
+
+pub live is_on = @setting.value
+
+// A browser allows sound only after a click or a key press, so this is made for the first chime.
+var audio: AudioContext? = none
+
+pub fn toggle() { @setting.set(not @is_on) }
+
+pub fn play(chime: Chime) {
+  if not @is_on { return }
+  if @audio is none and window.supports("AudioContext") { @audio = AudioContext() }
+  context = @audio else return
+  play_note(context, chime.first_hertz, context.current_time)
+  play_note(context, chime.second_hertz, context.current_time + note_seconds)
+}
+
+fn play_note(context: AudioContext, hertz: F64, start: F64) {
+  end = start + 2.0 * note_seconds
+  tone = OscillatorNode(context, frequency: hertz, type: :triangle)
+  volume = GainNode(context)
+  volume.gain.set_value_at_time(0.25, start)
+  volume.gain.exponential_ramp_to_value_at_time(0.001, end)
+  tone.connect(volume)
+  volume.connect(context.destination)
+  tone.start(start)
+  tone.stop(end)
+}
