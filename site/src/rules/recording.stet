@@ -60,6 +60,20 @@ fn examine(survey: Survey, sheet: Sheet, reading: Reading) -> Fish {
 
 // A changed measurement is queried as a new one is, and may land in a class that's short.
 pub fn correct(edit survey: Survey, position: Size, reading: Reading, envelope: Envelope?) {
+  claim if succeeds {
+    survey.log.all.get(position) is some(now)
+      and (now.grade, now.measurement, now.envelope())
+        == (reading.grade, reading.measurement, envelope)
+  }
+
+  claim if succeeds
+      and old survey.log.all.get(position) is some(was)
+      and was.measurement != reading.measurement {
+    survey.log.all[position].confirmed
+        == doubt_about(reading.measurement, survey.species[was.sheet.species])
+      and (reading.is_confirmed or survey.log.all[position].confirmed is none)
+  }
+
   before = fish_at(survey, position)
   var fish = Fish { ..before, grade: reading.grade }
   if reading.measurement != before.measurement {

@@ -38,6 +38,18 @@ pub fn sample_of(baskets: [Basket], all_fish: [Fish], sheet: Sheet, grade: Grade
   }
 }
 
+// Whatever is weighed or measured in one grade, haul or species, no other's sample changes.
+pub proof fn samples_are_independent(
+  baskets: [Basket],
+  all_fish: [Fish],
+  sheet: Sheet,
+  grade: Grade,
+) {
+  spec own_baskets = baskets.filter(it => it.sheet == sheet and it.grade == grade)
+  spec own_fish = all_fish.filter(it => it.sheet == sheet and it.grade == grade)
+  claim sample_of(baskets, all_fish, sheet, grade) == sample_of(own_baskets, own_fish, sheet, grade)
+}
+
 // Returns how many fish in the catch this many measured ones stand for. Without a sample basket
 // there's nothing to scale by, and they stand for none.
 pub fn Sample.scale(self, count: Size) -> Estimated {

@@ -28,6 +28,9 @@ pub type Survey {
   claim every basket in @baskets {
     @hauls.has(basket.sheet.haul) and @species.has(basket.sheet.species)
   }
+  // A new haul or species never takes the id, and so the fish, of another.
+  claim every id, _ in @hauls { Int(id) <= @last_id }
+  claim every id, _ in @species { Int(id) <= @last_id }
   claim every method { keeps_the_record(old @log.all, @log.all) }
 
 pub Survey is Json
