@@ -19,15 +19,15 @@ pub table TargetScope | label: Str {
 
 pub data Species {
   name: SpeciesName,
-  class_width: ClassWidth,
+  class_width: ClassWidth = :one_cm,
   // The number of ear bones that are wanted from each length class.
-  target: Target,
-  target_scope: TargetScope,
+  target: Target = 2,
+  target_scope: TargetScope = :haul,
   // A typical fish weighs coefficient × length ^ exponent, in grams and centimeters.
-  coefficient: Coefficient,
-  exponent: Exponent,
+  coefficient: Coefficient = 0.01,
+  exponent: Exponent = 3.0,
   // How far a weight may be from the typical one without being queried, as a percentage.
-  tolerance: Tolerance,
+  tolerance: Tolerance = 30,
   longest: Length,
 }
 
@@ -54,14 +54,5 @@ pub fn preset(
   exponent: Exponent,
   longest: Length,
 ) -> Species {
-  Species {
-    name,
-    class_width,
-    target: 2,
-    target_scope: :haul,
-    coefficient,
-    exponent,
-    tolerance: 30,
-    longest,
-  }
+  Species { name, class_width, coefficient, exponent, longest }
 }

@@ -2,7 +2,7 @@ import fields
 import icons { Icon }
 import extra/data_table { actions_column, column }
 import ../rules/sheet { SpeciesId }
-import ../rules/species { Species, preset }
+import ../rules/species { Species }
 import ../state/store
 import ./parts { one_page }
 import ./species_dialog { SpeciesDialog, example_range }
@@ -38,11 +38,7 @@ pub view ProtocolScreen() {
     </small>
   </section>
   if @is_adding {
-    <SpeciesDialog
-      id={none}
-      species={preset("Unnamed", :one_cm, 0.01, 3.0, 100)}
-      on.close={@is_adding = false}
-    />
+    <SpeciesDialog id={none} species={none} on.close={@is_adding = false}/>
   }
 }
 

@@ -8,7 +8,9 @@ test "a new species is queried and sampled by its own figures" {
   tab = open_survey()
   tab.click("Protocol")
   tab.click("Add a species")
+  expect tab.value("Name") == ""
   tab.type("Name", "cubefish")
+  tab.type("Query a length over (cm)", "100")
   tab.type("Coefficient a", "0.002")
   tab.type("Query a weight off by more than (%)", "50")
   tab.type("Ear bones per class", "1")

@@ -10,12 +10,13 @@ import ./parts { FormDialog, Problem }
 import ./wording { centimeters, explain, grams }
 
 // Edits the species that has this id, or a new one if there's no id.
-pub view SpeciesDialog(id: SpeciesId?, species: Species, on.close) {
+pub view SpeciesDialog(id: SpeciesId?, species: Species?, on.close) {
   var draft = Draft.of(species)
   var problem: Text? = none
 
-  fn save(change: Edit<Species>) {
-    entered = change.over(species)
+  fn update(saved: Species, change: Edit<Species>) { save(change.over(saved)) }
+
+  fn save(entered: Species) {
     store.save_species(id, entered) catch refusal {
       @problem = explain(refusal)
       return
@@ -37,7 +38,7 @@ pub view SpeciesDialog(id: SpeciesId?, species: Species, on.close) {
     title={if id is none { "New species" } else { "Sampling protocol" }}
     on.close={on.close()}
   >
-    <form edits={edit @draft} key={id} on.submit={save(form)}>
+    <form edits={edit @draft} key={id} on.submit={if species is some(saved) { update(saved, form) } else { save(form) }}>
       <TargetFields draft={edit @draft}/>
       <QueryFields draft={edit @draft}/>
       <Problem message={@problem}/>
@@ -54,7 +55,7 @@ pub view SpeciesDialog(id: SpeciesId?, species: Species, on.close) {
   </FormDialog>
 }
 
-view TargetFields(edit draft: Draft<Species>) {
+view TargetFields(edit draft: Draft<Species?>) {
   <div class="fields in-pairs">
     <label>"Name" <input value={edit @draft.name}/></label>
     <label>
@@ -73,7 +74,7 @@ view TargetFields(edit draft: Draft<Species>) {
   </div>
 }
 
-view QueryFields(edit draft: Draft<Species>) {
+view QueryFields(edit draft: Draft<Species?>) {
   <p class="muted">"A typical fish weighs a × length"<sup>"b"</sup>", in grams and centimeters."</p>
   <div class="fields in-pairs">
     <label>"Coefficient a" <input inputmode="decimal" value={edit @draft.coefficient}/></label>
