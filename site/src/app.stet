@@ -1,5 +1,6 @@
 import icons { Icon }
 import router
+import site
 import widgets/dialog
 import widgets/toasts
 import widgets/tooltips
@@ -11,6 +12,9 @@ import ./views/files_screen { FilesScreen }
 import ./views/haul_screen { HaulScreen }
 import ./views/new_survey { ExampleNotice }
 import ./views/protocol_screen { ProtocolScreen }
+
+// A boat is often out of reach of any network.
+const config = site.Config { base: "./", offline: site.Offline {} }
 
 type Screen = haul | envelopes | protocol | files
 

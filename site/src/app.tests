@@ -33,3 +33,10 @@ test "the chimes stay off once they're turned off" {
   tab.reload()
   expect tab.attribute("Chime at each question", "aria-pressed") == "false"
 }
+
+test "the page opens again without a network" {
+  tab = open_survey()
+  tab.set_network(:offline)
+  tab.reload()
+  expect tab.texts(css("h1")) == ["Haul 1"]
+}

@@ -38,7 +38,11 @@ pub view SpeciesDialog(id: SpeciesId?, species: Species?, on.close) {
     title={if id is none { "New species" } else { "Sampling protocol" }}
     on.close={on.close()}
   >
-    <form edits={edit @draft} key={id} on.submit={if species is some(saved) { update(saved, form) } else { save(form) }}>
+    <form
+      edits={edit @draft}
+      key={id}
+      on.submit={if species is some(saved) { update(saved, form) } else { save(form) }}
+    >
       <TargetFields draft={edit @draft}/>
       <QueryFields draft={edit @draft}/>
       <Problem message={@problem}/>
