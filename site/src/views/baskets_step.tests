@@ -1,5 +1,6 @@
 import test_tabs { css }
 import ../deck { open_survey, weigh }
+import ../rules/fixtures { mixed_survey }
 
 with test_tabs
 
@@ -36,4 +37,13 @@ test "a basket that's removed by mistake can be put back" {
   expect tab.texts(css("li strong")) == ["8 kg"]
   tab.click("Undo")
   expect tab.texts(css(".grade-small dd")) == ["12 kg", "4 kg", "×3.00"]
+}
+
+test "a sheet shows no basket from another haul or species" {
+  tab = open_survey(survey: mixed_survey())
+  tab.click("Weigh baskets")
+  expect tab.count(css("li strong")) == 0
+  tab.type("Open a haul", "Haul 1")
+  tab.click("Dab")
+  expect tab.texts(css("li strong")) == ["0.05 kg", "0.15 kg"]
 }

@@ -1,6 +1,6 @@
 import test_tabs { BrowserTab, css }
 import ../deck { measure, number_in, open_survey, rows_of }
-import ../rules/fixtures { sorted_survey }
+import ../rules/fixtures { first_sheet, sorted_survey }
 
 with test_tabs
 
@@ -70,4 +70,16 @@ test "an empty sheet says that there's nothing to scale" {
   expect tab.is_visible(
     "Cubefish has no baskets or fish in this haul, so there's nothing to scale up yet."
   )
+}
+
+test "the hourly rate follows the tow's length, and is left out if that isn't known" {
+  var survey = sorted_survey()
+  _ = survey.save_haul(first_sheet.haul, Haul { number: 1, minutes: 45 })
+  tab = open_survey(survey: survey)
+  tab.click("Scale up")
+  expect tab.texts(css(".stats dd"))[3] == "44"
+  tab.click("Details")
+  tab.type("Tow (minutes)", "")
+  tab.click("Save haul")
+  expect tab.count(css(".stats dd")) == 3
 }

@@ -69,3 +69,23 @@ test "a correction that's abandoned at its query changes nothing" {
   expect tab.count(css("dialog")) == 0
   expect rows_of(tab, ".fish-table")[0] == "5 | Large | 39.0 | 600.0 | 14 |  | "
 }
+
+test "a struck fish leaves the tally, and correcting it doesn't bring it back" {
+  tab = open_survey(survey: sorted_survey())
+  tab.click("Strike out fish 5")
+  tab.click("Correct fish 5")
+  tab.type("Length in cm", "38")
+  tab.click("Save fish")
+  expect rows_of(tab, ".fish-table")[0] == "5 | Large | 38.0 | 600.0 | 14 | struck out | "
+  expect tab.texts(css(".tally strong")).last() == "30"
+}
+
+test "regrading the latest fish doesn't change the grade of the next" {
+  tab = open_survey(survey: sorted_survey())
+  measure(tab, "30", "270")
+  tab.click("Correct fish 6")
+  tab.type("Size grade", "Small")
+  tab.click("Save fish")
+  measure(tab, "30", "280")
+  expect rows_of(tab, ".fish-table")[0] == "7 | Large | 30.0 | 280.0 |  |  | "
+}

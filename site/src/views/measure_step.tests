@@ -1,6 +1,6 @@
 import test_tabs { BrowserTab, css }
-import ../deck { measure, number_in, open_survey }
-import ../rules/fixtures { sorted_survey }
+import ../deck { measure, number_in, open_survey, rows_of }
+import ../rules/fixtures { mixed_survey, sorted_survey }
 
 with test_tabs
 
@@ -38,4 +38,23 @@ test "the chart plots each fish that counts, over the band in which none is quer
   expect center_of(tab, ".odd") == (50.0, 50.0) and tab.count(css(".typed")) == 0
   tab.click("Strike out fish 6")
   expect tab.count(css(".dot")) == 5
+}
+
+test "a sheet shows no fish from another haul or species" {
+  tab = open_survey(survey: mixed_survey())
+  tab.type("Open a haul", "Haul 1")
+  tab.click("Dab")
+  tab.click("Couldn't get it")
+  expect tab.count(css(".dot")) == 1 and tab.texts(css(".tally strong")) == ["14"]
+  expect tab.texts(css(".last-fish strong")) == ["15 cm, 50 g"]
+  expect rows_of(tab, ".fish-table")
+    == ["6 | Unsorted | 15.0 | 50.0 |  | confirmed heavy, ear bone missed | "]
+}
+
+test "a query that's left open doesn't follow to another species" {
+  tab = open_survey(survey: mixed_survey())
+  measure(tab, "30", "400")
+  expect tab.count(css(".question")) == 1
+  tab.click("Dab")
+  expect tab.count(css(".question")) == 0 and tab.value("Length (cm)") == ""
 }
