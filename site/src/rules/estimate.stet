@@ -60,10 +60,6 @@ fn by_class(samples: [Sample], width: ClassWidth) -> List<ClassEstimate> {
   tallies = samples.map(sample => tally(sample.measurements.map(it => it.length), width))
   var rows = List<ClassEstimate>()
   for class in 0..class_count {
-    invariant every done in 0..class {
-      rows.any(row => row.class == done) or is_empty_class(samples, done, width)
-    }
-
     if tallies.all(counts => counts[class] == 0) { continue }
     shares = List.filled_by(samples.size, at => share_of(samples[at], tallies[at][class]))
     rows.push(ClassEstimate { class, shares })

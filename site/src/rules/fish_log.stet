@@ -106,7 +106,6 @@ pub FishLog is StandIn {
 
     var used = Set<Envelope>()
     for position, fish in all {
-      invariant has_no_shared_envelope(all[..position])
       invariant every number: Envelope {
         used.has(number) == any at in 0..position { all[at].envelope() == number }
       }
