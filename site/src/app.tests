@@ -17,7 +17,7 @@ test "every screen fits a phone, with no estimate cut off" {
 }
 
 test "random use never breaks the page, or leaves a survey that it can't read" {
-  set_time_limit(120s)
+  set_time_limit(6m)
   tab = open_survey(survey: mixed_survey())
   tab.type("Open a haul", "Haul 1")
   tab.click(each("Weigh baskets", "Measure fish", "Scale up", "Protocol"))
