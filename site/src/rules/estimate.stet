@@ -36,10 +36,32 @@ pub fn estimate(baskets: [Basket], all_fish: [Fish], sheet: Sheet, width: ClassW
     .filter(sample => sample.caught > 0 or not sample.measurements.is_empty())
 
   claim result.classes == by_class(result.samples, width)
+  claim result.caught() == baskets.filter(it => it.sheet == sheet).sum(it => it.weight)
+  claim result.measured() == all_fish.count(it => it.sheet == sheet and not it.is_struck)
 
+  proof each_basket_has_one_grade(baskets, sheet)
+  proof each_fish_has_one_grade(all_fish, sheet)
   all_samples = Grade.all.map(grade => sample_of(baskets, all_fish, sheet, grade))
   samples = all_samples.filter(sample => sample.is_in_use())
+  prove samples.sum(it => it.caught) == all_samples.sum(it => it.caught)
+  prove samples.sum(it => it.count()) == all_samples.sum(it => it.count())
   Estimate { classes: by_class(samples, width), samples }
+}
+
+proof fn each_basket_has_one_grade(baskets: [Basket], sheet: Sheet) {
+  claim baskets.filter(it => it.sheet == sheet).sum(it => it.weight) == Grade.all.sum(
+    grade => baskets.filter(it => it.sheet == sheet and it.grade == grade).sum(it => it.weight)
+  )
+
+  if baskets.size > 0 { each_basket_has_one_grade(baskets[1..], sheet) }
+}
+
+proof fn each_fish_has_one_grade(all_fish: [Fish], sheet: Sheet) {
+  claim all_fish.count(it => it.sheet == sheet and not it.is_struck) == Grade.all.sum(
+    grade => all_fish.count(it => it.sheet == sheet and it.grade == grade and not it.is_struck)
+  )
+
+  if all_fish.size > 0 { each_fish_has_one_grade(all_fish[1..], sheet) }
 }
 
 fn by_class(samples: [Sample], width: ClassWidth) -> List<ClassEstimate> {
@@ -72,12 +94,20 @@ fn share_of(sample: Sample, measured: Size) -> Share {
   Share { grade: sample.grade, measured, estimated: sample.scale(measured) }
 }
 
-pub fn Estimate.total(self) -> Estimated { @samples.sum(sample => sample.total()) }
+pub fn Estimate.total(self) -> Estimated {
+  // The grades are added up after they're scaled, and are never pooled first.
+  claim result == @samples.sum(sample => sample.scale(sample.measurements.size))
+
+  @samples.sum(sample => sample.total())
+}
+
 pub fn Estimate.measured(self) -> Int { @samples.sum(sample => sample.count()) }
 pub fn Estimate.caught(self) -> Kilograms { @samples.sum(sample => sample.caught) }
 
 // Whether some of the catch is left out, because a grade has no sample basket or no fish.
 pub fn Estimate.is_partial(self) -> Bool {
+  claim result == @samples.any(sample => sample.sampled <= 0 or sample.measurements.is_empty())
+
   @samples.any(sample => sample.gap() is some(:no_sample_basket | :no_fish))
 }
 

@@ -26,6 +26,8 @@ pub fn sample_of(baskets: [Basket], all_fish: [Fish], sheet: Sheet, grade: Grade
   claim result.sampled
     == own_baskets.filter(basket => basket.is_sample).sum(basket => basket.weight)
   claim result.measurements == own_fish.map(fish => fish.measurement)
+  claim result.count()
+    == all_fish.count(it => it.sheet == sheet and it.grade == grade and not it.is_struck)
   claim 0 <= result.sampled <= result.caught
 
   weighed = baskets.filter(basket => basket.sheet == sheet and basket.grade == grade)

@@ -132,6 +132,12 @@ fn Survey.new_id(edit self) -> Int {
 
 // Returns this haul's sheets that have a basket or a fish on them.
 pub fn Survey.sheets_in(self, haul: HaulId) -> List<Sheet> {
+  claim every sheet: Sheet {
+    result.has(sheet)
+      == (sheet.haul == haul
+        and (@baskets.any(it => it.sheet == sheet) or @log.all.any(it => it.sheet == sheet)))
+  }
+
   sheets = @species.keys().map(species => Sheet { haul, species })
   sheets.filter(sheet => @has_entries(other => other == sheet))
 }
@@ -140,7 +146,26 @@ pub fn Survey.sample(self, sheet: Sheet, grade: Grade) -> Sample {
   sample_of(@baskets, @log.all, sheet, grade)
 }
 
+// This is the estimate that the page shows and the CSV file holds.
 pub fn Survey.estimate_for(self, sheet: Sheet) -> Estimate {
+  claim if @species.get(sheet.species) is some(species) {
+    result == estimate(@baskets, @log.all, sheet, species.class_width)
+  } else {
+    result.samples.is_empty() and result.classes.is_empty()
+  }
+
+  // No basket is left out, and no fish is unless it's struck out, however odd it is.
+  claim result.caught() == @baskets.filter(it => it.sheet == sheet).sum(it => it.weight)
+  claim result.measured() == @log.all.count(it => it.sheet == sheet and not it.is_struck)
+
+  // The other screens show the same samples, and each share in a class is scaled by its own.
+  claim every sample in result.samples { sample == @sample(sheet, sample.grade) }
+  claim every row in result.classes {
+    every share in row.shares {
+      share.estimated == @sample(sheet, share.grade).scale(share.measured)
+    }
+  }
+
   species = @species.get(sheet.species) else return Estimate { samples: [], classes: [] }
   estimate(@baskets, @log.all, sheet, species.class_width)
 }

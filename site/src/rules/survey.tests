@@ -1,4 +1,6 @@
-import ./fixtures { a_fish, cubefish, first_sheet, small_survey }
+import ./fish { EarBone }
+import ./fixtures { a_fish, cubefish, first_sheet, small_survey, sorted_survey }
+import ./plausibility { Doubt }
 
 test "two hauls can't have one number, but a haul can keep its own" {
   var survey = small_survey()
@@ -30,4 +32,16 @@ test "a struck fish keeps its haul from being removed" {
   var survey = small_survey()
   survey.add_fish(Fish { ..a_fish(30), is_struck: true })
   expect survey.remove_haul(first_sheet.haul) fails :in_use
+}
+
+test "a confirmed odd fish is scaled like any other, whatever became of its ear bone" {
+  var survey = sorted_survey()
+  survey.add_fish(Fish {
+    ..a_fish(25, grade: :small),
+    confirmed: each(Doubt.too_heavy, :too_light, :too_long),
+    ear_bone: each(EarBone.not_needed, :due, :collected(20), :missed),
+  })
+
+  // The five others stand for 33, and a small fish stands for 10.
+  expect survey.estimate_for(first_sheet).total() == 43
 }
