@@ -24,6 +24,9 @@ pub data Fish {
 }
 
 pub fn Fish.envelope(self) -> Envelope? {
+  // The claims about envelopes all ask this, so it must hide none, even a struck or odd fish's.
+  claim every number: Envelope { (result == number) == (@ear_bone == :collected(number)) }
+
   if @ear_bone is :collected(envelope) { envelope } else { none }
 }
 

@@ -23,6 +23,12 @@ pub spec fn keeps_the_record(before: [Fish], after: [Fish]) -> Bool {
   }
 }
 
+// Whether this envelope belongs to a fish at any other position.
+pub spec fn is_anothers(envelope: Envelope?, all: [Fish], position: Size) -> Bool {
+  envelope is not none
+    and any at in 0..all.size { at != position and all[at].envelope() == envelope }
+}
+
 pub type LogRefusal = envelope_taken(envelope: Envelope, owner: Size) | measurement_confirmed
 
 pub fn FishLog.new() -> FishLog { FishLog {} }
@@ -41,10 +47,7 @@ pub fn FishLog.replace(edit self, position: Size, fish: Fish) {
   require position < @all.size
 
   spec was = old @all[position]
-  spec is_taken = fish.envelope() is not none and any at in 0..old @all.size {
-    at != position and old @all[at].envelope() == fish.envelope()
-  }
-
+  spec is_taken = is_anothers(fish.envelope(), old @all, position)
   spec is_kept = was.measurement == fish.measurement and was.confirmed == fish.confirmed
   claim fails == (is_taken or (was.confirmed is not none and not is_kept))
   claim @all.size == old @all.size

@@ -1,10 +1,11 @@
 // What happens at the measuring board: a fish is recorded or queried, its ear bone is asked for,
 // and a mistake is put right.
 import ./fish { EarBone, Envelope, Fish }
+import ./fish_log { is_anothers }
 import ./plausibility { Doubt, doubt_about }
 import ./sheet { Grade, Sheet }
 import ./species { Species }
-import ./survey { Survey, SurveyRefusal }
+import ./survey { Survey, SurveyRefusal, changes_only_fish_at }
 import ./targets { needs_ear_bone }
 import ./units { Measurement }
 
@@ -92,6 +93,20 @@ pub fn correct(edit survey: Survey, position: Size, reading: Reading, envelope: 
 // Answers the request for a fish's ear bone, with no envelope if it couldn't be collected. An
 // answer that comes second, as from another tab, can't replace the first.
 pub fn answer_ear_bone(edit survey: Survey, position: Size, envelope: Envelope?) {
+  spec before = old survey.log.all
+  claim succeeds
+    == (before.get(position)?.ear_bone == :due and not is_anothers(envelope, before, position))
+  claim if fails { identical(survey, old survey) }
+  claim changes_only_fish_at(position, old survey, survey)
+
+  // Only its ear bone changes, so it's still scaled in its own grade and class.
+  claim if succeeds {
+    survey.log.all[position] == Fish {
+      ..before[position],
+      ear_bone: if envelope is some(number) { :collected(number) } else { :missed },
+    }
+  }
+
   fish = fish_at(survey, position)
   if fish.ear_bone != :due { fail SurveyRefusal.gone }
   ear_bone: EarBone = if envelope is some(number) { :collected(number) } else { :missed }
@@ -99,12 +114,29 @@ pub fn answer_ear_bone(edit survey: Survey, position: Size, envelope: Envelope?)
 }
 
 pub fn set_struck(edit survey: Survey, position: Size, is_struck: Bool) {
+  spec before = old survey.log.all
+  claim succeeds == (position < before.size)
+  claim changes_only_fish_at(position, old survey, survey)
+
+  // It keeps its envelope and all else, so restoring it undoes striking it out.
+  claim if succeeds {
+    survey.log.all[position] == Fish { ..before[position], is_struck }
+  }
+
   survey.replace_fish(position, Fish { ..fish_at(survey, position), is_struck })
 }
 
 // Returns the position of a fish on this sheet whose ear bone is still being asked for.
 pub fn awaiting_ear_bone(survey: Survey, sheet: Sheet) -> Size? {
+  // No request is overlooked, and none is made for a fish that isn't waiting.
+  claim (result is none) == every fish in survey.log.all { not is_waiting(fish, sheet) }
+  claim if result is some(position) { is_waiting(survey.log.all[position], sheet) }
+
   survey.log.all.find_last_where(fish => fish.counts_on(sheet) and fish.ear_bone == :due)
+}
+
+spec fn is_waiting(fish: Fish, sheet: Sheet) -> Bool {
+  fish.sheet == sheet and fish.ear_bone == :due and not fish.is_struck
 }
 
 fn fish_at(survey: Survey, position: Size) -> Fish {

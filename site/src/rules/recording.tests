@@ -74,3 +74,19 @@ test "a corrected fish takes its ear bone to its new class" {
   expect is_asked(edit survey, 30)
   expect is_asked(edit survey, 31) and not is_asked(edit survey, 31)
 }
+
+test "a confirmed odd fish that's struck out still keeps its envelope from the next fish" {
+  var survey = small_survey()
+  record(edit survey, first_sheet, reading(30, 400, is_confirmed: true))
+  answer_ear_bone(edit survey, 0, 7)
+  set_struck(edit survey, 0, true)
+  record(edit survey, first_sheet, reading(30, 280))
+  expect answer_ear_bone(edit survey, 1, 7) fails :envelope_taken(7, 0)
+}
+
+test "a large fish whose ear bone is missed stays large" {
+  var survey = small_survey()
+  record(edit survey, first_sheet, Reading { ..reading(30, 280), grade: :large })
+  answer_ear_bone(edit survey, 0, none)
+  expect survey.log.all.map(it => (it.grade, it.ear_bone)) == [(:large, :missed)]
+}

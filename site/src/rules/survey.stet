@@ -35,6 +35,15 @@ pub type Survey {
 
 pub Survey is Json
 
+// Every other fish is as it was, and so is all the rest of the survey.
+pub spec fn changes_only_fish_at(position: Size, before: Survey, after: Survey) -> Bool {
+  identical(after, Survey { ..before, log: after.log })
+    and after.log.all.size == before.log.all.size
+    and every at in 0..before.log.all.size {
+      at == position or after.log.all[at] == before.log.all[at]
+    }
+}
+
 // `gone` means that what was to be changed isn't there, as when another tab has removed it.
 pub type SurveyRefusal = gone | haul_number_taken | species_name_taken | in_use
 
