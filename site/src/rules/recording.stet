@@ -5,7 +5,7 @@ import ./fish_log { is_anothers }
 import ./plausibility { Doubt, doubt_about }
 import ./sheet { Grade, Sheet }
 import ./species { Species }
-import ./survey { Survey, SurveyRefusal, changes_only_fish_at }
+import ./survey { Survey, SurveyRefusal, changes_only_fish, changes_only_fish_at }
 import ./targets { needs_ear_bone }
 import ./units { Measurement }
 
@@ -16,6 +16,7 @@ pub data Reading { grade: Grade, measurement: Measurement, is_confirmed: Bool = 
 
 pub fn record(edit survey: Survey, sheet: Sheet, reading: Reading) {
   spec before = old survey.log.all
+  claim changes_only_fish(old survey, survey)
   claim if fails { survey.log.all == before }
   claim if old survey.has(sheet) and old survey.species.get(sheet.species) is some(species) {
     // A doubtful fish is taken only once it's confirmed, and any other is taken at once.
@@ -61,6 +62,9 @@ fn examine(survey: Survey, sheet: Sheet, reading: Reading) -> Fish {
 
 // A changed measurement is queried as a new one is, and may land in a class that's short.
 pub fn correct(edit survey: Survey, position: Size, reading: Reading, envelope: Envelope?) {
+  claim succeeds == can_correct(old survey, position, reading, envelope)
+  claim if fails { identical(survey, old survey) }
+  claim changes_only_fish_at(position, old survey, survey)
   claim if succeeds {
     survey.log.all.get(position) is some(now)
       and (now.grade, now.measurement, now.envelope())
@@ -73,6 +77,18 @@ pub fn correct(edit survey: Survey, position: Size, reading: Reading, envelope: 
     survey.log.all[position].confirmed
         == doubt_about(reading.measurement, survey.species[was.sheet.species])
       and (reading.is_confirmed or survey.log.all[position].confirmed is none)
+  }
+
+  // It stays on its sheet, struck out or not, and keeps its flag unless it's measured anew.
+  claim if succeeds and old survey.log.all.get(position) is some(was) {
+    survey.log.all.get(position) is some(now)
+      and (now.sheet, now.is_struck) == (was.sheet, was.is_struck)
+      and (now.measurement != was.measurement or now.confirmed == was.confirmed)
+  }
+
+  claim if succeeds and envelope is none {
+    survey.log.all[position].ear_bone
+      == ear_bone_with_no_envelope(old survey, old survey.log.all[position], reading.measurement)
   }
 
   before = fish_at(survey, position)
@@ -88,6 +104,28 @@ pub fn correct(edit survey: Survey, position: Size, reading: Reading, envelope: 
   }
 
   survey.replace_fish(position, fish)
+}
+
+spec fn can_correct(survey: Survey, position: Size, reading: Reading, envelope: Envelope?) -> Bool {
+  was = survey.log.all.get(position) else return false
+  if is_anothers(envelope, survey.log.all, position) { return false }
+  if reading.measurement == was.measurement { return true }
+
+  doubt = doubt_about(reading.measurement, survey.species[was.sheet.species])
+  was.confirmed is none and (doubt is none or reading.is_confirmed)
+}
+
+// A corrected fish is asked for its ear bone only if that hasn't been tried for already.
+spec fn ear_bone_with_no_envelope(survey: Survey, was: Fish, measurement: Measurement) -> EarBone {
+  if was.ear_bone is not :due | :not_needed { return :missed }
+  if measurement == was.measurement { return was.ear_bone }
+
+  species = survey.species[was.sheet.species]
+  if needs_ear_bone(measurement.length, survey.log.all, was.sheet, species) {
+    :due
+  } else {
+    :not_needed
+  }
 }
 
 // Answers the request for a fish's ear bone, with no envelope if it couldn't be collected. An

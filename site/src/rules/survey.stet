@@ -35,9 +35,14 @@ pub type Survey {
 
 pub Survey is Json
 
-// Every other fish is as it was, and so is all the rest of the survey.
-pub spec fn changes_only_fish_at(position: Size, before: Survey, after: Survey) -> Bool {
+// The name, species, hauls and baskets are as they were.
+pub spec fn changes_only_fish(before: Survey, after: Survey) -> Bool {
   identical(after, Survey { ..before, log: after.log })
+}
+
+// Every other fish is as it was too.
+pub spec fn changes_only_fish_at(position: Size, before: Survey, after: Survey) -> Bool {
+  changes_only_fish(before, after)
     and after.log.all.size == before.log.all.size
     and every at in 0..before.log.all.size {
       at == position or after.log.all[at] == before.log.all[at]
