@@ -55,6 +55,9 @@ pub type SurveyRefusal = gone | haul_number_taken | species_name_taken | in_use
 pub fn Survey.new(take name: SurveyName) -> Survey { Survey { name } }
 
 pub fn Survey.with_species(take name: SurveyName, all_species: [Species]) -> Survey {
+  claim result.name == name and identical(result.species.values(), all_species)
+  claim result.hauls.is_empty() and result.baskets.is_empty() and result.log.all.is_empty()
+
   var survey = Survey(name)
   for species in all_species {
     id = SpeciesId(survey.new_id())
@@ -64,7 +67,11 @@ pub fn Survey.with_species(take name: SurveyName, all_species: [Species]) -> Sur
   survey
 }
 
-pub fn Survey.rename(edit self, take name: SurveyName) { @name = name }
+pub fn Survey.rename(edit self, take name: SurveyName) {
+  claim identical(self, Survey { ..old self, name })
+
+  @name = name
+}
 
 pub fn Survey.has(self, sheet: Sheet) -> Bool {
   @hauls.has(sheet.haul) and @species.has(sheet.species)
@@ -72,6 +79,18 @@ pub fn Survey.has(self, sheet: Sheet) -> Bool {
 
 // Changes the haul that has this id, or adds one if there's no id.
 pub fn Survey.save_haul(edit self, id: HaulId?, take haul: Haul) -> HaulId {
+  spec is_free = every other_id, other in old @hauls {
+    other_id == id or other.number != (old haul).number
+  }
+
+  claim succeeds == (is_free and is_new_or_in(id, old @hauls))
+  claim identical(self, Survey { ..old self, hauls: @hauls, last_id: @last_id })
+  claim if fails {
+    identical(self, old self)
+  } else {
+    is_saved(haul, id, result, old @hauls, @hauls)
+  }
+
   if id is some(known) and not @hauls.has(known) { fail SurveyRefusal.gone }
   if @hauls.any((other_id, other) => other_id != id and other.number == haul.number) {
     fail SurveyRefusal.haul_number_taken
@@ -84,6 +103,18 @@ pub fn Survey.save_haul(edit self, id: HaulId?, take haul: Haul) -> HaulId {
 
 // Changes the species that has this id, or adds one if there's no id.
 pub fn Survey.save_species(edit self, id: SpeciesId?, take species: Species) -> SpeciesId {
+  spec is_free = every other_id, other in old @species {
+    other_id == id or unicode.name_key(other.name) != unicode.name_key((old species).name)
+  }
+
+  claim succeeds == (is_free and is_new_or_in(id, old @species))
+  claim identical(self, Survey { ..old self, species: @species, last_id: @last_id })
+  claim if fails {
+    identical(self, old self)
+  } else {
+    is_saved(species, id, result, old @species, @species)
+  }
+
   if id is some(known) and not @species.has(known) { fail SurveyRefusal.gone }
   name = unicode.name_key(species.name)
   if @species.any((other_id, other) => other_id != id and unicode.name_key(other.name) == name) {
@@ -95,17 +126,53 @@ pub fn Survey.save_species(edit self, id: SpeciesId?, take species: Species) -> 
   saved_id
 }
 
+spec fn is_new_or_in<K: Key, V>(id: K?, entries: Map<K, V>) -> Bool {
+  if id is some(known) { entries.has(known) } else { true }
+}
+
+// The value is under the id that was given, or else under an unused one, and no other has changed.
+spec fn is_saved<K: Key, V>(
+  value: V,
+  id: K?,
+  saved_id: K,
+  before: Map<K, V>,
+  after: Map<K, V>,
+) -> Bool {
+  (if id is none { not before.has(saved_id) } else { id == saved_id })
+    and after.get(saved_id) is some(saved)
+    and identical(saved, value)
+    and keeps_all_but(saved_id, before, after)
+}
+
+spec fn keeps_all_but<K: Key, V>(id: K, before: Map<K, V>, after: Map<K, V>) -> Bool {
+  every other: K {
+    other == id or identical(after.get(other), before.get(other))
+  }
+}
+
 // Whether any fish or basket is on one of these sheets. A fish that's struck out is still on its.
 pub fn Survey.has_entries(self, is_wanted: fn(Sheet) -> Bool) -> Bool {
   @baskets.any(basket => is_wanted(basket.sheet)) or @log.all.any(fish => is_wanted(fish.sheet))
 }
 
 pub fn Survey.remove_haul(edit self, id: HaulId) {
+  claim fails
+    == (@baskets.any(it => it.sheet.haul == id) or @log.all.any(it => it.sheet.haul == id))
+  claim identical(self, Survey { ..old self, hauls: @hauls })
+  claim if fails { identical(self, old self) } else { not @hauls.has(id) }
+  claim keeps_all_but(id, old @hauls, @hauls)
+
   if @has_entries(sheet => sheet.haul == id) { fail SurveyRefusal.in_use }
   @hauls.retain((other, _) => other != id)
 }
 
 pub fn Survey.remove_species(edit self, id: SpeciesId) {
+  claim fails
+    == (@baskets.any(it => it.sheet.species == id) or @log.all.any(it => it.sheet.species == id))
+  claim identical(self, Survey { ..old self, species: @species })
+  claim if fails { identical(self, old self) } else { not @species.has(id) }
+  claim keeps_all_but(id, old @species, @species)
+
   if @has_entries(sheet => sheet.species == id) { fail SurveyRefusal.in_use }
   @species.retain((other, _) => other != id)
 }
