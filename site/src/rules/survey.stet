@@ -31,6 +31,9 @@ pub type Survey {
   // A new haul or species never takes the id, and so the fish, of another.
   claim every id, _ in @hauls { Int(id) <= @last_id }
   claim every id, _ in @species { Int(id) <= @last_id }
+  // No two baskets share an id, or ticking or removing one would reach the other.
+  claim every basket in @baskets { Int(basket.id) <= @last_id }
+  claim every at in 1..@baskets.size { Int(@baskets[at - 1].id) < Int(@baskets[at].id) }
   claim every method { keeps_the_record(old @log.all, @log.all) }
 
 pub Survey is Json
@@ -184,17 +187,45 @@ pub fn Survey.add_basket(
   weight: BasketWeight,
   is_sample: Bool,
 ) {
+  claim succeeds == old @has(sheet)
+  claim identical(self, Survey { ..old self, baskets: @baskets, last_id: @last_id })
+  claim if fails {
+    identical(self, old self)
+  } else {
+    @baskets == old @baskets + [Basket { id: BasketId(@last_id), sheet, grade, weight, is_sample }]
+  }
+
   if not @has(sheet) { fail SurveyRefusal.gone }
   id = BasketId(@new_id())
   @baskets.push(Basket { id, sheet, grade, weight, is_sample })
 }
 
 pub fn Survey.set_sampled(edit self, id: BasketId, is_sample: Bool) {
+  claim succeeds == old @baskets.any(basket => basket.id == id)
+  claim identical(self, Survey { ..old self, baskets: @baskets })
+  claim @baskets.size == old @baskets.size
+  claim every at, was in old @baskets {
+    @baskets[at] == if was.id == id { Basket { ..was, is_sample } } else { was }
+  }
+
   position = @baskets.find_where(basket => basket.id == id) else fail SurveyRefusal.gone
   @baskets[position].is_sample = is_sample
 }
 
-pub fn Survey.remove_basket(edit self, id: BasketId) { @baskets.retain(basket => basket.id != id) }
+pub fn Survey.remove_basket(edit self, id: BasketId) {
+  claim identical(self, Survey { ..old self, baskets: @baskets })
+  claim @baskets == old @baskets.filter(basket => basket.id != id)
+
+  // It never takes a second basket with it.
+  claim @baskets.size >= old @baskets.size - 1
+
+  prove every later in 0..@baskets.size {
+    every earlier in 0..later { Int(@baskets[earlier].id) < Int(@baskets[later].id) }
+  }
+
+  prove @baskets.count(basket => basket.id == id) <= 1
+  @baskets.retain(basket => basket.id != id)
+}
 
 pub fn Survey.add_fish(edit self, fish: Fish) {
   if not @has(fish.sheet) { fail SurveyRefusal.gone }

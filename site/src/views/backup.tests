@@ -32,6 +32,9 @@ test "a backup that's cut short or breaks a rule isn't opened" {
     Text(sound.first_bytes(200)),
     sound.replace(`"collected":12`, `"collected":11`),
     sound.replace(`"haul":2`, `"haul":99`),
+    // Two baskets share an id, or one has the id that the next will be given.
+    sound.replace(`"id":4`, `"id":3`),
+    sound.replace(`"id":10`, `"id":11`),
   )
   expect damaged != sound
 
