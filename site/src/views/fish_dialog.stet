@@ -29,6 +29,14 @@ pub view FishDialog(position: Size, fish: Fish, species: Species, on.close) {
   var queried: (Correction, Doubt)? = none
   var problem: Text? = none
 
+  // A queried correction holds the fish's envelope and grade as they were, so confirming it would
+  // undo what another tab has done since.
+  task withdraw_stale_query {
+    restart on @saved
+
+    @queried = none
+  }
+
   fn submit(change: Edit<Correction>) { save(change.over(@saved), false) }
 
   fn save(correction: Correction, is_confirmed: Bool) {

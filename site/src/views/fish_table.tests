@@ -1,4 +1,4 @@
-import test_tabs { css }
+import test_tabs { css, open_tab }
 import ../deck { measure, open_survey, rows_of }
 import ../rules/fixtures { sorted_survey }
 
@@ -88,4 +88,26 @@ test "regrading the latest fish doesn't change the grade of the next" {
   tab.click("Save fish")
   measure(tab, "30", "280")
   expect rows_of(tab, ".fish-table")[0] == "7 | Large | 30.0 | 280.0 |  |  | "
+}
+
+test "a correction that waits at its query doesn't erase the envelope that another tab has given" {
+  tab = open_survey(survey: sorted_survey())
+  other = open_tab("/")
+  tab.click("Correct fish 2")
+  tab.type("Weight in g", "900")
+  tab.click("Save fish")
+  expect tab.is_visible("Confirm as entered")
+
+  other.click("Correct fish 2")
+  other.type("Envelope number", "77")
+  other.type("Size grade", "Large")
+  other.click("Save fish")
+  expect not tab.is_visible("Confirm as entered")
+
+  // The first press only shows what the other tab changed.
+  tab.click("Save fish")
+  expect not tab.is_visible("Confirm as entered")
+  tab.click("Save fish")
+  tab.click("Confirm as entered")
+  expect rows_of(other, ".fish-table")[3] == "2 | Large | 20.9 | 900.0 | 77 | confirmed heavy | "
 }
