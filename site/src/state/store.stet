@@ -20,14 +20,16 @@ pub live survey = @slot.value
 pub live is_unreadable = @slot.is_unreadable
 pub live has_save_failed = @slot.has_failed
 
-// An Undo that's waiting uses this to tell that its survey has gone.
-pub var times_replaced = 0
+// An Undo that's waiting uses this to tell that its survey has gone, whichever tab replaced it.
+live replacements = storage.slot("replacements", 0, area: :unsent, shows_notice: false)
+
+pub live times_replaced = @replacements.value
 
 pub fn saved_text() -> Text { Storage.get(:unsent, storage_key) else "" }
 
 pub fn replace_survey(replacement: Survey) {
   @slot.set(replacement)
-  @times_replaced += 1
+  @replacements.set(@times_replaced + 1)
 }
 
 pub fn rename(name: SurveyName) { @slot.change(it => it.rename(name)) }

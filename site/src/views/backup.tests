@@ -44,12 +44,13 @@ test "a backup that's cut short or breaks a rule isn't opened" {
   expect saved_survey(tab).log.all.is_empty()
 }
 
-test "Undo doesn't put a basket into a survey that has replaced its own" {
+test "Undo doesn't put a basket into a survey that has replaced its own, in any tab" {
   tab = open_survey(survey: sorted_survey())
+  replacing = if each(true, false) { tab } else { open_tab("/") }
   tab.click("Weigh baskets")
   tab.click("Remove small basket 1")
-  open_backup(tab, json.encode(sorted_survey()))
-  tab.click("Erase and open")
+  open_backup(replacing, json.encode(sorted_survey()))
+  replacing.click("Erase and open")
   tab.click("Undo")
   expect saved_survey(tab) == sorted_survey()
 }

@@ -1,4 +1,4 @@
-import test_tabs { css }
+import test_tabs { css, open_tab }
 import ../deck { open_survey, weigh }
 import ../rules/fixtures { mixed_survey }
 
@@ -37,6 +37,16 @@ test "a basket that's removed by mistake can be put back" {
   expect tab.texts(css("li strong")) == ["8 kg"]
   tab.click("Undo")
   expect tab.texts(css(".grade-small dd")) == ["12 kg", "4 kg", "×3.00"]
+}
+
+test "Undo still works after another tab has added to the survey" {
+  (tab, other) = (open_survey(), open_tab("/"))
+  for open in [tab, other] { open.click("Weigh baskets") }
+  weigh(tab, "Small", "4")
+  tab.click("Remove small basket 1")
+  weigh(other, "Large", "8")
+  tab.click("Undo")
+  expect other.texts(css("li strong")) == ["4 kg", "8 kg"]
 }
 
 test "a sheet shows no basket from another haul or species" {
