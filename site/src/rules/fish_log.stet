@@ -71,6 +71,8 @@ fn FishLog.check_envelope(self, fish: Fish, position: Size) {
 }
 
 pub fn FishLog.positions_where(self, is_wanted: fn(Fish) -> Bool) -> List<Size> {
+  claim result == range_list(0, @all.size).filter(at => is_wanted(@all[at]))
+
   var positions = List<Size>()
   for position, fish in @all {
     if is_wanted(fish) { positions.push(position) }

@@ -88,6 +88,14 @@ pub fn Sample.gap(self) -> Gap? {
   claim (result is some(:no_sample_basket | :no_fish))
     == (@sampled <= 0 or @measurements.is_empty())
 
+  // So is one whose fish weigh over a tenth more or less than their baskets.
+  spec fish_tenths = @measurements.sum(it => it.weight).units
+  spec basket_grams = @sampled.units
+  claim if @sampled > 0 and not @measurements.is_empty() {
+    (result == :fish_too_light) == (fish_tenths < 9 * basket_grams)
+      and (result == :fish_too_heavy) == (fish_tenths > 11 * basket_grams)
+  }
+
   if @sampled <= 0 { return :no_sample_basket }
   if @count() == 0 { return :no_fish }
 
