@@ -4,17 +4,28 @@ import site
 import widgets/dialog
 import widgets/toasts
 import widgets/tooltips
+import ./rules/recording
+import ./rules/survey { Survey }
 import ./state/chime
 import ./state/store
 import ./views/backup { SaveFailure, UnreadableSurvey }
 import ./views/envelopes_screen { EnvelopesScreen }
 import ./views/files_screen { FilesScreen }
 import ./views/haul_screen { HaulScreen }
-import ./views/new_survey { ExampleNotice }
+import ./views/new_survey { ExampleNotice, NewSurveyDialog }
 import ./views/protocol_screen { ProtocolScreen }
 
 // A boat is often out of reach of any network.
 const config = site.Config { base: "./", offline: site.Offline {} }
+
+// No screen, now or later, reaches a fish except through the four changes that recording proves.
+claim never uses Survey.add_fish except [recording.record]
+claim never uses Survey.replace_fish except [recording.correct, recording.answer_ear_bone, recording.set_struck]
+
+// The record is erased only after a yes, or from the dialog that says what a new survey erases.
+claim before store.replace_survey(_) { dialog.confirm returned true }
+claim never uses store.start_new_survey except [NewSurveyDialog]
+claim never uses store.overwrite except [store.replace_survey, store.start_new_survey]
 
 type Screen = haul | envelopes | protocol | files
 

@@ -123,3 +123,8 @@ pub FishLog is StandIn {
     FishLog { all }
   }
 }
+
+// Saving loses nothing, not even a fish that's struck out.
+pub proof fn a_saved_log_reads_back(log: FishLog) {
+  claim FishLog.from_stand_in(log.stand_in()) == log
+}

@@ -281,3 +281,7 @@ pub fn Survey.estimate_for(self, sheet: Sheet) -> Estimate {
   species = @species.get(sheet.species) else return Estimate { samples: [], classes: [] }
   estimate(@baskets, @log.all, sheet, species.class_width)
 }
+
+pub proof fn a_saved_survey_reads_back(survey: Survey) {
+  claim json.try_decode<Survey>(json.encode(survey)) == survey
+}

@@ -18,7 +18,7 @@ pub view ExampleNotice() {
 
 pub view NewSurveyDialog(on.close) {
   fn start(name: SurveyName) {
-    store.replace_survey(Survey.with_species(name, store.survey.species.values()))
+    store.start_new_survey(name)
     place.start_over()
     on.close()
   }
