@@ -1,4 +1,5 @@
 import ./fixtures { cubefish, sized }
+import ./species { starting_species }
 
 test "a weight is queried once it's more than the tolerance from the typical one" {
   // 30% of 270 g is 81 g.
@@ -32,4 +33,13 @@ test "the most extreme species and fish can still be judged" {
   giant = Species { ..cubefish(), coefficient: 1.0, exponent: 4.0, longest: 999.9 }
   expect doubt_about(sized(999.9, 2_000_000), giant) == :too_light
   expect doubt_about(sized(0.1, 0.1), giant) is none
+}
+
+// The claims about a query take the typical weight on trust, and a cubefish's exponent is whole.
+test "a typical weight is a × length^b, to the nearest tenth of a gram" {
+  expect starting_species().map(it => typical_weight(it, 6.3)) == [2.1, 2.1, 1.8, 2.4, 1.6, 1.6]
+  expect starting_species().map(it => typical_weight(it, 34.7))
+    == [396.3, 408.2, 325.6, 417.1, 353.7, 351.2]
+  expect starting_species().map(it => typical_weight(it, 148.9))
+    == [34675.2, 36770.8, 28080.1, 33933.2, 35284.9, 35549.5]
 }

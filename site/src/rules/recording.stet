@@ -18,7 +18,8 @@ pub fn record(edit survey: Survey, sheet: Sheet, reading: Reading) {
   spec before = old survey.log.all
   claim changes_only_fish(old survey, survey)
   claim if fails { survey.log.all == before }
-  claim if old survey.has(sheet) and old survey.species.get(sheet.species) is some(species) {
+  claim if old survey.hauls.has(sheet.haul)
+      and old survey.species.get(sheet.species) is some(species) {
     // A doubtful fish is taken only once it's confirmed, and any other is taken at once.
     succeeds == (reading.is_confirmed or doubt_about(reading.measurement, species) is none)
   }

@@ -187,7 +187,7 @@ pub fn Survey.add_basket(
   weight: BasketWeight,
   is_sample: Bool,
 ) {
-  claim succeeds == old @has(sheet)
+  claim succeeds == (old @hauls.has(sheet.haul) and old @species.has(sheet.species))
   claim identical(self, Survey { ..old self, baskets: @baskets, last_id: @last_id })
   claim if fails {
     identical(self, old self)
