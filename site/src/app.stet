@@ -20,7 +20,12 @@ const config = site.Config { base: "./", offline: site.Offline {} }
 
 // No screen, now or later, reaches a fish except through the four changes that recording proves.
 claim never uses Survey.add_fish except [recording.record]
-claim never uses Survey.replace_fish except [recording.correct, recording.answer_ear_bone, recording.set_struck]
+
+claim never uses Survey.replace_fish except [
+  recording.correct,
+  recording.answer_ear_bone,
+  recording.set_struck,
+]
 
 // The record is erased only after a yes, or from the dialog that says what a new survey erases.
 claim before store.replace_survey(_) { dialog.confirm returned true }

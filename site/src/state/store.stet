@@ -30,7 +30,9 @@ pub fn saved_text() -> Text { Storage.get(:unsent, storage_key) else "" }
 pub fn replace_survey(replacement: Survey) { overwrite(replacement) }
 
 // It keeps the protocol, and nothing else.
-pub fn start_new_survey(name: SurveyName) { overwrite(Survey.with_species(name, @survey.species.values())) }
+pub fn start_new_survey(name: SurveyName) {
+  overwrite(Survey.with_species(name, @survey.species.values()))
+}
 
 fn overwrite(replacement: Survey) {
   @slot.set(replacement)

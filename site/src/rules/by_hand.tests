@@ -1,0 +1,70 @@
+// A sheet's figures, worked out slowly from its fish and baskets. It calls none of the code that
+// it's compared with, so that one slip can't change both.
+import ./fish { Fish }
+import ./sample { Estimated }
+import ./sheet { Grade, Sheet }
+import ./survey { Survey }
+import ./units { Centimeters, Kilograms }
+
+// One grade's weights, and its fish that aren't struck out.
+pub data Pile { grade: Grade, caught: Kilograms, sampled: Kilograms, fish: List<Fish> }
+
+// A length class, including both its ends.
+pub data Span { from: Centimeters, to: Centimeters }
+
+pub fn piles_on(survey: Survey, sheet: Sheet) -> List<Pile> {
+  var piles = Grade.all.map(grade => Pile { grade, caught: 0, sampled: 0, fish: [] })
+  for basket in survey.baskets.filter(it => it.sheet == sheet) {
+    piles[Int(basket.grade)].caught += basket.weight
+    if basket.is_sample { piles[Int(basket.grade)].sampled += basket.weight }
+  }
+
+  for fish in survey.log.all {
+    if fish.sheet == sheet and not fish.is_struck { piles[Int(fish.grade)].fish.push(fish) }
+  }
+
+  piles.filter(pile => pile.caught > 0 or pile.fish.size > 0)
+}
+
+// Returns the classes in which a fish was measured, from the shortest.
+pub fn spans_on(survey: Survey, sheet: Sheet) -> List<Span> {
+  width: Centimeters = match survey.species[sheet.species].class_width {
+    :half_cm => 0.5
+    :one_cm => 1
+    :two_cm => 2
+    :five_cm => 5
+  }
+
+  piles = piles_on(survey, sheet)
+  spans = List.filled_by(2000, at => Span { from: width * at, to: width * (at + 1) - 0.1 })
+  spans.filter(span => piles.any(pile => pile.count_in(span) > 0))
+}
+
+pub fn Pile.count_in(self, span: Span) -> Int {
+  @fish.count(it => span.from <= it.measurement.length <= span.to)
+}
+
+pub fn Pile.raise(self, count: Int) -> Estimated? {
+  if @sampled == 0 { return none }
+  Estimated.from_ratio(count * @caught.units, @sampled.units, :half_up)
+}
+
+pub fn is_unfinished(piles: [Pile]) -> Bool {
+  piles.any(pile => pile.sampled == 0 or pile.fish.is_empty())
+}
+
+pub fn envelope_of(fish: Fish) -> Text {
+  if fish.ear_bone is :collected(number) { "{number}" } else { "" }
+}
+
+pub fn notes_on(fish: Fish) -> Text {
+  notes = [
+    (fish.confirmed == :too_heavy, "confirmed heavy"),
+    (fish.confirmed == :too_light, "confirmed light"),
+    (fish.confirmed == :too_long, "confirmed long"),
+    (fish.ear_bone == :due and not fish.is_struck, "ear bone due"),
+    (fish.ear_bone == :missed, "ear bone missed"),
+    (fish.is_struck, "struck out"),
+  ]
+  notes.filter(note => note.0).map(note => note.1).join(", ")
+}
