@@ -2,6 +2,7 @@
 import json
 import test_tabs { BrowserTab, css, open_tab }
 import ./rules/fixtures { cubefish, first_sheet, small_survey }
+import ./rules/sheet { Sheet }
 import ./rules/species { Species }
 import ./rules/survey { Survey }
 
@@ -10,6 +11,11 @@ pub fn open_survey(survey: Survey = small_survey()) -> BrowserTab {
   tab.store(:unsent, "survey", json.encode(survey))
   tab.reload()
   tab
+}
+
+pub fn open_sheet(tab: BrowserTab, survey: Survey, sheet: Sheet) {
+  tab.type("Open a haul", "Haul {survey.hauls[sheet.haul].number}")
+  tab.click(css(".species-picker button", text: survey.species[sheet.species].name))
 }
 
 // For the tests that aren't about ear bones.

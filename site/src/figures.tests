@@ -1,0 +1,117 @@
+// No claim says what a view draws, so these read random surveys back from the screen.
+import test_tabs { BrowserTab, css }
+import ./deck { open_sheet, open_survey, rows_of }
+import ./rules/by_hand { Pile, Span, envelope_of, is_unfinished, notes_on, piles_on, spans_on }
+import ./rules/sample { Estimated }
+import ./rules/sheet { Sheet }
+import ./rules/survey { Survey }
+import ./rules/varied { all_sheets, varied_survey }
+
+with test_tabs
+
+// Each takes a second or two in each test.
+const survey_count = 10
+
+fn total_of(piles: [Pile]) -> Estimated { piles.sum(pile => pile.raise(pile.fish.size) else 0) }
+
+fn mean_length_of(piles: [Pile]) -> F64 {
+  scaled = piles.filter(pile => pile.sampled > 0)
+  fish = scaled.flat_map(
+    pile => pile.fish.map(it => (F64(it.measurement.length), F64(pile.caught) / F64(pile.sampled)))
+  )
+  fish.sum(((length, times)) => length * times) / fish.sum(((_, times)) => times)
+}
+
+fn class_row(span: Span, piles: [Pile]) -> Text {
+  shares = piles.map(pile => pile.raise(pile.count_in(span)) else 0)
+  var figures: List<Estimated> = if piles.size > 1 { copy shares } else { [] }
+  figures.push(shares.sum())
+  cells = figures.map(it => if it == 0 { Text("–") } else { "{it}" })
+  "{span.from}–{span.to} | {piles.sum(pile => pile.count_in(span))} | {cells.join(" | ")}"
+}
+
+// Whether a figure such as "1,204.5 cm" is this value, to the nearest step.
+fn is_rounded(shown: Str, value: F64, step: F64) -> Bool {
+  number = shown.cut(' ').0.replace(",", "").to_float() else return false
+  (number - value).abs() <= step * 0.500001
+}
+
+test "each sheet's estimate is the one worked out by hand" {
+  survey = varied_survey(each(0..survey_count))
+  tab = open_survey(survey: survey)
+  tab.click("Scale up")
+  for sheet in all_sheets(survey) {
+    open_sheet(tab, survey, sheet)
+    piles = piles_on(survey, sheet)
+    expect rows_of(tab, ".class-table") == spans_on(survey, sheet).map(it => class_row(it, piles))
+    if piles.is_empty() { continue }
+
+    (total, caught) = (total_of(piles), F64(piles.sum(pile => pile.caught)))
+    figures = tab.texts(css(".stats dd"))
+    expect is_rounded(figures[0], F64(total), 1.0) and is_rounded(figures[1], caught, 0.001)
+    expect if total == 0 {
+      figures.size == 2
+    } else {
+      is_rounded(figures[2], mean_length_of(piles), 0.1)
+    }
+
+    expect tab.is_visible("Fish, so far") == is_unfinished(piles)
+    expect tab.texts(css(".sum strong"))
+      == piles.filter_map(it => it.raise(it.fish.size)).map(it => "{it}")
+
+    name = survey.species[sheet.species].name
+    summary = "{name} | {caught} kg | {piles.sum(it => it.fish.size)} | {total} | "
+    expect rows_of(tab, ".catch-table").count(row => row.starts_with(summary)) == 1
+  }
+}
+
+fn ear_bones_in(span: Span, survey: Survey, sheet: Sheet) -> Int {
+  is_shared = survey.species[sheet.species].target_scope == :survey
+  sheets =
+    all_sheets(survey).filter(it => it == sheet or (is_shared and it.species == sheet.species))
+  fish = sheets.flat_map(it => piles_on(survey, it)).flat_map(pile => pile.fish)
+  fish.count(it => envelope_of(it) != "" and span.from <= it.measurement.length <= span.to)
+}
+
+test "each sheet's tally, chart and request are for just the fish that count" {
+  survey = varied_survey(each(0..survey_count))
+  tab = open_survey(survey: survey)
+  for sheet in all_sheets(survey) {
+    open_sheet(tab, survey, sheet)
+    piles = piles_on(survey, sheet)
+    for span in spans_on(survey, sheet) {
+      tip = "{span.from}–{span.to} cm: {ear_bones_in(span, survey, sheet)} of 2 ear bones"
+      expect tab.texts(css(".tally li[data-tip='{tip}'] small"))
+        == ["{piles.sum(it => it.count_in(span))} fish"]
+    }
+
+    fish = piles.flat_map(pile => pile.fish)
+    expect tab.count(css(".dot")) == fish.size
+    expect tab.count(css(".dot.odd")) == fish.count(it => it.confirmed is not none)
+    expect tab.is_visible("Collect an ear bone") == fish.any(it => it.ear_bone == :due)
+  }
+}
+
+test "every fish is in its sheet's record as it was entered, and every envelope is listed" {
+  survey = varied_survey(each(0..survey_count))
+  var records = Map<Sheet, List<Text>>(), envelopes = List<Text>()
+  for at, fish in survey.log.all {
+    size = "{fish.measurement.length} | {fish.measurement.weight}"
+    (envelope, notes) = (envelope_of(fish), notes_on(fish))
+    records.get_or_insert(fish.sheet, [])
+      .insert(0, "{at + 1} | {fish.grade.label} | {size} | {envelope} | {notes} | ")
+    place = "{survey.hauls[fish.sheet.haul].number} | {survey.species[fish.sheet.species].name}"
+    if envelope != "" {
+      envelopes.push("{envelope} | {place} | {at + 1} | {size} | {notes} | ")
+    }
+  }
+
+  tab = open_survey(survey: survey)
+  for sheet, rows in records {
+    open_sheet(tab, survey, sheet)
+    expect rows_of(tab, ".fish-table") == rows
+  }
+
+  tab.click("Envelopes")
+  expect rows_of(tab, ".fish-table") == envelopes
+}
