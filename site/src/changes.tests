@@ -1,0 +1,164 @@
+// The claims say what each change does, but not which one a control asks for. So each step here is
+// taken on the page, and also made directly to a survey that the saved one then has to equal.
+import random { Rng }
+import test_tabs { BrowserTab, css, open_tab, wait }
+import ./deck { measure, open_sheet, open_survey, saved_survey, weigh }
+import ./rules/haul { Haul }
+import ./rules/plausibility { doubt_about }
+import ./rules/recording {
+  Reading, answer_ear_bone, awaiting_ear_bone, correct, record, set_struck,
+}
+import ./rules/sheet { Grade, Sheet }
+import ./rules/species { Species }
+import ./rules/survey { Survey }
+import ./rules/varied { all_sheets, pick, varied_measurement, varied_survey }
+
+with test_tabs
+
+type Step = new_fish | correction | strike | new_basket | tick | removal | haul | species
+
+// The sheet and grade that a step is about, and the tab in which it's taken.
+data Desk { tab: BrowserTab, sheet: Sheet, grade: Grade }
+
+test "in two tabs, each control makes its own change and no other" {
+  set_time_limit(3m)
+  seed = each(0..6)
+  var survey = varied_survey(seed), rng = random.stream(seed, 1)
+  tabs = [open_survey(survey: survey), open_tab("/")]
+
+  // Only Chromium can chime, and the simulated browser is quicker.
+  tabs[0].click("Chime at each question")
+  for _ in 0..3 {
+    for step in rng.sample(Step.all, Step.all.size) {
+      desk = Desk {
+        tab: pick(edit rng, tabs),
+        sheet: pick(edit rng, all_sheets(survey)),
+        grade: pick(edit rng, Grade.all),
+      }
+
+      open_sheet(desk.tab, survey, desk.sheet)
+      desk.take_step(step, edit survey, edit rng)
+      expect saved_survey(desk.tab) == survey
+
+      // This outlasts a toast.
+      wait(1m)
+    }
+  }
+}
+
+fn Desk.take_step(self, step: Step, edit survey: Survey, edit rng: Rng) {
+  @tab.click(if step is :new_basket | :tick | :removal { "Weigh baskets" } else { "Measure fish" })
+  match step {
+    :new_fish => {
+      @answer_requests(edit survey, edit rng)
+      @add_fish(edit survey, edit rng)
+    }
+    :correction => @correct_fish(edit survey, edit rng)
+    :strike => @strike_fish(edit survey, edit rng)
+    :new_basket => @add_basket(edit survey)
+    :tick | :removal => @change_basket(step, edit survey, edit rng)
+    :haul => @edit_haul(edit survey, edit rng)
+    :species => @edit_species(edit survey, edit rng)
+  }
+}
+
+fn Desk.answer_requests(self, edit survey: Survey, edit rng: Rng) {
+  while awaiting_ear_bone(survey, @sheet) is some(position) {
+    envelope = if rng.chance(0.5) { survey.log.next_envelope() } else { none }
+    @tab.click(if envelope is none { "Couldn't get it" } else { "It's in the envelope" })
+    answer_ear_bone(edit survey, position, envelope)
+    wait(2s)
+  }
+}
+
+fn Desk.add_fish(self, edit survey: Survey, edit rng: Rng) {
+  measurement = varied_measurement(edit rng)
+  is_confirmed = doubt_about(measurement, survey.species[@sheet.species]) is not none
+  @tab.click(css(".segmented button", text: @grade.label))
+  measure(@tab, "{measurement.length}", "{measurement.weight}")
+  if is_confirmed { @tab.click("Confirm as entered") }
+  record(edit survey, @sheet, Reading { grade: @grade, measurement, is_confirmed })
+}
+
+fn Desk.pick_fish(self, survey: Survey, edit rng: Rng) -> Size? {
+  rng.choice(survey.log.positions_where(fish => fish.sheet == @sheet))
+}
+
+// It changes some of the fields, and has to keep the others.
+fn Desk.correct_fish(self, edit survey: Survey, edit rng: Rng) {
+  position = @pick_fish(survey, edit rng) else return
+  fish = survey.log.all[position]
+  var reading = Reading { grade: fish.grade, measurement: fish.measurement }
+  var envelope = fish.envelope()
+  @tab.click("Correct fish {position + 1}")
+  if rng.chance(0.5) {
+    reading.grade = @grade
+    @tab.type("Size grade", @grade.label)
+  }
+
+  if rng.chance(0.3) {
+    envelope = if rng.chance(0.5) { survey.log.next_envelope() } else { none }
+    @tab.type("Envelope number", envelope.map(it => "{it}") else "")
+  }
+
+  if fish.confirmed is none {
+    reading.measurement = varied_measurement(edit rng)
+    reading.is_confirmed =
+      doubt_about(reading.measurement, survey.species[@sheet.species]) is not none
+    @tab.type("Length in cm", "{reading.measurement.length}")
+    @tab.type("Weight in g", "{reading.measurement.weight}")
+  }
+
+  @tab.click("Save fish")
+  if reading.is_confirmed { @tab.click("Confirm as entered") }
+  correct(edit survey, position, reading, envelope)
+}
+
+fn Desk.strike_fish(self, edit survey: Survey, edit rng: Rng) {
+  position = @pick_fish(survey, edit rng) else return
+  was_struck = survey.log.all[position].is_struck
+  @tab.click("{if was_struck { "Restore" } else { "Strike out" }} fish {position + 1}")
+  set_struck(edit survey, position, not was_struck)
+}
+
+fn Desk.add_basket(self, edit survey: Survey) {
+  is_first = not survey.baskets.any(it => it.sheet == @sheet and it.grade == @grade)
+  weigh(@tab, @grade.label, "12.345")
+  survey.add_basket(@sheet, @grade, 12.345, is_first)
+}
+
+fn Desk.change_basket(self, step: Step, edit survey: Survey, edit rng: Rng) {
+  baskets = survey.baskets.filter(it => it.sheet == @sheet and it.grade == @grade)
+  if baskets.is_empty() { return }
+  at = rng.below(baskets.size)
+  (basket, name) = (baskets[at], "{@grade.name} basket {at + 1}")
+  if step == :tick {
+    @tab.click("Sample {name}")
+    return survey.set_sampled(basket.id, not basket.is_sample)
+  }
+
+  @tab.click("Remove {name}")
+  survey.remove_basket(basket.id)
+  if rng.chance(0.5) {
+    @tab.click("Undo")
+    survey.add_basket(@sheet, @grade, basket.weight, basket.is_sample)
+  }
+}
+
+fn Desk.edit_haul(self, edit survey: Survey, edit rng: Rng) {
+  gear = "Trawl {rng.below(100)}"
+  @tab.click("Details")
+  @tab.type("Gear", gear)
+  @tab.click("Save haul")
+  _ = survey.save_haul(@sheet.haul, Haul { ..survey.hauls[@sheet.haul], gear })
+}
+
+fn Desk.edit_species(self, edit survey: Survey, edit rng: Rng) {
+  species = Species { ..survey.species[@sheet.species], tolerance: 5 + rng.below(50) }
+  @tab.click("Protocol")
+  @tab.click("Edit {species.name}")
+  @tab.type("Query a weight off by more than (%)", "{species.tolerance}")
+  @tab.click("Save species")
+  @tab.click("Haul sheet")
+  _ = survey.save_species(@sheet.species, species)
+}
