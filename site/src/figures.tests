@@ -30,6 +30,17 @@ fn class_row(span: Span, piles: [Pile]) -> Text {
   "{span.from}–{span.to} | {piles.sum(pile => pile.count_in(span))} | {cells.join(" | ")}"
 }
 
+fn status_of(piles: [Pile]) -> Str {
+  if is_unfinished(piles) { return "Unfinished" }
+  if piles.any(pile => pile.fish.any(it => it.ear_bone == :due)) { return "Ear bone due" }
+  for pile in piles {
+    (tenths, grams) = (pile.fish.sum(it => it.measurement.weight).units, pile.sampled.units)
+    if (tenths - 10 * grams).abs() > grams { return "Check weights" }
+  }
+
+  "Weights agree"
+}
+
 // Whether a figure such as "1,204.5 cm" is this value, to the nearest step.
 fn is_rounded(shown: Str, value: F64, step: F64) -> Bool {
   number = shown.cut(' ').0.replace(",", "").to_float() else return false
@@ -60,8 +71,8 @@ test "each sheet's estimate is the one worked out by hand" {
       == piles.filter_map(it => it.raise(it.fish.size)).map(it => "{it}")
 
     name = survey.species[sheet.species].name
-    summary = "{name} | {caught} kg | {piles.sum(it => it.fish.size)} | {total} | "
-    expect rows_of(tab, ".catch-table").count(row => row.starts_with(summary)) == 1
+    summary = "{name} | {caught} kg | {piles.sum(it => it.fish.size)} | {total}"
+    expect rows_of(tab, ".catch-table").has("{summary} | {status_of(piles)}")
   }
 }
 

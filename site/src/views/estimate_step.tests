@@ -1,6 +1,6 @@
 import test_tabs { BrowserTab, css }
 import ../deck { measure, number_in, open_survey, rows_of }
-import ../rules/fixtures { first_sheet, sorted_survey }
+import ../rules/fixtures { a_fish, first_sheet, sorted_survey }
 
 with test_tabs
 
@@ -36,6 +36,17 @@ test "the chart stacks each grade's estimate over its length class" {
   expect tab.count(css(".bar rect")) == 4
   expect box_of(tab, ".bar:nth-of-type(2) .grade-small") == [50.0, 5.0, 50.0, 50.0]
   expect box_of(tab, ".bar:nth-of-type(2) .grade-large") == [50.0, 5.0, 42.5, 7.5]
+}
+
+test "a third grade is stacked on both of the others" {
+  var survey = sorted_survey()
+  survey.add_basket(first_sheet, :unsorted, 0.25, true)
+  survey.add_fish(a_fish(30))
+  tab = open_survey(survey: survey)
+  tab.click("Scale up")
+
+  // The class has 1 + 10 + 1.5 fish, on an axis that ends at 20.
+  expect box_of(tab, ".bar:nth-of-type(2) .grade-large") == [50.0, 5.0, 37.5, 7.5]
 }
 
 fn box_of(tab: BrowserTab, selector: Str) -> List<F64> {

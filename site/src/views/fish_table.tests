@@ -1,6 +1,8 @@
 import test_tabs { css, open_tab }
-import ../deck { measure, open_survey, rows_of }
-import ../rules/fixtures { sorted_survey }
+import ../deck { measure, open_survey, rows_of, saved_survey }
+import ../rules/fish { EarBone, Fish }
+import ../rules/fixtures { a_fish, sorted_survey }
+import ../rules/plausibility { Doubt }
 
 with test_tabs
 
@@ -110,4 +112,22 @@ test "a correction that waits at its query doesn't erase the envelope that anoth
   tab.click("Save fish")
   tab.click("Confirm as entered")
   expect rows_of(other, ".fish-table")[3] == "2 | Large | 20.9 | 900.0 | 77 | confirmed heavy | "
+}
+
+test "any kind of fish can be struck out, regraded and restored, and loses nothing else" {
+  fish = Fish {
+    ..a_fish(25, grade: :large),
+    confirmed: each(none, some(Doubt.too_heavy), some(Doubt.too_light), some(Doubt.too_long)),
+    ear_bone: each(EarBone.not_needed, :due, :collected(20), :missed),
+  }
+
+  var survey = sorted_survey()
+  survey.add_fish(fish)
+  tab = open_survey(survey: survey)
+  tab.click("Strike out fish 6")
+  tab.click("Correct fish 6")
+  tab.type("Size grade", "Small")
+  tab.click("Save fish")
+  tab.click("Restore fish 6")
+  expect saved_survey(tab).log.all == sorted_survey().log.all + [Fish { ..fish, grade: :small }]
 }

@@ -1,5 +1,6 @@
 import test_tabs { css, open_tab }
-import ../deck { measure, saved_survey }
+import ../deck { measure, open_survey, saved_survey }
+import ../rules/species { Species, preset }
 
 with test_tabs
 
@@ -23,4 +24,20 @@ test "a new survey says what it erases, and keeps only the species" {
   expect tab.is_visible("No hauls yet") and not tab.is_visible("Start your own survey")
   survey = saved_survey(tab)
   expect survey.name == "Spring cruise" and survey.species.size == 6 and survey.log.all.is_empty()
+}
+
+test "a new survey keeps every figure of a protocol that was edited" {
+  eel = Species {
+    ..preset("Eel", :five_cm, 0.002, 3.1, 120),
+    target: 7,
+    target_scope: :survey,
+    tolerance: 45,
+  }
+
+  tab = open_survey(survey: Survey.with_species("Autumn", [eel]))
+  tab.click("Files")
+  tab.click("New survey")
+  tab.type("Survey name", "Spring")
+  tab.click("Erase and start")
+  expect saved_survey(tab) == Survey.with_species("Spring", [eel])
 }
