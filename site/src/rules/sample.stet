@@ -50,6 +50,11 @@ pub proof fn samples_are_independent(
   spec own_baskets = baskets.filter(it => it.sheet == sheet and it.grade == grade)
   spec own_fish = all_fish.filter(it => it.sheet == sheet and it.grade == grade)
   claim sample_of(baskets, all_fish, sheet, grade) == sample_of(own_baskets, own_fish, sheet, grade)
+
+  // Filtering twice is the same as filtering once. The proof is slow to find that by itself.
+  prove own_baskets.filter(it => it.sheet == sheet and it.grade == grade) == own_baskets
+  prove own_fish.filter(it => it.sheet == sheet and it.grade == grade and not it.is_struck)
+    == all_fish.filter(it => it.sheet == sheet and it.grade == grade and not it.is_struck)
 }
 
 // Returns how many fish in the catch this many measured ones stand for. Without a sample basket
