@@ -24,20 +24,48 @@ Choose **Start your own survey**, check the species under **Protocol**, and add 
 These are proved for the code in site/src/rules, for every call that returns.
 
 - **Each fish falls in exactly one length class.** A class holds the lengths from its lower bound up to the next one's, and a tally loses no fish and counts none twice.
-- **Each envelope number belongs to one fish,** across the whole survey. The number that's suggested is free at the time. A saved list of fish that shares a number isn't loaded.
-- **Large and small fish are scaled separately.** A grade's estimate for a class is its measured fish × the weight caught ÷ the weight sampled, to the nearest tenth. Nothing in another grade, haul or species changes that. If a grade has a sample basket, its estimate is never less than the fish that were measured.
-- **A confirmed odd measurement stays in the record as entered.** No change to a survey alters its length, its weight or its flag, and none shortens the list of fish. Starting a new survey or opening a backup replaces the whole record, after a warning.
+- **Each envelope number belongs to one fish,** across the whole survey. A fish gives its number up only when that's corrected, and never by being struck out. The number that's suggested is free at the time. A saved list of fish that shares a number isn't loaded.
+- **Large and small fish are scaled separately,** in the estimate that the page and the CSV file are given. A grade's estimate for a class is its measured fish × the weight caught ÷ the weight sampled, to the nearest tenth, and the total adds up the grades after scaling each. Nothing in another grade, haul or species changes that. Every basket counts, and so does every fish that isn't struck out, however odd. If a grade has a sample basket, its estimate is never less than the fish that were measured. One that can't be scaled, or whose fish weigh over 10% more or less than their baskets, is flagged.
+- **A confirmed odd measurement stays in the record as entered.** No change to a survey alters its length, its weight or its flag, and none shortens the list of fish. Starting a new survey or opening a backup replaces the whole record.
 - **A doubtful fish is recorded only once it's confirmed,** and so is a doubtful correction. It's doubtful if it's longer than its species' limit, or if its weight is further from the typical one than both the tolerance and one gram. Working out the typical weight, a × length^b, is only tested.
-- **A new fish's ear bone is asked for exactly when its class is short of the target.** Those that were missed or struck out don't count toward it.
+- **A new fish's ear bone is asked for exactly when its class is short of the target.** So is that of a fish whose length or weight is corrected, unless it has been collected or missed already. Those that were missed or struck out don't count toward the target, and the tally counts in the same way.
+- **The text that's saved, or put in a backup, reads back as the same survey.**
+- **Each change alters only what this table says.** It's refused only for the reasons given, or because what it needs has gone, and it then changes nothing.
 
-Everything else is only tested: the totals, mean length and hourly rate, the check of the fish's weights against their baskets', whether a correction asks for an ear bone, all that the page draws, the CSV files, saving, backups and two tabs at once. The page tests read the figures, tables and charts back, and compare them with answers worked out by hand. Neither the sound of the chimes nor the look of a printout has been checked.
+| Change | It alters | It's refused if |
+|-|-|-|
+| Recording a fish | The list of fish, by adding it as entered | It's doubtful and unconfirmed |
+| Answering for an ear bone | That fish's ear bone | None is due, or the envelope is another's |
+| Striking out or restoring | Whether that fish is struck out | |
+| Correcting | That fish's grade, measurement and ear bone, and its flag if the measurement is new | The envelope is another's, or the measurement changes from a confirmed one or to an unconfirmed doubtful one |
+| Adding, ticking or removing a basket | That one basket, or just its tick | |
+| Saving a haul or a species | That haul or species | Its number or name is another's |
+| Removing a haul or a species | That haul or species | It has a basket or a fish |
+| Renaming the survey | Its name | |
+
+The claims in site/src/app.stet cover every screen. None can add or alter a fish except by the table's first four changes, and none can have the survey replaced except after a yes, or from the dialog for a new survey. They don't stop site/src/state/store.stet from gaining another way to overwrite it, or new code from writing straight to the browser's storage.
+
+### Checked as it runs
+
+A saved survey or a backup is refused if a value is out of range, if a fish or a basket has no haul or species, or if its ids could clash. A sum that overflowed would stop with an error, and not give a wrong figure.
+
+### Only tested
+
+The proofs stop at the rules' answers.
+
+- **That each control asks for the right change.** changes.tests takes random steps in two tabs, and compares the saved survey after each.
+- **All that the page draws, and the CSV files.** That includes a class's sum over its grades, the mean length and the hourly rate. Tests read them back for examples that were worked out by hand. figures.tests and rules/reports.tests also compare random surveys' tables and figures with rules/by_hand.tests, a slow version that shares none of their arithmetic.
+- **The rest:** which reason a refusal gives, the hints, the order of hauls and species, the browser's storage, and two tabs at once. A browser has no lock on its storage, so if two tabs save within a few milliseconds, one change may be lost.
+
+Neither the sound of the chimes nor the look of a printout has been checked.
 
 ## What was decided where the brief is silent
 
 - The six starting species have rough North Sea figures that come from no cited source. A real survey has to check them.
 - Light fish and overlong fish are queried, as well as heavy ones. A query may name a likely slip, but never applies it.
 - A mistaken fish is struck out, as on paper. It counts toward nothing, but stays in the record and keeps its envelope. That's also the only way to withdraw a confirmed measurement.
-- Correcting a fish's envelope number frees the old number.
+- Correcting a fish's envelope number frees the old number, and clearing it marks the ear bone as missed.
+- A correction's query is withdrawn if another tab changes that fish's measurement, grade or envelope. Undo doesn't bring a basket back once any tab has replaced the survey.
 - A target counts in each haul, or over the whole survey, as its species' protocol says. Small and large fish share it.
 - A grade with no sample basket or no measured fish is left out of the estimate, and the page says so. It never borrows another grade's rate.
 - Scaling uses the baskets' weights. The page warns if their fish weigh over 10% more or less.
