@@ -50,6 +50,15 @@ test "a confirmed fish is recorded as entered, and not as the hint has it" {
     == ["Last recorded: fish 1, 305 cm, 270 g, confirmed long. No ear bone is needed."]
 }
 
+test "a fish that's too long is asked about its weight too, if that's odd" {
+  tab = open_survey(survey: without_ear_bones())
+  measure(tab, "81", "53000")
+  expect tab.texts(css(".question h2, .question p")) == [
+    "81 cm is unusually long, and 53,000 g is heavy for it",
+    "Cubefish seldom grow past 80 cm. Cubefish of this length usually weigh 3,720.1 g to 6,908.7 g. Is the entry right?",
+  ]
+}
+
 test "changing a queried entry withdraws the query" {
   tab = open_survey(survey: without_ear_bones())
   measure(tab, "30", "400")
