@@ -62,7 +62,7 @@ Neither the sound of the chimes nor the look of a printout has been checked.
 ## What was decided where the brief is silent
 
 - The six starting species have rough North Sea figures that come from no cited source. A real survey has to check them.
-- Light fish and overlong fish are queried, as well as heavy ones. A query may name a likely slip, but never applies it.
+- Light fish and overlong fish are queried, as well as heavy ones. A query names all that's odd about a fish, though one that's too long is flagged only as long. It may name a likely slip, but never applies it.
 - A mistaken fish is struck out, as on paper. It counts toward nothing, but stays in the record and keeps its envelope. That's also the only way to withdraw a confirmed measurement.
 - Correcting a fish's envelope number frees the old number, and clearing it marks the ear bone as missed.
 - A correction's query is withdrawn if another tab changes that fish's measurement, grade or envelope. Undo doesn't bring a basket back once any tab has replaced the survey.

@@ -35,6 +35,7 @@ pub fn expected_range(species: Species, length: Length) -> WeightRange {
   weight_range(typical_weight(species, length), species.tolerance)
 }
 
+// This is the flag that a confirmed fish gets. One that's too long may have an odd weight as well.
 pub fn doubt_about(measurement: Measurement, species: Species) -> Doubt? {
   spec typical = typical_weight(species, measurement.length).units
   spec excess = measurement.weight.units - typical
@@ -48,8 +49,20 @@ pub fn doubt_about(measurement: Measurement, species: Species) -> Doubt? {
   // No tolerance lets twice the typical weight through, for a fish that should weigh over a gram.
   claim if typical > 10 and measurement.weight.units >= typical * 2 { result is not none }
 
-  range = expected_range(species, measurement.length)
   if measurement.length > species.longest { return :too_long }
+  doubt_about_weight(measurement, species)
+}
+
+pub fn doubt_about_weight(measurement: Measurement, species: Species) -> Doubt? {
+  spec typical = typical_weight(species, measurement.length).units
+  spec excess = measurement.weight.units - typical
+
+  // The weight is judged however long the fish is.
+  claim (result == :too_heavy) == (excess > 10 and excess * 100 > typical * species.tolerance)
+  claim (result == :too_light) == (-excess > 10 and -excess * 100 > typical * species.tolerance)
+  claim result != :too_long
+
+  range = expected_range(species, measurement.length)
   if measurement.weight > range.heaviest { return :too_heavy }
   if measurement.weight < range.lightest { return :too_light }
   none

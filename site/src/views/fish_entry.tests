@@ -42,8 +42,9 @@ test "a heavy fish is queried, and Enter doesn't confirm it" {
 test "a confirmed fish is recorded as entered, and not as the hint has it" {
   tab = open_survey(survey: without_ear_bones())
   measure(tab, "305", "270")
-  expect tab.texts(css(".question p"))
-    == ["Cubefish seldom grow past 80 cm. It may be a slip for 30.5 cm. Is the entry right?"]
+  expect tab.texts(css(".question p")) == [
+    "Cubefish seldom grow past 80 cm. Cubefish of this length usually weigh 198,608.5 g to 368,844.1 g. It may be a slip for 30.5 cm. Is the entry right?",
+  ]
   tab.press("y")
   tab.reload()
   expect tab.texts(css(".last-fish"))

@@ -1,4 +1,4 @@
-import ../rules/plausibility { Doubt, Slip, expected_range, likely_slip }
+import ../rules/plausibility { Doubt, Slip, doubt_about_weight, expected_range, likely_slip }
 import ../rules/species { Species }
 import ../rules/units { Measurement }
 import ./question { Question }
@@ -6,34 +6,34 @@ import ./wording { centimeters, grams }
 
 // Asks whether a doubtful measurement is right.
 pub view Query(doubt: Doubt, measurement: Measurement, species: Species, on.answer: Bool) {
+  weight_doubt = doubt_about_weight(measurement, species)
+
   <Question
     class="tone-query"
-    title={headline(doubt, measurement)}
+    title={headline(doubt, weight_doubt, measurement)}
     yes="Confirm as entered"
     no="Measure again"
     on.answer={on.answer(value)}
   >
     <p>
-      {reason(doubt, measurement, species)}
-      if likely_slip(measurement, species) is some(slip) { " {hint(slip)}" }
-      " " <strong>"Is the entry right?"</strong>
+      if doubt == :too_long {
+        "{species.name} seldom grow past {centimeters(species.longest)}. "
+      }
+      if weight_doubt is not none { "{usual_weights(measurement, species)} " }
+      if likely_slip(measurement, species) is some(slip) { "{hint(slip)} " }
+      <strong>"Is the entry right?"</strong>
     </p>
   </Question>
 }
 
-fn headline(doubt: Doubt, measurement: Measurement) -> Text {
-  length = centimeters(measurement.length)
-  match doubt {
-    :too_heavy | :too_light => "{grams(measurement.weight)} is {doubt.label} for {length}"
-    :too_long => "{length} is unusually long"
-  }
+fn headline(doubt: Doubt, weight_doubt: Doubt?, measurement: Measurement) -> Text {
+  (length, weight) = (centimeters(measurement.length), grams(measurement.weight))
+  if doubt != :too_long { return "{weight} is {doubt.label} for {length}" }
+  also = weight_doubt else return "{length} is unusually long"
+  "{length} is unusually long, and {weight} is {also.label} for it"
 }
 
-fn reason(doubt: Doubt, measurement: Measurement, species: Species) -> Text {
-  if doubt == :too_long {
-    return "{species.name} seldom grow past {centimeters(species.longest)}."
-  }
-
+fn usual_weights(measurement: Measurement, species: Species) -> Text {
   range = expected_range(species, measurement.length)
   "{species.name} of this length usually weigh {grams(range.lightest)} to {grams(range.heaviest)}."
 }
