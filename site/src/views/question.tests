@@ -1,5 +1,6 @@
 import test_tabs { BrowserTab, css }
 import ../deck { measure, open_survey, saved_survey }
+import ../rules/fixtures { sorted_survey }
 
 with test_tabs
 
@@ -13,4 +14,46 @@ test "the next fish, typed with Tab between its figures, doesn't confirm a query
   press_all(tab, "3 1 tab 2 8 0 enter")
   expect saved_survey(tab).log.all.is_empty()
   expect tab.texts(css(".question h2")) == ["2,700 g is heavy for 30 cm"]
+}
+
+type Asked = query | ear_bone | correction
+
+fn open_question(asked: Asked) -> BrowserTab {
+  tab = open_survey(survey: sorted_survey())
+  tab.click("Chime at each question")
+  match asked {
+    :query => measure(tab, "30", "2700")
+    :ear_bone => measure(tab, "25", "160")
+    :correction => {
+      tab.click("Correct fish 5")
+      tab.type("Weight in g", "6000")
+      tab.press("enter")
+    }
+  }
+
+  tab
+}
+
+test "no way of typing on at the board answers any question, and Y still does afterward" {
+  tab = open_question(each(Asked.all))
+  (survey, question) = (saved_survey(tab), tab.texts(css(".question h2")))
+  for length in ["9", "3 1 . 5", "3 1 , 5", "3 1 1 backspace"] {
+    for between in ["enter", "tab"] {
+      for ending in ["enter", "tab enter", "enter enter"] {
+        press_all(tab, "{length} {between} 2 8 0 {ending}")
+        expect saved_survey(tab) == survey and tab.texts(css(".question h2")) == question
+      }
+    }
+  }
+
+  tab.press("y")
+  expect saved_survey(tab) != survey
+}
+
+test "someone who has seen a question can still reach its controls with Tab" {
+  tab = open_question(:ear_bone)
+  press_all(tab, each("tab", "3 1 enter tab", "3 1 tab tab"))
+  expect tab.is_focused("Envelope")
+  press_all(tab, "7 tab")
+  expect tab.is_focused("It's in the envelope")
 }
