@@ -5,13 +5,24 @@ import widgets/shortcuts { Command }
 // unseen.
 pub view Question(title: Str, yes: Str, no: Str, children: view(), on.answer: Bool, ...section) {
   var listener = shortcuts.Listener()
+  var is_typing_on = false
+
   live commands = [
     Command { id: true, label: yes, keys: "y" },
     Command { id: false, label: no, keys: "n" },
   ]
 
+  // The Tab that ends her next figure would lead to a control, where Enter does answer.
+  fn hold_focus(event: KeyEvent) {
+    if not event.target_is_self { return }
+    if event.key == "Tab" and @is_typing_on { event.prevent_default() }
+    if event.key is "Tab" | "Enter" { @is_typing_on = false }
+    if event.key.parse_digits(10) is not none { @is_typing_on = true }
+  }
+
   // One question can follow another, so a held key only counts once.
   fn press(event: KeyEvent) {
+    hold_focus(event)
     answer = @listener.press(event, @commands) else return
     if not event.repeat { on.answer(answer) }
   }
