@@ -1,5 +1,5 @@
 import test_tabs { BrowserTab, css }
-import ../deck { measure, number_in, open_survey, rows_of }
+import ../deck { measure, number_in, open_survey, rows_of, saved_survey }
 import ../rules/fixtures { mixed_survey, sorted_survey }
 
 with test_tabs
@@ -57,4 +57,11 @@ test "a query that's left open doesn't follow to another species" {
   expect tab.count(css(".question")) == 1
   tab.click("Dab")
   expect tab.count(css(".question")) == 0 and tab.value("Length (cm)") == ""
+}
+
+test "in a new tab, a fish that's struck out and entered again keeps its grade" {
+  tab = open_survey(survey: sorted_survey())
+  for number in [5, 4] { tab.click("Strike out fish {number}") }
+  measure(tab, "30.5", "300")
+  expect saved_survey(tab).log.all[5].grade == :large
 }
