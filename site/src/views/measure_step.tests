@@ -1,6 +1,6 @@
-import test_tabs { BrowserTab, css }
-import ../deck { measure, number_in, open_survey, rows_of, saved_survey }
-import ../rules/fixtures { mixed_survey, sorted_survey }
+import test_tabs { BrowserTab, css, open_tab }
+import ../deck { measure, number_in, open_survey, rows_of, saved_survey, weigh, without_ear_bones }
+import ../rules/fixtures { a_fish, first_sheet, mixed_survey, sorted_survey }
 
 with test_tabs
 
@@ -64,4 +64,52 @@ test "in a new tab, a fish that's struck out and entered again keeps its grade" 
   for number in [5, 4] { tab.click("Strike out fish {number}") }
   measure(tab, "30.5", "300")
   expect saved_survey(tab).log.all[5].grade == :large
+}
+
+type Meanwhile = strike | regrade | new_fish | untick
+
+fn do_meanwhile(tab: BrowserTab, step: Meanwhile) {
+  match step {
+    :strike => tab.click("Strike out fish 2")
+    :regrade => {
+      tab.click("Correct fish 2")
+      tab.type("Size grade", "Unsorted")
+      tab.click("Save fish")
+    }
+    :new_fish => {
+      tab.click(css(".segmented button", text: "Unsorted"))
+      measure(tab, "30", "270")
+    }
+    :untick => {
+      tab.click("Weigh baskets")
+      tab.click("Sample small basket 1")
+    }
+  }
+}
+
+fn grade_at(tab: BrowserTab) -> Text { tab.texts(css(".segmented [aria-pressed=true]"))[0] }
+
+test "once a sheet has fish, only she changes the grade at her board, even after a reload" {
+  var survey = without_ear_bones()
+  survey.add_basket(first_sheet, :small, 1, true)
+  for grade in [Grade.small, :large] { survey.add_fish(a_fish(30, grade: grade)) }
+  tab = open_survey(survey: survey)
+  (step, is_in_own_tab) = (each(Meanwhile.all), each(true, false))
+  do_meanwhile(if is_in_own_tab { tab } else { open_tab("/") }, step)
+
+  chosen = if is_in_own_tab and step == :new_fish { "Unsorted" } else { "Large" }
+  tab.click("Measure fish")
+  expect grade_at(tab) == chosen
+  tab.reload()
+  expect grade_at(tab) == chosen
+}
+
+test "before a sheet has fish, the grade comes from its baskets, but never changes under her hands" {
+  tab = open_survey(survey: without_ear_bones())
+  expect grade_at(tab) == "Unsorted"
+  tab.click("Weigh baskets")
+  weigh(tab, "Small", "1")
+  tab.click("Measure fish")
+  do_meanwhile(open_tab("/"), each(Meanwhile.new_fish, :untick))
+  expect grade_at(tab) == "Small"
 }
