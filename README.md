@@ -66,6 +66,7 @@ Neither the sound of the chimes nor the look of a printout has been checked.
 - A mistaken fish is struck out, as on paper. It counts toward nothing, but stays in the record and keeps its envelope. That's also the only way to withdraw a confirmed measurement.
 - Correcting a fish's envelope number frees the old number, and clearing it marks the ear bone as missed.
 - A correction's query is withdrawn if another tab changes that fish's measurement, grade or envelope. Undo doesn't bring a basket back once any tab has replaced the survey.
+- The grade at the board starts as the latest fish's, or else the first sample basket's. Once a sheet has fish, only the technician changes it.
 - A target counts in each haul, or over the whole survey, as its species' protocol says. Small and large fish share it.
 - A grade with no sample basket or no measured fish is left out of the estimate, and the page says so. It never borrows another grade's rate.
 - Scaling uses the baskets' weights. The page warns if their fish weigh over 10% more or less.

@@ -5,7 +5,6 @@ import ../rules/sheet { Grade, Sheet }
 import ../rules/species { Species }
 import ../rules/units { Length, Measurement, Weight }
 import ../state/chime
-import ../state/place
 import ../state/store
 import ./board { Board }
 import ./ear_bone_request { EarBoneRequest }
@@ -40,8 +39,6 @@ pub view FishEntry(
       return
     }
 
-    // Once measuring has begun, correcting or striking out a fish mustn't change the grade.
-    place.choose_grade(sheet, grade)
     start_over()
     if @is_held_up { chime.play(:ear_bone) }
   }

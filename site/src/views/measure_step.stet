@@ -16,7 +16,15 @@ pub view MeasureStep(sheet: Sheet, species: Species) {
   var length: Length? = none
   var weight: Weight? = none
 
-  live grade = place.grade_on(sheet)
+  // This isn't live, since the next fish mustn't change grade while she isn't looking.
+  var grade = place.grade_on(sheet)
+
+  // Once measuring has begun, the grade is kept for her return as if she had chosen it.
+  task hold_grade {
+    run while store.survey.log.all.any(fish => fish.sheet == sheet)
+
+    place.choose_grade(sheet, @grade)
+  }
 
   <div class="side-by-side">
     <section class="panel">
@@ -27,6 +35,7 @@ pub view MeasureStep(sheet: Sheet, species: Species) {
             <button
               aria-pressed={choice == @grade}
               on.click={
+                @grade = choice
                 place.choose_grade(sheet, choice)
                 Window.focus("length")
               }
