@@ -70,3 +70,18 @@ test "two tabs that are offered the same envelope can't both use it" {
   expect tab.is_visible("Envelope 1 already belongs to fish 2.")
   expect ear_bones(tab) == [:due, :collected(1)]
 }
+
+test "a restored fish isn't asked for its ear bone if its class has filled meanwhile" {
+  tab = open_survey()
+  measure(tab, "30", "270")
+  tab.click("Strike out fish 1")
+  for _ in 0..2 {
+    measure(tab, "30", "270")
+    tab.press("y")
+  }
+
+  tab.click("Restore fish 1")
+  expect tab.texts(css(".question h2")) == ["This ear bone is no longer needed"]
+  tab.click("Leave it")
+  expect ear_bones(tab) == [:not_needed, :collected(1), :collected(2)]
+}
