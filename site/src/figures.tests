@@ -84,6 +84,20 @@ fn ear_bones_in(span: Span, survey: Survey, sheet: Sheet) -> Int {
   fish.count(it => envelope_of(it) != "" and span.from <= it.measurement.length <= span.to)
 }
 
+// The latest fish that's waiting is asked about, and is wanted only while its class is short.
+fn questions_on(survey: Survey, sheet: Sheet) -> List<Text> {
+  fish = survey.log.all.last_where(
+    it => it.sheet == sheet and it.ear_bone == :due and not it.is_struck
+  ) else return []
+  spans_on(survey, sheet)
+    .filter(span => span.from <= fish.measurement.length <= span.to)
+    .map(span => if ear_bones_in(span, survey, sheet) < 2 {
+      Text("Collect an ear bone")
+    } else {
+      Text("This ear bone is no longer needed")
+    })
+}
+
 test "each sheet's tally, chart and request are for just the fish that count" {
   survey = varied_survey(each(0..survey_count))
   tab = open_survey(survey: survey)
@@ -99,7 +113,7 @@ test "each sheet's tally, chart and request are for just the fish that count" {
     fish = piles.flat_map(pile => pile.fish)
     expect tab.count(css(".dot")) == fish.size
     expect tab.count(css(".dot.odd")) == fish.count(it => it.confirmed is not none)
-    expect tab.is_visible("Collect an ear bone") == fish.any(it => it.ear_bone == :due)
+    expect tab.texts(css(".question h2")) == questions_on(survey, sheet)
   }
 }
 

@@ -142,8 +142,20 @@ pub fn answer_ear_bone(edit survey: Survey, position: Size, envelope: Envelope?)
   claim if succeeds {
     survey.log.all[position] == Fish {
       ..before[position],
-      ear_bone: if envelope is some(number) { :collected(number) } else { :missed },
+      ear_bone: survey.log.all[position].ear_bone,
     }
+  }
+
+  claim if succeeds { survey.log.all[position].envelope() == envelope }
+
+  // With no envelope, it counts as missed only if its class is still short.
+  claim if succeeds and envelope is none and before.get(position) is some(was) {
+    survey.log.all[position].ear_bone
+      == if needs_ear_bone(was.measurement.length, before, was.sheet, survey.species[was.sheet.species]) {
+        :missed
+      } else {
+        :not_needed
+      }
   }
 
   fish = fish_at(survey, position)
