@@ -28,7 +28,7 @@ These are proved for the code in site/src/rules, for every call that returns.
 - **Large and small fish are scaled separately,** in the estimate that the page and the CSV file are given. A grade's estimate for a class is its measured fish × the weight caught ÷ the weight sampled, to the nearest tenth, and the total adds up the grades after scaling each. Nothing in another grade, haul or species changes that. Every basket counts, and so does every fish that isn't struck out, however odd. If a grade has a sample basket, its estimate is never less than the fish that were measured. One that can't be scaled, or whose fish weigh over 10% more or less than their baskets, is flagged.
 - **A confirmed odd measurement stays in the record as entered.** No change to a survey alters its length, its weight or its flag, and none shortens the list of fish. Starting a new survey or opening a backup replaces the whole record.
 - **A doubtful fish is recorded only once it's confirmed,** and so is a doubtful correction. It's doubtful if it's longer than its species' limit, or if its weight is further from the typical one than both the tolerance and one gram. Working out the typical weight, a × length^b, is only tested.
-- **A new fish's ear bone is asked for exactly when its class is short of the target.** So is that of a fish whose length or weight is corrected, unless it has been collected or missed already. Those that were missed or struck out don't count toward the target, and the tally counts in the same way.
+- **A new fish's ear bone is asked for exactly when its class is short of the target.** So is that of a fish whose length or weight is corrected, unless it has been collected or missed already. Those that were missed or struck out don't count toward the target, and the tally counts in the same way. A request that's answered with no envelope counts as missed only if its class is still short.
 - **The text that's saved, or put in a backup, reads back as the same survey.**
 - **Each change alters only what this table says.** It's refused only for the reasons given, or because what it needs has gone, and it then changes nothing.
 
@@ -67,6 +67,7 @@ Neither the sound of the chimes nor the look of a printout has been checked.
 - Correcting a fish's envelope number frees the old number, and clearing it marks the ear bone as missed.
 - A correction's query is withdrawn if another tab changes that fish's measurement, grade or envelope. Undo doesn't bring a basket back once any tab has replaced the survey.
 - The grade at the board starts as the latest fish's, or else the first sample basket's. Once a sheet has fish, only the technician changes it.
+- A request for an ear bone stays open until it's answered. If its class reaches the target meanwhile, it says that the ear bone is no longer needed.
 - A target counts in each haul, or over the whole survey, as its species' protocol says. Small and large fish share it.
 - A grade with no sample basket or no measured fish is left out of the estimate, and the page says so. It never borrows another grade's rate.
 - Scaling uses the baskets' weights. The page warns if their fish weigh over 10% more or less.

@@ -65,7 +65,7 @@ fn Desk.take_step(self, step: Step, edit survey: Survey, edit rng: Rng) {
 fn Desk.answer_requests(self, edit survey: Survey, edit rng: Rng) {
   while awaiting_ear_bone(survey, @sheet) is some(position) {
     envelope = if rng.chance(0.5) { survey.log.next_envelope() } else { none }
-    @tab.click(if envelope is none { "Couldn't get it" } else { "It's in the envelope" })
+    @tab.click(css(if envelope is none { ".question button:not(.yes)" } else { ".question .yes" }))
     answer_ear_bone(edit survey, position, envelope)
     wait(2s)
   }

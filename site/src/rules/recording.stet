@@ -129,8 +129,8 @@ spec fn ear_bone_with_no_envelope(survey: Survey, was: Fish, measurement: Measur
   }
 }
 
-// Answers the request for a fish's ear bone, with no envelope if it couldn't be collected. An
-// answer that comes second, as from another tab, can't replace the first.
+// Answers the request for a fish's ear bone, with no envelope if it wasn't collected. An answer
+// that comes second, as from another tab, can't replace the first.
 pub fn answer_ear_bone(edit survey: Survey, position: Size, envelope: Envelope?) {
   spec before = old survey.log.all
   claim succeeds
@@ -140,10 +140,8 @@ pub fn answer_ear_bone(edit survey: Survey, position: Size, envelope: Envelope?)
 
   // Only its ear bone changes, so it's still scaled in its own grade and class.
   claim if succeeds {
-    survey.log.all[position] == Fish {
-      ..before[position],
-      ear_bone: survey.log.all[position].ear_bone,
-    }
+    survey.log.all[position]
+      == Fish { ..before[position], ear_bone: survey.log.all[position].ear_bone }
   }
 
   claim if succeeds { survey.log.all[position].envelope() == envelope }
@@ -151,7 +149,12 @@ pub fn answer_ear_bone(edit survey: Survey, position: Size, envelope: Envelope?)
   // With no envelope, it counts as missed only if its class is still short.
   claim if succeeds and envelope is none and before.get(position) is some(was) {
     survey.log.all[position].ear_bone
-      == if needs_ear_bone(was.measurement.length, before, was.sheet, survey.species[was.sheet.species]) {
+      == if needs_ear_bone(
+        was.measurement.length,
+        before,
+        was.sheet,
+        survey.species[was.sheet.species],
+      ) {
         :missed
       } else {
         :not_needed
@@ -160,7 +163,15 @@ pub fn answer_ear_bone(edit survey: Survey, position: Size, envelope: Envelope?)
 
   fish = fish_at(survey, position)
   if fish.ear_bone != :due { fail SurveyRefusal.gone }
-  ear_bone: EarBone = if envelope is some(number) { :collected(number) } else { :missed }
+  species = survey.species[fish.sheet.species]
+  ear_bone: EarBone = if envelope is some(number) {
+    :collected(number)
+  } else if needs_ear_bone(fish.measurement.length, survey.log.all, fish.sheet, species) {
+    :missed
+  } else {
+    :not_needed
+  }
+
   survey.replace_fish(position, Fish { ..fish, ear_bone })
 }
 

@@ -16,6 +16,10 @@ pub view EarBoneRequest(position: Size, fish: Fish, species: Species, on.answere
   live class = species.class_width.class_of(fish.measurement.length)
   live collected = ear_bone_counts(store.survey.log.all, fish.sheet, species)[@class]
 
+  // The class may have filled since the request was made. It's still put to her, since she may
+  // have the ear bone in her hand by now.
+  live is_short = @collected < species.target
+
   fn answer(is_collected: Bool) {
     if is_collected and @envelope is none {
       @problem = "Enter the number that's on the envelope."
@@ -35,9 +39,9 @@ pub view EarBoneRequest(position: Size, fish: Fish, species: Species, on.answere
 
   <Question
     class="tone-ear-bone"
-    title="Collect an ear bone"
+    title={if @is_short { "Collect an ear bone" } else { "This ear bone is no longer needed" }}
     yes="It's in the envelope"
-    no="Couldn't get it"
+    no={if @is_short { "Couldn't get it" } else { "Leave it" }}
     on.answer={answer(value)}
   >
     <div class="request">
