@@ -1,7 +1,7 @@
 import test_tabs
 import time
 import ../deck { last_download, open_survey }
-import ../rules/fixtures { first_sheet, mixed_survey }
+import ../rules/fixtures { a_fish, first_sheet, mixed_survey, small_survey }
 import ../rules/haul { Haul }
 import ../rules/recording { set_struck }
 import ../rules/survey { Survey }
@@ -25,6 +25,17 @@ test "the numbers have their working, and a grade that can't be scaled has a bla
     "1,Dab,unsorted,14.0,15.9,1,0.200,0.050,4.0,no",
     "2,Dab,unsorted,10.0,11.9,1,0.000,0.000,,yes",
   ]
+}
+
+test "the numbers show a catch that wasn't measured, or was only half measured" {
+  var survey = small_survey()
+  survey.add_basket(first_sheet, :small, 0.5, true)
+  survey.add_basket(first_sheet, :small, 49.5, false)
+  expect lines_of("numbers", survey: survey)[1..] == ["1,Cubefish,small,,,0,50.000,0.500,,yes,no"]
+
+  survey.add_fish(a_fish(30, grade: :small))
+  expect lines_of("numbers", survey: survey)[1..]
+    == ["1,Cubefish,small,30.0,30.9,1,50.000,0.500,100.0,no,yes"]
 }
 
 test "the fish are as they were entered, including those that are odd or struck out" {
