@@ -33,12 +33,7 @@ fn class_row(span: Span, piles: [Pile]) -> Text {
 fn status_of(piles: [Pile]) -> Str {
   if is_unfinished(piles) { return "Unfinished" }
   if piles.any(pile => pile.fish.any(it => it.ear_bone == :due)) { return "Ear bone due" }
-  for pile in piles {
-    (tenths, grams) = (pile.fish.sum(it => it.measurement.weight).units, pile.sampled.units)
-    if (tenths - 10 * grams).abs() > grams { return "Check weights" }
-  }
-
-  "Weights agree"
+  if piles.any(pile => pile.is_unbalanced()) { "Check weights" } else { "Weights agree" }
 }
 
 // Whether a figure such as "1,204.5 cm" is this value, to the nearest step.

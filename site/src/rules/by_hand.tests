@@ -53,6 +53,12 @@ pub fn is_unfinished(piles: [Pile]) -> Bool {
   piles.any(pile => pile.sampled == 0 or pile.fish.is_empty())
 }
 
+// Whether its fish weigh over a tenth more or less than the baskets that they came from.
+pub fn Pile.is_unbalanced(self) -> Bool {
+  (tenths, grams) = (@fish.sum(it => it.measurement.weight).units, @sampled.units)
+  tenths > 0 and grams > 0 and (tenths - 10 * grams).abs() > grams
+}
+
 pub fn envelope_of(fish: Fish) -> Text {
   if fish.ear_bone is :collected(number) { "{number}" } else { "" }
 }

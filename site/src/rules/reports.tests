@@ -22,10 +22,15 @@ fn numbers_by_hand(survey: Survey, sheet: Sheet) -> List<Text> {
       count = pile.count_in(span)
       class = "{place_of(sheet, survey)},{pile.grade.name},{span.from},{span.to}"
       raised = pile.raise(count).map(it => "{it}") else ""
-      rows.push(
-        "{class},{count},{pile.caught},{pile.sampled},{raised},{answer(is_unfinished(piles))}"
-      )
+      warnings = "{answer(is_unfinished(piles))},{answer(pile.is_unbalanced())}"
+      rows.push("{class},{count},{pile.caught},{pile.sampled},{raised},{warnings}")
     }
+  }
+
+  for pile in piles.filter(it => it.fish.is_empty()) {
+    rows.push(
+      "{place_of(sheet, survey)},{pile.grade.name},,,0,{pile.caught},{pile.sampled},,yes,no"
+    )
   }
 
   rows
@@ -35,6 +40,14 @@ test "any survey's numbers at length are those worked out by hand" (seed: Int) {
   survey = varied_survey(seed)
   expect rows_of(:numbers, survey)
     == all_sheets(survey).flat_map(sheet => numbers_by_hand(survey, sheet))
+}
+
+test "nothing that was weighed is missing from the numbers" (seed: Int) {
+  survey = varied_survey(seed)
+  rows = rows_of(:numbers, survey)
+  for basket in survey.baskets {
+    expect rows.any(row => row.starts_with("{place_of(basket.sheet, survey)},{basket.grade.name},"))
+  }
 }
 
 test "every fish is written as it was entered" (seed: Int) {
