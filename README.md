@@ -69,8 +69,8 @@ Neither the sound of the chimes nor the look of a printout has been checked.
 - The grade at the board starts as the latest fish's, or else the first sample basket's. Once a sheet has fish, only the technician changes it.
 - A request for an ear bone stays open until it's answered. If its class reaches the target meanwhile, it says that the ear bone is no longer needed.
 - A target counts in each haul, or over the whole survey, as its species' protocol says. Small and large fish share it.
-- A grade with no sample basket or no measured fish is left out of the estimate, and the page says so. It never borrows another grade's rate.
-- Scaling uses the baskets' weights. The page warns if their fish weigh over 10% more or less.
+- A grade with no sample basket or no measured fish is left out of the estimate, and the page says so. The CSV file gives it a blank estimate, in a row with no class if it has no fish. It never borrows another grade's rate.
+- Scaling uses the baskets' weights. The page warns if their fish weigh over 10% more or less, and so does the CSV file's `weights_disagree`.
 
 ## The code
 

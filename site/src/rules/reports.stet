@@ -26,7 +26,7 @@ pub fn Report.to_csv(self, survey: Survey) -> Text {
 fn write_numbers(edit out: Writer, survey: Survey) {
   out.write_row([
     "haul", "species", "grade", "from_cm", "to_cm", "measured", "caught_kg", "sampled_kg",
-    "estimated", "species_unfinished",
+    "estimated", "species_unfinished", "weights_disagree",
   ])
   for haul, _ in survey.hauls {
     for sheet in survey.sheets_in(haul) { write_estimate(edit out, survey, sheet) }
@@ -49,8 +49,24 @@ fn write_estimate(edit out: Writer, survey: Survey, sheet: Sheet) {
         "{sample.sampled}",
         if sample.sampled > 0 { "{share.estimated}" } else { "" },
         yes_or_no(estimate.is_partial()),
+        yes_or_no(sample.gap() is some(:fish_too_light | :fish_too_heavy)),
       ])
     }
+  }
+
+  // A grade that's only been weighed gets a row with no class, or it would read as not caught.
+  for sample in estimate.samples.filter(it => it.count() == 0) {
+    write_sheet_row(edit out, survey, sheet, [
+      sample.grade.name,
+      "",
+      "",
+      "0",
+      "{sample.caught}",
+      "{sample.sampled}",
+      "",
+      "yes",
+      "no",
+    ])
   }
 }
 

@@ -17,13 +17,13 @@ fn lines_of(report: Str, survey: Survey = mixed_survey()) -> List<Text> {
 
 test "the numbers have their working, and a grade that can't be scaled has a blank and not a zero" {
   expect lines_of("numbers") == [
-    "haul,species,grade,from_cm,to_cm,measured,caught_kg,sampled_kg,estimated,species_unfinished",
-    "1,Cubefish,small,20.0,20.9,2,4.450,0.445,20.0,no",
-    "1,Cubefish,small,30.0,30.9,1,4.450,0.445,10.0,no",
-    "1,Cubefish,large,30.0,30.9,1,1.350,0.900,1.5,no",
-    "1,Cubefish,large,39.0,39.9,1,1.350,0.900,1.5,no",
-    "1,Dab,unsorted,14.0,15.9,1,0.200,0.050,4.0,no",
-    "2,Dab,unsorted,10.0,11.9,1,0.000,0.000,,yes",
+    "haul,species,grade,from_cm,to_cm,measured,caught_kg,sampled_kg,estimated,species_unfinished,weights_disagree",
+    "1,Cubefish,small,20.0,20.9,2,4.450,0.445,20.0,no,no",
+    "1,Cubefish,small,30.0,30.9,1,4.450,0.445,10.0,no,no",
+    "1,Cubefish,large,30.0,30.9,1,1.350,0.900,1.5,no,no",
+    "1,Cubefish,large,39.0,39.9,1,1.350,0.900,1.5,no,no",
+    "1,Dab,unsorted,14.0,15.9,1,0.200,0.050,4.0,no,no",
+    "2,Dab,unsorted,10.0,11.9,1,0.000,0.000,,yes,no",
   ]
 }
 
