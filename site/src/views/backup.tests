@@ -55,6 +55,16 @@ test "Undo doesn't put a basket into a survey that has replaced its own, in any 
   expect saved_survey(tab) == sorted_survey()
 }
 
+test "a correction that was begun before another tab opened a backup isn't made to the backup" {
+  (tab, other) = (open_survey(survey: sorted_survey()), open_tab("/"))
+  tab.click("Correct fish 2")
+  tab.type("Envelope number", "77")
+  open_backup(other, json.encode(sorted_survey()))
+  other.click("Erase and open")
+  tab.press("enter")
+  expect saved_survey(tab) == sorted_survey()
+}
+
 test "a survey can be renamed, but not to nothing" {
   tab = open_survey()
   tab.click("Files")
