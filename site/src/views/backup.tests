@@ -65,6 +65,57 @@ test "a correction that was begun before another tab opened a backup isn't made 
   expect saved_survey(tab) == sorted_survey()
 }
 
+type Begun = choices | fish | query | envelope | correction | basket | haul | new_haul | species
+
+fn begin(tab: BrowserTab, begun: Begun) {
+  match begun {
+    :choices => {
+      tab.type("Open a haul", "Haul 1")
+      tab.click(css(".segmented button", text: "Small"))
+      tab.click("Dab")
+    }
+    :fish => tab.type("Length (cm)", "30")
+    :query => measure(tab, "30", "2700")
+    :envelope => {
+      tab.type("Open a haul", "Haul 1")
+      tab.click("Dab")
+      tab.type("Envelope", "77")
+    }
+    :correction => {
+      tab.click("Envelopes")
+      tab.click("Correct fish 1")
+    }
+    :basket => {
+      tab.click("Weigh baskets")
+      tab.type("Small basket weight (kg)", "4")
+    }
+    :haul => tab.click("Details")
+    :new_haul => tab.click("New haul")
+    :species => {
+      tab.click("Protocol")
+      tab.click("Edit Dab")
+    }
+  }
+}
+
+// The two surveys have the same ids, as any two may.
+test "whatever a tab had begun or chosen, it shows just what a new tab does once the survey is replaced" {
+  (tab, other) = (open_survey(survey: mixed_survey()), open_tab("/"))
+  tab.click("Chime at each question")
+  begin(tab, each(Begun.all))
+  open_backup(other, json.encode(mixed_survey()))
+  other.click("Erase and open")
+
+  fresh = open_tab(tab.address())
+  expect tab.screen() == fresh.screen()
+  for open in [tab, fresh] {
+    open.click("Haul sheet")
+    open.type("Open a haul", "Haul 1")
+  }
+
+  expect tab.screen() == fresh.screen()
+}
+
 test "a survey can be renamed, but not to nothing" {
   tab = open_survey()
   tab.click("Files")
