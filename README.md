@@ -65,7 +65,7 @@ Neither the sound of the chimes nor the look of a printout has been checked.
 - Light fish and overlong fish are queried, as well as heavy ones. A query names all that's odd about a fish, though one that's too long is flagged only as long. It may name a likely slip, but never applies it.
 - A mistaken fish is struck out, as on paper. It counts toward nothing, but stays in the record and keeps its envelope. That's also the only way to withdraw a confirmed measurement.
 - Correcting a fish's envelope number frees the old number, and clearing it marks the ear bone as missed.
-- A correction's query is withdrawn if another tab changes that fish's measurement, grade or envelope. Undo doesn't bring a basket back once any tab has replaced the survey.
+- A correction's query is withdrawn if another tab changes that fish's measurement, grade or envelope. Once any tab has replaced the survey, every tab drops its open forms and starts at the latest haul, and Undo doesn't bring a basket back.
 - The grade at the board starts as the latest fish's, or else the first sample basket's. Once a sheet has fish, only the technician changes it.
 - A request for an ear bone stays open until it's answered. If its class reaches the target meanwhile, it says that the ear bone is no longer needed.
 - A target counts in each haul, or over the whole survey, as its species' protocol says. Small and large fish share it.

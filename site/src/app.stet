@@ -62,7 +62,8 @@ view Page() {
     </header>
     <main>
       if store.has_save_failed { <SaveFailure/> }
-      if store.is_unreadable { <UnreadableSurvey/> } else { <CurrentScreen/> }
+      // Surveys reuse each other's ids, so nothing that's begun in one may carry on in the next.
+      if store.is_unreadable { <UnreadableSurvey/> } else { <CurrentScreen key={store.times_replaced}/> }
     </main>
   </div>
   <dialog.ConfirmDialog/>

@@ -20,7 +20,7 @@ pub live survey = @slot.value
 pub live is_unreadable = @slot.is_unreadable
 pub live has_save_failed = @slot.has_failed
 
-// An Undo that's waiting uses this to tell that its survey has gone, whichever tab replaced it.
+// An open form or a waiting Undo tells by this that its survey has gone, whichever tab replaced it.
 live replacements = storage.slot("replacements", 0, area: :unsent, shows_notice: false)
 
 pub live times_replaced = @replacements.value

@@ -6,7 +6,6 @@ import widgets/dialog
 import widgets/toasts
 import ../rules/species { starting_species }
 import ../rules/survey { Survey }
-import ../state/place
 import ../state/store
 import ./new_survey { NewSurveyDialog, contents_of }
 
@@ -77,7 +76,6 @@ action restore(file: File) {
     is_destructive: true,
   ) {
     store.replace_survey(backup)
-    place.start_over()
     toasts.show("Opened “{backup.name}”.", kind: :success)
   }
 }
@@ -120,6 +118,5 @@ action start_again() {
     is_destructive: true,
   ) {
     store.replace_survey(Survey.with_species("New survey", starting_species()))
-    place.start_over()
   }
 }

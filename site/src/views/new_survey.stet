@@ -1,6 +1,5 @@
 import ../rules/example { example_name }
 import ../rules/survey { Survey, SurveyName }
-import ../state/place
 import ../state/store
 import ./parts { FormDialog }
 
@@ -19,7 +18,6 @@ pub view ExampleNotice() {
 pub view NewSurveyDialog(on.close) {
   fn start(name: SurveyName) {
     store.start_new_survey(name)
-    place.start_over()
     on.close()
   }
 
