@@ -140,6 +140,14 @@ test "fish that the browser has no room for are still in a backup" {
   expect saved_survey(tab).log.all.size == 3 and not tab.is_visible("Download a backup")
 }
 
+test "the browser asks before a reload loses a fish that it had no room for" {
+  tab = open_survey(survey: without_ear_bones())
+  tab.set_storage_full(true)
+  measure(tab, "30", "270")
+  tab.reload()
+  expect tab.browser_messages() == ["Leave site?"]
+}
+
 test "a saved survey that can't be read is offered as a file, and nothing can be entered over it" {
   tab = open_survey()
   tab.store(:unsent, "survey", "scrambled")
