@@ -1,6 +1,6 @@
 import json
 import test_tabs { BrowserTab, css, open_tab }
-import ../deck { last_download, measure, open_survey, saved_survey, without_ear_bones }
+import ../deck { last_download, measure, open_survey, saved_survey, weigh, without_ear_bones }
 import ../rules/fixtures { mixed_survey, sorted_survey }
 
 with test_tabs
@@ -146,6 +146,35 @@ test "the browser asks before a reload loses a fish that it had no room for" {
   measure(tab, "30", "270")
   tab.reload()
   expect tab.browser_messages() == ["Leave site?"]
+}
+
+type Entry = fish | basket | haul | name
+
+test "leaving is asked about just while any kind of entry is unsaved, and moving about never is" {
+  (entry, is_full, is_saved_later) = (each(Entry.all), each(true, false), each(false, true))
+  tab = open_survey(survey: without_ear_bones())
+  tab.set_storage_full(is_full)
+  match entry {
+    :fish => measure(tab, "30", "270")
+    :basket => {
+      tab.click("Weigh baskets")
+      weigh(tab, "Small", "4")
+    }
+    :haul => for control in ["New haul", "Save haul"] { tab.click(control) }
+    :name => rename(tab, "A longer name")
+  }
+
+  tab.click("Envelopes")
+  tab.set_storage_full(false)
+  if is_saved_later { rename(tab, "Autumn") }
+  tab.reload()
+  expect tab.browser_messages().size == if is_full and not is_saved_later { 1 } else { 0 }
+}
+
+fn rename(tab: BrowserTab, name: Str) {
+  tab.click("Files")
+  tab.type("Name", name)
+  tab.press("enter")
 }
 
 test "a saved survey that can't be read is offered as a file, and nothing can be entered over it" {
