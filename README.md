@@ -17,7 +17,7 @@ Choose **Start your own survey**, check the species under **Protocol**, and add 
 2. **Measure fish.** Type a length, Enter, a weight, Enter. The page chimes and stops you if it doubts the fish or wants its ear bone. Answer with Y or N. Typing on doesn't answer, with Enter or with Tab, so a fast typist can't skip a question.
 3. **Scale up.** Read the numbers by size, with the working for each grade.
 
-**Envelopes** lists the voyage's ear bones. **Files** has CSV files and backups. The survey is kept only in this browser, which has room for about 35,000 fish, so back it up after each haul. After one visit over https or on localhost, the page opens without a network.
+**Envelopes** lists the voyage's ear bones. **Files** has CSV files and backups. The survey is kept only in this browser, which has room for about 34,000 fish, so back it up after each haul. If a save fails, the page says so, and the browser asks before it's closed. After one visit over https or on localhost, the page opens without a network.
 
 ## The rules, and what's proved
 

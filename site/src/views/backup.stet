@@ -81,6 +81,9 @@ action restore(file: File) {
 }
 
 pub view SaveFailure() {
+  // The router's ask_before_leaving would also ask at the page's own links, which lose nothing.
+  task ask_before_closing { window.on_beforeunload(event => event.prevent_default()) }
+
   <div class="alert danger heading" role="alert">
     <span>
       "This browser couldn't save the latest entries. Download a backup before you close the page."
