@@ -1,5 +1,5 @@
 import json
-import test_tabs { BrowserTab, css, open_tab }
+import test_tabs { BrowserTab, css, open_tab, wait }
 import ../deck { last_download, measure, open_survey, saved_survey, weigh, without_ear_bones }
 import ../rules/fixtures { mixed_survey, sorted_survey }
 
@@ -45,6 +45,20 @@ test "a backup that's cut short or breaks a rule isn't opened" {
   open_backup(tab, damaged)
   expect tab.has_text(css(".toast"), "Nothing was changed.")
   expect saved_survey(tab).log.all.is_empty()
+}
+
+test "a backup is opened if it has all its parts, even empty ones, and not if any is missing" {
+  sound = json.encode(each(Survey("Empty"), mixed_survey()))
+  tab = open_survey()
+  for part in json.parse(sound).root().entries() {
+    open_backup(tab, sound.replace(`"` + part.name + `":`, `"other":`))
+    expect tab.count(css("dialog")) == 0 and tab.has_text(css(".toast"), "Nothing was changed.")
+    wait(1m)
+  }
+
+  open_backup(tab, sound)
+  tab.click("Erase and open")
+  expect json.encode(saved_survey(tab)) == sound
 }
 
 test "Undo doesn't put a basket into a survey that has replaced its own, in any tab" {
