@@ -63,7 +63,11 @@ view Page() {
     <main>
       if store.has_save_failed { <SaveFailure/> }
       // Surveys reuse each other's ids, so nothing that's begun in one may carry on in the next.
-      if store.is_unreadable { <UnreadableSurvey/> } else { <CurrentScreen key={store.times_replaced}/> }
+      if store.is_unreadable {
+        <UnreadableSurvey/>
+      } else {
+        <CurrentScreen key={store.times_replaced}/>
+      }
     </main>
   </div>
   <dialog.ConfirmDialog/>

@@ -282,6 +282,16 @@ pub fn Survey.estimate_for(self, sheet: Sheet) -> Estimate {
   estimate(@baskets, @log.all, sheet, species.class_width)
 }
 
+// A missing part would be read as an empty one, and so any file with a name as an empty survey.
+pub fn Survey.from_backup(text: Str) -> Survey? {
+  claim result is none or result == json.try_decode<Survey>(text)
+
+  file = json.parse(text) catch _ { return none }
+  parts = ["species", "hauls", "baskets", "log", "last_id"]
+  if parts.any(part => file.root().get(part) is none) { return none }
+  json.try_decode<Survey>(text)
+}
+
 pub proof fn a_saved_survey_reads_back(survey: Survey) {
   claim json.try_decode<Survey>(json.encode(survey)) == survey
 }

@@ -1,6 +1,8 @@
+import json
 import ./fish { EarBone }
 import ./fixtures { a_fish, cubefish, first_sheet, small_survey, sorted_survey }
 import ./plausibility { Doubt }
+import ./varied { varied_survey }
 
 test "two hauls can't have one number, but a haul can keep its own" {
   var survey = small_survey()
@@ -44,4 +46,15 @@ test "a confirmed odd fish is scaled like any other, whatever became of its ear 
 
   // The five others stand for 33, and a small fish stands for 10.
   expect survey.estimate_for(first_sheet).total() == 43
+}
+
+test "no survey's own backup is turned away" (seed: Int) {
+  survey = varied_survey(seed)
+  expect Survey.from_backup(json.encode(survey)) == survey
+}
+
+test "nor is that of a voyage that fills the browser" {
+  var survey = small_survey()
+  for _ in 0..40_000 { survey.add_fish(a_fish(30)) }
+  expect Survey.from_backup(json.encode(survey)) == survey
 }

@@ -60,7 +60,7 @@ action restore(file: File) {
   skip if running
 
   text = await Files.read_text(file)
-  backup = json.try_decode<Survey>(text else "") else {
+  backup = Survey.from_backup(text else "") else {
     toasts.show(
       "That file isn't a backup from this page, or it's damaged. Nothing was changed.",
       kind: :error,
