@@ -35,6 +35,9 @@ test "a backup that's cut short or breaks a rule isn't opened" {
     // Two baskets share an id, or one has the id that the next will be given.
     sound.replace(`"id":4`, `"id":3`),
     sound.replace(`"id":10`, `"id":11`),
+    // Two hauls share a number, or two species a name.
+    sound.replace(`"number":2`, `"number":1`),
+    sound.replace(`"Dab"`, `"Cubefish"`),
     // It's some other program's file, or has lost its fish.
     Text(`{"name":"my-app","version":"1.0.0"}`),
     sound.replace(`"log"`, `"lug"`),
