@@ -47,7 +47,7 @@ The claims in site/src/app.stet cover every screen. None can add or alter a fish
 
 ### Checked as it runs
 
-A saved survey or a backup is refused if a value is out of range, if a fish or a basket has no haul or species, or if its ids could clash. So is a backup that lacks one of its main parts. A sum that overflowed would stop with an error, and not give a wrong figure.
+A saved survey or a backup is refused if a value is out of range, if a fish or a basket has no haul or species, if its ids could clash, or if it repeats a haul's number or a species' name. So is a backup that lacks one of its main parts. A sum that overflowed would stop with an error, and not give a wrong figure.
 
 ### Only tested
 

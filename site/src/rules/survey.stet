@@ -31,6 +31,15 @@ pub type Survey {
   // A new haul or species never takes the id, and so the fish, of another.
   claim every id, _ in @hauls { Int(id) <= @last_id }
   claim every id, _ in @species { Int(id) <= @last_id }
+  // The CSV files know a haul only by its number, and a species by its name.
+  // allow(slow-guard): A voyage has a few hundred hauls at most.
+  claim every id, haul in @hauls {
+    every other_id, other in @hauls { id == other_id or haul.number != other.number }
+  }
+  // allow(slow-guard): It has no more species than that.
+  claim every id, species in @species {
+    every other_id, other in @species { id == other_id or species.name != other.name }
+  }
   // No two baskets share an id, or ticking or removing one would reach the other.
   claim every basket in @baskets { Int(basket.id) <= @last_id }
   claim every at in 1..@baskets.size { Int(@baskets[at - 1].id) < Int(@baskets[at].id) }
@@ -58,6 +67,10 @@ pub type SurveyRefusal = gone | haul_number_taken | species_name_taken | in_use
 pub fn Survey.new(take name: SurveyName) -> Survey { Survey { name } }
 
 pub fn Survey.with_species(take name: SurveyName, all_species: [Species]) -> Survey {
+  require every later in 0..all_species.size {
+    every earlier in 0..later { all_species[earlier].name != all_species[later].name }
+  }
+
   claim result.name == name and identical(result.species.values(), all_species)
   claim result.hauls.is_empty() and result.baskets.is_empty() and result.log.all.is_empty()
 
