@@ -43,7 +43,7 @@ These are proved for the code in site/src/rules, for every call that returns.
 | Removing a haul or a species | That haul or species | It has a basket or a fish |
 | Renaming the survey | Its name | |
 
-The claims in site/src/app.stet cover every screen. None can add or alter a fish except by the table's first four changes, and none can have the survey replaced except after a yes, or from the dialog for a new survey. They don't stop site/src/state/store.stet from gaining another way to overwrite it, or new code from writing straight to the browser's storage.
+The claims in site/src/app.stet cover every screen. None can add or alter a fish except by the table's first four changes, and none can have the survey replaced except after a yes, or from the dialog for a new survey. Every other save goes through one function, which can't shorten the list of fish or alter a confirmed measurement. They don't say that the yes was to the right question, or which of the dialog's buttons erases, and they cover Stet's `Storage` but not the browser's own API.
 
 ### Checked as it runs
 

@@ -4,9 +4,11 @@ import site
 import widgets/dialog
 import widgets/toasts
 import widgets/tooltips
+import ./rules/fish_log { FishLog }
 import ./rules/recording
 import ./rules/survey { Survey }
 import ./state/chime
+import ./state/place
 import ./state/store
 import ./views/backup { SaveFailure, UnreadableSurvey }
 import ./views/envelopes_screen { EnvelopesScreen }
@@ -19,6 +21,8 @@ import ./views/protocol_screen { ProtocolScreen }
 const config = site.Config { base: "./", offline: site.Offline {} }
 
 // No screen, now or later, reaches a fish except through the four changes that recording proves.
+claim never uses FishLog.add except [Survey.add_fish]
+claim never uses FishLog.replace except [Survey.replace_fish]
 claim never uses Survey.add_fish except [recording.record]
 
 claim never uses Survey.replace_fish except [
@@ -31,6 +35,9 @@ claim never uses Survey.replace_fish except [
 claim before store.replace_survey(_) { dialog.confirm returned true }
 claim never uses store.start_new_survey except [NewSurveyDialog]
 claim never uses store.overwrite except [store.replace_survey, store.start_new_survey]
+
+// Nothing else writes to the browser's storage.
+claim never uses Storage.set except [store.change, store.overwrite, place.adjust, chime.toggle]
 
 type Screen = haul | envelopes | protocol | files
 

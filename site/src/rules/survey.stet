@@ -83,6 +83,14 @@ pub fn Survey.with_species(take name: SurveyName, all_species: [Species]) -> Sur
   survey
 }
 
+// Any change that's saved goes through here, so none can swap in a survey that has lost a fish.
+pub fn Survey.amend<R: Owned, E>(edit self, change: pure fn(edit Survey) -> R fails E) -> R
+    fails E {
+  claim keeps_the_record(old @log.all, @log.all)
+
+  change(edit self)
+}
+
 pub fn Survey.rename(edit self, take name: SurveyName) {
   claim identical(self, Survey { ..old self, name })
 

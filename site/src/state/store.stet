@@ -39,40 +39,42 @@ fn overwrite(replacement: Survey) {
   @replacements.set(@times_replaced + 1)
 }
 
-pub fn rename(name: SurveyName) { @slot.change(it => it.rename(name)) }
+fn change<R: Owned, E>(make_change: pure fn(edit Survey) -> R fails E) -> R fails E {
+  @slot.change((edit it) => it.amend(make_change))
+}
 
-pub fn save_haul(id: HaulId?, haul: Haul) -> HaulId { @slot.change(it => it.save_haul(id, haul)) }
+pub fn rename(name: SurveyName) { change(it => it.rename(name)) }
 
-pub fn remove_haul(id: HaulId) { @slot.change(it => it.remove_haul(id)) }
+pub fn save_haul(id: HaulId?, haul: Haul) -> HaulId { change(it => it.save_haul(id, haul)) }
+
+pub fn remove_haul(id: HaulId) { change(it => it.remove_haul(id)) }
 
 pub fn save_species(id: SpeciesId?, species: Species) {
-  _ = @slot.change(it => it.save_species(id, species))
+  _ = change(it => it.save_species(id, species))
 }
 
-pub fn remove_species(id: SpeciesId) { @slot.change(it => it.remove_species(id)) }
+pub fn remove_species(id: SpeciesId) { change(it => it.remove_species(id)) }
 
 pub fn add_basket(sheet: Sheet, grade: Grade, weight: BasketWeight, is_sample: Bool) {
-  @slot.change(it => it.add_basket(sheet, grade, weight, is_sample))
+  change(it => it.add_basket(sheet, grade, weight, is_sample))
 }
 
-pub fn set_sampled(id: BasketId, is_sample: Bool) {
-  @slot.change(it => it.set_sampled(id, is_sample))
-}
+pub fn set_sampled(id: BasketId, is_sample: Bool) { change(it => it.set_sampled(id, is_sample)) }
 
-pub fn remove_basket(id: BasketId) { @slot.change(it => it.remove_basket(id)) }
+pub fn remove_basket(id: BasketId) { change(it => it.remove_basket(id)) }
 
 pub fn record(sheet: Sheet, reading: Reading) {
-  @slot.change((edit it) => recording.record(edit it, sheet, reading))
+  change((edit it) => recording.record(edit it, sheet, reading))
 }
 
 pub fn answer_ear_bone(position: Size, envelope: Envelope?) {
-  @slot.change((edit it) => recording.answer_ear_bone(edit it, position, envelope))
+  change((edit it) => recording.answer_ear_bone(edit it, position, envelope))
 }
 
 pub fn correct(position: Size, reading: Reading, envelope: Envelope?) {
-  @slot.change((edit it) => recording.correct(edit it, position, reading, envelope))
+  change((edit it) => recording.correct(edit it, position, reading, envelope))
 }
 
 pub fn set_struck(position: Size, is_struck: Bool) {
-  @slot.change((edit it) => recording.set_struck(edit it, position, is_struck))
+  change((edit it) => recording.set_struck(edit it, position, is_struck))
 }
