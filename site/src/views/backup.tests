@@ -138,12 +138,7 @@ test "whatever a tab had begun or chosen, it shows just what a new tab does once
 
 test "a survey can be renamed, but not to nothing" {
   tab = open_survey()
-  tab.click("Files")
-  for name in ["Autumn", " "] {
-    tab.type("Name", name)
-    tab.press("enter")
-  }
-
+  for name in ["Autumn", " "] { rename(tab, name) }
   expect saved_survey(tab).name == "Autumn"
 }
 
@@ -204,6 +199,9 @@ test "a saved survey that can't be read is offered as a file, and nothing can be
   expect not tab.is_visible("Record fish")
   tab.click("Download it")
   expect last_download(tab) == "scrambled"
+  tab.click("Start again")
+  tab.click("Cancel")
+  expect tab.stored(:unsent, "survey") == "scrambled"
   tab.click("Start again")
   tab.click("Erase it")
   expect tab.is_visible("No hauls yet")

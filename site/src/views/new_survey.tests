@@ -1,5 +1,6 @@
 import test_tabs { css, open_tab }
 import ../deck { measure, open_survey, saved_survey }
+import ../rules/fixtures { mixed_survey }
 import ../rules/species { Species, preset }
 
 with test_tabs
@@ -40,4 +41,14 @@ test "a new survey keeps every figure of a protocol that was edited" {
   tab.type("Survey name", "Spring")
   tab.click("Erase and start")
   expect saved_survey(tab) == Survey.with_species("Spring", [eel])
+}
+
+// The claim in app.stet lets any of this dialog's handlers erase the survey.
+test "backing out of a new survey erases nothing" {
+  tab = open_survey(survey: mixed_survey())
+  tab.click("Files")
+  tab.click("New survey")
+  tab.type("Survey name", "Spring")
+  if each(true, false) { tab.click("Cancel") } else { tab.press("escape") }
+  expect tab.count(css("dialog")) == 0 and saved_survey(tab) == mixed_survey()
 }
