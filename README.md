@@ -9,6 +9,13 @@ It's written in Stet, whose pages are experimental, and it has only been tried i
     stet prove          # proves the claims
     stet release        # writes the site to site/dist, for any host of plain files
 
+## Open questions
+
+- **Should only one tab at a time be able to make changes?** Now any can. A browser has no lock on its storage, so two that save within a few milliseconds can lose one change. And a tab whose save has failed keeps its own copy, so if another then saves, neither has every fish, and both may use one envelope.
+- **Should a fish that's entered again be able to take over its struck-out entry's envelope?** Now the number is refused until it's cleared from the old entry, which then reads "ear bone missed".
+- **Should the page ask before it drops typing?** Escape closes a half-filled dialog, a change of step or species drops a half-entered or queried fish, and one press removes an empty haul or an unused species.
+- **Should an entry that can't be read chime too?** A length such as 30.55 is only marked on the screen, so someone who isn't looking may think that her fish was recorded.
+
 ## Using it
 
 Choose **Start your own survey**, check the species under **Protocol**, and add a haul. Then, for each species:
@@ -29,7 +36,7 @@ These are proved for the code in site/src/rules, for every call that returns.
 - **A confirmed odd measurement stays in the record as entered.** No change to a survey alters its length, its weight or its flag, and none shortens the list of fish. Starting a new survey or opening a backup replaces the whole record.
 - **A doubtful fish is recorded only once it's confirmed,** and so is a doubtful correction. It's doubtful if it's longer than its species' limit, or if its weight is further from the typical one than both the tolerance and one gram. Working out the typical weight, a × length^b, is only tested.
 - **A new fish's ear bone is asked for exactly when its class is short of the target.** So is that of a fish whose length or weight is corrected, unless it has been collected or missed already. Those that were missed or struck out don't count toward the target, and the tally counts in the same way. A request that's answered with no envelope counts as missed only if its class is still short.
-- **The text that's saved, or put in a backup, reads back as the same survey.**
+- **The text that's saved reads back as the same survey,** and so does a backup that's opened. That no sound backup is turned away is only tested.
 - **Each change alters only what this table says.** It's refused only for the reasons given, or because what it needs has gone, and it then changes nothing.
 
 | Change | It alters | It's refused if |
@@ -55,9 +62,9 @@ The proofs stop at the rules' answers.
 
 - **That each control asks for the right change.** changes.tests takes random steps in two tabs, and compares the saved survey after each.
 - **All that the page draws, and the CSV files.** That includes a class's sum over its grades, the mean length and the hourly rate. Tests read them back for examples that were worked out by hand. figures.tests and rules/reports.tests also compare random surveys' tables and figures with rules/by_hand.tests, a slow version that shares none of their arithmetic.
-- **The rest:** which reason a refusal gives, the hints, the order of hauls and species, the browser's storage, and two tabs at once. A browser has no lock on its storage, so if two tabs save within a few milliseconds, one change may be lost.
+- **The rest:** which reason a refusal gives, what a question says and which keys answer it, the grade at the board, the hints, the order of hauls and species, the browser's storage, and two tabs at once.
 
-Neither the sound of the chimes nor the look of a printout has been checked.
+Nobody has listened to the chimes, and the printout has only been seen on a screen.
 
 ## What was decided where the brief is silent
 
