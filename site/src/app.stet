@@ -7,7 +7,7 @@ import widgets/tooltips
 import ./rules/fish_log { FishLog }
 import ./rules/recording
 import ./rules/survey { Survey }
-import ./state/chime
+import ./state/chime { BrowserSpeaker, Speaker }
 import ./state/place
 import ./state/store
 import ./views/backup { SaveFailure, UnreadableSurvey }
@@ -19,6 +19,8 @@ import ./views/protocol_screen { ProtocolScreen }
 
 // A boat is often out of reach of any network.
 const config = site.Config { base: "./", offline: site.Offline {} }
+
+with Speaker = BrowserSpeaker {}
 
 // No screen, now or later, reaches a fish except through the four changes that recording proves.
 claim never uses FishLog.add except [Survey.add_fish]

@@ -5,6 +5,7 @@ import ./rules/fixtures { cubefish, first_sheet, small_survey }
 import ./rules/sheet { Sheet }
 import ./rules/species { Species }
 import ./rules/survey { Survey }
+import ./state/chime { Chime, Speaker }
 
 pub fn open_survey(survey: Survey = small_survey()) -> BrowserTab {
   tab = open_tab("/")
@@ -57,4 +58,10 @@ pub fn number_in(tab: BrowserTab, selector: Str, attribute: Str) -> F64 {
 pub fn last_download(tab: BrowserTab) -> Text {
   downloads = tab.downloads()
   downloads[downloads.size - 1].body.utf8_lossy()
+}
+
+pub data Listener { heard: List<Chime> = [] }
+
+pub Listener is Speaker {
+  fn sound(edit self, chime: Chime) { @heard.push(chime) }
 }

@@ -20,7 +20,21 @@ var audio: AudioContext? = none
 pub fn toggle() { @setting.set(not @is_on) }
 
 pub fn play(chime: Chime) {
-  if not @is_on { return }
+  if @is_on { Speaker.sound(chime) }
+}
+
+// It's a port so that a test can listen.
+pub port Speaker {
+  sound(chime: Chime)
+}
+
+pub data BrowserSpeaker {}
+
+pub BrowserSpeaker is Speaker {
+  fn sound(self, chime: Chime) { play_notes(chime) }
+}
+
+fn play_notes(chime: Chime) {
   if @audio is none and window.supports("AudioContext") { @audio = AudioContext() }
   context = @audio else return
   play_note(context, chime.first_hertz, context.current_time)
