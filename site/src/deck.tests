@@ -2,8 +2,9 @@
 import json
 import test_tabs { BrowserTab, css, open_tab }
 import ./rules/fixtures { cubefish, first_sheet, small_survey }
+import ./rules/haul { Haul }
 import ./rules/sheet { Sheet }
-import ./rules/species { Species }
+import ./rules/species { Species, starting_species }
 import ./rules/survey { Survey }
 import ./state/chime { Chime, Speaker }
 
@@ -24,6 +25,17 @@ pub fn without_ear_bones() -> Survey {
   var survey = small_survey()
   _ = survey.save_species(first_sheet.species, Species { ..cubefish(), target: 0 })
   survey
+}
+
+// A new survey with the starting species, of which haddock is the first, and haul 1.
+pub fn haddock_survey() -> Survey {
+  var survey = Survey.with_species("Test cruise", starting_species())
+  _ = survey.save_haul(none, Haul { number: 1 })
+  survey
+}
+
+pub fn press_all(tab: BrowserTab, keys: Str) {
+  for key in keys.split(' ') { tab.press(key) }
 }
 
 pub fn weigh(tab: BrowserTab, grade: Str, kilograms: Str) {

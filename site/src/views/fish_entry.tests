@@ -1,5 +1,9 @@
 import test_tabs { css }
-import ../deck { measure, open_survey, saved_survey, weigh, without_ear_bones }
+import ../deck {
+  Listener, haddock_survey, measure, open_survey, press_all, saved_survey, weigh, without_ear_bones,
+}
+import ../rules/fixtures { sized }
+import ../state/chime { Speaker }
 
 with test_tabs
 
@@ -86,4 +90,24 @@ test "fish go into the chosen grade, and are weighed against its sample baskets"
   tab.reload()
   measure(tab, "40", "640")
   expect tab.is_visible("1 large fish measured: 0.64 kg of the 2 kg sampled")
+}
+
+test "a mistyped length chimes, and again for each figure that's typed on after it"
+    with Speaker = Listener {} {
+  tab = open_survey(survey: haddock_survey())
+  tab.type("Length (cm)", "30.55")
+  tab.press("enter")
+  expect Speaker.heard.map(it => it.name) == ["refusal"]
+  expect tab.texts(css(".field-error"))
+    == ["A length is from 0.1 to 999.9 cm with one decimal at most."]
+  press_all(tab, "2 8 0 enter")
+  expect Speaker.heard.map(it => it.name) == ["refusal", "refusal"]
+    and tab.value("Length (cm)") == "30.55280"
+  expect saved_survey(tab).log.all.is_empty()
+
+  tab.type("Length (cm)", "30.5")
+  expect tab.count(css(".field-error")) == 0
+  press_all(tab, "enter 2 8 0 enter")
+  expect saved_survey(tab).log.all.map(it => it.measurement) == [sized(30.5, 280)]
+  expect tab.texts(css(".question h2")) == ["Collect an ear bone"]
 }

@@ -1,12 +1,8 @@
 import test_tabs { BrowserTab, css }
-import ../deck { measure, open_survey, saved_survey }
+import ../deck { measure, open_survey, press_all, saved_survey }
 import ../rules/fixtures { sorted_survey }
 
 with test_tabs
-
-fn press_all(tab: BrowserTab, keys: Str) {
-  for key in keys.split(' ') { tab.press(key) }
-}
 
 test "the next fish, typed with Tab between its figures, doesn't confirm a query" {
   tab = open_survey()
