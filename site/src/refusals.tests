@@ -1,4 +1,4 @@
-import test_tabs { BrowserTab, css }
+import test_tabs { BrowserTab, css, open_blank_tab }
 import ./deck { Listener, measure, open_survey, press_all, saved_survey }
 import ./rules/fixtures { sorted_survey }
 import ./rules/survey { Survey }
@@ -43,7 +43,7 @@ fn submit(tab: BrowserTab, field: Field, typed: Str) {
   tab.press("enter")
 }
 
-fn refusals_heard() -> Int { Speaker.heard.count(it => it.name == "refusal") }
+fn refusals_heard() -> Int { Speaker.heard.count(it => it == :refusal) }
 
 fn saved_figure(survey: Survey, field: Field) -> Text {
   fish = survey.log.all[survey.log.all.size - 1]
@@ -129,4 +129,15 @@ test "a figure that's submitted by its button is refused in the same way" {
   tab.click(button)
   expect refusals_heard() == 1 and tab.value(field.label) == "A12"
   expect tab.has_text(css(".field-error"), range_of(field))
+}
+
+test "a decimal comma is still read in a language that has one" {
+  tab = open_blank_tab()
+  tab.set_language("de")
+  tab.visit("/")
+  measure(tab, "30,5", "280,5")
+  tab.click("Weigh baskets")
+  submit(tab, :basket, "4,25")
+  expect [Field.length, :weight, :basket].map(field => saved_figure(saved_survey(tab), field))
+    == ["30.5", "280.5", "4.250"]
 }

@@ -13,7 +13,3 @@ pub type BasketWeight = Kilograms
   where 0 < it <= 100_000, "Enter a weight from 0.001 to 100,000 kg."
 
 pub data Measurement { length: Length, weight: Weight }
-
-pub fn Measurement.from_parts(length: Length?, weight: Weight?) -> Measurement? {
-  Measurement { length: try length, weight: try weight }
-}

@@ -1,11 +1,13 @@
-// The sounds that make a technician look up from the fish when the page has a question.
+// The sounds that make a technician look up from the fish when the page has a question, or
+// has refused a figure.
 import browser
 import storage
 
-// An ear bone rises, and a query falls.
-pub table Chime | first_hertz: F64 | second_hertz: F64 {
-  ear_bone      | 660.0            | 990.0
-  query         | 330.0            | 220.0
+// An ear bone rises, a query falls, and a refusal buzzes on one note.
+pub table Chime | hertz: List<F64>      | wave: OscillatorType {
+  ear_bone      | [660.0, 990.0]        | :triangle
+  query         | [330.0, 220.0]        | :triangle
+  refusal       | [466.0, 466.0, 466.0] | :sawtooth
 }
 
 const note_seconds = 0.16
@@ -37,13 +39,14 @@ pub BrowserSpeaker is Speaker {
 fn play_notes(chime: Chime) {
   if @audio is none and window.supports("AudioContext") { @audio = AudioContext() }
   context = @audio else return
-  play_note(context, chime.first_hertz, context.current_time)
-  play_note(context, chime.second_hertz, context.current_time + note_seconds)
+  for at, hertz in chime.hertz {
+    play_note(context, hertz, chime.wave, context.current_time + F64(at) * note_seconds)
+  }
 }
 
-fn play_note(context: AudioContext, hertz: F64, start: F64) {
+fn play_note(context: AudioContext, hertz: F64, wave: OscillatorType, start: F64) {
   end = start + 2.0 * note_seconds
-  tone = OscillatorNode(context, frequency: hertz, type: :triangle)
+  tone = OscillatorNode(context, frequency: hertz, type: wave)
   volume = GainNode(context)
   volume.gain.set_value_at_time(0.25, start)
   volume.gain.exponential_ramp_to_value_at_time(0.001, end)

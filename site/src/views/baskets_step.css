@@ -5,6 +5,7 @@
 }
 
 .add { display: grid; grid-template-columns: 1fr auto; gap: 0.5rem }
+.add :global(.figure) { display: contents }
 .add > button { grid-area: 1 / 2 }
 .add :global(.field-error) { grid-column: 1 / -1 }
 

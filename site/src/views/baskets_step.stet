@@ -1,3 +1,4 @@
+import editing { Draft }
 import icons { Icon }
 import widgets/toasts
 import ../rules/basket { Basket }
@@ -5,6 +6,7 @@ import ../rules/sample { Sample }
 import ../rules/sheet { Grade, Sheet }
 import ../rules/units { BasketWeight }
 import ../state/store
+import ./figure_field { FigureField, refusals }
 import ./parts { GradeLabel }
 import ./wording { kilograms, times }
 
@@ -24,27 +26,36 @@ pub view BasketsStep(sheet: Sheet) {
 }
 
 view GradeBaskets(sheet: Sheet, grade: Grade) {
-  live baskets = store.survey.baskets.filter(it => it.sheet == sheet and it.grade == grade)
+  var weight = Draft<BasketWeight>.blank()
 
-  // A grade often has only one basket, which is then its sample.
-  fn add(weight: BasketWeight) { store.add_basket(sheet, grade, weight, @baskets.is_empty()) }
+  live baskets = store.survey.baskets.filter(it => it.sheet == sheet and it.grade == grade)
+  live refused = refusals()
+
+  fn add() {
+    entered = @weight.value() else {
+      @refused.refuse([:basket])
+      return Window.focus("basket-{grade.name}")
+    }
+
+    // A grade often has only one basket, which is then its sample.
+    store.add_basket(sheet, grade, entered, @baskets.is_empty())
+    @weight = Draft<BasketWeight>.blank()
+  }
 
   <section class="panel grade-{grade.name}" aria-label="{grade.label} baskets">
     <h2><GradeLabel grade={grade}/></h2>
-    <form
-      class="add"
-      on.submit={
-        add(form)
-        form.reset()
-      }
-    >
-      <input
-        name="weight"
-        inputmode="decimal"
-        autocomplete="off"
-        placeholder="Net weight in kg"
-        aria-label="{grade.label} basket weight (kg)"
-      />
+    <form class="add" novalidate on.submit={add()}>
+      <FigureField figure={:basket} refused={@refused}>
+        <input
+          id="basket-{grade.name}"
+          inputmode="decimal"
+          autocomplete="off"
+          placeholder="Net weight in kg"
+          aria-label="{grade.label} basket weight (kg)"
+          aria-invalid={@refused.has(:basket)}
+          value={edit @weight}
+        />
+      </FigureField>
       <button aria-label="Add {grade.name} basket">"Add"</button>
     </form>
     if @baskets.is_empty() {

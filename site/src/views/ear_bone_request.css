@@ -1,9 +1,14 @@
 .request { display: grid; grid-template-columns: 1fr 9.5rem; align-items: center; gap: 0.5rem 1rem }
 
+/* A refusal is too long for the field's own column. */
+form, .request :global(.figure) { display: contents }
+.request :global(.field-error) { grid-column: 1 / -1 }
+
 input { block-size: 2.75rem; font-size: 1.5rem; font-weight: 700; font-variant-numeric: tabular-nums }
 
 @media (width >= 32rem) {
-  form { margin-block-start: -2.25rem }
+  label { margin-block-start: -2.25rem }
+  .request :global(.field-error) { text-align: end }
 }
 
 @media (width < 32rem) {

@@ -1,18 +1,19 @@
+import editing { Draft }
 import icons { Icon }
 import ../rules/fish { Envelope, Fish }
 import ../rules/fish_log { LogRefusal }
 import ../rules/species { Species }
 import ../rules/targets { ear_bone_counts }
 import ../state/store
-import ./parts { Problem }
+import ./figure_field { Figure, FigureField, refusals }
 import ./question { Question }
 import ./wording { centimeters, explain_log_refusal, grams }
 
 // Asks for the ear bone of the fish at this position in the log.
 pub view EarBoneRequest(position: Size, fish: Fish, species: Species, on.answered) {
-  var envelope: Envelope? = store.survey.log.next_envelope()
-  var problem: Text? = none
+  var envelope = Draft.of(store.survey.log.next_envelope())
 
+  live refused = refusals()
   live class = species.class_width.class_of(fish.measurement.length)
   live collected = ear_bone_counts(store.survey.log.all, fish.sheet, species)[@class]
 
@@ -21,17 +22,16 @@ pub view EarBoneRequest(position: Size, fish: Fish, species: Species, on.answere
   live is_short = @collected < species.target
 
   fn answer(is_collected: Bool) {
-    if is_collected and @envelope is none {
-      @problem = "Enter the number that's on the envelope."
-      return
+    number = if is_collected { @envelope.value() } else { none }
+    if is_collected and number is none {
+      return @refused.refuse(
+        [:envelope],
+        reason: "Enter the number that's on the envelope. {Figure.envelope.accepts}",
+      )
     }
 
-    store.answer_ear_bone(
-      position,
-      if is_collected { @envelope } else { none },
-    ) catch LogRefusal(refusal) {
-      @problem = explain_log_refusal(refusal)
-      return
+    store.answer_ear_bone(position, number) catch LogRefusal(refusal) {
+      return @refused.refuse([:envelope], reason: explain_log_refusal(refusal))
     }
 
     on.answered()
@@ -49,18 +49,19 @@ pub view EarBoneRequest(position: Size, fish: Fish, species: Species, on.answere
         "Fish {position + 1} is {centimeters(fish.measurement.length)} and {grams(fish.measurement.weight)}. "
         "The {species.class_width.range(@class)} cm class has {@collected} of the {species.target} wanted {species.target_scope.label}."
       </p>
-      <form on.submit={answer(true)}>
-        <label>
-          <span><Icon name={icons.mail}/>" Envelope"</span>
-          <input
-            inputmode="numeric"
-            autocomplete="off"
-            value={edit @envelope}
-            on.input={@problem = none}
-          />
-        </label>
+      <form novalidate on.submit={answer(true)}>
+        <FigureField figure={:envelope} refused={@refused}>
+          <label>
+            <span><Icon name={icons.mail}/>" Envelope"</span>
+            <input
+              inputmode="numeric"
+              autocomplete="off"
+              aria-invalid={@refused.has(:envelope)}
+              value={edit @envelope}
+            />
+          </label>
+        </FigureField>
       </form>
     </div>
-    <Problem message={@problem}/>
   </Question>
 }

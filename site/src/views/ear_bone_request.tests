@@ -35,7 +35,9 @@ test "an envelope that's used or left blank is refused" {
   expect tab.is_visible("Envelope 1 already belongs to fish 1.")
   tab.type("Envelope", "")
   tab.click("It's in the envelope")
-  expect tab.is_visible("Enter the number that's on the envelope.")
+  expect tab.is_visible(
+    "Enter the number that's on the envelope. An envelope is a whole number from 1 to 999,999,999."
+  )
   expect ear_bones(tab) == [:collected(1), :due]
 }
 

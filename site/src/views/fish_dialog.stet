@@ -9,6 +9,7 @@ import ../rules/species { Species }
 import ../rules/survey { SurveyRefusal }
 import ../rules/units { Measurement }
 import ../state/store
+import ./figure_field { FigureField, lacking_in, refusals }
 import ./parts { FormDialog, Problem }
 import ./query { Query }
 import ./wording { explain, explain_log_refusal }
@@ -29,12 +30,27 @@ pub view FishDialog(position: Size, fish: Fish, species: Species, on.close) {
   var queried: (Correction, Doubt)? = none
   var problem: Text? = none
 
+  live refused = refusals()
+
   // A queried correction holds the fish's envelope and grade as they were, so confirming it would
   // undo what another tab has done since.
   task withdraw_stale_query {
     restart on @saved
 
     @queried = none
+  }
+
+  // Returns whether every figure reads, and refuses those that don't.
+  fn check_figures() -> Bool {
+    var figures = lacking_in(@draft.measurement)
+    if @draft.envelope.value() is none and not @draft.envelope.text().is_blank() {
+      figures.push(:envelope)
+    }
+
+    first = figures.first() else return true
+    @refused.refuse(figures)
+    Window.focus("corrected-{first.name}")
+    false
   }
 
   fn submit(change: Edit<Correction>) { save(change.over(@saved), false) }
@@ -45,6 +61,8 @@ pub view FishDialog(position: Size, fish: Fish, species: Species, on.close) {
     store.correct(position, reading, correction.envelope) catch failure {
       match failure {
         Queried(query) => @queried = (correction, query.doubt)
+        LogRefusal(refusal) if refusal is :envelope_taken(_, _) =>
+          @refused.refuse([:envelope], reason: explain_log_refusal(refusal))
         LogRefusal(refusal) => @problem = explain_log_refusal(refusal)
         SurveyRefusal(refusal) => @problem = explain(refusal)
       }
@@ -56,31 +74,56 @@ pub view FishDialog(position: Size, fish: Fish, species: Species, on.close) {
   }
 
   <FormDialog title="Correct fish {position + 1}" on.close={on.close()}>
-    <form edits={edit @draft} key={position} on.submit={submit(form)} on.input={@queried = none}>
+    <form
+      edits={edit @draft}
+      key={position}
+      novalidate
+      on.submit={if check_figures() { submit(form) }}
+      on.input={@queried = none}
+    >
       <div class="fields in-pairs">
-        <label>
-          "Length in cm"
-          <input
-            id="corrected-length"
-            inputmode="decimal"
-            value={edit @draft.measurement.length}
-            disabled={@is_locked}
-          />
-        </label>
-        <label>
-          "Weight in g"
-          <input inputmode="decimal" value={edit @draft.measurement.weight} disabled={@is_locked}/>
-        </label>
+        <FigureField figure={:length} refused={@refused}>
+          <label>
+            "Length in cm"
+            <input
+              id="corrected-length"
+              inputmode="decimal"
+              aria-invalid={@refused.has(:length)}
+              value={edit @draft.measurement.length}
+              disabled={@is_locked}
+            />
+          </label>
+        </FigureField>
+        <FigureField figure={:weight} refused={@refused}>
+          <label>
+            "Weight in g"
+            <input
+              id="corrected-weight"
+              inputmode="decimal"
+              aria-invalid={@refused.has(:weight)}
+              value={edit @draft.measurement.weight}
+              disabled={@is_locked}
+            />
+          </label>
+        </FigureField>
         <label>
           "Size grade"
           <select value={edit @draft.grade}>
             for grade in Grade.all { <option value={grade.name}>{grade.label}</option> }
           </select>
         </label>
-        <label>
-          "Envelope number"
-          <input inputmode="numeric" placeholder="None" value={edit @draft.envelope}/>
-        </label>
+        <FigureField figure={:envelope} refused={@refused}>
+          <label>
+            "Envelope number"
+            <input
+              id="corrected-envelope"
+              inputmode="numeric"
+              aria-invalid={@refused.has(:envelope)}
+              value={edit @draft.envelope}
+              placeholder="None"
+            />
+          </label>
+        </FigureField>
       </div>
       if @is_locked {
         <p class="muted">

@@ -1,4 +1,7 @@
-.entry { display: grid; grid-template-columns: 1fr 1fr auto; align-items: end; gap: 0.75rem }
+.entry { display: grid; grid-template-columns: 1fr 1fr auto; align-items: end; gap: 0 0.75rem }
+
+/* A refusal goes in a second row, so that it moves neither field nor the button. */
+.entry :global(.figure) { grid-row: span 2; grid-template-rows: subgrid; align-self: stretch }
 
 .entry input, .entry button { block-size: 3.5rem; margin: 0 }
 .entry input { font-size: 1.9rem; font-weight: 650; font-variant-numeric: tabular-nums }
@@ -9,5 +12,5 @@
 
 @media (width < 32rem) {
   .entry { grid-template-columns: 1fr 1fr }
-  .entry button { grid-column: 1 / -1; inline-size: 100%; block-size: 3rem }
+  .entry button { grid-column: 1 / -1; inline-size: 100%; block-size: 3rem; margin-block-start: 0.75rem }
 }

@@ -1,34 +1,29 @@
+import editing { Draft }
 import ../rules/fish { EarBone }
 import ../rules/plausibility { Doubt }
 import ../rules/recording { Queried, Reading, awaiting_ear_bone }
 import ../rules/sheet { Grade, Sheet }
 import ../rules/species { Species }
-import ../rules/units { Length, Measurement, Weight }
+import ../rules/units { Measurement }
 import ../state/chime
 import ../state/store
 import ./board { Board }
 import ./ear_bone_request { EarBoneRequest }
+import ./figure_field { Figure, FigureField, lacking_in, refusals }
 import ./query { Query }
 import ./wording { centimeters, grams }
 
-pub view FishEntry(
-  sheet: Sheet,
-  species: Species,
-  grade: Grade,
-  edit length: Length?,
-  edit weight: Weight?,
-) {
+pub view FishEntry(sheet: Sheet, species: Species, grade: Grade, edit entry: Draft<Measurement>) {
   // Typing clears this, so that what's confirmed is always what was queried.
   var doubt: Doubt? = none
 
   live latest = store.survey.log.all.find_last_where(fish => fish.counts_on(sheet))
   live awaited = awaiting_ear_bone(store.survey, sheet)
   live is_held_up = @awaited is not none
-  live measurement = Measurement.from_parts(@length, @weight)
+  live refused = refusals()
 
   fn record(is_confirmed: Bool) {
-    entered =
-      @measurement else return Window.focus(if @length is none { "length" } else { "weight" })
+    entered = @entry.value() else return ask_for_rest()
     store.record(sheet, Reading {
       grade,
       measurement: entered,
@@ -43,32 +38,50 @@ pub view FishEntry(
     if @is_held_up { chime.play(:ear_bone) }
   }
 
+  // A blank is only waited for, but a figure that doesn't read is refused.
+  fn ask_for_rest() {
+    lacking = lacking_in(@entry)
+    mistyped = lacking.filter(figure => not text_of(figure).is_blank())
+    if not mistyped.is_empty() { @refused.refuse(mistyped) }
+    if (mistyped.first() else lacking.first()) is some(next) { Window.focus(next.name) }
+  }
+
+  fn text_of(figure: Figure) -> Text {
+    if figure == :length { @entry.length.text() } else { @entry.weight.text() }
+  }
+
   fn start_over() {
-    (@length, @weight, @doubt) = (none, none, none)
+    (@entry, @doubt) = (Draft<Measurement>.blank(), none)
     Window.focus("length")
   }
 
-  <form class="entry" on.submit={record(false)} on.input={@doubt = none}>
-    <label>
-      "Length (cm)"
-      <input
-        id="length"
-        inputmode="decimal"
-        autocomplete="off"
-        value={edit @length}
-        disabled={@is_held_up}
-      />
-    </label>
-    <label>
-      "Weight (g)"
-      <input
-        id="weight"
-        inputmode="decimal"
-        autocomplete="off"
-        value={edit @weight}
-        disabled={@is_held_up}
-      />
-    </label>
+  <form class="entry" novalidate on.submit={record(false)} on.input={@doubt = none}>
+    <FigureField figure={:length} refused={@refused}>
+      <label>
+        "Length (cm)"
+        <input
+          id="length"
+          inputmode="decimal"
+          autocomplete="off"
+          aria-invalid={@refused.has(:length)}
+          value={edit @entry.length}
+          disabled={@is_held_up}
+        />
+      </label>
+    </FigureField>
+    <FigureField figure={:weight} refused={@refused}>
+      <label>
+        "Weight (g)"
+        <input
+          id="weight"
+          inputmode="decimal"
+          autocomplete="off"
+          aria-invalid={@refused.has(:weight)}
+          value={edit @entry.weight}
+          disabled={@is_held_up}
+        />
+      </label>
+    </FigureField>
     <button class="primary" disabled={@is_held_up}>"Record fish"</button>
   </form>
   if @awaited is some(position) {
@@ -79,7 +92,7 @@ pub view FishEntry(
       species={species}
       on.answered={Window.focus("length")}
     />
-  } else if @doubt is some(doubt) and @measurement is some(measurement) {
+  } else if @doubt is some(doubt) and @entry.value() is some(measurement) {
     <Query
       doubt={doubt}
       measurement={measurement}
@@ -88,12 +101,13 @@ pub view FishEntry(
     />
   } else {
     // The last fish stays on the board until the next is begun.
-    last = if @length is none {
+    (length, weight) = (@entry.length.value(), @entry.weight.value())
+    last = if length is none {
       @latest.map(at => store.survey.log.all[at].measurement)
     } else {
       none
     }
-    <Board species={species} length={last?.length else @length} weight={last?.weight else @weight}/>
+    <Board species={species} length={last?.length else length} weight={last?.weight else weight}/>
     <LastFish latest={@latest}/>
   }
 }

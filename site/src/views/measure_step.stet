@@ -1,8 +1,9 @@
+import editing { Draft }
 import extra/data_table { column }
 import ../rules/sample { Sample }
 import ../rules/sheet { Grade, Sheet }
 import ../rules/species { Species }
-import ../rules/units { Length, Measurement, Weight }
+import ../rules/units { Measurement }
 import ../state/place
 import ../state/store
 import ./ear_bone_tally { EarBoneTally }
@@ -13,8 +14,7 @@ import ./weight_chart { WeightChart }
 import ./wording { in_kilograms, kilograms }
 
 pub view MeasureStep(sheet: Sheet, species: Species) {
-  var length: Length? = none
-  var weight: Weight? = none
+  var entry = Draft<Measurement>.blank()
 
   // This isn't live, since the next fish mustn't change grade while she isn't looking.
   var grade = place.grade_on(sheet)
@@ -45,16 +45,10 @@ pub view MeasureStep(sheet: Sheet, species: Species) {
           }
         </div>
       </div>
-      <FishEntry
-        sheet={sheet}
-        species={species}
-        grade={@grade}
-        length={edit @length}
-        weight={edit @weight}
-      />
+      <FishEntry sheet={sheet} species={species} grade={@grade} entry={edit @entry}/>
       <Progress sample={store.survey.sample(sheet, @grade)}/>
     </section>
-    <WeightChart sheet={sheet} species={species} typed={Measurement.from_parts(@length, @weight)}/>
+    <WeightChart sheet={sheet} species={species} typed={@entry.value()}/>
   </div>
   <EarBoneTally sheet={sheet} species={species}/>
   <Record sheet={sheet}/>

@@ -1,0 +1,2 @@
+.figure { display: grid; align-content: start }
+.figure > .field-error { margin-block: 0.25rem 0; color: var(--query); font-size: 0.93rem }
