@@ -1,5 +1,6 @@
-import test_tabs { css, open_tab }
-import ./deck { Listener, haddock_survey, measure, open_survey, rows_of }
+import random
+import test_tabs { BrowserTab, css, open_tab, wait }
+import ./deck { Listener, haddock_survey, measure, open_survey, rows_of, saved_survey }
 import ./state/chime { Speaker }
 
 with test_tabs, Speaker = Listener {}
@@ -37,4 +38,66 @@ test "a tab whose save has failed keeps the survey, so no other gives out its en
   expect not second.is_visible("Record fish")
   second.click("Work here")
   expect not second.is_visible("Record fish") and first.is_visible("Record fish")
+}
+
+type Step = open | close | reload | work_here | record
+
+// Which tab should be working, among those that are on the page.
+data Tabs { all: List<BrowserTab>, working: BrowserTab?, fish: Int = 0 }
+
+fn Tabs.take_step(edit self, step: Step, tab: BrowserTab) {
+  match step {
+    :open => @arrive(open_tab("/"))
+    :close => {
+      tab.close()
+      @all.retain(other => other != tab)
+      if @working == tab { @working = none }
+    }
+    :reload => {
+      tab.reload()
+      @working = @working else tab
+    }
+    :work_here => if @working != tab {
+      tab.click("Work here")
+      @working = @working else tab
+    }
+    :record => if @working is some(working) {
+      // Each is in a class of its own, and so needs an envelope.
+      length = 20 + @fish
+      measure(working, "{length}", "{length.pow(3) / 100}")
+      working.press("y")
+      @fish += 1
+    }
+  }
+}
+
+fn Tabs.arrive(edit self, tab: BrowserTab) {
+  @all.push(tab)
+  @working = @working else tab
+}
+
+test "however tabs come and go, just one works, and it has every fish in its own envelope" {
+  set_time_limit(2m)
+  var rng = random.new(each(0..4))
+  first = open_survey(survey: haddock_survey())
+  var tabs = Tabs { all: [first], working: first }
+  for _ in 0..5 {
+    for step in rng.sample(Step.all, Step.all.size) {
+      while tabs.all.size < 2 { tabs.arrive(open_tab("/")) }
+      tab = rng.choice(tabs.all) else panic("there are two tabs")
+      tabs.take_step(step, tab)
+      wait(5s)
+
+      for open in tabs.all {
+        expect open.is_visible("Record fish") == (open == tabs.working)
+        expect (open.texts(css("a, button, input, select")) == ["Work here"])
+          == (open != tabs.working)
+      }
+
+      working = tabs.working else continue
+      expect rows_of(working, ".fish-table").size == tabs.fish
+      expect saved_survey(working).log.all.map(it => it.envelope() else 0)
+        == List.filled_by(tabs.fish, at => at + 1)
+    }
+  }
 }
