@@ -11,7 +11,6 @@ It's written in Stet, whose pages are experimental, and it has only been tried i
 
 ## Open questions
 
-- **Should only one tab at a time be able to make changes?** Now any can. A browser has no lock on its storage, so two that save within a few milliseconds can lose one change. And a tab whose save has failed keeps its own copy, so if another then saves, neither has every fish, and both may use one envelope.
 - **Should a fish that's entered again be able to take over its struck-out entry's envelope?** Now the number is refused until it's cleared from the old entry, which then reads "ear bone missed".
 - **Should the page ask before it drops typing?** Escape closes a half-filled dialog, a change of step or species drops a half-entered or queried fish, and one press removes an empty haul or an unused species.
 
@@ -26,6 +25,12 @@ Choose **Start your own survey**, check the species under **Protocol**, and add 
 A length, a weight, a basket weight or an envelope number that's refused sounds a third chime, in a correction too. Its field says what it accepts, or whose envelope that is, until you change the entry. Enter on an empty length or weight at the board only moves on.
 
 **Envelopes** lists the voyage's ear bones. **Files** has CSV files and backups. The survey is kept only in this browser, which has room for about 34,000 fish, so back it up after each haul. If a save fails, the page says so, and the browser asks before it's closed. After one visit over https or on localhost, the page opens without a network.
+
+### One tab at a time
+
+The first tab that's opened works on the survey, and goes on working if it's reloaded. Any other shows a notice and **Work here**, which succeeds once the working tab has closed, left the page or crashed. It brings all that was saved.
+
+**That needs https or localhost,** and a browser with Web Locks, which the main ones have had since 2022. Over plain http, as from another computer on the boat's network, or where the browser refuses the lock, every tab works. Keep to one there, since two can lose a fish that's saved at the same moment, or after a failed save give one envelope to two. A tab that's still open from before this rule takes no lock either, so reload it.
 
 ## The rules, and what's proved
 
@@ -55,15 +60,16 @@ The claims in site/src/app.stet cover every screen. None can add or alter a fish
 
 ### Checked as it runs
 
-A saved survey or a backup is refused if a value is out of range, if a fish or a basket has no haul or species, if its ids could clash, or if it repeats a haul's number or a species' name. So is a backup that lacks one of its main parts. A sum that overflowed would stop with an error, and not give a wrong figure.
+Every write of the survey first checks that it's this tab's turn, and a claim proves that none skips the check. A saved survey or a backup is refused if a value is out of range, if a fish or a basket has no haul or species, if its ids could clash, or if it repeats a haul's number or a species' name. So is a backup that lacks one of its main parts. A sum that overflowed would stop with an error, and not give a wrong figure.
 
 ### Only tested
 
 The proofs stop at the rules' answers.
 
-- **That each control asks for the right change.** changes.tests takes random steps in two tabs, and compares the saved survey after each.
+- **That each control asks for the right change.** changes.tests takes random steps in two tabs that have no lock, and compares the saved survey after each.
+- **That only one tab has its turn.** tabs.tests opens, closes and reloads tabs at random. test/tabs.mjs has Chromium leave the page, come back, crash, and open it over plain http.
 - **All that the page draws, and the CSV files.** That includes a class's sum over its grades, the mean length and the hourly rate. Tests read them back for examples that were worked out by hand. figures.tests and rules/reports.tests also compare random surveys' tables and figures with rules/by_hand.tests, a slow version that shares none of their arithmetic.
-- **The rest:** which reason a refusal gives, what a question says and which keys answer it, the grade at the board, the hints, the order of hauls and species, the browser's storage, and two tabs at once.
+- **The rest:** which reason a refusal gives, what a question says and which keys answer it, the grade at the board, the hints, the order of hauls and species, and the browser's storage.
 
 Nobody has listened to the chimes, and the printout has only been seen on a screen.
 
@@ -74,7 +80,7 @@ Nobody has listened to the chimes, and the printout has only been seen on a scre
 - A blank basket weight chimes, as any refused figure does. A haul's details and a species' protocol don't, since they aren't typed with an eye on a fish.
 - A mistaken fish is struck out, as on paper. It counts toward nothing, but stays in the record and keeps its envelope. That's also the only way to withdraw a confirmed measurement.
 - Correcting a fish's envelope number frees the old number, and clearing it marks the ear bone as missed.
-- A correction's query is withdrawn if another tab changes that fish's measurement, grade or envelope. Once any tab has replaced the survey, every tab drops its open forms and starts at the latest haul, and Undo doesn't bring a basket back.
+- Where two tabs can work at once, a correction's query is withdrawn if another tab changes that fish's measurement, grade or envelope. Once any tab has replaced the survey, every tab drops its open forms and starts at the latest haul, and Undo doesn't bring a basket back.
 - The grade at the board starts as the latest fish's, or else the first sample basket's. Once a sheet has fish, only the technician changes it.
 - A request for an ear bone stays open until it's answered. If its class reaches the target meanwhile, it says that the ear bone is no longer needed.
 - A target counts in each haul, or over the whole survey, as its species' protocol says. Small and large fish share it.

@@ -10,17 +10,20 @@ import ./rules/survey { Survey }
 import ./state/chime { BrowserSpeaker, Speaker }
 import ./state/place
 import ./state/store
+import ./state/turn { BrowserLocks, Locks }
 import ./views/backup { SaveFailure, UnreadableSurvey }
 import ./views/envelopes_screen { EnvelopesScreen }
 import ./views/files_screen { FilesScreen }
 import ./views/haul_screen { HaulScreen }
 import ./views/new_survey { ExampleNotice, NewSurveyDialog }
+import ./views/other_tab { OtherTabNotice }
 import ./views/protocol_screen { ProtocolScreen }
 
 // A boat is often out of reach of any network.
 const config = site.Config { base: "./", offline: site.Offline {} }
 
 with Speaker = BrowserSpeaker {}
+with Locks = BrowserLocks {}
 
 // No screen, now or later, reaches a fish except through the four changes that recording proves.
 claim never uses FishLog.add except [Survey.add_fish]
@@ -38,8 +41,19 @@ claim before store.replace_survey(_) { dialog.confirm returned true }
 claim never uses store.start_new_survey except [NewSurveyDialog]
 claim never uses store.overwrite except [store.replace_survey, store.start_new_survey]
 
-// Nothing else writes to the browser's storage.
-claim never uses Storage.set except [store.change, store.overwrite, place.adjust, chime.toggle]
+// Only the tab whose turn it is writes the survey.
+claim before store.amend(_) { turn.is_ours returned true }
+claim before store.overwrite(_) { turn.is_ours returned true }
+
+// Nothing else writes to the browser's storage, of which Stet counts a lock as part.
+claim never uses Storage.set except [
+  store.amend,
+  store.overwrite,
+  place.adjust,
+  chime.toggle,
+  turn.remember,
+  turn.with_lock_if_free,
+]
 
 type Screen = haul | envelopes | protocol | files
 
@@ -47,6 +61,14 @@ type Screen = haul | envelopes | protocol | files
 live screen = Screen.from_name(router.query("screen") else "") else :haul
 
 view Page() {
+  match turn.turn {
+    :unknown => {}
+    :ours => <WorkingPage/>
+    :anothers | :still_anothers => <OtherTabNotice/>
+  }
+}
+
+view WorkingPage() {
   <div class="shell">
     <header class="dark">
       <span class="brand"><Icon name={icons.fish_symbol}/>"Catch Sampling Sheet"</span>

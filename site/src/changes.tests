@@ -2,7 +2,7 @@
 // taken on the page, and also made directly to a survey that the saved one then has to equal.
 import random { Rng }
 import test_tabs { BrowserTab, css, open_tab, wait }
-import ./deck { measure, open_sheet, open_survey, saved_survey, weigh }
+import ./deck { NoLocks, measure, open_sheet, open_survey, saved_survey, weigh }
 import ./rules/haul { Haul }
 import ./rules/plausibility { doubt_about }
 import ./rules/recording {
@@ -12,6 +12,7 @@ import ./rules/sheet { Grade, Sheet }
 import ./rules/species { Species }
 import ./rules/survey { Survey }
 import ./rules/varied { all_sheets, pick, varied_measurement, varied_survey }
+import ./state/turn { Locks }
 
 with test_tabs
 
@@ -20,7 +21,7 @@ type Step = new_fish | correction | strike | new_basket | tick | removal | haul 
 // The sheet and grade that a step is about, and the tab in which it's taken.
 data Desk { tab: BrowserTab, sheet: Sheet, grade: Grade }
 
-test "in two tabs, each control makes its own change and no other" {
+test "in two tabs, each control makes its own change and no other" with Locks = NoLocks {} {
   set_time_limit(3m)
   seed = each(0..6)
   var survey = varied_survey(seed), rng = random.stream(seed, 1)

@@ -7,10 +7,14 @@ import ./rules/sheet { Sheet }
 import ./rules/species { Species, starting_species }
 import ./rules/survey { Survey }
 import ./state/chime { Chime, Speaker }
+import ./state/turn { Locks }
 
 pub fn open_survey(survey: Survey = small_survey()) -> BrowserTab {
   tab = open_tab("/")
   tab.store(:unsent, "survey", json.encode(survey))
+
+  // The example's ids, and so the grade that was at its board, may mean something in this survey.
+  tab.store(:session, "place", none, is_heard: false)
   tab.reload()
   tab
 }
@@ -76,4 +80,11 @@ pub data Listener { heard: List<Chime> = [] }
 
 pub Listener is Speaker {
   fn sound(edit self, chime: Chime) { @heard.push(chime) }
+}
+
+// With this, every tab works on the survey at once, as it does over plain http.
+pub data NoLocks {}
+
+pub NoLocks is Locks {
+  fn are_offered(self) -> Bool { false }
 }

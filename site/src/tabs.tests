@@ -1,6 +1,8 @@
+import json
 import random
-import test_tabs { BrowserTab, css, open_tab, wait }
+import test_tabs { BrowserTab, becomes_true, css, open_blank_tab, open_tab, wait }
 import ./deck { Listener, haddock_survey, measure, open_survey, rows_of, saved_survey }
+import ./rules/fixtures { sorted_survey }
 import ./state/chime { Speaker }
 
 with test_tabs, Speaker = Listener {}
@@ -100,4 +102,29 @@ test "however tabs come and go, just one works, and it has every fish in its own
         == List.filled_by(tabs.fish, at => at + 1)
     }
   }
+}
+
+test "a tab that takes over starts at the latest haul" {
+  first = open_survey()
+  second = open_tab("/")
+  for control in ["New haul", "Save haul"] { first.click(control) }
+  first.close()
+  second.click("Work here")
+  expect second.texts(css("h1")) == ["Haul 2"]
+}
+
+test "a tab that takes over has even the saves that it didn't hear of" {
+  first = open_survey()
+  second = open_tab("/")
+  first.close()
+  second.store(:unsent, "survey", json.encode(sorted_survey()), is_heard: false)
+  second.click("Work here")
+  expect rows_of(second, ".fish-table").size == 5
+}
+
+test "a copy of the working tab, which has its session, still has to wait its turn" {
+  (first, second) = (open_survey(), open_blank_tab())
+  second.store(:session, "was_working", "true")
+  second.visit("/")
+  expect becomes_true(2s, () => second.is_visible("Work here")) and first.is_visible("Record fish")
 }

@@ -3,6 +3,7 @@ import json { Json }
 import storage
 import ../rules/sheet { Grade, HaulId, Sheet, SpeciesId }
 import ./store
+import ./turn
 
 pub table Step | label: Str {
   baskets      | "Weigh baskets"
@@ -56,8 +57,9 @@ pub live sheet: Sheet? = if @haul_id is some(haul) and @species_id is some(speci
 }
 
 // Keeps what's showing by default as if it had been chosen, so that a haul that's added in another
-// tab doesn't take the next fish from this one.
+// tab doesn't take the next fish from this one. A tab that's waiting its turn shows none yet.
 task hold_place {
+  run while turn.is_ours()
   restart on @haul_id, store.times_replaced
 
   if @haul_id is some(id) { open_haul(id) }

@@ -1,5 +1,5 @@
 // The survey, which is saved in the browser after every change. Each change is made to the newest
-// saved survey, which another tab may have added to.
+// saved survey, since another tab may have added to it in a browser that has no locks.
 import storage
 import ../rules/basket { BasketId }
 import ../rules/example { example_survey }
@@ -10,6 +10,7 @@ import ../rules/sheet { Grade, HaulId, Sheet, SpeciesId }
 import ../rules/species { Species }
 import ../rules/survey { Survey, SurveyName }
 import ../rules/units { BasketWeight }
+import ./turn
 
 const storage_key = "survey"
 
@@ -27,10 +28,20 @@ pub live times_replaced = @replacements.value
 
 pub fn saved_text() -> Text { Storage.get(:unsent, storage_key) else "" }
 
-pub fn replace_survey(replacement: Survey) { overwrite(replacement) }
+// A tab that the browser had put to sleep hasn't heard of the saves since.
+pub fn read_again() {
+  @slot.read_again()
+  @replacements.read_again()
+}
+
+pub fn replace_survey(replacement: Survey) {
+  check_turn()
+  overwrite(replacement)
+}
 
 // It keeps the protocol, and nothing else.
 pub fn start_new_survey(name: SurveyName) {
+  check_turn()
   overwrite(Survey.with_species(name, @survey.species.values()))
 }
 
@@ -40,7 +51,18 @@ fn overwrite(replacement: Survey) {
 }
 
 fn change<R: Owned, E>(make_change: pure fn(edit Survey) -> R fails E) -> R fails E {
+  check_turn()
+  amend(make_change)
+}
+
+fn amend<R: Owned, E>(make_change: pure fn(edit Survey) -> R fails E) -> R fails E {
   @slot.change((edit it) => it.amend(make_change))
+}
+
+fn check_turn() {
+  if not turn.is_ours() {
+    panic("only the working tab has controls that change the survey")
+  }
 }
 
 pub fn rename(name: SurveyName) { change(it => it.rename(name)) }

@@ -1,7 +1,10 @@
 import json
 import test_tabs { BrowserTab, css, open_tab, wait }
-import ../deck { last_download, measure, open_survey, saved_survey, weigh, without_ear_bones }
+import ../deck {
+  NoLocks, last_download, measure, open_survey, saved_survey, weigh, without_ear_bones,
+}
 import ../rules/fixtures { mixed_survey, sorted_survey }
+import ../state/turn { Locks }
 
 with test_tabs
 
@@ -64,7 +67,8 @@ test "a backup is opened if it has all its parts, even empty ones, and not if an
   expect json.encode(saved_survey(tab)) == sound
 }
 
-test "Undo doesn't put a basket into a survey that has replaced its own, in any tab" {
+test "Undo doesn't put a basket into a survey that has replaced its own, in any tab"
+    with Locks = NoLocks {} {
   tab = open_survey(survey: sorted_survey())
   replacing = if each(true, false) { tab } else { open_tab("/") }
   tab.click("Weigh baskets")
@@ -75,7 +79,8 @@ test "Undo doesn't put a basket into a survey that has replaced its own, in any 
   expect saved_survey(tab) == sorted_survey()
 }
 
-test "a correction that was begun before another tab opened a backup isn't made to the backup" {
+test "a correction that was begun before another tab opened a backup isn't made to the backup"
+    with Locks = NoLocks {} {
   (tab, other) = (open_survey(survey: sorted_survey()), open_tab("/"))
   tab.click("Correct fish 2")
   tab.type("Envelope number", "77")
@@ -119,7 +124,8 @@ fn begin(tab: BrowserTab, begun: Begun) {
 }
 
 // The two surveys have the same ids, as any two may.
-test "whatever a tab had begun or chosen, it shows just what a new tab does once the survey is replaced" {
+test "whatever a tab had begun or chosen, it shows just what a new tab does once the survey is replaced"
+    with Locks = NoLocks {} {
   (tab, other) = (open_survey(survey: mixed_survey()), open_tab("/"))
   tab.click("Chime at each question")
   begin(tab, each(Begun.all))

@@ -1,6 +1,7 @@
 import test_tabs { css, open_tab }
-import ../deck { open_survey, weigh }
+import ../deck { NoLocks, open_survey, weigh }
 import ../rules/fixtures { mixed_survey }
+import ../state/turn { Locks }
 
 with test_tabs
 
@@ -39,7 +40,7 @@ test "a basket that's removed by mistake can be put back" {
   expect tab.texts(css(".grade-small dd")) == ["12 kg", "4 kg", "×3.00"]
 }
 
-test "Undo still works after another tab has added to the survey" {
+test "Undo still works after another tab has added to the survey" with Locks = NoLocks {} {
   (tab, other) = (open_survey(), open_tab("/"))
   for open in [tab, other] { open.click("Weigh baskets") }
   weigh(tab, "Small", "4")

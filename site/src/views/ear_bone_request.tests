@@ -1,6 +1,7 @@
 import test_tabs { BrowserTab, css, open_tab }
-import ../deck { measure, open_survey, saved_survey }
+import ../deck { NoLocks, measure, open_survey, saved_survey }
 import ../rules/fish { EarBone }
+import ../state/turn { Locks }
 
 with test_tabs
 
@@ -58,7 +59,7 @@ test "confirming an odd fish doesn't also answer for its ear bone" {
   expect ear_bones(tab) == [:due]
 }
 
-test "two tabs that are offered the same envelope can't both use it" {
+test "two tabs that are offered the same envelope can't both use it" with Locks = NoLocks {} {
   tab = open_survey()
   other = open_tab("/")
   other.click("New haul")

@@ -12,7 +12,9 @@ fn lines_of(report: Str, survey: Survey) -> List<Text> {
   tab = open_survey(survey: survey)
   tab.click("Files")
   tab.click("Download {report}")
-  last_download(tab).replace("\u{feff}", "").lines().map(line => Text(line))
+  text = last_download(tab)
+  tab.close()
+  text.replace("\u{feff}", "").lines().map(line => Text(line))
 }
 
 test "the numbers have their working, and a grade that can't be scaled has a blank and not a zero" {

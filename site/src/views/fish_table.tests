@@ -1,8 +1,9 @@
 import test_tabs { css, open_tab }
-import ../deck { measure, open_survey, rows_of, saved_survey }
+import ../deck { NoLocks, measure, open_survey, rows_of, saved_survey }
 import ../rules/fish { EarBone, Fish }
 import ../rules/fixtures { a_fish, sorted_survey }
 import ../rules/plausibility { Doubt }
+import ../state/turn { Locks }
 
 with test_tabs
 
@@ -92,7 +93,8 @@ test "regrading the latest fish doesn't change the grade of the next" {
   expect rows_of(tab, ".fish-table")[0] == "7 | Large | 30.0 | 280.0 |  |  | "
 }
 
-test "a correction that waits at its query doesn't erase the envelope that another tab has given" {
+test "a correction that waits at its query doesn't erase the envelope that another tab has given"
+    with Locks = NoLocks {} {
   tab = open_survey(survey: sorted_survey())
   other = open_tab("/")
   tab.click("Correct fish 2")

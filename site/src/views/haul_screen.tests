@@ -1,6 +1,7 @@
 import test_tabs { css, open_tab }
-import ../deck { open_survey }
+import ../deck { NoLocks, open_survey }
 import ../rules/survey { Survey }
+import ../state/turn { Locks }
 
 with test_tabs
 
@@ -53,7 +54,7 @@ test "an empty haul can be removed" {
   expect tab.is_visible("No hauls yet")
 }
 
-test "a haul that's added in another tab doesn't move this one" {
+test "a haul that's added in another tab doesn't move this one" with Locks = NoLocks {} {
   tab = open_survey()
   other = open_tab("/")
   other.click("New haul")

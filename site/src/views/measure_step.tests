@@ -1,6 +1,9 @@
 import test_tabs { BrowserTab, css, open_tab }
-import ../deck { measure, number_in, open_survey, rows_of, saved_survey, weigh, without_ear_bones }
+import ../deck {
+  NoLocks, measure, number_in, open_survey, rows_of, saved_survey, weigh, without_ear_bones,
+}
 import ../rules/fixtures { a_fish, first_sheet, mixed_survey, sorted_survey }
+import ../state/turn { Locks }
 
 with test_tabs
 
@@ -89,7 +92,8 @@ fn do_meanwhile(tab: BrowserTab, step: Meanwhile) {
 
 fn grade_at(tab: BrowserTab) -> Text { tab.texts(css(".segmented [aria-pressed=true]"))[0] }
 
-test "once a sheet has fish, only she changes the grade at her board, even after a reload" {
+test "once a sheet has fish, only she changes the grade at her board, even after a reload"
+    with Locks = NoLocks {} {
   var survey = without_ear_bones()
   survey.add_basket(first_sheet, :small, 1, true)
   for grade in [Grade.small, :large] { survey.add_fish(a_fish(30, grade: grade)) }
@@ -104,7 +108,8 @@ test "once a sheet has fish, only she changes the grade at her board, even after
   expect grade_at(tab) == chosen
 }
 
-test "before a sheet has fish, the grade comes from its baskets, but never changes under her hands" {
+test "before a sheet has fish, the grade comes from its baskets, but never changes under her hands"
+    with Locks = NoLocks {} {
   tab = open_survey(survey: without_ear_bones())
   expect grade_at(tab) == "Unsorted"
   tab.click("Weigh baskets")
