@@ -1,6 +1,7 @@
 import test_tabs { BrowserTab, css }
-import ../deck { measure, open_survey, press_all, saved_survey }
+import ../deck { Listener, haddock_survey, measure, open_survey, press_all, saved_survey }
 import ../rules/fixtures { sorted_survey }
+import ../state/chime { Speaker }
 
 with test_tabs
 
@@ -52,4 +53,26 @@ test "someone who has seen a question can still reach its controls with Tab" {
   expect tab.is_focused("Envelope")
   press_all(tab, "7 tab")
   expect tab.is_focused("It's in the envelope")
+}
+
+test "Y answers from the envelope's field, with Shift, and once if it's held"
+    with Speaker = Listener {} {
+  tab = open_survey(survey: haddock_survey())
+  measure(tab, "30", "250")
+  tab.type("Envelope", "55")
+  tab.press("y")
+  expect saved_survey(tab).log.all[0].envelope() == 55
+
+  measure(tab, "35", "400")
+  tab.press("shift+y")
+  measure(tab, "40", "610")
+  hold(tab, "y")
+  expect saved_survey(tab).log.all.map(it => it.envelope()) == [55, 56, 57]
+  expect tab.is_focused("Length (cm)") and tab.value("Length (cm)") == ""
+}
+
+fn hold(tab: BrowserTab, key: Str) {
+  tab.key_down(key)
+  for _ in 0..2 { tab.key_repeat(key) }
+  tab.key_up(key)
 }
