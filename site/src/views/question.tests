@@ -76,3 +76,57 @@ fn hold(tab: BrowserTab, key: Str) {
   for _ in 0..2 { tab.key_repeat(key) }
   tab.key_up(key)
 }
+
+fn controls_of(asked: Asked) -> List<Text> {
+  if asked == :ear_bone {
+    [css(".question"), "It's in the envelope", "Couldn't get it", "Envelope"]
+  } else {
+    [css(".question"), "Confirm as entered", "Measure again"]
+  }
+}
+
+// What's saved, what shows, and what's in each field.
+fn outcome_of(tab: BrowserTab) -> (Text?, Text) {
+  outcome = (tab.stored(:unsent, "survey"), tab.screen())
+  tab.close()
+  outcome
+}
+
+test "either letter, held down in either case anywhere in a question, does just what its button does" {
+  set_time_limit(3m)
+  (asked, is_yes) = (each(Asked.all), each(true, false))
+  clicked = open_question(asked)
+  clicked.click(controls_of(asked)[if is_yes { 1 } else { 2 }])
+  expected = outcome_of(clicked)
+
+  for control in controls_of(asked) {
+    for is_capital in [false, true] {
+      tab = open_question(asked)
+      tab.focus(control)
+      if is_capital { tab.key_down("shift") }
+      hold(tab, if is_yes { "y" } else { "n" })
+      expect outcome_of(tab) == expected
+    }
+  }
+}
+
+test "a held Y confirms a query, and leaves the request that follows to a second press" {
+  tab = open_survey()
+  tab.click("Chime at each question")
+  measure(tab, "30", "400")
+  hold(tab, "y")
+  expect saved_survey(tab).log.all.map(it => it.ear_bone) == [:due] and tab.value("Envelope") == "1"
+  tab.press("y")
+  expect saved_survey(tab).log.all[0].envelope() == 1
+}
+
+test "the browser's own shortcuts don't answer, and a letter that answered nothing is still typed" {
+  tab = open_question(:ear_bone)
+  press_all(tab, "ctrl+y alt+n meta+y")
+  expect saved_survey(tab).log.all[5].ear_bone == :due
+  hold(tab, "y")
+  tab.click("Details")
+  tab.focus("Station")
+  hold(tab, "y")
+  expect tab.value("Station") == "yyy"
+}
