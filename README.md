@@ -19,7 +19,7 @@ It's written in Stet, whose pages are experimental, and it has only been tried i
 Choose **Start your own survey**, check the species under **Protocol**, and add a haul. Then, for each species:
 
 1. **Weigh baskets.** Enter every basket as unsorted, small or large, and tick those that you'll measure. A grade's first basket is ticked for you.
-2. **Measure fish.** Type a length, Enter, a weight, Enter. The page chimes and stops you if it doubts the fish or wants its ear bone. Answer with Y or N. Typing on doesn't answer, with Enter or with Tab, so a fast typist can't skip a question.
+2. **Measure fish.** Type a length, Enter, a weight, Enter. The page chimes and stops you if it doubts the fish or wants its ear bone. Answer with Y or N, in either case, from anywhere in the question. A held key answers once. Typing on doesn't answer, with Enter or with Tab, so a fast typist can't skip a question.
 3. **Scale up.** Read the numbers by size, with the working for each grade.
 
 A length, a weight, a basket weight or an envelope number that's refused sounds a third chime, in a correction too. Its field says what it accepts, or whose envelope that is, until you change the entry. Enter on an empty length or weight at the board only moves on.

@@ -23,4 +23,4 @@ button {
 
 /* The keys are only offered while they work. */
 kbd { border: 1px solid; background: none; color: inherit; opacity: 0.25 }
-.question:focus-within:not(:has(:global(input:focus))) kbd { opacity: 1 }
+.question:focus-within kbd { opacity: 1 }

@@ -1,16 +1,31 @@
-import widgets/shortcuts { Command }
+import browser
+import widgets/shortcuts
+
+// The key that answered the latest question, until it's pressed afresh.
+var answering_key: Text? = none
+
+// If that key is held, its repeats go wherever the answer has put the focus, even into a dialog.
+task drop_repeats {
+  document.on_keydown(event => {
+    if event.code != @answering_key { return }
+    if event.repeat { event.prevent_default() } else { @answering_key = none }
+  }, capture: true)
+}
+
+// These aren't a shortcuts.Listener's commands, since that leaves a field its letters.
+fn answer_of(event: KeyEvent) -> Bool? {
+  match try shortcuts.keys_of(event) {
+    "y" | "shift+y" => true
+    "n" | "shift+n" => false
+    else => none
+  }
+}
 
 // A question that interrupts the measuring. It takes the focus itself, and is answered by Y or N
 // but never by Enter, so that someone who is typing with her eyes on the fish can't answer it
 // unseen.
 pub view Question(title: Str, yes: Str, no: Str, children: view(), on.answer: Bool, ...section) {
-  var listener = shortcuts.Listener()
   var is_typing_on = false
-
-  live commands = [
-    Command { id: true, label: yes, keys: "y" },
-    Command { id: false, label: no, keys: "n" },
-  ]
 
   // The Tab that ends her next figure would lead to a control, where Enter does answer.
   fn hold_focus(event: KeyEvent) {
@@ -23,7 +38,9 @@ pub view Question(title: Str, yes: Str, no: Str, children: view(), on.answer: Bo
   // One question can follow another, so a held key only counts once.
   fn press(event: KeyEvent) {
     hold_focus(event)
-    answer = @listener.press(event, @commands) else return
+    answer = answer_of(event) else return
+    event.prevent_default()
+    @answering_key = event.code
     if not event.repeat { on.answer(answer) }
   }
 

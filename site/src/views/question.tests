@@ -17,7 +17,7 @@ type Asked = query | ear_bone | correction
 
 fn open_question(asked: Asked) -> BrowserTab {
   tab = open_survey(survey: sorted_survey())
-  tab.click("Chime at each question")
+  tab.store(:local, "chimes", "false")
   match asked {
     :query => measure(tab, "30", "2700")
     :ear_bone => measure(tab, "25", "160")
