@@ -1,5 +1,5 @@
 import test_tabs { css, open_tab }
-import ../deck { NoLocks, open_survey }
+import ../deck { NoLocks, open_survey, saved_survey }
 import ../rules/survey { Survey }
 import ../state/turn { Locks }
 
@@ -61,4 +61,22 @@ test "a haul that's added in another tab doesn't move this one" with Locks = NoL
   other.click("Save haul")
   expect tab.count(css(".haul-header option")) == 2
   expect tab.texts(css("h1")) == ["Haul 1"]
+}
+
+test "removing a haul asks about that one, and declining keeps it with its details" {
+  tab = open_survey()
+  tab.click("New haul")
+  tab.type("Station", "44E9")
+  tab.click("Save haul")
+  survey = saved_survey(tab)
+  tab.click("Details")
+  tab.click("Remove haul")
+  expect tab.is_visible("Remove haul 2?")
+  tab.click("Keep it")
+  expect saved_survey(tab) == survey and tab.value("Station") == "44E9"
+
+  tab.click("Remove haul")
+  tab.click("Remove it")
+  expect saved_survey(tab).hauls.values().map(it => it.number) == [1]
+  expect tab.count(css("dialog")) == 0 and tab.texts(css("h1")) == ["Haul 1"]
 }
