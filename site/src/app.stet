@@ -41,6 +41,10 @@ claim before store.replace_survey(_) { dialog.confirm returned true }
 claim never uses store.start_new_survey except [NewSurveyDialog]
 claim never uses store.overwrite except [store.replace_survey, store.start_new_survey]
 
+// A haul or a species is removed only after a yes.
+claim before store.remove_haul(_) { dialog.confirm returned true }
+claim before store.remove_species(_) { dialog.confirm returned true }
+
 // Only the tab whose turn it is writes the survey.
 claim before store.amend(_) { turn.is_ours returned true }
 claim before store.overwrite(_) { turn.is_ours returned true }

@@ -1,6 +1,7 @@
-import test_tabs { css }
+import test_tabs { BrowserTab, css, wait }
 import ./deck { Listener, haddock_survey, measure, open_survey, saved_survey }
 import ./rules/fixtures { sized }
+import ./rules/haul { Haul }
 import ./state/chime { Speaker }
 
 with test_tabs, Speaker = Listener {}
@@ -16,4 +17,103 @@ test "choosing another species asks about a queried fish, which Y still confirms
   expect survey.log.all.map(
     it => (survey.species[it.sheet.species].name, it.measurement, it.confirmed)
   ) == [("Haddock", sized(30, 400), :too_heavy)]
+}
+
+// It's at haul 2, and could go to haul 1.
+fn open_board() -> BrowserTab {
+  var survey = haddock_survey()
+  _ = survey.save_haul(none, Haul { number: 2 })
+  open_survey(survey: survey)
+}
+
+// It takes the controls from the page, and so covers any that's added later.
+test "no link or button outside a query drops its fish in one press" {
+  set_time_limit(2m)
+  tab = open_board()
+  measure(tab, "30", "400")
+  (survey, question) = (saved_survey(tab), tab.texts(css(".question h2")))
+  for label in tab.texts(css("a, button:not(.question button)")).filter(it => not it.is_empty()) {
+    tab.click(css("a, button", text: label))
+    tab.press("escape")
+    expect tab.texts(css(".question h2")) == question and saved_survey(tab) == survey
+    wait(1s)
+  }
+}
+
+type Move = step | step_by_key | species | haul | new_haul | screen
+
+fn make(tab: BrowserTab, move: Move) {
+  match move {
+    :step => tab.click("Weigh baskets")
+    :step_by_key => tab.press_in("Measure fish", "right")
+    :species => tab.click("Cod")
+    :haul => tab.type("Open a haul", "Haul 1")
+    :new_haul => tab.click("New haul")
+    :screen => tab.click("Envelopes")
+  }
+}
+
+test "whatever the move, staying leaves the query as it was" {
+  tab = open_board()
+  measure(tab, "30", "400")
+  before = tab.screen()
+  make(tab, each(Move.all))
+  expect tab.has_text(css("dialog"), "The fish of 30 cm and 400 g hasn't been recorded")
+  if each(true, false) { tab.click("Stay") } else { tab.press("escape") }
+  expect tab.screen() == before
+  tab.press("y")
+  expect saved_survey(tab).log.all.map(it => it.measurement) == [sized(30, 400)]
+}
+
+test "whatever the move, leaving records nothing, and goes where a half-typed fish goes unasked" {
+  move = each(Move.all)
+  var ends = List<Text>()
+  for is_queried in [false, true] {
+    tab = open_board()
+    if is_queried { measure(tab, "30", "400") } else { tab.type("Length (cm)", "30") }
+    make(tab, move)
+    if is_queried { tab.click("Leave") }
+    if move == :new_haul { tab.click("Save haul") }
+    expect tab.count(css("dialog")) == 0 and saved_survey(tab).log.all.is_empty()
+    ends.push(tab.screen())
+    tab.close()
+  }
+
+  expect ends[0] == ends[1]
+}
+
+type Ending = confirmed | measured_again | retyped | back
+
+test "once a query is over, nothing more is asked about it" {
+  tab = open_board()
+  for screen in ["Envelopes", "Haul sheet"] { tab.click(screen) }
+  measure(tab, "30", "400")
+  match each(Ending.all) {
+    :confirmed => tab.press("y")
+    :measured_again => tab.press("n")
+    :retyped => tab.type("Weight (g)", "40")
+    :back => tab.back()
+  }
+
+  tab.click("Files")
+  expect tab.texts(css("h1")) == ["Files"]
+}
+
+test "choosing where she already is asks nothing" {
+  tab = open_board()
+  measure(tab, "30", "400")
+  for control in ["Measure fish", "Haddock", "Haul sheet"] {
+    tab.click(control)
+    expect tab.count(css("dialog")) == 0 and tab.count(css(".question")) == 1
+  }
+}
+
+test "removing the haul says that its queried fish goes too" {
+  tab = open_board()
+  measure(tab, "30", "400")
+  for control in ["Details", "Remove haul"] { tab.click(control) }
+  expect tab.is_visible("Its details will go, and so will the queried fish of 30 cm and 400 g.")
+  tab.click("Remove it")
+  tab.click("Cod")
+  expect tab.count(css("dialog, .question")) == 0 and saved_survey(tab).log.all.is_empty()
 }
