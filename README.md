@@ -12,7 +12,6 @@ It's written in Stet, whose pages are experimental, and it has only been tried i
 ## Open questions
 
 - **Should a fish that's entered again be able to take over its struck-out entry's envelope?** Now the number is refused until it's cleared from the old entry, which then reads "ear bone missed".
-- **Should the page ask before it drops typing?** Escape closes a half-filled dialog, a change of step or species drops a half-entered or queried fish, and one press removes an empty haul or an unused species.
 
 ## Using it
 
@@ -23,6 +22,8 @@ Choose **Start your own survey**, check the species under **Protocol**, and add 
 3. **Scale up.** Read the numbers by size, with the working for each grade.
 
 A length, a weight, a basket weight or an envelope number that's refused sounds a third chime, in a correction too. Its field says what it accepts, or whose envelope that is, until you change the entry. Enter on an empty length or weight at the board only moves on.
+
+While a new fish is queried, the page asks before a change of step, species, haul or screen drops it. Staying leaves the query as it was, and leaving records nothing.
 
 **Envelopes** lists the voyage's ear bones. **Files** has CSV files and backups. The survey is kept only in this browser, which has room for about 34,000 fish, so back it up after each haul. If a save fails, the page says so, and the browser asks before it's closed. After one visit over https or on localhost, the page opens without a network.
 
@@ -78,6 +79,7 @@ Nobody has listened to the chimes, and the printout has only been seen on a scre
 - The six starting species have rough North Sea figures that come from no cited source. A real survey has to check them.
 - Light fish and overlong fish are queried, as well as heavy ones. A query names all that's odd about a fish, though one that's too long is flagged only as long. It may name a likely slip, but never applies it.
 - A blank basket weight chimes, as any refused figure does. A haul's details and a species' protocol don't, since they aren't typed with an eye on a fish.
+- New haul asks about a queried fish when it's pressed, and not when the haul is saved. The browser's own Back and reload drop a queried fish unasked. So does any move a half-typed one, and Escape closes a half-filled dialog.
 - A mistaken fish is struck out, as on paper. It counts toward nothing, but stays in the record and keeps its envelope. That's also the only way to withdraw a confirmed measurement.
 - Correcting a fish's envelope number frees the old number, and clearing it marks the ear bone as missed.
 - Where two tabs can work at once, a correction's query is withdrawn if another tab changes that fish's measurement, grade or envelope. Once any tab has replaced the survey, every tab drops its open forms and starts at the latest haul, and Undo doesn't bring a basket back.

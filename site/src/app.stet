@@ -15,6 +15,7 @@ import ./views/backup { SaveFailure, UnreadableSurvey }
 import ./views/envelopes_screen { EnvelopesScreen }
 import ./views/files_screen { FilesScreen }
 import ./views/haul_screen { HaulScreen }
+import ./views/leaving
 import ./views/new_survey { ExampleNotice, NewSurveyDialog }
 import ./views/other_tab { OtherTabNotice }
 import ./views/protocol_screen { ProtocolScreen }
@@ -40,6 +41,11 @@ claim never uses Survey.replace_fish except [
 claim before store.replace_survey(_) { dialog.confirm returned true }
 claim never uses store.start_new_survey except [NewSurveyDialog]
 claim never uses store.overwrite except [store.replace_survey, store.start_new_survey]
+
+// The step, the species and the haul change only if no fish is queried, or she agrees to leave it.
+claim before place.open_step(_) { leaving.may_leave returned true }
+claim before place.open_species(_) { leaving.may_leave returned true }
+claim before place.open_haul(_) { leaving.may_leave returned true }
 
 // A haul or a species is removed only after a yes.
 claim before store.remove_haul(_) { dialog.confirm returned true }
@@ -111,7 +117,15 @@ view WorkingPage() {
 }
 
 view ScreenLink(to: Screen, children: view()) {
-  <a href="?screen={to.name}" aria-current={if to == @screen { "page" }}>
+  // The router's hold_before_leaving would also ask at Back and at a reload.
+  fn follow(event: PointerEvent) {
+    is_for_new_tab = event.ctrl or event.meta or event.shift
+    if leaving.queried is none or to == @screen or is_for_new_tab { return }
+    event.prevent_default()
+    leaving.open_screen("?screen={to.name}")
+  }
+
+  <a href="?screen={to.name}" aria-current={if to == @screen { "page" }} on.click={follow(event)}>
     children()
   </a>
 }

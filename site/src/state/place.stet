@@ -62,7 +62,7 @@ task hold_place {
   run while turn.is_ours()
   restart on @haul_id, store.times_replaced
 
-  if @haul_id is some(id) { open_haul(id) }
+  if @haul_id is some(id) { adjust(place => place.haul = id) }
 }
 
 pub fn open_haul(id: HaulId) { adjust(place => place.haul = id) }

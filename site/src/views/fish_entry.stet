@@ -1,6 +1,5 @@
 import editing { Draft }
 import ../rules/fish { EarBone }
-import ../rules/plausibility { Doubt }
 import ../rules/recording { Queried, Reading, awaiting_ear_bone }
 import ../rules/sheet { Grade, Sheet }
 import ../rules/species { Species }
@@ -10,17 +9,21 @@ import ../state/store
 import ./board { Board }
 import ./ear_bone_request { EarBoneRequest }
 import ./figure_field { Figure, FigureField, lacking_in, refusals }
+import ./leaving { QueriedFish }
 import ./query { Query }
 import ./wording { centimeters, grams }
 
 pub view FishEntry(sheet: Sheet, species: Species, grade: Grade, edit entry: Draft<Measurement>) {
-  // Typing clears this, so that what's confirmed is always what was queried.
-  var doubt: Doubt? = none
-
   live latest = store.survey.log.all.find_last_where(fish => fish.counts_on(sheet))
   live awaited = awaiting_ear_bone(store.survey, sheet)
   live is_held_up = @awaited is not none
   live refused = refusals()
+
+  // The browser's Back takes the board away without asking.
+  task end_query_with_board {
+    on_exit(() => leaving.end_query())
+    await until false
+  }
 
   fn record(is_confirmed: Bool) {
     entered = @entry.value() else return ask_for_rest()
@@ -29,7 +32,7 @@ pub view FishEntry(sheet: Sheet, species: Species, grade: Grade, edit entry: Dra
       measurement: entered,
       is_confirmed,
     }) catch Queried(query) {
-      @doubt = query.doubt
+      leaving.begin_query(QueriedFish { measurement: entered, doubt: query.doubt })
       chime.play(:query)
       return
     }
@@ -51,11 +54,13 @@ pub view FishEntry(sheet: Sheet, species: Species, grade: Grade, edit entry: Dra
   }
 
   fn start_over() {
-    (@entry, @doubt) = (Draft<Measurement>.blank(), none)
+    @entry = Draft<Measurement>.blank()
+    leaving.end_query()
     Window.focus("length")
   }
 
-  <form class="entry" novalidate on.submit={record(false)} on.input={@doubt = none}>
+  // Typing ends a query, so that what's confirmed is always what was queried.
+  <form class="entry" novalidate on.submit={record(false)} on.input={leaving.end_query()}>
     <FigureField figure={:length} refused={@refused}>
       <label>
         "Length (cm)"
@@ -92,10 +97,10 @@ pub view FishEntry(sheet: Sheet, species: Species, grade: Grade, edit entry: Dra
       species={species}
       on.answered={Window.focus("length")}
     />
-  } else if @doubt is some(doubt) and @entry.value() is some(measurement) {
+  } else if leaving.queried is some(queried) {
     <Query
-      doubt={doubt}
-      measurement={measurement}
+      doubt={queried.doubt}
+      measurement={queried.measurement}
       species={species}
       on.answer={if value { record(true) } else { start_over() }}
     />

@@ -2,8 +2,8 @@ import calls { Edit }
 import editing { Draft }
 import ../rules/haul { Haul }
 import ../rules/sheet { HaulId }
-import ../state/place
 import ../state/store
+import ./leaving
 import ./parts { FormDialog, Problem }
 import ./wording { explain }
 
@@ -19,8 +19,8 @@ pub view HaulDialog(id: HaulId?, haul: Haul, on.close) {
       return
     }
 
-    place.open_haul(saved_id)
-    if id is none { place.open_step(:baskets) }
+    leaving.open_haul(saved_id)
+    if id is none { leaving.open_step(:baskets) }
     on.close()
   }
 

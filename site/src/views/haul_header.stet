@@ -2,9 +2,9 @@ import icons { Icon }
 import locale
 import ../rules/haul { Haul, HaulNumber }
 import ../rules/sheet { HaulId }
-import ../state/place
 import ../state/store
 import ./haul_dialog { HaulDialog }
+import ./leaving
 
 pub view HaulHeader(id: HaulId, haul: Haul) {
   var is_editing = false
@@ -16,7 +16,7 @@ pub view HaulHeader(id: HaulId, haul: Haul) {
       if not haul.notes.is_blank() { <p class="haul-notes">{haul.notes}</p> }
     </hgroup>
     <div class="row screen-only">
-      <select aria-label="Open a haul" value={id} on.change={place.open_haul(value)}>
+      <select aria-label="Open a haul" value={id} on.change={leaving.open_haul(value)}>
         for other_id, other in store.survey.hauls {
           <option value="{other_id}">{title_of(other)}</option>
         }
@@ -33,7 +33,14 @@ pub view HaulHeader(id: HaulId, haul: Haul) {
 pub view NewHaulButton(...button) {
   var suggested: Haul? = none
 
-  <button ... on.click={@suggested = next_haul()}><Icon name={icons.plus}/>"New haul"</button>
+  // Saving the haul opens it, but she's asked before she has typed its details.
+  action begin() {
+    skip if running
+
+    if await leaving.may_leave() { @suggested = next_haul() }
+  }
+
+  <button ... on.click={begin()}><Icon name={icons.plus}/>"New haul"</button>
   if @suggested is some(haul) {
     <HaulDialog id={none} haul={haul} on.close={@suggested = none}/>
   }

@@ -8,6 +8,7 @@ import ../state/store
 import ./baskets_step { BasketsStep }
 import ./estimate_step { EstimateStep }
 import ./haul_header { HaulHeader, NewHaulButton }
+import ./leaving
 import ./measure_step { MeasureStep }
 
 pub view HaulScreen() {
@@ -38,7 +39,7 @@ view Steps(sheet: Sheet, haul: Haul, species: Species) {
       aria-label="Steps"
       items={Step.all}
       selected={place.step}
-      on.select={place.open_step(value)}
+      on.select={leaving.open_step(value)}
     >
       view label(step) { {step.label} }
     </tabs.Tabs>
@@ -60,7 +61,7 @@ view SpeciesPicker(sheet: Sheet) {
       <button
         class.has-entries={store.survey.has_entries(other => other == its_sheet)}
         aria-pressed={id == sheet.species}
-        on.click={place.open_species(id)}
+        on.click={leaving.open_species(id)}
       >
         {species.name}
       </button>

@@ -6,8 +6,8 @@ import ../rules/sample { Estimated }
 import ../rules/sheet { HaulId, Sheet, SpeciesId }
 import ../rules/survey { Survey }
 import ../rules/units { Kilograms }
-import ../state/place
 import ../state/store
+import ./leaving
 import ./parts { one_page }
 import ./wording { kilograms, tenths }
 
@@ -52,7 +52,7 @@ pub view HaulSummary(haul: HaulId) {
           "species" => <button
             class="link"
             aria-label="Show {row.species}"
-            on.click={place.open_species(row.id)}
+            on.click={leaving.open_species(row.id)}
           >
             {row.species}
           </button>

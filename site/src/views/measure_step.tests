@@ -58,7 +58,7 @@ test "a query that's left open doesn't follow to another species" {
   tab = open_survey(survey: mixed_survey())
   measure(tab, "30", "400")
   expect tab.count(css(".question")) == 1
-  tab.click("Dab")
+  for control in ["Dab", "Leave"] { tab.click(control) }
   expect tab.count(css(".question")) == 0 and tab.value("Length (cm)") == ""
 }
 
