@@ -1,5 +1,6 @@
 import calls { Edit }
 import editing { Draft }
+import widgets/dialog
 import ../rules/haul { Haul }
 import ../rules/sheet { HaulId }
 import ../state/store
@@ -24,7 +25,18 @@ pub view HaulDialog(id: HaulId?, haul: Haul, on.close) {
     on.close()
   }
 
-  fn remove(known: HaulId) {
+  action remove(known: HaulId) {
+    skip if running
+
+    also = leaving.queried.map(fish => ", and so will the queried {fish.description()}") else ""
+    is_agreed = await dialog.confirm(
+      "Remove haul {haul.number}?",
+      detail: "Its details will go{also}.",
+      accept: "Remove it",
+      decline: "Keep it",
+      is_destructive: true,
+    )
+    if not is_agreed { return }
     store.remove_haul(known) catch refusal {
       @problem = explain(refusal)
       return

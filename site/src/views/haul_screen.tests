@@ -50,7 +50,7 @@ test "a new haul gets the next number, and can't take one that's used" {
 test "an empty haul can be removed" {
   tab = open_survey()
   tab.click("Details")
-  tab.click("Remove haul")
+  for control in ["Remove haul", "Remove it"] { tab.click(control) }
   expect tab.is_visible("No hauls yet")
 }
 

@@ -1,5 +1,5 @@
 import test_tabs { css }
-import ../deck { measure, open_survey, rows_of }
+import ../deck { haddock_survey, measure, open_survey, rows_of, saved_survey }
 import ../rules/fixtures { sorted_survey }
 
 with test_tabs
@@ -48,7 +48,22 @@ test "a survey with no species says where to add one" {
   tab = open_survey()
   tab.click("Protocol")
   tab.click("Edit Cubefish")
-  tab.click("Remove species")
+  for control in ["Remove species", "Remove it"] { tab.click(control) }
   tab.click("Haul sheet")
   expect tab.is_visible("This survey has no species yet. Add one under Protocol.")
+}
+
+test "removing a species asks about it by its saved name, and only a yes removes it" {
+  tab = open_survey(survey: haddock_survey())
+  for control in ["Protocol", "Edit Cod"] { tab.click(control) }
+  tab.type("Name", "Ling")
+  tab.click("Remove species")
+  expect tab.is_visible("Remove Cod?")
+  if each(true, false) { tab.click("Keep it") } else { tab.press("escape") }
+  expect saved_survey(tab) == haddock_survey() and tab.value("Name") == "Ling"
+
+  for control in ["Remove species", "Remove it"] { tab.click(control) }
+  expect tab.count(css("dialog")) == 0
+  expect saved_survey(tab).species.values().map(it => it.name)
+    == ["Haddock", "Whiting", "Plaice", "Herring", "Mackerel"]
 }

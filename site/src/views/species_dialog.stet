@@ -1,5 +1,6 @@
 import calls { Edit }
 import editing { Draft }
+import widgets/dialog
 import ../rules/length_class { ClassWidth }
 import ../rules/plausibility { expected_range }
 import ../rules/sheet { SpeciesId }
@@ -25,7 +26,17 @@ pub view SpeciesDialog(id: SpeciesId?, species: Species?, on.close) {
     on.close()
   }
 
-  fn remove(known: SpeciesId) {
+  action remove(known: SpeciesId, name: Text) {
+    skip if running
+
+    is_agreed = await dialog.confirm(
+      "Remove {name}?",
+      detail: "Its length classes, its target and the limits for its queries will go.",
+      accept: "Remove it",
+      decline: "Keep it",
+      is_destructive: true,
+    )
+    if not is_agreed { return }
     store.remove_species(known) catch refusal {
       @problem = explain(refusal)
       return
@@ -49,8 +60,10 @@ pub view SpeciesDialog(id: SpeciesId?, species: Species?, on.close) {
       <footer>
         <button class="primary">"Save species"</button>
         <button type="button" on.click={on.close()}>"Cancel"</button>
-        if id is some(known) and not store.survey.has_entries(sheet => sheet.species == known) {
-          <button type="button" class="danger end" on.click={remove(known)}>
+        if id is some(known)
+            and species is some(saved)
+            and not store.survey.has_entries(sheet => sheet.species == known) {
+          <button type="button" class="danger end" on.click={remove(known, saved.name)}>
             "Remove species"
           </button>
         }
