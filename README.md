@@ -38,11 +38,11 @@ The first tab that's opened works on the survey, and goes on working if it's rel
 These are proved for the code in site/src/rules, for every call that returns.
 
 - **Each fish falls in exactly one length class.** A class holds the lengths from its lower bound up to the next one's, and a tally loses no fish and counts none twice.
-- **Each envelope number belongs to one fish,** across the whole survey. A fish gives its number up only when that's corrected, and never by being struck out. The number that's suggested is free at the time. A saved list of fish that shares a number isn't loaded.
+- **Each envelope number belongs to one fish,** across the whole survey. A fish gives its number up only when that's corrected, or is moved from it while it's struck out, and never just by being struck out. The number that's suggested is free at the time. A saved list of fish that shares a number isn't loaded.
 - **Large and small fish are scaled separately,** in the estimate that the page and the CSV file are given. A grade's estimate for a class is its measured fish × the weight caught ÷ the weight sampled, to the nearest tenth, and the total adds up the grades after scaling each. Nothing in another grade, haul or species changes that. Every basket counts, and so does every fish that isn't struck out, however odd. If a grade has a sample basket, its estimate is never less than the fish that were measured. One that can't be scaled, or whose fish weigh over 10% more or less than their baskets, is flagged.
 - **A confirmed odd measurement stays in the record as entered.** No change to a survey alters its length, its weight or its flag, and none shortens the list of fish. Starting a new survey or opening a backup replaces the whole record.
 - **A doubtful fish is recorded only once it's confirmed,** and so is a doubtful correction. It's doubtful if it's longer than its species' limit, or if its weight is further from the typical one than both the tolerance and one gram. Working out the typical weight, a × length^b, is only tested.
-- **A new fish's ear bone is asked for exactly when its class is short of the target.** So is that of a fish whose length or weight is corrected, unless it has been collected or missed already. Those that were missed or struck out don't count toward the target, and the tally counts in the same way. A request that's answered with no envelope counts as missed only if its class is still short.
+- **A new fish's ear bone is asked for exactly when its class is short of the target.** So is that of a fish whose length or weight is corrected, unless it has been collected, missed or moved already. Those that were missed or struck out don't count toward the target, and the tally counts in the same way. A request that's answered with no envelope counts as missed only if its class is still short.
 - **The text that's saved reads back as the same survey,** and so does a backup that's opened. That no sound backup is turned away is only tested.
 - **Each change alters only what this table says.** It's refused only for the reasons given, or because what it needs has gone, and it then changes nothing.
 
@@ -52,6 +52,7 @@ These are proved for the code in site/src/rules, for every call that returns.
 | Answering for an ear bone | That fish's ear bone | None is due, or the envelope is another's |
 | Striking out or restoring | Whether that fish is struck out | |
 | Correcting | That fish's grade, measurement and ear bone, and its flag if the measurement is new | The envelope is another's, or the measurement changes from a confirmed one or to an unconfirmed doubtful one |
+| Moving an envelope | What that answer or correction does, and the old entry's ear bone, which becomes "moved" | The envelope isn't another fish's that's struck out, or the answer or correction would be refused for any other reason |
 | Adding, ticking or removing a basket | That one basket, or just its tick | |
 | Saving a haul or a species | That haul or species | Its number or name is another's |
 | Removing a haul or a species | That haul or species | It has a basket or a fish |

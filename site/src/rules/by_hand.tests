@@ -70,6 +70,7 @@ pub fn notes_on(fish: Fish) -> Text {
     (fish.confirmed == :too_long, "confirmed long"),
     (fish.ear_bone == :due and not fish.is_struck, "ear bone due"),
     (fish.ear_bone == :missed, "ear bone missed"),
+    (fish.ear_bone == :moved, "envelope moved"),
     (fish.is_struck, "struck out"),
   ]
   notes.filter(note => note.0).map(note => note.1).join(", ")

@@ -11,6 +11,8 @@ pub type EarBone =
   | collected(Envelope)
   // It was broken or lost, so it doesn't count toward the target.
   | missed
+  // The fish was struck out, and its envelope has gone to another entry, with the ear bone in it.
+  | moved
 
 pub data Fish {
   sheet: Sheet,
@@ -38,6 +40,7 @@ pub fn Fish.notes(self) -> Text {
   if @confirmed is some(doubt) { notes.push("confirmed {doubt.label}") }
   if @ear_bone == :due and not @is_struck { notes.push("ear bone due") }
   if @ear_bone == :missed { notes.push("ear bone missed") }
+  if @ear_bone == :moved { notes.push("envelope moved") }
   if @is_struck { notes.push("struck out") }
   notes.join(", ")
 }

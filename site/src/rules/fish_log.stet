@@ -65,9 +65,13 @@ pub fn FishLog.replace(edit self, position: Size, fish: Fish) {
 // Fails if this fish's envelope belongs to one at any other position.
 fn FishLog.check_envelope(self, fish: Fish, position: Size) {
   envelope = fish.envelope() else return
-  if @all.find_where(other => other.envelope() == envelope) is some(owner) and owner != position {
+  if @owner_of(envelope) is some(owner) and owner != position {
     fail LogRefusal.envelope_taken(envelope, owner)
   }
+}
+
+pub fn FishLog.owner_of(self, envelope: Envelope) -> Size? {
+  @all.find_where(fish => fish.envelope() == envelope)
 }
 
 pub fn FishLog.positions_where(self, is_wanted: fn(Fish) -> Bool) -> List<Size> {

@@ -1,7 +1,7 @@
 // What happens at the measuring board: a fish is recorded or queried, its ear bone is asked for,
 // and a mistake is put right.
 import ./fish { EarBone, Envelope, Fish }
-import ./fish_log { is_anothers }
+import ./fish_log { LogRefusal, is_anothers }
 import ./plausibility { Doubt, doubt_about }
 import ./sheet { Grade, Sheet }
 import ./species { Species }
@@ -102,6 +102,8 @@ pub fn correct(edit survey: Survey, position: Size, reading: Reading, envelope: 
     fish.ear_bone = :collected(number)
   } else if before.ear_bone is :collected(_) | :missed {
     fish.ear_bone = :missed
+  } else if before.ear_bone == :moved {
+    fish.ear_bone = :moved
   }
 
   survey.replace_fish(position, fish)
@@ -118,6 +120,7 @@ spec fn can_correct(survey: Survey, position: Size, reading: Reading, envelope: 
 
 // A corrected fish is asked for its ear bone only if that hasn't been tried for already.
 spec fn ear_bone_with_no_envelope(survey: Survey, was: Fish, measurement: Measurement) -> EarBone {
+  if was.ear_bone == :moved { return :moved }
   if was.ear_bone is not :due | :not_needed { return :missed }
   if measurement == was.measurement { return was.ear_bone }
 
@@ -173,6 +176,105 @@ pub fn answer_ear_bone(edit survey: Survey, position: Size, envelope: Envelope?)
   }
 
   survey.replace_fish(position, Fish { ..fish, ear_bone })
+}
+
+// Answers a request with a struck-out fish's envelope.
+pub fn answer_by_moving(edit survey: Survey, position: Size, envelope: Envelope) {
+  spec before = old survey.log.all
+  claim succeeds
+    == (before.get(position)?.ear_bone == :due and can_move(envelope, before, position))
+  claim if fails {
+    identical(survey, old survey)
+  } else {
+    is_moved(envelope, position, old survey, survey)
+  }
+
+  claim if succeeds {
+    survey.log.all[position] == Fish { ..before[position], ear_bone: :collected(envelope) }
+  }
+
+  claim harms_no_other(position, before, survey.log.all)
+
+  var moved = with_envelope_freed(survey, envelope, position)
+  answer_ear_bone(edit moved, position, envelope)
+  survey = moved
+}
+
+// Makes a correction whose envelope is a struck-out fish's.
+pub fn correct_by_moving(
+  edit survey: Survey,
+  position: Size,
+  reading: Reading,
+  envelope: Envelope,
+) {
+  spec before = old survey.log.all
+  claim succeeds
+    == (can_correct(old survey, position, reading, none) and can_move(envelope, before, position))
+  claim if fails {
+    identical(survey, old survey)
+  } else {
+    is_moved(envelope, position, old survey, survey)
+  }
+
+  claim if succeeds and before.get(position) is some(was) {
+    survey.log.all[position] == Fish {
+      ..was,
+      grade: reading.grade,
+      measurement: reading.measurement,
+      confirmed: if reading.measurement == was.measurement {
+        was.confirmed
+      } else {
+        doubt_about(reading.measurement, survey.species[was.sheet.species])
+      },
+      ear_bone: :collected(envelope),
+    }
+  }
+
+  claim harms_no_other(position, before, survey.log.all)
+
+  var moved = with_envelope_freed(survey, envelope, position)
+  correct(edit moved, position, reading, envelope)
+  survey = moved
+}
+
+spec fn can_move(envelope: Envelope, all: [Fish], position: Size) -> Bool {
+  any at in 0..all.size {
+    at != position and all[at].is_struck and all[at].envelope() == envelope
+  }
+}
+
+// Apart from the fish at this position, only the envelope's old entry changes, and only in that.
+spec fn is_moved(envelope: Envelope, position: Size, before: Survey, after: Survey) -> Bool {
+  changes_only_fish(before, after)
+    and after.log.all.size == before.log.all.size
+    and every at, was in before.log.all {
+      at == position
+        or after.log.all[at]
+          == if was.envelope() == envelope { Fish { ..was, ear_bone: :moved } } else { was }
+    }
+}
+
+// Whether a move is made or refused, no other fish that counts is touched, none is left missed or
+// due that wasn't, and each of their envelopes still has a fish.
+spec fn harms_no_other(position: Size, before: [Fish], after: [Fish]) -> Bool {
+  every at, was in before {
+    at == position
+      or after[at] == was
+      or (was.is_struck
+        and after[at].ear_bone is not :missed | :due
+        and after[position].envelope() == was.envelope())
+  }
+}
+
+// It's a copy, so that the old entry keeps its number if the rest of the move is refused.
+fn with_envelope_freed(survey: Survey, envelope: Envelope, taker: Size) -> Survey {
+  owner = survey.log.owner_of(envelope) else fail SurveyRefusal.gone
+  fish = survey.log.all[owner]
+  if owner == taker or not fish.is_struck { fail LogRefusal.envelope_taken(envelope, owner) }
+
+  var freed = survey
+  freed.replace_fish(owner, Fish { ..fish, ear_bone: :moved })
+  freed
 }
 
 pub fn set_struck(edit survey: Survey, position: Size, is_struck: Bool) {

@@ -90,3 +90,46 @@ test "a large fish whose ear bone is missed stays large" {
   answer_ear_bone(edit survey, 0, none)
   expect survey.log.all.map(it => (it.grade, it.ear_bone)) == [(:large, :missed)]
 }
+
+// Fish 1 is confirmed heavy, in envelope 7 and struck out, and fish 2 is waiting for its envelope.
+fn reentered() -> Survey {
+  var survey = small_survey()
+  record(edit survey, first_sheet, reading(30, 400, is_confirmed: true))
+  answer_ear_bone(edit survey, 0, 7)
+  set_struck(edit survey, 0, true)
+  record(edit survey, first_sheet, reading(35, 400))
+  survey
+}
+
+fn ear_bones(survey: Survey) -> List<EarBone> { survey.log.all.map(it => it.ear_bone) }
+
+test "a struck fish's envelope can be moved, and restoring that fish takes nothing back" {
+  var survey = reentered()
+  answer_by_moving(edit survey, 1, 7)
+  expect survey.log.all[0].notes() == "confirmed heavy, envelope moved, struck out"
+  set_struck(edit survey, 0, false)
+  expect ear_bones(survey) == [:moved, :collected(7)]
+  expect awaiting_ear_bone(survey, first_sheet) is none
+}
+
+test "a move that's refused leaves the old entry its envelope" {
+  var survey = reentered()
+  expect correct_by_moving(edit survey, 1, reading(35, 4000), 7) fails Queried { .. }
+  expect answer_by_moving(edit survey, 1, 8) fails SurveyRefusal.gone
+  expect correct_by_moving(edit survey, 0, reading(30, 400), 7) fails :envelope_taken(7, 0)
+  expect survey == reentered()
+
+  set_struck(edit survey, 0, false)
+  expect answer_by_moving(edit survey, 1, 7) fails :envelope_taken(7, 0)
+  expect ear_bones(survey) == [:collected(7), :due]
+}
+
+test "correcting a fish whose envelope was moved neither asks for its ear bone nor marks it missed" {
+  var survey = reentered()
+  correct_by_moving(edit survey, 1, reading(36, 450), 7)
+  set_struck(edit survey, 1, true)
+  correct_by_moving(edit survey, 0, reading(30, 400), 7)
+  set_struck(edit survey, 1, false)
+  correct(edit survey, 1, reading(40, 640), none)
+  expect ear_bones(survey) == [:collected(7), :moved]
+}

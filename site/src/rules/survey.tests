@@ -58,3 +58,19 @@ test "nor is that of a voyage that fills the browser" {
   for _ in 0..40_000 { survey.add_fish(a_fish(30)) }
   expect Survey.from_backup(json.encode(survey)) == survey
 }
+
+test "a survey that was saved before envelopes could be moved still opens" {
+  fish = `{"sheet":{"haul":2,"species":1},"grade":"unsorted","measurement":{"length":30.0,"weight":250.0},"ear_bone":EAR_BONE,"is_struck":false}`
+  ear_bones = [`"not_needed"`, `"due"`, `{"collected":7}`, `"missed"`]
+  saved = `{"name":"Test cruise","species":[[1,{"name":"Cubefish","class_width":"one_cm","target":2,"target_scope":"haul","coefficient":0.01,"exponent":3,"tolerance":30,"longest":80.0}]],"hauls":[[2,{"number":1,"station":"","minutes":30,"gear":"","notes":""}]],"baskets":[],"log":[LOG],"last_id":2}`.replace(
+    "LOG",
+    ear_bones.map(it => fish.replace("EAR_BONE", it)).join(","),
+  )
+
+  var survey = small_survey()
+  for ear_bone in [EarBone.not_needed, :due, :collected(7), :missed] {
+    survey.add_fish(Fish { ..a_fish(30), ear_bone })
+  }
+
+  expect Survey.from_backup(saved) == survey
+}

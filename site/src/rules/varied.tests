@@ -41,7 +41,7 @@ fn varied_fish(edit rng: Rng, sheet: Sheet, envelope: Envelope) -> Fish {
     grade: pick(edit rng, Grade.all),
     measurement: varied_measurement(edit rng),
     confirmed: if rng.chance(0.5) { pick(edit rng, Doubt.all) } else { none },
-    ear_bone: pick(edit rng, [EarBone.not_needed, :due, :collected(envelope), :missed]),
+    ear_bone: pick(edit rng, [EarBone.not_needed, :due, :collected(envelope), :missed, :moved]),
     is_struck: rng.chance(0.25),
   }
 }

@@ -137,5 +137,6 @@ fn outcome(ear_bone: EarBone) -> Text {
     :due => "Its ear bone is wanted."
     :collected(envelope) => "Its ear bone is in envelope {envelope}."
     :missed => "Its ear bone was missed."
+    :moved => "Its envelope was moved to another fish."
   }
 }

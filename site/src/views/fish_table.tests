@@ -120,7 +120,7 @@ test "any kind of fish can be struck out, regraded and restored, and loses nothi
   fish = Fish {
     ..a_fish(25, grade: :large),
     confirmed: each(none, some(Doubt.too_heavy), some(Doubt.too_light), some(Doubt.too_long)),
-    ear_bone: each(EarBone.not_needed, :due, :collected(20), :missed),
+    ear_bone: each(EarBone.not_needed, :due, :collected(20), :missed, :moved),
   }
 
   var survey = sorted_survey()
