@@ -9,10 +9,6 @@ It's written in Stet, whose pages are experimental, and it has only been tried i
     stet prove          # proves the claims
     stet release        # writes the site to site/dist, for any host of plain files
 
-## Open questions
-
-- **Should a fish that's entered again be able to take over its struck-out entry's envelope?** Now the number is refused until it's cleared from the old entry, which then reads "ear bone missed".
-
 ## Using it
 
 Choose **Start your own survey**, check the species under **Protocol**, and add a haul. Then, for each species:
@@ -24,6 +20,8 @@ Choose **Start your own survey**, check the species under **Protocol**, and add 
 A length, a weight, a basket weight or an envelope number that's refused sounds a third chime, in a correction too. Its field says what it accepts, or whose envelope that is, until you change the entry. Enter on an empty length or weight at the board only moves on.
 
 While a new fish is queried, the page asks before a change of step, species, haul or screen drops it. Staying leaves the query as it was, and leaving records nothing. Remove haul and Remove species ask too, and name what will go.
+
+A fish that's entered again can take over its struck-out entry's envelope. Give that number at the request or in a correction, and press **Move it to this fish**, which neither Y nor Enter in the field does. The old entry is then noted "envelope moved". Restoring it takes nothing back, and asks for no ear bone.
 
 **Envelopes** lists the voyage's ear bones. **Files** has CSV files and backups. The survey is kept only in this browser, which has room for about 34,000 fish, so back it up after each haul. If a save fails, the page says so, and the browser asks before it's closed. After one visit over https or on localhost, the page opens without a network.
 
@@ -58,7 +56,7 @@ These are proved for the code in site/src/rules, for every call that returns.
 | Removing a haul or a species | That haul or species | It has a basket or a fish |
 | Renaming the survey | Its name | |
 
-The claims in site/src/app.stet cover every screen. None can add or alter a fish except by the table's first four changes, and none can have the survey replaced except after a yes, or from the dialog for a new survey. Every other save goes through one function, which can't shorten the list of fish or alter a confirmed measurement. They don't say that the yes was to the right question, or which of the dialog's buttons erases, and they cover Stet's `Storage` but not the browser's own API.
+The claims in site/src/app.stet cover every screen. None can add or alter a fish except by the table's first five changes, and none can have the survey replaced except after a yes, or from the dialog for a new survey. Every other save goes through one function, which can't shorten the list of fish or alter a confirmed measurement. They don't say that the yes was to the right question, or which of the dialog's buttons erases, and they cover Stet's `Storage` but not the browser's own API.
 
 ### Checked as it runs
 
@@ -82,7 +80,7 @@ Nobody has listened to the chimes, and the printout has only been seen on a scre
 - A blank basket weight chimes, as any refused figure does. A haul's details and a species' protocol don't, since they aren't typed with an eye on a fish.
 - New haul asks about a queried fish when it's pressed, and not when the haul is saved. The browser's own Back and reload drop a queried fish unasked. So does any move a half-typed one, and Escape closes a half-filled dialog.
 - A mistaken fish is struck out, as on paper. It counts toward nothing, but stays in the record and keeps its envelope. That's also the only way to withdraw a confirmed measurement.
-- Correcting a fish's envelope number frees the old number, and clearing it marks the ear bone as missed.
+- Correcting a fish's envelope number frees the old number, and clearing it marks the ear bone as missed. A fish whose envelope was moved keeps that note through corrections, until it's given a number.
 - Where two tabs can work at once, a correction's query is withdrawn if another tab changes that fish's measurement, grade or envelope. Once any tab has replaced the survey, every tab drops its open forms and starts at the latest haul, and Undo doesn't bring a basket back.
 - The grade at the board starts as the latest fish's, or else the first sample basket's. Once a sheet has fish, only the technician changes it.
 - A request for an ear bone stays open until it's answered. If its class reaches the target meanwhile, it says that the ear bone is no longer needed.

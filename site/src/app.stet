@@ -26,7 +26,7 @@ const config = site.Config { base: "./", offline: site.Offline {} }
 with Speaker = BrowserSpeaker {}
 with Locks = BrowserLocks {}
 
-// No screen, now or later, reaches a fish except through the four changes that recording proves.
+// No screen, now or later, reaches a fish except through the changes that recording proves.
 claim never uses FishLog.add except [Survey.add_fish]
 claim never uses FishLog.replace except [Survey.replace_fish]
 claim never uses Survey.add_fish except [recording.record]
@@ -35,6 +35,8 @@ claim never uses Survey.replace_fish except [
   recording.correct,
   recording.answer_ear_bone,
   recording.set_struck,
+  recording.answer_by_moving,
+  recording.correct_by_moving,
 ]
 
 // The record is erased only after a yes, or from the dialog that says what a new survey erases.

@@ -97,6 +97,14 @@ pub fn correct(position: Size, reading: Reading, envelope: Envelope?) {
   change((edit it) => recording.correct(edit it, position, reading, envelope))
 }
 
+pub fn answer_by_moving(position: Size, envelope: Envelope) {
+  change((edit it) => recording.answer_by_moving(edit it, position, envelope))
+}
+
+pub fn correct_by_moving(position: Size, reading: Reading, envelope: Envelope) {
+  change((edit it) => recording.correct_by_moving(edit it, position, reading, envelope))
+}
+
 pub fn set_struck(position: Size, is_struck: Bool) {
   change((edit it) => recording.set_struck(edit it, position, is_struck))
 }

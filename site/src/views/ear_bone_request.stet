@@ -5,9 +5,9 @@ import ../rules/fish_log { LogRefusal }
 import ../rules/species { Species }
 import ../rules/targets { ear_bone_counts }
 import ../state/store
-import ./figure_field { Figure, FigureField, refusals }
+import ./figure_field { EnvelopeField, refusals }
 import ./question { Question }
-import ./wording { centimeters, explain_log_refusal, grams }
+import ./wording { centimeters, grams }
 
 // Asks for the ear bone of the fish at this position in the log.
 pub view EarBoneRequest(position: Size, fish: Fish, species: Species, on.answered) {
@@ -23,15 +23,17 @@ pub view EarBoneRequest(position: Size, fish: Fish, species: Species, on.answere
 
   fn answer(is_collected: Bool) {
     number = if is_collected { @envelope.value() } else { none }
-    if is_collected and number is none {
-      return @refused.refuse(
-        [:envelope],
-        reason: "Enter the number that's on the envelope. {Figure.envelope.accepts}",
-      )
+    if is_collected and number is none { return @refused.refuse([:envelope]) }
+    store.answer_ear_bone(position, number) catch LogRefusal(_) {
+      return @refused.refuse([:envelope])
     }
 
-    store.answer_ear_bone(position, number) catch LogRefusal(refusal) {
-      return @refused.refuse([:envelope], reason: explain_log_refusal(refusal))
+    on.answered()
+  }
+
+  fn move(number: Envelope) {
+    store.answer_by_moving(position, number) catch LogRefusal(_) {
+      return @refused.refuse([:envelope])
     }
 
     on.answered()
@@ -50,7 +52,12 @@ pub view EarBoneRequest(position: Size, fish: Fish, species: Species, on.answere
         "The {species.class_width.range(@class)} cm class has {@collected} of the {species.target} wanted {species.target_scope.label}."
       </p>
       <form novalidate on.submit={answer(true)}>
-        <FigureField figure={:envelope} refused={@refused}>
+        <EnvelopeField
+          position={position}
+          typed={@envelope.value()}
+          refused={@refused}
+          on.move={move(value)}
+        >
           <label>
             <span><Icon name={icons.mail}/>" Envelope"</span>
             <input
@@ -60,7 +67,7 @@ pub view EarBoneRequest(position: Size, fish: Fish, species: Species, on.answere
               value={edit @envelope}
             />
           </label>
-        </FigureField>
+        </EnvelopeField>
       </form>
     </div>
   </Question>

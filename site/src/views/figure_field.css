@@ -1,2 +1,11 @@
 .figure { display: grid; align-content: start }
-.figure > .field-error { margin-block: 0.25rem 0; color: var(--query); font-size: 0.93rem }
+.figure .field-error { margin-block: 0.25rem 0; color: var(--query); font-size: 0.93rem }
+
+.move {
+  justify-self: start;
+  min-block-size: 2.5rem;
+  margin-block-start: 0.375rem;
+  background: var(--card);
+  box-shadow: inset 0 0 0 1px var(--query);
+  font-weight: 600;
+}

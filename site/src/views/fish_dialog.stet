@@ -9,10 +9,10 @@ import ../rules/species { Species }
 import ../rules/survey { SurveyRefusal }
 import ../rules/units { Measurement }
 import ../state/store
-import ./figure_field { FigureField, lacking_in, refusals }
+import ./figure_field { EnvelopeField, Figure, FigureField, lacking_in, refusals }
 import ./parts { FormDialog, Problem }
 import ./query { Query }
-import ./wording { explain, explain_log_refusal }
+import ./wording { explain }
 
 data Correction { grade: Grade, measurement: Measurement, envelope: Envelope? }
 
@@ -29,6 +29,9 @@ pub view FishDialog(position: Size, fish: Fish, species: Species, on.close) {
   var draft = Draft.of(@saved)
   var queried: (Correction, Doubt)? = none
   var problem: Text? = none
+
+  // What she confirmed before its envelope was refused, which moving that needn't query again.
+  var confirmed: Measurement? = none
 
   live refused = refusals()
 
@@ -47,23 +50,39 @@ pub view FishDialog(position: Size, fish: Fish, species: Species, on.close) {
       figures.push(:envelope)
     }
 
-    first = figures.first() else return true
+    if not figures.is_empty() { refuse(figures) }
+    figures.is_empty()
+  }
+
+  fn refuse(figures: [Figure]) {
     @refused.refuse(figures)
-    Window.focus("corrected-{first.name}")
-    false
+    Window.focus("corrected-{figures[0].name}")
   }
 
   fn submit(change: Edit<Correction>) { save(change.over(@saved), false) }
 
-  fn save(correction: Correction, is_confirmed: Bool) {
+  fn move() {
+    if not check_figures() { return }
+    correction = @draft.value() else panic("its figures have been checked")
+    save(correction, correction.measurement == @confirmed, is_moving: true)
+  }
+
+  fn save(correction: Correction, is_confirmed: Bool, is_moving: Bool = false) {
     (@queried, @problem) = (none, none)
+    @confirmed = if is_confirmed { correction.measurement } else { none }
     reading = Reading { grade: correction.grade, measurement: correction.measurement, is_confirmed }
-    store.correct(position, reading, correction.envelope) catch failure {
+    {
+      if is_moving and correction.envelope is some(envelope) {
+        store.correct_by_moving(position, reading, envelope)
+      } else {
+        store.correct(position, reading, correction.envelope)
+      }
+    } catch failure {
       match failure {
         Queried(query) => @queried = (correction, query.doubt)
-        LogRefusal(refusal) if refusal is :envelope_taken(_, _) =>
-          @refused.refuse([:envelope], reason: explain_log_refusal(refusal))
-        LogRefusal(refusal) => @problem = explain_log_refusal(refusal)
+        LogRefusal(:envelope_taken(_, _)) => refuse([:envelope])
+        LogRefusal(:measurement_confirmed) =>
+          @problem = "That measurement has been confirmed, so it stays as it was entered."
         SurveyRefusal(refusal) => @problem = explain(refusal)
       }
 
@@ -112,7 +131,12 @@ pub view FishDialog(position: Size, fish: Fish, species: Species, on.close) {
             for grade in Grade.all { <option value={grade.name}>{grade.label}</option> }
           </select>
         </label>
-        <FigureField figure={:envelope} refused={@refused}>
+        <EnvelopeField
+          position={position}
+          typed={@draft.envelope.value()}
+          refused={@refused}
+          on.move={move()}
+        >
           <label>
             "Envelope number"
             <input
@@ -123,7 +147,7 @@ pub view FishDialog(position: Size, fish: Fish, species: Species, on.close) {
               placeholder="None"
             />
           </label>
-        </FigureField>
+        </EnvelopeField>
       </div>
       if @is_locked {
         <p class="muted">

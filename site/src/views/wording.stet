@@ -1,6 +1,5 @@
 // The words and figures that several views share.
 import locale
-import ../rules/fish_log { LogRefusal }
 import ../rules/sample { Estimated }
 import ../rules/survey { SurveyRefusal }
 import ../rules/units { Centimeters, Grams, Kilograms }
@@ -10,13 +9,6 @@ pub table explain(refusal: SurveyRefusal) -> Str {
   :haul_number_taken  => "Another haul already has that number."
   :species_name_taken => "Another species already has that name."
   :in_use             => "That can't be removed, because it has baskets or fish."
-}
-
-pub fn explain_log_refusal(refusal: LogRefusal) -> Text {
-  match refusal {
-    :envelope_taken(envelope, owner) => "Envelope {envelope} already belongs to fish {owner + 1}."
-    :measurement_confirmed => "That measurement has been confirmed, so it stays as it was entered."
-  }
 }
 
 pub fn centimeters(length: Centimeters) -> Text { "{locale.number(F64(length))} cm" }
