@@ -49,7 +49,7 @@ task take_turn {
 // Returns only if another tab has the lock. Where there's no lock to be had, every tab works.
 fn work_if_free() {
   if not Locks.are_offered() { await work() }
-  await with_lock_if_free(() => await work()) catch _ { await work() }
+  await with_lock_if_free(() => await work()) catch BrowserError(_) { await work() }
 }
 
 fn with_lock_if_free(run: fn()) {
