@@ -21,7 +21,7 @@ A length, a weight, a basket weight or an envelope number that's refused sounds 
 
 While a new fish is queried, the page asks before a change of step, species, haul or screen drops it. Staying leaves the query as it was, and leaving records nothing. Remove haul and Remove species ask too, and name what will go.
 
-A fish that's entered again can take over its struck-out entry's envelope. Give that number at the request or in a correction, and press **Move it to this fish**, which neither Y nor Enter in the field does. The old entry is then noted "envelope moved". Restoring it takes nothing back, and asks for no ear bone.
+A fish that's entered again can take over its struck-out entry's envelope. Give that number at the request or in a correction, and press **Move it to this fish**, which neither Y nor Enter in the field does. The old entry is then noted "envelope moved". Restoring it takes nothing back, and asks for no ear bone. Older versions of this page can't read a survey that has such a note.
 
 **Envelopes** lists the voyage's ear bones. **Files** has CSV files and backups. The survey is kept only in this browser, which has room for about 34,000 fish, so back it up after each haul. If a save fails, the page says so, and the browser asks before it's closed. After one visit over https or on localhost, the page opens without a network.
 
@@ -56,7 +56,7 @@ These are proved for the code in site/src/rules, for every call that returns.
 | Removing a haul or a species | That haul or species | It has a basket or a fish |
 | Renaming the survey | Its name | |
 
-The claims in site/src/app.stet cover every screen. None can add or alter a fish except by the table's first five changes, and none can have the survey replaced except after a yes, or from the dialog for a new survey. Every other save goes through one function, which can't shorten the list of fish or alter a confirmed measurement. They don't say that the yes was to the right question, or which of the dialog's buttons erases, and they cover Stet's `Storage` but not the browser's own API.
+The claims in site/src/app.stet cover every screen. None can add or alter a fish except by the table's first five changes, and none can have the survey replaced except after a yes, or from the dialog for a new survey. Every other save goes through one function, which can't shorten the list of fish or alter a confirmed measurement. None removes a haul or a species except after a yes, and none changes the step, the species or the haul without calling the function that asks about a queried fish. They don't say that the yes was to the right question, or which of the dialog's buttons erases, and they cover Stet's `Storage` but not the browser's own API.
 
 ### Checked as it runs
 
@@ -69,6 +69,8 @@ The proofs stop at the rules' answers.
 - **That each control asks for the right change.** changes.tests takes random steps in two tabs that have no lock, and compares the saved survey after each.
 - **That only one tab has its turn.** tabs.tests opens, closes and reloads tabs at random. test/tabs.mjs has Chromium leave the page, come back, crash, and open it over plain http.
 - **All that the page draws, and the CSV files.** That includes a class's sum over its grades, the mean length and the hourly rate. Tests read them back for examples that were worked out by hand. figures.tests and rules/reports.tests also compare random surveys' tables and figures with rules/by_hand.tests, a slow version that shares none of their arithmetic.
+- **That a refused figure chimes, and that a queried fish is asked about.** refusals.tests tries every field for a figure. leaving.tests presses every link and button that has text while a fish is queried, which is also all that covers a change of screen.
+- **That only its button moves an envelope,** in moving.tests.
 - **The rest:** which reason a refusal gives, what a question says and which keys answer it, the grade at the board, the hints, the order of hauls and species, and the browser's storage.
 
 Nobody has listened to the chimes, and the printout has only been seen on a screen.
@@ -78,10 +80,10 @@ Nobody has listened to the chimes, and the printout has only been seen on a scre
 - The six starting species have rough North Sea figures that come from no cited source. A real survey has to check them.
 - Light fish and overlong fish are queried, as well as heavy ones. A query names all that's odd about a fish, though one that's too long is flagged only as long. It may name a likely slip, but never applies it.
 - A blank basket weight chimes, as any refused figure does. A haul's details and a species' protocol don't, since they aren't typed with an eye on a fish.
-- New haul asks about a queried fish when it's pressed, and not when the haul is saved. The browser's own Back and reload drop a queried fish unasked. So does any move a half-typed one, and Escape closes a half-filled dialog.
-- A mistaken fish is struck out, as on paper. It counts toward nothing, but stays in the record and keeps its envelope. That's also the only way to withdraw a confirmed measurement.
+- New haul asks about a queried fish when it's pressed, and not when the haul is saved. The browser's own Back and reload drop a queried fish unasked. Nothing asks about a half-typed fish, and Escape closes a half-filled dialog.
+- A mistaken fish is struck out, as on paper. It counts toward nothing, but stays in the record and keeps its envelope unless that's moved. Striking out is also the only way to withdraw a confirmed measurement.
 - Correcting a fish's envelope number frees the old number, and clearing it marks the ear bone as missed. A fish whose envelope was moved keeps that note through corrections, until it's given a number.
-- Where two tabs can work at once, a correction's query is withdrawn if another tab changes that fish's measurement, grade or envelope. Once any tab has replaced the survey, every tab drops its open forms and starts at the latest haul, and Undo doesn't bring a basket back.
+- Where two tabs can work at once, a correction's query is withdrawn if another tab changes that fish's measurement, grade or envelope. Once a tab has replaced the survey, every tab drops its open forms and starts at the latest haul, and Undo doesn't bring a basket back.
 - The grade at the board starts as the latest fish's, or else the first sample basket's. Once a sheet has fish, only the technician changes it.
 - A request for an ear bone stays open until it's answered. If its class reaches the target meanwhile, it says that the ear bone is no longer needed.
 - A target counts in each haul, or over the whole survey, as its species' protocol says. Small and large fish share it.
@@ -96,6 +98,8 @@ The page uses Stet's look, icons, data_table, dialog, toasts, tabs, tooltips, sh
 
 - **data_table's grid,** since an edit in a cell has no place for a query.
 - **extra/undo,** since going back a step would erase a confirmed fish and free its envelope.
+- **shortcuts' Listener,** since it leaves a field its letters, and Y has to answer from the envelope's.
+- **the router's hold_before_leaving,** since it would also ask at Back and at a reload.
 - **menus and combobox,** since the choices are few, and a plain button or select takes fewer presses with wet gloves.
 
 The charts are plain SVG, because this copy of Stet has no part for them.
