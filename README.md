@@ -25,6 +25,16 @@ A fish that's entered again can take over its struck-out entry's envelope. Give 
 
 **Envelopes** lists the voyage's ear bones. **Files** has CSV files and backups. The survey is kept only in this browser, which has room for about 34,000 fish, so back it up after each haul. If a save fails, the page says so, and the browser asks before it's closed. After one visit over https or on localhost, the page opens without a network.
 
+### Lengths only
+
+Under **Protocol**, each species' **Weigh** is "every fish" or "only aged fish". It starts as "every fish", in old surveys and backups too, and changing it alters no recorded fish.
+
+- **At the board,** under "only aged fish", a length and Enter records the fish with no weight. An unweighed fish that's under its species' limit, 5 cm to start with, is queried as short. Long wins if both apply.
+- **A fish that's asked for its ear bone and has no weight is asked for that first,** with a chime, under either setting. Y opens a field for it, and N leaves the fish unweighed. Typing on answers nothing and fills no field. A heavy or light weight is queried, and is asked for again unless it's confirmed. The question waits through a reload or a change of screen.
+- **A correction** may add a weight or leave it blank, and may clear one only under "only aged fish". Adding or clearing one is a changed measurement. A fish that was confirmed long or short with no weight may be given one, once. Only that weight is queried, and the fish keeps its length and its flag.
+- **An unweighed fish is scaled like any other.** Against the sample baskets it counts at the typical weight for its length, and the page then says "about", and how many were unweighed. The warning comes when fish and baskets differ by more than a tenth of the baskets' weight plus a tenth of the guessed part.
+- **A guess is never given as a fish's own weight.** The record and Envelopes show a dash, the fish file has a blank, and the weight chart leaves the fish out.
+
 ### One tab at a time
 
 The first tab that's opened works on the survey, and goes on working if it's reloaded. Any other shows a notice and **Work here**, which succeeds once the working tab has closed, left the page or crashed. It brings all that was saved.
