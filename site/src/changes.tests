@@ -11,6 +11,7 @@ import ./rules/recording {
 import ./rules/sheet { Grade, Sheet }
 import ./rules/species { Species }
 import ./rules/survey { Survey }
+import ./rules/units { Measurement }
 import ./rules/varied { all_sheets, pick, varied_measurement, varied_survey }
 import ./state/turn { Locks }
 
@@ -76,10 +77,12 @@ fn Desk.add_fish(self, edit survey: Survey, edit rng: Rng) {
   measurement = varied_measurement(edit rng)
   is_confirmed = doubt_about(measurement, survey.species[@sheet.species]) is not none
   @tab.click(css(".segmented button", text: @grade.label))
-  measure(@tab, "{measurement.length}", "{measurement.weight}")
+  measure(@tab, "{measurement.length}", typed_weight(measurement))
   if is_confirmed { @tab.click("Confirm as entered") }
   record(edit survey, @sheet, Reading { grade: @grade, measurement, is_confirmed })
 }
+
+fn typed_weight(measurement: Measurement) -> Text { measurement.weight.map(it => "{it}") else "" }
 
 fn Desk.pick_fish(self, survey: Survey, edit rng: Rng) -> Size? {
   rng.choice(survey.log.positions_where(fish => fish.sheet == @sheet))
@@ -107,7 +110,7 @@ fn Desk.correct_fish(self, edit survey: Survey, edit rng: Rng) {
     reading.is_confirmed =
       doubt_about(reading.measurement, survey.species[@sheet.species]) is not none
     @tab.type("Length in cm", "{reading.measurement.length}")
-    @tab.type("Weight in g", "{reading.measurement.weight}")
+    @tab.type("Weight in g", typed_weight(reading.measurement))
   }
 
   @tab.click("Save fish")

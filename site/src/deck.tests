@@ -71,6 +71,12 @@ pub fn number_in(tab: BrowserTab, selector: Str, attribute: Str) -> F64 {
   text.replace("%", "").to_float() else panic("the attribute isn't a number")
 }
 
+// Returns the lines of a CSV file, below its headings.
+pub fn download_rows(tab: BrowserTab, report: Str) -> List<Text> {
+  for control in ["Files", "Download {report}", "Haul sheet"] { tab.click(control) }
+  last_download(tab).lines()[1..].map(line => Text(line))
+}
+
 pub fn last_download(tab: BrowserTab) -> Text {
   downloads = tab.downloads()
   downloads[downloads.size - 1].body.utf8_lossy()

@@ -1,9 +1,12 @@
 // No claim says what a view draws, so these read random surveys back from the screen.
 import test_tabs { BrowserTab, css }
 import ./deck { open_sheet, open_survey, rows_of }
-import ./rules/by_hand { Pile, Span, envelope_of, is_unfinished, notes_on, piles_on, spans_on }
+import ./rules/by_hand {
+  Pile, Span, envelope_of, is_unfinished, notes_on, piles_on, spans_on, weight_of,
+}
 import ./rules/sample { Estimated }
 import ./rules/sheet { Sheet }
+import ./rules/species { Species }
 import ./rules/survey { Survey }
 import ./rules/varied { all_sheets, varied_survey }
 
@@ -30,10 +33,10 @@ fn class_row(span: Span, piles: [Pile]) -> Text {
   "{span.from}–{span.to} | {piles.sum(pile => pile.count_in(span))} | {cells.join(" | ")}"
 }
 
-fn status_of(piles: [Pile]) -> Str {
+fn status_of(piles: [Pile], species: Species) -> Str {
   if is_unfinished(piles) { return "Unfinished" }
   if piles.any(pile => pile.fish.any(it => it.ear_bone == :due)) { return "Ear bone due" }
-  if piles.any(pile => pile.is_unbalanced()) { "Check weights" } else { "Weights agree" }
+  if piles.any(pile => pile.is_unbalanced(species)) { "Check weights" } else { "Weights agree" }
 }
 
 // Whether a figure such as "1,204.5 cm" is this value, to the nearest step.
@@ -65,9 +68,9 @@ test "each sheet's estimate is the one worked out by hand" {
     expect tab.texts(css(".sum strong"))
       == piles.filter_map(it => it.raise(it.fish.size)).map(it => "{it}")
 
-    name = survey.species[sheet.species].name
-    summary = "{name} | {caught} kg | {piles.sum(it => it.fish.size)} | {total}"
-    expect rows_of(tab, ".catch-table").has("{summary} | {status_of(piles)}")
+    species = survey.species[sheet.species]
+    summary = "{species.name} | {caught} kg | {piles.sum(it => it.fish.size)} | {total}"
+    expect rows_of(tab, ".catch-table").has("{summary} | {status_of(piles, species)}")
   }
 }
 
@@ -105,7 +108,7 @@ test "each sheet's tally, chart and request are for just the fish that count" {
         == ["{piles.sum(it => it.count_in(span))} fish"]
     }
 
-    fish = piles.flat_map(pile => pile.fish)
+    fish = piles.flat_map(pile => pile.fish).filter(it => it.measurement.weight is not none)
     expect tab.count(css(".dot")) == fish.size
     expect tab.count(css(".dot.odd")) == fish.count(it => it.confirmed is not none)
     expect tab.texts(css(".question h2")) == questions_on(survey, sheet)
@@ -116,7 +119,7 @@ test "every fish is in its sheet's record as it was entered, and every envelope 
   survey = varied_survey(each(0..survey_count))
   var records = Map<Sheet, List<Text>>(), envelopes = List<Text>()
   for at, fish in survey.log.all {
-    size = "{fish.measurement.length} | {fish.measurement.weight}"
+    size = "{fish.measurement.length} | {weight_of(fish, "–")}"
     (envelope, notes) = (envelope_of(fish), notes_on(fish))
     records.get_or_insert(fish.sheet, [])
       .insert(0, "{at + 1} | {fish.grade.label} | {size} | {envelope} | {notes} | ")

@@ -49,7 +49,7 @@ fn saved_figure(survey: Survey, field: Field) -> Text {
   fish = survey.log.all[survey.log.all.size - 1]
   match field {
     :length | :corrected_length => "{fish.measurement.length}"
-    :weight | :corrected_weight => "{fish.measurement.weight}"
+    :weight | :corrected_weight => "{fish.measurement.weight else 0}"
     :basket => "{survey.baskets[survey.baskets.size - 1].weight}"
     :envelope | :corrected_envelope => "{fish.envelope() else 0}"
   }

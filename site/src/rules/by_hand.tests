@@ -3,6 +3,7 @@
 import ./fish { Fish }
 import ./sample { Estimated }
 import ./sheet { Grade, Sheet }
+import ./species { Species }
 import ./survey { Survey }
 import ./units { Centimeters, Kilograms }
 
@@ -53,10 +54,26 @@ pub fn is_unfinished(piles: [Pile]) -> Bool {
   piles.any(pile => pile.sampled == 0 or pile.fish.is_empty())
 }
 
-// Whether its fish weigh over a tenth more or less than the baskets that they came from.
-pub fn Pile.is_unbalanced(self) -> Bool {
-  (tenths, grams) = (@fish.sum(it => it.measurement.weight).units, @sampled.units)
-  tenths > 0 and grams > 0 and (tenths - 10 * grams).abs() > grams
+// Whether its fish and the baskets that they came from differ by more than a tenth of those baskets
+// and a tenth of what's guessed for the unweighed fish.
+pub fn Pile.is_unbalanced(self, species: Species) -> Bool {
+  var weighed = 0.0, guessed = 0.0
+  for fish in @fish {
+    if fish.measurement.weight is some(weight) {
+      weighed += F64(weight.units)
+    } else {
+      guessed += (
+        10.0 * species.coefficient * F64(fish.measurement.length).pow(species.exponent)
+      ).round()
+    }
+  }
+
+  baskets = F64(10 * @sampled.units)
+  @fish.size > 0 and @sampled > 0 and 10.0 * (weighed + guessed - baskets).abs() > baskets + guessed
+}
+
+pub fn weight_of(fish: Fish, blank: Str) -> Text {
+  if fish.measurement.weight is some(weight) { "{weight}" } else { Text(blank) }
 }
 
 pub fn envelope_of(fish: Fish) -> Text {

@@ -108,7 +108,7 @@ pub fn Estimate.caught(self) -> Kilograms { @samples.sum(sample => sample.caught
 pub fn Estimate.is_partial(self) -> Bool {
   claim result == @samples.any(sample => sample.sampled <= 0 or sample.measurements.is_empty())
 
-  @samples.any(sample => sample.gap() is some(:no_sample_basket | :no_fish))
+  @samples.any(sample => sample.factor() is none or sample.count() == 0)
 }
 
 // Each fish counts as many times as it's scaled, so the mean is the catch's and not the sample's.

@@ -93,13 +93,16 @@ fn enter(edit survey: Survey, sheet: Sheet, grade: Grade, measurement: Measureme
 
 // The sample basket weighs a little more than its fish, to the nearest 50 g above.
 fn weigh(edit survey: Survey, sheet: Sheet, shoal: Shoal) {
-  grams = survey.sample(sheet, shoal.grade).fish_weight().to_int(:up)
+  grams = survey.sample(sheet, shoal.grade).fish_weight(survey.species[sheet.species]).to_int(:up)
   survey.add_basket(sheet, shoal.grade, Kilograms.units(grams.ceil_div(50) * 50), true)
   for weight in shoal.other_baskets { survey.add_basket(sheet, shoal.grade, weight, false) }
 }
 
 test "the example has no gaps, and one odd fish" {
   survey = example_survey()
-  for fish in survey.log.all { expect survey.sample(fish.sheet, fish.grade).gap() is none }
+  for fish in survey.log.all {
+    expect survey.sample(fish.sheet, fish.grade).gap(survey.species[fish.sheet.species]) is none
+  }
+
   expect survey.log.all.count(fish => fish.confirmed is not none) == 1
 }

@@ -11,10 +11,14 @@ pub const first_sheet = Sheet { haul: HaulId(2), species: SpeciesId(1) }
 // Its weights are easy to work out by hand: 10 g at 10 cm, 80 g at 20 cm and 270 g at 30 cm.
 pub fn cubefish() -> Species { preset("Cubefish", :one_cm, 0.01, 3.0, 80) }
 
-pub fn sized(length: Length, weight: Weight) -> Measurement { Measurement { length, weight } }
+pub fn sized(length: Length, weight: Weight?) -> Measurement { Measurement { length, weight } }
 
 pub fn a_fish(length: Length, grade: Grade = :unsorted) -> Fish {
   Fish { sheet: first_sheet, grade, measurement: sized(length, 250) }
+}
+
+pub fn unweighed_fish(length: Length, grade: Grade = :unsorted) -> Fish {
+  Fish { sheet: first_sheet, grade, measurement: sized(length, none) }
 }
 
 pub fn a_basket(grade: Grade, weight: BasketWeight, is_sample: Bool = false) -> Basket {

@@ -38,7 +38,7 @@ pub fn expected_range(species: Species, length: Length) -> WeightRange {
 // This is the flag that a confirmed fish gets. One that's too long may have an odd weight as well.
 pub fn doubt_about(measurement: Measurement, species: Species) -> Doubt? {
   spec typical = typical_weight(species, measurement.length).units
-  spec excess = measurement.weight.units - typical
+  spec excess = if measurement.weight is some(weight) { weight.units - typical } else { 0 }
   spec allowed = typical * species.tolerance
   spec is_long = measurement.length > species.longest
 
@@ -47,7 +47,9 @@ pub fn doubt_about(measurement: Measurement, species: Species) -> Doubt? {
   claim (result == :too_light) == (not is_long and -excess > 10 and -excess * 100 > allowed)
 
   // No tolerance lets twice the typical weight through, for a fish that should weigh over a gram.
-  claim if typical > 10 and measurement.weight.units >= typical * 2 { result is not none }
+  claim if typical > 10 and measurement.weight is some(weight) and weight.units >= typical * 2 {
+    result is not none
+  }
 
   if measurement.length > species.longest { return :too_long }
   doubt_about_weight(measurement, species)
@@ -55,16 +57,17 @@ pub fn doubt_about(measurement: Measurement, species: Species) -> Doubt? {
 
 pub fn doubt_about_weight(measurement: Measurement, species: Species) -> Doubt? {
   spec typical = typical_weight(species, measurement.length).units
-  spec excess = measurement.weight.units - typical
+  spec excess = if measurement.weight is some(weight) { weight.units - typical } else { 0 }
 
   // The weight is judged however long the fish is.
   claim (result == :too_heavy) == (excess > 10 and excess * 100 > typical * species.tolerance)
   claim (result == :too_light) == (-excess > 10 and -excess * 100 > typical * species.tolerance)
   claim result != :too_long
 
+  weight = try measurement.weight
   range = expected_range(species, measurement.length)
-  if measurement.weight > range.heaviest { return :too_heavy }
-  if measurement.weight < range.lightest { return :too_light }
+  if weight > range.heaviest { return :too_heavy }
+  if weight < range.lightest { return :too_light }
   none
 }
 
@@ -73,10 +76,12 @@ pub type Slip = swapped | weight_was(Weight) | length_was(Length)
 
 // This is only ever shown as a hint. Nothing replaces a measurement with a guess.
 pub fn likely_slip(measurement: Measurement, species: Species) -> Slip? {
-  (length, weight) = (measurement.length.units, measurement.weight.units)
-  if plausible(weight, length, species) is not none { return :swapped }
-  for shifted in [weight / 10, weight * 10] {
-    if plausible(length, shifted, species) is some(meant) { return :weight_was(meant.weight) }
+  (length, weight) = (measurement.length.units, measurement.weight?.units)
+  if weight is some(tenths) {
+    if plausible(tenths, length, species) is not none { return :swapped }
+    for shifted in [tenths / 10, tenths * 10] {
+      if plausible(length, shifted, species)?.weight is some(meant) { return :weight_was(meant) }
+    }
   }
 
   for shifted in [length / 10, length * 10] {
@@ -87,10 +92,10 @@ pub fn likely_slip(measurement: Measurement, species: Species) -> Slip? {
 }
 
 // Returns the measurement with these tenths of a centimeter and of a gram, unless it's doubtful.
-fn plausible(length_tenths: Int, weight_tenths: Int, species: Species) -> Measurement? {
+fn plausible(length_tenths: Int, weight_tenths: Int?, species: Species) -> Measurement? {
   measurement = Measurement {
     length: try Length.of(Centimeters.units(length_tenths)),
-    weight: try Weight.of(Grams.units(weight_tenths)),
+    weight: if weight_tenths is some(tenths) { try Weight.of(Grams.units(tenths)) } else { none },
   }
 
   if doubt_about(measurement, species) is none { measurement } else { none }

@@ -35,7 +35,9 @@ fn write_numbers(edit out: Writer, survey: Survey) {
 
 fn write_estimate(edit out: Writer, survey: Survey, sheet: Sheet) {
   estimate = survey.estimate_for(sheet)
-  width = survey.species[sheet.species].class_width
+  species = survey.species[sheet.species]
+  width = species.class_width
+  gaps = estimate.samples.map(sample => sample.gap(species))
   for row in estimate.classes {
     for index, share in row.shares {
       if share.measured == 0 { continue }
@@ -49,7 +51,7 @@ fn write_estimate(edit out: Writer, survey: Survey, sheet: Sheet) {
         "{sample.sampled}",
         if sample.sampled > 0 { "{share.estimated}" } else { "" },
         yes_or_no(estimate.is_partial()),
-        yes_or_no(sample.gap() is some(:fish_too_light | :fish_too_heavy)),
+        yes_or_no(gaps[index] is some(:fish_too_light | :fish_too_heavy)),
       ])
     }
   }
@@ -79,7 +81,7 @@ fn write_fish(edit out: Writer, survey: Survey) {
       fish.grade.name,
       "{position + 1}",
       "{fish.measurement.length}",
-      "{fish.measurement.weight}",
+      or_blank(fish.measurement.weight),
       or_blank(fish.envelope()),
       yes_or_no(fish.is_struck),
       fish.notes(),

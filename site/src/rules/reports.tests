@@ -1,4 +1,4 @@
-import ./by_hand { envelope_of, is_unfinished, notes_on, piles_on, spans_on }
+import ./by_hand { envelope_of, is_unfinished, notes_on, piles_on, spans_on, weight_of }
 import ./varied { all_sheets, varied_survey }
 
 // Returns the lines below the headings, without their quotes.
@@ -22,7 +22,8 @@ fn numbers_by_hand(survey: Survey, sheet: Sheet) -> List<Text> {
       count = pile.count_in(span)
       class = "{place_of(sheet, survey)},{pile.grade.name},{span.from},{span.to}"
       raised = pile.raise(count).map(it => "{it}") else ""
-      warnings = "{answer(is_unfinished(piles))},{answer(pile.is_unbalanced())}"
+      warnings =
+        "{answer(is_unfinished(piles))},{answer(pile.is_unbalanced(survey.species[sheet.species]))}"
       rows.push("{class},{count},{pile.caught},{pile.sampled},{raised},{warnings}")
     }
   }
@@ -55,7 +56,7 @@ test "every fish is written as it was entered" (seed: Int) {
   rows = rows_of(:fish, survey)
   expect rows.size == survey.log.all.size
   for at, fish in survey.log.all {
-    entry = "{fish.grade.name},{at + 1},{fish.measurement.length},{fish.measurement.weight}"
+    entry = "{fish.grade.name},{at + 1},{fish.measurement.length},{weight_of(fish, "")}"
     outcome = "{envelope_of(fish)},{answer(fish.is_struck)},{notes_on(fish)}"
     expect rows[at] == "{place_of(fish.sheet, survey)},{entry},{outcome}"
   }

@@ -1,13 +1,16 @@
 // Scales the fish that were measured in one grade up to all that were caught in it.
 import ./basket { Basket }
 import ./fish { Fish }
+import ./plausibility { typical_weight }
 import ./sheet { Grade, Sheet }
+import ./species { Species }
 import ./units { Grams, Kilograms, Measurement }
 
 // An estimate keeps its tenths, since rounding each of many small classes would skew their sum.
 pub type Estimated = Decimal(1)
 
 // How far the fish's weights may be from their baskets', as a percentage, since a basket drips.
+// A guess at the unweighed fish may be out by as much again.
 pub const balance_tolerance = 10
 
 pub data Sample {
@@ -83,30 +86,55 @@ pub fn Sample.factor(self) -> F64? {
   if @sampled > 0 { F64(@caught) / F64(@sampled) } else { none }
 }
 
-pub fn Sample.fish_weight(self) -> Grams { @measurements.sum(measurement => measurement.weight) }
+pub fn Sample.unweighed_count(self) -> Size { @measurements.count(it => it.weight is none) }
+
+// An unweighed fish counts at the typical weight for its length. No estimate uses this.
+pub fn Sample.fish_weight(self, species: Species) -> Grams {
+  claim result == weighed_part(@measurements) + guessed_part(@measurements, species)
+
+  @measurements.filter_map(it => it.weight).sum(weight => weight) + @guessed_weight(species)
+}
+
+fn Sample.guessed_weight(self, species: Species) -> Grams {
+  @measurements.filter(it => it.weight is none).sum(it => typical_weight(species, it.length))
+}
+
+spec fn weighed_part(measurements: [Measurement]) -> Grams {
+  measurements.sum(it => if it.weight is some(weight) { weight } else { 0 })
+}
+
+spec fn guessed_part(measurements: [Measurement], species: Species) -> Grams {
+  measurements.sum(it => if it.weight is none { typical_weight(species, it.length) } else { 0 })
+}
 
 // Something that keeps a grade out of the estimate, or makes its figures doubtful.
 pub type Gap = no_sample_basket | no_fish | fish_too_light | fish_too_heavy
 
-pub fn Sample.gap(self) -> Gap? {
+pub fn Sample.gap(self, species: Species) -> Gap? {
   // A grade that's left out of the estimate is always reported.
   claim (result is some(:no_sample_basket | :no_fish))
     == (@sampled <= 0 or @measurements.is_empty())
 
-  // So is one whose fish weigh over a tenth more or less than their baskets.
-  spec fish_tenths = @measurements.sum(it => it.weight).units
+  // So is one whose fish and baskets differ by over a tenth of the baskets and a tenth of the
+  // guess.
+  spec guessed_tenths = guessed_part(@measurements, species).units
+  spec fish_tenths = weighed_part(@measurements).units + guessed_tenths
   spec basket_grams = @sampled.units
   claim if @sampled > 0 and not @measurements.is_empty() {
-    (result == :fish_too_light) == (fish_tenths < 9 * basket_grams)
-      and (result == :fish_too_heavy) == (fish_tenths > 11 * basket_grams)
+    (result == :fish_too_light) == (10 * fish_tenths < 90 * basket_grams - guessed_tenths)
+      and (result == :fish_too_heavy) == (10 * fish_tenths > 110 * basket_grams + guessed_tenths)
   }
+
+  // With every fish weighed, nothing is allowed for a guess.
+  claim if @measurements.all(it => it.weight is not none) { guessed_tenths == 0 }
 
   if @sampled <= 0 { return :no_sample_basket }
   if @count() == 0 { return :no_fish }
 
-  // Both are in tenths of a gram.
-  (in_fish, in_baskets) = (@fish_weight().units, @sampled.units * 10)
-  if in_fish * 100 < in_baskets * (100 - balance_tolerance) { return :fish_too_light }
-  if in_fish * 100 > in_baskets * (100 + balance_tolerance) { return :fish_too_heavy }
+  // These are in tenths of a gram.
+  (in_fish, in_baskets) = (@fish_weight(species).units, @sampled.units * 10)
+  margin = (in_baskets + @guessed_weight(species).units) * balance_tolerance / 100
+  if in_fish < in_baskets - margin { return :fish_too_light }
+  if in_fish > in_baskets + margin { return :fish_too_heavy }
   none
 }

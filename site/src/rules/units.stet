@@ -12,4 +12,5 @@ pub type Weight = Grams where 0 < it <= 2_000_000, "Enter a weight from 0.1 to 2
 pub type BasketWeight = Kilograms
   where 0 < it <= 100_000, "Enter a weight from 0.001 to 100,000 kg."
 
-pub data Measurement { length: Length, weight: Weight }
+// A weight is only ever one that the technician entered. A fish that wasn't weighed has none.
+pub data Measurement { length: Length, weight: Weight? }

@@ -1,4 +1,5 @@
-// Random surveys, in which a fish may be odd, struck out and in an envelope in any combination.
+// Random surveys, in which a fish may be unweighed, odd, struck out and in an envelope in any
+// combination.
 import random { Rng }
 import ./fish { EarBone, Envelope, Fish }
 import ./fixtures { cubefish, sized }
@@ -36,10 +37,12 @@ pub fn varied_survey(seed: Int) -> Survey {
 }
 
 fn varied_fish(edit rng: Rng, sheet: Sheet, envelope: Envelope) -> Fish {
+  var measurement = varied_measurement(edit rng)
+  if rng.chance(0.3) { measurement.weight = none }
   Fish {
     sheet,
     grade: pick(edit rng, Grade.all),
-    measurement: varied_measurement(edit rng),
+    measurement,
     confirmed: if rng.chance(0.5) { pick(edit rng, Doubt.all) } else { none },
     ear_bone: pick(edit rng, [EarBone.not_needed, :due, :collected(envelope), :missed, :moved]),
     is_struck: rng.chance(0.25),

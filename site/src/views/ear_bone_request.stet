@@ -7,7 +7,7 @@ import ../rules/targets { ear_bone_counts }
 import ../state/store
 import ./figure_field { EnvelopeField, refusals }
 import ./question { Question }
-import ./wording { centimeters, grams }
+import ./wording { size_of }
 
 // Asks for the ear bone of the fish at this position in the log.
 pub view EarBoneRequest(position: Size, fish: Fish, species: Species, on.answered) {
@@ -48,7 +48,7 @@ pub view EarBoneRequest(position: Size, fish: Fish, species: Species, on.answere
   >
     <div class="request">
       <p>
-        "Fish {position + 1} is {centimeters(fish.measurement.length)} and {grams(fish.measurement.weight)}. "
+        "Fish {position + 1} is {size_of(fish.measurement)}. "
         "The {species.class_width.range(@class)} cm class has {@collected} of the {species.target} wanted {species.target_scope.label}."
       </p>
       <form novalidate on.submit={answer(true)}>

@@ -10,7 +10,7 @@ import ./class_table { ClassTable }
 import ./haul_summary { HaulSummary }
 import ./length_chart { LengthChart }
 import ./parts { GradeLabel }
-import ./wording { in_kilograms, kilograms, tenths, whole }
+import ./wording { fish_weight, kilograms, tenths, unweighed_note, whole }
 
 pub view EstimateStep(sheet: Sheet, haul: Haul, species: Species) {
   live estimate = store.survey.estimate_for(sheet)
@@ -22,7 +22,7 @@ pub view EstimateStep(sheet: Sheet, haul: Haul, species: Species) {
     if store.survey.has_entries(it => it.haul == sheet.haul) { <HaulSummary haul={sheet.haul}/> }
   } else {
     for sample in @estimate.samples key sample.grade {
-      if warning_about(sample) is some(warning) { <p class="alert warning">{warning}</p> }
+      if warning_about(sample, species) is some(warning) { <p class="alert warning">{warning}</p> }
     }
     <div class="report">
       <div class="summary">
@@ -86,10 +86,10 @@ view Working(sample: Sample) {
   </li>
 }
 
-fn warning_about(sample: Sample) -> Text? {
+fn warning_about(sample: Sample, species: Species) -> Text? {
   grade = sample.grade.name
-  balance = "The measured {grade} fish weigh {in_kilograms(sample.fish_weight())}, but their baskets weigh {kilograms(sample.sampled)}."
-  match try sample.gap() {
+  balance = "The measured {grade} fish weigh {fish_weight(sample, species)}{unweighed_note(sample)}, but their baskets weigh {kilograms(sample.sampled)}."
+  match try sample.gap(species) {
     :no_sample_basket =>
       "The {grade} fish are left out, because no basket of them is ticked as a sample."
     :no_fish => "The {grade} fish are left out, because none has been measured."

@@ -27,11 +27,14 @@ pub helper refusals() {
   pub fn withdraw(figure: Figure) { _ = @figures.swap_remove(figure) }
 }
 
-// Returns the figures that are blank or don't read, in the order of their fields.
-pub fn lacking_in(entry: Draft<Measurement>) -> List<Figure> {
+// Returns the figures that don't read, or are blank and mustn't be, in the order of their fields.
+pub fn lacking_in(entry: Draft<Measurement>, needs_weight: Bool) -> List<Figure> {
   var figures = List<Figure>()
   if entry.length.value() is none { figures.push(:length) }
-  if entry.weight.value() is none { figures.push(:weight) }
+  if entry.weight.value() is none and (needs_weight or not entry.weight.text().is_blank()) {
+    figures.push(:weight)
+  }
+
   figures
 }
 

@@ -26,7 +26,8 @@ pub view FishEntry(sheet: Sheet, species: Species, grade: Grade, edit entry: Dra
   }
 
   fn record(is_confirmed: Bool) {
-    entered = @entry.value() else return ask_for_rest()
+    if not lacking_in(@entry, needs_weight: true).is_empty() { return ask_for_rest() }
+    entered = @entry.value() else panic("its figures have been checked")
     store.record(sheet, Reading {
       grade,
       measurement: entered,
@@ -43,7 +44,7 @@ pub view FishEntry(sheet: Sheet, species: Species, grade: Grade, edit entry: Dra
 
   // A blank is only waited for, but a figure that doesn't read is refused.
   fn ask_for_rest() {
-    lacking = lacking_in(@entry)
+    lacking = lacking_in(@entry, needs_weight: true)
     mistyped = lacking.filter(figure => not text_of(figure).is_blank())
     if not mistyped.is_empty() { @refused.refuse(mistyped) }
     if (mistyped.first() else lacking.first()) is some(next) { Window.focus(next.name) }
@@ -112,7 +113,11 @@ pub view FishEntry(sheet: Sheet, species: Species, grade: Grade, edit entry: Dra
     } else {
       none
     }
-    <Board species={species} length={last?.length else length} weight={last?.weight else weight}/>
+    <Board
+      species={species}
+      length={last?.length else length}
+      weight={if last is some(fish) { fish.weight } else { weight }}
+    />
     <LastFish latest={@latest}/>
   }
 }
@@ -122,7 +127,8 @@ view LastFish(latest: Size?) {
     if latest is some(position) {
       fish = store.survey.log.all[position]
       "Last recorded: fish {position + 1}, "
-      <strong>"{centimeters(fish.measurement.length)}, {grams(fish.measurement.weight)}"</strong>
+      weight = fish.measurement.weight.map(it => grams(it)) else "not weighed"
+      <strong>"{centimeters(fish.measurement.length)}, {weight}"</strong>
       if fish.confirmed is some(doubt) { ", confirmed {doubt.label}" }
       ". {outcome(fish.ear_bone)}"
     } else {

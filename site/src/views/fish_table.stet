@@ -15,7 +15,7 @@ data FishRow {
   species: Text,
   grade: Grade,
   length: Length,
-  weight: Weight,
+  weight: Weight?,
   envelope: Envelope?,
   notes: Text,
   is_struck: Bool,
@@ -44,6 +44,7 @@ pub view FishTable(
         match field {
           "number" => "{row.number}"
           "grade" => <GradeLabel grade={row.grade}/>
+          "weight" if row.weight is none => "–"
           "envelope" => if row.envelope is some(envelope) {
             <span class="envelope">"{envelope}"</span>
           }

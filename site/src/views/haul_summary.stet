@@ -4,6 +4,7 @@ import ../rules/estimate { Estimate }
 import ../rules/recording { awaiting_ear_bone }
 import ../rules/sample { Estimated }
 import ../rules/sheet { HaulId, Sheet, SpeciesId }
+import ../rules/species { Species }
 import ../rules/survey { Survey }
 import ../rules/units { Kilograms }
 import ../state/store
@@ -73,19 +74,23 @@ pub view HaulSummary(haul: HaulId) {
 }
 
 fn row_for(survey: Survey, sheet: Sheet) -> CatchRow {
-  estimate = survey.estimate_for(sheet)
+  (estimate, species) = (survey.estimate_for(sheet), survey.species[sheet.species])
   CatchRow {
     id: sheet.species,
-    species: survey.species[sheet.species].name,
+    species: species.name,
     caught: estimate.caught(),
     measured: estimate.measured(),
     total: estimate.total(),
-    status: status_of(estimate, awaiting_ear_bone(survey, sheet) is not none),
+    status: status_of(estimate, species, awaiting_ear_bone(survey, sheet) is not none),
   }
 }
 
-fn status_of(estimate: Estimate, is_ear_bone_due: Bool) -> Status {
+fn status_of(estimate: Estimate, species: Species, is_ear_bone_due: Bool) -> Status {
   if estimate.is_partial() { return :partial }
   if is_ear_bone_due { return :ear_bone_due }
-  if estimate.samples.any(sample => sample.gap() is not none) { :unbalanced } else { :balanced }
+  if estimate.samples.any(sample => sample.gap(species) is not none) {
+    :unbalanced
+  } else {
+    :balanced
+  }
 }

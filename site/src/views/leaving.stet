@@ -6,13 +6,11 @@ import ../rules/plausibility { Doubt }
 import ../rules/sheet { HaulId, SpeciesId }
 import ../rules/units { Measurement }
 import ../state/place { Step }
-import ./wording { centimeters, grams }
+import ./wording { size_of }
 
 pub data QueriedFish { measurement: Measurement, doubt: Doubt }
 
-pub fn QueriedFish.description(self) -> Text {
-  "fish of {centimeters(@measurement.length)} and {grams(@measurement.weight)}"
-}
+pub fn QueriedFish.description(self) -> Text { "fish of {size_of(@measurement)}" }
 
 pub var queried: QueriedFish? = none
 

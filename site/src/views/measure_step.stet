@@ -11,7 +11,7 @@ import ./fish_entry { FishEntry }
 import ./fish_table { FishTable }
 import ./parts { GradeLabel }
 import ./weight_chart { WeightChart }
-import ./wording { in_kilograms, kilograms }
+import ./wording { fish_weight, kilograms, unweighed_note }
 
 pub view MeasureStep(sheet: Sheet, species: Species) {
   var entry = Draft<Measurement>.blank()
@@ -46,7 +46,7 @@ pub view MeasureStep(sheet: Sheet, species: Species) {
         </div>
       </div>
       <FishEntry sheet={sheet} species={species} grade={@grade} entry={edit @entry}/>
-      <Progress sample={store.survey.sample(sheet, @grade)}/>
+      <Progress sample={store.survey.sample(sheet, @grade)} species={species}/>
     </section>
     <WeightChart sheet={sheet} species={species} typed={@entry.value()}/>
   </div>
@@ -71,16 +71,16 @@ view Record(sheet: Sheet) {
 }
 
 // Shows how much of the sample baskets' weight the measured fish account for.
-view Progress(sample: Sample) {
+view Progress(sample: Sample, species: Species) {
   <div class="progress">
     if sample.sampled > 0 {
       <progress
         aria-label="Share of the sample measured"
-        value={F64(sample.fish_weight()) / 1000.0}
+        value={F64(sample.fish_weight(species)) / 1000.0}
         max={F64(sample.sampled)}
       ></progress>
-      <p class.warning={sample.gap() == :fish_too_heavy}>
-        "{sample.count()} {sample.grade.name} fish measured: {in_kilograms(sample.fish_weight())} of the {kilograms(sample.sampled)} sampled"
+      <p class.warning={sample.gap(species) == :fish_too_heavy}>
+        "{sample.count()} {sample.grade.name} fish measured: {fish_weight(sample, species)} of the {kilograms(sample.sampled)} sampled{unweighed_note(sample)}"
       </p>
     } else {
       <p class="warning">

@@ -27,7 +27,8 @@ pub view Query(doubt: Doubt, measurement: Measurement, species: Species, on.answ
 }
 
 fn headline(doubt: Doubt, weight_doubt: Doubt?, measurement: Measurement) -> Text {
-  (length, weight) = (centimeters(measurement.length), grams(measurement.weight))
+  length = centimeters(measurement.length)
+  weight = measurement.weight.map(it => grams(it)) else return "{length} is unusually {doubt.label}"
   if doubt != :too_long { return "{weight} is {doubt.label} for {length}" }
   also = weight_doubt else return "{length} is unusually long"
   "{length} is unusually long, and {weight} is {also.label} for it"

@@ -1,8 +1,7 @@
-import ../rules/fish { Fish }
 import ../rules/plausibility { expected_range }
 import ../rules/sheet { Sheet }
 import ../rules/species { Species }
-import ../rules/units { Centimeters, Length, Measurement }
+import ../rules/units { Centimeters, Length, Measurement, Weight }
 import ../state/store
 import ./axis { Axis }
 import ./plot { Plot }
@@ -10,10 +9,15 @@ import ./wording { centimeters, grams }
 
 const band_segments = 50
 
-// Plots each fish's weight against its length, over the band of weights that pass without a query.
+data Point { length: Length, weight: Weight }
+
+// Plots each weighed fish's weight against its length, over the band of weights that pass without a
+// query.
 pub view WeightChart(sheet: Sheet, species: Species, typed: Measurement?) {
   live measured = store.survey.log.all.filter(fish => fish.counts_on(sheet))
-  live axes = axes_for(@measured, typed, species)
+  live points = @measured.filter_map(fish => point_of(fish.measurement))
+  live typed_point = if typed is some(measurement) { point_of(measurement) } else { none }
+  live axes = axes_for(@points, @typed_point, species)
 
   (x, y) = @axes
 
@@ -23,7 +27,7 @@ pub view WeightChart(sheet: Sheet, species: Species, typed: Measurement?) {
       <small>"A fish outside the band is queried. Red ones were confirmed."</small>
     </div>
     <Plot
-      label="The weights and lengths of {@measured.size} fish"
+      label="The weights and lengths of {@points.size} fish"
       x={x}
       x_title="Length (cm)"
       y={y}
@@ -33,23 +37,28 @@ pub view WeightChart(sheet: Sheet, species: Species, typed: Measurement?) {
         <polygon class="band" points={band(species, x, y)}/>
       </svg>
       for index, fish in @measured key index {
+        point = point_of(fish.measurement) else continue
         <Dot
           class="dot grade-{fish.grade.name}"
           class.odd={fish.confirmed is not none}
           r="3.5"
-          at={fish.measurement}
+          at={point}
           x={x}
           y={y}
         />
       }
-      if typed is some(measurement) {
-        <Dot class="typed" r="7" at={measurement} x={x} y={y}/>
+      if @typed_point is some(point) {
+        <Dot class="typed" r="7" at={point} x={x} y={y}/>
       }
     </Plot>
   </section>
 }
 
-view Dot(at: Measurement, x: Axis, y: Axis, ...circle) {
+fn point_of(measurement: Measurement) -> Point? {
+  Point { length: measurement.length, weight: try measurement.weight }
+}
+
+view Dot(at: Point, x: Axis, y: Axis, ...circle) {
   <circle
     ...
     cx="{x.percent(F64(at.length))}%"
@@ -58,9 +67,8 @@ view Dot(at: Measurement, x: Axis, y: Axis, ...circle) {
   />
 }
 
-fn axes_for(measured: [Fish], typed: Measurement?, species: Species) -> (Axis, Axis) {
-  var shown = measured.map(fish => fish.measurement)
-  if typed is some(measurement) { shown.push(measurement) }
+fn axes_for(take shown: List<Point>, typed: Point?, species: Species) -> (Axis, Axis) {
+  if typed is some(point) { shown.push(point) }
 
   shortest = F64(shown.map(it => it.length).min() else 0.1)
   longest = F64(shown.map(it => it.length).max() else species.longest)

@@ -1,8 +1,9 @@
 // The words and figures that several views share.
 import locale
-import ../rules/sample { Estimated }
+import ../rules/sample { Estimated, Sample }
+import ../rules/species { Species }
 import ../rules/survey { SurveyRefusal }
-import ../rules/units { Centimeters, Grams, Kilograms }
+import ../rules/units { Centimeters, Grams, Kilograms, Measurement }
 
 pub table explain(refusal: SurveyRefusal) -> Str {
   :gone               => "That has been changed in another tab, so nothing was saved."
@@ -15,11 +16,25 @@ pub fn centimeters(length: Centimeters) -> Text { "{locale.number(F64(length))} 
 
 pub fn grams(weight: Grams) -> Text { "{locale.number(F64(weight))} g" }
 
+// Gives "30 cm and 250 g", or just the length of a fish that has no weight.
+pub fn size_of(measurement: Measurement) -> Text {
+  weight = measurement.weight else return centimeters(measurement.length)
+  "{centimeters(measurement.length)} and {grams(weight)}"
+}
+
 pub fn kilograms(weight: Kilograms) -> Text { "{locale.number(F64(weight))} kg" }
 
 pub fn times(factor: F64) -> Text { "×{locale.number(factor, decimals: 2)}" }
 
-pub fn in_kilograms(weight: Grams) -> Text { "{locale.number(F64(weight) / 1000.0)} kg" }
+// What a sample's fish weigh. Follow it with `unweighed_note`.
+pub fn fish_weight(sample: Sample, species: Species) -> Text {
+  about = if sample.unweighed_count() > 0 { "about " } else { "" }
+  "{about}{locale.number(F64(sample.fish_weight(species)) / 1000.0)} kg"
+}
+
+pub fn unweighed_note(sample: Sample) -> Text {
+  if sample.unweighed_count() > 0 { ", with {sample.unweighed_count()} unweighed" } else { "" }
+}
 
 pub fn tenths(estimated: Estimated) -> Text { locale.number(F64(estimated), decimals: 1) }
 
