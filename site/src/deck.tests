@@ -4,7 +4,7 @@ import test_tabs { BrowserTab, css, open_tab }
 import ./rules/fixtures { cubefish, first_sheet, small_survey }
 import ./rules/haul { Haul }
 import ./rules/sheet { Sheet }
-import ./rules/species { Species, starting_species }
+import ./rules/species { Species, Target, starting_species }
 import ./rules/survey { Survey }
 import ./state/chime { Chime, Speaker }
 import ./state/turn { Locks }
@@ -38,6 +38,20 @@ pub fn haddock_survey() -> Survey {
   survey
 }
 
+// The same, with only the aged haddock weighed.
+pub fn lengths_survey(target: Target) -> Survey {
+  var survey = haddock_survey()
+  id = survey.species.keys()[0]
+  _ = survey.save_species(id, Species { ..survey.species[id], weighing: :aged_fish, target })
+  survey
+}
+
+pub fn set_weighing(tab: BrowserTab, choice: Str) {
+  for control in ["Protocol", "Edit Haddock"] { tab.click(control) }
+  tab.type("Weigh", choice)
+  for control in ["Save species", "Haul sheet"] { tab.click(control) }
+}
+
 pub fn press_all(tab: BrowserTab, keys: Str) {
   for key in keys.split(' ') { tab.press(key) }
 }
@@ -49,9 +63,13 @@ pub fn weigh(tab: BrowserTab, grade: Str, kilograms: Str) {
 
 // Enters a fish as it's done from the keypad.
 pub fn measure(tab: BrowserTab, length: Str, weight: Str) {
-  tab.type("Length (cm)", length)
-  tab.press("enter")
+  measure_length(tab, length)
   tab.type("Weight (g)", weight)
+  tab.press("enter")
+}
+
+pub fn measure_length(tab: BrowserTab, length: Str) {
+  tab.type("Length (cm)", length)
   tab.press("enter")
 }
 

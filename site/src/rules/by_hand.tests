@@ -85,6 +85,7 @@ pub fn notes_on(fish: Fish) -> Text {
     (fish.confirmed == :too_heavy, "confirmed heavy"),
     (fish.confirmed == :too_light, "confirmed light"),
     (fish.confirmed == :too_long, "confirmed long"),
+    (fish.confirmed == :too_short, "confirmed short"),
     (fish.ear_bone == :due and not fish.is_struck, "ear bone due"),
     (fish.ear_bone == :missed, "ear bone missed"),
     (fish.ear_bone == :moved, "envelope moved"),

@@ -6,6 +6,7 @@ pub table Doubt | label: Str {
   too_heavy     | "heavy"
   too_light     | "light"
   too_long      | "long"
+  too_short     | "short"
 }
 
 // A scale on a moving deck can be a gram out, which is a large share of a very small fish.
@@ -43,6 +44,10 @@ pub fn doubt_about(measurement: Measurement, species: Species) -> Doubt? {
   spec is_long = measurement.length > species.longest
 
   claim (result == :too_long) == is_long
+  claim (result == :too_short)
+    == (not is_long
+      and measurement.weight is none
+      and measurement.length < species.shortest_unweighed)
   claim (result == :too_heavy) == (not is_long and excess > 10 and excess * 100 > allowed)
   claim (result == :too_light) == (not is_long and -excess > 10 and -excess * 100 > allowed)
 
@@ -52,6 +57,10 @@ pub fn doubt_about(measurement: Measurement, species: Species) -> Doubt? {
   }
 
   if measurement.length > species.longest { return :too_long }
+  if measurement.weight is none and measurement.length < species.shortest_unweighed {
+    return :too_short
+  }
+
   doubt_about_weight(measurement, species)
 }
 
@@ -62,7 +71,7 @@ pub fn doubt_about_weight(measurement: Measurement, species: Species) -> Doubt? 
   // The weight is judged however long the fish is.
   claim (result == :too_heavy) == (excess > 10 and excess * 100 > typical * species.tolerance)
   claim (result == :too_light) == (-excess > 10 and -excess * 100 > typical * species.tolerance)
-  claim result != :too_long
+  claim result is not some(:too_long | :too_short)
 
   weight = try measurement.weight
   range = expected_range(species, measurement.length)

@@ -20,6 +20,14 @@ test "a fish that's longer than its species grows is queried, even if its weight
   expect doubt_about(sized(80.1, 5120), cubefish()) == :too_long
 }
 
+test "only an unweighed fish is queried as short, and long wins if both apply" {
+  expect doubt_about(sized(5, none), cubefish()) is none
+  expect doubt_about(sized(4.9, none), cubefish()) == :too_short
+  expect doubt_about(sized(4.9, 1.2), cubefish()) is none
+  expect doubt_about(sized(80.1, none), Species { ..cubefish(), shortest_unweighed: 90 })
+    == :too_long
+}
+
 test "the usual slips are recognized" {
   expect likely_slip(sized(30, 2700), cubefish()) == :weight_was(270)
   expect likely_slip(sized(30, 27), cubefish()) == :weight_was(270)
@@ -27,6 +35,9 @@ test "the usual slips are recognized" {
   expect likely_slip(sized(3, 270), cubefish()) == :length_was(30)
   expect likely_slip(sized(270, 30), cubefish()) == :swapped
   expect likely_slip(sized(30, 400), cubefish()) is none
+  expect likely_slip(sized(3, none), cubefish()) == :length_was(30)
+  expect likely_slip(sized(305, none), cubefish()) == :length_was(30.5)
+  expect likely_slip(sized(0.3, none), cubefish()) is none
 }
 
 test "the most extreme species and fish can still be judged" {

@@ -12,6 +12,9 @@ import ./units { Measurement }
 // The measurement is doubtful, and isn't taken until it's sent again as confirmed.
 pub data Queried { doubt: Doubt }
 
+// The species' protocol is to weigh every fish.
+pub data WeightNeeded {}
+
 pub data Reading { grade: Grade, measurement: Measurement, is_confirmed: Bool = false }
 
 pub fn record(edit survey: Survey, sheet: Sheet, reading: Reading) {
@@ -20,8 +23,11 @@ pub fn record(edit survey: Survey, sheet: Sheet, reading: Reading) {
   claim if fails { survey.log.all == before }
   claim if old survey.hauls.has(sheet.haul)
       and old survey.species.get(sheet.species) is some(species) {
-    // A doubtful fish is taken only once it's confirmed, and any other is taken at once.
-    succeeds == (reading.is_confirmed or doubt_about(reading.measurement, species) is none)
+    // A doubtful fish is taken only once it's confirmed, and any other is taken at once. One
+    // that has no weight is taken only if just the aged fish are weighed.
+    succeeds
+      == ((reading.is_confirmed or doubt_about(reading.measurement, species) is none)
+        and (reading.measurement.weight is not none or species.weighing == :aged_fish))
   }
 
   // It's recorded as entered, and its ear bone is asked for just when its class is short.
@@ -42,7 +48,12 @@ pub fn record(edit survey: Survey, sheet: Sheet, reading: Reading) {
       ]
   }
 
+  check_weighed(reading.measurement, survey.species.get(sheet.species) else fail SurveyRefusal.gone)
   survey.add_fish(examine(survey, sheet, reading))
+}
+
+fn check_weighed(measurement: Measurement, species: Species) {
+  if measurement.weight is none and species.weighing == :every_fish { fail WeightNeeded {} }
 }
 
 // Returns the entry that this reading calls for.

@@ -1,8 +1,9 @@
 import ./fixtures { cubefish, first_sheet, sized, small_survey }
 import ./haul { Haul }
+import ./species { Weighing }
 import ./units { Length, Weight }
 
-fn reading(length: Length, weight: Weight, is_confirmed: Bool = false) -> Reading {
+fn reading(length: Length, weight: Weight?, is_confirmed: Bool = false) -> Reading {
   Reading { grade: :unsorted, measurement: sized(length, weight), is_confirmed }
 }
 
@@ -132,4 +133,17 @@ test "correcting a fish whose envelope was moved neither asks for its ear bone n
   set_struck(edit survey, 1, false)
   correct(edit survey, 1, reading(40, 640), none)
   expect ear_bones(survey) == [:collected(7), :moved]
+}
+
+fn set_weighing(edit survey: Survey, weighing: Weighing) {
+  _ = survey.save_species(first_sheet.species, Species { ..cubefish(), weighing })
+}
+
+test "a fish with no weight is taken only if just the aged are weighed, and then counts as any does" {
+  var survey = small_survey()
+  expect record(edit survey, first_sheet, reading(30, none)) fails WeightNeeded {}
+  set_weighing(edit survey, :aged_fish)
+  record(edit survey, first_sheet, reading(30, none))
+  answer_ear_bone(edit survey, 0, 7)
+  expect is_asked(edit survey, 30) and not is_asked(edit survey, 30)
 }

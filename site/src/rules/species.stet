@@ -17,6 +17,12 @@ pub table TargetScope | label: Str {
   survey              | "over the whole survey"
 }
 
+// Which fish are put on the scales. An aged one is one that's asked for its ear bone.
+pub table Weighing | label: Str {
+  every_fish       | "every fish"
+  aged_fish        | "only aged fish"
+}
+
 pub data Species {
   name: SpeciesName,
   class_width: ClassWidth = :one_cm,
@@ -29,6 +35,10 @@ pub data Species {
   // How far a weight may be from the typical one without being queried, as a percentage.
   tolerance: Tolerance = 30,
   longest: Length,
+  weighing: Weighing = :every_fish,
+  // A shorter fish is queried if it has no weight, which would have exposed a slip such as 3
+  // for 30.
+  shortest_unweighed: Length = 5,
 }
 
 pub fn Species.typical_grams(self, centimeters: F64) -> F64 {

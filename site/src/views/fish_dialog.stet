@@ -45,7 +45,7 @@ pub view FishDialog(position: Size, fish: Fish, species: Species, on.close) {
 
   // Returns whether every figure reads, and refuses those that don't.
   fn check_figures() -> Bool {
-    var figures = lacking_in(@draft.measurement, needs_weight: fish.measurement.weight is not none)
+    var figures = lacking_in(@draft.measurement, fish.measurement.weight is not none)
     if @draft.envelope.value() is none and not @draft.envelope.text().is_blank() {
       figures.push(:envelope)
     }

@@ -1,4 +1,5 @@
 .entry { display: grid; grid-template-columns: 1fr 1fr auto; align-items: end; gap: 0 0.75rem }
+.entry.lengths-only { grid-template-columns: 1fr auto }
 
 /* A refusal goes in a second row, so that it moves neither field nor the button. */
 .entry :global(.figure) { grid-row: span 2; grid-template-rows: subgrid; align-self: stretch }
@@ -12,5 +13,6 @@
 
 @media (width < 32rem) {
   .entry { grid-template-columns: 1fr 1fr }
+  .entry.lengths-only { grid-template-columns: 1fr }
   .entry button { grid-column: 1 / -1; inline-size: 100%; block-size: 3rem; margin-block-start: 0.75rem }
 }

@@ -17,7 +17,17 @@ pub view FishEntry(sheet: Sheet, species: Species, grade: Grade, edit entry: Dra
   live latest = store.survey.log.all.find_last_where(fish => fish.counts_on(sheet))
   live awaited = awaiting_ear_bone(store.survey, sheet)
   live is_held_up = @awaited is not none
+  live needs_weight = species.weighing == :every_fish
   live refused = refusals()
+
+  // Another tab can change the protocol. A weight mustn't then be recorded from a field that's gone.
+  task follow_protocol {
+    restart on @needs_weight
+
+    @entry.weight.set(none)
+    @refused.withdraw(:weight)
+    leaving.end_query()
+  }
 
   // The browser's Back takes the board away without asking.
   task end_query_with_board {
@@ -26,13 +36,9 @@ pub view FishEntry(sheet: Sheet, species: Species, grade: Grade, edit entry: Dra
   }
 
   fn record(is_confirmed: Bool) {
-    if not lacking_in(@entry, needs_weight: true).is_empty() { return ask_for_rest() }
+    if not lacking_in(@entry, @needs_weight).is_empty() { return ask_for_rest() }
     entered = @entry.value() else panic("its figures have been checked")
-    store.record(sheet, Reading {
-      grade,
-      measurement: entered,
-      is_confirmed,
-    }) catch Queried(query) {
+    store.record(sheet, Reading { grade, measurement: entered, is_confirmed }) catch Queried(query) {
       leaving.begin_query(QueriedFish { measurement: entered, doubt: query.doubt })
       chime.play(:query)
       return
@@ -44,7 +50,7 @@ pub view FishEntry(sheet: Sheet, species: Species, grade: Grade, edit entry: Dra
 
   // A blank is only waited for, but a figure that doesn't read is refused.
   fn ask_for_rest() {
-    lacking = lacking_in(@entry, needs_weight: true)
+    lacking = lacking_in(@entry, @needs_weight)
     mistyped = lacking.filter(figure => not text_of(figure).is_blank())
     if not mistyped.is_empty() { @refused.refuse(mistyped) }
     if (mistyped.first() else lacking.first()) is some(next) { Window.focus(next.name) }
@@ -61,7 +67,7 @@ pub view FishEntry(sheet: Sheet, species: Species, grade: Grade, edit entry: Dra
   }
 
   // Typing ends a query, so that what's confirmed is always what was queried.
-  <form class="entry" novalidate on.submit={record(false)} on.input={leaving.end_query()}>
+  <form class="entry" class.lengths-only={not @needs_weight} novalidate on.submit={record(false)} on.input={leaving.end_query()}>
     <FigureField figure={:length} refused={@refused}>
       <label>
         "Length (cm)"
@@ -75,19 +81,21 @@ pub view FishEntry(sheet: Sheet, species: Species, grade: Grade, edit entry: Dra
         />
       </label>
     </FigureField>
-    <FigureField figure={:weight} refused={@refused}>
-      <label>
-        "Weight (g)"
-        <input
-          id="weight"
-          inputmode="decimal"
-          autocomplete="off"
-          aria-invalid={@refused.has(:weight)}
-          value={edit @entry.weight}
-          disabled={@is_held_up}
-        />
-      </label>
-    </FigureField>
+    if @needs_weight {
+      <FigureField figure={:weight} refused={@refused}>
+        <label>
+          "Weight (g)"
+          <input
+            id="weight"
+            inputmode="decimal"
+            autocomplete="off"
+            aria-invalid={@refused.has(:weight)}
+            value={edit @entry.weight}
+            disabled={@is_held_up}
+          />
+        </label>
+      </FigureField>
+    }
     <button class="primary" disabled={@is_held_up}>"Record fish"</button>
   </form>
   if @awaited is some(position) {
@@ -118,11 +126,11 @@ pub view FishEntry(sheet: Sheet, species: Species, grade: Grade, edit entry: Dra
       length={last?.length else length}
       weight={if last is some(fish) { fish.weight } else { weight }}
     />
-    <LastFish latest={@latest}/>
+    <LastFish latest={@latest} needs_weight={@needs_weight}/>
   }
 }
 
-view LastFish(latest: Size?) {
+view LastFish(latest: Size?, needs_weight: Bool) {
   <p class="last-fish" role="status">
     if latest is some(position) {
       fish = store.survey.log.all[position]
@@ -131,8 +139,10 @@ view LastFish(latest: Size?) {
       <strong>"{centimeters(fish.measurement.length)}, {weight}"</strong>
       if fish.confirmed is some(doubt) { ", confirmed {doubt.label}" }
       ". {outcome(fish.ear_bone)}"
-    } else {
+    } else if needs_weight {
       "Type a length, press Enter, type a weight, and press Enter again."
+    } else {
+      "Type a length and press Enter. A weight is asked for only with an ear bone."
     }
   </p>
 }

@@ -13,8 +13,10 @@ data SpeciesRow {
   name: Text,
   classes: Text,
   target: Text,
+  weighing: Text,
   weights: Text,
   longest: Text,
+  shortest: Text,
 }
 
 SpeciesRow is fields.Fields
@@ -51,8 +53,10 @@ view SpeciesTable() {
     column("name", "Species"),
     column("classes", "Class width"),
     column("target", "Ear bones", sortable: false),
+    column("weighing", "Weigh", sortable: false),
     column("weights", "Weights that pass", sortable: false),
     column("longest", "Longest", sortable: false),
+    column("shortest", "Shortest unweighed", sortable: false),
     actions_column("Actions"),
   ]
   live table =
@@ -89,7 +93,9 @@ fn row_for(id: SpeciesId, species: Species) -> SpeciesRow {
     } else {
       "{species.target} per class {species.target_scope.label}"
     },
+    weighing: species.weighing.label,
     weights: "±{species.tolerance}%: {example_range(species)}",
     longest: centimeters(species.longest),
+    shortest: centimeters(species.shortest_unweighed),
   }
 }

@@ -1,5 +1,5 @@
 import test_tabs { css }
-import ../deck { haddock_survey, measure, open_survey, rows_of, saved_survey }
+import ../deck { haddock_survey, measure, measure_length, open_survey, rows_of, saved_survey }
 import ../rules/fixtures { sorted_survey }
 
 with test_tabs
@@ -21,8 +21,8 @@ test "a new species is queried and sampled by its own figures" {
   tab.type("Name", "Eel")
   tab.click("Save species")
   expect rows_of(tab, ".species-table") == [
-    "Cubefish | 1 cm | 2 per class in each haul | ±30%: 189 g to 351 g at 30 cm | 80 cm | ",
-    "Eel | 1 cm | 1 per class over the whole survey | ±50%: 27 g to 81 g at 30 cm | 100 cm | ",
+    "Cubefish | 1 cm | 2 per class in each haul | every fish | ±30%: 189 g to 351 g at 30 cm | 80 cm | 5 cm | ",
+    "Eel | 1 cm | 1 per class over the whole survey | every fish | ±50%: 27 g to 81 g at 30 cm | 100 cm | 5 cm | ",
   ]
 
   tab.click("Haul sheet")
@@ -42,6 +42,22 @@ test "wider classes regroup the fish that are already measured" {
   tab.click("Scale up")
   expect rows_of(tab, ".class-table").map(row => row.cut(' ').0)
     == ["20.0–24.9", "30.0–34.9", "35.0–39.9"]
+}
+
+test "which fish are weighed and the shortest that passes can be changed, and alter no fish" {
+  tab = open_survey(survey: sorted_survey())
+  for control in ["Protocol", "Edit Cubefish"] { tab.click(control) }
+  tab.type("Weigh", "only aged fish")
+  tab.type("Query an unweighed fish under (cm)", "25.5")
+  tab.click("Save species")
+  expect rows_of(tab, ".species-table") == [
+    "Cubefish | 1 cm | 2 per class in each haul | only aged fish | ±30%: 189 g to 351 g at 30 cm | 80 cm | 25.5 cm | ",
+  ]
+  expect saved_survey(tab).log == sorted_survey().log
+
+  tab.click("Haul sheet")
+  measure_length(tab, "25.4")
+  expect tab.texts(css(".question h2")) == ["25.4 cm is unusually short"]
 }
 
 test "a survey with no species says where to add one" {

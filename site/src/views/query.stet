@@ -19,6 +19,9 @@ pub view Query(doubt: Doubt, measurement: Measurement, species: Species, on.answ
       if doubt == :too_long {
         "{species.name} seldom grow past {centimeters(species.longest)}. "
       }
+      if doubt == :too_short {
+        "{species.name} under {centimeters(species.shortest_unweighed)} are queried if they have no weight. "
+      }
       if weight_doubt is not none { "{usual_weights(measurement, species)} " }
       if likely_slip(measurement, species) is some(slip) { "{hint(slip)} " }
       <strong>"Is the entry right?"</strong>

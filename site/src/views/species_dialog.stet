@@ -4,7 +4,7 @@ import widgets/dialog
 import ../rules/length_class { ClassWidth }
 import ../rules/plausibility { expected_range }
 import ../rules/sheet { SpeciesId }
-import ../rules/species { Species, TargetScope }
+import ../rules/species { Species, TargetScope, Weighing }
 import ../rules/units { Length }
 import ../state/store
 import ./parts { FormDialog, Problem }
@@ -55,6 +55,7 @@ pub view SpeciesDialog(id: SpeciesId?, species: Species?, on.close) {
       on.submit={if species is some(saved) { update(saved, form) } else { save(form) }}
     >
       <TargetFields draft={edit @draft}/>
+      <WeighingFields draft={edit @draft}/>
       <QueryFields draft={edit @draft}/>
       <Problem message={@problem}/>
       <footer>
@@ -87,6 +88,21 @@ view TargetFields(edit draft: Draft<Species?>) {
       <select value={edit @draft.target_scope}>
         for scope in TargetScope.all { <option value={scope.name}>{scope.label}</option> }
       </select>
+    </label>
+  </div>
+}
+
+view WeighingFields(edit draft: Draft<Species?>) {
+  <div class="fields in-pairs">
+    <label>
+      "Weigh"
+      <select value={edit @draft.weighing}>
+        for weighing in Weighing.all { <option value={weighing.name}>{weighing.label}</option> }
+      </select>
+    </label>
+    <label>
+      "Query an unweighed fish under (cm)"
+      <input inputmode="decimal" value={edit @draft.shortest_unweighed}/>
     </label>
   </div>
 }
