@@ -1,8 +1,8 @@
 // Measuring haddock under "only aged fish", with no ear bones wanted.
-import test_tabs { css, open_tab }
+import test_tabs { BrowserTab, css, open_tab }
 import ./deck {
   Listener, NoLocks, download_rows, haddock_survey, lengths_survey, measure, measure_length,
-  open_survey, press_all, rows_of, saved_survey, set_weighing,
+  open_survey, press_all, rows_of, saved_survey, set_weighing, weigh,
 }
 import ./rules/fixtures { sized }
 import ./state/chime { Speaker }
@@ -69,4 +69,95 @@ test "a weight isn't recorded from a field that another tab has taken away"
   expect tab.count(css(".question")) == 0
   measure_length(tab, "35")
   expect saved_survey(tab).log.all.map(it => it.measurement) == [sized(35, none)]
+}
+
+fn correct_weight(tab: BrowserTab, number: Int, weight: Str) {
+  tab.click("Correct fish {number}")
+  tab.type("Weight in g", weight)
+  tab.press("enter")
+}
+
+test "a fish that was confirmed short can be given a weight, once" {
+  tab = open_survey(survey: lengths_survey(0))
+  measure_length(tab, "4.9")
+  tab.press("y")
+  tab.click("Correct fish 1")
+  expect tab.is_disabled("Length in cm")
+  tab.type("Weight in g", "1")
+  tab.press("enter")
+  expect rows_of(tab, ".fish-table") == ["1 | Unsorted | 4.9 | 1.0 |  | confirmed short | "]
+  tab.click("Correct fish 1")
+  expect tab.is_disabled("Length in cm") and tab.is_disabled("Weight in g")
+}
+
+test "of a fish that was confirmed long, only the weight is queried, and its flag stays" {
+  tab = open_survey(survey: lengths_survey(0))
+  measure_length(tab, "95")
+  tab.press("y")
+  correct_weight(tab, 1, "870")
+  expect tab.texts(css(".question h2")) == ["870 g is light for 95 cm"]
+  tab.press("n")
+  expect tab.is_focused("Weight in g")
+  press_all(tab, "enter y")
+  expect rows_of(tab, ".fish-table") == ["1 | Unsorted | 95.0 | 870.0 |  | confirmed long | "]
+}
+
+test "clearing a tiny fish's weight has it queried as short" {
+  tab = open_survey(survey: lengths_survey(0))
+  set_weighing(tab, "every fish")
+  measure(tab, "4", "0.5")
+  set_weighing(tab, "only aged fish")
+  correct_weight(tab, 1, "")
+  expect tab.texts(css(".question h2")) == ["4 cm is unusually short"]
+  tab.press("y")
+  expect rows_of(tab, ".fish-table") == ["1 | Unsorted | 4.0 | – |  | confirmed short | "]
+}
+
+test "a mistyped weight is refused, and isn't taken for a blank one" {
+  tab = open_survey(survey: lengths_survey(0))
+  measure_length(tab, "30")
+  correct_weight(tab, 1, "25o")
+  expect Speaker.heard == [:refusal] and tab.count(css("dialog .field-error")) == 1
+}
+
+fn expect_estimate_of_42(tab: BrowserTab) {
+  tab.click("Scale up")
+  expect rows_of(tab, ".class-table")
+    == ["30.0–30.9 | 4 | 40.0 | – | 40.0", "40.0–40.9 | 2 | – | 2.0 | 2.0"]
+  expect tab.texts(css(".stats dd"))[..3] == ["42", "11.2 kg", "30.5 cm"]
+  expect tab.count(css(".alert.warning")) == 0
+  tab.click("Measure fish")
+}
+
+test "giving a weight changes the progress and not the estimate, and it can't be cleared once all are weighed" {
+  tab = open_survey(survey: lengths_survey(0))
+  tab.click("Weigh baskets")
+  for (grade, kilograms) in [("Small", "1"), ("Small", "9"), ("Large", "1.2")] {
+    weigh(tab, grade, kilograms)
+  }
+
+  tab.click("Measure fish")
+  for _ in 0..4 { measure_length(tab, "30") }
+  tab.click(css(".segmented button", text: "Large"))
+  for _ in 0..2 { measure_length(tab, "40") }
+  tab.click(css(".segmented button", text: "Small"))
+  expect_estimate_of_42(tab)
+  expect tab.is_visible(
+    "4 small fish measured: about 1.014 kg of the 1 kg sampled, with 4 unweighed"
+  )
+
+  correct_weight(tab, 1, "250")
+  expect_estimate_of_42(tab)
+  expect tab.is_visible(
+    "4 small fish measured: about 1.011 kg of the 1 kg sampled, with 3 unweighed"
+  )
+
+  set_weighing(tab, "every fish")
+  tab.click("Correct fish 2")
+  tab.type("Length in cm", "31")
+  tab.press("enter")
+  correct_weight(tab, 1, "")
+  expect Speaker.heard == [:refusal] and tab.attribute("Weight in g", "aria-invalid") == "true"
+  expect saved_survey(tab).log.all[..2].map(it => it.measurement)
+    == [sized(30, 250), sized(31, none)]
 }

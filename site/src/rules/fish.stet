@@ -32,6 +32,13 @@ pub fn Fish.envelope(self) -> Envelope? {
   if @ear_bone is :collected(envelope) { envelope } else { none }
 }
 
+// A confirmed measurement is fixed, except that one with no weight may be given one.
+pub fn Fish.may_become(self, measurement: Measurement) -> Bool {
+  @confirmed is none
+    or measurement == @measurement
+    or (@measurement.weight is none and measurement.length == @measurement.length)
+}
+
 pub fn Fish.counts_on(self, sheet: Sheet) -> Bool { @sheet == sheet and not @is_struck }
 
 // What a reader of the record should know about this fish, such as "confirmed heavy, struck out".

@@ -16,11 +16,16 @@ pub spec fn has_no_shared_envelope(all: [Fish]) -> Bool {
 
 // No fish is erased, and a confirmed odd measurement stays as it was entered, with its flag.
 pub spec fn keeps_the_record(before: [Fish], after: [Fish]) -> Bool {
-  before.size <= after.size and every at in 0..before.size {
-    before[at].confirmed is none
-      or (after[at].measurement == before[at].measurement
-        and after[at].confirmed == before[at].confirmed)
-  }
+  before.size <= after.size
+    and every at in 0..before.size { keeps_what_was_confirmed(before[at], after[at]) }
+}
+
+// A fish that was confirmed with no weight can gain one, which is then kept too.
+spec fn keeps_what_was_confirmed(was: Fish, now: Fish) -> Bool {
+  was.confirmed is none
+    or (now.confirmed == was.confirmed
+      and now.measurement.length == was.measurement.length
+      and (was.measurement.weight is none or now.measurement.weight == was.measurement.weight))
 }
 
 // Whether this envelope belongs to a fish at any other position.
@@ -48,16 +53,18 @@ pub fn FishLog.replace(edit self, position: Size, fish: Fish) {
 
   spec was = old @all[position]
   spec is_taken = is_anothers(fish.envelope(), old @all, position)
-  spec is_kept = was.measurement == fish.measurement and was.confirmed == fish.confirmed
-  claim fails == (is_taken or (was.confirmed is not none and not is_kept))
+  claim fails == (is_taken or not keeps_what_was_confirmed(was, fish))
   claim @all.size == old @all.size
   claim every at in 0..@all.size {
     @all[at] == if succeeds and at == position { fish } else { old @all[at] }
   }
 
   before = @all[position]
-  is_changed = before.measurement != fish.measurement or before.confirmed != fish.confirmed
-  if before.confirmed is not none and is_changed { fail LogRefusal.measurement_confirmed }
+  is_reflagged = before.confirmed is not none and fish.confirmed != before.confirmed
+  if is_reflagged or not before.may_become(fish.measurement) {
+    fail LogRefusal.measurement_confirmed
+  }
+
   @check_envelope(fish, position)
   @all[position] = fish
 }

@@ -43,3 +43,25 @@ test "a saved log in which two fish share an envelope isn't loaded" {
   expect FishLog.from_stand_in([in_envelope(1), a_fish(30), a_fish(30)]) is not none
   expect FishLog.from_stand_in([in_envelope(1), a_fish(30), in_envelope(1)]) is none
 }
+
+test "a fish that was confirmed with no weight can gain one, and nothing else" {
+  odd = Fish { ..a_fish(3), measurement: sized(3, none), confirmed: :too_short }
+  var log = FishLog()
+  log.add(odd)
+  expect log.replace(0, Fish {
+    ..odd,
+    measurement: sized(30, each(none, 1)),
+  }) fails :measurement_confirmed
+
+  expect log.replace(0, Fish {
+    ..odd,
+    measurement: sized(3, 1),
+    confirmed: none,
+  }) fails :measurement_confirmed
+
+  log.replace(0, Fish { ..odd, measurement: sized(3, 1) })
+  expect log.replace(0, Fish {
+    ..odd,
+    measurement: sized(3, each(none, 2)),
+  }) fails :measurement_confirmed
+}

@@ -2,12 +2,12 @@
 // and a mistake is put right.
 import ./fish { EarBone, Envelope, Fish }
 import ./fish_log { LogRefusal, is_anothers }
-import ./plausibility { Doubt, doubt_about }
+import ./plausibility { Doubt, doubt_about, doubt_about_weight }
 import ./sheet { Grade, Sheet }
 import ./species { Species }
 import ./survey { Survey, SurveyRefusal, changes_only_fish, changes_only_fish_at }
 import ./targets { needs_ear_bone }
-import ./units { Measurement }
+import ./units { Length, Measurement }
 
 // The measurement is doubtful, and isn't taken until it's sent again as confirmed.
 pub data Queried { doubt: Doubt }
@@ -48,28 +48,61 @@ pub fn record(edit survey: Survey, sheet: Sheet, reading: Reading) {
       ]
   }
 
-  check_weighed(reading.measurement, survey.species.get(sheet.species) else fail SurveyRefusal.gone)
-  survey.add_fish(examine(survey, sheet, reading))
+  species = survey.species.get(sheet.species) else fail SurveyRefusal.gone
+  check_weighed(reading.measurement, species)
+  survey.add_fish(Fish {
+    sheet,
+    grade: reading.grade,
+    measurement: reading.measurement,
+    confirmed: query(doubt_about(reading.measurement, species), reading.is_confirmed),
+    ear_bone: ear_bone_for(reading.measurement.length, survey, sheet),
+  })
 }
 
 fn check_weighed(measurement: Measurement, species: Species) {
   if measurement.weight is none and species.weighing == :every_fish { fail WeightNeeded {} }
 }
 
-// Returns the entry that this reading calls for.
-fn examine(survey: Survey, sheet: Sheet, reading: Reading) -> Fish {
-  species = survey.species.get(sheet.species) else fail SurveyRefusal.gone
-  confirmed = doubt_about(reading.measurement, species)
-  if confirmed is some(doubt) and not reading.is_confirmed { fail Queried { doubt } }
+// Returns the doubt, which is let through only if it's confirmed.
+fn query(found: Doubt?, is_confirmed: Bool) -> Doubt? {
+  if found is some(doubt) and not is_confirmed { fail Queried { doubt } }
+  found
+}
 
-  is_short = needs_ear_bone(reading.measurement.length, survey.log.all, sheet, species)
-  Fish {
-    sheet,
-    grade: reading.grade,
-    measurement: reading.measurement,
-    confirmed,
-    ear_bone: if is_short { :due } else { :not_needed },
+fn ear_bone_for(length: Length, survey: Survey, sheet: Sheet) -> EarBone {
+  is_short = needs_ear_bone(length, survey.log.all, sheet, survey.species[sheet.species])
+  if is_short { :due } else { :not_needed }
+}
+
+// Returns the fish with its new measurement. A confirmed length isn't queried a second time.
+fn remeasured(fish: Fish, measurement: Measurement, is_confirmed: Bool, species: Species) -> Fish {
+  if fish.measurement.weight is not none { check_weighed(measurement, species) }
+  if fish.confirmed is none {
+    return Fish {
+      ..fish,
+      measurement,
+      confirmed: query(doubt_about(measurement, species), is_confirmed),
+    }
   }
+
+  _ = query(doubt_about_weight(measurement, species), is_confirmed)
+  Fish { ..fish, measurement }
+}
+
+// Of a fish that's been confirmed, only the weight can be doubted.
+spec fn doubt_about_change(was: Fish, measurement: Measurement, survey: Survey) -> Doubt? {
+  species = survey.species[was.sheet.species]
+  if was.confirmed is none {
+    doubt_about(measurement, species)
+  } else {
+    doubt_about_weight(measurement, species)
+  }
+}
+
+// A fish keeps its flag, and gets one only from a new measurement that's doubtful.
+spec fn flag_after(was: Fish, measurement: Measurement, survey: Survey) -> Doubt? {
+  if was.confirmed is not none or measurement == was.measurement { return was.confirmed }
+  doubt_about(measurement, survey.species[was.sheet.species])
 }
 
 // A changed measurement is queried as a new one is, and may land in a class that's short.
@@ -86,9 +119,8 @@ pub fn correct(edit survey: Survey, position: Size, reading: Reading, envelope: 
   claim if succeeds
       and old survey.log.all.get(position) is some(was)
       and was.measurement != reading.measurement {
-    survey.log.all[position].confirmed
-        == doubt_about(reading.measurement, survey.species[was.sheet.species])
-      and (reading.is_confirmed or survey.log.all[position].confirmed is none)
+    survey.log.all[position].confirmed == flag_after(was, reading.measurement, survey)
+      and (reading.is_confirmed or doubt_about_change(was, reading.measurement, survey) is none)
   }
 
   // It stays on its sheet, struck out or not, and keeps its flag unless it's measured anew.
@@ -106,7 +138,9 @@ pub fn correct(edit survey: Survey, position: Size, reading: Reading, envelope: 
   before = fish_at(survey, position)
   var fish = Fish { ..before, grade: reading.grade }
   if reading.measurement != before.measurement {
-    fish = Fish { ..examine(survey, before.sheet, reading), is_struck: before.is_struck }
+    species = survey.species[before.sheet.species]
+    fish = remeasured(fish, reading.measurement, reading.is_confirmed, species)
+    fish.ear_bone = ear_bone_for(reading.measurement.length, survey, before.sheet)
   }
 
   if envelope is some(number) {
@@ -125,8 +159,12 @@ spec fn can_correct(survey: Survey, position: Size, reading: Reading, envelope: 
   if is_anothers(envelope, survey.log.all, position) { return false }
   if reading.measurement == was.measurement { return true }
 
-  doubt = doubt_about(reading.measurement, survey.species[was.sheet.species])
-  was.confirmed is none and (doubt is none or reading.is_confirmed)
+  (before, after) = (was.measurement, reading.measurement)
+  is_clearing = before.weight is not none and after.weight is none
+  is_only_adding = before.weight is none and after.length == before.length
+  (was.confirmed is none or is_only_adding)
+    and (not is_clearing or survey.species[was.sheet.species].weighing == :aged_fish)
+    and (reading.is_confirmed or doubt_about_change(was, after, survey) is none)
 }
 
 // A corrected fish is asked for its ear bone only if that hasn't been tried for already.
@@ -232,11 +270,7 @@ pub fn correct_by_moving(
       ..was,
       grade: reading.grade,
       measurement: reading.measurement,
-      confirmed: if reading.measurement == was.measurement {
-        was.confirmed
-      } else {
-        doubt_about(reading.measurement, survey.species[was.sheet.species])
-      },
+      confirmed: flag_after(was, reading.measurement, survey),
       ear_bone: :collected(envelope),
     }
   }

@@ -147,3 +147,15 @@ test "a fish with no weight is taken only if just the aged are weighed, and then
   answer_ear_bone(edit survey, 0, 7)
   expect is_asked(edit survey, 30) and not is_asked(edit survey, 30)
 }
+
+test "a weight can be left blank under either setting, and cleared only if just the aged are weighed" {
+  var survey = small_survey()
+  record(edit survey, first_sheet, reading(30, 280))
+  expect correct(edit survey, 0, reading(30, none), none) fails WeightNeeded {}
+  set_weighing(edit survey, :aged_fish)
+  correct(edit survey, 0, reading(30, none), none)
+  set_weighing(edit survey, :every_fish)
+  correct(edit survey, 0, reading(31, none), none)
+  expect correct(edit survey, 0, reading(3, none), none) fails Queried { doubt: :too_short }
+  expect correct(edit survey, 0, reading(31, 30), none) fails Queried { doubt: :too_light }
+}

@@ -3,7 +3,7 @@ import editing { Draft }
 import ../rules/fish { Envelope, Fish }
 import ../rules/fish_log { LogRefusal }
 import ../rules/plausibility { Doubt }
-import ../rules/recording { Queried, Reading }
+import ../rules/recording { Queried, Reading, WeightNeeded }
 import ../rules/sheet { Grade }
 import ../rules/species { Species }
 import ../rules/survey { SurveyRefusal }
@@ -25,6 +25,8 @@ pub view FishDialog(position: Size, fish: Fish, species: Species, on.close) {
   }
 
   live is_locked = fish.confirmed is not none
+  live has_weight = fish.measurement.weight is not none
+  live needs_weight = @has_weight and species.weighing == :every_fish
 
   var draft = Draft.of(@saved)
   var queried: (Correction, Doubt)? = none
@@ -45,7 +47,7 @@ pub view FishDialog(position: Size, fish: Fish, species: Species, on.close) {
 
   // Returns whether every figure reads, and refuses those that don't.
   fn check_figures() -> Bool {
-    var figures = lacking_in(@draft.measurement, fish.measurement.weight is not none)
+    var figures = lacking_in(@draft.measurement, @needs_weight)
     if @draft.envelope.value() is none and not @draft.envelope.text().is_blank() {
       figures.push(:envelope)
     }
@@ -80,6 +82,7 @@ pub view FishDialog(position: Size, fish: Fish, species: Species, on.close) {
     } catch failure {
       match failure {
         Queried(query) => @queried = (correction, query.doubt)
+        WeightNeeded(_) => refuse([:weight])
         LogRefusal(:envelope_taken(_, _)) => refuse([:envelope])
         LogRefusal(:measurement_confirmed) =>
           @problem = "That measurement has been confirmed, so it stays as it was entered."
@@ -121,7 +124,8 @@ pub view FishDialog(position: Size, fish: Fish, species: Species, on.close) {
               inputmode="decimal"
               aria-invalid={@refused.has(:weight)}
               value={edit @draft.measurement.weight}
-              disabled={@is_locked}
+              placeholder={if not @needs_weight { "None" }}
+              disabled={@is_locked and @has_weight}
             />
           </label>
         </FigureField>
@@ -152,6 +156,7 @@ pub view FishDialog(position: Size, fish: Fish, species: Species, on.close) {
       if @is_locked {
         <p class="muted">
           "This odd measurement was confirmed, so it stays as entered. If it's wrong after all, strike the fish out and enter it again."
+          if not @has_weight { " It can still be given a weight, once." }
         </p>
       }
       <Problem message={@problem}/>
@@ -168,7 +173,7 @@ pub view FishDialog(position: Size, fish: Fish, species: Species, on.close) {
         on.answer={
           if value { return save(correction, true) }
           @queried = none
-          Window.focus("corrected-length")
+          Window.focus(if @is_locked { "corrected-weight" } else { "corrected-length" })
         }
       />
     }
