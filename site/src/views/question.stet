@@ -1,4 +1,5 @@
 import browser
+import page
 import widgets/shortcuts
 
 // The key that answered the latest question, until it's pressed afresh.
@@ -25,14 +26,21 @@ fn answer_of(event: KeyEvent) -> Bool? {
 // but never by Enter, so that someone who is typing with her eyes on the fish can't answer it
 // unseen.
 pub view Question(title: Str, yes: Str, no: Str, children: view(), on.answer: Bool, ...section) {
+  var id = page.uuid()
   var is_typing_on = false
 
-  // The Tab that ends her next figure would lead to a control, where Enter does answer.
+  // The Tab that ends her next figure would lead to a control, where Enter does answer. If a
+  // stray one has got her to a button, the next digit brings her back.
   fn hold_focus(event: KeyEvent) {
+    if event.in_text_field { return }
+    if event.key.parse_digits(10) is not none {
+      @is_typing_on = true
+      Window.focus("question-{@id}")
+    }
+
     if not event.target_is_self { return }
     if event.key == "Tab" and @is_typing_on { event.prevent_default() }
     if event.key is "Tab" | "Enter" { @is_typing_on = false }
-    if event.key.parse_digits(10) is not none { @is_typing_on = true }
   }
 
   // One question can follow another, so a held key only counts once.
@@ -45,6 +53,7 @@ pub view Question(title: Str, yes: Str, no: Str, children: view(), on.answer: Bo
   }
 
   <section
+    id="question-{@id}"
     class="question"
     ...
     role="alertdialog"

@@ -47,6 +47,13 @@ test "no way of typing on at the board answers any question, and Y still does af
   expect saved_survey(tab) != survey
 }
 
+test "a figure that's typed after a stray Tab doesn't press the button that it reached" {
+  tab = open_question(each(Asked.query, :correction))
+  survey = saved_survey(tab)
+  press_all(tab, "3 1 enter tab 2 9 enter enter")
+  expect saved_survey(tab) == survey and tab.is_focused(css(".question"))
+}
+
 test "someone who has seen a question can still reach its controls with Tab" {
   tab = open_question(:ear_bone)
   press_all(tab, each("tab", "3 1 enter tab", "3 1 tab tab"))
