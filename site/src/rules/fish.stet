@@ -14,6 +14,8 @@ pub type EarBone =
   // The fish was struck out, and its envelope has gone to another entry, with the ear bone in it.
   | moved
 
+pub type Excuse = | cannot_weigh
+
 pub data Fish {
   sheet: Sheet,
   grade: Grade,
@@ -23,6 +25,8 @@ pub data Fish {
   ear_bone: EarBone = :not_needed,
   // A mistaken entry is struck out and never erased. It then counts toward nothing.
   is_struck: Bool = false,
+  // Her answer if she gave no weight when it was asked for. A Bool would take room in every fish.
+  excuse: Excuse? = none,
 }
 
 pub fn Fish.envelope(self) -> Envelope? {
@@ -30,6 +34,11 @@ pub fn Fish.envelope(self) -> Envelope? {
   claim every number: Envelope { (result == number) == (@ear_bone == :collected(number)) }
 
   if @ear_bone is :collected(envelope) { envelope } else { none }
+}
+
+// Its weight is asked for before its ear bone, until she gives one or says that she can't.
+pub fn Fish.is_weight_due(self) -> Bool {
+  @ear_bone == :due and @measurement.weight is none and @excuse is none
 }
 
 // A confirmed measurement is fixed, except that one with no weight may be given one.

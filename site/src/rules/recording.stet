@@ -7,7 +7,7 @@ import ./sheet { Grade, Sheet }
 import ./species { Species }
 import ./survey { Survey, SurveyRefusal, changes_only_fish, changes_only_fish_at }
 import ./targets { needs_ear_bone }
-import ./units { Length, Measurement }
+import ./units { Length, Measurement, Weight }
 
 // The measurement is doubtful, and isn't taken until it's sent again as confirmed.
 pub data Queried { doubt: Doubt }
@@ -123,10 +123,11 @@ pub fn correct(edit survey: Survey, position: Size, reading: Reading, envelope: 
       and (reading.is_confirmed or doubt_about_change(was, reading.measurement, survey) is none)
   }
 
-  // It stays on its sheet, struck out or not, and keeps its flag unless it's measured anew.
+  // It stays on its sheet, struck out or not, keeps any excuse for having no weight, and keeps its
+  // flag unless it's measured anew.
   claim if succeeds and old survey.log.all.get(position) is some(was) {
     survey.log.all.get(position) is some(now)
-      and (now.sheet, now.is_struck) == (was.sheet, was.is_struck)
+      and (now.sheet, now.is_struck, now.excuse) == (was.sheet, was.is_struck, was.excuse)
       and (now.measurement != was.measurement or now.confirmed == was.confirmed)
   }
 
@@ -179,6 +180,44 @@ spec fn ear_bone_with_no_envelope(survey: Survey, was: Fish, measurement: Measur
   } else {
     :not_needed
   }
+}
+
+// Answers the request for a fish's weight, with none if it can't be weighed. An answer that comes
+// second can't replace the first.
+pub fn answer_weight(edit survey: Survey, position: Size, weight: Weight?, is_confirmed: Bool) {
+  spec before = old survey.log.all
+  claim succeeds
+    == (before.get(position) is some(was)
+      and (was.ear_bone, was.measurement.weight, was.excuse) == (:due, none, none)
+      and (weight is none
+        or is_confirmed
+        or doubt_about_change(was, Measurement { ..was.measurement, weight }, old survey) is none))
+  claim if fails { identical(survey, old survey) }
+  claim changes_only_fish_at(position, old survey, survey)
+
+  // It gets just the weight that she gave, and keeps its length, its grade and its ear bone's
+  // request.
+  claim if succeeds and before.get(position) is some(was) {
+    survey.log.all[position] == Fish {
+      ..was,
+      measurement: Measurement { ..was.measurement, weight },
+      confirmed: flag_after(was, Measurement { ..was.measurement, weight }, survey),
+      excuse: if weight is none { :cannot_weigh } else { none },
+    }
+  }
+
+  // She isn't asked again.
+  claim if succeeds { not survey.log.all[position].is_weight_due() }
+
+  fish = fish_at(survey, position)
+  if not fish.is_weight_due() { fail SurveyRefusal.gone }
+  if weight is none {
+    return survey.replace_fish(position, Fish { ..fish, excuse: :cannot_weigh })
+  }
+
+  measurement = Measurement { ..fish.measurement, weight }
+  species = survey.species[fish.sheet.species]
+  survey.replace_fish(position, remeasured(fish, measurement, is_confirmed, species))
 }
 
 // Answers the request for a fish's ear bone, with no envelope if it wasn't collected. An answer

@@ -159,3 +159,40 @@ test "a weight can be left blank under either setting, and cleared only if just 
   expect correct(edit survey, 0, reading(3, none), none) fails Queried { doubt: :too_short }
   expect correct(edit survey, 0, reading(31, 30), none) fails Queried { doubt: :too_light }
 }
+
+// Its one fish has no weight, and its ear bone is asked for.
+fn awaiting_weight(length: Length) -> Survey {
+  var survey = small_survey()
+  set_weighing(edit survey, :aged_fish)
+  record(edit survey, first_sheet, reading(length, none, is_confirmed: true))
+  survey
+}
+
+test "an odd weight is saved only once it's confirmed, and a second answer doesn't replace it" {
+  var survey = awaiting_weight(30)
+  expect answer_weight(edit survey, 0, 400, false) fails Queried { doubt: :too_heavy }
+  answer_weight(edit survey, 0, 400, true)
+  expect survey.log.all.map(it => (it.measurement, it.confirmed, it.ear_bone))
+    == [(sized(30, 400), :too_heavy, :due)]
+  expect answer_weight(edit survey, 0, each(none, 270), true) fails SurveyRefusal.gone
+  expect correct(
+    edit survey,
+    0,
+    reading(30, each(none, 270), is_confirmed: true),
+    none,
+  ) fails :measurement_confirmed
+}
+
+test "a fish that can't be weighed isn't asked again, wherever a correction takes it" {
+  var survey = awaiting_weight(30)
+  answer_weight(edit survey, 0, none, false)
+  correct(edit survey, 0, reading(31, none), none)
+  expect awaiting_ear_bone(survey, first_sheet) == 0 and not survey.log.all[0].is_weight_due()
+}
+
+test "a weight that's cleared while its ear bone is due is asked for" {
+  var survey = awaiting_weight(30)
+  answer_weight(edit survey, 0, 270, false)
+  correct(edit survey, 0, reading(30, none), none)
+  expect survey.log.all[0].is_weight_due()
+}

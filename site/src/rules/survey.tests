@@ -74,3 +74,11 @@ test "a survey that was saved before envelopes could be moved still opens" {
 
   expect Survey.from_backup(saved) == survey
 }
+
+test "a weighed fish takes no more room than it did, so a full browser can still save" {
+  var survey = small_survey()
+  survey.add_fish(a_fish(30))
+  expect json.encode(survey).contains(
+    `[{"sheet":{"haul":2,"species":1},"grade":"unsorted","measurement":{"length":30.0,"weight":250.0},"ear_bone":"not_needed","is_struck":false}]`
+  )
+}
