@@ -33,6 +33,7 @@ claim never uses Survey.add_fish except [recording.record]
 
 claim never uses Survey.replace_fish except [
   recording.correct,
+  recording.answer_weight,
   recording.answer_ear_bone,
   recording.set_struck,
   recording.answer_by_moving,
@@ -122,7 +123,7 @@ view ScreenLink(to: Screen, children: view()) {
   // The router's hold_before_leaving would also ask at Back and at a reload.
   fn follow(event: PointerEvent) {
     is_for_new_tab = event.ctrl or event.meta or event.shift
-    if leaving.queried is none or to == @screen or is_for_new_tab { return }
+    if not leaving.is_querying or to == @screen or is_for_new_tab { return }
     event.prevent_default()
     leaving.open_screen("?screen={to.name}")
   }

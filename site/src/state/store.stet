@@ -9,7 +9,7 @@ import ../rules/recording { Reading }
 import ../rules/sheet { Grade, HaulId, Sheet, SpeciesId }
 import ../rules/species { Species }
 import ../rules/survey { Survey, SurveyName }
-import ../rules/units { BasketWeight }
+import ../rules/units { BasketWeight, Weight }
 import ./turn
 
 const storage_key = "survey"
@@ -87,6 +87,10 @@ pub fn remove_basket(id: BasketId) { change(it => it.remove_basket(id)) }
 
 pub fn record(sheet: Sheet, reading: Reading) {
   change((edit it) => recording.record(edit it, sheet, reading))
+}
+
+pub fn answer_weight(position: Size, weight: Weight?, is_confirmed: Bool) {
+  change((edit it) => recording.answer_weight(edit it, position, weight, is_confirmed))
 }
 
 pub fn answer_ear_bone(position: Size, envelope: Envelope?) {

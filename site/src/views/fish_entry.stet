@@ -11,14 +11,26 @@ import ./ear_bone_request { EarBoneRequest }
 import ./figure_field { Figure, FigureField, lacking_in, refusals }
 import ./leaving { QueriedFish }
 import ./query { Query }
+import ./weight_request { WeightRequest }
 import ./wording { centimeters, grams }
 
 pub view FishEntry(sheet: Sheet, species: Species, grade: Grade, edit entry: Draft<Measurement>) {
   live latest = store.survey.log.all.find_last_where(fish => fish.counts_on(sheet))
   live awaited = awaiting_ear_bone(store.survey, sheet)
   live is_held_up = @awaited is not none
+  live to_weigh: Size? = if @awaited is some(at) and store.survey.log.all[at].is_weight_due() { at } else { none }
   live needs_weight = species.weighing == :every_fish
   live refused = refusals()
+
+  var announced = @to_weigh
+
+  // Correcting or restoring a fish can raise the question too. One that was waiting is silent, since a browser allows no sound just after a reload.
+  task announce_weighing {
+    restart on @to_weigh
+
+    if @to_weigh is not none and @to_weigh != @announced { chime.play(:ear_bone) }
+    @announced = @to_weigh
+  }
 
   // Another tab can change the protocol. A weight mustn't then be recorded from a field that's gone.
   task follow_protocol {
@@ -45,7 +57,7 @@ pub view FishEntry(sheet: Sheet, species: Species, grade: Grade, edit entry: Dra
     }
 
     start_over()
-    if @is_held_up { chime.play(:ear_bone) }
+    if @is_held_up and @to_weigh is none { chime.play(:ear_bone) }
   }
 
   // A blank is only waited for, but a figure that doesn't read is refused.
@@ -98,7 +110,16 @@ pub view FishEntry(sheet: Sheet, species: Species, grade: Grade, edit entry: Dra
     }
     <button class="primary" disabled={@is_held_up}>"Record fish"</button>
   </form>
-  if @awaited is some(position) {
+  if @to_weigh is some(position) {
+    length = store.survey.log.all[position].measurement.length
+    <WeightRequest
+      key={(position, length)}
+      position={position}
+      length={length}
+      species={species}
+      on.answered={chime.play(:ear_bone)}
+    />
+  } else if @awaited is some(position) {
     <EarBoneRequest
       key={position}
       position={position}

@@ -1,12 +1,11 @@
-// A new fish that's under query isn't recorded yet, and goes when its board does. So every control
-// that changes the step, species, haul or screen comes through here.
+// A new fish or a weight that's under query isn't saved yet, and goes when its board does. So every control that changes the step, species, haul or screen comes through here.
 import router
 import widgets/dialog
 import ../rules/plausibility { Doubt }
 import ../rules/sheet { HaulId, SpeciesId }
 import ../rules/units { Measurement }
 import ../state/place { Step }
-import ./wording { size_of }
+import ./wording { grams, size_of }
 
 pub data QueriedFish { measurement: Measurement, doubt: Doubt }
 
@@ -18,19 +17,37 @@ pub fn begin_query(fish: QueriedFish) { @queried = fish }
 
 pub fn end_query() { @queried = none }
 
-// Asks if a fish is queried, and ends its query if she agrees to leave.
+// A recorded fish with the weight that she has given for it. A new fish's query can wait behind it.
+pub var queried_weight: QueriedFish? = none
+
+pub fn begin_weight_query(fish: QueriedFish) { @queried_weight = fish }
+
+pub fn end_weight_query() { @queried_weight = none }
+
+pub live is_querying = @queried is not none or @queried_weight is not none
+
+// Asks if anything is queried, and ends its query if she agrees to leave.
 pub fn may_leave() -> Bool {
-  fish = @queried else return true
+  if not @is_querying { return true }
+  var losses = List<Text>()
+  if @queried is some(fish) {
+    losses.push("The {fish.description()} hasn't been recorded, and won't be if you leave.")
+  }
+
+  if @queried_weight?.measurement.weight is some(weight) {
+    losses.push("The weight of {grams(weight)} hasn't been saved, and will be asked for again.")
+  }
+
   is_leaving = await dialog.confirm(
-    "Leave the queried fish?",
-    detail: "The {fish.description()} hasn't been recorded, and won't be if you leave.",
+    if @queried is none { "Leave the queried weight?" } else { "Leave the queried fish?" },
+    detail: losses.join(" "),
     accept: "Leave",
     decline: "Stay",
     is_destructive: true,
   )
 
   // The dialog would give the focus back to the control that she pressed, where Y does nothing.
-  if is_leaving { end_query() } else { Window.focus_match(".question", 0) }
+  if is_leaving { (@queried, @queried_weight) = (none, none) } else { Window.focus_match(".question", 0) }
   is_leaving
 }
 

@@ -1,0 +1,97 @@
+import editing { Draft }
+import ../rules/recording { Queried }
+import ../rules/species { Species }
+import ../rules/units { Length, Measurement, Weight }
+import ../state/chime
+import ../state/store
+import ./figure_field { FigureField, refusals }
+import ./leaving { QueriedFish }
+import ./query { Query }
+import ./question { Question }
+import ./wording { centimeters }
+
+// Asks for the weight of the fish at this position in the log, before its ear bone.
+pub view WeightRequest(position: Size, length: Length, species: Species, on.answered) {
+  task end_query_with_request {
+    on_exit(() => leaving.end_weight_query())
+    await until false
+  }
+
+  fn answer(weight: Weight?, is_confirmed: Bool) {
+    store.answer_weight(position, weight, is_confirmed) catch Queried(query) {
+      leaving.begin_weight_query(QueriedFish {
+        measurement: Measurement { length, weight },
+        doubt: query.doubt,
+      })
+
+      chime.play(:query)
+      return
+    }
+
+    on.answered()
+  }
+
+  if leaving.queried_weight is some(queried) {
+    <Query
+      doubt={queried.doubt}
+      measurement={queried.measurement}
+      species={species}
+      on.answer={
+        if value { answer(queried.measurement.weight, true) } else { leaving.end_weight_query() }
+      }
+    />
+  } else {
+    <WeightQuestion position={position} length={length} on.answer={answer(value, false)}/>
+  }
+}
+
+// It has no field until she says yes, or the next fish's length could become this one's weight.
+view WeightQuestion(position: Size, length: Length, on.answer: Weight?) {
+  var is_weighing = false
+  var weight = Draft<Weight>.blank()
+
+  live refused = refusals()
+
+  fn open_field() {
+    @is_weighing = true
+    Window.focus("asked-weight")
+  }
+
+  // A blank is only waited for, as it is at the board.
+  fn submit() {
+    if @weight.value() is some(entered) { return on.answer(entered) }
+    if not @weight.text().is_blank() { @refused.refuse([:weight]) }
+    Window.focus("asked-weight")
+  }
+
+  <Question
+    class="tone-ear-bone"
+    title="Weigh this fish"
+    yes="Enter its weight"
+    no="Can't weigh it"
+    on.answer={if value { open_field() } else { on.answer(none) }}
+  >
+    <p>
+      "Fish {position + 1} is {centimeters(length)}. Its ear bone is wanted, so weigh it first."
+    </p>
+    if @is_weighing {
+      <form novalidate on.submit={submit()}>
+        <FigureField figure={:weight} refused={@refused}>
+          <div class="weighing">
+            <label>
+              "Its weight (g)"
+              <input
+                id="asked-weight"
+                inputmode="decimal"
+                autocomplete="off"
+                aria-invalid={@refused.has(:weight)}
+                value={edit @weight}
+              />
+            </label>
+            <button class="primary">"Save weight"</button>
+          </div>
+        </FigureField>
+      </form>
+    }
+  </Question>
+}

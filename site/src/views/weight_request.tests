@@ -1,0 +1,185 @@
+import test_tabs { BrowserTab, css, open_tab }
+import ../deck {
+  Listener, NoLocks, last_download, lengths_survey, measure_length, open_survey, press_all, rows_of,
+  saved_survey, set_weighing,
+}
+import ../rules/fixtures { sized }
+import ../state/chime { Speaker }
+import ../state/turn { Locks }
+
+with test_tabs, Speaker = Listener {}
+
+fn asks(tab: BrowserTab, title: Str) -> Bool { tab.texts(css(".question h2")) == [title] }
+
+fn asks_for_weight(tab: BrowserTab) -> Bool {
+  asks(tab, "Weigh this fish")
+    and tab.is_focused(css(".question"))
+    and tab.count(css(".question input")) == 0
+}
+
+fn open_request() -> BrowserTab {
+  tab = open_survey(survey: lengths_survey(2))
+  measure_length(tab, "30")
+  tab
+}
+
+test "an aged fish is weighed before its ear bone is asked for, and a backup keeps the answers" {
+  tab = open_request()
+  expect Speaker.heard == [:ear_bone]
+    and rows_of(tab, ".fish-table") == ["1 | Unsorted | 30.0 | – |  | ear bone due | "]
+  before = tab.screen()
+  press_all(tab, "3 1 enter tab 2 9 enter")
+  expect asks_for_weight(tab) and tab.screen() == before
+  press_all(tab, "y 2 5 0 enter")
+  expect asks(tab, "Collect an ear bone") and Speaker.heard == [:ear_bone, :ear_bone]
+
+  press_all(tab, "y 3 0 . 4 enter n")
+  tab.reload()
+  expect tab.texts(css(".request p"))
+    == ["Fish 2 is 30.4 cm. The 30.0–30.9 cm class has 1 of the 2 wanted in each haul."]
+  press_all(tab, "y 3 0 . 9 enter")
+  rows: List<Text> = [
+    "3 | Unsorted | 30.9 | – |  |  | ",
+    "2 | Unsorted | 30.4 | – | 2 |  | ",
+    "1 | Unsorted | 30.0 | 250.0 | 1 |  | ",
+  ]
+  expect rows_of(tab, ".fish-table") == rows and tab.count(css(".question")) == 0
+  expect tab.texts(css(".tally li[data-tip='30.0–30.9 cm: 2 of 2 ear bones'] small")) == ["3 fish"]
+
+  survey = saved_survey(tab)
+  for control in ["Files", "Download a backup", "New survey"] { tab.click(control) }
+  tab.type("Survey name", "Next")
+  tab.click("Erase and start")
+  tab.add_file("backup.json", "application/json", last_download(tab).bytes)
+  tab.type(css("input[type=file]"), "backup.json")
+  for control in ["Erase and open", "Haul sheet"] { tab.click(control) }
+  expect saved_survey(tab) == survey and rows_of(tab, ".fish-table") == rows
+  expect tab.count(css(".question")) == 0 and tab.texts(css(".entry label")) == ["Length (cm)"]
+}
+
+test "no way of typing the next lengths answers the question or opens its field" {
+  tab = open_request()
+  survey = saved_survey(tab)
+  for length in ["9", "3 1 . 5", "3 1 1 backspace"] {
+    for ending in ["enter", "enter enter", "tab", "tab enter", "enter tab"] {
+      press_all(tab, "{length} {ending} 2 9 enter")
+      expect asks_for_weight(tab) and saved_survey(tab) == survey
+    }
+  }
+}
+
+test "an odd weight is asked for again until it's confirmed, and is then fixed" {
+  tab = open_request()
+  press_all(tab, "y 4 0 0 enter")
+  expect asks(tab, "400 g is heavy for 30 cm") and Speaker.heard == [:ear_bone, :query]
+  tab.press("n")
+  expect asks_for_weight(tab)
+    and saved_survey(tab).log.all.map(it => it.measurement) == [sized(30, none)]
+  tab.reload()
+  expect asks_for_weight(tab)
+
+  press_all(tab, "y enter 2 5 o enter")
+  expect Speaker.heard == [:ear_bone, :query, :refusal]
+  expect tab.texts(css(".field-error"))
+    == ["A weight is from 0.1 to 2,000,000 g with one decimal at most."]
+  tab.type("Its weight (g)", "400")
+  tab.click("Save weight")
+  tab.press("y")
+  expect asks(tab, "Collect an ear bone")
+  expect rows_of(tab, ".fish-table")
+    == ["1 | Unsorted | 30.0 | 400.0 |  | confirmed heavy, ear bone due | "]
+  tab.click("Correct fish 1")
+  expect tab.is_disabled("Length in cm") and tab.is_disabled("Weight in g")
+}
+
+test "a fish that was confirmed long has only its weight queried, and keeps its flag" {
+  weight = each("8700", "870")
+  tab = open_survey(survey: lengths_survey(2))
+  measure_length(tab, "95")
+  press_all(tab, "y y")
+  tab.type("Its weight (g)", weight)
+  tab.press("enter")
+  if weight == "870" {
+    expect asks(tab, "870 g is light for 95 cm")
+    tab.press("y")
+  }
+
+  tab.press("y")
+  expect rows_of(tab, ".fish-table") == ["1 | Unsorted | 95.0 | {weight}.0 | 1 | confirmed long | "]
+  tab.click("Correct fish 1")
+  expect tab.is_disabled("Length in cm") and tab.is_disabled("Weight in g")
+}
+
+type Exit = screen | species | step | reload | back
+
+test "leaving a queried weight saves none, and it's asked for again" {
+  exit = each(Exit.all)
+  tab = open_request()
+  for screen in ["Files", "Haul sheet"] { tab.click(screen) }
+  press_all(tab, "y 4 0 0 enter")
+  match exit {
+    :screen => for control in ["Envelopes", "Leave", "Haul sheet"] { tab.click(control) }
+    :species => for control in ["Cod", "Leave", "Haddock"] { tab.click(control) }
+    :step => for control in ["Scale up", "Leave", "Measure fish"] { tab.click(control) }
+    :reload => tab.reload()
+    :back => {
+      tab.back()
+      tab.click("Haul sheet")
+    }
+  }
+
+  expect asks_for_weight(tab)
+    and saved_survey(tab).log.all.map(it => it.measurement) == [sized(30, none)]
+}
+
+test "staying leaves a queried weight as it was" {
+  tab = open_request()
+  press_all(tab, "y 4 0 0 enter")
+  tab.click("Cod")
+  expect tab.has_text(css("dialog"), "The weight of 400 g hasn't been saved")
+  tab.click("Stay")
+  tab.press("y")
+  expect saved_survey(tab).log.all.map(it => it.measurement) == [sized(30, 400)]
+}
+
+test "a held N declines the query, and doesn't also say that the fish can't be weighed" {
+  tab = open_request()
+  press_all(tab, "y 4 0 0 enter")
+  tab.key_down("n")
+  for _ in 0..2 { tab.key_repeat("n") }
+  tab.key_up("n")
+  expect asks_for_weight(tab)
+}
+
+test "a correction or a restoring that asks for an ear bone chimes and asks for the weight, under either setting" {
+  tab = open_request()
+  press_all(tab, "n y 3 0 enter n y 3 0 enter")
+  set_weighing(tab, each("every fish", "only aged fish"))
+  heard = Speaker.heard.size
+  tab.click("Correct fish 3")
+  tab.type("Length in cm", "31")
+  tab.press("enter")
+  expect asks_for_weight(tab) and Speaker.heard[heard..] == [:ear_bone]
+  for control in ["Strike out fish 3", "Restore fish 3"] { tab.click(control) }
+  expect asks_for_weight(tab) and Speaker.heard[heard..] == [:ear_bone, :ear_bone]
+}
+
+test "a weight's query is withdrawn if its fish's length is corrected meanwhile" {
+  tab = open_request()
+  press_all(tab, "y 4 0 0 enter")
+  tab.click("Correct fish 1")
+  tab.type("Length in cm", "35")
+  tab.press("enter")
+  expect asks_for_weight(tab)
+}
+
+test "once one tab has answered, another's query can't replace the weight" with Locks = NoLocks {} {
+  tab = open_request()
+  other = open_tab("/")
+  press_all(tab, "y 4 0 0 enter")
+  press_all(other, "y 2 5 0 enter")
+  expect asks(tab, "Collect an ear bone")
+  tab.click("Files")
+  expect tab.count(css("dialog")) == 0
+    and saved_survey(tab).log.all.map(it => it.measurement) == [sized(30, 250)]
+}
