@@ -52,44 +52,37 @@ view WeightQuestion(position: Size, length: Length, on.answer: Weight?) {
 
   live refused = refusals()
 
-  fn open_field() {
-    @is_weighing = true
-    Window.focus("asked-weight")
-  }
-
-  // A blank is only waited for, as it is at the board.
-  fn submit() {
+  // A blank is only waited for, as it is at the board, so the first yes just opens the field.
+  fn weigh() {
     if @weight.value() is some(entered) { return on.answer(entered) }
     if not @weight.text().is_blank() { @refused.refuse([:weight]) }
+    @is_weighing = true
     Window.focus("asked-weight")
   }
 
   <Question
     class="tone-ear-bone"
     title="Weigh this fish"
-    yes="Enter its weight"
+    yes={if @is_weighing { "Save weight" } else { "Weigh it" }}
     no="Can't weigh it"
-    on.answer={if value { open_field() } else { on.answer(none) }}
+    on.answer={if value { weigh() } else { on.answer(none) }}
   >
     <p>
       "Fish {position + 1} is {centimeters(length)}. Its ear bone is wanted, so weigh it first."
     </p>
     if @is_weighing {
-      <form novalidate on.submit={submit()}>
+      <form novalidate on.submit={weigh()}>
         <FigureField figure={:weight} refused={@refused}>
-          <div class="weighing">
-            <label>
-              "Its weight (g)"
-              <input
-                id="asked-weight"
-                inputmode="decimal"
-                autocomplete="off"
-                aria-invalid={@refused.has(:weight)}
-                value={edit @weight}
-              />
-            </label>
-            <button class="primary">"Save weight"</button>
-          </div>
+          <label>
+            "Its weight (g)"
+            <input
+              id="asked-weight"
+              inputmode="decimal"
+              autocomplete="off"
+              aria-invalid={@refused.has(:weight)}
+              value={edit @weight}
+            />
+          </label>
         </FigureField>
       </form>
     }
