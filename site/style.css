@@ -133,6 +133,11 @@ h2 { font-size: 1.05rem }
   .panel .class-table td { block-size: 1.5rem; padding-block: 0.05rem }
 }
 
+/* A phone that's held sideways is too wide for cards. */
+@media (48rem <= width < 64rem) {
+  .panel .fish-table :is(th, td) { min-inline-size: 0; padding-inline: 0.375rem }
+}
+
 @media (width < 40rem) {
   .haul-header > .row { flex-wrap: nowrap; inline-size: 100% }
   .haul-header select { flex: 1; min-inline-size: 0 }

@@ -1,6 +1,7 @@
 import test_tabs { css, open_tab }
 import ./deck { open_survey }
-import ./rules/fixtures { mixed_survey }
+import ./rules/fish { Fish }
+import ./rules/fixtures { mixed_survey, small_survey, unweighed_fish }
 
 with test_tabs
 
@@ -14,6 +15,39 @@ test "every screen fits a phone, with no estimate cut off" {
   }
 
   expect not tab.overflows_horizontally(css(".class-table"))
+}
+
+test "on a phone, all of a fish and its buttons show without scrolling sideways" {
+  set_time_limit(120s)
+  var survey = small_survey()
+  survey.add_fish(Fish {
+    ..unweighed_fish(3),
+    confirmed: :too_short,
+    ear_bone: :moved,
+    is_struck: true,
+  })
+
+  survey.add_fish(Fish {
+    ..unweighed_fish(999.9),
+    confirmed: :too_long,
+    ear_bone: :collected(999_999_999),
+    is_struck: true,
+  })
+
+  tab = open_survey(survey: survey)
+  tab.resize(each(320, 390, 780), 800)
+  for screen in ["Haul sheet", "Envelopes"] {
+    tab.click(screen)
+    expect not tab.overflows_horizontally(css("html"))
+      and not tab.overflows_horizontally(css(".fish-table"))
+    for text in ["999.9", "999999999", "confirmed long, struck out"] {
+      expect not tab.overflows_horizontally(css(".fish-table td", text: text))
+    }
+
+    expect tab.is_visible("–")
+      and tab.is_visible("Correct fish 2")
+      and tab.is_visible("Restore fish 2")
+  }
 }
 
 test "random use never breaks the page, or leaves a survey that it can't read" {
