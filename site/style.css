@@ -94,6 +94,7 @@ h2 { font-size: 1.05rem }
 
 .panel table tr { --row-background: var(--card) }
 .panel table thead th { background: var(--card) }
+.panel .species-table :is(th, td) { white-space: normal }
 .panel small { color: var(--muted-foreground) }
 
 .panel {

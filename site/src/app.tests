@@ -50,6 +50,12 @@ test "on a phone, all of a fish and its buttons show without scrolling sideways"
   }
 }
 
+test "on a tablet, the protocol's columns leave room for its buttons" {
+  tab = open_tab("/?screen=protocol")
+  tab.resize(800, 1000)
+  expect not tab.overflows_horizontally(css(".species-table"))
+}
+
 test "random use never breaks the page, or leaves a survey that it can't read" {
   set_time_limit(6m)
   tab = open_survey(survey: mixed_survey())
