@@ -2,14 +2,14 @@
 // taken on the page, and also made directly to a survey that the saved one then has to equal.
 import random { Rng }
 import test_tabs { BrowserTab, css, open_tab, wait }
-import ./deck { NoLocks, measure, open_sheet, open_survey, saved_survey, weigh }
+import ./deck { NoLocks, measure, measure_length, open_sheet, open_survey, saved_survey, weigh }
 import ./rules/haul { Haul }
-import ./rules/plausibility { doubt_about }
+import ./rules/plausibility { doubt_about, doubt_about_weight }
 import ./rules/recording {
-  Reading, answer_ear_bone, awaiting_ear_bone, correct, record, set_struck,
+  Reading, answer_ear_bone, answer_weight, awaiting_ear_bone, correct, record, set_struck,
 }
 import ./rules/sheet { Grade, Sheet }
-import ./rules/species { Species }
+import ./rules/species { Species, Weighing }
 import ./rules/survey { Survey }
 import ./rules/units { Measurement }
 import ./rules/varied { all_sheets, pick, varied_measurement, varied_survey }
@@ -66,6 +66,10 @@ fn Desk.take_step(self, step: Step, edit survey: Survey, edit rng: Rng) {
 
 fn Desk.answer_requests(self, edit survey: Survey, edit rng: Rng) {
   while awaiting_ear_bone(survey, @sheet) is some(position) {
+    if survey.log.all[position].is_weight_due() {
+      @answer_for_weight(position, edit survey, edit rng)
+    }
+
     envelope = if rng.chance(0.5) { survey.log.next_envelope() } else { none }
     @tab.click(css(if envelope is none { ".question button:not(.yes)" } else { ".question .yes" }))
     answer_ear_bone(edit survey, position, envelope)
@@ -73,11 +77,36 @@ fn Desk.answer_requests(self, edit survey: Survey, edit rng: Rng) {
   }
 }
 
+fn Desk.answer_for_weight(self, position: Size, edit survey: Survey, edit rng: Rng) {
+  weight = if rng.chance(0.7) { varied_measurement(edit rng).weight } else { none }
+  measurement = Measurement { ..survey.log.all[position].measurement, weight }
+  is_confirmed = doubt_about_weight(measurement, survey.species[@sheet.species]) is not none
+  @tab.click(if weight is none { "Can't weigh it" } else { "Weigh it" })
+  if weight is not none {
+    @tab.type("Its weight (g)", typed_weight(measurement))
+    @tab.press("enter")
+  }
+
+  if is_confirmed { @tab.press("y") }
+  answer_weight(edit survey, position, weight, is_confirmed)
+  wait(2s)
+}
+
+fn Desk.weighs_all(self, survey: Survey) -> Bool {
+  survey.species[@sheet.species].weighing == :every_fish
+}
+
 fn Desk.add_fish(self, edit survey: Survey, edit rng: Rng) {
-  measurement = varied_measurement(edit rng)
+  var measurement = varied_measurement(edit rng)
+  if not @weighs_all(survey) { measurement.weight = none }
   is_confirmed = doubt_about(measurement, survey.species[@sheet.species]) is not none
   @tab.click(css(".segmented button", text: @grade.label))
-  measure(@tab, "{measurement.length}", typed_weight(measurement))
+  if measurement.weight is some(weight) {
+    measure(@tab, "{measurement.length}", "{weight}")
+  } else {
+    measure_length(@tab, "{measurement.length}")
+  }
+
   if is_confirmed { @tab.click("Confirm as entered") }
   record(edit survey, @sheet, Reading { grade: @grade, measurement, is_confirmed })
 }
@@ -105,11 +134,17 @@ fn Desk.correct_fish(self, edit survey: Survey, edit rng: Rng) {
     @tab.type("Envelope number", envelope.map(it => "{it}") else "")
   }
 
-  if fish.confirmed is none {
+  is_unweighed = fish.measurement.weight is none
+  if fish.confirmed is none or is_unweighed {
     reading.measurement = varied_measurement(edit rng)
+    if fish.confirmed is not none { reading.measurement.length = fish.measurement.length }
+    if (is_unweighed or not @weighs_all(survey)) and rng.chance(0.4) {
+      reading.measurement.weight = none
+    }
+
     reading.is_confirmed =
       doubt_about(reading.measurement, survey.species[@sheet.species]) is not none
-    @tab.type("Length in cm", "{reading.measurement.length}")
+    if fish.confirmed is none { @tab.type("Length in cm", "{reading.measurement.length}") }
     @tab.type("Weight in g", typed_weight(reading.measurement))
   }
 
@@ -158,10 +193,16 @@ fn Desk.edit_haul(self, edit survey: Survey, edit rng: Rng) {
 }
 
 fn Desk.edit_species(self, edit survey: Survey, edit rng: Rng) {
-  species = Species { ..survey.species[@sheet.species], tolerance: 5 + rng.below(50) }
+  species = Species {
+    ..survey.species[@sheet.species],
+    tolerance: 5 + rng.below(50),
+    weighing: pick(edit rng, Weighing.all),
+  }
+
   @tab.click("Protocol")
   @tab.click("Edit {species.name}")
   @tab.type("Query a weight off by more than (%)", "{species.tolerance}")
+  @tab.type("Weigh", species.weighing.label)
   @tab.click("Save species")
   @tab.click("Haul sheet")
   _ = survey.save_species(@sheet.species, species)

@@ -82,11 +82,13 @@ fn ear_bones_in(span: Span, survey: Survey, sheet: Sheet) -> Int {
   fish.count(it => envelope_of(it) != "" and span.from <= it.measurement.length <= span.to)
 }
 
-// The latest fish that's waiting is asked about, and is wanted only while its class is short.
+// The latest fish that's waiting is asked about, for its weight first if that's still to come. Its
+// ear bone is wanted only while its class is short.
 fn questions_on(survey: Survey, sheet: Sheet) -> List<Text> {
   fish = survey.log.all.last_where(
     it => it.sheet == sheet and it.ear_bone == :due and not it.is_struck
   ) else return []
+  if fish.measurement.weight is none and fish.excuse is none { return ["Weigh this fish"] }
   spans_on(survey, sheet)
     .filter(span => span.from <= fish.measurement.length <= span.to)
     .map(span => if ear_bones_in(span, survey, sheet) < 2 {

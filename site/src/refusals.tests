@@ -1,6 +1,7 @@
 import test_tabs { BrowserTab, css, open_blank_tab }
 import ./deck { Listener, measure, open_survey, press_all, saved_survey }
-import ./rules/fixtures { sorted_survey }
+import ./rules/fish { Fish }
+import ./rules/fixtures { sorted_survey, unweighed_fish }
 import ./rules/survey { Survey }
 import ./state/chime { Speaker }
 
@@ -10,6 +11,7 @@ with test_tabs, Speaker = Listener {}
 table Field          | label: Str                 | least: Str | most: Str   | beyond: Str {
   length             | "Length (cm)"              | "0.1"      | "999.9"     | "1000 30.55"
   weight             | "Weight (g)"               | "0.1"      | "2000000"   | "2000000.1 280.55"
+  asked_weight       | "Its weight (g)"           | "0.1"      | "2000000"   | "2000000.1 280.55"
   basket             | "Small basket weight (kg)" | "0.001"    | "100000"    | "100000.001 4.0005 1,000"
   envelope           | "Envelope"                 | "1"        | "999999999" | "1000000000 7.5"
   corrected_length   | "Length in cm"             | "0.1"      | "999.9"     | "1000 30.55"
@@ -18,18 +20,24 @@ table Field          | label: Str                 | least: Str | most: Str   | b
 }
 
 table range_of(field: Field) -> Str {
-  :length or :corrected_length     => "from 0.1 to 999.9 cm with one decimal at most"
-  :weight or :corrected_weight     => "from 0.1 to 2,000,000 g with one decimal at most"
-  :basket                          => "from 0.001 to 100,000 kg with three decimals at most"
-  :envelope or :corrected_envelope => "a whole number from 1 to 999,999,999"
+  :length or :corrected_length                  => "from 0.1 to 999.9 cm with one decimal at most"
+  :weight or :asked_weight or :corrected_weight => "from 0.1 to 2,000,000 g with one decimal at most"
+  :basket                                       => "from 0.001 to 100,000 kg with three decimals at most"
+  :envelope or :corrected_envelope              => "a whole number from 1 to 999,999,999"
 }
 
 // Any other field of its form holds a sound figure.
 fn open_field(field: Field) -> BrowserTab {
-  tab = open_survey(survey: sorted_survey())
+  var survey = sorted_survey()
+  if field == :asked_weight {
+    survey.add_fish(Fish { ..unweighed_fish(30), ear_bone: :due })
+  }
+
+  tab = open_survey(survey: survey)
   match field {
     :length => tab.type("Weight (g)", "270")
     :weight => tab.type("Length (cm)", "30")
+    :asked_weight => tab.click("Weigh it")
     :basket => tab.click("Weigh baskets")
     :envelope => measure(tab, "25", "160")
     else => tab.click("Correct fish 5")
@@ -49,7 +57,7 @@ fn saved_figure(survey: Survey, field: Field) -> Text {
   fish = survey.log.all[survey.log.all.size - 1]
   match field {
     :length | :corrected_length => "{fish.measurement.length}"
-    :weight | :corrected_weight => "{fish.measurement.weight else 0}"
+    :weight | :asked_weight | :corrected_weight => "{fish.measurement.weight else 0}"
     :basket => "{survey.baskets[survey.baskets.size - 1].weight}"
     :envelope | :corrected_envelope => "{fish.envelope() else 0}"
   }
@@ -90,7 +98,7 @@ test "a blank is refused, except at the board and as a correction's envelope" {
   field = each(Field.all)
   tab = open_field(field)
   submit(tab, field, "")
-  if field is :length | :weight | :corrected_envelope {
+  if field is :length | :weight | :asked_weight | :corrected_envelope {
     expect refusals_heard() == 0 and tab.count(css(".field-error")) == 0
   } else {
     expect refusals_heard() == 1 and tab.has_text(css(".field-error"), range_of(field))
@@ -119,6 +127,7 @@ test "two refused figures chime once, and each keeps its message until it's chan
 test "a figure that's submitted by its button is refused in the same way" {
   (field, button) = each(
     (Field.length, "Record fish"),
+    (:asked_weight, "Save weight"),
     (:basket, "Add small basket"),
     (:envelope, "It's in the envelope"),
     (:corrected_envelope, "Save fish"),

@@ -1,4 +1,5 @@
 import ./fixtures { a_basket, a_fish, first_sheet }
+import ./units { Weight }
 import ./sheet { HaulId, SpeciesId }
 
 fn figures(found: Estimate) -> List<Text> {
@@ -61,4 +62,15 @@ test "a grade with no sample basket doesn't borrow another grade's rate" {
 test "an empty sheet has no figures" {
   found = estimate([], [], first_sheet, :one_cm)
   expect found.samples.is_empty() and found.total() == 0 and found.mean_length() is none
+}
+
+test "whichever fish have weights, and whatever those are, the estimate is the same" (
+  weights: [Weight?; 5],
+) {
+  var reweighed = sorted_fish()
+  for at, weight in weights { reweighed[at].measurement.weight = weight }
+  before = estimate(sorted_baskets(), sorted_fish(), first_sheet, :one_cm)
+  after = estimate(sorted_baskets(), reweighed, first_sheet, :one_cm)
+  expect (after.classes, after.total(), after.mean_length())
+    == (before.classes, before.total(), before.mean_length())
 }

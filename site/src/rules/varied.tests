@@ -7,7 +7,7 @@ import ./haul { Haul }
 import ./length_class { ClassWidth }
 import ./plausibility { Doubt }
 import ./sheet { Grade, Sheet }
-import ./species { Species, TargetScope }
+import ./species { Species, TargetScope, Weighing }
 import ./survey { Survey }
 import ./units { Centimeters, Grams, Kilograms, Measurement }
 
@@ -17,7 +17,14 @@ pub fn varied_survey(seed: Int) -> Survey {
   for name in ["Cubefish", "Dab"] {
     class_width = pick(edit rng, ClassWidth.all)
     target_scope = pick(edit rng, TargetScope.all)
-    _ = survey.save_species(none, Species { ..cubefish(), name, class_width, target_scope })
+    weighing = pick(edit rng, Weighing.all)
+    _ = survey.save_species(none, Species {
+      ..cubefish(),
+      name,
+      class_width,
+      target_scope,
+      weighing,
+    })
   }
 
   for number in [8, 5] { _ = survey.save_haul(none, Haul { number }) }
@@ -46,6 +53,7 @@ fn varied_fish(edit rng: Rng, sheet: Sheet, envelope: Envelope) -> Fish {
     confirmed: if rng.chance(0.5) { pick(edit rng, Doubt.all) } else { none },
     ear_bone: pick(edit rng, [EarBone.not_needed, :due, :collected(envelope), :missed, :moved]),
     is_struck: rng.chance(0.25),
+    excuse: if rng.chance(0.2) { :cannot_weigh } else { none },
   }
 }
 
