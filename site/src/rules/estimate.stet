@@ -94,6 +94,66 @@ fn share_of(sample: Sample, measured: Size) -> Share {
   Share { grade: sample.grade, measured, estimated: sample.scale(measured) }
 }
 
+// The two lists have the same fish, whatever their weights, flags and ear bones.
+pub spec fn are_counted_alike(before: [Fish], after: [Fish]) -> Bool {
+  before.size == after.size and every at, was in before {
+    (after[at].sheet, after[at].grade, after[at].measurement.length, after[at].is_struck)
+      == (was.sheet, was.grade, was.measurement.length, was.is_struck)
+  }
+}
+
+// Giving or clearing a weight changes no grade's estimate for any class.
+pub proof fn weights_change_no_share(
+  baskets: [Basket],
+  before: [Fish],
+  after: [Fish],
+  sheet: Sheet,
+  grade: Grade,
+  width: ClassWidth,
+  class: LengthClass,
+) {
+  require are_counted_alike(before, after)
+
+  claim estimated_in(class, sample_of(baskets, before, sheet, grade), width)
+    == estimated_in(class, sample_of(baskets, after, sheet, grade), width)
+  claim sample_of(baskets, before, sheet, grade).total()
+    == sample_of(baskets, after, sheet, grade).total()
+}
+
+// Nor does it change the total.
+pub proof fn weights_change_no_total(
+  baskets: [Basket],
+  before: [Fish],
+  after: [Fish],
+  sheet: Sheet,
+  width: ClassWidth,
+) {
+  require are_counted_alike(before, after)
+
+  claim estimate(baskets, before, sheet, width).total()
+    == estimate(baskets, after, sheet, width).total()
+
+  proof the_total_is_over_every_grade(baskets, before, sheet, width)
+  proof the_total_is_over_every_grade(baskets, after, sheet, width)
+  proof weights_change_no_share(baskets, before, after, sheet, :unsorted, width, 0)
+  proof weights_change_no_share(baskets, before, after, sheet, :small, width, 0)
+  proof weights_change_no_share(baskets, before, after, sheet, :large, width, 0)
+}
+
+proof fn the_total_is_over_every_grade(
+  baskets: [Basket],
+  all_fish: [Fish],
+  sheet: Sheet,
+  width: ClassWidth,
+) {
+  claim estimate(baskets, all_fish, sheet, width).total()
+    == Grade.all.sum(grade => sample_of(baskets, all_fish, sheet, grade).total())
+}
+
+spec fn estimated_in(class: Int, sample: Sample, width: ClassWidth) -> Estimated {
+  sample.scale(sample.measurements.count(it => is_within(it.length, class, width)))
+}
+
 pub fn Estimate.total(self) -> Estimated {
   // The grades are added up after they're scaled, and are never pooled first.
   claim result == @samples.sum(sample => sample.scale(sample.measurements.size))

@@ -1,5 +1,6 @@
 // What happens at the measuring board: a fish is recorded or queried, its ear bone is asked for,
 // and a mistake is put right.
+import ./estimate { are_counted_alike }
 import ./fish { EarBone, Envelope, Fish }
 import ./fish_log { LogRefusal, is_anothers }
 import ./plausibility { Doubt, doubt_about, doubt_about_weight }
@@ -136,6 +137,12 @@ pub fn correct(edit survey: Survey, position: Size, reading: Reading, envelope: 
       == ear_bone_with_no_envelope(old survey, old survey.log.all[position], reading.measurement)
   }
 
+  // A correction that leaves the grade and the length alone changes no estimate.
+  claim if old survey.log.all.get(position) is some(was)
+      and (reading.grade, reading.measurement.length) == (was.grade, was.measurement.length) {
+    are_counted_alike(old survey.log.all, survey.log.all)
+  }
+
   before = fish_at(survey, position)
   var fish = Fish { ..before, grade: reading.grade }
   if reading.measurement != before.measurement {
@@ -206,7 +213,8 @@ pub fn answer_weight(edit survey: Survey, position: Size, weight: Weight?, is_co
     }
   }
 
-  // She isn't asked again.
+  // No estimate changes, and she isn't asked again.
+  claim are_counted_alike(before, survey.log.all)
   claim if succeeds { not survey.log.all[position].is_weight_due() }
 
   fish = fish_at(survey, position)

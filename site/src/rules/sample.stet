@@ -126,7 +126,12 @@ pub fn Sample.gap(self, species: Species) -> Gap? {
   }
 
   // With every fish weighed, nothing is allowed for a guess.
-  claim if @measurements.all(it => it.weight is not none) { guessed_tenths == 0 }
+  claim if @sampled > 0
+      and not @measurements.is_empty()
+      and @measurements.all(it => it.weight is not none) {
+    (result == :fish_too_light) == (fish_tenths < 9 * basket_grams)
+      and (result == :fish_too_heavy) == (fish_tenths > 11 * basket_grams)
+  }
 
   if @sampled <= 0 { return :no_sample_basket }
   if @count() == 0 { return :no_fish }

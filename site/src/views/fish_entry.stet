@@ -18,13 +18,19 @@ pub view FishEntry(sheet: Sheet, species: Species, grade: Grade, edit entry: Dra
   live latest = store.survey.log.all.find_last_where(fish => fish.counts_on(sheet))
   live awaited = awaiting_ear_bone(store.survey, sheet)
   live is_held_up = @awaited is not none
-  live to_weigh: Size? = if @awaited is some(at) and store.survey.log.all[at].is_weight_due() { at } else { none }
+  live to_weigh: Size? = if @awaited is some(at) and store.survey.log.all[at].is_weight_due() {
+    at
+  } else {
+    none
+  }
+
   live needs_weight = species.weighing == :every_fish
   live refused = refusals()
 
   var announced = @to_weigh
 
-  // Correcting or restoring a fish can raise the question too. One that was waiting is silent, since a browser allows no sound just after a reload.
+  // Correcting or restoring a fish can raise the question too. One that was waiting is silent,
+  // since a browser allows no sound just after a reload.
   task announce_weighing {
     restart on @to_weigh
 
@@ -32,7 +38,8 @@ pub view FishEntry(sheet: Sheet, species: Species, grade: Grade, edit entry: Dra
     @announced = @to_weigh
   }
 
-  // Another tab can change the protocol. A weight mustn't then be recorded from a field that's gone.
+  // Another tab can change the protocol. A weight mustn't then be recorded from a field that's
+  // gone.
   task follow_protocol {
     restart on @needs_weight
 
@@ -50,7 +57,11 @@ pub view FishEntry(sheet: Sheet, species: Species, grade: Grade, edit entry: Dra
   fn record(is_confirmed: Bool) {
     if not lacking_in(@entry, @needs_weight).is_empty() { return ask_for_rest() }
     entered = @entry.value() else panic("its figures have been checked")
-    store.record(sheet, Reading { grade, measurement: entered, is_confirmed }) catch Queried(query) {
+    store.record(sheet, Reading {
+      grade,
+      measurement: entered,
+      is_confirmed,
+    }) catch Queried(query) {
       leaving.begin_query(QueriedFish { measurement: entered, doubt: query.doubt })
       chime.play(:query)
       return
@@ -79,7 +90,13 @@ pub view FishEntry(sheet: Sheet, species: Species, grade: Grade, edit entry: Dra
   }
 
   // Typing ends a query, so that what's confirmed is always what was queried.
-  <form class="entry" class.lengths-only={not @needs_weight} novalidate on.submit={record(false)} on.input={leaving.end_query()}>
+  <form
+    class="entry"
+    class.lengths-only={not @needs_weight}
+    novalidate
+    on.submit={record(false)}
+    on.input={leaving.end_query()}
+  >
     <FigureField figure={:length} refused={@refused}>
       <label>
         "Length (cm)"

@@ -34,14 +34,18 @@ pub view FishTable(
   var correcting: Size? = none
 
   live rows = positions.filter_map(position => row_for(store.survey, position))
-  live all_columns = columns + [column("notes", "Notes", cell_class: "wrap"), actions_column("Actions", width: 96)]
+  live all_columns =
+    columns + [column("notes", "Notes", cell_class: "wrap"), actions_column("Actions", width: 96)]
   live table =
     data_table.table(@rows, row => "{row.number}", @all_columns, default_sort: default_sort)
 
   <DataTable table={@table} label={label} empty={empty} class="fish-table">
     view cell(row, field) {
       // A phone's card leaves out a cell that has nothing in it.
-      if (field == "envelope" and row.envelope is none) or (field == "notes" and row.notes.is_empty()) { return }
+      if (field == "envelope" and row.envelope is none)
+          or (field == "notes" and row.notes.is_empty()) {
+        return
+      }
       <span class="cell" class.struck={row.is_struck and field is not "notes" | "actions"}>
         match field {
           "number" => "{row.number}"

@@ -1,4 +1,5 @@
-// A new fish or a weight that's under query isn't saved yet, and goes when its board does. So every control that changes the step, species, haul or screen comes through here.
+// A new fish or a weight that's under query isn't saved yet, and goes when its board does. So every
+// control that changes the step, species, haul or screen comes through here.
 import router
 import widgets/dialog
 import ../rules/plausibility { Doubt }
@@ -47,7 +48,12 @@ pub fn may_leave() -> Bool {
   )
 
   // The dialog would give the focus back to the control that she pressed, where Y does nothing.
-  if is_leaving { (@queried, @queried_weight) = (none, none) } else { Window.focus_match(".question", 0) }
+  if is_leaving {
+    (@queried, @queried_weight) = (none, none)
+  } else {
+    Window.focus_match(".question", 0)
+  }
+
   is_leaving
 }
 
