@@ -14,26 +14,28 @@ It's written in Stet, whose pages are experimental, and it has only been tried i
 Choose **Start your own survey**, check the species under **Protocol**, and add a haul. Then, for each species:
 
 1. **Weigh baskets.** Enter every basket as unsorted, small or large, and tick those that you'll measure. A grade's first basket is ticked for you.
-2. **Measure fish.** Type a length, Enter, a weight, Enter. The page chimes and stops you if it doubts the fish or wants its ear bone. Answer with Y or N, in either case, from anywhere in the question. A held key answers once. Typing on doesn't answer, with Enter or with Tab, so a fast typist can't skip a question.
+2. **Measure fish.** Type a length, Enter, a weight, Enter, or [just the length](#lengths-only). The page chimes and stops you if it doubts the fish or wants its ear bone. Answer with Y or N, in either case, from anywhere in the question. A held key answers once. Typing on doesn't answer, with Enter or with Tab, so a fast typist can't skip a question.
 3. **Scale up.** Read the numbers by size, with the working for each grade.
 
 A length, a weight, a basket weight or an envelope number that's refused sounds a third chime, in a correction too. Its field says what it accepts, or whose envelope that is, until you change the entry. Enter on an empty length or weight at the board only moves on.
 
-While a new fish is queried, the page asks before a change of step, species, haul or screen drops it. Staying leaves the query as it was, and leaving records nothing. Remove haul and Remove species ask too, and name what will go.
+While a new fish or a weight is queried at the board, the page asks before a change of step, species, haul or screen drops it. Staying leaves the query as it was, and leaving records nothing. Remove haul and Remove species ask too, and name what will go.
 
 A fish that's entered again can take over its struck-out entry's envelope. Give that number at the request or in a correction, and press **Move it to this fish**, which neither Y nor Enter in the field does. The old entry is then noted "envelope moved". Restoring it takes nothing back, and asks for no ear bone. Older versions of this page can't read a survey that has such a note.
 
-**Envelopes** lists the voyage's ear bones. **Files** has CSV files and backups. The survey is kept only in this browser, which has room for about 34,000 fish, so back it up after each haul. If a save fails, the page says so, and the browser asks before it's closed. After one visit over https or on localhost, the page opens without a network.
+**Envelopes** lists the voyage's ear bones. There and in the record, a phone shows each fish as a card. **Files** has CSV files and backups. The survey is kept only in this browser, which has room for about 34,000 fish, so back it up after each haul. If a save fails, the page says so, and the browser asks before it's closed. After one visit over https or on localhost, the page opens without a network.
 
 ### Lengths only
 
 Under **Protocol**, each species' **Weigh** is "every fish" or "only aged fish". It starts as "every fish", in old surveys and backups too, and changing it alters no recorded fish.
 
 - **At the board,** under "only aged fish", a length and Enter records the fish with no weight. An unweighed fish that's under its species' limit, 5 cm to start with, is queried as short. Long wins if both apply.
-- **A fish that's asked for its ear bone and has no weight is asked for that first,** with a chime, under either setting. Y opens a field for it, and N leaves the fish unweighed. Typing on answers nothing and fills no field. A heavy or light weight is queried, and is asked for again unless it's confirmed. The question waits through a reload or a change of screen.
+- **A fish that's asked for its ear bone and has no weight is asked for that first,** with a chime, under either setting. Y opens a field for it, where Enter or Y saves it, and N leaves the fish unweighed. Typing on answers nothing and fills no field. A heavy or light weight is queried, and is asked for again unless it's confirmed. The question waits through a reload or a change of screen.
 - **A correction** may add a weight or leave it blank, and may clear one only under "only aged fish". Adding or clearing one is a changed measurement. A fish that was confirmed long or short with no weight may be given one, once. Only that weight is queried, and the fish keeps its length and its flag.
 - **An unweighed fish is scaled like any other.** Against the sample baskets it counts at the typical weight for its length, and the page then says "about", and how many were unweighed. The warning comes when fish and baskets differ by more than a tenth of the baskets' weight plus a tenth of the guessed part.
 - **A guess is never given as a fish's own weight.** The record and Envelopes show a dash, the fish file has a blank, and the weight chart leaves the fish out.
+
+Older versions of this page can't read a survey that has an unweighed fish or one that was confirmed short, and they forget the two settings.
 
 ### One tab at a time
 
@@ -47,26 +49,29 @@ These are proved for the code in site/src/rules, for every call that returns.
 
 - **Each fish falls in exactly one length class.** A class holds the lengths from its lower bound up to the next one's, and a tally loses no fish and counts none twice.
 - **Each envelope number belongs to one fish,** across the whole survey. A fish gives its number up only when that's corrected, or is moved from it while it's struck out, and never just by being struck out. The number that's suggested is free at the time. A saved list of fish that shares a number isn't loaded.
-- **Large and small fish are scaled separately,** in the estimate that the page and the CSV file are given. A grade's estimate for a class is its measured fish × the weight caught ÷ the weight sampled, to the nearest tenth, and the total adds up the grades after scaling each. Nothing in another grade, haul or species changes that. Every basket counts, and so does every fish that isn't struck out, however odd. If a grade has a sample basket, its estimate is never less than the fish that were measured. One that can't be scaled, or whose fish weigh over 10% more or less than their baskets, is flagged.
-- **A confirmed odd measurement stays in the record as entered.** No change to a survey alters its length, its weight or its flag, and none shortens the list of fish. Starting a new survey or opening a backup replaces the whole record.
-- **A doubtful fish is recorded only once it's confirmed,** and so is a doubtful correction. It's doubtful if it's longer than its species' limit, or if its weight is further from the typical one than both the tolerance and one gram. Working out the typical weight, a × length^b, is only tested.
+- **Large and small fish are scaled separately,** in the estimate that the page and the CSV file are given. A grade's estimate for a class is its measured fish × the weight caught ÷ the weight sampled, to the nearest tenth, and the total adds up the grades after scaling each. Nothing in another grade, haul or species changes that. Every basket counts, and so does every fish that isn't struck out, however odd. If a grade has a sample basket, its estimate is never less than the fish that were measured. One that can't be scaled is flagged, and so is one whose fish and baskets differ by over a tenth of the baskets' weight plus a tenth of what's guessed for its unweighed fish.
+- **Giving or clearing a weight changes no estimate,** in any grade and class or in the total. An unweighed fish also counts toward the ear bone targets as any other does.
+- **A saved weight is the one that the change was given.** Recording, correcting and answering for a weight each save just what's passed to them, or none, and no other change touches a weight. That the page passes what she typed, and shows and exports only that, is only tested.
+- **A confirmed odd measurement stays in the record as entered.** No change to a survey alters its length or its flag, or alters or clears its weight, and none shortens the list of fish. If it has no weight, it can gain one. Starting a new survey or opening a backup replaces the whole record.
+- **A doubtful fish is recorded only once it's confirmed,** and so is a doubtful correction or weight. It's doubtful if it's longer than its species' limit, if it's unweighed and under the lower limit, or if its weight is further from the typical one than both the tolerance and one gram. Of a fish that's confirmed already, only the weight is doubted. Working out the typical weight, a × length^b, is only tested.
 - **A new fish's ear bone is asked for exactly when its class is short of the target.** So is that of a fish whose length or weight is corrected, unless it has been collected, missed or moved already. Those that were missed or struck out don't count toward the target, and the tally counts in the same way. A request that's answered with no envelope counts as missed only if its class is still short.
 - **The text that's saved reads back as the same survey,** and so does a backup that's opened. That no sound backup is turned away is only tested.
 - **Each change alters only what this table says.** It's refused only for the reasons given, or because what it needs has gone, and it then changes nothing.
 
 | Change | It alters | It's refused if |
 |-|-|-|
-| Recording a fish | The list of fish, by adding it as entered | It's doubtful and unconfirmed |
+| Recording a fish | The list of fish, by adding it as entered | It's doubtful and unconfirmed, or has no weight under "every fish" |
+| Answering for a weight | That fish's weight, and its flag if it had none, or else that it can't be weighed | None is due, or it's doubtful and unconfirmed |
 | Answering for an ear bone | That fish's ear bone | None is due, or the envelope is another's |
 | Striking out or restoring | Whether that fish is struck out | |
-| Correcting | That fish's grade, measurement and ear bone, and its flag if the measurement is new | The envelope is another's, or the measurement changes from a confirmed one or to an unconfirmed doubtful one |
+| Correcting | That fish's grade, measurement and ear bone, and its flag if it had none and the measurement is new | The envelope is another's, a confirmed measurement changes other than by gaining a weight, the new one is doubtful and unconfirmed, or a weight is cleared under "every fish" |
 | Moving an envelope | What that answer or correction does, and the old entry's ear bone, which becomes "moved" | The envelope isn't another fish's that's struck out, or the answer or correction would be refused for any other reason |
 | Adding, ticking or removing a basket | That one basket, or just its tick | |
 | Saving a haul or a species | That haul or species | Its number or name is another's |
 | Removing a haul or a species | That haul or species | It has a basket or a fish |
 | Renaming the survey | Its name | |
 
-The claims in site/src/app.stet cover every screen. None can add or alter a fish except by the table's first five changes, and none can have the survey replaced except after a yes, or from the dialog for a new survey. Every other save goes through one function, which can't shorten the list of fish or alter a confirmed measurement. None removes a haul or a species except after a yes, and none changes the step, the species or the haul without calling the function that asks about a queried fish. They don't say that the yes was to the right question, or which of the dialog's buttons erases, and they cover Stet's `Storage` but not the browser's own API.
+The claims in site/src/app.stet cover every screen. None can add or alter a fish except by the table's first six changes, and none can have the survey replaced except after a yes, or from the dialog for a new survey. Every other save goes through one function, which can't shorten the list of fish or alter a confirmed figure. None removes a haul or a species except after a yes, and none changes the step, the species or the haul without calling the function that asks about a queried fish. They don't say that the yes was to the right question, or which of the dialog's buttons erases, and they cover Stet's `Storage` but not the browser's own API.
 
 ### Checked as it runs
 
@@ -80,6 +85,7 @@ The proofs stop at the rules' answers.
 - **That only one tab has its turn.** tabs.tests opens, closes and reloads tabs at random. test/tabs.mjs has Chromium leave the page, come back, crash, and open it over plain http.
 - **All that the page draws, and the CSV files.** That includes a class's sum over its grades, the mean length and the hourly rate. Tests read them back for examples that were worked out by hand. figures.tests and rules/reports.tests also compare random surveys' tables and figures with rules/by_hand.tests, a slow version that shares none of their arithmetic.
 - **That a refused figure chimes, and that a queried fish is asked about.** refusals.tests tries every field for a figure. leaving.tests presses every link and button that has text while a fish is queried, which is also all that covers a change of screen.
+- **That the weight is asked for before the ear bone,** with a chime, and that typing on fills no field, in views/weight_request.tests.
 - **That only its button moves an envelope,** in moving.tests.
 - **The rest:** which reason a refusal gives, what a question says and which keys answer it, the grade at the board, the hints, the order of hauls and species, and the browser's storage.
 
@@ -89,8 +95,10 @@ Nobody has listened to the chimes, and the printout has only been seen on a scre
 
 - The six starting species have rough North Sea figures that come from no cited source. A real survey has to check them.
 - Light fish and overlong fish are queried, as well as heavy ones. A query names all that's odd about a fish, though one that's too long is flagged only as long. It may name a likely slip, but never applies it.
+- The weight question has the ear bone's chime, which sounds again for the request that follows. It also sounds when a correction or a restoring raises the question, but not for one that was waiting through a reload or a change of screen.
+- After "Can't weigh it", that fish is never asked for its weight again, though a correction can give it one. Any other fish whose weight is cleared is asked for it, if its ear bone is due. The weight is asked for even if the class has filled meanwhile.
 - A blank basket weight chimes, as any refused figure does. A haul's details and a species' protocol don't, since they aren't typed with an eye on a fish.
-- New haul asks about a queried fish when it's pressed, and not when the haul is saved. The browser's own Back and reload drop a queried fish unasked. Nothing asks about a half-typed fish, and Escape closes a half-filled dialog.
+- New haul asks about a queried fish when it's pressed, and not when the haul is saved. The browser's own Back and reload drop a queried fish or weight unasked. Nothing asks about a half-typed fish, and Escape closes a half-filled dialog.
 - A mistaken fish is struck out, as on paper. It counts toward nothing, but stays in the record and keeps its envelope unless that's moved. Striking out is also the only way to withdraw a confirmed measurement.
 - Correcting a fish's envelope number frees the old number, and clearing it marks the ear bone as missed. A fish whose envelope was moved keeps that note through corrections, until it's given a number.
 - Where two tabs can work at once, a correction's query is withdrawn if another tab changes that fish's measurement, grade or envelope. Once a tab has replaced the survey, every tab drops its open forms and starts at the latest haul, and Undo doesn't bring a basket back.
@@ -98,7 +106,7 @@ Nobody has listened to the chimes, and the printout has only been seen on a scre
 - A request for an ear bone stays open until it's answered. If its class reaches the target meanwhile, it says that the ear bone is no longer needed.
 - A target counts in each haul, or over the whole survey, as its species' protocol says. Small and large fish share it.
 - A grade with no sample basket or no measured fish is left out of the estimate, and the page says so. The CSV file gives it a blank estimate, in a row with no class if it has no fish. It never borrows another grade's rate.
-- Scaling uses the baskets' weights. The page warns if their fish weigh over 10% more or less, and so does the CSV file's `weights_disagree`.
+- Scaling uses the baskets' weights. The page warns if their fish weigh too much more or less, and so does the CSV file's `weights_disagree`. The guess for unweighed fish follows the protocol as it is now.
 
 ## The code
 

@@ -142,13 +142,17 @@ test "staying leaves a queried weight as it was" {
   expect saved_survey(tab).log.all.map(it => it.measurement) == [sized(30, 400)]
 }
 
-test "a held N declines the query, and doesn't also say that the fish can't be weighed" {
+test "a held N or a double click declines the query, and doesn't also say that it can't be weighed" {
   tab = open_request()
   press_all(tab, "y 4 0 0 enter")
   tab.key_down("n")
   for _ in 0..2 { tab.key_repeat("n") }
   tab.key_up("n")
   expect asks_for_weight(tab)
+
+  press_all(tab, "y 4 0 0 enter")
+  tab.double_click("Measure again")
+  expect asks(tab, "Weigh this fish")
 }
 
 test "a correction or a restoring that asks for an ear bone chimes and asks for the weight, under either setting" {
