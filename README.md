@@ -37,6 +37,17 @@ Under **Protocol**, each species' **Weigh** is "every fish" or "only aged fish".
 
 Older versions of this page can't read a survey that has an unweighed fish or one that was confirmed short, and they forget the two settings.
 
+### A pile of one length
+
+Under "only aged fish", type a length, a times sign and a count, as in 24.5*12. The sign is *, x, X or ×, with or without spaces, and the **×** button types it for a touch keypad.
+
+- **Enter records that many fish, or none.** They go into the grade at the board, numbered in a row, and each is then corrected or struck out by itself. The estimate is the same as if they'd been entered singly.
+- **A count is a whole number from 1 to 30.** Enter a bigger pile in parts. Any other count is refused, and so is any count under "every fish" or in a correction.
+- **A short or long length is queried once,** with its count. Y records and flags them all, and N or leaving records none.
+- **Its fish are asked for their weights and ear bones one at a time,** as if they'd been entered singly. Each waits in line until no request is open on its sheet, and is asked only if its class is still short then. So a missed ear bone is made up from the same pile, and once the class is full the rest aren't weighed. The line waits through a reload or a change of screen.
+
+Older versions of this page can't read a survey in which a fish is in line.
+
 ### One tab at a time
 
 The first tab that's opened works on the survey, and goes on working if it's reloaded. Any other shows a notice and **Work here**, which succeeds once the working tab has closed, left the page or crashed. It brings all that was saved.
