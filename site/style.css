@@ -22,6 +22,10 @@ body { background: var(--deck) }
 }
 
 .shell > header button { background: none }
+
+/* The survey's name gets only the room that the brand and the links leave. */
+.shell > header > .row { flex: 1 1 0; flex-wrap: nowrap; justify-content: end; min-inline-size: 2rem }
+.shell > header nav, .shell > header button { flex: none }
 .survey-name { max-inline-size: 20vw; overflow: hidden; text-overflow: ellipsis; white-space: nowrap }
 
 .shell > main {
@@ -132,6 +136,11 @@ h2 { font-size: 1.05rem }
   .shell nav a:is([aria-current], :hover) { background: #ffffff1f; color: white }
   .panel table :is(th, td) { block-size: 2.125rem; padding-block: 0.2rem }
   .panel .class-table td { block-size: 1.5rem; padding-block: 0.05rem }
+}
+
+/* On a tablet, the links give up their icons to leave some of the survey's name. */
+@media (48rem < width < 56rem) {
+  .shell > header nav svg { display: none }
 }
 
 /* A phone that's held sideways is too wide for cards. */

@@ -56,6 +56,25 @@ test "on a tablet, the protocol's columns leave room for its buttons" {
   expect not tab.overflows_horizontally(css(".species-table"))
 }
 
+test "nothing in the top bar overlaps or leaves the window, whatever its width and the survey's name" {
+  set_time_limit(120s)
+  var survey = small_survey()
+  survey.rename(each("A", "North Sea bottom trawl, first quarter", "W".repeat(200)))
+  tab = open_survey(survey: survey)
+  for width in [280, 320, 390, 600, 768, 769, 780, 820, 896, 900, 1024, 1280, 1920] {
+    tab.resize(width, 800)
+    parts = tab.bounding_boxes(css(".shell > header :is(.brand, a, .survey-name, button)"))
+    expect tab.is_visible(css(".survey-name")) == (width > 768)
+    for at, part in parts {
+      expect 0.0 <= part.x and part.x + part.width <= F64(width)
+      expect not parts[..at].any(other => other.overlaps(part))
+    }
+
+    // A part's box could also be too narrow for what's in it.
+    for part in [css(".brand"), css(".shell nav")] { expect not tab.overflows_horizontally(part) }
+  }
+}
+
 test "random use never breaks the page, or leaves a survey that it can't read" {
   set_time_limit(6m)
   tab = open_survey(survey: mixed_survey())
