@@ -13,6 +13,8 @@ pub type EarBone =
   | missed
   // The fish was struck out, and its envelope has gone to another entry, with the ear bone in it.
   | moved
+  // It's one of a pile, and whether its ear bone is wanted depends on the answers for those ahead.
+  | in_line
 
 pub type Excuse = | cannot_weigh
 

@@ -178,7 +178,7 @@ spec fn can_correct(survey: Survey, position: Size, reading: Reading, envelope: 
 // A corrected fish is asked for its ear bone only if that hasn't been tried for already.
 spec fn ear_bone_with_no_envelope(survey: Survey, was: Fish, measurement: Measurement) -> EarBone {
   if was.ear_bone == :moved { return :moved }
-  if was.ear_bone is not :due | :not_needed { return :missed }
+  if was.ear_bone is not :due | :not_needed | :in_line { return :missed }
   if measurement == was.measurement { return was.ear_bone }
 
   species = survey.species[was.sheet.species]

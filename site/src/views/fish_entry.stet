@@ -192,5 +192,6 @@ fn outcome(ear_bone: EarBone) -> Text {
     :collected(envelope) => "Its ear bone is in envelope {envelope}."
     :missed => "Its ear bone was missed."
     :moved => "Its envelope was moved to another fish."
+    :in_line => "Its ear bone may yet be wanted."
   }
 }
