@@ -5,6 +5,7 @@ import widgets/dialog
 import widgets/toasts
 import widgets/tooltips
 import ./rules/fish_log { FishLog }
+import ./rules/pile
 import ./rules/recording
 import ./rules/survey { Survey }
 import ./state/chime { BrowserSpeaker, Speaker }
@@ -26,7 +27,7 @@ const config = site.Config { base: "./", offline: site.Offline {} }
 with Speaker = BrowserSpeaker {}
 with Locks = BrowserLocks {}
 
-// No screen, now or later, reaches a fish except through the changes that recording proves.
+// No screen, now or later, reaches a fish except through the changes that recording and pile prove.
 claim never uses FishLog.add except [Survey.add_fish]
 claim never uses FishLog.replace except [Survey.replace_fish]
 claim never uses Survey.add_fish except [recording.record]
@@ -38,6 +39,7 @@ claim never uses Survey.replace_fish except [
   recording.set_struck,
   recording.answer_by_moving,
   recording.correct_by_moving,
+  pile.ask_next_in_line,
 ]
 
 // The record is erased only after a yes, or from the dialog that says what a new survey erases.

@@ -1,10 +1,10 @@
 // Small fish are sorted into piles by length, and a pile is entered by its count.
 import ./fish { Fish }
 import ./plausibility { doubt_about }
-import ./recording { Reading, record }
+import ./recording { Reading, awaiting_ear_bone, record }
 import ./sheet { Grade, Sheet }
 import ./survey { Survey, changes_only_fish }
-import ./targets { needs_ear_bone }
+import ./targets { ear_bone_counts, needs_ear_bone }
 import ./units { Length, Measurement }
 
 // It's kept small because a slip has to be struck out fish by fish.
@@ -58,4 +58,50 @@ pub fn record_pile(
   first = survey.log.all[survey.log.all.size - 1]
   next = if first.ear_bone == :due { Fish { ..first, ear_bone: :in_line } } else { first }
   for _ in 1..pile.count { survey.add_fish(next) }
+}
+
+// Once no request is open on this sheet, the fish in line are judged one by one, as new fish are,
+// until one's ear bone is wanted.
+pub fn ask_next_in_line(edit survey: Survey, sheet: Sheet) {
+  require survey.species.has(sheet.species)
+
+  spec before = old survey.log.all
+  claim succeeds and changes_only_fish(old survey, survey)
+  claim survey.log.all.size == before.size
+  claim every at, was in before { survey.log.all[at] == after_turn(at, was, old survey, sheet) }
+
+  if awaiting_ear_bone(survey, sheet) is not none { return }
+  species = survey.species[sheet.species]
+  collected = ear_bone_counts(survey.log.all, sheet, species)
+  for position in 0..survey.log.all.size {
+    fish = survey.log.all[position]
+    if not fish.counts_on(sheet) or fish.ear_bone != :in_line { continue }
+    if collected[species.class_width.class_of(fish.measurement.length)] < species.target {
+      return survey.replace_fish(position, Fish { ..fish, ear_bone: :due })
+    }
+
+    survey.replace_fish(position, Fish { ..fish, ear_bone: :not_needed })
+  }
+}
+
+spec fn is_in_line(fish: Fish, sheet: Sheet) -> Bool {
+  fish.sheet == sheet and fish.ear_bone == :in_line and not fish.is_struck
+}
+
+spec fn is_wanted(fish: Fish, survey: Survey, sheet: Sheet) -> Bool {
+  is_in_line(fish, sheet)
+    and needs_ear_bone(
+      fish.measurement.length,
+      survey.log.all,
+      sheet,
+      survey.species[sheet.species],
+    )
+}
+
+// A fish stays in line while a request is open, or one ahead of it is wanted.
+spec fn after_turn(position: Size, was: Fish, survey: Survey, sheet: Sheet) -> Fish {
+  is_held_up = awaiting_ear_bone(survey, sheet) is not none
+    or any ahead in 0..position { is_wanted(survey.log.all[ahead], survey, sheet) }
+  if is_held_up or not is_in_line(was, sheet) { return was }
+  Fish { ..was, ear_bone: if is_wanted(was, survey, sheet) { :due } else { :not_needed } }
 }

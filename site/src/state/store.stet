@@ -4,11 +4,13 @@ import storage
 import ../rules/basket { BasketId }
 import ../rules/example { example_survey }
 import ../rules/fish { Envelope }
+import ../rules/fish_log { LogRefusal }
 import ../rules/haul { Haul }
+import ../rules/pile
 import ../rules/recording { Reading }
 import ../rules/sheet { Grade, HaulId, Sheet, SpeciesId }
 import ../rules/species { Species }
-import ../rules/survey { Survey, SurveyName }
+import ../rules/survey { Survey, SurveyName, SurveyRefusal }
 import ../rules/units { BasketWeight, Weight }
 import ./turn
 
@@ -55,6 +57,17 @@ fn change<R: Owned, E>(make_change: pure fn(edit Survey) -> R fails E) -> R fail
   amend(make_change)
 }
 
+// A change to a fish may end its request, or put it back in line. The line then moves up in the
+// same save, so that a reload can't come between them.
+fn change_fish<E>(position: Size, make_change: pure fn(edit Survey) fails E)
+    fails E | SurveyRefusal | LogRefusal {
+  change((edit it) => {
+    make_change(edit it)
+    sheet = it.log.all[position].sheet
+    pile.ask_next_in_line(edit it, sheet)
+  })
+}
+
 fn amend<R: Owned, E>(make_change: pure fn(edit Survey) -> R fails E) -> R fails E {
   @slot.change((edit it) => it.amend(make_change))
 }
@@ -94,21 +107,24 @@ pub fn answer_weight(position: Size, weight: Weight?, is_confirmed: Bool) {
 }
 
 pub fn answer_ear_bone(position: Size, envelope: Envelope?) {
-  change((edit it) => recording.answer_ear_bone(edit it, position, envelope))
+  change_fish(position, (edit it) => recording.answer_ear_bone(edit it, position, envelope))
 }
 
 pub fn correct(position: Size, reading: Reading, envelope: Envelope?) {
-  change((edit it) => recording.correct(edit it, position, reading, envelope))
+  change_fish(position, (edit it) => recording.correct(edit it, position, reading, envelope))
 }
 
 pub fn answer_by_moving(position: Size, envelope: Envelope) {
-  change((edit it) => recording.answer_by_moving(edit it, position, envelope))
+  change_fish(position, (edit it) => recording.answer_by_moving(edit it, position, envelope))
 }
 
 pub fn correct_by_moving(position: Size, reading: Reading, envelope: Envelope) {
-  change((edit it) => recording.correct_by_moving(edit it, position, reading, envelope))
+  change_fish(
+    position,
+    (edit it) => recording.correct_by_moving(edit it, position, reading, envelope),
+  )
 }
 
 pub fn set_struck(position: Size, is_struck: Bool) {
-  change((edit it) => recording.set_struck(edit it, position, is_struck))
+  change_fish(position, (edit it) => recording.set_struck(edit it, position, is_struck))
 }
