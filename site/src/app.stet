@@ -30,7 +30,7 @@ with Locks = BrowserLocks {}
 // No screen, now or later, reaches a fish except through the changes that recording and pile prove.
 claim never uses FishLog.add except [Survey.add_fish]
 claim never uses FishLog.replace except [Survey.replace_fish]
-claim never uses Survey.add_fish except [recording.record]
+claim never uses Survey.add_fish except [recording.record, pile.record_pile]
 
 claim never uses Survey.replace_fish except [
   recording.correct,

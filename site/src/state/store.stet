@@ -6,7 +6,7 @@ import ../rules/example { example_survey }
 import ../rules/fish { Envelope }
 import ../rules/fish_log { LogRefusal }
 import ../rules/haul { Haul }
-import ../rules/pile
+import ../rules/pile { Pile }
 import ../rules/recording { Reading }
 import ../rules/sheet { Grade, HaulId, Sheet, SpeciesId }
 import ../rules/species { Species }
@@ -100,6 +100,10 @@ pub fn remove_basket(id: BasketId) { change(it => it.remove_basket(id)) }
 
 pub fn record(sheet: Sheet, reading: Reading) {
   change((edit it) => recording.record(edit it, sheet, reading))
+}
+
+pub fn record_pile(sheet: Sheet, grade: Grade, counted: Pile, is_confirmed: Bool) {
+  change((edit it) => pile.record_pile(edit it, sheet, grade, counted, is_confirmed))
 }
 
 pub fn answer_weight(position: Size, weight: Weight?, is_confirmed: Bool) {

@@ -38,11 +38,16 @@ pub fn lacking_in(entry: Draft<Measurement>, needs_weight: Bool) -> List<Figure>
   figures
 }
 
-// Its children are the input and its label.
-pub view FigureField(figure: Figure, refused: refusals, children: view()) {
+// Its children are the input and its label. A refusal says what the figure accepts, and then
+// `more`.
+pub view FigureField(figure: Figure, refused: refusals, children: view(), more: Str? = none) {
   <div class="figure" on.input={refused.withdraw(figure)}>
     children()
-    if refused.has(figure) { <Reason>{figure.accepts}</Reason> }
+    if refused.has(figure) {
+      <Reason>
+        {figure.accepts} if more is some(words) { " {words}" }
+      </Reason>
+    }
   </div>
 }
 

@@ -1,5 +1,6 @@
 import editing { Draft }
-import ../rules/fish { EarBone }
+import ../rules/fish { EarBone, Fish }
+import ../rules/pile { Pile }
 import ../rules/recording { Queried, Reading, awaiting_ear_bone }
 import ../rules/sheet { Grade, Sheet }
 import ../rules/species { Species }
@@ -11,8 +12,12 @@ import ./ear_bone_request { EarBoneRequest }
 import ./figure_field { Figure, FigureField, lacking_in, refusals }
 import ./leaving { QueriedFish }
 import ./query { Query }
+import ./typed_pile { read_pile }
 import ./weight_request { WeightRequest }
 import ./wording { centimeters, grams }
+
+const count_accepts = "A count is a whole number from 1 to 30, as in 24.5×12."
+const count_needs = `A count needs "only aged fish", under Protocol.`
 
 pub view FishEntry(sheet: Sheet, species: Species, grade: Grade, edit entry: Draft<Measurement>) {
   live latest = store.survey.log.all.find_last_where(fish => fish.counts_on(sheet))
@@ -26,8 +31,12 @@ pub view FishEntry(sheet: Sheet, species: Species, grade: Grade, edit entry: Dra
 
   live needs_weight = species.weighing == :every_fish
   live refused = refusals()
+  live typed = read_pile(@entry.length.text(), typed_pile.has_decimal_comma)
 
   var announced = @to_weigh
+
+  // The latest pile that was entered here, and the position of its last fish.
+  var last_pile: (Pile, Size)? = none
 
   // Correcting or restoring a fish can raise the question too. One that was waiting is silent,
   // since a browser allows no sound just after a reload.
@@ -55,6 +64,7 @@ pub view FishEntry(sheet: Sheet, species: Species, grade: Grade, edit entry: Dra
   }
 
   fn record(is_confirmed: Bool) {
+    if @typed?.pile() is some(pile) and not @needs_weight { return record_pile(pile, is_confirmed) }
     if not lacking_in(@entry, @needs_weight).is_empty() { return ask_for_rest() }
     entered = @entry.value() else panic("its figures have been checked")
     store.record(sheet, Reading {
@@ -62,13 +72,29 @@ pub view FishEntry(sheet: Sheet, species: Species, grade: Grade, edit entry: Dra
       measurement: entered,
       is_confirmed,
     }) catch Queried(query) {
-      leaving.begin_query(QueriedFish { measurement: entered, doubt: query.doubt })
-      chime.play(:query)
-      return
+      return ask_about(QueriedFish { measurement: entered, doubt: query.doubt })
     }
 
     start_over()
     if @is_held_up and @to_weigh is none { chime.play(:ear_bone) }
+  }
+
+  fn record_pile(pile: Pile, is_confirmed: Bool) {
+    store.record_pile(sheet, grade, pile, is_confirmed) catch Queried(query) {
+      return ask_about(QueriedFish {
+        measurement: pile.measurement(),
+        doubt: query.doubt,
+        count: pile.count,
+      })
+    }
+
+    @last_pile = (pile, store.survey.log.all.size - 1)
+    start_over()
+  }
+
+  fn ask_about(fish: QueriedFish) {
+    leaving.begin_query(fish)
+    chime.play(:query)
   }
 
   // A blank is only waited for, but a figure that doesn't read is refused.
@@ -97,7 +123,11 @@ pub view FishEntry(sheet: Sheet, species: Species, grade: Grade, edit entry: Dra
     on.submit={record(false)}
     on.input={leaving.end_query()}
   >
-    <FigureField figure={:length} refused={@refused}>
+    <FigureField
+      figure={:length}
+      refused={@refused}
+      more={if @typed is none { none } else if @needs_weight { count_needs } else { count_accepts }}
+    >
       <label>
         "Length (cm)"
         <input
@@ -149,11 +179,12 @@ pub view FishEntry(sheet: Sheet, species: Species, grade: Grade, edit entry: Dra
       doubt={queried.doubt}
       measurement={queried.measurement}
       species={species}
+      count={queried.count}
       on.answer={if value { record(true) } else { start_over() }}
     />
   } else {
     // The last fish stays on the board until the next is begun.
-    (length, weight) = (@entry.length.value(), @entry.weight.value())
+    (length, weight) = (@typed?.length else @entry.length.value(), @entry.weight.value())
     last = if length is none {
       @latest.map(at => store.survey.log.all[at].measurement)
     } else {
@@ -164,13 +195,15 @@ pub view FishEntry(sheet: Sheet, species: Species, grade: Grade, edit entry: Dra
       length={last?.length else length}
       weight={if last is some(fish) { fish.weight } else { weight }}
     />
-    <LastFish latest={@latest} needs_weight={@needs_weight}/>
+    <LastFish latest={@latest} last_pile={@last_pile} needs_weight={@needs_weight}/>
   }
 }
 
-view LastFish(latest: Size?, needs_weight: Bool) {
+view LastFish(latest: Size?, last_pile: (Pile, Size)?, needs_weight: Bool) {
   <p class="last-fish" role="status">
-    if latest is some(position) {
+    if last_pile is some((pile, last)) and last == latest and is_whole(pile, last) {
+      <LastPile pile={pile} last={last}/>
+    } else if latest is some(position) {
       fish = store.survey.log.all[position]
       "Last recorded: fish {position + 1}, "
       weight = fish.measurement.weight.map(it => grams(it)) else "not weighed"
@@ -180,9 +213,40 @@ view LastFish(latest: Size?, needs_weight: Bool) {
     } else if needs_weight {
       "Type a length, press Enter, type a weight, and press Enter again."
     } else {
-      "Type a length and press Enter. A weight is asked for only with an ear bone."
+      "Type a length, or a length × a count, and press Enter. A weight is asked for only with an ear bone."
     }
   </p>
+}
+
+fn fish_in(pile: Pile, last: Size) -> List<Fish> {
+  store.survey.log.all[last + 1 - pile.count..last + 1]
+}
+
+// Its count stops being true once one of its fish is struck out, or corrected to another length.
+fn is_whole(pile: Pile, last: Size) -> Bool {
+  fish_in(pile, last).all(fish => not fish.is_struck and fish.measurement.length == pile.length)
+}
+
+view LastPile(pile: Pile, last: Size) {
+  fish = fish_in(pile, last)
+  collected = fish.count(it => it.envelope() is not none)
+  missed = fish.count(it => it.ear_bone == :missed)
+
+  "Last recorded: "
+  <strong>"{pile.count} fish of {centimeters(pile.length)}"</strong>
+  if pile.count > 1 {
+    ", numbered {last + 2 - pile.count} to {last + 1}"
+  } else {
+    ", numbered {last + 1}"
+  }
+  if fish[0].confirmed is some(doubt) and fish.all(it => it.confirmed == doubt) {
+    ", confirmed {doubt.label}"
+  }
+  if collected + missed == 0 {
+    ". No ear bone is needed."
+  } else {
+    ". Ear bones: {collected} collected, {missed} missed."
+  }
 }
 
 fn outcome(ear_bone: EarBone) -> Text {

@@ -2,15 +2,18 @@
 // control that changes the step, species, haul or screen comes through here.
 import router
 import widgets/dialog
+import ../rules/pile { Count }
 import ../rules/plausibility { Doubt }
 import ../rules/sheet { HaulId, SpeciesId }
 import ../rules/units { Measurement }
 import ../state/place { Step }
 import ./wording { grams, size_of }
 
-pub data QueriedFish { measurement: Measurement, doubt: Doubt }
+pub data QueriedFish { measurement: Measurement, doubt: Doubt, count: Count = 1 }
 
-pub fn QueriedFish.description(self) -> Text { "fish of {size_of(@measurement)}" }
+pub fn QueriedFish.description(self) -> Text {
+  "{if @count > 1 { "{@count} " } else { "" }}fish of {size_of(@measurement)}"
+}
 
 pub var queried: QueriedFish? = none
 
@@ -32,7 +35,8 @@ pub fn may_leave() -> Bool {
   if not @is_querying { return true }
   var losses = List<Text>()
   if @queried is some(fish) {
-    losses.push("The {fish.description()} hasn't been recorded, and won't be if you leave.")
+    verb = if fish.count > 1 { "haven't" } else { "hasn't" }
+    losses.push("The {fish.description()} {verb} been recorded, and won't be if you leave.")
   }
 
   if @queried_weight?.measurement.weight is some(weight) {

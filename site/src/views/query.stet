@@ -1,16 +1,24 @@
+import ../rules/pile { Count }
 import ../rules/plausibility { Doubt, Slip, doubt_about_weight, expected_range, likely_slip }
 import ../rules/species { Species }
 import ../rules/units { Measurement }
 import ./question { Question }
 import ./wording { centimeters, grams }
 
-// Asks whether a doubtful measurement is right.
-pub view Query(doubt: Doubt, measurement: Measurement, species: Species, on.answer: Bool) {
+// Asks whether a doubtful measurement is right, for this many fish.
+pub view Query(
+  doubt: Doubt,
+  measurement: Measurement,
+  species: Species,
+  count: Count = 1,
+  on.answer: Bool,
+) {
   weight_doubt = doubt_about_weight(measurement, species)
+  for_pile = if count > 1 { ", for a pile of {count} fish" } else { "" }
 
   <Question
     class="tone-query"
-    title={headline(doubt, weight_doubt, measurement)}
+    title="{headline(doubt, weight_doubt, measurement)}{for_pile}"
     yes="Confirm as entered"
     no="Measure again"
     on.answer={on.answer(value)}

@@ -1,0 +1,165 @@
+// Entering haddock by the pile, under "only aged fish", with no ear bones wanted.
+import test_tabs { BrowserTab, css, open_blank_tab, open_tab }
+import ./deck {
+  Listener, NoLocks, download_rows, lengths_survey, measure_length, open_survey, press_all, rows_of,
+  saved_survey, set_weighing, weigh,
+}
+import ./rules/fixtures { sized }
+import ./rules/units { Length }
+import ./state/chime { Speaker }
+import ./state/turn { Locks }
+
+with test_tabs, Speaker = Listener {}
+
+const length_accepts = "A length is from 0.1 to 999.9 cm with one decimal at most."
+
+fn open_board() -> BrowserTab { open_survey(survey: lengths_survey(0)) }
+
+fn lengths(tab: BrowserTab) -> List<Length> {
+  saved_survey(tab).log.all.map(it => it.measurement.length)
+}
+
+fn last_line(tab: BrowserTab) -> Text { tab.texts(css(".last-fish"))[0] }
+
+fn correct_length(tab: BrowserTab, number: Int, length: Str) {
+  tab.click("Correct fish {number}")
+  tab.type("Length in cm", length)
+  tab.press("enter")
+}
+
+test "a count records that many fish in a row, each with its own row in the record and the file" {
+  tab = open_board()
+  measure_length(tab, "30*4")
+  expect last_line(tab) == "Last recorded: 4 fish of 30 cm, numbered 1 to 4. No ear bone is needed."
+  expect tab.value("Length (cm)") == "" and tab.is_focused("Length (cm)")
+  press_all(tab, "3 1 x 2 enter 3 0 . 5 enter")
+  expect last_line(tab) == "Last recorded: fish 7, 30.5 cm, not weighed. No ear bone is needed."
+  measure_length(tab, "32 X 1")
+  expect last_line(tab) == "Last recorded: 1 fish of 32 cm, numbered 8. No ear bone is needed."
+  expect Speaker.heard.is_empty()
+
+  var rows = List<Text>(), lines = List<Text>()
+  for at, length in ["30.0", "30.0", "30.0", "30.0", "31.0", "31.0", "30.5", "32.0"] {
+    rows.insert(0, "{at + 1} | Unsorted | {length} | – |  |  | ")
+    lines.push("1,Haddock,unsorted,{at + 1},{length},,,no,")
+  }
+
+  expect rows_of(tab, ".fish-table") == rows
+  tab.reload()
+  expect rows_of(tab, ".fish-table") == rows and download_rows(tab, "fish") == lines
+}
+
+test "a pile is scaled in the grade at the board, and each of its fish is put right by itself" {
+  tab = open_board()
+  tab.click("Weigh baskets")
+  for (grade, kilograms) in [("Small", "1"), ("Small", "9"), ("Large", "1.2")] {
+    weigh(tab, grade, kilograms)
+  }
+
+  tab.click("Measure fish")
+  measure_length(tab, "30*4")
+  expect tab.is_visible(
+    "4 small fish measured: about 1.014 kg of the 1 kg sampled, with 4 unweighed"
+  )
+  tab.click(css(".segmented button", text: "Large"))
+  measure_length(tab, "40*2")
+  tab.click("Scale up")
+  expect rows_of(tab, ".class-table")
+    == ["30.0–30.9 | 4 | 40.0 | – | 40.0", "40.0–40.9 | 2 | – | 2.0 | 2.0"]
+  expect tab.texts(css(".stats dd"))[0] == "42"
+
+  for control in ["Measure fish", "Strike out fish 2"] { tab.click(control) }
+  correct_length(tab, 3, "31")
+  expect lengths(tab) == [30, 30, 31, 30, 40, 40]
+  tab.click("Scale up")
+  expect rows_of(tab, ".class-table") == [
+    "30.0–30.9 | 2 | 20.0 | – | 20.0",
+    "31.0–31.9 | 1 | 10.0 | – | 10.0",
+    "40.0–40.9 | 2 | – | 2.0 | 2.0",
+  ]
+  expect tab.texts(css(".stats dd"))[0] == "32"
+}
+
+test "the line under the board drops a count that's no longer true" {
+  tab = open_board()
+  measure_length(tab, "30*4")
+  if each(true, false) { tab.click("Strike out fish 1") } else { correct_length(tab, 2, "31") }
+  expect last_line(tab) == "Last recorded: fish 4, 30 cm, not weighed. No ear bone is needed."
+}
+
+test "a bad count or length chimes, says what the field accepts, and records nothing" {
+  tab = open_board()
+  for earlier, typed in ["30*0", "30*31", "30*2.5", "30*-2", "30*", "*4", "30*2*2", "30.55*2"] {
+    measure_length(tab, typed)
+    expect Speaker.heard == List.filled(earlier + 1, :refusal) and lengths(tab).is_empty()
+    expect tab.value("Length (cm)") == typed
+    expect tab.texts(css(".field-error"))
+      == ["{length_accepts} A count is a whole number from 1 to 30, as in 24.5×12."]
+  }
+
+  measure_length(tab, "30*30")
+  expect lengths(tab) == List.filled(30, 30) and tab.count(css(".field-error")) == 0
+}
+
+test "an odd length is queried once for its pile, which is recorded whole or not at all" {
+  tab = open_board()
+  measure_length(tab, "3*12")
+  expect tab.texts(css(".question h2")) == ["3 cm is unusually short, for a pile of 12 fish"]
+  tab.press("n")
+  measure_length(tab, "95*2")
+  tab.click("Cod")
+  expect tab.is_visible("The 2 fish of 95 cm haven't been recorded, and won't be if you leave.")
+  for control in ["Leave", "Haddock"] { tab.click(control) }
+  expect lengths(tab).is_empty()
+
+  measure_length(tab, "4.9*3")
+  tab.press("y")
+  expect Speaker.heard == [:query, :query, :query]
+  expect saved_survey(tab).log.all.map(it => (it.measurement, it.confirmed))
+    == List.filled(3, (sized(4.9, none), :too_short))
+  expect last_line(tab)
+    == "Last recorded: 3 fish of 4.9 cm, numbered 1 to 3, confirmed short. No ear bone is needed."
+}
+
+test "a count is refused where every fish is weighed, and in a correction" {
+  tab = open_board()
+  tab.click("Cod")
+  tab.type("Weight (g)", each("", "260"))
+  measure_length(tab, each("30*4", "30*1"))
+  expect Speaker.heard == [:refusal] and lengths(tab).is_empty()
+  expect tab.texts(css(".field-error"))
+    == ["{length_accepts} A count needs \"only aged fish\", under Protocol."]
+
+  tab.click("Haddock")
+  measure_length(tab, "30")
+  correct_length(tab, 1, "30*4")
+  expect Speaker.heard == [:refusal, :refusal] and lengths(tab) == [30]
+  expect tab.texts(css("dialog .field-error")) == [length_accepts]
+}
+
+test "a queried pile isn't recorded once another tab has every fish weighed"
+    with Locks = NoLocks {} {
+  tab = open_board()
+  measure_length(tab, "3*12")
+  set_weighing(open_tab("/"), "every fish")
+  expect tab.count(css(".question")) == 0
+  tab.click("Record fish")
+  expect Speaker.heard == [:query, :refusal] and lengths(tab).is_empty()
+}
+
+test "a length reads before a sign just as it does alone, in each language" {
+  set_time_limit(2m)
+  open_board().close()
+  tab = open_blank_tab()
+  tab.set_language(each("en", "de", "ar-EG"))
+  tab.visit("/")
+  for typed in ["24.5", "24,5", "24.50", "24,500", "24.", "24,", "024", "2 4", "٢٤٫٥", "２４．５"] {
+    before = lengths(tab).size
+    measure_length(tab, typed)
+    alone = lengths(tab)[before..]
+    measure_length(tab, "{typed}*2")
+    expect lengths(tab)[before..] == alone + alone + alone
+  }
+
+  expect lengths(tab)[..3] == [24.5, 24.5, 24.5]
+}
