@@ -123,7 +123,9 @@ test "an odd length is queried once for its pile, which is recorded whole or not
 
 test "a count is refused where every fish is weighed, and in a correction" {
   tab = open_board()
+  expect tab.is_visible("×")
   tab.click("Cod")
+  expect not tab.is_visible("×")
   tab.type("Weight (g)", each("", "260"))
   measure_length(tab, each("30*4", "30*1"))
   expect Speaker.heard == [:refusal] and lengths(tab).is_empty()
@@ -162,4 +164,46 @@ test "a length reads before a sign just as it does alone, in each language" {
   }
 
   expect lengths(tab)[..3] == [24.5, 24.5, 24.5]
+}
+
+test "on a phone, the × button types the sign and leaves the cursor in the field" {
+  open_board().close()
+  tab = open_blank_tab()
+  tab.add_touch_screen()
+  tab.visit("/")
+  tab.resize(each(320, 390), 800)
+  tab.type("Length (cm)", "24")
+  tab.tap("×")
+  expect tab.value("Length (cm)") == "24×" and tab.is_focused("Length (cm)")
+  expect not tab.overflows_horizontally(css("html"))
+  tab.press("3")
+  tab.tap("Record fish")
+  expect lengths(tab) == [24, 24, 24] and Speaker.heard.is_empty()
+}
+
+test "the × button types at the cursor, and ends a query or a refusal as a key does" {
+  tab = open_board()
+  measure_length(tab, "3")
+  tab.click("×")
+  expect tab.count(css(".question")) == 0 and tab.is_focused("Length (cm)")
+  tab.press("enter")
+  expect Speaker.heard == [:query, :refusal] and tab.count(css(".field-error")) == 1
+  tab.click("×")
+  expect tab.value("Length (cm)") == "3××" and tab.count(css(".field-error")) == 0
+
+  tab.type("Length (cm)", "242")
+  tab.press("left")
+  tab.point_at("×", 20.0, 20.0)
+  tab.pointer_down()
+  expect tab.is_focused("Length (cm)")
+  tab.pointer_up()
+  tab.press("enter")
+  expect lengths(tab) == [24, 24]
+}
+
+test "Tab and Enter after a length still record it" {
+  tab = open_board()
+  tab.focus("Length (cm)")
+  press_all(tab, "3 0 tab enter")
+  expect lengths(tab) == [30]
 }

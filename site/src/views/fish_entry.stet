@@ -1,3 +1,4 @@
+import browser
 import editing { Draft }
 import ../rules/fish { EarBone, Fish }
 import ../rules/pile { Pile }
@@ -154,6 +155,18 @@ pub view FishEntry(sheet: Sheet, species: Species, grade: Grade, edit entry: Dra
           />
         </label>
       </FigureField>
+    } else {
+      // It never takes the focus. That would close a touch keypad, or come between Tab and Enter.
+      <button
+        type="button"
+        class="times"
+        tabindex="-1"
+        disabled={@is_held_up}
+        on.mousedown={event.prevent_default()}
+        on.click={type_sign()}
+      >
+        "×"
+      </button>
     }
     <button class="primary" disabled={@is_held_up}>"Record fish"</button>
   </form>
@@ -197,6 +210,14 @@ pub view FishEntry(sheet: Sheet, species: Species, grade: Grade, edit entry: Dra
     />
     <LastFish latest={@latest} last_pile={@last_pile} needs_weight={@needs_weight}/>
   }
+}
+
+// The browser types it, so that it goes in at the cursor, and ends a query as any key would.
+fn type_sign() {
+  field = document.get_element_by_id("length")?.as<HTMLInputElement>()
+    else panic("the board has a length field")
+  field.focus()
+  _ = document.exec_command(:insert_text, "×")
 }
 
 view LastFish(latest: Size?, last_pile: (Pile, Size)?, needs_weight: Bool) {
