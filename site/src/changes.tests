@@ -4,6 +4,7 @@ import random { Rng }
 import test_tabs { BrowserTab, css, open_tab, wait }
 import ./deck { NoLocks, measure, measure_length, open_sheet, open_survey, saved_survey, weigh }
 import ./rules/haul { Haul }
+import ./rules/pile { Pile, ask_next_in_line, record_pile }
 import ./rules/plausibility { doubt_about, doubt_about_weight }
 import ./rules/recording {
   Reading, answer_ear_bone, answer_weight, awaiting_ear_bone, correct, record, set_struck,
@@ -17,7 +18,7 @@ import ./state/turn { Locks }
 
 with test_tabs
 
-type Step = new_fish | correction | strike | new_basket | tick | removal | haul | species
+type Step = new_fish | new_pile | correction | strike | new_basket | tick | removal | haul | species
 
 // The sheet and grade that a step is about, and the tab in which it's taken.
 data Desk { tab: BrowserTab, sheet: Sheet, grade: Grade }
@@ -55,6 +56,10 @@ fn Desk.take_step(self, step: Step, edit survey: Survey, edit rng: Rng) {
       @answer_requests(edit survey, edit rng)
       @add_fish(edit survey, edit rng)
     }
+    :new_pile => if not @weighs_all(survey) {
+      @answer_requests(edit survey, edit rng)
+      @add_pile(edit survey, edit rng)
+    }
     :correction => @correct_fish(edit survey, edit rng)
     :strike => @strike_fish(edit survey, edit rng)
     :new_basket => @add_basket(edit survey)
@@ -73,6 +78,7 @@ fn Desk.answer_requests(self, edit survey: Survey, edit rng: Rng) {
     envelope = if rng.chance(0.5) { survey.log.next_envelope() } else { none }
     @tab.click(css(if envelope is none { ".question button:not(.yes)" } else { ".question .yes" }))
     answer_ear_bone(edit survey, position, envelope)
+    ask_next_in_line(edit survey, @sheet)
     wait(2s)
   }
 }
@@ -109,6 +115,19 @@ fn Desk.add_fish(self, edit survey: Survey, edit rng: Rng) {
 
   if is_confirmed { @tab.click("Confirm as entered") }
   record(edit survey, @sheet, Reading { grade: @grade, measurement, is_confirmed })
+}
+
+fn Desk.add_pile(self, edit survey: Survey, edit rng: Rng) {
+  is_short = rng.chance(0.3)
+  pile = Pile {
+    length: if is_short { 3 } else { varied_measurement(edit rng).length },
+    count: 1 + rng.below(4),
+  }
+
+  @tab.click(css(".segmented button", text: @grade.label))
+  measure_length(@tab, "{pile.length}*{pile.count}")
+  if is_short { @tab.click("Confirm as entered") }
+  record_pile(edit survey, @sheet, @grade, pile, is_short)
 }
 
 fn typed_weight(measurement: Measurement) -> Text { measurement.weight.map(it => "{it}") else "" }
@@ -151,6 +170,7 @@ fn Desk.correct_fish(self, edit survey: Survey, edit rng: Rng) {
   @tab.click("Save fish")
   if reading.is_confirmed { @tab.click("Confirm as entered") }
   correct(edit survey, position, reading, envelope)
+  ask_next_in_line(edit survey, @sheet)
 }
 
 fn Desk.strike_fish(self, edit survey: Survey, edit rng: Rng) {
@@ -158,6 +178,7 @@ fn Desk.strike_fish(self, edit survey: Survey, edit rng: Rng) {
   was_struck = survey.log.all[position].is_struck
   @tab.click("{if was_struck { "Restore" } else { "Strike out" }} fish {position + 1}")
   set_struck(edit survey, position, not was_struck)
+  ask_next_in_line(edit survey, @sheet)
 }
 
 fn Desk.add_basket(self, edit survey: Survey) {

@@ -51,7 +51,14 @@ fn varied_fish(edit rng: Rng, sheet: Sheet, envelope: Envelope) -> Fish {
     grade: pick(edit rng, Grade.all),
     measurement,
     confirmed: if rng.chance(0.5) { pick(edit rng, Doubt.all) } else { none },
-    ear_bone: pick(edit rng, [EarBone.not_needed, :due, :collected(envelope), :missed, :moved]),
+    ear_bone: pick(edit rng, [
+      EarBone.not_needed,
+      :due,
+      :collected(envelope),
+      :missed,
+      :moved,
+      :in_line,
+    ]),
     is_struck: rng.chance(0.25),
     excuse: if rng.chance(0.2) { :cannot_weigh } else { none },
   }

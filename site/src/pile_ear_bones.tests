@@ -1,0 +1,118 @@
+// Entering haddock by the pile, in a class that's short of ear bones.
+import test_tabs { BrowserTab, css, open_tab }
+import ./deck {
+  Listener, NoLocks, lengths_survey, measure_length, open_survey, press_all, rows_of, saved_survey,
+}
+import ./rules/fish { EarBone }
+import ./state/chime { Speaker }
+import ./state/turn { Locks }
+
+with test_tabs, Speaker = Listener {}
+
+fn open_pile() -> BrowserTab {
+  tab = open_survey(survey: lengths_survey(2))
+  measure_length(tab, "30*5")
+  tab
+}
+
+fn asks_to_weigh(tab: BrowserTab, number: Int) -> Bool {
+  tab.texts(css(".question p"))
+      == ["Fish {number} is 30 cm. Its ear bone is wanted, so weigh it first."]
+    and tab.is_focused(css(".question"))
+}
+
+fn ear_bones(tab: BrowserTab) -> List<EarBone> { saved_survey(tab).log.all.map(it => it.ear_bone) }
+
+test "a pile's fish are weighed and aged in turn until the class is full, and a miss is made up" {
+  tab = open_pile()
+  expect asks_to_weigh(tab, 1) and Speaker.heard == [:ear_bone] and tab.is_disabled("×")
+  expect rows_of(tab, ".fish-table").count(row => row.contains("ear bone due")) == 1
+  press_all(tab, "y 2 5 0 enter n")
+  expect asks_to_weigh(tab, 2) and Speaker.heard.size == 3
+  press_all(tab, "n y")
+  expect asks_to_weigh(tab, 3)
+  press_all(tab, "y 2 6 0 enter y")
+  expect Speaker.heard == List.filled(6, :ear_bone) and tab.is_focused("Length (cm)")
+  expect tab.texts(css(".last-fish"))
+    == ["Last recorded: 5 fish of 30 cm, numbered 1 to 5. Ear bones: 2 collected, 1 missed."]
+  expect rows_of(tab, ".fish-table") == [
+    "5 | Unsorted | 30.0 | – |  |  | ",
+    "4 | Unsorted | 30.0 | – |  |  | ",
+    "3 | Unsorted | 30.0 | 260.0 | 2 |  | ",
+    "2 | Unsorted | 30.0 | – | 1 |  | ",
+    "1 | Unsorted | 30.0 | 250.0 |  | ear bone missed | ",
+  ]
+
+  // The rest have left the board by now, so a class that falls short again doesn't ask for them.
+  tab.click("Strike out fish 3")
+  expect tab.count(css(".question")) == 0
+}
+
+test "the line waits through a reload or a change of screen" {
+  tab = open_pile()
+  press_all(tab, "n y")
+  if each(true, false) {
+    tab.reload()
+  } else {
+    for screen in ["Files", "Haul sheet"] { tab.click(screen) }
+  }
+
+  expect asks_to_weigh(tab, 2)
+  press_all(tab, "n n")
+  expect asks_to_weigh(tab, 3)
+}
+
+test "typing the next pile answers no question" {
+  tab = open_survey(survey: lengths_survey(2))
+  measure_length(tab, each("30*5", "3*5"))
+  (survey, before) = (saved_survey(tab), tab.screen())
+  for keys in ["3 1 * 4", "3 1 x 4", "3 1 space shift+x space 4", "3 1 *"] {
+    for ending in ["enter", "enter tab", "tab enter"] {
+      press_all(tab, "{keys} {ending} 2 9 space * space 2 enter")
+      expect saved_survey(tab) == survey and tab.screen() == before
+    }
+  }
+}
+
+type Ending = struck | corrected | given_envelope | answered_by_moving | corrected_by_moving
+
+test "however a request ends, the next in line is asked" {
+  // Fish 1 and 2 fill the 20 cm class, and fish 3 is struck out with envelope 3.
+  tab = open_survey(survey: lengths_survey(2))
+  measure_length(tab, "20*2")
+  press_all(tab, "n y n y 4 0 enter n y")
+  tab.click("Strike out fish 3")
+  measure_length(tab, "30*2")
+  ending = each(Ending.all)
+  match ending {
+    :struck => tab.click("Strike out fish 4")
+    :answered_by_moving => {
+      tab.press("n")
+      tab.type("Envelope", "3")
+      tab.press("enter")
+    }
+    else => {
+      tab.click("Correct fish 4")
+      if ending == :corrected {
+        tab.type("Length in cm", "20")
+      } else {
+        tab.type("Envelope number", if ending == :given_envelope { "9" } else { "3" })
+      }
+
+      tab.press("enter")
+    }
+  }
+
+  if ending is :answered_by_moving | :corrected_by_moving { tab.click("Move it to this fish") }
+  expect asks_to_weigh(tab, 5)
+}
+
+test "two tabs work through one line, and ask for no fish twice" with Locks = NoLocks {} {
+  tab = open_pile()
+  other = open_tab("/")
+  press_all(other, "n y")
+  expect asks_to_weigh(tab, 2)
+  press_all(tab, "n y")
+  expect other.count(css(".question")) == 0
+  expect ear_bones(other) == [:collected(1), :collected(2), :not_needed, :not_needed, :not_needed]
+}
