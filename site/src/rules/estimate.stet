@@ -150,7 +150,7 @@ proof fn the_total_is_over_every_grade(
     == Grade.all.sum(grade => sample_of(baskets, all_fish, sheet, grade).total())
 }
 
-spec fn estimated_in(class: Int, sample: Sample, width: ClassWidth) -> Estimated {
+pub spec fn estimated_in(class: Int, sample: Sample, width: ClassWidth) -> Estimated {
   sample.scale(sample.measurements.count(it => is_within(it.length, class, width)))
 }
 

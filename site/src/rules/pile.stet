@@ -1,4 +1,8 @@
 // Small fish are sorted into piles by length, and a pile is entered by its count.
+import ./estimate {
+  are_counted_alike, estimated_in, weights_change_no_share, weights_change_no_total,
+}
+import ./length_class { LengthClass }
 import ./fish { Fish }
 import ./plausibility { doubt_about }
 import ./recording { Reading, awaiting_ear_bone, record }
@@ -60,6 +64,65 @@ pub fn record_pile(
   for _ in 1..pile.count { survey.add_fish(next) }
 }
 
+// These two are only for the proof below. Each returns the survey once the fish are recorded, or
+// none if that's refused.
+fn by_count(survey: Survey, sheet: Sheet, grade: Grade, pile: Pile) -> Survey? {
+  var after = survey
+  record_pile(edit after, sheet, grade, pile, true) catch _ { return none }
+  after
+}
+
+fn singly(survey: Survey, sheet: Sheet, grade: Grade, length: Length, count: Size) -> Survey? {
+  claim (result is not none)
+    == (count == 0 or (survey.has(sheet) and survey.species[sheet.species].weighing == :aged_fish))
+  claim if result is some(after) {
+    changes_only_fish(survey, after)
+      and after.log.all.size == survey.log.all.size + count
+      and every at, fish in after.log.all {
+        if at < survey.log.all.size {
+          fish == survey.log.all[at]
+        } else {
+          (fish.sheet, fish.grade, fish.measurement.length, fish.is_struck)
+            == (sheet, grade, length, false)
+        }
+      }
+  }
+
+  if count == 0 { return copy survey }
+  var after = try singly(survey, sheet, grade, length, count - 1)
+  reading = Reading { grade, measurement: Measurement { length, weight: none }, is_confirmed: true }
+  record(edit after, sheet, reading) catch _ { return none }
+  after
+}
+
+// The estimated numbers are the same whether fish are entered singly or by count.
+pub proof fn a_count_changes_no_estimate(
+  survey: Survey,
+  sheet: Sheet,
+  grade: Grade,
+  pile: Pile,
+  any_grade: Grade,
+  class: LengthClass,
+) {
+  claim (by_count(survey, sheet, grade, pile) is none)
+    == (singly(survey, sheet, grade, pile.length, pile.count) is none)
+  claim if by_count(survey, sheet, grade, pile) is some(counted)
+      and singly(survey, sheet, grade, pile.length, pile.count) is some(single) {
+    width = survey.species[sheet.species].class_width
+    estimated_in(class, counted.sample(sheet, any_grade), width)
+        == estimated_in(class, single.sample(sheet, any_grade), width)
+      and counted.estimate_for(sheet).total() == single.estimate_for(sheet).total()
+  }
+
+  counted = by_count(survey, sheet, grade, pile) else return
+  single = singly(survey, sheet, grade, pile.length, pile.count) else return
+  width = survey.species[sheet.species].class_width
+  weights_change_no_share(
+    survey.baskets, counted.log.all, single.log.all, sheet, any_grade, width, class,
+  )
+  weights_change_no_total(survey.baskets, counted.log.all, single.log.all, sheet, width)
+}
+
 // Once no request is open on this sheet, the fish in line are judged one by one, as new fish are,
 // until one's ear bone is wanted.
 pub fn ask_next_in_line(edit survey: Survey, sheet: Sheet) {
@@ -70,10 +133,27 @@ pub fn ask_next_in_line(edit survey: Survey, sheet: Sheet) {
   claim survey.log.all.size == before.size
   claim every at, was in before { survey.log.all[at] == after_turn(at, was, old survey, sheet) }
 
+  // No estimate changes, and no fish is left in line with no request ahead of it to end.
+  claim are_counted_alike(before, survey.log.all)
+  claim if survey.log.all.any(fish => is_in_line(fish, sheet)) {
+    awaiting_ear_bone(survey, sheet) is not none
+  }
+
   if awaiting_ear_bone(survey, sheet) is not none { return }
   species = survey.species[sheet.species]
   collected = ear_bone_counts(survey.log.all, sheet, species)
   for position in 0..survey.log.all.size {
+    invariant changes_only_fish(old survey, survey) and survey.log.all.size == before.size
+    invariant every at in 0..position { not is_wanted(before[at], old survey, sheet) }
+    invariant every at, was in before {
+      survey.log.all[at]
+        == if at < position and is_in_line(was, sheet) {
+          Fish { ..was, ear_bone: :not_needed }
+        } else {
+          was
+        }
+    }
+
     fish = survey.log.all[position]
     if not fish.counts_on(sheet) or fish.ear_bone != :in_line { continue }
     if collected[species.class_width.class_of(fish.measurement.length)] < species.target {
