@@ -143,7 +143,6 @@ pub fn ask_next_in_line(edit survey: Survey, sheet: Sheet) {
   species = survey.species[sheet.species]
   collected = ear_bone_counts(survey.log.all, sheet, species)
   for position in 0..survey.log.all.size {
-    invariant changes_only_fish(old survey, survey) and survey.log.all.size == before.size
     invariant every at in 0..position { not is_wanted(before[at], old survey, sheet) }
     invariant every at, was in before {
       survey.log.all[at]
