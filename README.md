@@ -14,7 +14,7 @@ It's written in Stet, whose pages are experimental, and it has only been tried i
 Choose **Start your own survey**, check the species under **Protocol**, and add a haul. Then, for each species:
 
 1. **Weigh baskets.** Enter every basket as unsorted, small or large, and tick those that you'll measure. A grade's first basket is ticked for you.
-2. **Measure fish.** Type a length, Enter, a weight, Enter, or [just the length](#lengths-only). The page chimes and stops you if it doubts the fish or wants its ear bone. Answer with Y or N, in either case, from anywhere in the question. A held key answers once. Typing on doesn't answer, with Enter or with Tab, so a fast typist can't skip a question.
+2. **Measure fish.** Type a length, Enter, a weight, Enter, or [just the length](#lengths-only), or [a length and a count](#a-pile-of-one-length). The page chimes and stops you if it doubts the fish or wants its ear bone. Answer with Y or N, in either case, from anywhere in the question. A held key answers once. Typing on doesn't answer, with Enter or with Tab, so a fast typist can't skip a question.
 3. **Scale up.** Read the numbers by size, with the working for each grade.
 
 A length, a weight, a basket weight or an envelope number that's refused sounds a third chime, in a correction too. Its field says what it accepts, or whose envelope that is, until you change the entry. Enter on an empty length or weight at the board only moves on.
@@ -39,7 +39,7 @@ Older versions of this page can't read a survey that has an unweighed fish or on
 
 ### A pile of one length
 
-Under "only aged fish", type a length, a times sign and a count, as in 24.5*12. The sign is *, x, X or ×, with or without spaces, and the **×** button types it for a touch keypad.
+Under "only aged fish", type a length, a times sign and a count, as in `24.5*12`. The sign is `*`, x, X or ×, with or without spaces, and the **×** button types it for a touch keypad.
 
 - **Enter records that many fish, or none.** They go into the grade at the board, numbered in a row, and each is then corrected or struck out by itself. The estimate is the same as if they'd been entered singly.
 - **A count is a whole number from 1 to 30.** Enter a bigger pile in parts. Any other count is refused, and so is any count under "every fish" or in a correction.
@@ -65,13 +65,17 @@ These are proved for the code in site/src/rules, for every call that returns.
 - **A saved weight is the one that the change was given.** Recording, correcting and answering for a weight each save just what's passed to them, or none, and no other change touches a weight. That the page passes what she typed, and shows and exports only that, is only tested.
 - **A confirmed odd measurement stays in the record as entered.** No change to a survey alters its length or its flag, or alters or clears its weight, and none shortens the list of fish. If it has no weight, it can gain one. Starting a new survey or opening a backup replaces the whole record.
 - **A doubtful fish is recorded only once it's confirmed,** and so is a doubtful correction or weight. It's doubtful if it's longer than its species' limit, if it's unweighed and under the lower limit, or if its weight is further from the typical one than both the tolerance and one gram. Of a fish that's confirmed already, only the weight is doubted. Working out the typical weight, a × length^b, is only tested.
-- **A new fish's ear bone is asked for exactly when its class is short of the target.** So is that of a fish whose length or weight is corrected, unless it has been collected, missed or moved already. Those that were missed or struck out don't count toward the target, and the tally counts in the same way. A request that's answered with no envelope counts as missed only if its class is still short.
+- **A count records exactly that many fish, or none,** in a row, each with the pile's length, grade and flag and no weight. Reading the length and the count from what she typed is only tested.
+- **The estimate is the same whether fish are entered singly or by count,** in each grade and class and in the total.
+- **A new fish's ear bone is asked for exactly when its class is short of the target.** If a pile's class is short, its first fish is asked and the rest wait in line, where each is judged by that rule in its turn. Moving the line up leaves no fish in it unless it's struck out or a request is open. That the page moves it up whenever a request ends is only tested. The rule also holds for a fish whose length or weight is corrected, unless it has been collected, missed or moved already. Those that were missed or struck out don't count toward the target, and the tally counts in the same way. A request that's answered with no envelope counts as missed only if its class is still short.
 - **The text that's saved reads back as the same survey,** and so does a backup that's opened. That no sound backup is turned away is only tested.
 - **Each change alters only what this table says.** It's refused only for the reasons given, or because what it needs has gone, and it then changes nothing.
 
 | Change | It alters | It's refused if |
 |-|-|-|
 | Recording a fish | The list of fish, by adding it as entered | It's doubtful and unconfirmed, or has no weight under "every fish" |
+| Recording a pile | The list of fish, by adding that many | It's doubtful and unconfirmed, or its species is under "every fish" |
+| Moving the line up, after an ear bone's answer, a correction, a striking out or a restoring | The ear bones of that sheet's fish in line, as far as the first that's wanted | |
 | Answering for a weight | That fish's weight, and its flag if it had none, or else that it can't be weighed | None is due, or it's doubtful and unconfirmed |
 | Answering for an ear bone | That fish's ear bone | None is due, or the envelope is another's |
 | Striking out or restoring | Whether that fish is struck out | |
@@ -82,7 +86,7 @@ These are proved for the code in site/src/rules, for every call that returns.
 | Removing a haul or a species | That haul or species | It has a basket or a fish |
 | Renaming the survey | Its name | |
 
-The claims in site/src/app.stet cover every screen. None can add or alter a fish except by the table's first six changes, and none can have the survey replaced except after a yes, or from the dialog for a new survey. Every other save goes through one function, which can't shorten the list of fish or alter a confirmed figure. None removes a haul or a species except after a yes, and none changes the step, the species or the haul without calling the function that asks about a queried fish. They don't say that the yes was to the right question, or which of the dialog's buttons erases, and they cover Stet's `Storage` but not the browser's own API.
+The claims in site/src/app.stet cover every screen. None can add or alter a fish except by the table's first eight changes, and none can have the survey replaced except after a yes, or from the dialog for a new survey. Every other save goes through one function, which can't shorten the list of fish or alter a confirmed figure. None removes a haul or a species except after a yes, and none changes the step, the species or the haul without calling the function that asks about a queried fish. They don't say that the yes was to the right question, or which of the dialog's buttons erases, and they cover Stet's `Storage` but not the browser's own API.
 
 ### Checked as it runs
 
@@ -95,8 +99,10 @@ The proofs stop at the rules' answers.
 - **That each control asks for the right change.** changes.tests takes random steps in two tabs that have no lock, and compares the saved survey after each.
 - **That only one tab has its turn.** tabs.tests opens, closes and reloads tabs at random. test/tabs.mjs has Chromium leave the page, come back, crash, and open it over plain http.
 - **All that the page draws, and the CSV files.** That includes a class's sum over its grades, the mean length and the hourly rate. Tests read them back for examples that were worked out by hand. figures.tests and rules/reports.tests also compare random surveys' tables and figures with rules/by_hand.tests, a slow version that shares none of their arithmetic.
-- **That a refused figure chimes, and that a queried fish is asked about.** refusals.tests tries every field for a figure. leaving.tests presses every link and button that has text while a fish is queried, which is also all that covers a change of screen.
+- **That a refused figure chimes, and that a queried fish is asked about.** refusals.tests tries every field for a figure. leaving.tests presses every link and button that has text while a weighed fish is queried, which is also all that covers a change of screen.
 - **That the weight is asked for before the ear bone,** with a chime, and that typing on fills no field, in views/weight_request.tests.
+- **A pile's entry, its query, the × button and the line under the board,** in piles.tests. pile_ear_bones.tests ends a request in each way and expects the next in line. rules/pile.tests compares piles with single fish, whichever ear bones are missed.
+- **That nothing in the top bar overlaps,** at 13 widths from 280 to 1,920 pixels.
 - **That only its button moves an envelope,** in moving.tests.
 - **The rest:** which reason a refusal gives, what a question says and which keys answer it, the grade at the board, the hints, the order of hauls and species, and the browser's storage.
 
@@ -108,6 +114,8 @@ Nobody has listened to the chimes, and the printout has only been seen on a scre
 - Light fish and overlong fish are queried, as well as heavy ones. A query names all that's odd about a fish, though one that's too long is flagged only as long. It may name a likely slip, but never applies it.
 - The weight question has the ear bone's chime, which sounds again for the request that follows. It also sounds when a correction or a restoring raises the question, but not for one that was waiting through a reload or a change of screen.
 - After "Can't weigh it", that fish is never asked for its weight again, though a correction can give it one. Any other fish whose weight is cleared is asked for it, if its ear bone is due. The weight is asked for even if the class has filled meanwhile.
+- A pile's fish that's in line has no request yet, and no note. Once it has been passed over it isn't asked later, even if its class falls short again. One that's struck out while in line is judged when it's restored, and one whose length or weight is corrected is judged at once.
+- The × button types at the cursor, and so withdraws a query as any key in the field does. Tab skips it. The line under the board gives a pile's count until one of its fish is struck out or given another length, or she leaves the board, and then gives the last fish.
 - A blank basket weight chimes, as any refused figure does. A haul's details and a species' protocol don't, since they aren't typed with an eye on a fish.
 - New haul asks about a queried fish when it's pressed, and not when the haul is saved. The browser's own Back and reload drop a queried fish or weight unasked. Nothing asks about a half-typed fish, and Escape closes a half-filled dialog.
 - A mistaken fish is struck out, as on paper. It counts toward nothing, but stays in the record and keeps its envelope unless that's moved. Striking out is also the only way to withdraw a confirmed measurement.
