@@ -56,20 +56,29 @@ The first tab that's opened works on the survey, and goes on working if it's rel
 
 ## The rules, and what's proved
 
-These are proved for the code in site/src/rules, for every call that returns.
+These are proved for the code in site/src/rules, for every call that returns. Three jobs that they rely on are only tested:
+
+- **Passing on what she did.** The page has to read her figures and counts, pick the right fish and grade, and call a measurement confirmed only when she has said yes.
+- **Showing the answers.** The page has to put each question, give each warning, and show and export each figure.
+- **Working out a fish's typical weight,** a × length^b. The weight queries use it, and so does the guess for unweighed fish.
+
+The rules:
 
 - **Each fish falls in exactly one length class.** A class holds the lengths from its lower bound up to the next one's, and a tally loses no fish and counts none twice.
-- **Each envelope number belongs to one fish,** across the whole survey. A fish gives its number up only when that's corrected, or is moved from it while it's struck out, and never just by being struck out. The number that's suggested is free at the time. A saved list of fish that shares a number isn't loaded.
-- **Large and small fish are scaled separately,** in the estimate that the page and the CSV file are given. A grade's estimate for a class is its measured fish × the weight caught ÷ the weight sampled, to the nearest tenth, and the total adds up the grades after scaling each. Nothing in another grade, haul or species changes that. Every basket counts, and so does every fish that isn't struck out, however odd. If a grade has a sample basket, its estimate is never less than the fish that were measured. One that can't be scaled is flagged, and so is one whose fish and baskets differ by over a tenth of the baskets' weight plus a tenth of what's guessed for its unweighed fish.
-- **Giving or clearing a weight changes no estimate,** in any grade and class or in the total. An unweighed fish also counts toward the ear bone targets as any other does.
-- **A saved weight is the one that the change was given.** Recording, correcting and answering for a weight each save just what's passed to them, or none, and no other change touches a weight. That the page passes what she typed, and shows and exports only that, is only tested.
-- **A confirmed odd measurement stays in the record as entered.** No change to a survey alters its length or its flag, or alters or clears its weight, and none shortens the list of fish. If it has no weight, it can gain one. Starting a new survey or opening a backup replaces the whole record.
-- **A doubtful fish is recorded only once it's confirmed,** and so is a doubtful correction or weight. It's doubtful if it's longer than its species' limit, if it's unweighed and under the lower limit, or if its weight is further from the typical one than both the tolerance and one gram. Of a fish that's confirmed already, only the weight is doubted. Working out the typical weight, a × length^b, is only tested.
-- **A count records exactly that many fish, or none,** in a row, each with the pile's length, grade and flag and no weight. Reading the length and the count from what she typed is only tested.
+- **Each envelope number belongs to one fish,** across the whole survey. A struck-out fish keeps its number, until that's corrected or moved to another fish. The number that's suggested is free at the time. A saved survey in which two fish share a number isn't loaded.
+- **Large and small fish are scaled separately.** A grade's estimate for a class is its measured fish × the weight caught ÷ the weight sampled, to the nearest tenth. The total adds up the grades after scaling each. Nothing in another grade, haul or species changes a grade's estimate.
+- **Every basket counts, and so does every fish that isn't struck out,** however odd. If a grade has a sample basket, its estimate is never less than the fish that were measured.
+- **A grade is flagged if it can't be scaled, or if its fish and its sample baskets differ too much in weight.** They may differ by a tenth of the baskets' weight, plus a tenth of what's guessed for unweighed fish.
+- **Giving or clearing a weight changes no estimate,** in any grade and class or in the total. An unweighed fish's ear bone counts toward the target as any other's does.
+- **A saved weight is never a guess.** Recording a fish, correcting it and answering for its weight each save just the weight that they're given, or none. No other change touches a weight.
+- **A confirmed odd measurement stays in the record as entered.** The fish keeps its length, its flag and any weight that it has. If it has no weight, it can gain one. No fish is ever erased, except that starting a new survey or opening a backup replaces the whole record.
+- **A doubtful fish is recorded only once it's confirmed,** and so is a doubtful correction or weight. A fish is doubtful if it's over its species' upper limit for length, or unweighed and under the lower limit. So is one whose weight is further from the typical one than both the tolerance and one gram. If a fish that's confirmed already gains a weight, only the weight is doubted.
+- **A count records exactly that many fish, or none,** in a row, each with the pile's length, grade and flag and no weight.
 - **The estimate is the same whether fish are entered singly or by count,** in each grade and class and in the total.
-- **A new fish's ear bone is asked for exactly when its class is short of the target.** If a pile's class is short, its first fish is asked and the rest wait in line, where each is judged by that rule in its turn. Moving the line up leaves no fish in it unless it's struck out or a request is open. That the page moves it up whenever a request ends is only tested. The rule also holds for a fish whose length or weight is corrected, unless it has been collected, missed or moved already. Those that were missed or struck out don't count toward the target, and the tally counts in the same way. A request that's answered with no envelope counts as missed only if its class is still short.
+- **A new fish's ear bone is wanted exactly when its class is short of the target.** The same goes for a fish whose length or weight is corrected, unless its ear bone has been collected, missed or moved already. Only the collected ear bones of fish that aren't struck out count toward the target, and in the tally. A request that's answered with no envelope counts as missed only if its class is still short.
+- **If a pile's class is short, its first fish's ear bone is wanted, and the rest wait in line.** When no request is open, moving the line up passes over the fish whose class is full, and stops at the first whose class is short. It skips any that are struck out. That the page moves the line up whenever a request ends is only tested.
 - **The text that's saved reads back as the same survey,** and so does a backup that's opened. That no sound backup is turned away is only tested.
-- **Each change alters only what this table says.** It's refused only for the reasons given, or because what it needs has gone, and it then changes nothing.
+- **Each change alters only what this table says.** It's refused only for the reasons given, or because its haul, species, basket or fish isn't there, and it then changes nothing.
 
 | Change | It alters | It's refused if |
 |-|-|-|
@@ -86,11 +95,19 @@ These are proved for the code in site/src/rules, for every call that returns.
 | Removing a haul or a species | That haul or species | It has a basket or a fish |
 | Renaming the survey | Its name | |
 
-The claims in site/src/app.stet cover every screen. None can add or alter a fish except by the table's first eight changes, and none can have the survey replaced except after a yes, or from the dialog for a new survey. Every other save goes through one function, which can't shorten the list of fish or alter a confirmed figure. None removes a haul or a species except after a yes, and none changes the step, the species or the haul without calling the function that asks about a queried fish. They don't say that the yes was to the right question, or which of the dialog's buttons erases, and they cover Stet's `Storage` but not the browser's own API.
+The claims in site/src/app.stet cover every screen:
+
+- A fish is added or altered only by the table's first eight changes.
+- The survey is replaced only after a yes, or from the dialog for a new survey.
+- A haul or a species is removed only after a yes.
+- Another step, species or haul is opened only after the check for a queried fish.
+- Only six functions write to the browser's storage. One changes the survey, one replaces it, and four keep her place, the chime setting and the tab's turn.
+
+They don't say that the yes was to the right question, which of the dialog's buttons erases, or that those six functions save the right thing under the right name. They cover Stet's `Storage`, but not the browser's own API.
 
 ### Checked as it runs
 
-Every write of the survey first checks that it's this tab's turn, and a claim proves that none skips the check. A saved survey or a backup is refused if a value is out of range, if a fish or a basket has no haul or species, if its ids could clash, or if it repeats a haul's number or a species' name. So is a backup that lacks one of its main parts. A sum that overflowed would stop with an error, and not give a wrong figure.
+Changing or replacing the survey first checks that it's this tab's turn, and a claim proves that neither skips the check. A saved survey or a backup is refused if a value is out of range, if a fish or a basket has no haul or species, if its ids could clash, or if it repeats a haul's number or a species' name. So is a backup that lacks one of its main parts. A sum that overflowed would stop with an error, and not give a wrong figure.
 
 ### Only tested
 
