@@ -4,7 +4,7 @@ import test_tabs { BrowserTab, css, open_tab }
 import ./rules/fixtures { cubefish, first_sheet, small_survey }
 import ./rules/haul { Haul }
 import ./rules/sheet { Sheet }
-import ./rules/species { Species, Target, starting_species }
+import ./rules/species { Species, Target, Weighing, starting_species }
 import ./rules/survey { Survey }
 import ./state/chime { Chime, Speaker }
 import ./state/turn { Locks }
@@ -38,13 +38,15 @@ pub fn haddock_survey() -> Survey {
   survey
 }
 
-// The same, with only the aged haddock weighed.
-pub fn lengths_survey(target: Target) -> Survey {
+// The same, with this protocol for haddock.
+pub fn protocol_survey(weighing: Weighing, target: Target) -> Survey {
   var survey = haddock_survey()
   id = survey.species.keys()[0]
-  _ = survey.save_species(id, Species { ..survey.species[id], weighing: :aged_fish, target })
+  _ = survey.save_species(id, Species { ..survey.species[id], weighing, target })
   survey
 }
+
+pub fn lengths_survey(target: Target) -> Survey { protocol_survey(:aged_fish, target) }
 
 pub fn set_weighing(tab: BrowserTab, choice: Str) {
   for control in ["Protocol", "Edit Haddock"] { tab.click(control) }
@@ -54,6 +56,17 @@ pub fn set_weighing(tab: BrowserTab, choice: Str) {
 
 pub fn press_all(tab: BrowserTab, keys: Str) {
   for key in keys.split(' ') { tab.press(key) }
+}
+
+// Types wherever the focus is. A word with a capital names a key, as in "31 Tab 280 Enter".
+pub fn type_on(tab: BrowserTab, typed: Str) {
+  for word in typed.split(' ') {
+    if word[0] is 'A'..='Z' {
+      tab.press(word.lower_ascii())
+    } else {
+      for char in word.chars { tab.press("{char}") }
+    }
+  }
 }
 
 pub fn weigh(tab: BrowserTab, grade: Str, kilograms: Str) {

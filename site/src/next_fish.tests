@@ -1,0 +1,53 @@
+// Typing the next fish when the focus isn't in the board's fields.
+import test_tabs { BrowserTab, css }
+import ./deck {
+  Listener, lengths_survey, measure, open_survey, protocol_survey, rows_of, saved_survey, type_on,
+  weigh,
+}
+import ./rules/fixtures { sized }
+import ./state/chime { Speaker }
+
+with test_tabs, Speaker = Listener {}
+
+fn open_board() -> BrowserTab { open_survey(survey: protocol_survey(:every_fish, 0)) }
+
+test "after a correction, the next fish is recorded and none is struck out" {
+  tab = open_board()
+  tab.click("Weigh baskets")
+  for kilograms in ["2.5", "22.5"] { weigh(tab, "Unsorted", kilograms) }
+  tab.click("Measure fish")
+  for _ in 0..10 { measure(tab, "30", "250") }
+  tab.click("Correct fish 10")
+  tab.type("Weight in g", "260")
+  tab.press("enter")
+  type_on(tab, each("31 Tab 280 Enter", "31 Enter 280 Enter"))
+  fish = saved_survey(tab).log.all
+  expect not fish.any(it => it.is_struck)
+  expect fish[9..].map(it => it.measurement) == [sized(30, 260), sized(31, 280)]
+  tab.click("Scale up")
+  expect rows_of(tab, ".class-table") == ["30.0–30.9 | 10 | 100.0", "31.0–31.9 | 1 | 10.0"]
+}
+
+test "the next fish is recorded after Measure fish, after saving Details and after choosing Cod" {
+  tab = open_board()
+  for step in ["Weigh baskets", "Measure fish"] { tab.click(step) }
+  type_on(tab, "30 Tab 250 Enter")
+  for control in ["Details", "Save haul"] { tab.click(control) }
+  type_on(tab, "31 Tab 280 Enter")
+  tab.click("Cod")
+  type_on(tab, "31 Tab 280 Enter")
+  survey = saved_survey(tab)
+  expect survey.log.all.map(it => (survey.species[it.sheet.species].name, it.measurement))
+    == [("Haddock", sized(30, 250)), ("Haddock", sized(31, 280)), ("Cod", sized(31, 280))]
+  expect survey.hauls.size == 1 and tab.count(css("dialog")) == 0
+}
+
+test "the next fish doesn't restore one that has just been struck out" {
+  tab = open_survey(survey: lengths_survey(0))
+  tab.focus("Length (cm)")
+  type_on(tab, "30 Enter")
+  tab.click("Strike out fish 1")
+  type_on(tab, "31 Enter")
+  expect saved_survey(tab).log.all.map(it => (it.measurement.length, it.is_struck))
+    == [(30, true), (31, false)]
+}
