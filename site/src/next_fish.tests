@@ -5,6 +5,10 @@ import ./deck {
   weigh,
 }
 import ./rules/fixtures { sized }
+import ./rules/recording { Reading, record }
+import ./rules/sheet { Sheet }
+import ./rules/species { Weighing }
+import ./rules/units { Weight }
 import ./state/chime { Speaker }
 
 with test_tabs, Speaker = Listener {}
@@ -50,4 +54,35 @@ test "the next fish doesn't restore one that has just been struck out" {
   type_on(tab, "31 Enter")
   expect saved_survey(tab).log.all.map(it => (it.measurement.length, it.is_struck))
     == [(30, true), (31, false)]
+}
+
+// It walks the page with Tab, and so covers any control that's added later.
+test "from any control but a text field, the next fish is recorded and nothing else changes" {
+  set_time_limit(3m)
+  (weighing, typed, weight) =
+    each((Weighing.every_fish, "31 Tab 280 Enter", Weight.of(280)), (:aged_fish, "31 Enter", none))
+
+  var survey = protocol_survey(weighing, 0)
+  sheet = Sheet { haul: survey.hauls.keys()[0], species: survey.species.keys()[0] }
+  record(edit survey, sheet, Reading { grade: :unsorted, measurement: sized(30, 250) })
+  tab = open_survey(survey: survey)
+  tab.focus("Length (cm)")
+  key = each("shift+tab", "tab")
+  for presses in 1..100 {
+    for _ in 0..presses { tab.press(key) }
+    is_last =
+      tab.is_focused("Haul sheet") or tab.is_focused("Strike out fish {survey.log.all.size}")
+    if tab.count(css("input:focus")) > 0 {
+      tab.focus("Length (cm)")
+      continue
+    }
+
+    type_on(tab, typed)
+    record(edit survey, sheet, Reading { grade: :unsorted, measurement: sized(31, weight) })
+    expect saved_survey(tab) == survey and tab.count(css("dialog")) == 0
+    expect tab.is_focused("Length (cm)") and tab.value("Length (cm)") == ""
+    if is_last { return }
+  }
+
+  panic("Tab never came to the last control")
 }
