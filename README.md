@@ -25,6 +25,12 @@ A fish that's entered again can take over its struck-out entry's envelope. Give 
 
 **Envelopes** lists the voyage's ear bones. There and in the record, a phone shows each fish as a card. **Files** has CSV files and backups. The survey is kept only in this browser, which has room for about 34,000 fish, so back it up after each haul. If a save fails, the page says so, and the browser asks before it's closed. After one visit over https or on localhost, the page opens without a network.
 
+### Typing on
+
+She types with her eyes on the fish, so the next fish may come wherever the focus is.
+
+- **At the board, a digit that's typed outside a text field or a dialog** goes to the end of the length, or to the question if one is open. The buttons still work by Tab and Enter.
+
 ### Lengths only
 
 Under **Protocol**, each species' **Weigh** is "every fish" or "only aged fish". It starts as "every fish", in old surveys and backups too, and changing it alters no recorded fish.

@@ -86,3 +86,50 @@ test "from any control but a text field, the next fish is recorded and nothing e
 
   panic("Tab never came to the last control")
 }
+
+test "a digit goes to the end of a half-typed length, even if nothing has the focus" {
+  tab = open_board()
+  type_on(tab, "3")
+  tab.press("home")
+  tab.click(each(css("h1"), "Chime at each question"))
+  type_on(tab, "1.5")
+  expect tab.value("Length (cm)") == "31.5"
+}
+
+test "a digit goes to the question if one is open, and presses nothing" {
+  tab = open_survey(survey: protocol_survey(:every_fish, 2))
+  measure(tab, "30", "250")
+  if each(true, false) {
+    tab.press("y")
+    measure(tab, "30", "600")
+  }
+
+  (survey, question) = (saved_survey(tab), tab.texts(css(".question h2")))
+  tab.focus("Correct fish 1")
+  type_on(tab, "31 Tab 280 Enter")
+  expect saved_survey(tab) == survey and tab.texts(css(".question h2")) == question
+  expect tab.is_focused(css(".question"))
+}
+
+test "a text field, a dialog, a shortcut and another step keep their digits" {
+  tab = open_board()
+  measure(tab, "30", "250")
+  tab.press_in("Search", "1")
+  tab.press_in("Cod", "alt+2")
+  expect tab.value("Search") == "1" and tab.is_focused("Cod")
+  tab.click("Details")
+  tab.press_in("Cancel", "3")
+  type_on(tab, "Enter")
+  expect tab.count(css("dialog")) == 0 and tab.value("Length (cm)") == ""
+  tab.click("Scale up")
+  type_on(tab, "4")
+  expect tab.is_focused("Scale up")
+}
+
+test "the buttons still work by Tab and Enter" {
+  tab = open_board()
+  measure(tab, "30", "250")
+  tab.focus("Correct fish 1")
+  type_on(tab, "Tab Enter")
+  expect saved_survey(tab).log.all[0].is_struck
+}

@@ -11,6 +11,7 @@ import ../state/store
 import ./board { Board }
 import ./ear_bone_request { EarBoneRequest }
 import ./figure_field { Figure, FigureField, lacking_in, refusals }
+import ./keys
 import ./leaving { QueriedFish }
 import ./query { Query }
 import ./typed_pile { read_pile }
@@ -62,6 +63,19 @@ pub view FishEntry(sheet: Sheet, species: Species, grade: Grade, edit entry: Dra
   task end_query_with_board {
     on_exit(() => leaving.end_query())
     await until false
+  }
+
+  // A digit begins the next fish wherever the focus is, or its Tab and Enter would press a button.
+  // An open question takes the digit itself.
+  task take_stray_digits {
+    run while not @is_held_up and leaving.queried is none
+
+    document.on_keydown(event => {
+      if not keys.is_digit(event) or keys.is_in_text_field(event) { return }
+      if keys.is_behind_dialog("length") { return }
+      event.stop_propagation()
+      keys.focus_end_of(length_field())
+    }, capture: true)
   }
 
   fn record(is_confirmed: Bool) {
@@ -212,11 +226,14 @@ pub view FishEntry(sheet: Sheet, species: Species, grade: Grade, edit entry: Dra
   }
 }
 
+fn length_field() -> HTMLInputElement {
+  document.get_element_by_id("length")?.as<HTMLInputElement>()
+    else panic("the board has a length field")
+}
+
 // The browser types it, so that it goes in at the cursor, and ends a query as any key would.
 fn type_sign() {
-  field = document.get_element_by_id("length")?.as<HTMLInputElement>()
-    else panic("the board has a length field")
-  field.focus()
+  length_field().focus()
   _ = document.exec_command(:insert_text, "×")
 }
 

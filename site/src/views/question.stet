@@ -1,6 +1,7 @@
 import browser
 import page
 import widgets/shortcuts
+import ./keys
 
 // The key that answered the latest question, until it's pressed afresh.
 var answering_key: Text? = none
@@ -29,15 +30,19 @@ pub view Question(title: Str, yes: Str, no: Str, children: view(), on.answer: Bo
   var id = page.uuid()
   var is_typing_on = false
 
-  // The Tab that ends her next figure would lead to a control, where Enter does answer. If a
-  // stray one has got her to a button, the next digit brings her back.
-  fn hold_focus(event: KeyEvent) {
-    if event.in_text_field { return }
-    if event.key.parse_digits(10) is not none {
+  task take_stray_digits {
+    document.on_keydown(event => {
+      if not keys.is_digit(event) or keys.is_in_text_field(event) { return }
+      if keys.is_behind_dialog("question-{@id}") { return }
+      event.prevent_default()
+      event.stop_propagation()
       @is_typing_on = true
       Window.focus("question-{@id}")
-    }
+    }, capture: true)
+  }
 
+  // The Tab that ends her next figure would lead to a control, where Enter does answer.
+  fn hold_focus(event: KeyEvent) {
     if not event.target_is_self { return }
     if event.key == "Tab" and @is_typing_on { event.prevent_default() }
     if event.key is "Tab" | "Enter" { @is_typing_on = false }
