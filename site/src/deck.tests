@@ -1,11 +1,13 @@
 // The steps that the page tests share.
 import json
+import random { Rng }
 import test_tabs { BrowserTab, css, open_tab }
 import ./rules/fixtures { cubefish, first_sheet, small_survey }
 import ./rules/haul { Haul }
 import ./rules/sheet { Sheet }
 import ./rules/species { Species, Target, Weighing, starting_species }
 import ./rules/survey { Survey }
+import ./rules/varied { pick }
 import ./state/chime { Chime, Speaker }
 import ./state/turn { Locks }
 
@@ -67,6 +69,17 @@ pub fn type_on(tab: BrowserTab, typed: Str) {
       for char in word.chars { tab.press("{char}") }
     }
   }
+}
+
+// What a fast typist might send, stray keys and all. It begins with a digit and ends with Enter.
+pub fn random_typing(edit rng: Rng) -> Text {
+  var typed = "{rng.below(10)}"
+  for _ in 0..rng.below(10) {
+    key = pick(edit rng, ["1", "28", ".", ",", "x", "Tab", "Tab", "Tab", "Shift+Tab", "Enter", "Space"])
+    typed += " {key}"
+  }
+
+  "{typed} Enter"
 }
 
 pub fn weigh(tab: BrowserTab, grade: Str, kilograms: Str) {

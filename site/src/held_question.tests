@@ -1,8 +1,9 @@
 // Typing the next fish at a question that she hasn't noticed.
+import random
 import test_tabs { BrowserTab, css }
 import ./deck {
   Listener, haddock_survey, lengths_survey, measure, measure_length, open_survey, protocol_survey,
-  saved_survey, type_on,
+  random_typing, saved_survey, type_on,
 }
 import ./rules/fixtures { sized }
 import ./state/chime { Speaker }
@@ -54,4 +55,93 @@ test "typing on doesn't confirm a short pile, and Y does after she has chosen a 
   tab.press("y")
   expect saved_survey(tab).log.all.map(it => (it.grade, it.measurement, it.confirmed))
     == List.filled(12, (:large, sized(3, none), :too_short))
+}
+
+type Asked = heavy_fish | short_pile | ear_bone | weight | heavy_weight | correction
+
+fn open_question(kind: Asked) -> BrowserTab {
+  tab = open_survey(survey: match kind {
+    :heavy_fish | :correction => protocol_survey(:every_fish, 0)
+    :ear_bone => haddock_survey()
+    :short_pile => lengths_survey(0)
+    :weight | :heavy_weight => lengths_survey(2)
+  })
+
+  type_on(tab, match kind {
+    :heavy_fish => "30 Tab 600 Enter"
+    :short_pile => "3x12 Enter"
+    :ear_bone | :correction => "30 Tab 250 Enter"
+    :weight => "30 Enter"
+    :heavy_weight => "30 Enter y 600 Enter"
+  })
+
+  if kind == :correction {
+    tab.click("Correct fish 1")
+    tab.type("Weight in g", "600")
+    tab.press("enter")
+  }
+
+  expect asked(tab).size == 1
+  tab
+}
+
+// What she may do while a question is open, none of which answers it.
+type Detour = stay_put | grade | saved_dialog | escaped_dialog | declined_leaving | other_button
+
+fn take_detour(tab: BrowserTab, kind: Asked, detour: Detour) {
+  // A correction's dialog keeps her from the rest of the page.
+  if kind == :correction {
+    return if detour == :other_button { tab.click("Save fish") } else { tab.press("escape") }
+  }
+
+  match detour {
+    :stay_put => tab.press("escape")
+    :grade => choose_large(tab)
+    :saved_dialog => for control in ["Details", "Save haul"] { tab.click(control) }
+    :escaped_dialog => {
+      tab.click("Details")
+      tab.press("escape")
+    }
+    :declined_leaving => {
+      tab.click("New haul")
+      tab.click(if kind is :ear_bone | :weight { "Cancel" } else { "Stay" })
+    }
+    :other_button => tab.click("Measure fish")
+  }
+}
+
+test "no keys that begin with a digit answer any question, whatever she has just done" {
+  set_time_limit(3m)
+  kind = each(Asked.all)
+  var rng = random.new(Int(kind))
+  tab = open_question(kind)
+  (survey, question) = (saved_survey(tab), asked(tab))
+  for detour in Detour.all {
+    for is_first in [true, false] {
+      if not is_first { take_detour(tab, kind, detour) }
+      (typed, heard) = (random_typing(edit rng), refusals_heard())
+      type_on(tab, typed)
+      expect saved_survey(tab) == survey and asked(tab) == question
+      expect refusals_heard() - heard == typed.split(' ').list().count(key => key == "Enter")
+      expect tab.is_visible(how_to_go_on)
+    }
+  }
+
+  tab.press("n")
+  expect asked(tab) != question
+}
+
+test "after a grade or a dialog, the question takes Y, N and Tab as it did before" {
+  set_time_limit(3m)
+  kind = each(Asked.heavy_fish, :ear_bone, :weight)
+  detour = each(Detour.grade, :saved_dialog, :escaped_dialog, :declined_leaving)
+  tab = open_question(kind)
+  type_on(tab, "31")
+  take_detour(tab, kind, detour)
+  expect tab.is_focused(css(".question")) and not tab.is_visible(how_to_go_on)
+  tab.press("tab")
+  expect tab.count(css(".question :focus")) == 1
+  before = tab.screen()
+  tab.press("y")
+  expect tab.screen() != before and refusals_heard() == 0
 }
