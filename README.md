@@ -14,7 +14,7 @@ It's written in Stet, whose pages are experimental, and it has only been tried i
 Choose **Start your own survey**, check the species under **Protocol**, and add a haul. Then, for each species:
 
 1. **Weigh baskets.** Enter every basket as unsorted, small or large, and tick those that you'll measure. A grade's first basket is ticked for you.
-2. **Measure fish.** Type a length, Enter, a weight, Enter, or [just the length](#lengths-only), or [a length and a count](#a-pile-of-one-length). The page chimes and stops you if it doubts the fish or wants its ear bone. Answer with Y or N, in either case, from anywhere in the question. A held key answers once. Typing on doesn't answer, with Enter or with Tab, so a fast typist can't skip a question.
+2. **Measure fish.** Type a length, Enter, a weight, Enter, or [just the length](#lengths-only), or [a length and a count](#a-pile-of-one-length). The page chimes and stops you if it doubts the fish or wants its ear bone. Answer with Y or N, in either case, from anywhere in the question. A held key answers once. [Typing on](#typing-on), from a digit, doesn't answer.
 3. **Scale up.** Read the numbers by size, with the working for each grade.
 
 A length, a weight, a basket weight or an envelope number that's refused sounds a third chime, in a correction too. Its field says what it accepts, or whose envelope that is, until you change the entry. Enter on an empty length or weight at the board only moves on.
@@ -30,6 +30,7 @@ A fish that's entered again can take over its struck-out entry's envelope. Give 
 She types with her eyes on the fish, so the next fish may come wherever the focus is.
 
 - **At the board, a digit that's typed outside a text field or a dialog** goes to the end of the length, or to the question if one is open. The buttons still work by Tab and Enter.
+- **Once she has typed a digit at a question, outside its field, Tab and Enter do nothing** until she presses Escape or clicks. The question says so, and each such Enter sounds the refusal chime. Y and N still answer. A question gets the focus back when she chooses a grade or closes a dialog. The limit is that a Tab before any digit still reaches its field or a button.
 
 ### Lengths only
 

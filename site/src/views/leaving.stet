@@ -7,6 +7,7 @@ import ../rules/plausibility { Doubt }
 import ../rules/sheet { HaulId, SpeciesId }
 import ../rules/units { Measurement }
 import ../state/place { Step }
+import ./question { focus_question }
 import ./wording { grams, size_of }
 
 pub data QueriedFish { measurement: Measurement, doubt: Doubt, count: Count = 1 }
@@ -55,7 +56,7 @@ pub fn may_leave() -> Bool {
   if is_leaving {
     (@queried, @queried_weight) = (none, none)
   } else {
-    Window.focus_match(".question", 0)
+    focus_question()
   }
 
   is_leaving

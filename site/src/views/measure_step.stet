@@ -10,6 +10,7 @@ import ./ear_bone_tally { EarBoneTally }
 import ./fish_entry { FishEntry }
 import ./fish_table { FishTable }
 import ./parts { GradeLabel }
+import ./question { focus_question }
 import ./weight_chart { WeightChart }
 import ./wording { fish_weight, kilograms, unweighed_note }
 
@@ -38,6 +39,7 @@ pub view MeasureStep(sheet: Sheet, species: Species) {
                 @grade = choice
                 place.choose_grade(sheet, choice)
                 Window.focus("length")
+                focus_question()
               }
             >
               <GradeLabel grade={choice}/>

@@ -1,9 +1,15 @@
 import extra/data_table { Query }
 import widgets/dialog
 import ../rules/sheet { Grade }
+import ./question { focus_question }
 
 // A click outside doesn't close it, since that's easily done on a moving deck.
 pub view FormDialog(title: Str, children: view(), on.close) {
+  task return_to_question {
+    on_exit(() => focus_question())
+    await until false
+  }
+
   <dialog.AlertDialog class="form-dialog" aria-label={title} on.close={on.close()}>
     <h2>{title}</h2>
     children()

@@ -1,6 +1,7 @@
 import browser
 import page
 import widgets/shortcuts
+import ../state/chime
 import ./keys
 
 // The key that answered the latest question, until it's pressed afresh.
@@ -23,6 +24,9 @@ fn answer_of(event: KeyEvent) -> Bool? {
   }
 }
 
+// Gives the focus back to the open question, if there is one, since Y and N only work in it.
+pub fn focus_question() { Window.focus_match(".question", 0) }
+
 // A question that interrupts the measuring. It takes the focus itself, and is answered by Y or N
 // but never by Enter, so that someone who is typing with her eyes on the fish can't answer it
 // unseen.
@@ -30,31 +34,39 @@ pub view Question(title: Str, yes: Str, no: Str, children: view(), on.answer: Bo
   var id = page.uuid()
   var is_typing_on = false
 
-  task take_stray_digits {
-    document.on_keydown(event => {
-      if not keys.is_digit(event) or keys.is_in_text_field(event) { return }
-      if keys.is_behind_dialog("question-{@id}") { return }
-      event.prevent_default()
-      event.stop_propagation()
-      @is_typing_on = true
-      Window.focus("question-{@id}")
-    }, capture: true)
+  // The Tab that ends her next figure would lead to a control, where Enter does answer. So from a
+  // digit on, neither key works until she shows that she has looked up.
+  fn hold_keys(event: KeyboardEvent) {
+    if keys.is_in_text_field(event) or keys.is_behind_dialog("question-{@id}") { return }
+    match event.key {
+      _ if keys.is_digit(event) => {
+        @is_typing_on = true
+        Window.focus("question-{@id}")
+      }
+      "Tab" if @is_typing_on => {}
+      "Enter" if @is_typing_on => chime.play(:refusal)
+      "Escape" if @is_typing_on => @is_typing_on = false
+      else => return
+    }
+
+    event.prevent_default()
+    event.stop_propagation()
   }
 
-  // The Tab that ends her next figure would lead to a control, where Enter does answer.
-  fn hold_focus(event: KeyEvent) {
-    if not event.target_is_self { return }
-    if event.key == "Tab" and @is_typing_on { event.prevent_default() }
-    if event.key is "Tab" | "Enter" { @is_typing_on = false }
+  // It waits for the click and not the press, since the page shifts as the notice goes.
+  task listen {
+    document.on_keydown(event => hold_keys(event), capture: true)
+    document.on_click(_ => @is_typing_on = false, capture: true)
   }
 
   // One question can follow another, so a held key only counts once.
   fn press(event: KeyEvent) {
-    hold_focus(event)
     answer = answer_of(event) else return
     event.prevent_default()
     @answering_key = event.code
-    if not event.repeat { on.answer(answer) }
+    if event.repeat { return }
+    @is_typing_on = false
+    on.answer(answer)
   }
 
   <section
@@ -77,5 +89,10 @@ pub view Question(title: Str, yes: Str, no: Str, children: view(), on.answer: Bo
         {no}<kbd>"N"</kbd>
       </button>
     </div>
+    if @is_typing_on {
+      <p class="held" role="alert">
+        "Tab and Enter do nothing until you press Escape or click. Y and N still answer."
+      </p>
+    }
   </section>
 }

@@ -56,7 +56,7 @@ test "a figure that's typed after a stray Tab doesn't press the button that it r
 
 test "someone who has seen a question can still reach its controls with Tab" {
   tab = open_question(:ear_bone)
-  press_all(tab, each("tab", "3 1 enter tab", "3 1 tab tab"))
+  press_all(tab, each("tab", "3 1 enter escape tab", "3 1 tab escape tab"))
   expect tab.is_focused("Envelope")
   press_all(tab, "7 tab")
   expect tab.is_focused("It's in the envelope")

@@ -28,10 +28,11 @@ test "an aged fish is weighed before its ear bone is asked for, and a backup kee
   expect Speaker.heard == [:ear_bone]
     and rows_of(tab, ".fish-table") == ["1 | Unsorted | 30.0 | – |  | ear bone due | "]
   before = tab.screen()
-  press_all(tab, "3 1 enter tab 2 9 enter")
+  press_all(tab, "3 1 enter tab 2 9 enter escape")
   expect asks_for_weight(tab) and tab.screen() == before
   press_all(tab, "y 2 5 0 enter")
-  expect asks(tab, "Collect an ear bone") and Speaker.heard == [:ear_bone, :ear_bone]
+  expect asks(tab, "Collect an ear bone")
+    and Speaker.heard == [:ear_bone, :refusal, :refusal, :ear_bone]
 
   press_all(tab, "y 3 0 . 4 enter n")
   tab.reload()
