@@ -71,11 +71,11 @@ pub fn type_on(tab: BrowserTab, typed: Str) {
   }
 }
 
-// What a fast typist might send, stray keys and all. It begins with a digit and ends with Enter.
-pub fn random_typing(edit rng: Rng) -> Text {
+// What a fast typist might send: a digit, some figures with these keys among them, and Enter.
+pub fn random_typing(edit rng: Rng, others: [Str]) -> Text {
   var typed = "{rng.below(10)}"
   for _ in 0..rng.below(10) {
-    key = pick(edit rng, ["1", "28", ".", ",", "x", "Tab", "Tab", "Tab", "Shift+Tab", "Enter", "Space"])
+    key = pick(edit rng, if rng.chance(0.5) { ["1", "28", ".", ",", "x"] } else { others })
     typed += " {key}"
   }
 

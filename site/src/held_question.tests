@@ -119,7 +119,8 @@ test "no keys that begin with a digit answer any question, whatever she has just
   for detour in Detour.all {
     for is_first in [true, false] {
       if not is_first { take_detour(tab, kind, detour) }
-      (typed, heard) = (random_typing(edit rng), refusals_heard())
+      typed = random_typing(edit rng, ["Tab", "Tab Tab", "Shift+Tab", "Enter", "Space"])
+      heard = refusals_heard()
       type_on(tab, typed)
       expect saved_survey(tab) == survey and asked(tab) == question
       expect refusals_heard() - heard == typed.split(' ').list().count(key => key == "Enter")

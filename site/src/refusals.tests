@@ -1,5 +1,6 @@
+import random
 import test_tabs { BrowserTab, css, open_blank_tab }
-import ./deck { Listener, measure, open_survey, press_all, saved_survey }
+import ./deck { Listener, measure, open_survey, press_all, random_typing, saved_survey, type_on }
 import ./rules/fish { Fish }
 import ./rules/fixtures { sorted_survey, unweighed_fish }
 import ./rules/survey { Survey }
@@ -91,6 +92,38 @@ test "every refused figure chimes once, and its field says what it accepts until
       and tab.has_text(css(".field-error"), range_of(field))
     tab.type(field.label, "5")
     expect tab.count(css(".field-error")) == 0
+  }
+}
+
+// One more digit would make each of these right. Envelope 11 is another fish's.
+table unfinished(field: Field) -> Str {
+  :envelope or :corrected_envelope => "11"
+  else                             => "0"
+}
+
+test "typing on changes no refused figure and saves nothing, wherever its cursor was" {
+  set_time_limit(3m)
+  field = each(Field.all)
+  var rng = random.new(Int(field))
+  tab = open_field(field)
+  survey = saved_survey(tab)
+
+  // Outside a question or a dialog, a second Tab leaves the form, as it's meant to.
+  others: List<Str> = if field is :length | :weight | :basket {
+    ["Enter", "Tab Enter"]
+  } else {
+    ["Enter", "Tab", "Tab Tab", "Shift+Tab"]
+  }
+
+  for cursor in ["end", "home", "ctrl+a"] {
+    tab.type(field.label, unfinished(field))
+    press_all(tab, "{cursor} enter")
+    for typed in ["31 Enter", random_typing(edit rng, others), random_typing(edit rng, others)] {
+      heard = refusals_heard()
+      type_on(tab, typed)
+      expect saved_survey(tab) == survey and tab.value(field.label) == unfinished(field)
+      expect refusals_heard() - heard == typed.split(' ').list().count(key => key == "Enter")
+    }
   }
 }
 
