@@ -68,7 +68,7 @@ test "typing the next pile answers no question" {
   (survey, before) = (saved_survey(tab), tab.screen())
   for keys in ["3 1 * 4", "3 1 x 4", "3 1 space shift+x space 4", "3 1 *"] {
     for ending in ["enter", "enter tab", "tab enter"] {
-      press_all(tab, "{keys} {ending} 2 9 space * space 2 enter")
+      press_all(tab, "{keys} {ending} 2 9 space * space 2 enter escape")
       expect saved_survey(tab) == survey and tab.screen() == before
     }
   }
