@@ -31,6 +31,7 @@ She types with her eyes on the fish, so the next fish may come wherever the focu
 
 - **At the board, a digit that's typed outside a text field or a dialog** goes to the end of the length, or to the question if one is open. The buttons still work by Tab and Enter.
 - **Once she has typed a digit at a question, outside its field, Tab and Enter do nothing** until she presses Escape or clicks. The question says so, and each such Enter sounds the refusal chime. Y and N still answer. A question gets the focus back when she chooses a grade or closes a dialog. The limit is that a Tab before any digit still reaches its field or a button.
+- **Whatever is typed at the end of a refused figure is ignored,** unless the figure is blank, until she deletes something, selects, clicks in it or moves the cursor. The field says so, and Enter chimes again. In a question, Y and N still answer, and an ignored digit holds Tab for as long.
 
 ### Lengths only
 
@@ -139,7 +140,8 @@ Nobody has listened to the chimes, and the printout has only been seen on a scre
 - The weight question has the ear bone's chime, which sounds again for the request that follows. It also sounds when a correction or a restoring raises the question, but not for one that was waiting through a reload or a change of screen.
 - After "Can't weigh it", that fish is never asked for its weight again, though a correction can give it one. Any other fish whose weight is cleared is asked for it, if its ear bone is due. The weight is asked for even if the class has filled meanwhile.
 - A pile's fish that's in line has no request yet, and no note. Once it has been passed over it isn't asked later, even if its class falls short again. One that's struck out while in line is judged when it's restored, and one whose length or weight is corrected is judged at once.
-- The × button types at the cursor, and so withdraws a query as any key in the field does. Tab skips it. The line under the board gives a pile's count until one of its fish is struck out or given another length, or she leaves the board, and then gives the last fish.
+- A refused figure ignores typing in a correction and for a basket too, and in a correction an ignored digit holds Tab. A refusal puts the cursor at the end of its figure. Coming into a field by Tab selects its figure, so typing then replaces it.
+- The × button types at the cursor, and so withdraws a query, or is ignored after a refusal, as any key in the field is. Tab skips it. The line under the board gives a pile's count until one of its fish is struck out or given another length, or she leaves the board, and then gives the last fish.
 - A blank basket weight chimes, as any refused figure does. A haul's details and a species' protocol don't, since they aren't typed with an eye on a fish.
 - New haul asks about a queried fish when it's pressed, and not when the haul is saved. The browser's own Back and reload drop a queried fish or weight unasked. Nothing asks about a half-typed fish, and Escape closes a half-filled dialog.
 - A mistaken fish is struck out, as on paper. It counts toward nothing, but stays in the record and keeps its envelope unless that's moved. Striking out is also the only way to withdraw a confirmed measurement.

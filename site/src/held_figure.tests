@@ -7,6 +7,9 @@ import ./state/chime { Speaker }
 
 with test_tabs, Speaker = Listener {}
 
+const until_when =
+  "ignored until you delete something, select, click in the field or move the cursor."
+
 fn refusals_heard() -> Int { Speaker.heard.count(it => it == :refusal) }
 
 // Envelope 1001 is fish 1's, and has just been refused for fish 2.
@@ -45,4 +48,66 @@ test "the next length doesn't become the count of a refused pile" {
   expect refusals_heard() == 2 and tab.value("Length (cm)") == "30*"
   type_on(tab, "Backspace *4 Enter")
   expect saved_survey(tab).log.all.map(it => it.measurement.length) == [30, 30, 30, 30]
+}
+
+type Release = left_and_right | end | click | deletion | selection
+
+test "the field says that it ignores typing, and takes it again once she has seen that" {
+  set_time_limit(2m)
+  is_pile = each(true, false)
+  (tab, label) = if is_pile {
+    (refuse_pile(), "Length (cm)")
+  } else {
+    (refuse_envelope(), "Envelope")
+  }
+
+  refused = tab.value(label)
+  expect tab.is_visible("Typing is {until_when}")
+  type_on(tab, "7 Escape Delete")
+  expect tab.is_visible("{if is_pile { "Typing is" } else { "Typing and Tab are" }} {until_when}")
+
+  release = each(Release.all)
+  match release {
+    :left_and_right => type_on(tab, "Left Right")
+    :end => type_on(tab, "End")
+    :click => tab.click(label)
+    :deletion => type_on(tab, "Backspace")
+    :selection => type_on(tab, "Ctrl+A")
+  }
+
+  expect tab.count(css(".figure .held")) == 0
+  type_on(tab, "2 Tab")
+  kept = match release {
+    :deletion => refused[..refused.size - 1]
+    :selection => ""
+    else => refused[..]
+  }
+
+  expect tab.value(label) == "{kept}2" and not tab.is_focused(label)
+}
+
+test "a refused pile stays held after she has used a button" {
+  tab = refuse_pile()
+  tab.click(each("Record fish", "Measure fish", "×", css(".segmented button", text: "Large")))
+  type_on(tab, "24 Enter")
+  expect tab.value("Length (cm)") == "30*" and saved_survey(tab).log.all.is_empty()
+}
+
+test "Y and N still answer from a refused envelope, and Tab leaves it until a digit is ignored" {
+  tab = refuse_envelope()
+  if each(true, false) { type_on(tab, "31 Enter Tab") } else { type_on(tab, "x Tab") }
+  expect tab.is_focused(if refusals_heard() == 2 { "Envelope" } else { "It's in the envelope" })
+  heard = refusals_heard()
+  tab.press("y")
+  expect refusals_heard() == heard + 1
+  tab.press("n")
+  expect saved_survey(tab).log.all.map(it => it.ear_bone) == [:collected(1001), :missed]
+}
+
+test "a blank that's refused takes what's typed" {
+  tab = refuse_envelope()
+  type_on(tab, "Ctrl+A Backspace Enter")
+  expect refusals_heard() == 2 and tab.count(css(".figure .held")) == 0
+  type_on(tab, "7 Enter")
+  expect saved_survey(tab).log.all.map(it => it.envelope()) == [1001, 7]
 }

@@ -189,6 +189,9 @@ test "the × button types at the cursor, and ends a query or a refusal as a key 
   tab.press("enter")
   expect Speaker.heard == [:query, :refusal] and tab.count(css(".field-error")) == 1
   tab.click("×")
+  expect tab.value("Length (cm)") == "3×" and tab.count(css(".field-error")) == 1
+  tab.press("end")
+  tab.click("×")
   expect tab.value("Length (cm)") == "3××" and tab.count(css(".field-error")) == 0
 
   tab.type("Length (cm)", "242")

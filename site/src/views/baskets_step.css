@@ -7,7 +7,7 @@
 .add { display: grid; grid-template-columns: 1fr auto; gap: 0.5rem }
 .add :global(.figure) { display: contents }
 .add > button { grid-area: 1 / 2 }
-.add :global(.field-error) { grid-column: 1 / -1 }
+.add :global(.refusal) { grid-column: 1 / -1 }
 
 ol { display: grid; gap: 0.25rem; margin: 0; padding: 0; outline: none }
 

@@ -2,13 +2,13 @@
 
 /* A refusal is too long for the field's own column. */
 form, .request :global(.figure) { display: contents }
-.request :global(:is(.field-error, .move)) { grid-column: 1 / -1 }
+.request :global(.refusal) { grid-column: 1 / -1 }
 
 input { block-size: 2.75rem; font-size: 1.5rem; font-weight: 700; font-variant-numeric: tabular-nums }
 
 @media (width >= 32rem) {
   label { margin-block-start: -2.25rem }
-  .request :global(.field-error) { text-align: end }
+  .request :global(.refusal) { text-align: end }
   .request :global(.move) { justify-self: end; margin: 0 }
 }
 

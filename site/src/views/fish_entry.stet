@@ -74,7 +74,10 @@ pub view FishEntry(sheet: Sheet, species: Species, grade: Grade, edit entry: Dra
       if not keys.is_digit(event) or keys.is_in_text_field(event) { return }
       if keys.is_behind_dialog("length") { return }
       event.stop_propagation()
-      keys.focus_end_of(length_field())
+
+      // Window.focus would act too late for this key to be typed there.
+      length_field().focus()
+      keys.move_to_end(length_field())
     }, capture: true)
   }
 
@@ -177,7 +180,7 @@ pub view FishEntry(sheet: Sheet, species: Species, grade: Grade, edit entry: Dra
         tabindex="-1"
         disabled={@is_held_up}
         on.mousedown={event.prevent_default()}
-        on.click={type_sign()}
+        on.click={if not @refused.is_held(:length) { type_sign() }}
       >
         "×"
       </button>

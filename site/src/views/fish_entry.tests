@@ -101,7 +101,7 @@ test "a mistyped length chimes, and again for each figure that's typed on after 
   expect tab.texts(css(".field-error"))
     == ["A length is from 0.1 to 999.9 cm with one decimal at most."]
   press_all(tab, "2 8 0 enter")
-  expect Speaker.heard == [:refusal, :refusal] and tab.value("Length (cm)") == "30.55280"
+  expect Speaker.heard == [:refusal, :refusal] and tab.value("Length (cm)") == "30.55"
   expect saved_survey(tab).log.all.is_empty()
 
   tab.type("Length (cm)", "30.5")

@@ -19,9 +19,12 @@ pub fn is_behind_dialog(id: Str) -> Bool {
   not dialog.contains(document.get_element_by_id(id))
 }
 
-// It acts at once, unlike Window.focus, so that the key that's being pressed goes there too.
-pub fn focus_end_of(field: HTMLInputElement) {
+pub fn move_to_end(field: HTMLInputElement) {
   end = field.value.utf16_size()
-  field.focus()
   field.set_selection_range(end, end)
+}
+
+// Whether its cursor is at the end, with nothing selected.
+pub fn is_at_end(field: HTMLInputElement) -> Bool {
+  field.selection_start == field.value.utf16_size()
 }

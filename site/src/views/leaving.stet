@@ -53,11 +53,7 @@ pub fn may_leave() -> Bool {
   )
 
   // The dialog would give the focus back to the control that she pressed, where Y does nothing.
-  if is_leaving {
-    (@queried, @queried_weight) = (none, none)
-  } else {
-    focus_question()
-  }
+  if is_leaving { (@queried, @queried_weight) = (none, none) } else { focus_question() }
 
   is_leaving
 }
