@@ -4,6 +4,7 @@ import site
 import widgets/dialog
 import widgets/toasts
 import widgets/tooltips
+import ./rules/example
 import ./rules/fish_log { FishLog }
 import ./rules/pile
 import ./rules/recording
@@ -41,6 +42,15 @@ claim never uses Survey.replace_fish except [
   recording.correct_by_moving,
   pile.ask_next_in_line,
 ]
+
+// A basket gets past the query for a heavy one only when Undo puts it back.
+claim never uses Survey.add_basket except [
+  Survey.weigh_basket,
+  store.put_back,
+  example.example_survey,
+]
+
+claim before store.put_back(basket) { store.remove_basket(basket.id) called }
 
 // The record is erased only after a yes, or from the dialog that says what a new survey erases.
 claim before store.replace_survey(_) { dialog.confirm returned true }

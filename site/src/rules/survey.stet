@@ -221,6 +221,29 @@ pub fn Survey.add_basket(
   @baskets.push(Basket { id, sheet, grade, weight, is_sample })
 }
 
+// Adds a basket whose weight has just been typed.
+pub fn Survey.weigh_basket(
+  edit self,
+  sheet: Sheet,
+  grade: Grade,
+  weight: BasketWeight,
+  is_sample: Bool,
+  is_confirmed: Bool,
+) {
+  claim succeeds == (old @has(sheet) and (weight <= 100 or is_confirmed))
+  claim identical(self, Survey { ..old self, baskets: @baskets, last_id: @last_id })
+  claim if fails {
+    identical(self, old self)
+  } else {
+    @baskets == old @baskets + [Basket { id: BasketId(@last_id), sheet, grade, weight, is_sample }]
+  }
+
+  // Unless she has confirmed it, the catch never gains more than 100 kg.
+  claim is_confirmed or @baskets.sum(it => it.weight) <= old @baskets.sum(it => it.weight) + 100
+
+  @add_basket(sheet, grade, weight, is_sample)
+}
+
 pub fn Survey.set_sampled(edit self, id: BasketId, is_sample: Bool) {
   claim succeeds == old @baskets.any(basket => basket.id == id)
   claim identical(self, Survey { ..old self, baskets: @baskets })

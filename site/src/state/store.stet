@@ -1,7 +1,7 @@
 // The survey, which is saved in the browser after every change. Each change is made to the newest
 // saved survey, since another tab may have added to it in a browser that has no locks.
 import storage
-import ../rules/basket { BasketId }
+import ../rules/basket { Basket, BasketId }
 import ../rules/example { example_survey }
 import ../rules/fish { Envelope }
 import ../rules/fish_log { LogRefusal }
@@ -90,8 +90,18 @@ pub fn save_species(id: SpeciesId?, species: Species) {
 
 pub fn remove_species(id: SpeciesId) { change(it => it.remove_species(id)) }
 
-pub fn add_basket(sheet: Sheet, grade: Grade, weight: BasketWeight, is_sample: Bool) {
-  change(it => it.add_basket(sheet, grade, weight, is_sample))
+pub fn weigh_basket(
+  sheet: Sheet,
+  grade: Grade,
+  weight: BasketWeight,
+  is_sample: Bool,
+  is_confirmed: Bool,
+) {
+  change(it => it.weigh_basket(sheet, grade, weight, is_sample, is_confirmed))
+}
+
+pub fn put_back(basket: Basket) {
+  change(it => it.add_basket(basket.sheet, basket.grade, basket.weight, basket.is_sample))
 }
 
 pub fn set_sampled(id: BasketId, is_sample: Bool) { change(it => it.set_sampled(id, is_sample)) }

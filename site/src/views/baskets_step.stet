@@ -38,7 +38,7 @@ view GradeBaskets(sheet: Sheet, grade: Grade) {
     }
 
     // A grade often has only one basket, which is then its sample.
-    store.add_basket(sheet, grade, entered, @baskets.is_empty())
+    store.weigh_basket(sheet, grade, entered, @baskets.is_empty(), false)
     @weight = Draft<BasketWeight>.blank()
   }
 
@@ -108,7 +108,7 @@ action remove(basket: Basket) {
   times_replaced = store.times_replaced
   if await toasts.show_with_button("Removed the basket of {kilograms(basket.weight)}.", "Undo") {
     if store.times_replaced != times_replaced { return }
-    store.add_basket(basket.sheet, basket.grade, basket.weight, basket.is_sample) catch _ {
+    store.put_back(basket) catch _ {
       toasts.show("That basket's haul or species has been removed.", kind: :error)
     }
   }
