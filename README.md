@@ -13,13 +13,13 @@ It's written in Stet, whose pages are experimental, and it has only been tried i
 
 Choose **Start your own survey**, check the species under **Protocol**, and add a haul. Then, for each species:
 
-1. **Weigh baskets.** Enter every basket as unsorted, small or large, and tick those that you'll measure. A grade's first basket is ticked for you.
+1. **Weigh baskets.** Enter every basket as unsorted, small or large, and tick those that you'll measure. A grade's first basket is ticked for you. [One of over 100 kg](#a-heavy-basket) is queried.
 2. **Measure fish.** Type a length, Enter, a weight, Enter, or [just the length](#lengths-only), or [a length and a count](#a-pile-of-one-length). The page chimes and stops you if it doubts the fish or wants its ear bone. Answer with Y or N, in either case, from anywhere in the question. A held key answers once. [Typing on](#typing-on), from a digit, doesn't answer.
 3. **Scale up.** Read the numbers by size, with the working for each grade.
 
 A length, a weight, a basket weight or an envelope number that's refused sounds a third chime, in a correction too. Its field says what it accepts, or whose envelope that is, until you change the entry. Enter on an empty length or weight at the board only moves on.
 
-While a new fish or a weight is queried at the board, the page asks before a change of step, species, haul or screen drops it. Staying leaves the query as it was, and leaving records nothing. Remove haul and Remove species ask too, and name what will go.
+While a new fish, a weight or a basket is queried, the page asks before a change of step, species, haul or screen drops it. Staying leaves the query as it was, and leaving records nothing. Remove haul and Remove species ask too, and name what will go.
 
 A fish that's entered again can take over its struck-out entry's envelope. Give that number at the request or in a correction, and press **Move it to this fish**, which neither Y nor Enter in the field does. The old entry is then noted "envelope moved". Restoring it takes nothing back, and asks for no ear bone. Older versions of this page can't read a survey that has such a note.
 
@@ -32,6 +32,12 @@ She types with her eyes on the fish, so the next fish may come wherever the focu
 - **At the board, a digit that's typed outside a text field or a dialog** goes to the end of the length, or to the question if one is open. The buttons still work by Tab and Enter.
 - **Once she has typed a digit at a question, outside its field, Tab and Enter do nothing** until she presses Escape or clicks. The question says so, and each such Enter sounds the refusal chime. Y and N still answer. A question gets the focus back when she chooses a grade or closes a dialog. The limit is that a Tab before any digit still reaches its field or a button.
 - **Whatever is typed at the end of a refused figure is ignored,** unless the figure is blank, until she deletes something, selects, clicks in it or moves the cursor. The field says so, and Enter chimes again. In a question, Y and N still answer, and an ignored digit holds Tab for as long.
+
+### A heavy basket
+
+A basket of over 100 kg is queried, with the query's chime. Y adds it as typed, since a bulk weight can be real. N adds nothing, and leaves its field empty and ready. Typing on doesn't answer, and changing any basket's field withdraws the query. Saved baskets, backups and Undo aren't queried, and a confirmed basket has no flag.
+
+The limit is that a slip of up to 100 kg passes, such as 85 for 8.5.
 
 ### Lengths only
 
@@ -66,7 +72,7 @@ The first tab that's opened works on the survey, and goes on working if it's rel
 
 These are proved for the code in site/src/rules, for every call that returns. Three jobs that they rely on are only tested:
 
-- **Passing on what she did.** The page has to read her figures and counts, pick the right fish and grade, and call a measurement confirmed only when she has said yes.
+- **Passing on what she did.** The page has to read her figures and counts, pick the right fish and grade, and call a measurement or a basket confirmed only when she has said yes.
 - **Showing the answers.** The page has to put each question, give each warning, and show and export each figure.
 - **Working out a fish's typical weight,** a × length^b. The weight queries use it, and so does the guess for unweighed fish.
 
@@ -81,6 +87,7 @@ The rules:
 - **A saved weight is never a guess.** Recording a fish, correcting it and answering for its weight each save just the weight that they're given, or none. No other change touches a weight.
 - **A confirmed odd measurement stays in the record as entered.** The fish keeps its length, its flag and any weight that it has. If it has no weight, it can gain one. No fish is ever erased, except that starting a new survey or opening a backup replaces the whole record.
 - **A doubtful fish is recorded only once it's confirmed,** and so is a doubtful correction or weight. A fish is doubtful if it's over its species' upper limit for length, or unweighed and under the lower limit. So is one whose weight is further from the typical one than both the tolerance and one gram. If a fish that's confirmed already gains a weight, only the weight is doubted.
+- **A basket of over 100 kg is added only once it's confirmed,** and then with the weight that's given. Any other is added at once.
 - **A count records exactly that many fish, or none,** in a row, each with the pile's length, grade and flag and no weight.
 - **The estimate is the same whether fish are entered singly or by count,** in each grade and class and in the total.
 - **A new fish's ear bone is wanted exactly when its class is short of the target.** The same goes for a fish whose length or weight is corrected, unless its ear bone has been collected, missed or moved already. Only the collected ear bones of fish that aren't struck out count toward the target, and in the tally. A request that's answered with no envelope counts as missed only if its class is still short.
@@ -98,7 +105,7 @@ The rules:
 | Striking out or restoring | Whether that fish is struck out | |
 | Correcting | That fish's grade, measurement and ear bone, and its flag if it had none and the measurement is new | The envelope is another's, a confirmed measurement changes other than by gaining a weight, the new one is doubtful and unconfirmed, or a weight is cleared under "every fish" |
 | Moving an envelope | What that answer or correction does, and the old entry's ear bone, which becomes "moved" | The envelope isn't another fish's that's struck out, or the answer or correction would be refused for any other reason |
-| Adding, ticking or removing a basket | That one basket, or just its tick | |
+| Adding, ticking or removing a basket | That one basket, or just its tick | A new one is over 100 kg and unconfirmed |
 | Saving a haul or a species | That haul or species | Its number or name is another's |
 | Removing a haul or a species | That haul or species | It has a basket or a fish |
 | Renaming the survey | Its name | |
@@ -106,9 +113,10 @@ The rules:
 The claims in site/src/app.stet cover every screen:
 
 - A fish is added or altered only by the table's first eight changes.
+- A basket gets past the query for a heavy one only by being put back after its removal, or in the made-up example.
 - The survey is replaced only after a yes, or from the dialog for a new survey.
 - A haul or a species is removed only after a yes.
-- Another step, species or haul is opened only after the check for a queried fish.
+- Another step, species or haul is opened only after the check for a queried fish or basket.
 - Only six functions write to the browser's storage. One changes the survey, one replaces it, and four keep her place, the chime setting and the tab's turn.
 
 They don't say that the yes was to the right question, which of the dialog's buttons erases, or that those six functions save the right thing under the right name. They cover Stet's `Storage`, but not the browser's own API.
@@ -143,7 +151,7 @@ Nobody has listened to the chimes, and the printout has only been seen on a scre
 - A refused figure ignores typing in a correction and for a basket too, and in a correction an ignored digit holds Tab. A refusal puts the cursor at the end of its figure. Coming into a field by Tab selects its figure, so typing then replaces it.
 - The × button types at the cursor, and so withdraws a query, or is ignored after a refusal, as any key in the field is. Tab skips it. The line under the board gives a pile's count until one of its fish is struck out or given another length, or she leaves the board, and then gives the last fish.
 - A blank basket weight chimes, as any refused figure does. A haul's details and a species' protocol don't, since they aren't typed with an eye on a fish.
-- New haul asks about a queried fish when it's pressed, and not when the haul is saved. The browser's own Back and reload drop a queried fish or weight unasked. Nothing asks about a half-typed fish, and Escape closes a half-filled dialog.
+- New haul asks about a queried fish or basket when it's pressed, and not when the haul is saved. The browser's own Back and reload drop a queried fish, weight or basket unasked. Nothing asks about a half-typed fish or basket, and Escape closes a half-filled dialog.
 - A mistaken fish is struck out, as on paper. It counts toward nothing, but stays in the record and keeps its envelope unless that's moved. Striking out is also the only way to withdraw a confirmed measurement.
 - Correcting a fish's envelope number frees the old number, and clearing it marks the ear bone as missed. A fish whose envelope was moved keeps that note through corrections, until it's given a number.
 - Where two tabs can work at once, a correction's query is withdrawn if another tab changes that fish's measurement, grade or envelope. Once a tab has replaced the survey, every tab drops its open forms and starts at the latest haul, and Undo doesn't bring a basket back.

@@ -1,6 +1,12 @@
 // A basket of over 100 kg is queried.
+import json
+import random
 import test_tabs { BrowserTab, css }
-import ./deck { Listener, measure, open_survey, protocol_survey, saved_survey, type_on, weigh }
+import ./deck {
+  Listener, measure, open_survey, protocol_survey, random_typing, saved_survey, type_on, weigh,
+}
+import ./rules/sheet { Sheet }
+import ./rules/survey { Survey }
 import ./rules/units { BasketWeight }
 import ./state/chime { Speaker }
 
@@ -46,6 +52,70 @@ test "the query begins just over 100 kg, and Undo doesn't ask again" {
   tab.press("y")
   expect weights(tab) == [100, 100.001]
   for control in ["Remove small basket 2", "Undo"] { tab.click(control) }
-  tab.reload()
-  expect weights(tab) == [100, 100.001] and Speaker.heard == [:query]
+  expect weights(tab) == [100, 100.001] and asked(tab).is_empty() and Speaker.heard == [:query]
+}
+
+test "typing on doesn't answer, and Y adds the basket as typed, as its grade's sample" {
+  var rng = random.new(0)
+  tab = open_baskets()
+  weigh(tab, "Large", "2485.125")
+  for control in ["Add large basket", "Weigh baskets", "Large basket weight (kg)"] {
+    tab.click(control)
+    if control.ends_with("(kg)") { tab.press("enter") }
+    type_on(tab, random_typing(edit rng, ["Tab", "Tab Tab", "Shift+Tab", "Enter", "Space"]))
+    expect weights(tab).is_empty() and asked(tab).size == 1
+  }
+
+  for control in ["Details", "Save haul"] { tab.click(control) }
+  type_on(tab, "y 20 Enter")
+  expect saved_survey(tab).baskets.map(it => (it.grade, it.weight, it.is_sample))
+    == [(:large, 2485.125, true), (:large, 20, false)]
+}
+
+test "changing any basket's field withdraws the query, and ticking a basket doesn't" {
+  tab = open_baskets()
+  for kilograms in ["1", "2485"] { weigh(tab, "Unsorted", kilograms) }
+  tab.click("Sample unsorted basket 1")
+  expect asked(tab).size == 1
+  tab.type(each(unsorted_field, "Small basket weight (kg)"), "248")
+  expect asked(tab).is_empty()
+  tab.click("Measure fish")
+  expect tab.is_visible("Record fish") and weights(tab) == [1]
+}
+
+test "every way of leaving but Back asks first, and leaving adds nothing" {
+  tab = open_baskets()
+  for screen in ["Files", "Haul sheet"] { tab.click(screen) }
+  weigh(tab, "Small", "2485")
+  control = each("Scale up", "Cod", "New haul", "Envelopes", "Back")
+  if control == "Back" {
+    tab.back()
+  } else {
+    tab.click(control)
+    expect tab.is_visible(
+      "The small basket of 2,485 kg hasn't been added, and won't be if you leave."
+    )
+    tab.click("Leave")
+    tab.press("escape")
+  }
+
+  tab.click("Protocol")
+  expect tab.texts(css("h1")) == ["Protocol"] and weights(tab).is_empty()
+}
+
+test "removing the haul says that its queried basket goes too" {
+  tab = open_baskets()
+  weigh(tab, "Small", "2485")
+  for control in ["Details", "Remove haul"] { tab.click(control) }
+  expect tab.is_visible("Its details will go, and so will the queried small basket of 2,485 kg.")
+}
+
+test "a heavy basket that's saved already, or in a backup, isn't queried" {
+  var survey = protocol_survey(:every_fish, 0)
+  sheet = Sheet { haul: survey.hauls.keys()[0], species: survey.species.keys()[0] }
+  survey.add_basket(sheet, :small, 2485, true)
+  expect Survey.from_backup(json.encode(survey)) == survey
+  tab = open_survey(survey: survey)
+  tab.click("Weigh baskets")
+  expect tab.texts(css("li strong")) == ["2,485 kg"] and asked(tab).is_empty()
 }

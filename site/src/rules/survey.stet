@@ -1,7 +1,7 @@
 // Everything that's recorded on one voyage.
 import json { Json }
 import unicode
-import ./basket { Basket, BasketId }
+import ./basket { Basket, BasketId, HeavyBasket, heaviest_unqueried }
 import ./estimate { Estimate, estimate }
 import ./fish { Fish }
 import ./fish_log { FishLog, keeps_the_record }
@@ -241,6 +241,7 @@ pub fn Survey.weigh_basket(
   // Unless she has confirmed it, the catch never gains more than 100 kg.
   claim is_confirmed or @baskets.sum(it => it.weight) <= old @baskets.sum(it => it.weight) + 100
 
+  if weight > heaviest_unqueried and not is_confirmed { fail HeavyBasket {} }
   @add_basket(sheet, grade, weight, is_sample)
 }
 

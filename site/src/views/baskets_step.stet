@@ -1,13 +1,16 @@
 import editing { Draft }
 import icons { Icon }
 import widgets/toasts
-import ../rules/basket { Basket }
+import ../rules/basket { Basket, HeavyBasket, heaviest_unqueried }
 import ../rules/sample { Sample }
 import ../rules/sheet { Grade, Sheet }
 import ../rules/units { BasketWeight }
+import ../state/chime
 import ../state/store
 import ./figure_field { FigureField, refusals }
+import ./leaving { QueriedBasket }
 import ./parts { GradeLabel }
+import ./question { Question, focus_question }
 import ./wording { kilograms, times }
 
 table purpose(grade: Grade) -> Str {
@@ -17,6 +20,12 @@ table purpose(grade: Grade) -> Str {
 }
 
 pub view BasketsStep(sheet: Sheet) {
+  // The browser's Back takes the baskets away without asking.
+  task end_query_with_step {
+    on_exit(() => leaving.end_basket_query())
+    await until false
+  }
+
   <p class="muted">
     "Weigh every basket, and tick those whose fish you'll measure. Each grade is scaled up by its own weights."
   </p>
@@ -31,20 +40,35 @@ view GradeBaskets(sheet: Sheet, grade: Grade) {
   live baskets = store.survey.baskets.filter(it => it.sheet == sheet and it.grade == grade)
   live refused = refusals()
 
-  fn add() {
+  fn submit() {
     entered = @weight.value() else {
       @refused.refuse([:basket])
       return Window.focus("basket-{grade.name}")
     }
 
+    add(entered, false)
+  }
+
+  fn add(entered: BasketWeight, is_confirmed: Bool) {
     // A grade often has only one basket, which is then its sample.
-    store.weigh_basket(sheet, grade, entered, @baskets.is_empty(), false)
+    store.weigh_basket(sheet, grade, entered, @baskets.is_empty(), is_confirmed) catch HeavyBasket(_) {
+      leaving.begin_basket_query(QueriedBasket { grade, weight: entered })
+      chime.play(:query)
+      return focus_question()
+    }
+
     @weight = Draft<BasketWeight>.blank()
+  }
+
+  fn answer(queried: BasketWeight, is_right: Bool) {
+    if is_right { add(queried, true) } else { @weight = Draft<BasketWeight>.blank() }
+    leaving.end_basket_query()
+    Window.focus("basket-{grade.name}")
   }
 
   <section class="panel grade-{grade.name}" aria-label="{grade.label} baskets">
     <h2><GradeLabel grade={grade}/></h2>
-    <form class="add" novalidate on.submit={add()}>
+    <form class="add" novalidate on.submit={submit()} on.input={leaving.end_basket_query()}>
       <FigureField figure={:basket} refused={@refused}>
         <input
           id="basket-{grade.name}"
@@ -58,6 +82,9 @@ view GradeBaskets(sheet: Sheet, grade: Grade) {
       </FigureField>
       <button aria-label="Add {grade.name} basket">"Add"</button>
     </form>
+    if leaving.queried_basket is some(queried) and queried.grade == grade {
+      <BasketQuery basket={queried} on.answer={answer(queried.weight, value)}/>
+    }
     if @baskets.is_empty() {
       <p class="muted">{purpose(grade)}</p>
     } else {
@@ -67,6 +94,21 @@ view GradeBaskets(sheet: Sheet, grade: Grade) {
       <Totals sample={store.survey.sample(sheet, grade)}/>
     }
   </section>
+}
+
+view BasketQuery(basket: QueriedBasket, on.answer: Bool) {
+  <Question
+    class="tone-query"
+    title="{kilograms(basket.weight)} is heavy for a basket of {basket.grade.name} fish"
+    yes="Confirm as entered"
+    no="Weigh again"
+    on.answer={on.answer(value)}
+  >
+    <p>
+      "A basket seldom weighs over {kilograms(heaviest_unqueried)}, though a bulk weight can. "
+      <strong>"Is the entry right?"</strong>
+    </p>
+  </Question>
 }
 
 view BasketRow(basket: Basket, number: Int) {

@@ -28,7 +28,8 @@ pub view HaulDialog(id: HaulId?, haul: Haul, on.close) {
   action remove(known: HaulId) {
     skip if running
 
-    also = leaving.queried.map(fish => ", and so will the queried {fish.description()}") else ""
+    queried = leaving.queried?.description() else leaving.queried_basket?.description()
+    also = queried.map(it => ", and so will the queried {it}") else ""
     is_agreed = await dialog.confirm(
       "Remove haul {haul.number}?",
       detail: "Its details will go{also}.",

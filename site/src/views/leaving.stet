@@ -1,14 +1,14 @@
-// A new fish or a weight that's under query isn't saved yet, and goes when its board does. So every
-// control that changes the step, species, haul or screen comes through here.
+// A new fish, a weight or a basket that's under query isn't saved yet, and goes when its step does.
+// So every control that changes the step, species, haul or screen comes through here.
 import router
 import widgets/dialog
 import ../rules/pile { Count }
 import ../rules/plausibility { Doubt }
-import ../rules/sheet { HaulId, SpeciesId }
-import ../rules/units { Measurement }
+import ../rules/sheet { Grade, HaulId, SpeciesId }
+import ../rules/units { BasketWeight, Measurement }
 import ../state/place { Step }
 import ./question { focus_question }
-import ./wording { grams, size_of }
+import ./wording { grams, kilograms, size_of }
 
 pub data QueriedFish { measurement: Measurement, doubt: Doubt, count: Count = 1 }
 
@@ -29,7 +29,17 @@ pub fn begin_weight_query(fish: QueriedFish) { @queried_weight = fish }
 
 pub fn end_weight_query() { @queried_weight = none }
 
-pub live is_querying = @queried is not none or @queried_weight is not none
+pub data QueriedBasket { grade: Grade, weight: BasketWeight }
+
+pub fn QueriedBasket.description(self) -> Text { "{@grade.name} basket of {kilograms(@weight)}" }
+
+pub var queried_basket: QueriedBasket? = none
+
+pub fn begin_basket_query(basket: QueriedBasket) { @queried_basket = basket }
+
+pub fn end_basket_query() { @queried_basket = none }
+
+pub live is_querying = @queried is not none or @queried_weight is not none or @queried_basket is not none
 
 // Asks if anything is queried, and ends its query if she agrees to leave.
 pub fn may_leave() -> Bool {
@@ -44,8 +54,13 @@ pub fn may_leave() -> Bool {
     losses.push("The weight of {grams(weight)} hasn't been saved, and will be asked for again.")
   }
 
+  if @queried_basket is some(basket) {
+    losses.push("The {basket.description()} hasn't been added, and won't be if you leave.")
+  }
+
+  what = if @queried is not none { "fish" } else if @queried_basket is not none { "basket" } else { "weight" }
   is_leaving = await dialog.confirm(
-    if @queried is none { "Leave the queried weight?" } else { "Leave the queried fish?" },
+    "Leave the queried {what}?",
     detail: losses.join(" "),
     accept: "Leave",
     decline: "Stay",
@@ -53,7 +68,7 @@ pub fn may_leave() -> Bool {
   )
 
   // The dialog would give the focus back to the control that she pressed, where Y does nothing.
-  if is_leaving { (@queried, @queried_weight) = (none, none) } else { focus_question() }
+  if is_leaving { (@queried, @queried_weight, @queried_basket) = (none, none, none) } else { focus_question() }
 
   is_leaving
 }
