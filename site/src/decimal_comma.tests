@@ -1,4 +1,5 @@
 // Figures with three decimals, where a comma could be mistaken for a thousands separator.
+import random
 import test_tabs { BrowserTab, css, open_blank_tab }
 import ./deck { Listener, haddock_survey, open_survey, saved_survey, weigh }
 import ./rules/units { BasketWeight }
@@ -35,4 +36,41 @@ test "points and English are read as before, and a refusal says to use a comma w
   expect weights(tab).map(it => F64(it)) == [taken.to_float() else 0.0]
   expect Speaker.heard == [:refusal]
   expect tab.has_text(css(".field-error"), "Use a comma") == (language != "en")
+}
+
+// Every field that takes three decimals, with its whole numbers and how many decimals it takes.
+table Field | label: Str                 | least: Int | most: Int | decimals: Int {
+  basket    | "Small basket weight (kg)" | 1          | 99        | 3
+  latitude  | "Latitude"                 | -89        | 89        | 6
+  longitude | "Longitude"                | -179       | 179       | 6
+  exponent  | "Exponent b"               | 2          | 3         | 4
+}
+
+fn save(tab: BrowserTab, field: Field, typed: Str) -> F64? {
+  if field != :basket {
+    tab.click(if field == :exponent { "Edit Haddock" } else { "Details" })
+  }
+
+  tab.type(field.label, typed)
+  tab.press("enter")
+  survey = saved_survey(tab)
+  match field {
+    :basket => survey.baskets.last().map(it => F64(it.weight))
+    :latitude => survey.hauls.values()[0].latitude.map(it => F64(it))
+    :longitude => survey.hauls.values()[0].longitude.map(it => F64(it))
+    :exponent => survey.species.values()[0].exponent
+  }
+}
+
+test "one comma is the decimal mark, with any number of decimals that the field takes" {
+  set_time_limit(2m)
+  (language, field) = (each("de", "fr", "pt-BR"), each(Field.all))
+  var rng = random.new(language.size + Int(field))
+  tab = open_baskets(language)
+  if field == :exponent { tab.click("Protocol") }
+  for decimals in 1..=field.decimals {
+    whole = field.least + rng.below(field.most - field.least + 1)
+    fraction = rng.below(10.pow(decimals)).zero_pad(decimals)
+    expect save(tab, field, " {whole},{fraction}") == "{whole}.{fraction}".to_float()
+  }
 }
