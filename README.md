@@ -17,6 +17,8 @@ Choose **Start your own survey**, check the species under **Protocol**, and add 
 2. **Measure fish.** Type a length, Enter, a weight, Enter, or [just the length](#lengths-only), or [a length and a count](#a-pile-of-one-length). The page chimes and stops you if it doubts the fish or wants its ear bone. Answer with Y or N, in either case, from anywhere in the question. A held key answers once. [Typing on](#typing-on), from a digit, doesn't answer.
 3. **Scale up.** Read the numbers by size, with the working for each grade.
 
+Where the browser's language has a decimal comma, one comma is always the decimal mark in a basket's weight, a haul's position or a species' exponent, so 24,855 is weighed to the gram. A refused basket there says to use a comma. A figure that could be two numbers is still refused, such as 24.855 in German or 1,250 in English.
+
 A length, a weight, a basket weight or an envelope number that's refused sounds a third chime, in a correction too. Its field says what it accepts, or whose envelope that is, until you change the entry. Enter on an empty length or weight at the board only moves on.
 
 While a new fish, a weight or a basket is queried, the page asks before a change of step, species, haul or screen drops it. Staying leaves the query as it was, and leaving records nothing. Remove haul and Remove species ask too, and name what will go.

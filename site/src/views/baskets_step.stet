@@ -11,7 +11,10 @@ import ./figure_field { FigureField, refusals }
 import ./leaving { QueriedBasket }
 import ./parts { GradeLabel }
 import ./question { Question, focus_question }
+import ./typed_number { with_point }
 import ./wording { kilograms, times }
+
+const use_a_comma = "Use a comma before the decimals, as in 24,855."
 
 table purpose(grade: Grade) -> Str {
   :unsorted => "For a catch that isn't split by size."
@@ -51,7 +54,13 @@ view GradeBaskets(sheet: Sheet, grade: Grade) {
 
   fn add(entered: BasketWeight, is_confirmed: Bool) {
     // A grade often has only one basket, which is then its sample.
-    store.weigh_basket(sheet, grade, entered, @baskets.is_empty(), is_confirmed) catch HeavyBasket(_) {
+    store.weigh_basket(
+      sheet,
+      grade,
+      entered,
+      @baskets.is_empty(),
+      is_confirmed,
+    ) catch HeavyBasket(_) {
       leaving.begin_basket_query(QueriedBasket { grade, weight: entered })
       chime.play(:query)
       return focus_question()
@@ -69,7 +78,11 @@ view GradeBaskets(sheet: Sheet, grade: Grade) {
   <section class="panel grade-{grade.name}" aria-label="{grade.label} baskets">
     <h2><GradeLabel grade={grade}/></h2>
     <form class="add" novalidate on.submit={submit()} on.input={leaving.end_basket_query()}>
-      <FigureField figure={:basket} refused={@refused}>
+      <FigureField
+        figure={:basket}
+        refused={@refused}
+        more={if typed_number.has_decimal_comma { use_a_comma } else { none }}
+      >
         <input
           id="basket-{grade.name}"
           inputmode="decimal"
@@ -78,6 +91,10 @@ view GradeBaskets(sheet: Sheet, grade: Grade) {
           aria-label="{grade.label} basket weight (kg)"
           aria-invalid={@refused.has(:basket)}
           value={edit @weight}
+          on.input={
+            typed = Text(@weight.text())
+            if with_point(typed) is some(plain) { editing.enter(edit @weight, plain, shown: typed) }
+          }
         />
       </FigureField>
       <button aria-label="Add {grade.name} basket">"Add"</button>

@@ -14,6 +14,7 @@ import ./figure_field { Figure, FigureField, lacking_in, refusals }
 import ./keys
 import ./leaving { QueriedFish }
 import ./query { Query }
+import ./typed_number
 import ./typed_pile { read_pile }
 import ./weight_request { WeightRequest }
 import ./wording { centimeters, grams }
@@ -33,7 +34,7 @@ pub view FishEntry(sheet: Sheet, species: Species, grade: Grade, edit entry: Dra
 
   live needs_weight = species.weighing == :every_fish
   live refused = refusals()
-  live typed = read_pile(@entry.length.text(), typed_pile.has_decimal_comma)
+  live typed = read_pile(@entry.length.text(), typed_number.has_decimal_comma)
 
   var announced = @to_weigh
 

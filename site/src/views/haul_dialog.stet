@@ -6,6 +6,7 @@ import ../rules/sheet { HaulId }
 import ../state/store
 import ./leaving
 import ./parts { FormDialog, Problem }
+import ./typed_number { with_point }
 import ./wording { explain }
 
 // Edits the haul that has this id, or a new one if there's no id.
@@ -55,8 +56,30 @@ pub view HaulDialog(id: HaulId?, haul: Haul, on.close) {
         <label>"Date" <input type="date" value={edit @draft.date}/></label>
         <label>"Start time" <input type="time" value={edit @draft.start}/></label>
         <label>"Tow (minutes)" <input inputmode="numeric" value={edit @draft.minutes}/></label>
-        <label>"Latitude" <input value={edit @draft.latitude}/></label>
-        <label>"Longitude" <input value={edit @draft.longitude}/></label>
+        <label>
+          "Latitude"
+          <input
+            value={edit @draft.latitude}
+            on.input={
+              typed = Text(@draft.latitude.text())
+              if with_point(typed) is some(plain) {
+                editing.enter(edit @draft.latitude, plain, shown: typed)
+              }
+            }
+          />
+        </label>
+        <label>
+          "Longitude"
+          <input
+            value={edit @draft.longitude}
+            on.input={
+              typed = Text(@draft.longitude.text())
+              if with_point(typed) is some(plain) {
+                editing.enter(edit @draft.longitude, plain, shown: typed)
+              }
+            }
+          />
+        </label>
         <label>"Depth (m)" <input inputmode="numeric" value={edit @draft.depth}/></label>
       </div>
       <label>"Notes" <textarea value={edit @draft.notes}></textarea></label>

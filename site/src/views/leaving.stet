@@ -39,7 +39,8 @@ pub fn begin_basket_query(basket: QueriedBasket) { @queried_basket = basket }
 
 pub fn end_basket_query() { @queried_basket = none }
 
-pub live is_querying = @queried is not none or @queried_weight is not none or @queried_basket is not none
+pub live is_querying =
+  @queried is not none or @queried_weight is not none or @queried_basket is not none
 
 // Asks if anything is queried, and ends its query if she agrees to leave.
 pub fn may_leave() -> Bool {
@@ -58,7 +59,14 @@ pub fn may_leave() -> Bool {
     losses.push("The {basket.description()} hasn't been added, and won't be if you leave.")
   }
 
-  what = if @queried is not none { "fish" } else if @queried_basket is not none { "basket" } else { "weight" }
+  what = if @queried is not none {
+    "fish"
+  } else if @queried_basket is not none {
+    "basket"
+  } else {
+    "weight"
+  }
+
   is_leaving = await dialog.confirm(
     "Leave the queried {what}?",
     detail: losses.join(" "),
@@ -68,7 +76,11 @@ pub fn may_leave() -> Bool {
   )
 
   // The dialog would give the focus back to the control that she pressed, where Y does nothing.
-  if is_leaving { (@queried, @queried_weight, @queried_basket) = (none, none, none) } else { focus_question() }
+  if is_leaving {
+    (@queried, @queried_weight, @queried_basket) = (none, none, none)
+  } else {
+    focus_question()
+  }
 
   is_leaving
 }

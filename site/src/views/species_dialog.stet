@@ -8,6 +8,7 @@ import ../rules/species { Species, TargetScope, Weighing }
 import ../rules/units { Length }
 import ../state/store
 import ./parts { FormDialog, Problem }
+import ./typed_number { with_point }
 import ./wording { centimeters, explain, grams }
 
 // Edits the species that has this id, or a new one if there's no id.
@@ -111,7 +112,19 @@ view QueryFields(edit draft: Draft<Species?>) {
   <p class="muted">"A typical fish weighs a × length"<sup>"b"</sup>", in grams and centimeters."</p>
   <div class="fields in-pairs">
     <label>"Coefficient a" <input inputmode="decimal" value={edit @draft.coefficient}/></label>
-    <label>"Exponent b" <input inputmode="decimal" value={edit @draft.exponent}/></label>
+    <label>
+      "Exponent b"
+      <input
+        inputmode="decimal"
+        value={edit @draft.exponent}
+        on.input={
+          typed = Text(@draft.exponent.text())
+          if with_point(typed) is some(plain) {
+            editing.enter(edit @draft.exponent, plain, shown: typed)
+          }
+        }
+      />
+    </label>
     <label>
       "Query a weight off by more than (%)"
       <input inputmode="numeric" value={edit @draft.tolerance}/>
