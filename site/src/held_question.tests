@@ -146,3 +146,14 @@ test "after a grade or a dialog, the question takes Y, N and Tab as it did befor
   tab.press("y")
   expect tab.screen() != before and refusals_heard() == 0
 }
+
+test "a click on the board's disabled field counts as a click" {
+  tab = open_question(:ear_bone)
+  type_on(tab, "31")
+  field = tab.bounding_box("Length (cm)")
+  form = tab.bounding_box(css("form.entry"))
+  tab.point_at(css("form.entry"), field.x - form.x + 20.0, field.y - form.y + 20.0)
+  tab.pointer_down()
+  tab.pointer_up()
+  expect not tab.is_visible(how_to_go_on)
+}

@@ -9,6 +9,9 @@
 .entry button { align-self: end; padding-inline: 1.25rem; font-size: 1.05rem }
 .entry .times { inline-size: 3.5rem; padding: 0; font-size: 1.9rem }
 
+/* A disabled control would swallow a click that the open question has to hear. */
+.entry :disabled { pointer-events: none }
+
 .last-fish { color: var(--muted-foreground) }
 .last-fish strong { color: var(--foreground) }
 
