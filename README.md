@@ -31,7 +31,7 @@ A fish that's entered again can take over its struck-out entry's envelope. Give 
 
 She types with her eyes on the fish, so the next fish may come wherever the focus is.
 
-- **At the board, a digit that's typed outside a text field or a dialog** goes to the end of the length, or to the question if one is open. The buttons still work by Tab and Enter.
+- **At the board, a digit that's typed outside a text field or a dialog** goes to the end of the length, or to the question if one is open. The buttons still work by Tab and Enter, and a dialog takes keys as usual.
 - **Once she has typed a digit at a question, outside its field, Tab and Enter do nothing** until she presses Escape or clicks. The question says so, and each such Enter sounds the refusal chime. Y and N still answer. A question gets the focus back when she chooses a grade or closes a dialog. The limit is that a Tab before any digit still reaches its field or a button.
 - **Whatever is typed at the end of a refused figure is ignored,** unless the figure is blank, until she deletes something, selects, clicks in it or moves the cursor. The field says so, and Enter chimes again. In a question, Y and N still answer, and an ignored digit holds Tab for as long.
 
@@ -89,7 +89,7 @@ The rules:
 - **A saved weight is never a guess.** Recording a fish, correcting it and answering for its weight each save just the weight that they're given, or none. No other change touches a weight.
 - **A confirmed odd measurement stays in the record as entered.** The fish keeps its length, its flag and any weight that it has. If it has no weight, it can gain one. No fish is ever erased, except that starting a new survey or opening a backup replaces the whole record.
 - **A doubtful fish is recorded only once it's confirmed,** and so is a doubtful correction or weight. A fish is doubtful if it's over its species' upper limit for length, or unweighed and under the lower limit. So is one whose weight is further from the typical one than both the tolerance and one gram. If a fish that's confirmed already gains a weight, only the weight is doubted.
-- **A basket of over 100 kg is added only once it's confirmed,** and then with the weight that's given. Any other is added at once.
+- **A basket of over 100 kg is added only once it's confirmed,** and then with the weight that's given. Any other is added at once, if its haul and species are there.
 - **A count records exactly that many fish, or none,** in a row, each with the pile's length, grade and flag and no weight.
 - **The estimate is the same whether fish are entered singly or by count,** in each grade and class and in the total.
 - **A new fish's ear bone is wanted exactly when its class is short of the target.** The same goes for a fish whose length or weight is corrected, unless its ear bone has been collected, missed or moved already. Only the collected ear bones of fish that aren't struck out count toward the target, and in the tally. A request that's answered with no envelope counts as missed only if its class is still short.
@@ -115,13 +115,13 @@ The rules:
 The claims in site/src/app.stet cover every screen:
 
 - A fish is added or altered only by the table's first eight changes.
-- A basket gets past the query for a heavy one only by being put back after its removal, or in the made-up example.
+- Every basket that's added goes through the check for a heavy one, except in the made-up example and at Undo, which comes only after a removal.
 - The survey is replaced only after a yes, or from the dialog for a new survey.
 - A haul or a species is removed only after a yes.
 - Another step, species or haul is opened only after the check for a queried fish or basket.
 - Only six functions write to the browser's storage. One changes the survey, one replaces it, and four keep her place, the chime setting and the tab's turn.
 
-They don't say that the yes was to the right question, which of the dialog's buttons erases, or that those six functions save the right thing under the right name. They cover Stet's `Storage`, but not the browser's own API.
+They don't say that the yes was to the right question, that Undo puts back the weight that was removed, which of the dialog's buttons erases, or that those six functions save the right thing under the right name. They cover Stet's `Storage`, but not the browser's own API.
 
 ### Checked as it runs
 
@@ -135,6 +135,9 @@ The proofs stop at the rules' answers.
 - **That only one tab has its turn.** tabs.tests opens, closes and reloads tabs at random. test/tabs.mjs has Chromium leave the page, come back, crash, and open it over plain http.
 - **All that the page draws, and the CSV files.** That includes a class's sum over its grades, the mean length and the hourly rate. Tests read them back for examples that were worked out by hand. figures.tests and rules/reports.tests also compare random surveys' tables and figures with rules/by_hand.tests, a slow version that shares none of their arithmetic.
 - **That a refused figure chimes, and that a queried fish is asked about.** refusals.tests tries every field for a figure. leaving.tests presses every link and button that has text while a weighed fish is queried, which is also all that covers a change of screen.
+- **All of [Typing on](#typing-on).** next_fish.tests types a fish from each control that Tab reaches. held_question.tests types random keys at each of the board's questions, and refusals.tests does after a refusal in every field. held_figure.tests tries the ways to go on.
+- **That a heavy basket is put to her, and only a yes confirms it,** in heavy_baskets.tests.
+- **Reading a decimal comma,** in decimal_comma.tests.
 - **That the weight is asked for before the ear bone,** with a chime, and that typing on fills no field, in views/weight_request.tests.
 - **A pile's entry, its query, the × button and the line under the board,** in piles.tests. pile_ear_bones.tests ends a request in each way and expects the next in line. rules/pile.tests compares piles with single fish, whichever ear bones are missed.
 - **That nothing in the top bar overlaps,** at 13 widths from 280 to 1,920 pixels.
@@ -151,7 +154,8 @@ Nobody has listened to the chimes, and the printout has only been seen on a scre
 - After "Can't weigh it", that fish is never asked for its weight again, though a correction can give it one. Any other fish whose weight is cleared is asked for it, if its ear bone is due. The weight is asked for even if the class has filled meanwhile.
 - A pile's fish that's in line has no request yet, and no note. Once it has been passed over it isn't asked later, even if its class falls short again. One that's struck out while in line is judged when it's restored, and one whose length or weight is corrected is judged at once.
 - A refused figure ignores typing in a correction and for a basket too, and in a correction an ignored digit holds Tab. A refusal puts the cursor at the end of its figure. Coming into a field by Tab selects its figure, so typing then replaces it.
-- The × button types at the cursor, and so withdraws a query, or is ignored after a refusal, as any key in the field is. Tab skips it. The line under the board gives a pile's count until one of its fish is struck out or given another length, or she leaves the board, and then gives the last fish.
+- The × button types at the cursor, so like any key in the field it withdraws a query, and is ignored at the end of a refused figure. Tab skips it. The line under the board gives a pile's count until one of its fish is struck out or given another length, or she leaves the board, and then gives the last fish.
+- One basket is queried at a time, so a second heavy one takes the query over and leaves the first in its field. The page shows figures the English way in any language, so a query of 2485 says "2,485 kg".
 - A blank basket weight chimes, as any refused figure does. A haul's details and a species' protocol don't, since they aren't typed with an eye on a fish.
 - New haul asks about a queried fish or basket when it's pressed, and not when the haul is saved. The browser's own Back and reload drop a queried fish, weight or basket unasked. Nothing asks about a half-typed fish or basket, and Escape closes a half-filled dialog.
 - A mistaken fish is struck out, as on paper. It counts toward nothing, but stays in the record and keeps its envelope unless that's moved. Striking out is also the only way to withdraw a confirmed measurement.
