@@ -1,7 +1,7 @@
 // Figures with three decimals, where a comma could be mistaken for a thousands separator.
 import random
 import test_tabs { BrowserTab, css, open_blank_tab }
-import ./deck { Listener, haddock_survey, open_survey, saved_survey, weigh }
+import ./deck { Listener, download_rows, haddock_survey, open_survey, saved_survey, weigh }
 import ./rules/units { BasketWeight }
 import ./state/chime { Speaker }
 
@@ -73,4 +73,12 @@ test "one comma is the decimal mark, with any number of decimals that the field 
     fraction = rng.below(10.pow(decimals)).zero_pad(decimals)
     expect save(tab, field, " {whole},{fraction}") == "{whole}.{fraction}".to_float()
   }
+}
+
+test "a heavy basket that's typed with a comma is queried and filed with a point" {
+  tab = open_baskets("de")
+  weigh(tab, "Small", "124,855")
+  expect tab.texts(css(".question h2")) == ["124.855 kg is heavy for a basket of small fish"]
+  tab.press("y")
+  expect download_rows(tab, "baskets") == ["1,Haddock,small,124.855,yes"]
 }

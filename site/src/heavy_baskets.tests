@@ -3,7 +3,8 @@ import json
 import random
 import test_tabs { BrowserTab, css }
 import ./deck {
-  Listener, measure, open_survey, protocol_survey, random_typing, saved_survey, type_on, weigh,
+  Listener, haddock_survey, measure, open_survey, protocol_survey, random_typing, saved_survey,
+  type_on, weigh,
 }
 import ./rules/sheet { Sheet }
 import ./rules/survey { Survey }
@@ -118,4 +119,22 @@ test "a heavy basket that's saved already, or in a backup, isn't queried" {
   tab = open_survey(survey: survey)
   tab.click("Weigh baskets")
   expect tab.texts(css("li strong")) == ["2,485 kg"] and asked(tab).is_empty()
+}
+
+test "a second heavy basket takes the query over, and the first stays in its field" {
+  tab = open_survey(survey: haddock_survey())
+  tab.click("Weigh baskets")
+  tab.type("Large basket weight (kg)", "300")
+  weigh(tab, "Small", "200")
+  expect asked(tab) == ["200 kg is heavy for a basket of small fish"]
+  tab.click("Add large basket")
+  expect asked(tab) == ["300 kg is heavy for a basket of large fish"]
+  tab.press("y")
+  expect saved_survey(tab).baskets.map(it => (it.grade, it.weight)) == [(:large, 300)]
+  expect tab.value("Small basket weight (kg)") == "200"
+
+  tab.click("Measure fish")
+  expect tab.count(css("dialog")) == 0 and tab.is_visible("Record fish")
+  tab.click("Weigh baskets")
+  expect tab.value("Small basket weight (kg)") == "" and Speaker.heard == [:query, :query]
 }

@@ -3,6 +3,7 @@ import test_tabs { BrowserTab, css }
 import ./deck {
   Listener, haddock_survey, lengths_survey, measure, open_survey, saved_survey, type_on,
 }
+import ./rules/fixtures { sized }
 import ./state/chime { Speaker }
 
 with test_tabs, Speaker = Listener {}
@@ -110,4 +111,13 @@ test "a blank that's refused takes what's typed" {
   expect refusals_heard() == 2 and tab.count(css(".figure .held")) == 0
   type_on(tab, "7 Enter")
   expect saved_survey(tab).log.all.map(it => it.envelope()) == [1001, 7]
+}
+
+test "after a refused weight, the next fish's weight lands in the length, and nothing is saved" {
+  tab = open_survey(survey: haddock_survey())
+  type_on(tab, "30 Tab 250.55 Enter 31 Tab 280 Enter")
+  expect Speaker.heard == [:refusal, :refusal] and saved_survey(tab).log.all.is_empty()
+  expect tab.value("Length (cm)") == "30280" and tab.value("Weight (g)") == "250.55"
+  type_on(tab, "Backspace Backspace Backspace Tab 250 Enter")
+  expect saved_survey(tab).log.all.map(it => it.measurement) == [sized(30, 250)]
 }

@@ -1,5 +1,7 @@
 import test_tabs { BrowserTab, css, wait }
-import ./deck { Listener, haddock_survey, measure, open_survey, saved_survey }
+import ./deck {
+  Listener, haddock_survey, lengths_survey, measure, open_survey, rows_of, saved_survey, type_on,
+}
 import ./rules/fixtures { sized }
 import ./rules/haul { Haul }
 import ./state/chime { Speaker }
@@ -116,4 +118,25 @@ test "removing the haul says that its queried fish goes too" {
   tab.click("Remove it")
   tab.click("Cod")
   expect tab.count(css("dialog, .question")) == 0 and saved_survey(tab).log.all.is_empty()
+}
+
+test "a new pile's query waits behind a weight's, and leaving names them both" {
+  tab = open_survey(survey: lengths_survey(2))
+  type_on(tab, "30 Enter")
+  tab.click("Strike out fish 1")
+  type_on(tab, "3*12 Enter")
+  tab.click("Restore fish 1")
+  type_on(tab, "y 400 Enter")
+  tab.click("Cod")
+  expect tab.texts(css("dialog h2")) == ["Leave the queried fish?"]
+  expect tab.is_visible(
+    "The 12 fish of 3 cm haven't been recorded, and won't be if you leave. The weight of 400 g hasn't been saved, and will be asked for again."
+  )
+
+  tab.click("Stay")
+  type_on(tab, "y y")
+  expect rows_of(tab, ".fish-table") == ["1 | Unsorted | 30.0 | 400.0 | 1 | confirmed heavy | "]
+  expect tab.texts(css(".question h2")) == ["3 cm is unusually short, for a pile of 12 fish"]
+  tab.press("n")
+  expect saved_survey(tab).log.all.size == 1 and tab.count(css(".question")) == 0
 }

@@ -1,8 +1,8 @@
 // Typing the next fish when the focus isn't in the board's fields.
 import test_tabs { BrowserTab, css }
 import ./deck {
-  Listener, lengths_survey, measure, open_survey, protocol_survey, rows_of, saved_survey, type_on,
-  weigh,
+  Listener, haddock_survey, lengths_survey, measure, open_survey, protocol_survey, rows_of,
+  saved_survey, type_on, weigh,
 }
 import ./rules/fixtures { sized }
 import ./rules/recording { Reading, record }
@@ -132,4 +132,13 @@ test "the buttons still work by Tab and Enter" {
   tab.focus("Correct fish 1")
   type_on(tab, "Tab Enter")
   expect saved_survey(tab).log.all[0].is_struck
+}
+
+test "a dialog takes keys as usual, so typing on can press its Leave" {
+  tab = open_survey(survey: haddock_survey())
+  measure(tab, "30", "600")
+  tab.click("Cod")
+  expect tab.texts(css("dialog h2")) == ["Leave the queried fish?"]
+  type_on(tab, "31 Tab 280 Enter")
+  expect tab.is_visible("Cod on the board") and saved_survey(tab).log.all.is_empty()
 }

@@ -116,3 +116,16 @@ test "two tabs work through one line, and ask for no fish twice" with Locks = No
   expect other.count(css(".question")) == 0
   expect ear_bones(other) == [:collected(1), :collected(2), :not_needed, :not_needed, :not_needed]
 }
+
+test "a queried pile outlasts Remove haul, and each of its requests then chimes once" {
+  tab = open_survey(survey: lengths_survey(2))
+  measure_length(tab, "3*3")
+  for control in ["Details", "Remove haul"] { tab.click(control) }
+  expect tab.is_visible("Its details will go, and so will the queried 3 fish of 3 cm.")
+  for control in ["Keep it", "Cancel"] { tab.click(control) }
+  press_all(tab, "y n y n y")
+  expect tab.texts(css(".last-fish")) == [
+    "Last recorded: 3 fish of 3 cm, numbered 1 to 3, confirmed short. Ear bones: 2 collected, 0 missed.",
+  ]
+  expect Speaker.heard == [:query, :ear_bone, :ear_bone, :ear_bone, :ear_bone]
+}
