@@ -12,9 +12,6 @@
 /* A disabled control would swallow a click that the open question has to hear. */
 .entry :disabled { pointer-events: none }
 
-.last-fish { color: var(--muted-foreground) }
-.last-fish strong { color: var(--foreground) }
-
 @media (width < 32rem) {
   .entry { grid-template-columns: 1fr 1fr }
   .entry.lengths-only { grid-template-columns: 1fr auto }

@@ -1,0 +1,2 @@
+.last-fish { color: var(--muted-foreground) }
+.last-fish strong { color: var(--foreground) }
