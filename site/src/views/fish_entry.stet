@@ -1,53 +1,35 @@
 import browser
 import editing { Draft }
 import ../rules/pile { Pile }
-import ../rules/recording { Queried, Reading, awaiting_ear_bone }
+import ../rules/recording { Queried, Reading }
 import ../rules/sheet { Grade, Sheet }
 import ../rules/species { Species }
 import ../rules/units { Measurement }
 import ../state/chime
 import ../state/store
 import ./board { Board }
-import ./ear_bone_request { EarBoneRequest }
 import ./figure_field { Figure, FigureField, lacking_in, refusals }
 import ./keys
 import ./last_fish { LastFish }
 import ./leaving { QueriedFish }
 import ./query { Query }
+import ./requests { RequestPanel, requests_on }
 import ./typed_number
 import ./typed_pile { read_pile }
-import ./weight_request { WeightRequest }
 
 const count_accepts = "A count is a whole number from 1 to 30, as in 24.5×12."
 const count_needs = `A count needs "only aged fish", under Protocol.`
 
 pub view FishEntry(sheet: Sheet, species: Species, grade: Grade, edit entry: Draft<Measurement>) {
   live latest = store.survey.log.all.find_last_where(fish => fish.counts_on(sheet))
-  live awaited = awaiting_ear_bone(store.survey, sheet)
-  live is_held_up = @awaited is not none
-  live to_weigh: Size? = if @awaited is some(at) and store.survey.log.all[at].is_weight_due() {
-    at
-  } else {
-    none
-  }
-
+  live requests = requests_on(sheet)
+  live is_waiting = @requests.open is not none
   live needs_weight = species.weighing == :every_fish
   live refused = refusals()
   live typed = read_pile(@entry.length.text(), typed_number.has_decimal_comma)
 
-  var announced = @to_weigh
-
   // The latest pile that was entered here, and the position of its last fish.
   var last_pile: (Pile, Size)? = none
-
-  // Correcting or restoring a fish can raise the question too. One that was waiting is silent,
-  // since a browser allows no sound just after a reload.
-  task announce_weighing {
-    restart on @to_weigh
-
-    if @to_weigh is not none and @to_weigh != @announced { chime.play(:ear_bone) }
-    @announced = @to_weigh
-  }
 
   // Another tab can change the protocol. A weight mustn't then be recorded from a field that's
   // gone.
@@ -68,7 +50,7 @@ pub view FishEntry(sheet: Sheet, species: Species, grade: Grade, edit entry: Dra
   // A digit begins the next fish wherever the focus is, or its Tab and Enter would press a button.
   // An open question takes the digit itself.
   task take_stray_digits {
-    run while not @is_held_up and leaving.queried is none
+    run while not @is_waiting and leaving.queried is none
 
     document.on_keydown(event => {
       if not keys.is_digit(event) or keys.is_in_text_field(event) { return }
@@ -94,7 +76,7 @@ pub view FishEntry(sheet: Sheet, species: Species, grade: Grade, edit entry: Dra
     }
 
     start_over()
-    if @is_held_up and @to_weigh is none { chime.play(:ear_bone) }
+    @requests.announce()
   }
 
   fn record_pile(pile: Pile, is_confirmed: Bool) {
@@ -108,6 +90,7 @@ pub view FishEntry(sheet: Sheet, species: Species, grade: Grade, edit entry: Dra
 
     @last_pile = (pile, store.survey.log.all.size - 1)
     start_over()
+    @requests.announce()
   }
 
   fn ask_about(fish: QueriedFish) {
@@ -154,7 +137,7 @@ pub view FishEntry(sheet: Sheet, species: Species, grade: Grade, edit entry: Dra
           autocomplete="off"
           aria-invalid={@refused.has(:length)}
           value={edit @entry.length}
-          disabled={@is_held_up}
+          disabled={@is_waiting}
         />
       </label>
     </FigureField>
@@ -168,7 +151,7 @@ pub view FishEntry(sheet: Sheet, species: Species, grade: Grade, edit entry: Dra
             autocomplete="off"
             aria-invalid={@refused.has(:weight)}
             value={edit @entry.weight}
-            disabled={@is_held_up}
+            disabled={@is_waiting}
           />
         </label>
       </FigureField>
@@ -178,31 +161,21 @@ pub view FishEntry(sheet: Sheet, species: Species, grade: Grade, edit entry: Dra
         type="button"
         class="times"
         tabindex="-1"
-        disabled={@is_held_up}
+        disabled={@is_waiting}
         on.mousedown={event.prevent_default()}
         on.click={if not @refused.is_held(:length) { type_sign() }}
       >
         "×"
       </button>
     }
-    <button class="primary" disabled={@is_held_up}>"Record fish"</button>
+    <button class="primary" disabled={@is_waiting}>"Record fish"</button>
   </form>
-  if @to_weigh is some(position) {
-    length = store.survey.log.all[position].measurement.length
-    <WeightRequest
-      key={(position, length)}
-      position={position}
-      length={length}
+  if @requests.open is some(request) {
+    <RequestPanel
+      request={request}
       species={species}
-      on.answered={chime.play(:ear_bone)}
-    />
-  } else if @awaited is some(position) {
-    <EarBoneRequest
-      key={position}
-      position={position}
-      fish={store.survey.log.all[position]}
-      species={species}
-      on.answered={Window.focus("length")}
+      on.weighed={@requests.announce()}
+      on.finished={Window.focus("length")}
     />
   } else if leaving.queried is some(queried) {
     <Query

@@ -188,3 +188,14 @@ test "once one tab has answered, another's query can't replace the weight" with 
   expect tab.count(css("dialog")) == 0
     and saved_survey(tab).log.all.map(it => it.measurement) == [sized(30, 250)]
 }
+
+test "the request for an ear bone is silent if it's a correction that gives the weight" {
+  tab = open_request()
+  for weight in ["250", ""] {
+    tab.click("Correct fish 1")
+    tab.type("Weight in g", weight)
+    tab.press("enter")
+    expect asks(tab, if weight == "" { "Weigh this fish" } else { "Collect an ear bone" })
+    expect Speaker.heard == List.filled(if weight == "" { 2 } else { 1 }, :ear_bone)
+  }
+}
