@@ -21,6 +21,7 @@ import ./views/leaving
 import ./views/new_survey { ExampleNotice, NewSurveyDialog }
 import ./views/other_tab { OtherTabNotice }
 import ./views/protocol_screen { ProtocolScreen }
+import ./views/under_query
 
 // A boat is often out of reach of any network.
 const config = site.Config { base: "./", offline: site.Offline {} }
@@ -57,7 +58,8 @@ claim before store.replace_survey(_) { dialog.confirm returned true }
 claim never uses store.start_new_survey except [NewSurveyDialog]
 claim never uses store.overwrite except [store.replace_survey, store.start_new_survey]
 
-// The step, the species and the haul change only if no fish is queried, or she agrees to leave it.
+// The step, the species and the haul change only if no new fish, weight or basket is under query,
+// or she agrees to leave it.
 claim before place.open_step(_) { leaving.may_leave returned true }
 claim before place.open_species(_) { leaving.may_leave returned true }
 claim before place.open_haul(_) { leaving.may_leave returned true }
@@ -135,7 +137,7 @@ view ScreenLink(to: Screen, children: view()) {
   // The router's hold_before_leaving would also ask at Back and at a reload.
   fn follow(event: PointerEvent) {
     is_for_new_tab = event.ctrl or event.meta or event.shift
-    if not leaving.is_querying or to == @screen or is_for_new_tab { return }
+    if under_query.entries.is_empty() or to == @screen or is_for_new_tab { return }
     event.prevent_default()
     leaving.open_screen("?screen={to.name}")
   }

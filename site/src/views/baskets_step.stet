@@ -5,13 +5,12 @@ import ../rules/basket { Basket, HeavyBasket, heaviest_unqueried }
 import ../rules/sample { Sample }
 import ../rules/sheet { Grade, Sheet }
 import ../rules/units { BasketWeight }
-import ../state/chime
 import ../state/store
 import ./figure_field { FigureField, refusals }
-import ./leaving { QueriedBasket }
 import ./parts { GradeLabel }
 import ./question { Question, focus_question }
 import ./typed_number { with_point }
+import ./under_query
 import ./wording { kilograms, times }
 
 const use_a_comma = "Use a comma before the decimals, as in 24,855."
@@ -23,12 +22,7 @@ table purpose(grade: Grade) -> Str {
 }
 
 pub view BasketsStep(sheet: Sheet) {
-  // The browser's Back takes the baskets away without asking.
-  task end_query_with_step {
-    on_exit(() => leaving.end_basket_query())
-    await until false
-  }
-
+  <under_query.Scope kind={:basket}/>
   <p class="muted">
     "Weigh every basket, and tick those whose fish you'll measure. Each grade is scaled up by its own weights."
   </p>
@@ -61,8 +55,7 @@ view GradeBaskets(sheet: Sheet, grade: Grade) {
       @baskets.is_empty(),
       is_confirmed,
     ) catch HeavyBasket(_) {
-      leaving.begin_basket_query(QueriedBasket { grade, weight: entered })
-      chime.play(:query)
+      under_query.begin(:basket(grade, entered))
       return focus_question()
     }
 
@@ -71,13 +64,13 @@ view GradeBaskets(sheet: Sheet, grade: Grade) {
 
   fn answer(queried: BasketWeight, is_right: Bool) {
     if is_right { add(queried, true) } else { @weight = Draft<BasketWeight>.blank() }
-    leaving.end_basket_query()
+    under_query.end(:basket)
     Window.focus("basket-{grade.name}")
   }
 
   <section class="panel grade-{grade.name}" aria-label="{grade.label} baskets">
     <h2><GradeLabel grade={grade}/></h2>
-    <form class="add" novalidate on.submit={submit()} on.input={leaving.end_basket_query()}>
+    <form class="add" novalidate on.submit={submit()} on.input={under_query.end(:basket)}>
       <FigureField
         figure={:basket}
         refused={@refused}
@@ -99,8 +92,8 @@ view GradeBaskets(sheet: Sheet, grade: Grade) {
       </FigureField>
       <button aria-label="Add {grade.name} basket">"Add"</button>
     </form>
-    if leaving.queried_basket is some(queried) and queried.grade == grade {
-      <BasketQuery basket={queried} on.answer={answer(queried.weight, value)}/>
+    if under_query.of(:basket) is some(:basket(its_grade, queried)) and its_grade == grade {
+      <BasketQuery grade={grade} weight={queried} on.answer={answer(queried, value)}/>
     }
     if @baskets.is_empty() {
       <p class="muted">{purpose(grade)}</p>
@@ -113,10 +106,10 @@ view GradeBaskets(sheet: Sheet, grade: Grade) {
   </section>
 }
 
-view BasketQuery(basket: QueriedBasket, on.answer: Bool) {
+view BasketQuery(grade: Grade, weight: BasketWeight, on.answer: Bool) {
   <Question
     class="tone-query"
-    title="{kilograms(basket.weight)} is heavy for a basket of {basket.grade.name} fish"
+    title="{kilograms(weight)} is heavy for a basket of {grade.name} fish"
     yes="Confirm as entered"
     no="Weigh again"
     on.answer={on.answer(value)}

@@ -5,17 +5,16 @@ import ../rules/recording { Queried, Reading }
 import ../rules/sheet { Grade, Sheet }
 import ../rules/species { Species }
 import ../rules/units { Measurement }
-import ../state/chime
 import ../state/store
 import ./board { Board }
 import ./figure_field { Figure, FigureField, lacking_in, refusals }
 import ./keys
 import ./last_fish { LastFish }
-import ./leaving { QueriedFish }
 import ./query { Query }
 import ./requests { RequestPanel, requests_on }
 import ./typed_number
 import ./typed_pile { read_pile }
+import ./under_query
 
 const count_accepts = "A count is a whole number from 1 to 30, as in 24.5×12."
 const count_needs = `A count needs "only aged fish", under Protocol.`
@@ -38,19 +37,13 @@ pub view FishEntry(sheet: Sheet, species: Species, grade: Grade, edit entry: Dra
 
     @entry.weight.set(none)
     @refused.withdraw(:weight)
-    leaving.end_query()
-  }
-
-  // The browser's Back takes the board away without asking.
-  task end_query_with_board {
-    on_exit(() => leaving.end_query())
-    await until false
+    under_query.end(:fish)
   }
 
   // A digit begins the next fish wherever the focus is, or its Tab and Enter would press a button.
   // An open question takes the digit itself.
   task take_stray_digits {
-    run while not @is_waiting and leaving.queried is none
+    run while not @is_waiting and under_query.of(:fish) is none
 
     document.on_keydown(event => {
       if not keys.is_digit(event) or keys.is_in_text_field(event) { return }
@@ -72,7 +65,7 @@ pub view FishEntry(sheet: Sheet, species: Species, grade: Grade, edit entry: Dra
       measurement: entered,
       is_confirmed,
     }) catch Queried(query) {
-      return ask_about(QueriedFish { measurement: entered, doubt: query.doubt })
+      return under_query.begin(:fish(entered, 1, query.doubt))
     }
 
     start_over()
@@ -81,21 +74,12 @@ pub view FishEntry(sheet: Sheet, species: Species, grade: Grade, edit entry: Dra
 
   fn record_pile(pile: Pile, is_confirmed: Bool) {
     store.record_pile(sheet, grade, pile, is_confirmed) catch Queried(query) {
-      return ask_about(QueriedFish {
-        measurement: pile.measurement(),
-        doubt: query.doubt,
-        count: pile.count,
-      })
+      return under_query.begin(:fish(pile.measurement(), pile.count, query.doubt))
     }
 
     @last_pile = (pile, store.survey.log.all.size - 1)
     start_over()
     @requests.announce()
-  }
-
-  fn ask_about(fish: QueriedFish) {
-    leaving.begin_query(fish)
-    chime.play(:query)
   }
 
   // A blank is only waited for, but a figure that doesn't read is refused.
@@ -112,9 +96,11 @@ pub view FishEntry(sheet: Sheet, species: Species, grade: Grade, edit entry: Dra
 
   fn start_over() {
     @entry = Draft<Measurement>.blank()
-    leaving.end_query()
+    under_query.end(:fish)
     Window.focus("length")
   }
+
+  <under_query.Scope kind={:fish}/>
 
   // Typing ends a query, so that what's confirmed is always what was queried.
   <form
@@ -122,7 +108,7 @@ pub view FishEntry(sheet: Sheet, species: Species, grade: Grade, edit entry: Dra
     class.lengths-only={not @needs_weight}
     novalidate
     on.submit={record(false)}
-    on.input={leaving.end_query()}
+    on.input={under_query.end(:fish)}
   >
     <FigureField
       figure={:length}
@@ -177,12 +163,12 @@ pub view FishEntry(sheet: Sheet, species: Species, grade: Grade, edit entry: Dra
       on.weighed={@requests.announce()}
       on.finished={Window.focus("length")}
     />
-  } else if leaving.queried is some(queried) {
+  } else if under_query.of(:fish) is some(:fish(measurement, count, doubt)) {
     <Query
-      doubt={queried.doubt}
-      measurement={queried.measurement}
+      doubt={doubt}
+      measurement={measurement}
       species={species}
-      count={queried.count}
+      count={count}
       on.answer={if value { record(true) } else { start_over() }}
     />
   } else {

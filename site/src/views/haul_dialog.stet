@@ -7,6 +7,7 @@ import ../state/store
 import ./leaving
 import ./parts { FormDialog, Problem }
 import ./typed_number { with_point }
+import ./under_query
 import ./wording { explain }
 
 // Edits the haul that has this id, or a new one if there's no id.
@@ -29,8 +30,8 @@ pub view HaulDialog(id: HaulId?, haul: Haul, on.close) {
   action remove(known: HaulId) {
     skip if running
 
-    queried = leaving.queried?.description() else leaving.queried_basket?.description()
-    also = queried.map(it => ", and so will the queried {it}") else ""
+    queried = under_query.entries.first()
+    also = queried.map(it => ", and so will the queried {it.description()}") else ""
     is_agreed = await dialog.confirm(
       "Remove haul {haul.number}?",
       detail: "Its details will go{also}.",

@@ -4,8 +4,8 @@ import ../rules/pile { Pile }
 import ../state/store
 import ./wording { centimeters, grams }
 
-// `latest` is the position of the sheet's last fish that counts. `last_pile` is the latest pile that
-// was entered at this board, with the position of its last fish.
+// `latest` is the position of the sheet's last fish that counts. `last_pile` is the latest pile
+// that was entered at this board, with the position of its last fish.
 pub view LastFish(latest: Size?, last_pile: (Pile, Size)?, needs_weight: Bool) {
   <p class="last-fish" role="status">
     if last_pile is some((pile, last)) and last == latest and is_whole(pile, last) {

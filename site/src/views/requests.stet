@@ -34,7 +34,11 @@ pub helper requests_on(sheet: Sheet) {
 }
 
 fn request_for(position: Size) -> Request {
-  if store.survey.log.all[position].is_weight_due() { :weight(position) } else { :ear_bone(position) }
+  if store.survey.log.all[position].is_weight_due() {
+    :weight(position)
+  } else {
+    :ear_bone(position)
+  }
 }
 
 pub view RequestPanel(request: Request, species: Species, on.weighed, on.finished) {

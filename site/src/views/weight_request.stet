@@ -2,43 +2,31 @@ import editing { Draft }
 import ../rules/recording { Queried }
 import ../rules/species { Species }
 import ../rules/units { Length, Measurement, Weight }
-import ../state/chime
 import ../state/store
 import ./figure_field { FigureField, refusals }
-import ./leaving { QueriedFish }
 import ./query { Query }
 import ./question { Question }
+import ./under_query
 import ./wording { centimeters }
 
 // Asks for the weight of the fish at this position in the log, before its ear bone.
 pub view WeightRequest(position: Size, length: Length, species: Species, on.answered) {
-  task end_query_with_request {
-    on_exit(() => leaving.end_weight_query())
-    await until false
-  }
-
   fn answer(weight: Weight?, is_confirmed: Bool) {
     store.answer_weight(position, weight, is_confirmed) catch Queried(query) {
-      leaving.begin_weight_query(QueriedFish {
-        measurement: Measurement { length, weight },
-        doubt: query.doubt,
-      })
-
-      chime.play(:query)
-      return
+      given = weight else panic("only a weight is queried")
+      return under_query.begin(:weight(given, query.doubt))
     }
 
     on.answered()
   }
 
-  if leaving.queried_weight is some(queried) {
+  <under_query.Scope kind={:weight}/>
+  if under_query.of(:weight) is some(:weight(weight, doubt)) {
     <Query
-      doubt={queried.doubt}
-      measurement={queried.measurement}
+      doubt={doubt}
+      measurement={Measurement { length, weight }}
       species={species}
-      on.answer={
-        if value { answer(queried.measurement.weight, true) } else { leaving.end_weight_query() }
-      }
+      on.answer={if value { answer(weight, true) } else { under_query.end(:weight) }}
     />
   } else {
     <WeightQuestion position={position} length={length} on.answer={answer(value, false)}/>
