@@ -25,8 +25,8 @@ pub fn may_leave() -> Bool {
 
 fn loss_of(entry: Entry) -> Text {
   fate = match entry {
-    :fish(_, count, _) if count > 1 => "haven't been recorded, and won't be if you leave"
-    :fish(_, _, _) => "hasn't been recorded, and won't be if you leave"
+    :fish(fish, _) if fish.count() > 1 => "haven't been recorded, and won't be if you leave"
+    :fish(_, _) => "hasn't been recorded, and won't be if you leave"
     :weight(_, _) => "hasn't been saved, and will be asked for again"
     :basket(_, _) => "hasn't been added, and won't be if you leave"
   }

@@ -1,11 +1,11 @@
 // The entries that are under query, and so aren't saved yet. They're kept here so that leaving.stet
 // can ask before one is dropped. A correction's query isn't among them, since she can't leave while
 // its dialog is open.
-import ../rules/pile { Count }
 import ../rules/plausibility { Doubt }
 import ../rules/sheet { Grade }
-import ../rules/units { BasketWeight, Measurement, Weight }
+import ../rules/units { BasketWeight, Weight }
 import ../state/chime
+import ./new_fish { NewFish }
 import ./wording { grams, kilograms, size_of }
 
 // There's at most one entry of each kind. A new fish's query can wait behind a weight's.
@@ -13,13 +13,13 @@ pub type Kind = fish | weight | basket
 
 // A weight is one that she has given at a request, for a fish that's recorded already.
 pub type Entry =
-  | fish(measurement: Measurement, count: Count, doubt: Doubt)
+  | fish(fish: NewFish, doubt: Doubt)
   | weight(weight: Weight, doubt: Doubt)
   | basket(grade: Grade, weight: BasketWeight)
 
 pub fn Entry.kind(self) -> Kind {
   match self {
-    :fish(_, _, _) => :fish
+    :fish(_, _) => :fish
     :weight(_, _) => :weight
     :basket(_, _) => :basket
   }
@@ -27,8 +27,8 @@ pub fn Entry.kind(self) -> Kind {
 
 pub fn Entry.description(self) -> Text {
   match self {
-    :fish(measurement, count, _) =>
-      "{if count > 1 { "{count} " } else { "" }}fish of {size_of(measurement)}"
+    :fish(fish, _) if fish.count() > 1 => "{fish.count()} fish of {size_of(fish.measurement())}"
+    :fish(fish, _) => "fish of {size_of(fish.measurement())}"
     :weight(weight, _) => "weight of {grams(weight)}"
     :basket(grade, weight) => "{grade.name} basket of {kilograms(weight)}"
   }
