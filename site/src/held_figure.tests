@@ -76,7 +76,7 @@ test "the field says that it ignores typing, and takes it again once she has see
     :selection => type_on(tab, "Ctrl+A")
   }
 
-  expect tab.count(css(".figure .held")) == 0
+  expect tab.count(css(".figure .frozen")) == 0
   type_on(tab, "2 Tab")
   kept = match release {
     :deletion => refused[..refused.size - 1]
@@ -108,7 +108,7 @@ test "Y and N still answer from a refused envelope, and Tab leaves it until a di
 test "a blank that's refused takes what's typed" {
   tab = refuse_envelope()
   type_on(tab, "Ctrl+A Backspace Enter")
-  expect refusals_heard() == 2 and tab.count(css(".figure .held")) == 0
+  expect refusals_heard() == 2 and tab.count(css(".figure .frozen")) == 0
   type_on(tab, "7 Enter")
   expect saved_survey(tab).log.all.map(it => it.envelope()) == [1001, 7]
 }

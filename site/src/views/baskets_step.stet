@@ -6,9 +6,10 @@ import ../rules/sample { Sample }
 import ../rules/sheet { Grade, Sheet }
 import ../rules/units { BasketWeight }
 import ../state/store
-import ./figure_field { FigureField, refusals }
+import ./figure_field { FigureField }
 import ./parts { GradeLabel }
 import ./question { Question, focus_question }
+import ./refusals { refusals }
 import ./typed_number { with_point }
 import ./under_query
 import ./wording { kilograms, times }
@@ -35,7 +36,7 @@ view GradeBaskets(sheet: Sheet, grade: Grade) {
   var weight = Draft<BasketWeight>.blank()
 
   live baskets = store.survey.baskets.filter(it => it.sheet == sheet and it.grade == grade)
-  live refused = refusals()
+  live refused = refusals(:on_page)
 
   fn submit() {
     entered = @weight.value() else {

@@ -5,15 +5,16 @@ import ../rules/fish_log { LogRefusal }
 import ../rules/species { Species }
 import ../rules/targets { ear_bone_counts }
 import ../state/store
-import ./figure_field { EnvelopeField, refusals }
+import ./figure_field { EnvelopeField }
 import ./question { Question }
+import ./refusals { refusals }
 import ./wording { size_of }
 
 // Asks for the ear bone of the fish at this position in the log.
 pub view EarBoneRequest(position: Size, fish: Fish, species: Species, on.answered) {
   var envelope = Draft.of(store.survey.log.next_envelope())
 
-  live refused = refusals()
+  live refused = refusals(:in_question)
   live class = species.class_width.class_of(fish.measurement.length)
   live collected = ear_bone_counts(store.survey.log.all, fish.sheet, species)[@class]
 

@@ -9,9 +9,10 @@ import ../rules/species { Species }
 import ../rules/survey { SurveyRefusal }
 import ../rules/units { Measurement }
 import ../state/store
-import ./figure_field { EnvelopeField, Figure, FigureField, lacking_in, refusals }
+import ./figure_field { EnvelopeField, FigureField }
 import ./parts { FormDialog, Problem }
 import ./query { Query }
+import ./refusals { Figure, lacking_in, refusals }
 import ./wording { explain }
 
 data Correction { grade: Grade, measurement: Measurement, envelope: Envelope? }
@@ -35,7 +36,7 @@ pub view FishDialog(position: Size, fish: Fish, species: Species, on.close) {
   // What she confirmed before its envelope was refused, which moving that needn't query again.
   var confirmed: Measurement? = none
 
-  live refused = refusals()
+  live refused = refusals(:in_dialog)
 
   // A queried correction holds the fish's envelope and grade as they were, so confirming it would
   // undo what another tab has done since.

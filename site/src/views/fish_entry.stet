@@ -1,5 +1,4 @@
 // Records the fish that she types, and shows the question about one, or else the board.
-import browser
 import editing { Draft }
 import ../rules/pile { Pile }
 import ../rules/recording { Queried, Reading }
@@ -8,14 +7,14 @@ import ../rules/species { Species }
 import ../rules/units { Measurement }
 import ../state/store
 import ./board { Board }
-import ./fish_form { FishForm, length_field }
-import ./keys
+import ./fish_form { FishForm }
 import ./last_fish { LastFish }
 import ./new_fish { NewFish }
 import ./query { Query }
 import ./requests { RequestPanel, requests_on }
 import ./typed_number
 import ./typed_pile { read_pile }
+import ./typing_on { StrayDigits }
 import ./under_query
 
 pub view FishEntry(sheet: Sheet, species: Species, grade: Grade, edit entry: Draft<Measurement>) {
@@ -25,22 +24,6 @@ pub view FishEntry(sheet: Sheet, species: Species, grade: Grade, edit entry: Dra
 
   // The latest pile that was entered here, and the position of its last fish.
   var last_pile: (Pile, Size)? = none
-
-  // A digit begins the next fish wherever the focus is, or its Tab and Enter would press a button.
-  // An open question takes the digit itself.
-  task take_stray_digits {
-    run while @requests.open is none and under_query.of(:fish) is none
-
-    document.on_keydown(event => {
-      if not keys.is_digit(event) or keys.is_in_text_field(event) { return }
-      if keys.is_behind_dialog("length") { return }
-      event.stop_propagation()
-
-      // Window.focus would act too late for this key to be typed there.
-      length_field().focus()
-      keys.move_to_end(length_field())
-    }, capture: true)
-  }
 
   fn record(fish: NewFish, is_confirmed: Bool) {
     save(fish, is_confirmed) catch Queried(query) {
@@ -93,6 +76,7 @@ pub view FishEntry(sheet: Sheet, species: Species, grade: Grade, edit entry: Dra
       on.answer={if value { record(fish, true) } else { start_over() }}
     />
   } else {
+    <StrayDigits field_id="length"/>
     <FishOnBoard species={species} entry={@entry} latest={@latest}/>
     <LastFish latest={@latest} last_pile={@last_pile} needs_weight={@needs_weight}/>
   }

@@ -2,8 +2,9 @@
 import browser
 import editing { Draft }
 import ../rules/units { Measurement }
-import ./figure_field { Figure, FigureField, lacking_in, refusals }
+import ./figure_field { FigureField }
 import ./new_fish { NewFish }
+import ./refusals { Figure, lacking_in, refusals }
 import ./typed_number
 import ./typed_pile { read_pile }
 
@@ -18,7 +19,7 @@ pub view FishForm(
   on.enter: NewFish,
   on.edit,
 ) {
-  live refused = refusals()
+  live refused = refusals(:on_page)
   live typed = read_pile(@entry.length.text(), typed_number.has_decimal_comma)
 
   // Another tab can change the protocol. A weight mustn't then be recorded from a field that's
@@ -96,7 +97,7 @@ pub view FishForm(
         tabindex="-1"
         disabled={is_disabled}
         on.mousedown={event.prevent_default()}
-        on.click={if not @refused.is_held(:length) { type_sign() }}
+        on.click={if not @refused.is_frozen(:length) { type_sign() }}
       >
         "×"
       </button>
@@ -105,13 +106,10 @@ pub view FishForm(
   </form>
 }
 
-pub fn length_field() -> HTMLInputElement {
-  document.get_element_by_id("length")?.as<HTMLInputElement>()
-    else panic("the board has a length field")
-}
-
 // The browser types it, so that it goes in at the cursor, and ends a query as any key would.
 fn type_sign() {
-  length_field().focus()
+  field = document.get_element_by_id("length")?.as<HTMLInputElement>()
+    else panic("the board has a length field")
+  field.focus()
   _ = document.exec_command(:insert_text, "×")
 }

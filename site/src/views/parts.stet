@@ -5,6 +5,8 @@ import ./question { focus_question }
 
 // A click outside doesn't close it, since that's easily done on a moving deck.
 pub view FormDialog(title: Str, children: view(), on.close) {
+  // As it closes, the focus goes back to the button that opened it, where Y and N do nothing. So if
+  // a question is waiting behind it, that gets the focus instead.
   task return_to_question {
     on_exit(() => focus_question())
     await until false

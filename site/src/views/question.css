@@ -20,7 +20,7 @@ button {
 }
 
 .yes { background: var(--tone); color: var(--card) }
-.held { color: var(--tone); font-weight: 600 }
+.blocking { color: var(--tone); font-weight: 600 }
 
 /* The keys are only offered while they work. */
 kbd { border: 1px solid; background: none; color: inherit; opacity: 0.25 }

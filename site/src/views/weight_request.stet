@@ -3,9 +3,10 @@ import ../rules/recording { Queried }
 import ../rules/species { Species }
 import ../rules/units { Length, Measurement, Weight }
 import ../state/store
-import ./figure_field { FigureField, refusals }
+import ./figure_field { FigureField }
 import ./query { Query }
 import ./question { Question }
+import ./refusals { refusals }
 import ./under_query
 import ./wording { centimeters }
 
@@ -38,7 +39,7 @@ view WeightQuestion(position: Size, length: Length, on.answer: Weight?) {
   var is_weighing = false
   var weight = Draft<Weight>.blank()
 
-  live refused = refusals()
+  live refused = refusals(:in_question)
 
   // A blank is only waited for, as it is at the board, so the first yes just opens the field.
   fn weigh() {
