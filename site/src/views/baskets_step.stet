@@ -10,7 +10,7 @@ import ./figure_field { FigureField }
 import ./parts { GradeLabel }
 import ./question { Question, focus_question }
 import ./refusals { refusals }
-import ./typed_number { with_point }
+import ./typed_number { with_decimal_comma }
 import ./under_query
 import ./wording { kilograms, times }
 
@@ -85,10 +85,7 @@ view GradeBaskets(sheet: Sheet, grade: Grade) {
           aria-label="{grade.label} basket weight (kg)"
           aria-invalid={@refused.has(:basket)}
           value={edit @weight}
-          on.input={
-            typed = Text(@weight.text())
-            if with_point(typed) is some(plain) { editing.enter(edit @weight, plain, shown: typed) }
-          }
+          on.input={@weight = with_decimal_comma(@weight, value, editing.enter)}
         />
       </FigureField>
       <button aria-label="Add {grade.name} basket">"Add"</button>

@@ -6,7 +6,7 @@ import ../rules/sheet { HaulId }
 import ../state/store
 import ./leaving
 import ./parts { FormDialog, Problem }
-import ./typed_number { with_point }
+import ./typed_number { with_decimal_comma }
 import ./under_query
 import ./wording { explain }
 
@@ -61,24 +61,14 @@ pub view HaulDialog(id: HaulId?, haul: Haul, on.close) {
           "Latitude"
           <input
             value={edit @draft.latitude}
-            on.input={
-              typed = Text(@draft.latitude.text())
-              if with_point(typed) is some(plain) {
-                editing.enter(edit @draft.latitude, plain, shown: typed)
-              }
-            }
+            on.input={@draft.latitude = with_decimal_comma(@draft.latitude, value, editing.enter)}
           />
         </label>
         <label>
           "Longitude"
           <input
             value={edit @draft.longitude}
-            on.input={
-              typed = Text(@draft.longitude.text())
-              if with_point(typed) is some(plain) {
-                editing.enter(edit @draft.longitude, plain, shown: typed)
-              }
-            }
+            on.input={@draft.longitude = with_decimal_comma(@draft.longitude, value, editing.enter)}
           />
         </label>
         <label>"Depth (m)" <input inputmode="numeric" value={edit @draft.depth}/></label>

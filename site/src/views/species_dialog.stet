@@ -8,7 +8,7 @@ import ../rules/species { Species, TargetScope, Weighing }
 import ../rules/units { Length }
 import ../state/store
 import ./parts { FormDialog, Problem }
-import ./typed_number { with_point }
+import ./typed_number { with_decimal_comma }
 import ./wording { centimeters, explain, grams }
 
 // Edits the species that has this id, or a new one if there's no id.
@@ -117,12 +117,7 @@ view QueryFields(edit draft: Draft<Species?>) {
       <input
         inputmode="decimal"
         value={edit @draft.exponent}
-        on.input={
-          typed = Text(@draft.exponent.text())
-          if with_point(typed) is some(plain) {
-            editing.enter(edit @draft.exponent, plain, shown: typed)
-          }
-        }
+        on.input={@draft.exponent = with_decimal_comma(@draft.exponent, value, editing.enter)}
       />
     </label>
     <label>

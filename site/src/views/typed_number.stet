@@ -21,9 +21,13 @@ fn plain_char(char: Char, has_comma: Bool) -> Text {
 }
 
 // A field that takes three decimals refuses 24,855, in case its comma is a thousands separator.
-// Where the comma is the decimal mark, this gives the number to enter in the field's draft instead.
-pub fn with_point(typed: Str) -> Text? {
-  if not @has_decimal_comma or not typed.has(',') { return none }
+// So its `on.input` puts its draft through this. Where the comma is the decimal mark, the draft
+// then has the number, and still shows what was typed.
+//
+// `enter` is always `editing.enter`. It's passed in since no function can take just any Draft.
+pub fn with_decimal_comma<D: Owned>(take draft: D, typed: Str, enter: fn(edit D, Str, Str?)) -> D {
+  if not @has_decimal_comma or not typed.has(',') { return draft }
   plain = respelled(unicode.trim(typed), true)
-  if plain.to_float() is none { none } else { plain }
+  if plain.to_float() is not none { enter(edit draft, plain, typed) }
+  draft
 }
