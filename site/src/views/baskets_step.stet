@@ -73,21 +73,16 @@ view GradeBaskets(sheet: Sheet, grade: Grade) {
     <h2><GradeLabel grade={grade}/></h2>
     <form class="add" novalidate on.submit={submit()} on.input={under_query.end(:basket)}>
       <FigureField
+        label="{grade.label} basket weight (kg)"
+        shows_label={false}
         figure={:basket}
         refused={@refused}
         more={if typed_number.has_decimal_comma { use_a_comma } else { none }}
-      >
-        <input
-          id="basket-{grade.name}"
-          inputmode="decimal"
-          autocomplete="off"
-          placeholder="Net weight in kg"
-          aria-label="{grade.label} basket weight (kg)"
-          aria-invalid={@refused.has(:basket)}
-          value={edit @weight}
-          on.input={@weight = with_decimal_comma(@weight, value, editing.enter)}
-        />
-      </FigureField>
+        id="basket-{grade.name}"
+        placeholder="Net weight in kg"
+        value={edit @weight}
+        on.input={@weight = with_decimal_comma(@weight, value, editing.enter)}
+      />
       <button aria-label="Add {grade.name} basket">"Add"</button>
     </form>
     if under_query.of(:basket) is some(:basket(its_grade, queried)) and its_grade == grade {

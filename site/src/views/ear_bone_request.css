@@ -4,10 +4,10 @@
 form, .request :global(.figure) { display: contents }
 .request :global(.refusal) { grid-column: 1 / -1 }
 
-input { block-size: 2.75rem; font-size: 1.5rem; font-weight: 700; font-variant-numeric: tabular-nums }
+.request :global(input) { block-size: 2.75rem; font-size: 1.5rem; font-weight: 700; font-variant-numeric: tabular-nums }
 
 @media (width >= 32rem) {
-  label { margin-block-start: -2.25rem }
+  .request :global(label) { margin-block-start: -2.25rem }
   .request :global(.refusal) { text-align: end }
   .request :global(.move) { justify-self: end; margin: 0 }
 }

@@ -1,11 +1,11 @@
 import editing { Draft }
-import icons { Icon }
+import icons
 import ../rules/fish { Envelope, Fish }
 import ../rules/fish_log { LogRefusal }
 import ../rules/species { Species }
 import ../rules/targets { ear_bone_counts }
 import ../state/store
-import ./figure_field { EnvelopeField }
+import ./envelope_field { EnvelopeField }
 import ./question { Question }
 import ./refusals { refusals }
 import ./wording { size_of }
@@ -54,21 +54,14 @@ pub view EarBoneRequest(position: Size, fish: Fish, species: Species, on.answere
       </p>
       <form novalidate on.submit={answer(true)}>
         <EnvelopeField
+          label="Envelope"
+          icon={icons.mail}
           position={position}
           typed={@envelope.value()}
           refused={@refused}
           on.move={move(value)}
-        >
-          <label>
-            <span><Icon name={icons.mail}/>" Envelope"</span>
-            <input
-              inputmode="numeric"
-              autocomplete="off"
-              aria-invalid={@refused.has(:envelope)}
-              value={edit @envelope}
-            />
-          </label>
-        </EnvelopeField>
+          value={edit @envelope}
+        />
       </form>
     </div>
   </Question>

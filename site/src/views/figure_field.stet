@@ -1,46 +1,27 @@
-// The fields for the figures that are typed with an eye on the fish. Tie each to a draft, in a form
-// that says `novalidate`, or else the browser would refuse text that doesn't read without a sound.
+import icons { Icon }
 import page
-import ../rules/fish { Envelope }
-import ../state/store
 import ./refusals { Figure, refusals }
 import ./typing_on { figure_keys }
 
-// Its children are the input and its label. A refusal says what the figure accepts, and then
-// `more`.
-pub view FigureField(figure: Figure, refused: refusals, children: view(), more: Str? = none) {
-  <Field figure={figure} refused={refused}>
-    children()
-    view reason() {
-      <Reason>
-        {figure.accepts} if more is some(words) { " {words}" }
-      </Reason>
-    }
-  </Field>
-}
-
-// The same, for the fish at this position in the log. She can strike out or restore a refused
-// number's owner while that shows, so what it says is worked out from the survey as it is now.
-pub view EnvelopeField(
-  position: Size,
-  typed: Envelope?,
+// The field for a figure that's typed with an eye on the fish. Its other attributes go to its
+// input. Tie its `value` to a draft, in a form that says `novalidate`, or else the browser would
+// refuse text that doesn't read without a sound.
+//
+// A refusal says what the figure accepts, and then `more`, unless it's given another `reason`.
+pub view FigureField(
+  label: Str,
+  figure: Figure,
   refused: refusals,
-  children: view(),
-  on.move: Envelope,
+  shows_label: Bool = true,
+  icon: icons.Drawing? = none,
+  more: Str? = none,
+  reason: view() = view() {
+    <Reason>
+      {figure.accepts} if more is some(words) { " {words}" }
+    </Reason>
+  },
+  ...input,
 ) {
-  <Field figure={:envelope} refused={refused}>
-    children()
-    view reason() {
-      if typed is some(envelope) {
-        <Owner envelope={envelope} taker={position} on.move={on.move(envelope)}/>
-      } else {
-        <Reason>{Figure.envelope.accepts}</Reason>
-      }
-    }
-  </Field>
-}
-
-view Field(figure: Figure, refused: refusals, children: view(), reason: view()) {
   var id = page.uuid()
 
   live keys = figure_keys("figure-{@id}", figure, refused)
@@ -52,7 +33,15 @@ view Field(figure: Figure, refused: refusals, children: view(), reason: view()) 
     on.keydown={@keys.press(event)}
     on.input={refused.withdraw(figure)}
   >
-    children()
+    <Labeled label={if shows_label { label } else { none }} icon={icon}>
+      <input
+        inputmode={if figure == :envelope { "numeric" } else { "decimal" }}
+        autocomplete="off"
+        aria-label={if not shows_label { label }}
+        aria-invalid={refused.has(figure)}
+        ...
+      />
+    </Labeled>
     if refused.has(figure) {
       <div class="refusal">
         reason()
@@ -67,19 +56,17 @@ view Field(figure: Figure, refused: refusals, children: view(), reason: view()) 
   </div>
 }
 
-view Owner(envelope: Envelope, taker: Size, on.move) {
-  if store.survey.log.owner_of(envelope) is some(owner) and owner != taker {
-    belongs = "Envelope {envelope} already belongs to fish {owner + 1}"
-    if store.survey.log.all[owner].is_struck {
-      <Reason>"{belongs}, which is struck out."</Reason>
-      // It mustn't be a submit button, which Enter in the field would press.
-      <button type="button" class="move" on.click={on.move()}>"Move it to this fish"</button>
-    } else {
-      <Reason>"{belongs}."</Reason>
-    }
+view Labeled(label: Str?, icon: icons.Drawing?, children: view()) {
+  if label is some(words) {
+    <label>
+      if icon is some(drawing) { <span><Icon name={drawing}/>" {words}"</span> } else { {words} }
+      children()
+    </label>
+  } else {
+    children()
   }
 }
 
-view Reason(children: view()) {
+pub view Reason(children: view()) {
   <small class="field-error" role="alert">children()</small>
 }

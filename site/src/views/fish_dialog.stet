@@ -9,7 +9,8 @@ import ../rules/species { Species }
 import ../rules/survey { SurveyRefusal }
 import ../rules/units { Measurement }
 import ../state/store
-import ./figure_field { EnvelopeField, FigureField }
+import ./envelope_field { EnvelopeField }
+import ./figure_field { FigureField }
 import ./parts { FormDialog, Problem }
 import ./query { Query }
 import ./refusals { Figure, lacking_in, refusals }
@@ -105,31 +106,25 @@ pub view FishDialog(position: Size, fish: Fish, species: Species, on.close) {
       on.input={@queried = none}
     >
       <div class="fields in-pairs">
-        <FigureField figure={:length} refused={@refused}>
-          <label>
-            "Length in cm"
-            <input
-              id="corrected-length"
-              inputmode="decimal"
-              aria-invalid={@refused.has(:length)}
-              value={edit @draft.measurement.length}
-              disabled={@is_locked}
-            />
-          </label>
-        </FigureField>
-        <FigureField figure={:weight} refused={@refused}>
-          <label>
-            "Weight in g"
-            <input
-              id="corrected-weight"
-              inputmode="decimal"
-              aria-invalid={@refused.has(:weight)}
-              value={edit @draft.measurement.weight}
-              placeholder={if not @needs_weight { "None" }}
-              disabled={@is_locked and @has_weight}
-            />
-          </label>
-        </FigureField>
+        <FigureField
+          label="Length in cm"
+          figure={:length}
+          refused={@refused}
+          id="corrected-length"
+          value={edit @draft.measurement.length}
+          disabled={@is_locked}
+          autocomplete={none}
+        />
+        <FigureField
+          label="Weight in g"
+          figure={:weight}
+          refused={@refused}
+          id="corrected-weight"
+          value={edit @draft.measurement.weight}
+          placeholder={if not @needs_weight { "None" }}
+          disabled={@is_locked and @has_weight}
+          autocomplete={none}
+        />
         <label>
           "Size grade"
           <select value={edit @draft.grade}>
@@ -137,22 +132,16 @@ pub view FishDialog(position: Size, fish: Fish, species: Species, on.close) {
           </select>
         </label>
         <EnvelopeField
+          label="Envelope number"
           position={position}
           typed={@draft.envelope.value()}
           refused={@refused}
           on.move={move()}
-        >
-          <label>
-            "Envelope number"
-            <input
-              id="corrected-envelope"
-              inputmode="numeric"
-              aria-invalid={@refused.has(:envelope)}
-              value={edit @draft.envelope}
-              placeholder="None"
-            />
-          </label>
-        </EnvelopeField>
+          id="corrected-envelope"
+          value={edit @draft.envelope}
+          placeholder="None"
+          autocomplete={none}
+        />
       </div>
       if @is_locked {
         <p class="muted">

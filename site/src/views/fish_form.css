@@ -4,13 +4,13 @@
 /* A refusal goes in a second row, so that it moves neither field nor the button. */
 .entry :global(.figure) { grid-row: span 2; grid-template-rows: subgrid; align-self: stretch }
 
-.entry input, .entry button { block-size: 3.5rem; margin: 0 }
-.entry input { font-size: 1.9rem; font-weight: 650; font-variant-numeric: tabular-nums }
+.entry :global(input), .entry button { block-size: 3.5rem; margin: 0 }
+.entry :global(input) { font-size: 1.9rem; font-weight: 650; font-variant-numeric: tabular-nums }
 .entry button { align-self: end; padding-inline: 1.25rem; font-size: 1.05rem }
 .entry .times { inline-size: 3.5rem; padding: 0; font-size: 1.9rem }
 
 /* A disabled control would swallow a click that the open question has to hear. */
-.entry :disabled { pointer-events: none }
+.entry :global(:disabled) { pointer-events: none }
 
 @media (width < 32rem) {
   .entry { grid-template-columns: 1fr 1fr }

@@ -59,36 +59,23 @@ pub view FishForm(
     on.input={on.edit()}
   >
     <FigureField
+      label="Length (cm)"
       figure={:length}
       refused={@refused}
       more={if @typed is none { none } else if needs_weight { count_needs } else { count_accepts }}
-    >
-      <label>
-        "Length (cm)"
-        <input
-          id="length"
-          inputmode="decimal"
-          autocomplete="off"
-          aria-invalid={@refused.has(:length)}
-          value={edit @entry.length}
-          disabled={is_disabled}
-        />
-      </label>
-    </FigureField>
+      id="length"
+      value={edit @entry.length}
+      disabled={is_disabled}
+    />
     if needs_weight {
-      <FigureField figure={:weight} refused={@refused}>
-        <label>
-          "Weight (g)"
-          <input
-            id="weight"
-            inputmode="decimal"
-            autocomplete="off"
-            aria-invalid={@refused.has(:weight)}
-            value={edit @entry.weight}
-            disabled={is_disabled}
-          />
-        </label>
-      </FigureField>
+      <FigureField
+        label="Weight (g)"
+        figure={:weight}
+        refused={@refused}
+        id="weight"
+        value={edit @entry.weight}
+        disabled={is_disabled}
+      />
     } else {
       // It never takes the focus. That would close a touch keypad, or come between Tab and Enter.
       <button

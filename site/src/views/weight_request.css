@@ -1,3 +1,3 @@
 p { margin: 0 }
 
-input { block-size: 2.75rem; font-size: 1.5rem; font-weight: 700; font-variant-numeric: tabular-nums }
+form :global(input) { block-size: 2.75rem; font-size: 1.5rem; font-weight: 700; font-variant-numeric: tabular-nums }

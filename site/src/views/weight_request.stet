@@ -61,18 +61,13 @@ view WeightQuestion(position: Size, length: Length, on.answer: Weight?) {
     </p>
     if @is_weighing {
       <form novalidate on.submit={weigh()}>
-        <FigureField figure={:weight} refused={@refused}>
-          <label>
-            "Its weight (g)"
-            <input
-              id="asked-weight"
-              inputmode="decimal"
-              autocomplete="off"
-              aria-invalid={@refused.has(:weight)}
-              value={edit @weight}
-            />
-          </label>
-        </FigureField>
+        <FigureField
+          label="Its weight (g)"
+          figure={:weight}
+          refused={@refused}
+          id="asked-weight"
+          value={edit @weight}
+        />
       </form>
     }
   </Question>
