@@ -56,10 +56,6 @@ pub fn set_weighing(tab: BrowserTab, choice: Str) {
   for control in ["Save species", "Haul sheet"] { tab.click(control) }
 }
 
-pub fn press_all(tab: BrowserTab, keys: Str) {
-  for key in keys.split(' ') { tab.press(key) }
-}
-
 // Types wherever the focus is. A word with a capital names a key, as in "31 Tab 280 Enter".
 pub fn type_on(tab: BrowserTab, typed: Str) {
   for word in typed.split(' ') {

@@ -2,7 +2,7 @@
 import test_tabs { BrowserTab, css, open_tab }
 import ./deck {
   Listener, NoLocks, download_rows, haddock_survey, lengths_survey, measure, measure_length,
-  open_survey, press_all, rows_of, saved_survey, set_weighing, weigh,
+  open_survey, rows_of, saved_survey, set_weighing, type_on, weigh,
 }
 import ./rules/fixtures { sized }
 import ./state/chime { Speaker }
@@ -14,7 +14,7 @@ test "a length and Enter records a fish, ready for the next, and other species s
   tab = open_survey(survey: lengths_survey(0))
   expect tab.texts(css(".entry label")) == ["Length (cm)"]
   tab.focus("Length (cm)")
-  press_all(tab, "3 0 enter 3 1 enter 3 0 . 5 enter enter")
+  type_on(tab, "30 Enter 31 Enter 30.5 Enter Enter")
   expect Speaker.heard.is_empty() and tab.count(css(".question, .dot, .typed")) == 0
   expect rows_of(tab, ".fish-table") == [
     "3 | Unsorted | 30.5 | – |  |  | ",
@@ -98,7 +98,7 @@ test "of a fish that was confirmed long, only the weight is queried, and its fla
   expect tab.texts(css(".question h2")) == ["870 g is light for 95 cm"]
   tab.press("n")
   expect tab.is_focused("Weight in g")
-  press_all(tab, "enter y")
+  type_on(tab, "Enter y")
   expect rows_of(tab, ".fish-table") == ["1 | Unsorted | 95.0 | 870.0 |  | confirmed long | "]
 }
 

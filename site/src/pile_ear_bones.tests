@@ -1,7 +1,7 @@
 // Entering haddock by the pile, in a class that's short of ear bones.
 import test_tabs { BrowserTab, css, open_tab }
 import ./deck {
-  Listener, NoLocks, lengths_survey, measure_length, open_survey, press_all, rows_of, saved_survey,
+  Listener, NoLocks, lengths_survey, measure_length, open_survey, rows_of, saved_survey, type_on,
 }
 import ./rules/fish { EarBone }
 import ./state/chime { Speaker }
@@ -27,11 +27,11 @@ test "a pile's fish are weighed and aged in turn until the class is full, and a 
   tab = open_pile()
   expect asks_to_weigh(tab, 1) and Speaker.heard == [:ear_bone] and tab.is_disabled("×")
   expect rows_of(tab, ".fish-table").count(row => row.contains("ear bone due")) == 1
-  press_all(tab, "y 2 5 0 enter n")
+  type_on(tab, "y 250 Enter n")
   expect asks_to_weigh(tab, 2) and Speaker.heard.size == 3
-  press_all(tab, "n y")
+  type_on(tab, "n y")
   expect asks_to_weigh(tab, 3)
-  press_all(tab, "y 2 6 0 enter y")
+  type_on(tab, "y 260 Enter y")
   expect Speaker.heard == List.filled(6, :ear_bone) and tab.is_focused("Length (cm)")
   expect tab.texts(css(".last-fish"))
     == ["Last recorded: 5 fish of 30 cm, numbered 1 to 5. Ear bones: 2 collected, 1 missed."]
@@ -50,7 +50,7 @@ test "a pile's fish are weighed and aged in turn until the class is full, and a 
 
 test "the line waits through a reload or a change of screen" {
   tab = open_pile()
-  press_all(tab, "n y")
+  type_on(tab, "n y")
   if each(true, false) {
     tab.reload()
   } else {
@@ -58,7 +58,7 @@ test "the line waits through a reload or a change of screen" {
   }
 
   expect asks_to_weigh(tab, 2)
-  press_all(tab, "n n")
+  type_on(tab, "n n")
   expect asks_to_weigh(tab, 3)
 }
 
@@ -66,9 +66,9 @@ test "typing the next pile answers no question" {
   tab = open_survey(survey: lengths_survey(2))
   measure_length(tab, each("30*5", "3*5"))
   (survey, before) = (saved_survey(tab), tab.screen())
-  for keys in ["3 1 * 4", "3 1 x 4", "3 1 space shift+x space 4", "3 1 *"] {
-    for ending in ["enter", "enter tab", "tab enter"] {
-      press_all(tab, "{keys} {ending} 2 9 space * space 2 enter escape")
+  for keys in ["31*4", "31x4", "31 Space Shift+X Space 4", "31*"] {
+    for ending in ["Enter", "Enter Tab", "Tab Enter"] {
+      type_on(tab, "{keys} {ending} 29 Space * Space 2 Enter Escape")
       expect saved_survey(tab) == survey and tab.screen() == before
     }
   }
@@ -80,7 +80,7 @@ test "however a request ends, the next in line is asked" {
   // Fish 1 and 2 fill the 20 cm class, and fish 3 is struck out with envelope 3.
   tab = open_survey(survey: lengths_survey(2))
   measure_length(tab, "20*2")
-  press_all(tab, "n y n y 4 0 enter n y")
+  type_on(tab, "n y n y 40 Enter n y")
   tab.click("Strike out fish 3")
   measure_length(tab, "30*2")
   ending = each(Ending.all)
@@ -110,9 +110,9 @@ test "however a request ends, the next in line is asked" {
 test "two tabs work through one line, and ask for no fish twice" with Locks = NoLocks {} {
   tab = open_pile()
   other = open_tab("/")
-  press_all(other, "n y")
+  type_on(other, "n y")
   expect asks_to_weigh(tab, 2)
-  press_all(tab, "n y")
+  type_on(tab, "n y")
   expect other.count(css(".question")) == 0
   expect ear_bones(other) == [:collected(1), :collected(2), :not_needed, :not_needed, :not_needed]
 }
@@ -123,7 +123,7 @@ test "a queried pile outlasts Remove haul, and each of its requests then chimes 
   for control in ["Details", "Remove haul"] { tab.click(control) }
   expect tab.is_visible("Its details will go, and so will the queried 3 fish of 3 cm.")
   for control in ["Keep it", "Cancel"] { tab.click(control) }
-  press_all(tab, "y n y n y")
+  type_on(tab, "y n y n y")
   expect tab.texts(css(".last-fish")) == [
     "Last recorded: 3 fish of 3 cm, numbered 1 to 3, confirmed short. Ear bones: 2 collected, 0 missed.",
   ]

@@ -1,8 +1,8 @@
 // Entering haddock by the pile, under "only aged fish", with no ear bones wanted.
 import test_tabs { BrowserTab, css, open_blank_tab, open_tab }
 import ./deck {
-  Listener, NoLocks, download_rows, lengths_survey, measure_length, open_survey, press_all, rows_of,
-  saved_survey, set_weighing, weigh,
+  Listener, NoLocks, download_rows, lengths_survey, measure_length, open_survey, rows_of,
+  saved_survey, set_weighing, type_on, weigh,
 }
 import ./rules/fixtures { sized }
 import ./rules/units { Length }
@@ -32,7 +32,7 @@ test "a count records that many fish in a row, each with its own row in the reco
   measure_length(tab, "30*4")
   expect last_line(tab) == "Last recorded: 4 fish of 30 cm, numbered 1 to 4. No ear bone is needed."
   expect tab.value("Length (cm)") == "" and tab.is_focused("Length (cm)")
-  press_all(tab, "3 1 x 2 enter 3 0 . 5 enter")
+  type_on(tab, "31x2 Enter 30.5 Enter")
   expect last_line(tab) == "Last recorded: fish 7, 30.5 cm, not weighed. No ear bone is needed."
   measure_length(tab, "32 X 1")
   expect last_line(tab) == "Last recorded: 1 fish of 32 cm, numbered 8. No ear bone is needed."
@@ -207,6 +207,6 @@ test "the × button types at the cursor, and ends a query or a refusal as a key 
 test "Tab and Enter after a length still record it" {
   tab = open_board()
   tab.focus("Length (cm)")
-  press_all(tab, "3 0 tab enter")
+  type_on(tab, "30 Tab Enter")
   expect lengths(tab) == [30]
 }

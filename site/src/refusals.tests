@@ -1,6 +1,6 @@
 import random
 import test_tabs { BrowserTab, css, open_blank_tab }
-import ./deck { Listener, measure, open_survey, press_all, random_typing, saved_survey, type_on }
+import ./deck { Listener, measure, open_survey, random_typing, saved_survey, type_on }
 import ./rules/fish { Fish }
 import ./rules/fixtures { sorted_survey, unweighed_fish }
 import ./rules/survey { Survey }
@@ -115,9 +115,9 @@ test "typing on changes no refused figure and saves nothing, wherever its cursor
     ["Enter", "Tab", "Tab Tab", "Shift+Tab"]
   }
 
-  for cursor in ["end", "home", "ctrl+a"] {
+  for cursor in ["End", "Home", "Ctrl+A"] {
     tab.type(field.label, unfinished(field))
-    press_all(tab, "{cursor} enter")
+    type_on(tab, "{cursor} Enter")
     for typed in ["31 Enter", random_typing(edit rng, others), random_typing(edit rng, others)] {
       heard = refusals_heard()
       type_on(tab, typed)
@@ -150,7 +150,7 @@ test "two refused figures chime once, and each keeps its message until it's chan
   (length, weight) = each((Field.length, Field.weight), (:corrected_length, :corrected_weight))
   tab = open_field(length)
   tab.type(length.label, "30.55")
-  press_all(tab, "tab 2 x enter")
+  type_on(tab, "Tab 2x Enter")
   expect refusals_heard() == 1 and tab.count(css(".field-error")) == 2
   expect tab.is_focused(length.label)
   tab.type(length.label, "30.5")

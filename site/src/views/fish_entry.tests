@@ -1,6 +1,6 @@
 import test_tabs { css }
 import ../deck {
-  Listener, haddock_survey, measure, open_survey, press_all, saved_survey, weigh, without_ear_bones,
+  Listener, haddock_survey, measure, open_survey, saved_survey, type_on, weigh, without_ear_bones,
 }
 import ../rules/fixtures { sized }
 import ../state/chime { Speaker }
@@ -100,13 +100,13 @@ test "a mistyped length chimes, and again for each figure that's typed on after 
   expect Speaker.heard == [:refusal]
   expect tab.texts(css(".field-error"))
     == ["A length is from 0.1 to 999.9 cm with one decimal at most."]
-  press_all(tab, "2 8 0 enter")
+  type_on(tab, "280 Enter")
   expect Speaker.heard == [:refusal, :refusal] and tab.value("Length (cm)") == "30.55"
   expect saved_survey(tab).log.all.is_empty()
 
   tab.type("Length (cm)", "30.5")
   expect tab.count(css(".field-error")) == 0
-  press_all(tab, "enter 2 8 0 enter")
+  type_on(tab, "Enter 280 Enter")
   expect saved_survey(tab).log.all.map(it => it.measurement) == [sized(30.5, 280)]
   expect tab.texts(css(".question h2")) == ["Collect an ear bone"]
 }

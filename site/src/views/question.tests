@@ -1,5 +1,5 @@
 import test_tabs { BrowserTab, css }
-import ../deck { Listener, haddock_survey, measure, open_survey, press_all, saved_survey }
+import ../deck { Listener, haddock_survey, measure, open_survey, saved_survey, type_on }
 import ../rules/fixtures { sorted_survey }
 import ../state/chime { Speaker }
 
@@ -8,7 +8,7 @@ with test_tabs
 test "the next fish, typed with Tab between its figures, doesn't confirm a query" {
   tab = open_survey()
   measure(tab, "30", "2700")
-  press_all(tab, "3 1 tab 2 8 0 enter")
+  type_on(tab, "31 Tab 280 Enter")
   expect saved_survey(tab).log.all.is_empty()
   expect tab.texts(css(".question h2")) == ["2,700 g is heavy for 30 cm"]
 }
@@ -34,10 +34,10 @@ fn open_question(asked: Asked) -> BrowserTab {
 test "no way of typing on at the board answers any question, and Y still does afterward" {
   tab = open_question(each(Asked.all))
   (survey, question) = (saved_survey(tab), tab.texts(css(".question h2")))
-  for length in ["9", "3 1 . 5", "3 1 , 5", "3 1 1 backspace"] {
-    for between in ["enter", "tab"] {
-      for ending in ["enter", "tab enter", "enter enter"] {
-        press_all(tab, "{length} {between} 2 8 0 {ending}")
+  for length in ["9", "31.5", "31,5", "311 Backspace"] {
+    for between in ["Enter", "Tab"] {
+      for ending in ["Enter", "Tab Enter", "Enter Enter"] {
+        type_on(tab, "{length} {between} 280 {ending}")
         expect saved_survey(tab) == survey and tab.texts(css(".question h2")) == question
       }
     }
@@ -50,15 +50,15 @@ test "no way of typing on at the board answers any question, and Y still does af
 test "a figure that's typed after a stray Tab doesn't press the button that it reached" {
   tab = open_question(each(Asked.query, :correction))
   survey = saved_survey(tab)
-  press_all(tab, "3 1 enter tab 2 9 enter enter")
+  type_on(tab, "31 Enter Tab 29 Enter Enter")
   expect saved_survey(tab) == survey and tab.is_focused(css(".question"))
 }
 
 test "someone who has seen a question can still reach its controls with Tab" {
   tab = open_question(:ear_bone)
-  press_all(tab, each("tab", "3 1 enter escape tab", "3 1 tab escape tab"))
+  type_on(tab, each("Tab", "31 Enter Escape Tab", "31 Tab Escape Tab"))
   expect tab.is_focused("Envelope")
-  press_all(tab, "7 tab")
+  type_on(tab, "7 Tab")
   expect tab.is_focused("It's in the envelope")
 }
 
@@ -129,7 +129,7 @@ test "a held Y confirms a query, and leaves the request that follows to a second
 
 test "the browser's own shortcuts don't answer, and a letter that answered nothing is still typed" {
   tab = open_question(:ear_bone)
-  press_all(tab, "ctrl+y alt+n meta+y")
+  type_on(tab, "Ctrl+Y Alt+N Meta+Y")
   expect saved_survey(tab).log.all[5].ear_bone == :due
   hold(tab, "y")
   tab.click("Details")

@@ -1,7 +1,7 @@
 import test_tabs { BrowserTab, css, open_tab }
 import ../deck {
-  Listener, NoLocks, last_download, lengths_survey, measure_length, open_survey, press_all, rows_of,
-  saved_survey, set_weighing,
+  Listener, NoLocks, last_download, lengths_survey, measure_length, open_survey, rows_of,
+  saved_survey, set_weighing, type_on,
 }
 import ../rules/fixtures { sized }
 import ../state/chime { Speaker }
@@ -28,17 +28,17 @@ test "an aged fish is weighed before its ear bone is asked for, and a backup kee
   expect Speaker.heard == [:ear_bone]
     and rows_of(tab, ".fish-table") == ["1 | Unsorted | 30.0 | – |  | ear bone due | "]
   before = tab.screen()
-  press_all(tab, "3 1 enter tab 2 9 enter escape")
+  type_on(tab, "31 Enter Tab 29 Enter Escape")
   expect asks_for_weight(tab) and tab.screen() == before
-  press_all(tab, "y 2 5 0 enter")
+  type_on(tab, "y 250 Enter")
   expect asks(tab, "Collect an ear bone")
     and Speaker.heard == [:ear_bone, :refusal, :refusal, :ear_bone]
 
-  press_all(tab, "y 3 0 . 4 enter n")
+  type_on(tab, "y 30.4 Enter n")
   tab.reload()
   expect tab.texts(css(".request p"))
     == ["Fish 2 is 30.4 cm. The 30.0–30.9 cm class has 1 of the 2 wanted in each haul."]
-  press_all(tab, "y 3 0 . 9 enter")
+  type_on(tab, "y 30.9 Enter")
   rows: List<Text> = [
     "3 | Unsorted | 30.9 | – |  |  | ",
     "2 | Unsorted | 30.4 | – | 2 |  | ",
@@ -61,9 +61,9 @@ test "an aged fish is weighed before its ear bone is asked for, and a backup kee
 test "no way of typing the next lengths answers the question or opens its field" {
   tab = open_request()
   survey = saved_survey(tab)
-  for length in ["9", "3 1 . 5", "3 1 1 backspace"] {
-    for ending in ["enter", "enter enter", "tab", "tab enter", "enter tab"] {
-      press_all(tab, "{length} {ending} 2 9 enter")
+  for length in ["9", "31.5", "311 Backspace"] {
+    for ending in ["Enter", "Enter Enter", "Tab", "Tab Enter", "Enter Tab"] {
+      type_on(tab, "{length} {ending} 29 Enter")
       expect asks_for_weight(tab) and saved_survey(tab) == survey
     }
   }
@@ -71,7 +71,7 @@ test "no way of typing the next lengths answers the question or opens its field"
 
 test "an odd weight is asked for again until it's confirmed, and is then fixed" {
   tab = open_request()
-  press_all(tab, "y 4 0 0 enter")
+  type_on(tab, "y 400 Enter")
   expect asks(tab, "400 g is heavy for 30 cm") and Speaker.heard == [:ear_bone, :query]
   tab.press("n")
   expect asks_for_weight(tab)
@@ -79,7 +79,7 @@ test "an odd weight is asked for again until it's confirmed, and is then fixed" 
   tab.reload()
   expect asks_for_weight(tab)
 
-  press_all(tab, "y enter 2 5 o enter")
+  type_on(tab, "y Enter 25o Enter")
   expect Speaker.heard == [:ear_bone, :query, :refusal]
   expect tab.texts(css(".field-error"))
     == ["A weight is from 0.1 to 2,000,000 g with one decimal at most."]
@@ -97,7 +97,7 @@ test "a fish that was confirmed long has only its weight queried, and keeps its 
   weight = each("8700", "870")
   tab = open_survey(survey: lengths_survey(2))
   measure_length(tab, "95")
-  press_all(tab, "y y")
+  type_on(tab, "y y")
   tab.type("Its weight (g)", weight)
   tab.press("enter")
   if weight == "870" {
@@ -117,7 +117,7 @@ test "leaving a queried weight saves none, and it's asked for again" {
   exit = each(Exit.all)
   tab = open_request()
   for screen in ["Files", "Haul sheet"] { tab.click(screen) }
-  press_all(tab, "y 4 0 0 enter")
+  type_on(tab, "y 400 Enter")
   match exit {
     :screen => for control in ["Envelopes", "Leave", "Haul sheet"] { tab.click(control) }
     :species => for control in ["Cod", "Leave", "Haddock"] { tab.click(control) }
@@ -135,7 +135,7 @@ test "leaving a queried weight saves none, and it's asked for again" {
 
 test "staying leaves a queried weight as it was" {
   tab = open_request()
-  press_all(tab, "y 4 0 0 enter")
+  type_on(tab, "y 400 Enter")
   tab.click("Cod")
   expect tab.has_text(css("dialog"), "The weight of 400 g hasn't been saved")
   tab.click("Stay")
@@ -145,20 +145,20 @@ test "staying leaves a queried weight as it was" {
 
 test "a held N or a double click declines the query, and doesn't also say that it can't be weighed" {
   tab = open_request()
-  press_all(tab, "y 4 0 0 enter")
+  type_on(tab, "y 400 Enter")
   tab.key_down("n")
   for _ in 0..2 { tab.key_repeat("n") }
   tab.key_up("n")
   expect asks_for_weight(tab)
 
-  press_all(tab, "y 4 0 0 enter")
+  type_on(tab, "y 400 Enter")
   tab.double_click("Measure again")
   expect asks(tab, "Weigh this fish")
 }
 
 test "a correction or a restoring that asks for an ear bone chimes and asks for the weight, under either setting" {
   tab = open_request()
-  press_all(tab, "n y 3 0 enter n y 3 0 enter")
+  type_on(tab, "n y 30 Enter n y 30 Enter")
   set_weighing(tab, each("every fish", "only aged fish"))
   heard = Speaker.heard.size
   tab.click("Correct fish 3")
@@ -171,7 +171,7 @@ test "a correction or a restoring that asks for an ear bone chimes and asks for 
 
 test "a weight's query is withdrawn if its fish's length is corrected meanwhile" {
   tab = open_request()
-  press_all(tab, "y 4 0 0 enter")
+  type_on(tab, "y 400 Enter")
   tab.click("Correct fish 1")
   tab.type("Length in cm", "35")
   tab.press("enter")
@@ -181,8 +181,8 @@ test "a weight's query is withdrawn if its fish's length is corrected meanwhile"
 test "once one tab has answered, another's query can't replace the weight" with Locks = NoLocks {} {
   tab = open_request()
   other = open_tab("/")
-  press_all(tab, "y 4 0 0 enter")
-  press_all(other, "y 2 5 0 enter")
+  type_on(tab, "y 400 Enter")
+  type_on(other, "y 250 Enter")
   expect asks(tab, "Collect an ear bone")
   tab.click("Files")
   expect tab.count(css("dialog")) == 0
