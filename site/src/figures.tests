@@ -2,7 +2,7 @@
 import test_tabs { BrowserTab, css }
 import ./deck { open_sheet, open_survey, rows_of }
 import ./rules/by_hand {
-  Pile, Span, envelope_of, is_unfinished, notes_on, piles_on, spans_on, weight_of,
+  GradeCatch, Span, envelope_of, grades_on, is_unfinished, notes_on, spans_on, weight_of,
 }
 import ./rules/sample { Estimated }
 import ./rules/sheet { Sheet }
@@ -15,28 +15,36 @@ with test_tabs
 // Each takes a second or two in each test.
 const survey_count = 10
 
-fn total_of(piles: [Pile]) -> Estimated { piles.sum(pile => pile.raise(pile.fish.size) else 0) }
+fn total_of(grades: [GradeCatch]) -> Estimated {
+  grades.sum(graded => graded.raise(graded.fish.size) else 0)
+}
 
-fn mean_length_of(piles: [Pile]) -> F64 {
-  scaled = piles.filter(pile => pile.sampled > 0)
+fn mean_length_of(grades: [GradeCatch]) -> F64 {
+  scaled = grades.filter(graded => graded.sampled > 0)
   fish = scaled.flat_map(
-    pile => pile.fish.map(it => (F64(it.measurement.length), F64(pile.caught) / F64(pile.sampled)))
+    graded => graded.fish.map(
+      it => (F64(it.measurement.length), F64(graded.caught) / F64(graded.sampled))
+    )
   )
   fish.sum(((length, times)) => length * times) / fish.sum(((_, times)) => times)
 }
 
-fn class_row(span: Span, piles: [Pile]) -> Text {
-  shares = piles.map(pile => pile.raise(pile.count_in(span)) else 0)
-  var figures: List<Estimated> = if piles.size > 1 { copy shares } else { [] }
+fn class_row(span: Span, grades: [GradeCatch]) -> Text {
+  shares = grades.map(graded => graded.raise(graded.count_in(span)) else 0)
+  var figures: List<Estimated> = if grades.size > 1 { copy shares } else { [] }
   figures.push(shares.sum())
   cells = figures.map(it => if it == 0 { Text("–") } else { "{it}" })
-  "{span.from}–{span.to} | {piles.sum(pile => pile.count_in(span))} | {cells.join(" | ")}"
+  "{span.from}–{span.to} | {grades.sum(graded => graded.count_in(span))} | {cells.join(" | ")}"
 }
 
-fn status_of(piles: [Pile], species: Species) -> Str {
-  if is_unfinished(piles) { return "Unfinished" }
-  if piles.any(pile => pile.fish.any(it => it.ear_bone == :due)) { return "Ear bone due" }
-  if piles.any(pile => pile.is_unbalanced(species)) { "Check weights" } else { "Weights agree" }
+fn status_of(grades: [GradeCatch], species: Species) -> Str {
+  if is_unfinished(grades) { return "Unfinished" }
+  if grades.any(graded => graded.fish.any(it => it.ear_bone == :due)) { return "Ear bone due" }
+  if grades.any(graded => graded.is_unbalanced(species)) {
+    "Check weights"
+  } else {
+    "Weights agree"
+  }
 }
 
 // Whether a figure such as "1,204.5 cm" is this value, to the nearest step.
@@ -51,26 +59,26 @@ test "each sheet's estimate is the one worked out by hand" {
   tab.click("Scale up")
   for sheet in all_sheets(survey) {
     open_sheet(tab, survey, sheet)
-    piles = piles_on(survey, sheet)
-    expect rows_of(tab, ".class-table") == spans_on(survey, sheet).map(it => class_row(it, piles))
-    if piles.is_empty() { continue }
+    grades = grades_on(survey, sheet)
+    expect rows_of(tab, ".class-table") == spans_on(survey, sheet).map(it => class_row(it, grades))
+    if grades.is_empty() { continue }
 
-    (total, caught) = (total_of(piles), F64(piles.sum(pile => pile.caught)))
+    (total, caught) = (total_of(grades), F64(grades.sum(graded => graded.caught)))
     figures = tab.texts(css(".stats dd"))
     expect is_rounded(figures[0], F64(total), 1.0) and is_rounded(figures[1], caught, 0.001)
     expect if total == 0 {
       figures.size == 2
     } else {
-      is_rounded(figures[2], mean_length_of(piles), 0.1)
+      is_rounded(figures[2], mean_length_of(grades), 0.1)
     }
 
-    expect tab.is_visible("Fish, so far") == is_unfinished(piles)
+    expect tab.is_visible("Fish, so far") == is_unfinished(grades)
     expect tab.texts(css(".sum strong"))
-      == piles.filter_map(it => it.raise(it.fish.size)).map(it => "{it}")
+      == grades.filter_map(it => it.raise(it.fish.size)).map(it => "{it}")
 
     species = survey.species[sheet.species]
-    summary = "{species.name} | {caught} kg | {piles.sum(it => it.fish.size)} | {total}"
-    expect rows_of(tab, ".catch-table").has("{summary} | {status_of(piles, species)}")
+    summary = "{species.name} | {caught} kg | {grades.sum(it => it.fish.size)} | {total}"
+    expect rows_of(tab, ".catch-table").has("{summary} | {status_of(grades, species)}")
   }
 }
 
@@ -78,7 +86,7 @@ fn ear_bones_in(span: Span, survey: Survey, sheet: Sheet) -> Int {
   is_shared = survey.species[sheet.species].target_scope == :survey
   sheets =
     all_sheets(survey).filter(it => it == sheet or (is_shared and it.species == sheet.species))
-  fish = sheets.flat_map(it => piles_on(survey, it)).flat_map(pile => pile.fish)
+  fish = sheets.flat_map(it => grades_on(survey, it)).flat_map(graded => graded.fish)
   fish.count(it => envelope_of(it) != "" and span.from <= it.measurement.length <= span.to)
 }
 
@@ -103,14 +111,14 @@ test "each sheet's tally, chart and request are for just the fish that count" {
   tab = open_survey(survey: survey)
   for sheet in all_sheets(survey) {
     open_sheet(tab, survey, sheet)
-    piles = piles_on(survey, sheet)
+    grades = grades_on(survey, sheet)
     for span in spans_on(survey, sheet) {
       tip = "{span.from}–{span.to} cm: {ear_bones_in(span, survey, sheet)} of 2 ear bones"
       expect tab.texts(css(".tally li[data-tip='{tip}'] small"))
-        == ["{piles.sum(it => it.count_in(span))} fish"]
+        == ["{grades.sum(it => it.count_in(span))} fish"]
     }
 
-    fish = piles.flat_map(pile => pile.fish).filter(it => it.measurement.weight is not none)
+    fish = grades.flat_map(graded => graded.fish).filter(it => it.measurement.weight is not none)
     expect tab.count(css(".dot")) == fish.size
     expect tab.count(css(".dot.odd")) == fish.count(it => it.confirmed is not none)
     expect tab.texts(css(".question h2")) == questions_on(survey, sheet)

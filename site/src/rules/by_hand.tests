@@ -7,24 +7,24 @@ import ./species { Species }
 import ./survey { Survey }
 import ./units { Centimeters, Kilograms }
 
-// One grade's weights, and its fish that aren't struck out.
-pub data Pile { grade: Grade, caught: Kilograms, sampled: Kilograms, fish: List<Fish> }
+// One grade's whole catch: its weights, and its fish that aren't struck out.
+pub data GradeCatch { grade: Grade, caught: Kilograms, sampled: Kilograms, fish: List<Fish> }
 
 // A length class, including both its ends.
 pub data Span { from: Centimeters, to: Centimeters }
 
-pub fn piles_on(survey: Survey, sheet: Sheet) -> List<Pile> {
-  var piles = Grade.all.map(grade => Pile { grade, caught: 0, sampled: 0, fish: [] })
+pub fn grades_on(survey: Survey, sheet: Sheet) -> List<GradeCatch> {
+  var grades = Grade.all.map(grade => GradeCatch { grade, caught: 0, sampled: 0, fish: [] })
   for basket in survey.baskets.filter(it => it.sheet == sheet) {
-    piles[Int(basket.grade)].caught += basket.weight
-    if basket.is_sample { piles[Int(basket.grade)].sampled += basket.weight }
+    grades[Int(basket.grade)].caught += basket.weight
+    if basket.is_sample { grades[Int(basket.grade)].sampled += basket.weight }
   }
 
   for fish in survey.log.all {
-    if fish.sheet == sheet and not fish.is_struck { piles[Int(fish.grade)].fish.push(fish) }
+    if fish.sheet == sheet and not fish.is_struck { grades[Int(fish.grade)].fish.push(fish) }
   }
 
-  piles.filter(pile => pile.caught > 0 or pile.fish.size > 0)
+  grades.filter(graded => graded.caught > 0 or graded.fish.size > 0)
 }
 
 // Returns the classes in which a fish was measured, from the shortest.
@@ -36,27 +36,27 @@ pub fn spans_on(survey: Survey, sheet: Sheet) -> List<Span> {
     :five_cm => 5
   }
 
-  piles = piles_on(survey, sheet)
+  grades = grades_on(survey, sheet)
   spans = List.filled_by(2000, at => Span { from: width * at, to: width * (at + 1) - 0.1 })
-  spans.filter(span => piles.any(pile => pile.count_in(span) > 0))
+  spans.filter(span => grades.any(graded => graded.count_in(span) > 0))
 }
 
-pub fn Pile.count_in(self, span: Span) -> Int {
+pub fn GradeCatch.count_in(self, span: Span) -> Int {
   @fish.count(it => span.from <= it.measurement.length <= span.to)
 }
 
-pub fn Pile.raise(self, count: Int) -> Estimated? {
+pub fn GradeCatch.raise(self, count: Int) -> Estimated? {
   if @sampled == 0 { return none }
   Estimated.from_ratio(count * @caught.units, @sampled.units, :half_up)
 }
 
-pub fn is_unfinished(piles: [Pile]) -> Bool {
-  piles.any(pile => pile.sampled == 0 or pile.fish.is_empty())
+pub fn is_unfinished(grades: [GradeCatch]) -> Bool {
+  grades.any(graded => graded.sampled == 0 or graded.fish.is_empty())
 }
 
 // Whether its fish and the baskets that they came from differ by more than a tenth of those baskets
 // and a tenth of what's guessed for the unweighed fish.
-pub fn Pile.is_unbalanced(self, species: Species) -> Bool {
+pub fn GradeCatch.is_unbalanced(self, species: Species) -> Bool {
   var weighed = 0.0, guessed = 0.0
   for fish in @fish {
     if fish.measurement.weight is some(weight) {

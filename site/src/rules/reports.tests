@@ -1,4 +1,4 @@
-import ./by_hand { envelope_of, is_unfinished, notes_on, piles_on, spans_on, weight_of }
+import ./by_hand { envelope_of, grades_on, is_unfinished, notes_on, spans_on, weight_of }
 import ./fixtures { mixed_survey }
 import ./varied { all_sheets, varied_survey }
 
@@ -16,22 +16,21 @@ fn answer(is_so: Bool) -> Str {
 }
 
 fn numbers_by_hand(survey: Survey, sheet: Sheet) -> List<Text> {
-  piles = piles_on(survey, sheet)
+  grades = grades_on(survey, sheet)
   var rows = List<Text>()
   for span in spans_on(survey, sheet) {
-    for pile in piles.filter(it => it.count_in(span) > 0) {
-      count = pile.count_in(span)
-      class = "{place_of(sheet, survey)},{pile.grade.name},{span.from},{span.to}"
-      raised = pile.raise(count).map(it => "{it}") else ""
-      warnings =
-        "{answer(is_unfinished(piles))},{answer(pile.is_unbalanced(survey.species[sheet.species]))}"
-      rows.push("{class},{count},{pile.caught},{pile.sampled},{raised},{warnings}")
+    for graded in grades.filter(it => it.count_in(span) > 0) {
+      count = graded.count_in(span)
+      class = "{place_of(sheet, survey)},{graded.grade.name},{span.from},{span.to}"
+      raised = graded.raise(count).map(it => "{it}") else ""
+      warnings = "{answer(is_unfinished(grades))},{answer(graded.is_unbalanced(survey.species[sheet.species]))}"
+      rows.push("{class},{count},{graded.caught},{graded.sampled},{raised},{warnings}")
     }
   }
 
-  for pile in piles.filter(it => it.fish.is_empty()) {
+  for graded in grades.filter(it => it.fish.is_empty()) {
     rows.push(
-      "{place_of(sheet, survey)},{pile.grade.name},,,0,{pile.caught},{pile.sampled},,yes,no"
+      "{place_of(sheet, survey)},{graded.grade.name},,,0,{graded.caught},{graded.sampled},,yes,no"
     )
   }
 
