@@ -2,7 +2,9 @@
 // taken on the page, and also made directly to a survey that the saved one then has to equal.
 import random { Rng }
 import test_tabs { BrowserTab, css, open_tab, wait }
-import ./deck { NoLocks, measure, measure_length, open_sheet, open_survey, saved_survey, weigh }
+import ./deck {
+  NoLocks, choose_grade, measure, measure_length, open_sheet, open_survey, saved_survey, weigh,
+}
 import ./rules/haul { Haul }
 import ./rules/pile { Pile, ask_next_in_line, record_pile }
 import ./rules/plausibility { doubt_about, doubt_about_weight }
@@ -106,7 +108,7 @@ fn Desk.add_fish(self, edit survey: Survey, edit rng: Rng) {
   var measurement = varied_measurement(edit rng)
   if not @weighs_all(survey) { measurement.weight = none }
   is_confirmed = doubt_about(measurement, survey.species[@sheet.species]) is not none
-  @tab.click(css(".segmented button", text: @grade.label))
+  choose_grade(@tab, @grade.label)
   if measurement.weight is some(weight) {
     measure(@tab, "{measurement.length}", "{weight}")
   } else {
@@ -124,7 +126,7 @@ fn Desk.add_pile(self, edit survey: Survey, edit rng: Rng) {
     count: 1 + rng.below(4),
   }
 
-  @tab.click(css(".segmented button", text: @grade.label))
+  choose_grade(@tab, @grade.label)
   measure_length(@tab, "{pile.length}*{pile.count}")
   if is_short { @tab.click("Confirm as entered") }
   record_pile(edit survey, @sheet, @grade, pile, is_short)

@@ -1,14 +1,13 @@
 // Figures with three decimals, where a comma could be mistaken for a thousands separator.
 import random
 import test_tabs { BrowserTab, css, open_blank_tab }
-import ./deck { Listener, download_rows, haddock_survey, open_survey, saved_survey, weigh }
-import ./rules/units { BasketWeight }
+import ./deck { Listener, asked, basket_weights, download_rows, open_board, saved_survey, weigh }
 import ./state/chime { Speaker }
 
 with test_tabs, Speaker = Listener {}
 
-fn open_baskets(language: Str) -> BrowserTab {
-  open_survey(survey: haddock_survey()).close()
+fn open_baskets_in(language: Str) -> BrowserTab {
+  open_board(:every_fish).close()
   tab = open_blank_tab()
   tab.set_language(language)
   tab.visit("/")
@@ -16,12 +15,10 @@ fn open_baskets(language: Str) -> BrowserTab {
   tab
 }
 
-fn weights(tab: BrowserTab) -> List<BasketWeight> { saved_survey(tab).baskets.map(it => it.weight) }
-
 test "a basket is weighed to the gram with a decimal comma, and a position takes one too" {
-  tab = open_baskets(each("de", "da", "fr", "nb"))
+  tab = open_baskets_in(each("de", "da", "fr", "nb"))
   for kilograms in ["24,855", "1,250"] { weigh(tab, "Small", kilograms) }
-  expect weights(tab) == [24.855, 1.25]
+  expect basket_weights(tab) == [24.855, 1.25]
   tab.click("Details")
   tab.type("Latitude", "57,512")
   tab.click("Save haul")
@@ -31,9 +28,9 @@ test "a basket is weighed to the gram with a decimal comma, and a position takes
 test "points and English are read as before, and a refusal says to use a comma where that's the mark" {
   (language, taken, refused) =
     each(("de", "24.85", "24.855"), ("fr", "24.855", "1.250,5"), ("en", "24.855", "1,250"))
-  tab = open_baskets(language)
+  tab = open_baskets_in(language)
   for kilograms in [taken, refused] { weigh(tab, "Small", kilograms) }
-  expect weights(tab).map(it => F64(it)) == [taken.to_float() else 0.0]
+  expect basket_weights(tab).map(it => F64(it)) == [taken.to_float() else 0.0]
   expect Speaker.heard == [:refusal]
   expect tab.has_text(css(".field-error"), "Use a comma") == (language != "en")
 }
@@ -66,7 +63,7 @@ test "one comma is the decimal mark, with any number of decimals that the field 
   set_time_limit(2m)
   (language, field) = (each("de", "fr", "pt-BR"), each(Field.all))
   var rng = random.new(language.size + Int(field))
-  tab = open_baskets(language)
+  tab = open_baskets_in(language)
   if field == :exponent { tab.click("Protocol") }
   for decimals in 1..=field.decimals {
     whole = field.least + rng.below(field.most - field.least + 1)
@@ -76,9 +73,9 @@ test "one comma is the decimal mark, with any number of decimals that the field 
 }
 
 test "a heavy basket that's typed with a comma is queried and filed with a point" {
-  tab = open_baskets("de")
+  tab = open_baskets_in("de")
   weigh(tab, "Small", "124,855")
-  expect tab.texts(css(".question h2")) == ["124.855 kg is heavy for a basket of small fish"]
+  expect asked(tab) == ["124.855 kg is heavy for a basket of small fish"]
   tab.press("y")
   expect download_rows(tab, "baskets") == ["1,Haddock,small,124.855,yes"]
 }

@@ -2,14 +2,19 @@
 import json
 import random { Rng }
 import test_tabs { BrowserTab, css, open_tab }
+import ./rules/fish { EarBone }
 import ./rules/fixtures { cubefish, first_sheet, small_survey }
 import ./rules/haul { Haul }
 import ./rules/sheet { Sheet }
 import ./rules/species { Species, Target, Weighing, starting_species }
 import ./rules/survey { Survey }
+import ./rules/units { BasketWeight, Length }
 import ./rules/varied { pick }
 import ./state/chime { Chime, Speaker }
 import ./state/turn { Locks }
+
+// This lets `refusals_heard` read the Listener that a test provides.
+with Speaker = Listener {}
 
 pub fn open_survey(survey: Survey = small_survey()) -> BrowserTab {
   tab = open_tab("/")
@@ -48,7 +53,10 @@ pub fn protocol_survey(weighing: Weighing, target: Target) -> Survey {
   survey
 }
 
-pub fn lengths_survey(target: Target) -> Survey { protocol_survey(:aged_fish, target) }
+// It's at haddock's board, in a new survey.
+pub fn open_board(weighing: Weighing, target: Target = 2) -> BrowserTab {
+  open_survey(survey: protocol_survey(weighing, target))
+}
 
 pub fn set_weighing(tab: BrowserTab, choice: Str) {
   for control in ["Protocol", "Edit Haddock"] { tab.click(control) }
@@ -95,8 +103,40 @@ pub fn measure_length(tab: BrowserTab, length: Str) {
   tab.press("enter")
 }
 
+pub fn choose_grade(tab: BrowserTab, grade: Str) {
+  tab.click(css(".segmented button", text: grade))
+}
+
+// It leaves the dialog open, with this in one of its fields.
+pub fn begin_correction(tab: BrowserTab, number: Int, field: Str, typed: Str) {
+  tab.click("Correct fish {number}")
+  tab.type(field, typed)
+}
+
+pub fn correct_fish(tab: BrowserTab, number: Int, field: Str, typed: Str) {
+  begin_correction(tab, number, field, typed)
+  tab.press("enter")
+}
+
+// Returns the title of each question that's open.
+pub fn asked(tab: BrowserTab) -> List<Text> { tab.texts(css(".question h2")) }
+
+pub fn last_line(tab: BrowserTab) -> Text { tab.texts(css(".last-fish"))[0] }
+
 pub fn saved_survey(tab: BrowserTab) -> Survey {
   json.decode<Survey>(tab.stored(:unsent, "survey") else panic("nothing is saved"))
+}
+
+pub fn lengths(tab: BrowserTab) -> List<Length> {
+  saved_survey(tab).log.all.map(it => it.measurement.length)
+}
+
+pub fn ear_bones(tab: BrowserTab) -> List<EarBone> {
+  saved_survey(tab).log.all.map(it => it.ear_bone)
+}
+
+pub fn basket_weights(tab: BrowserTab) -> List<BasketWeight> {
+  saved_survey(tab).baskets.map(it => it.weight)
 }
 
 // Returns each row of a table, with " | " between its cells.
@@ -127,6 +167,8 @@ pub data Listener { heard: List<Chime> = [] }
 pub Listener is Speaker {
   fn sound(edit self, chime: Chime) { @heard.push(chime) }
 }
+
+pub fn refusals_heard() -> Int { Speaker.heard.count(it => it == :refusal) }
 
 // With this, every tab works on the survey at once, as it does over plain http.
 pub data NoLocks {}

@@ -1,6 +1,6 @@
 // No claim says what a view draws, so these read random surveys back from the screen.
 import test_tabs { BrowserTab, css }
-import ./deck { open_sheet, open_survey, rows_of }
+import ./deck { asked, open_sheet, open_survey, rows_of }
 import ./rules/by_hand {
   GradeCatch, Span, envelope_of, grades_on, is_unfinished, notes_on, spans_on, weight_of,
 }
@@ -121,7 +121,7 @@ test "each sheet's tally, chart and request are for just the fish that count" {
     fish = grades.flat_map(graded => graded.fish).filter(it => it.measurement.weight is not none)
     expect tab.count(css(".dot")) == fish.size
     expect tab.count(css(".dot.odd")) == fish.count(it => it.confirmed is not none)
-    expect tab.texts(css(".question h2")) == questions_on(survey, sheet)
+    expect asked(tab) == questions_on(survey, sheet)
   }
 }
 

@@ -3,12 +3,11 @@ import json
 import random
 import test_tabs { BrowserTab, css }
 import ./deck {
-  Listener, haddock_survey, measure, open_survey, protocol_survey, random_typing, saved_survey,
-  type_on, weigh,
+  Listener, asked, basket_weights, measure, open_board, open_survey, protocol_survey, random_typing,
+  saved_survey, type_on, weigh,
 }
 import ./rules/sheet { Sheet }
 import ./rules/survey { Survey }
-import ./rules/units { BasketWeight }
 import ./state/chime { Speaker }
 
 with test_tabs, Speaker = Listener {}
@@ -16,19 +15,15 @@ with test_tabs, Speaker = Listener {}
 const unsorted_field = "Unsorted basket weight (kg)"
 
 fn open_baskets() -> BrowserTab {
-  tab = open_survey(survey: protocol_survey(:every_fish, 0))
+  tab = open_board(:every_fish, target: 0)
   tab.click("Weigh baskets")
   tab
 }
 
-fn asked(tab: BrowserTab) -> List<Text> { tab.texts(css(".question h2")) }
-
-fn weights(tab: BrowserTab) -> List<BasketWeight> { saved_survey(tab).baskets.map(it => it.weight) }
-
 test "a slip in a basket's weight is queried, and stays out of the estimate" {
   tab = open_baskets()
   for kilograms in ["1", "2485"] { weigh(tab, "Unsorted", kilograms) }
-  expect weights(tab) == [1] and Speaker.heard == [:query]
+  expect basket_weights(tab) == [1] and Speaker.heard == [:query]
   type_on(tab, "31 Enter Tab Enter")
   expect asked(tab) == ["2,485 kg is heavy for a basket of unsorted fish"]
 
@@ -36,7 +31,9 @@ test "a slip in a basket's weight is queried, and stays out of the estimate" {
   expect tab.texts(css("dialog h2")) == ["Leave the queried basket?"]
   tab.click("Stay")
   tab.press("n")
-  expect weights(tab) == [1] and tab.value(unsorted_field) == "" and tab.is_focused(unsorted_field)
+  expect basket_weights(tab) == [1]
+    and tab.value(unsorted_field) == ""
+    and tab.is_focused(unsorted_field)
   type_on(tab, "24.85 Enter")
 
   tab.click("Measure fish")
@@ -48,12 +45,14 @@ test "a slip in a basket's weight is queried, and stays out of the estimate" {
 test "the query begins just over 100 kg, and Undo doesn't ask again" {
   tab = open_baskets()
   for kilograms in ["100", "100.001"] { weigh(tab, "Small", kilograms) }
-  expect weights(tab) == [100]
+  expect basket_weights(tab) == [100]
   expect asked(tab) == ["100.001 kg is heavy for a basket of small fish"]
   tab.press("y")
-  expect weights(tab) == [100, 100.001]
+  expect basket_weights(tab) == [100, 100.001]
   for control in ["Remove small basket 2", "Undo"] { tab.click(control) }
-  expect weights(tab) == [100, 100.001] and asked(tab).is_empty() and Speaker.heard == [:query]
+  expect basket_weights(tab) == [100, 100.001]
+    and asked(tab).is_empty()
+    and Speaker.heard == [:query]
 }
 
 test "typing on doesn't answer, and Y adds the basket as typed, as its grade's sample" {
@@ -64,7 +63,7 @@ test "typing on doesn't answer, and Y adds the basket as typed, as its grade's s
     tab.click(control)
     if control.ends_with("(kg)") { tab.press("enter") }
     type_on(tab, random_typing(edit rng, ["Tab", "Tab Tab", "Shift+Tab", "Enter", "Space"]))
-    expect weights(tab).is_empty() and asked(tab).size == 1
+    expect basket_weights(tab).is_empty() and asked(tab).size == 1
   }
 
   for control in ["Details", "Save haul"] { tab.click(control) }
@@ -81,7 +80,7 @@ test "changing any basket's field withdraws the query, and ticking a basket does
   tab.type(each(unsorted_field, "Small basket weight (kg)"), "248")
   expect asked(tab).is_empty()
   tab.click("Measure fish")
-  expect tab.is_visible("Record fish") and weights(tab) == [1]
+  expect tab.is_visible("Record fish") and basket_weights(tab) == [1]
 }
 
 test "every way of leaving but Back asks first, and leaving adds nothing" {
@@ -101,7 +100,7 @@ test "every way of leaving but Back asks first, and leaving adds nothing" {
   }
 
   tab.click("Protocol")
-  expect tab.texts(css("h1")) == ["Protocol"] and weights(tab).is_empty()
+  expect tab.texts(css("h1")) == ["Protocol"] and basket_weights(tab).is_empty()
 }
 
 test "removing the haul says that its queried basket goes too" {
@@ -122,7 +121,7 @@ test "a heavy basket that's saved already, or in a backup, isn't queried" {
 }
 
 test "a second heavy basket takes the query over, and the first stays in its field" {
-  tab = open_survey(survey: haddock_survey())
+  tab = open_board(:every_fish)
   tab.click("Weigh baskets")
   tab.type("Large basket weight (kg)", "300")
   weigh(tab, "Small", "200")

@@ -1,7 +1,7 @@
 // Typing the next fish after a figure that she hasn't noticed was refused.
 import test_tabs { BrowserTab, css }
 import ./deck {
-  Listener, haddock_survey, lengths_survey, measure, open_survey, saved_survey, type_on,
+  Listener, ear_bones, lengths, measure, open_board, refusals_heard, saved_survey, type_on,
 }
 import ./rules/fixtures { sized }
 import ./state/chime { Speaker }
@@ -11,11 +11,9 @@ with test_tabs, Speaker = Listener {}
 const until_when =
   "ignored until you delete something, select, click in the field or move the cursor."
 
-fn refusals_heard() -> Int { Speaker.heard.count(it => it == :refusal) }
-
 // Envelope 1001 is fish 1's, and has just been refused for fish 2.
 fn refuse_envelope() -> BrowserTab {
-  tab = open_survey(survey: haddock_survey())
+  tab = open_board(:every_fish)
   for _ in 0..2 {
     measure(tab, "30", "250")
     type_on(tab, "Tab 1001 Enter")
@@ -25,7 +23,7 @@ fn refuse_envelope() -> BrowserTab {
 }
 
 fn refuse_pile() -> BrowserTab {
-  tab = open_survey(survey: lengths_survey(0))
+  tab = open_board(:aged_fish, target: 0)
   type_on(tab, "30* Enter")
   tab
 }
@@ -34,7 +32,7 @@ test "the next fish isn't joined to a refused envelope" {
   tab = refuse_envelope()
   for earlier, typed in ["31 Enter", "31 Tab Tab Enter"] {
     type_on(tab, typed)
-    expect saved_survey(tab).log.all.map(it => it.ear_bone) == [:collected(1001), :due]
+    expect ear_bones(tab) == [:collected(1001), :due]
     expect refusals_heard() == earlier + 2 and tab.value("Envelope") == "1001"
   }
 
@@ -48,7 +46,7 @@ test "the next length doesn't become the count of a refused pile" {
   expect saved_survey(tab).log.all.size == 0
   expect refusals_heard() == 2 and tab.value("Length (cm)") == "30*"
   type_on(tab, "Backspace *4 Enter")
-  expect saved_survey(tab).log.all.map(it => it.measurement.length) == [30, 30, 30, 30]
+  expect lengths(tab) == [30, 30, 30, 30]
 }
 
 type Release = left_and_right | end | click | deletion | selection
@@ -102,7 +100,7 @@ test "Y and N still answer from a refused envelope, and Tab leaves it until a di
   tab.press("y")
   expect refusals_heard() == heard + 1
   tab.press("n")
-  expect saved_survey(tab).log.all.map(it => it.ear_bone) == [:collected(1001), :missed]
+  expect ear_bones(tab) == [:collected(1001), :missed]
 }
 
 test "a blank that's refused takes what's typed" {
@@ -114,7 +112,7 @@ test "a blank that's refused takes what's typed" {
 }
 
 test "after a refused weight, the next fish's weight lands in the length, and nothing is saved" {
-  tab = open_survey(survey: haddock_survey())
+  tab = open_board(:every_fish)
   type_on(tab, "30 Tab 250.55 Enter 31 Tab 280 Enter")
   expect Speaker.heard == [:refusal, :refusal] and saved_survey(tab).log.all.is_empty()
   expect tab.value("Length (cm)") == "30280" and tab.value("Weight (g)") == "250.55"

@@ -2,8 +2,9 @@
 import random
 import test_tabs { BrowserTab, css }
 import ./deck {
-  Listener, haddock_survey, lengths_survey, measure, measure_length, open_survey, protocol_survey,
-  random_typing, saved_survey, type_on,
+  Listener, asked, begin_correction, choose_grade, correct_fish, ear_bones, haddock_survey, measure,
+  measure_length, open_board, open_survey, protocol_survey, random_typing, refusals_heard,
+  saved_survey, type_on,
 }
 import ./rules/fixtures { sized }
 import ./state/chime { Speaker }
@@ -13,32 +14,25 @@ with test_tabs, Speaker = Listener {}
 const how_to_go_on =
   "Tab and Enter do nothing until you press Escape or click. Y and N still answer."
 
-fn asked(tab: BrowserTab) -> List<Text> { tab.texts(css(".question h2")) }
-
-fn choose_large(tab: BrowserTab) { tab.click(css(".segmented button", text: "Large")) }
-
-fn refusals_heard() -> Int { Speaker.heard.count(it => it == :refusal) }
-
 test "typing on saves no envelope, until Escape lets her go on" {
-  tab = open_survey(survey: haddock_survey())
+  tab = open_board(:every_fish)
   measure(tab, "30", "250")
   type_on(tab, "31 Enter Tab 29 Enter 31 Tab 280 Tab Tab Enter")
-  choose_large(tab)
+  choose_grade(tab, "Large")
   type_on(tab, "31 Tab 280 Enter")
-  expect saved_survey(tab).log.all.map(it => it.ear_bone) == [:due]
+  expect ear_bones(tab) == [:due]
   expect refusals_heard() == 4 and asked(tab) == ["Collect an ear bone"]
   expect tab.is_visible(how_to_go_on)
   type_on(tab, "Escape Tab 1001 Enter")
 
   measure(tab, "30", "250")
-  tab.click("Correct fish 2")
-  tab.type("Length in cm", "31")
+  begin_correction(tab, 2, "Length in cm", "31")
   type_on(tab, "Enter y")
   expect saved_survey(tab).log.all.map(it => it.envelope()) == [1001, 1002]
 }
 
 test "typing on doesn't confirm a heavy fish" {
-  tab = open_survey(survey: protocol_survey(:every_fish, 0))
+  tab = open_board(:every_fish, target: 0)
   measure(tab, "30", "600")
   type_on(tab, "31 Enter Tab Enter")
   expect asked(tab) == ["600 g is heavy for 30 cm"]
@@ -47,11 +41,11 @@ test "typing on doesn't confirm a heavy fish" {
 }
 
 test "typing on doesn't confirm a short pile, and Y does after she has chosen a grade" {
-  tab = open_survey(survey: lengths_survey(0))
+  tab = open_board(:aged_fish, target: 0)
   measure_length(tab, "3*12")
   type_on(tab, "31 Tab Tab Enter")
   expect asked(tab) == ["3 cm is unusually short, for a pile of 12 fish"]
-  choose_large(tab)
+  choose_grade(tab, "Large")
   tab.press("y")
   expect saved_survey(tab).log.all.map(it => (it.grade, it.measurement, it.confirmed))
     == List.filled(12, (:large, sized(3, none), :too_short))
@@ -63,8 +57,8 @@ fn open_question(kind: Asked) -> BrowserTab {
   tab = open_survey(survey: match kind {
     :heavy_fish | :correction => protocol_survey(:every_fish, 0)
     :ear_bone => haddock_survey()
-    :short_pile => lengths_survey(0)
-    :weight | :heavy_weight => lengths_survey(2)
+    :short_pile => protocol_survey(:aged_fish, 0)
+    :weight | :heavy_weight => protocol_survey(:aged_fish, 2)
   })
 
   type_on(tab, match kind {
@@ -75,11 +69,7 @@ fn open_question(kind: Asked) -> BrowserTab {
     :heavy_weight => "30 Enter y 600 Enter"
   })
 
-  if kind == :correction {
-    tab.click("Correct fish 1")
-    tab.type("Weight in g", "600")
-    tab.press("enter")
-  }
+  if kind == :correction { correct_fish(tab, 1, "Weight in g", "600") }
 
   expect asked(tab).size == 1
   tab
@@ -96,7 +86,7 @@ fn take_detour(tab: BrowserTab, kind: Asked, detour: Detour) {
 
   match detour {
     :stay_put => tab.press("escape")
-    :grade => choose_large(tab)
+    :grade => choose_grade(tab, "Large")
     :saved_dialog => for control in ["Details", "Save haul"] { tab.click(control) }
     :escaped_dialog => {
       tab.click("Details")

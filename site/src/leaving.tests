@@ -1,6 +1,6 @@
 import test_tabs { BrowserTab, css, wait }
 import ./deck {
-  Listener, haddock_survey, lengths_survey, measure, open_survey, rows_of, saved_survey, type_on,
+  Listener, asked, haddock_survey, measure, open_board, open_survey, rows_of, saved_survey, type_on,
 }
 import ./rules/fixtures { sized }
 import ./rules/haul { Haul }
@@ -9,7 +9,7 @@ import ./state/chime { Speaker }
 with test_tabs, Speaker = Listener {}
 
 test "choosing another species asks about a queried fish, which Y still confirms if she stays" {
-  tab = open_survey(survey: haddock_survey())
+  tab = open_board(:every_fish)
   measure(tab, "30", "400")
   tab.click("Cod")
   expect tab.texts(css("dialog h2")) == ["Leave the queried fish?"]
@@ -22,7 +22,7 @@ test "choosing another species asks about a queried fish, which Y still confirms
 }
 
 // It's at haul 2, and could go to haul 1.
-fn open_board() -> BrowserTab {
+fn open_second_haul() -> BrowserTab {
   var survey = haddock_survey()
   _ = survey.save_haul(none, Haul { number: 2 })
   open_survey(survey: survey)
@@ -31,13 +31,13 @@ fn open_board() -> BrowserTab {
 // It takes the controls from the page, and so covers any that's added later.
 test "no link or button outside a query drops its fish in one press" {
   set_time_limit(2m)
-  tab = open_board()
+  tab = open_second_haul()
   measure(tab, "30", "400")
-  (survey, question) = (saved_survey(tab), tab.texts(css(".question h2")))
+  (survey, question) = (saved_survey(tab), asked(tab))
   for label in tab.texts(css("a, button:not(.question button)")).filter(it => not it.is_empty()) {
     tab.click(css("a, button", text: label))
     tab.press("escape")
-    expect tab.texts(css(".question h2")) == question and saved_survey(tab) == survey
+    expect asked(tab) == question and saved_survey(tab) == survey
     wait(1s)
   }
 }
@@ -56,7 +56,7 @@ fn make(tab: BrowserTab, move: Move) {
 }
 
 test "whatever the move, staying leaves the query as it was" {
-  tab = open_board()
+  tab = open_second_haul()
   measure(tab, "30", "400")
   before = tab.screen()
   make(tab, each(Move.all))
@@ -71,7 +71,7 @@ test "whatever the move, leaving records nothing, and goes where a half-typed fi
   move = each(Move.all)
   var ends = List<Text>()
   for is_queried in [false, true] {
-    tab = open_board()
+    tab = open_second_haul()
     if is_queried { measure(tab, "30", "400") } else { tab.type("Length (cm)", "30") }
     make(tab, move)
     if is_queried { tab.click("Leave") }
@@ -87,7 +87,7 @@ test "whatever the move, leaving records nothing, and goes where a half-typed fi
 type Ending = confirmed | measured_again | retyped | back
 
 test "once a query is over, nothing more is asked about it" {
-  tab = open_board()
+  tab = open_second_haul()
   for screen in ["Envelopes", "Haul sheet"] { tab.click(screen) }
   measure(tab, "30", "400")
   match each(Ending.all) {
@@ -102,7 +102,7 @@ test "once a query is over, nothing more is asked about it" {
 }
 
 test "choosing where she already is asks nothing" {
-  tab = open_board()
+  tab = open_second_haul()
   measure(tab, "30", "400")
   for control in ["Measure fish", "Haddock", "Haul sheet"] {
     tab.click(control)
@@ -111,7 +111,7 @@ test "choosing where she already is asks nothing" {
 }
 
 test "removing the haul says that its queried fish goes too" {
-  tab = open_board()
+  tab = open_second_haul()
   measure(tab, "30", "400")
   for control in ["Details", "Remove haul"] { tab.click(control) }
   expect tab.is_visible("Its details will go, and so will the queried fish of 30 cm and 400 g.")
@@ -121,7 +121,7 @@ test "removing the haul says that its queried fish goes too" {
 }
 
 test "a new pile's query waits behind a weight's, and leaving names them both" {
-  tab = open_survey(survey: lengths_survey(2))
+  tab = open_board(:aged_fish)
   type_on(tab, "30 Enter")
   tab.click("Strike out fish 1")
   type_on(tab, "3*12 Enter")
@@ -136,7 +136,7 @@ test "a new pile's query waits behind a weight's, and leaving names them both" {
   tab.click("Stay")
   type_on(tab, "y y")
   expect rows_of(tab, ".fish-table") == ["1 | Unsorted | 30.0 | 400.0 | 1 | confirmed heavy | "]
-  expect tab.texts(css(".question h2")) == ["3 cm is unusually short, for a pile of 12 fish"]
+  expect asked(tab) == ["3 cm is unusually short, for a pile of 12 fish"]
   tab.press("n")
   expect saved_survey(tab).log.all.size == 1 and tab.count(css(".question")) == 0
 }

@@ -1,8 +1,8 @@
 // Measuring haddock under "only aged fish", with no ear bones wanted.
 import test_tabs { BrowserTab, css, open_tab }
 import ./deck {
-  Listener, NoLocks, download_rows, haddock_survey, lengths_survey, measure, measure_length,
-  open_survey, rows_of, saved_survey, set_weighing, type_on, weigh,
+  Listener, NoLocks, asked, choose_grade, correct_fish, download_rows, measure, measure_length,
+  open_board, rows_of, saved_survey, set_weighing, type_on, weigh,
 }
 import ./rules/fixtures { sized }
 import ./state/chime { Speaker }
@@ -11,7 +11,7 @@ import ./state/turn { Locks }
 with test_tabs, Speaker = Listener {}
 
 test "a length and Enter records a fish, ready for the next, and other species still need a weight" {
-  tab = open_survey(survey: lengths_survey(0))
+  tab = open_board(:aged_fish, target: 0)
   expect tab.texts(css(".entry label")) == ["Length (cm)"]
   tab.focus("Length (cm)")
   type_on(tab, "30 Enter 31 Enter 30.5 Enter Enter")
@@ -37,7 +37,7 @@ test "a length and Enter records a fish, ready for the next, and other species s
 }
 
 test "a short or long fish is queried, and is flagged if she confirms it" {
-  tab = open_survey(survey: lengths_survey(0))
+  tab = open_board(:aged_fish, target: 0)
   for length in ["5", "3"] { measure_length(tab, length) }
   expect Speaker.heard == [:query]
   expect tab.texts(css(".question h2, .question p")) == [
@@ -52,7 +52,7 @@ test "a short or long fish is queried, and is flagged if she confirms it" {
   measure_length(tab, "4.9")
   tab.press("y")
   measure_length(tab, "95")
-  expect tab.texts(css(".question h2")) == ["95 cm is unusually long"]
+  expect asked(tab) == ["95 cm is unusually long"]
   tab.press("y")
   expect rows_of(tab, ".fish-table") == [
     "3 | Unsorted | 95.0 | – |  | confirmed long | ",
@@ -63,7 +63,7 @@ test "a short or long fish is queried, and is flagged if she confirms it" {
 
 test "a weight isn't recorded from a field that another tab has taken away"
     with Locks = NoLocks {} {
-  tab = open_survey(survey: haddock_survey())
+  tab = open_board(:every_fish)
   measure(tab, "30", each("400", "25o"))
   set_weighing(open_tab("/"), "only aged fish")
   expect tab.count(css(".question")) == 0
@@ -71,14 +71,8 @@ test "a weight isn't recorded from a field that another tab has taken away"
   expect saved_survey(tab).log.all.map(it => it.measurement) == [sized(35, none)]
 }
 
-fn correct_weight(tab: BrowserTab, number: Int, weight: Str) {
-  tab.click("Correct fish {number}")
-  tab.type("Weight in g", weight)
-  tab.press("enter")
-}
-
 test "a fish that was confirmed short can be given a weight, once" {
-  tab = open_survey(survey: lengths_survey(0))
+  tab = open_board(:aged_fish, target: 0)
   measure_length(tab, "4.9")
   tab.press("y")
   tab.click("Correct fish 1")
@@ -91,11 +85,11 @@ test "a fish that was confirmed short can be given a weight, once" {
 }
 
 test "of a fish that was confirmed long, only the weight is queried, and its flag stays" {
-  tab = open_survey(survey: lengths_survey(0))
+  tab = open_board(:aged_fish, target: 0)
   measure_length(tab, "95")
   tab.press("y")
-  correct_weight(tab, 1, "870")
-  expect tab.texts(css(".question h2")) == ["870 g is light for 95 cm"]
+  correct_fish(tab, 1, "Weight in g", "870")
+  expect asked(tab) == ["870 g is light for 95 cm"]
   tab.press("n")
   expect tab.is_focused("Weight in g")
   type_on(tab, "Enter y")
@@ -103,20 +97,20 @@ test "of a fish that was confirmed long, only the weight is queried, and its fla
 }
 
 test "clearing a tiny fish's weight has it queried as short" {
-  tab = open_survey(survey: lengths_survey(0))
+  tab = open_board(:aged_fish, target: 0)
   set_weighing(tab, "every fish")
   measure(tab, "4", "0.5")
   set_weighing(tab, "only aged fish")
-  correct_weight(tab, 1, "")
-  expect tab.texts(css(".question h2")) == ["4 cm is unusually short"]
+  correct_fish(tab, 1, "Weight in g", "")
+  expect asked(tab) == ["4 cm is unusually short"]
   tab.press("y")
   expect rows_of(tab, ".fish-table") == ["1 | Unsorted | 4.0 | – |  | confirmed short | "]
 }
 
 test "a mistyped weight is refused, and isn't taken for a blank one" {
-  tab = open_survey(survey: lengths_survey(0))
+  tab = open_board(:aged_fish, target: 0)
   measure_length(tab, "30")
-  correct_weight(tab, 1, "25o")
+  correct_fish(tab, 1, "Weight in g", "25o")
   expect Speaker.heard == [:refusal] and tab.count(css("dialog .field-error")) == 1
 }
 
@@ -130,7 +124,7 @@ fn expect_estimate_of_42(tab: BrowserTab) {
 }
 
 test "giving a weight changes the progress and not the estimate, and it can't be cleared once all are weighed" {
-  tab = open_survey(survey: lengths_survey(0))
+  tab = open_board(:aged_fish, target: 0)
   tab.click("Weigh baskets")
   for (grade, kilograms) in [("Small", "1"), ("Small", "9"), ("Large", "1.2")] {
     weigh(tab, grade, kilograms)
@@ -138,25 +132,23 @@ test "giving a weight changes the progress and not the estimate, and it can't be
 
   tab.click("Measure fish")
   for _ in 0..4 { measure_length(tab, "30") }
-  tab.click(css(".segmented button", text: "Large"))
+  choose_grade(tab, "Large")
   for _ in 0..2 { measure_length(tab, "40") }
-  tab.click(css(".segmented button", text: "Small"))
+  choose_grade(tab, "Small")
   expect_estimate_of_42(tab)
   expect tab.is_visible(
     "4 small fish measured: about 1.014 kg of the 1 kg sampled, with 4 unweighed"
   )
 
-  correct_weight(tab, 1, "250")
+  correct_fish(tab, 1, "Weight in g", "250")
   expect_estimate_of_42(tab)
   expect tab.is_visible(
     "4 small fish measured: about 1.011 kg of the 1 kg sampled, with 3 unweighed"
   )
 
   set_weighing(tab, "every fish")
-  tab.click("Correct fish 2")
-  tab.type("Length in cm", "31")
-  tab.press("enter")
-  correct_weight(tab, 1, "")
+  correct_fish(tab, 2, "Length in cm", "31")
+  correct_fish(tab, 1, "Weight in g", "")
   expect Speaker.heard == [:refusal] and tab.attribute("Weight in g", "aria-invalid") == "true"
   expect saved_survey(tab).log.all[..2].map(it => it.measurement)
     == [sized(30, 250), sized(31, none)]

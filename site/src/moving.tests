@@ -1,6 +1,7 @@
 import test_tabs { BrowserTab, css, wait }
 import ./deck {
-  Listener, haddock_survey, last_download, measure, open_survey, rows_of, saved_survey,
+  Listener, asked, begin_correction, ear_bones, last_download, measure, open_board, rows_of,
+  saved_survey,
 }
 import ./state/chime { Speaker }
 
@@ -10,7 +11,7 @@ const offer = "Move it to this fish"
 
 // Fish 1 is confirmed heavy, in envelope 1 and struck out, and fish 2's ear bone is asked for.
 fn open_reentered() -> BrowserTab {
-  tab = open_survey(survey: haddock_survey())
+  tab = open_board(:every_fish)
   measure(tab, "30", "400")
   for _ in 0..2 { tab.press("y") }
   tab.click("Strike out fish 1")
@@ -66,7 +67,7 @@ test "a correction is offered an envelope only if its fish is struck out, and Ca
   tab.press("enter")
   expect refusal(tab) == ["Envelope 1 already belongs to fish 2, which is struck out.", offer]
   tab.click("Cancel")
-  expect saved_survey(tab).log.all.map(it => it.ear_bone) == [:moved, :collected(1)]
+  expect ear_bones(tab) == [:moved, :collected(1)]
 }
 
 test "the offer follows the old entry as it's restored and struck out, and goes if she types on" {
@@ -84,8 +85,7 @@ test "the offer follows the old entry as it's restored and struck out, and goes 
 fn open_correction() -> BrowserTab {
   tab = open_reentered()
   tab.press("y")
-  tab.click("Correct fish 2")
-  tab.type("Envelope number", "1")
+  begin_correction(tab, 2, "Envelope number", "1")
   tab
 }
 
@@ -115,7 +115,7 @@ test "a figure that's changed after the offer is checked, and confirming it does
   expect tab.count(css(".field-error")) == 2
   tab.type("Weight in g", "950")
   tab.click(offer)
-  expect tab.texts(css(".question h2")) == ["950 g is heavy for 35 cm"]
+  expect asked(tab) == ["950 g is heavy for 35 cm"]
   tab.press("y")
   expect saved_survey(tab) == before
 

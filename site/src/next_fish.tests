@@ -1,7 +1,7 @@
 // Typing the next fish when the focus isn't in the board's fields.
-import test_tabs { BrowserTab, css }
+import test_tabs { css }
 import ./deck {
-  Listener, haddock_survey, lengths_survey, measure, open_survey, protocol_survey, rows_of,
+  Listener, asked, correct_fish, measure, open_board, open_survey, protocol_survey, rows_of,
   saved_survey, type_on, weigh,
 }
 import ./rules/fixtures { sized }
@@ -13,17 +13,13 @@ import ./state/chime { Speaker }
 
 with test_tabs, Speaker = Listener {}
 
-fn open_board() -> BrowserTab { open_survey(survey: protocol_survey(:every_fish, 0)) }
-
 test "after a correction, the next fish is recorded and none is struck out" {
-  tab = open_board()
+  tab = open_board(:every_fish, target: 0)
   tab.click("Weigh baskets")
   for kilograms in ["2.5", "22.5"] { weigh(tab, "Unsorted", kilograms) }
   tab.click("Measure fish")
   for _ in 0..10 { measure(tab, "30", "250") }
-  tab.click("Correct fish 10")
-  tab.type("Weight in g", "260")
-  tab.press("enter")
+  correct_fish(tab, 10, "Weight in g", "260")
   type_on(tab, each("31 Tab 280 Enter", "31 Enter 280 Enter"))
   fish = saved_survey(tab).log.all
   expect not fish.any(it => it.is_struck)
@@ -33,7 +29,7 @@ test "after a correction, the next fish is recorded and none is struck out" {
 }
 
 test "the next fish is recorded after Measure fish, after saving Details and after choosing Cod" {
-  tab = open_board()
+  tab = open_board(:every_fish, target: 0)
   for step in ["Weigh baskets", "Measure fish"] { tab.click(step) }
   type_on(tab, "30 Tab 250 Enter")
   for control in ["Details", "Save haul"] { tab.click(control) }
@@ -47,7 +43,7 @@ test "the next fish is recorded after Measure fish, after saving Details and aft
 }
 
 test "the next fish doesn't restore one that has just been struck out" {
-  tab = open_survey(survey: lengths_survey(0))
+  tab = open_board(:aged_fish, target: 0)
   tab.focus("Length (cm)")
   type_on(tab, "30 Enter")
   tab.click("Strike out fish 1")
@@ -88,7 +84,7 @@ test "from any control but a text field, the next fish is recorded and nothing e
 }
 
 test "a digit goes to the end of a half-typed length, even if nothing has the focus" {
-  tab = open_board()
+  tab = open_board(:every_fish, target: 0)
   type_on(tab, "3")
   tab.press("home")
   tab.click(each(css("h1"), "Chime at each question"))
@@ -97,22 +93,22 @@ test "a digit goes to the end of a half-typed length, even if nothing has the fo
 }
 
 test "a digit goes to the question if one is open, and presses nothing" {
-  tab = open_survey(survey: protocol_survey(:every_fish, 2))
+  tab = open_board(:every_fish)
   measure(tab, "30", "250")
   if each(true, false) {
     tab.press("y")
     measure(tab, "30", "600")
   }
 
-  (survey, question) = (saved_survey(tab), tab.texts(css(".question h2")))
+  (survey, question) = (saved_survey(tab), asked(tab))
   tab.focus("Correct fish 1")
   type_on(tab, "31 Tab 280 Enter")
-  expect saved_survey(tab) == survey and tab.texts(css(".question h2")) == question
+  expect saved_survey(tab) == survey and asked(tab) == question
   expect tab.is_focused(css(".question"))
 }
 
 test "a text field, a dialog, a shortcut and another step keep their digits" {
-  tab = open_board()
+  tab = open_board(:every_fish, target: 0)
   measure(tab, "30", "250")
   tab.press_in("Search", "1")
   tab.press_in("Cod", "alt+2")
@@ -127,7 +123,7 @@ test "a text field, a dialog, a shortcut and another step keep their digits" {
 }
 
 test "the buttons still work by Tab and Enter" {
-  tab = open_board()
+  tab = open_board(:every_fish, target: 0)
   measure(tab, "30", "250")
   tab.focus("Correct fish 1")
   type_on(tab, "Tab Enter")
@@ -135,7 +131,7 @@ test "the buttons still work by Tab and Enter" {
 }
 
 test "a dialog takes keys as usual, so typing on can press its Leave" {
-  tab = open_survey(survey: haddock_survey())
+  tab = open_board(:every_fish)
   measure(tab, "30", "600")
   tab.click("Cod")
   expect tab.texts(css("dialog h2")) == ["Leave the queried fish?"]

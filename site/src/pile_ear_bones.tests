@@ -1,16 +1,16 @@
 // Entering haddock by the pile, in a class that's short of ear bones.
 import test_tabs { BrowserTab, css, open_tab }
 import ./deck {
-  Listener, NoLocks, lengths_survey, measure_length, open_survey, rows_of, saved_survey, type_on,
+  Listener, NoLocks, ear_bones, last_line, measure_length, open_board, rows_of, saved_survey,
+  type_on,
 }
-import ./rules/fish { EarBone }
 import ./state/chime { Speaker }
 import ./state/turn { Locks }
 
 with test_tabs, Speaker = Listener {}
 
 fn open_pile() -> BrowserTab {
-  tab = open_survey(survey: lengths_survey(2))
+  tab = open_board(:aged_fish)
   measure_length(tab, "30*5")
   tab
 }
@@ -20,8 +20,6 @@ fn asks_to_weigh(tab: BrowserTab, number: Int) -> Bool {
       == ["Fish {number} is 30 cm. Its ear bone is wanted, so weigh it first."]
     and tab.is_focused(css(".question"))
 }
-
-fn ear_bones(tab: BrowserTab) -> List<EarBone> { saved_survey(tab).log.all.map(it => it.ear_bone) }
 
 test "a pile's fish are weighed and aged in turn until the class is full, and a miss is made up" {
   tab = open_pile()
@@ -33,8 +31,8 @@ test "a pile's fish are weighed and aged in turn until the class is full, and a 
   expect asks_to_weigh(tab, 3)
   type_on(tab, "y 260 Enter y")
   expect Speaker.heard == List.filled(6, :ear_bone) and tab.is_focused("Length (cm)")
-  expect tab.texts(css(".last-fish"))
-    == ["Last recorded: 5 fish of 30 cm, numbered 1 to 5. Ear bones: 2 collected, 1 missed."]
+  expect last_line(tab)
+    == "Last recorded: 5 fish of 30 cm, numbered 1 to 5. Ear bones: 2 collected, 1 missed."
   expect rows_of(tab, ".fish-table") == [
     "5 | Unsorted | 30.0 | – |  |  | ",
     "4 | Unsorted | 30.0 | – |  |  | ",
@@ -63,7 +61,7 @@ test "the line waits through a reload or a change of screen" {
 }
 
 test "typing the next pile answers no question" {
-  tab = open_survey(survey: lengths_survey(2))
+  tab = open_board(:aged_fish)
   measure_length(tab, each("30*5", "3*5"))
   (survey, before) = (saved_survey(tab), tab.screen())
   for keys in ["31*4", "31x4", "31 Space Shift+X Space 4", "31*"] {
@@ -78,7 +76,7 @@ type Ending = struck | corrected | given_envelope | answered_by_moving | correct
 
 test "however a request ends, the next in line is asked" {
   // Fish 1 and 2 fill the 20 cm class, and fish 3 is struck out with envelope 3.
-  tab = open_survey(survey: lengths_survey(2))
+  tab = open_board(:aged_fish)
   measure_length(tab, "20*2")
   type_on(tab, "n y n y 40 Enter n y")
   tab.click("Strike out fish 3")
@@ -118,14 +116,13 @@ test "two tabs work through one line, and ask for no fish twice" with Locks = No
 }
 
 test "a queried pile outlasts Remove haul, and each of its requests then chimes once" {
-  tab = open_survey(survey: lengths_survey(2))
+  tab = open_board(:aged_fish)
   measure_length(tab, "3*3")
   for control in ["Details", "Remove haul"] { tab.click(control) }
   expect tab.is_visible("Its details will go, and so will the queried 3 fish of 3 cm.")
   for control in ["Keep it", "Cancel"] { tab.click(control) }
   type_on(tab, "y n y n y")
-  expect tab.texts(css(".last-fish")) == [
-    "Last recorded: 3 fish of 3 cm, numbered 1 to 3, confirmed short. Ear bones: 2 collected, 0 missed.",
-  ]
+  expect last_line(tab)
+    == "Last recorded: 3 fish of 3 cm, numbered 1 to 3, confirmed short. Ear bones: 2 collected, 0 missed."
   expect Speaker.heard == [:query, :ear_bone, :ear_bone, :ear_bone, :ear_bone]
 }

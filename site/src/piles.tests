@@ -1,8 +1,8 @@
 // Entering haddock by the pile, under "only aged fish", with no ear bones wanted.
-import test_tabs { BrowserTab, css, open_blank_tab, open_tab }
+import test_tabs { css, open_blank_tab, open_tab }
 import ./deck {
-  Listener, NoLocks, download_rows, lengths_survey, measure_length, open_survey, rows_of,
-  saved_survey, set_weighing, type_on, weigh,
+  Listener, NoLocks, asked, choose_grade, correct_fish, download_rows, last_line, lengths,
+  measure_length, open_board, rows_of, saved_survey, set_weighing, type_on, weigh,
 }
 import ./rules/fixtures { sized }
 import ./rules/units { Length }
@@ -13,22 +13,8 @@ with test_tabs, Speaker = Listener {}
 
 const length_accepts = "A length is from 0.1 to 999.9 cm with one decimal at most."
 
-fn open_board() -> BrowserTab { open_survey(survey: lengths_survey(0)) }
-
-fn lengths(tab: BrowserTab) -> List<Length> {
-  saved_survey(tab).log.all.map(it => it.measurement.length)
-}
-
-fn last_line(tab: BrowserTab) -> Text { tab.texts(css(".last-fish"))[0] }
-
-fn correct_length(tab: BrowserTab, number: Int, length: Str) {
-  tab.click("Correct fish {number}")
-  tab.type("Length in cm", length)
-  tab.press("enter")
-}
-
 test "a count records that many fish in a row, each with its own row in the record and the file" {
-  tab = open_board()
+  tab = open_board(:aged_fish, target: 0)
   measure_length(tab, "30*4")
   expect last_line(tab) == "Last recorded: 4 fish of 30 cm, numbered 1 to 4. No ear bone is needed."
   expect tab.value("Length (cm)") == "" and tab.is_focused("Length (cm)")
@@ -50,7 +36,7 @@ test "a count records that many fish in a row, each with its own row in the reco
 }
 
 test "a pile is scaled in the grade at the board, and each of its fish is put right by itself" {
-  tab = open_board()
+  tab = open_board(:aged_fish, target: 0)
   tab.click("Weigh baskets")
   for (grade, kilograms) in [("Small", "1"), ("Small", "9"), ("Large", "1.2")] {
     weigh(tab, grade, kilograms)
@@ -61,7 +47,7 @@ test "a pile is scaled in the grade at the board, and each of its fish is put ri
   expect tab.is_visible(
     "4 small fish measured: about 1.014 kg of the 1 kg sampled, with 4 unweighed"
   )
-  tab.click(css(".segmented button", text: "Large"))
+  choose_grade(tab, "Large")
   measure_length(tab, "40*2")
   tab.click("Scale up")
   expect rows_of(tab, ".class-table")
@@ -69,7 +55,7 @@ test "a pile is scaled in the grade at the board, and each of its fish is put ri
   expect tab.texts(css(".stats dd"))[0] == "42"
 
   for control in ["Measure fish", "Strike out fish 2"] { tab.click(control) }
-  correct_length(tab, 3, "31")
+  correct_fish(tab, 3, "Length in cm", "31")
   expect lengths(tab) == [30, 30, 31, 30, 40, 40]
   tab.click("Scale up")
   expect rows_of(tab, ".class-table") == [
@@ -81,14 +67,19 @@ test "a pile is scaled in the grade at the board, and each of its fish is put ri
 }
 
 test "the line under the board drops a count that's no longer true" {
-  tab = open_board()
+  tab = open_board(:aged_fish, target: 0)
   measure_length(tab, "30*4")
-  if each(true, false) { tab.click("Strike out fish 1") } else { correct_length(tab, 2, "31") }
+  if each(true, false) {
+    tab.click("Strike out fish 1")
+  } else {
+    correct_fish(tab, 2, "Length in cm", "31")
+  }
+
   expect last_line(tab) == "Last recorded: fish 4, 30 cm, not weighed. No ear bone is needed."
 }
 
 test "a bad count or length chimes, says what the field accepts, and records nothing" {
-  tab = open_board()
+  tab = open_board(:aged_fish, target: 0)
   for earlier, typed in ["30*0", "30*31", "30*2.5", "30*-2", "30*", "*4", "30*2*2", "30.55*2"] {
     measure_length(tab, typed)
     expect Speaker.heard == List.filled(earlier + 1, :refusal) and lengths(tab).is_empty()
@@ -102,9 +93,9 @@ test "a bad count or length chimes, says what the field accepts, and records not
 }
 
 test "an odd length is queried once for its pile, which is recorded whole or not at all" {
-  tab = open_board()
+  tab = open_board(:aged_fish, target: 0)
   measure_length(tab, "3*12")
-  expect tab.texts(css(".question h2")) == ["3 cm is unusually short, for a pile of 12 fish"]
+  expect asked(tab) == ["3 cm is unusually short, for a pile of 12 fish"]
   tab.press("n")
   measure_length(tab, "95*2")
   tab.click("Cod")
@@ -122,7 +113,7 @@ test "an odd length is queried once for its pile, which is recorded whole or not
 }
 
 test "a count is refused where every fish is weighed, and in a correction" {
-  tab = open_board()
+  tab = open_board(:aged_fish, target: 0)
   expect tab.is_visible("×")
   tab.click("Cod")
   expect not tab.is_visible("×")
@@ -134,14 +125,14 @@ test "a count is refused where every fish is weighed, and in a correction" {
 
   tab.click("Haddock")
   measure_length(tab, "30")
-  correct_length(tab, 1, "30*4")
+  correct_fish(tab, 1, "Length in cm", "30*4")
   expect Speaker.heard == [:refusal, :refusal] and lengths(tab) == [30]
   expect tab.texts(css("dialog .field-error")) == [length_accepts]
 }
 
 test "a queried pile isn't recorded once another tab has every fish weighed"
     with Locks = NoLocks {} {
-  tab = open_board()
+  tab = open_board(:aged_fish, target: 0)
   measure_length(tab, "3*12")
   set_weighing(open_tab("/"), "every fish")
   expect tab.count(css(".question")) == 0
@@ -151,7 +142,7 @@ test "a queried pile isn't recorded once another tab has every fish weighed"
 
 test "a length reads before a sign just as it does alone, in each language" {
   set_time_limit(2m)
-  open_board().close()
+  open_board(:aged_fish, target: 0).close()
   tab = open_blank_tab()
   tab.set_language(each("en", "de", "ar-EG"))
   tab.visit("/")
@@ -167,7 +158,7 @@ test "a length reads before a sign just as it does alone, in each language" {
 }
 
 test "on a phone, the × button types the sign and leaves the cursor in the field" {
-  open_board().close()
+  open_board(:aged_fish, target: 0).close()
   tab = open_blank_tab()
   tab.add_touch_screen()
   tab.visit("/")
@@ -182,7 +173,7 @@ test "on a phone, the × button types the sign and leaves the cursor in the fiel
 }
 
 test "the × button types at the cursor, and ends a query or a refusal as a key does" {
-  tab = open_board()
+  tab = open_board(:aged_fish, target: 0)
   measure_length(tab, "3")
   tab.click("×")
   expect tab.count(css(".question")) == 0 and tab.is_focused("Length (cm)")
@@ -205,7 +196,7 @@ test "the × button types at the cursor, and ends a query or a refusal as a key 
 }
 
 test "Tab and Enter after a length still record it" {
-  tab = open_board()
+  tab = open_board(:aged_fish, target: 0)
   tab.focus("Length (cm)")
   type_on(tab, "30 Tab Enter")
   expect lengths(tab) == [30]

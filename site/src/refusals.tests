@@ -1,6 +1,8 @@
 import random
 import test_tabs { BrowserTab, css, open_blank_tab }
-import ./deck { Listener, measure, open_survey, random_typing, saved_survey, type_on }
+import ./deck {
+  Listener, measure, open_survey, random_typing, refusals_heard, saved_survey, type_on,
+}
 import ./rules/fish { Fish }
 import ./rules/fixtures { sorted_survey, unweighed_fish }
 import ./rules/survey { Survey }
@@ -51,8 +53,6 @@ fn submit(tab: BrowserTab, field: Field, typed: Str) {
   tab.type(field.label, typed)
   tab.press("enter")
 }
-
-fn refusals_heard() -> Int { Speaker.heard.count(it => it == :refusal) }
 
 fn saved_figure(survey: Survey, field: Field) -> Text {
   fish = survey.log.all[survey.log.all.size - 1]

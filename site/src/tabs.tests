@@ -1,14 +1,14 @@
 import json
 import random
 import test_tabs { BrowserTab, becomes_true, css, open_blank_tab, open_tab, wait }
-import ./deck { Listener, haddock_survey, measure, open_survey, rows_of, saved_survey }
+import ./deck { Listener, measure, open_board, open_survey, rows_of, saved_survey }
 import ./rules/fixtures { sorted_survey }
 import ./state/chime { Speaker }
 
 with test_tabs, Speaker = Listener {}
 
 test "a second tab can work only once the first has closed, and then has all its fish" {
-  first = open_survey(survey: haddock_survey())
+  first = open_board(:every_fish)
   measure(first, "30", "250")
   first.press("y")
 
@@ -30,7 +30,7 @@ test "a second tab can work only once the first has closed, and then has all its
 }
 
 test "a tab whose save has failed keeps the survey, so no other gives out its envelope again" {
-  first = open_survey(survey: haddock_survey())
+  first = open_board(:every_fish)
   first.set_storage_full(true)
   measure(first, "30", "250")
   first.press("y")
@@ -81,7 +81,7 @@ fn Tabs.arrive(edit self, tab: BrowserTab) {
 test "however tabs come and go, just one works, and it has every fish in its own envelope" {
   set_time_limit(2m)
   var rng = random.new(each(0..4))
-  first = open_survey(survey: haddock_survey())
+  first = open_board(:every_fish)
   var tabs = Tabs { all: [first], working: first }
   for _ in 0..5 {
     for step in rng.sample(Step.all, Step.all.size) {

@@ -1,9 +1,11 @@
 import json
 import test_tabs { BrowserTab, css, open_tab, wait }
 import ../deck {
-  NoLocks, last_download, measure, open_survey, saved_survey, weigh, without_ear_bones,
+  NoLocks, begin_correction, choose_grade, last_download, measure, open_survey, saved_survey, weigh,
+  without_ear_bones,
 }
 import ../rules/fixtures { mixed_survey, sorted_survey }
+import ../rules/survey { Survey }
 import ../state/turn { Locks }
 
 with test_tabs
@@ -82,8 +84,7 @@ test "Undo doesn't put a basket into a survey that has replaced its own, in any 
 test "a correction that was begun before another tab opened a backup isn't made to the backup"
     with Locks = NoLocks {} {
   (tab, other) = (open_survey(survey: sorted_survey()), open_tab("/"))
-  tab.click("Correct fish 2")
-  tab.type("Envelope number", "77")
+  begin_correction(tab, 2, "Envelope number", "77")
   open_backup(other, json.encode(sorted_survey()))
   other.click("Erase and open")
   tab.press("enter")
@@ -96,7 +97,7 @@ fn begin(tab: BrowserTab, begun: Begun) {
   match begun {
     :choices => {
       tab.type("Open a haul", "Haul 1")
-      tab.click(css(".segmented button", text: "Small"))
+      choose_grade(tab, "Small")
       tab.click("Dab")
     }
     :fish => tab.type("Length (cm)", "30")

@@ -1,11 +1,8 @@
-import test_tabs { BrowserTab, css, open_tab }
-import ../deck { NoLocks, measure, open_survey, saved_survey }
-import ../rules/fish { EarBone }
+import test_tabs { css, open_tab }
+import ../deck { NoLocks, asked, ear_bones, last_line, measure, open_survey }
 import ../state/turn { Locks }
 
 with test_tabs
-
-fn ear_bones(tab: BrowserTab) -> List<EarBone> { saved_survey(tab).log.all.map(it => it.ear_bone) }
 
 test "ear bones are asked for, in one envelope after another, until the class is full" {
   tab = open_survey()
@@ -13,8 +10,7 @@ test "ear bones are asked for, in one envelope after another, until the class is
   tab.type("Envelope", "501")
   tab.press("enter")
   expect tab.is_focused("Length (cm)")
-  expect tab.texts(css(".last-fish"))
-    == ["Last recorded: fish 1, 30 cm, 270 g. Its ear bone is in envelope 501."]
+  expect last_line(tab) == "Last recorded: fish 1, 30 cm, 270 g. Its ear bone is in envelope 501."
 
   measure(tab, "30.9", "280")
   expect tab.texts(css(".request p"))
@@ -84,7 +80,7 @@ test "a restored fish isn't asked for its ear bone if its class has filled meanw
   }
 
   tab.click("Restore fish 1")
-  expect tab.texts(css(".question h2")) == ["This ear bone is no longer needed"]
+  expect asked(tab) == ["This ear bone is no longer needed"]
   tab.click("Leave it")
   expect ear_bones(tab) == [:not_needed, :collected(1), :collected(2)]
 }

@@ -1,6 +1,7 @@
 import test_tabs { css }
 import ../deck {
-  Listener, haddock_survey, measure, open_survey, saved_survey, type_on, weigh, without_ear_bones,
+  Listener, asked, choose_grade, last_line, measure, open_board, open_survey, saved_survey, type_on,
+  weigh, without_ear_bones,
 }
 import ../rules/fixtures { sized }
 import ../state/chime { Speaker }
@@ -17,8 +18,7 @@ test "Enter goes from the length to the weight, and then on to the next fish" {
   tab.press("enter")
   expect tab.is_focused("Length (cm)")
   expect tab.value("Length (cm)") == "" and tab.value("Weight (g)") == ""
-  expect tab.texts(css(".last-fish"))
-    == ["Last recorded: fish 1, 30.5 cm, 280 g. No ear bone is needed."]
+  expect last_line(tab) == "Last recorded: fish 1, 30.5 cm, 280 g. No ear bone is needed."
 }
 
 test "a fish that's half entered or unreadable isn't recorded" {
@@ -51,8 +51,8 @@ test "a confirmed fish is recorded as entered, and not as the hint has it" {
   ]
   tab.press("y")
   tab.reload()
-  expect tab.texts(css(".last-fish"))
-    == ["Last recorded: fish 1, 305 cm, 270 g, confirmed long. No ear bone is needed."]
+  expect last_line(tab)
+    == "Last recorded: fish 1, 305 cm, 270 g, confirmed long. No ear bone is needed."
 }
 
 test "a fish that's too long is asked about its weight too, if that's odd" {
@@ -71,7 +71,7 @@ test "changing a queried entry withdraws the query" {
   tab.type("Weight (g)", "100")
   expect not tab.is_visible("Confirm as entered")
   tab.press("enter")
-  expect tab.texts(css(".question h2")) == ["100 g is light for 30 cm"]
+  expect asked(tab) == ["100 g is light for 30 cm"]
 }
 
 test "fish go into the chosen grade, and are weighed against its sample baskets" {
@@ -86,7 +86,7 @@ test "fish go into the chosen grade, and are weighed against its sample baskets"
   measure(tab, "20", "80")
   measure(tab, "20", "85")
   expect tab.is_visible("2 small fish measured: 0.165 kg of the 1 kg sampled")
-  tab.click(css(".segmented button", text: "Large"))
+  choose_grade(tab, "Large")
   tab.reload()
   measure(tab, "40", "640")
   expect tab.is_visible("1 large fish measured: 0.64 kg of the 2 kg sampled")
@@ -94,7 +94,7 @@ test "fish go into the chosen grade, and are weighed against its sample baskets"
 
 test "a mistyped length chimes, and again for each figure that's typed on after it"
     with Speaker = Listener {} {
-  tab = open_survey(survey: haddock_survey())
+  tab = open_board(:every_fish)
   tab.type("Length (cm)", "30.55")
   tab.press("enter")
   expect Speaker.heard == [:refusal]
@@ -108,5 +108,5 @@ test "a mistyped length chimes, and again for each figure that's typed on after 
   expect tab.count(css(".field-error")) == 0
   type_on(tab, "Enter 280 Enter")
   expect saved_survey(tab).log.all.map(it => it.measurement) == [sized(30.5, 280)]
-  expect tab.texts(css(".question h2")) == ["Collect an ear bone"]
+  expect asked(tab) == ["Collect an ear bone"]
 }

@@ -1,6 +1,7 @@
 import test_tabs { css, open_tab }
 import ../deck {
-  Listener, NoLocks, haddock_survey, measure, open_survey, rows_of, saved_survey, type_on,
+  Listener, NoLocks, asked, begin_correction, correct_fish, measure, open_board, open_survey,
+  rows_of, saved_survey, type_on,
 }
 import ../rules/fish { EarBone, Fish }
 import ../rules/fixtures { a_fish, sorted_survey }
@@ -36,8 +37,7 @@ test "a struck fish stays in the record with its envelope, and counts again once
 
 test "a fish can be corrected, but not into another's envelope" {
   tab = open_survey(survey: sorted_survey())
-  tab.click("Correct fish 5")
-  tab.type("Length in cm", "38")
+  begin_correction(tab, 5, "Length in cm", "38")
   tab.type("Size grade", "Small")
   tab.type("Envelope number", "11")
   tab.click("Save fish")
@@ -49,10 +49,9 @@ test "a fish can be corrected, but not into another's envelope" {
 
 test "an odd correction is queried, and once it's confirmed it can't be changed" {
   tab = open_survey(survey: sorted_survey())
-  tab.click("Correct fish 5")
-  tab.type("Weight in g", "6000")
+  begin_correction(tab, 5, "Weight in g", "6000")
   tab.click("Save fish")
-  expect tab.texts(css(".question h2")) == ["6,000 g is heavy for 39 cm"]
+  expect asked(tab) == ["6,000 g is heavy for 39 cm"]
   tab.type("Weight in g", "900")
   expect tab.count(css(".question")) == 0
   tab.click("Save fish")
@@ -68,8 +67,7 @@ test "an odd correction is queried, and once it's confirmed it can't be changed"
 
 test "a correction that's abandoned at its query changes nothing" {
   tab = open_survey(survey: sorted_survey())
-  tab.click("Correct fish 5")
-  tab.type("Weight in g", "6000")
+  begin_correction(tab, 5, "Weight in g", "6000")
   tab.click("Save fish")
   tab.press("escape")
   expect tab.count(css("dialog")) == 0
@@ -79,8 +77,7 @@ test "a correction that's abandoned at its query changes nothing" {
 test "a struck fish leaves the tally, and correcting it doesn't bring it back" {
   tab = open_survey(survey: sorted_survey())
   tab.click("Strike out fish 5")
-  tab.click("Correct fish 5")
-  tab.type("Length in cm", "38")
+  begin_correction(tab, 5, "Length in cm", "38")
   tab.click("Save fish")
   expect rows_of(tab, ".fish-table")[0] == "5 | Large | 38.0 | 600.0 | 14 | struck out | "
   expect tab.texts(css(".tally strong")).last() == "30"
@@ -89,8 +86,7 @@ test "a struck fish leaves the tally, and correcting it doesn't bring it back" {
 test "regrading the latest fish doesn't change the grade of the next" {
   tab = open_survey(survey: sorted_survey())
   measure(tab, "30", "270")
-  tab.click("Correct fish 6")
-  tab.type("Size grade", "Small")
+  begin_correction(tab, 6, "Size grade", "Small")
   tab.click("Save fish")
   measure(tab, "30", "280")
   expect rows_of(tab, ".fish-table")[0] == "7 | Large | 30.0 | 280.0 |  |  | "
@@ -100,13 +96,11 @@ test "a correction that waits at its query doesn't erase the envelope that anoth
     with Locks = NoLocks {} {
   tab = open_survey(survey: sorted_survey())
   other = open_tab("/")
-  tab.click("Correct fish 2")
-  tab.type("Weight in g", "900")
+  begin_correction(tab, 2, "Weight in g", "900")
   tab.click("Save fish")
   expect tab.is_visible("Confirm as entered")
 
-  other.click("Correct fish 2")
-  other.type("Envelope number", "77")
+  begin_correction(other, 2, "Envelope number", "77")
   other.type("Size grade", "Large")
   other.click("Save fish")
   expect not tab.is_visible("Confirm as entered")
@@ -130,8 +124,7 @@ test "any kind of fish can be struck out, regraded and restored, and loses nothi
   survey.add_fish(fish)
   tab = open_survey(survey: survey)
   tab.click("Strike out fish 6")
-  tab.click("Correct fish 6")
-  tab.type("Size grade", "Small")
+  begin_correction(tab, 6, "Size grade", "Small")
   tab.click("Save fish")
   tab.click("Restore fish 6")
   expect saved_survey(tab).log.all == sorted_survey().log.all + [Fish { ..fish, grade: :small }]
@@ -139,14 +132,12 @@ test "any kind of fish can be struck out, regraded and restored, and loses nothi
 
 test "neither a correction's query nor the request that it raises for a weighed fish chimes"
     with Speaker = Listener {} {
-  tab = open_survey(survey: haddock_survey())
+  tab = open_board(:every_fish)
   type_on(tab, "30 Tab 250 Enter y 30 Tab 250 Enter y 30 Tab 250 Enter")
-  tab.click("Correct fish 3")
-  tab.type("Length in cm", "40")
-  tab.press("enter")
-  expect tab.texts(css(".question h2")) == ["250 g is light for 40 cm"]
+  correct_fish(tab, 3, "Length in cm", "40")
+  expect asked(tab) == ["250 g is light for 40 cm"]
   tab.press("y")
-  expect tab.texts(css(".question h2")) == ["Collect an ear bone"]
+  expect asked(tab) == ["Collect an ear bone"]
   tab.press("y")
   expect rows_of(tab, ".fish-table")[0] == "3 | Unsorted | 40.0 | 250.0 | 3 | confirmed light | "
   expect Speaker.heard == [:ear_bone, :ear_bone]

@@ -1,8 +1,10 @@
 import test_tabs { BrowserTab, css, open_tab }
 import ../deck {
-  NoLocks, measure, number_in, open_survey, rows_of, saved_survey, weigh, without_ear_bones,
+  NoLocks, begin_correction, choose_grade, measure, number_in, open_survey, rows_of, saved_survey,
+  weigh, without_ear_bones,
 }
 import ../rules/fixtures { a_fish, first_sheet, mixed_survey, sorted_survey }
+import ../rules/sheet { Grade }
 import ../state/turn { Locks }
 
 with test_tabs
@@ -75,12 +77,11 @@ fn do_meanwhile(tab: BrowserTab, step: Meanwhile) {
   match step {
     :strike => tab.click("Strike out fish 2")
     :regrade => {
-      tab.click("Correct fish 2")
-      tab.type("Size grade", "Unsorted")
+      begin_correction(tab, 2, "Size grade", "Unsorted")
       tab.click("Save fish")
     }
     :new_fish => {
-      tab.click(css(".segmented button", text: "Unsorted"))
+      choose_grade(tab, "Unsorted")
       measure(tab, "30", "270")
     }
     :untick => {

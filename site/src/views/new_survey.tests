@@ -1,17 +1,18 @@
 import test_tabs { css, open_tab }
-import ../deck { measure, open_survey, saved_survey }
+import ../deck { asked, measure, open_survey, saved_survey }
 import ../rules/fixtures { mixed_survey }
 import ../rules/species { Species, preset }
+import ../rules/survey { Survey }
 
 with test_tabs
 
 test "the example's two suggestions show an ear bone request and a query" {
   tab = open_tab("/")
   measure(tab, "47", "980")
-  expect tab.texts(css(".question h2")) == ["Collect an ear bone"]
+  expect asked(tab) == ["Collect an ear bone"]
   tab.press("y")
   measure(tab, "30", "2600")
-  expect tab.texts(css(".question h2")) == ["2,600 g is heavy for 30 cm"]
+  expect asked(tab) == ["2,600 g is heavy for 30 cm"]
 }
 
 test "a new survey says what it erases, and keeps only the species" {

@@ -1,5 +1,7 @@
 import test_tabs { css }
-import ../deck { haddock_survey, measure, measure_length, open_survey, rows_of, saved_survey }
+import ../deck {
+  asked, haddock_survey, measure, measure_length, open_board, open_survey, rows_of, saved_survey,
+}
 import ../rules/fixtures { sorted_survey }
 
 with test_tabs
@@ -28,7 +30,7 @@ test "a new species is queried and sampled by its own figures" {
   tab.click("Haul sheet")
   tab.click("Eel")
   measure(tab, "30", "270")
-  expect tab.texts(css(".question h2")) == ["270 g is heavy for 30 cm"]
+  expect asked(tab) == ["270 g is heavy for 30 cm"]
 }
 
 test "wider classes regroup the fish that are already measured" {
@@ -57,7 +59,7 @@ test "which fish are weighed and the shortest that passes can be changed, and al
 
   tab.click("Haul sheet")
   measure_length(tab, "25.4")
-  expect tab.texts(css(".question h2")) == ["25.4 cm is unusually short"]
+  expect asked(tab) == ["25.4 cm is unusually short"]
 }
 
 test "a survey with no species says where to add one" {
@@ -70,7 +72,7 @@ test "a survey with no species says where to add one" {
 }
 
 test "removing a species asks about it by its saved name, and only a yes removes it" {
-  tab = open_survey(survey: haddock_survey())
+  tab = open_board(:every_fish)
   for control in ["Protocol", "Edit Cod"] { tab.click(control) }
   tab.type("Name", "Ling")
   tab.click("Remove species")

@@ -1,5 +1,5 @@
-import test_tabs { BrowserTab, css }
-import ../deck { measure, open_survey, without_ear_bones }
+import test_tabs { BrowserTab }
+import ../deck { asked, measure, open_survey, without_ear_bones }
 import ../rules/fixtures { a_fish }
 import ../rules/units { Grams }
 
@@ -25,7 +25,7 @@ test "a query names all that's odd about a fish, and nothing else" {
       (is_long, is_heavy, is_light) = (length > 80, percent > 130, percent < 70)
       if not (is_long or is_heavy or is_light) { continue }
       enter(tab, length, Grams.units(length.pow(3) * percent / 1000), is_correction)
-      headline = tab.texts(css(".question h2"))[0]
+      headline = asked(tab)[0]
       expect ["long", "heavy", "light"].map(word => headline.contains(word))
         == [is_long, is_heavy, is_light]
     }

@@ -1,5 +1,7 @@
 import test_tabs { BrowserTab, css }
-import ../deck { Listener, haddock_survey, measure, open_survey, saved_survey, type_on }
+import ../deck {
+  Listener, asked, correct_fish, ear_bones, measure, open_board, open_survey, saved_survey, type_on,
+}
 import ../rules/fixtures { sorted_survey }
 import ../state/chime { Speaker }
 
@@ -10,22 +12,18 @@ test "the next fish, typed with Tab between its figures, doesn't confirm a query
   measure(tab, "30", "2700")
   type_on(tab, "31 Tab 280 Enter")
   expect saved_survey(tab).log.all.is_empty()
-  expect tab.texts(css(".question h2")) == ["2,700 g is heavy for 30 cm"]
+  expect asked(tab) == ["2,700 g is heavy for 30 cm"]
 }
 
 type Asked = query | ear_bone | correction
 
-fn open_question(asked: Asked) -> BrowserTab {
+fn open_question(kind: Asked) -> BrowserTab {
   tab = open_survey(survey: sorted_survey())
   tab.store(:local, "chimes", "false")
-  match asked {
+  match kind {
     :query => measure(tab, "30", "2700")
     :ear_bone => measure(tab, "25", "160")
-    :correction => {
-      tab.click("Correct fish 5")
-      tab.type("Weight in g", "6000")
-      tab.press("enter")
-    }
+    :correction => { correct_fish(tab, 5, "Weight in g", "6000") }
   }
 
   tab
@@ -33,12 +31,12 @@ fn open_question(asked: Asked) -> BrowserTab {
 
 test "no way of typing on at the board answers any question, and Y still does afterward" {
   tab = open_question(each(Asked.all))
-  (survey, question) = (saved_survey(tab), tab.texts(css(".question h2")))
+  (survey, question) = (saved_survey(tab), asked(tab))
   for length in ["9", "31.5", "31,5", "311 Backspace"] {
     for between in ["Enter", "Tab"] {
       for ending in ["Enter", "Tab Enter", "Enter Enter"] {
         type_on(tab, "{length} {between} 280 {ending}")
-        expect saved_survey(tab) == survey and tab.texts(css(".question h2")) == question
+        expect saved_survey(tab) == survey and asked(tab) == question
       }
     }
   }
@@ -64,7 +62,7 @@ test "someone who has seen a question can still reach its controls with Tab" {
 
 test "Y answers from the envelope's field, with Shift, and once if it's held"
     with Speaker = Listener {} {
-  tab = open_survey(survey: haddock_survey())
+  tab = open_board(:every_fish)
   measure(tab, "30", "250")
   tab.type("Envelope", "55")
   tab.press("y")
@@ -84,8 +82,8 @@ fn hold(tab: BrowserTab, key: Str) {
   tab.key_up(key)
 }
 
-fn controls_of(asked: Asked) -> List<Text> {
-  if asked == :ear_bone {
+fn controls_of(kind: Asked) -> List<Text> {
+  if kind == :ear_bone {
     [css(".question"), "It's in the envelope", "Couldn't get it", "Envelope"]
   } else {
     [css(".question"), "Confirm as entered", "Measure again"]
@@ -101,14 +99,14 @@ fn outcome_of(tab: BrowserTab) -> (Text?, Text) {
 
 test "either letter, held down in either case anywhere in a question, does just what its button does" {
   set_time_limit(3m)
-  (asked, is_yes) = (each(Asked.all), each(true, false))
-  clicked = open_question(asked)
-  clicked.click(controls_of(asked)[if is_yes { 1 } else { 2 }])
+  (kind, is_yes) = (each(Asked.all), each(true, false))
+  clicked = open_question(kind)
+  clicked.click(controls_of(kind)[if is_yes { 1 } else { 2 }])
   expected = outcome_of(clicked)
 
-  for control in controls_of(asked) {
+  for control in controls_of(kind) {
     for is_capital in [false, true] {
-      tab = open_question(asked)
+      tab = open_question(kind)
       tab.focus(control)
       if is_capital { tab.key_down("shift") }
       hold(tab, if is_yes { "y" } else { "n" })
@@ -122,7 +120,7 @@ test "a held Y confirms a query, and leaves the request that follows to a second
   tab.click("Chime at each question")
   measure(tab, "30", "400")
   hold(tab, "y")
-  expect saved_survey(tab).log.all.map(it => it.ear_bone) == [:due] and tab.value("Envelope") == "1"
+  expect ear_bones(tab) == [:due] and tab.value("Envelope") == "1"
   tab.press("y")
   expect saved_survey(tab).log.all[0].envelope() == 1
 }

@@ -1,6 +1,6 @@
 import test_tabs { BrowserTab, css, open_tab }
 import ../deck {
-  Listener, NoLocks, last_download, lengths_survey, measure_length, open_survey, rows_of,
+  Listener, NoLocks, asked, correct_fish, last_download, measure_length, open_board, rows_of,
   saved_survey, set_weighing, type_on,
 }
 import ../rules/fixtures { sized }
@@ -9,16 +9,14 @@ import ../state/turn { Locks }
 
 with test_tabs, Speaker = Listener {}
 
-fn asks(tab: BrowserTab, title: Str) -> Bool { tab.texts(css(".question h2")) == [title] }
-
 fn asks_for_weight(tab: BrowserTab) -> Bool {
-  asks(tab, "Weigh this fish")
+  asked(tab) == ["Weigh this fish"]
     and tab.is_focused(css(".question"))
     and tab.count(css(".question input")) == 0
 }
 
 fn open_request() -> BrowserTab {
-  tab = open_survey(survey: lengths_survey(2))
+  tab = open_board(:aged_fish)
   measure_length(tab, "30")
   tab
 }
@@ -31,7 +29,7 @@ test "an aged fish is weighed before its ear bone is asked for, and a backup kee
   type_on(tab, "31 Enter Tab 29 Enter Escape")
   expect asks_for_weight(tab) and tab.screen() == before
   type_on(tab, "y 250 Enter")
-  expect asks(tab, "Collect an ear bone")
+  expect asked(tab) == ["Collect an ear bone"]
     and Speaker.heard == [:ear_bone, :refusal, :refusal, :ear_bone]
 
   type_on(tab, "y 30.4 Enter n")
@@ -72,7 +70,7 @@ test "no way of typing the next lengths answers the question or opens its field"
 test "an odd weight is asked for again until it's confirmed, and is then fixed" {
   tab = open_request()
   type_on(tab, "y 400 Enter")
-  expect asks(tab, "400 g is heavy for 30 cm") and Speaker.heard == [:ear_bone, :query]
+  expect asked(tab) == ["400 g is heavy for 30 cm"] and Speaker.heard == [:ear_bone, :query]
   tab.press("n")
   expect asks_for_weight(tab)
     and saved_survey(tab).log.all.map(it => it.measurement) == [sized(30, none)]
@@ -86,7 +84,7 @@ test "an odd weight is asked for again until it's confirmed, and is then fixed" 
   tab.type("Its weight (g)", "400")
   tab.click("Save weight")
   tab.press("y")
-  expect asks(tab, "Collect an ear bone")
+  expect asked(tab) == ["Collect an ear bone"]
   expect rows_of(tab, ".fish-table")
     == ["1 | Unsorted | 30.0 | 400.0 |  | confirmed heavy, ear bone due | "]
   tab.click("Correct fish 1")
@@ -95,13 +93,13 @@ test "an odd weight is asked for again until it's confirmed, and is then fixed" 
 
 test "a fish that was confirmed long has only its weight queried, and keeps its flag" {
   weight = each("8700", "870")
-  tab = open_survey(survey: lengths_survey(2))
+  tab = open_board(:aged_fish)
   measure_length(tab, "95")
   type_on(tab, "y y")
   tab.type("Its weight (g)", weight)
   tab.press("enter")
   if weight == "870" {
-    expect asks(tab, "870 g is light for 95 cm")
+    expect asked(tab) == ["870 g is light for 95 cm"]
     tab.press("y")
   }
 
@@ -153,7 +151,7 @@ test "a held N or a double click declines the query, and doesn't also say that i
 
   type_on(tab, "y 400 Enter")
   tab.double_click("Measure again")
-  expect asks(tab, "Weigh this fish")
+  expect asked(tab) == ["Weigh this fish"]
 }
 
 test "a correction or a restoring that asks for an ear bone chimes and asks for the weight, under either setting" {
@@ -161,9 +159,7 @@ test "a correction or a restoring that asks for an ear bone chimes and asks for 
   type_on(tab, "n y 30 Enter n y 30 Enter")
   set_weighing(tab, each("every fish", "only aged fish"))
   heard = Speaker.heard.size
-  tab.click("Correct fish 3")
-  tab.type("Length in cm", "31")
-  tab.press("enter")
+  correct_fish(tab, 3, "Length in cm", "31")
   expect asks_for_weight(tab) and Speaker.heard[heard..] == [:ear_bone]
   for control in ["Strike out fish 3", "Restore fish 3"] { tab.click(control) }
   expect asks_for_weight(tab) and Speaker.heard[heard..] == [:ear_bone, :ear_bone]
@@ -172,9 +168,7 @@ test "a correction or a restoring that asks for an ear bone chimes and asks for 
 test "a weight's query is withdrawn if its fish's length is corrected meanwhile" {
   tab = open_request()
   type_on(tab, "y 400 Enter")
-  tab.click("Correct fish 1")
-  tab.type("Length in cm", "35")
-  tab.press("enter")
+  correct_fish(tab, 1, "Length in cm", "35")
   expect asks_for_weight(tab)
 }
 
@@ -183,7 +177,7 @@ test "once one tab has answered, another's query can't replace the weight" with 
   other = open_tab("/")
   type_on(tab, "y 400 Enter")
   type_on(other, "y 250 Enter")
-  expect asks(tab, "Collect an ear bone")
+  expect asked(tab) == ["Collect an ear bone"]
   tab.click("Files")
   expect tab.count(css("dialog")) == 0
     and saved_survey(tab).log.all.map(it => it.measurement) == [sized(30, 250)]
@@ -192,10 +186,8 @@ test "once one tab has answered, another's query can't replace the weight" with 
 test "the request for an ear bone is silent if it's a correction that gives the weight" {
   tab = open_request()
   for weight in ["250", ""] {
-    tab.click("Correct fish 1")
-    tab.type("Weight in g", weight)
-    tab.press("enter")
-    expect asks(tab, if weight == "" { "Weigh this fish" } else { "Collect an ear bone" })
+    correct_fish(tab, 1, "Weight in g", weight)
+    expect asked(tab) == [if weight == "" { "Weigh this fish" } else { "Collect an ear bone" }]
     expect Speaker.heard == List.filled(if weight == "" { 2 } else { 1 }, :ear_bone)
   }
 }
