@@ -3,7 +3,7 @@ import json
 import random { Rng }
 import test_tabs { BrowserTab, css, open_tab }
 import ./rules/fish { EarBone }
-import ./rules/fixtures { cubefish, first_sheet, small_survey }
+import ./rules/fixtures { cubefish, first_sheet, small_survey, sorted_survey }
 import ./rules/haul { Haul }
 import ./rules/sheet { Sheet }
 import ./rules/species { Species, Target, Weighing, starting_species }
@@ -56,6 +56,12 @@ pub fn protocol_survey(weighing: Weighing, target: Target) -> Survey {
 // It's at haddock's board, in a new survey.
 pub fn open_board(weighing: Weighing, target: Target = 2) -> BrowserTab {
   open_survey(survey: protocol_survey(weighing, target))
+}
+
+pub fn open_baskets() -> BrowserTab {
+  tab = open_board(:every_fish, target: 0)
+  tab.click("Weigh baskets")
+  tab
 }
 
 pub fn set_weighing(tab: BrowserTab, choice: Str) {
@@ -120,6 +126,29 @@ pub fn correct_fish(tab: BrowserTab, number: Int, field: Str, typed: Str) {
 
 // Returns the title of each question that's open.
 pub fn asked(tab: BrowserTab) -> List<Text> { tab.texts(css(".question h2")) }
+
+pub type Asked = heavy_fish | short_pile | ear_bone | weight | heavy_weight | correction
+
+// The sheet has five fish already, and its 30 cm class has its ear bones.
+pub fn open_question(kind: Asked) -> BrowserTab {
+  var survey = sorted_survey()
+  if kind is :short_pile | :weight | :heavy_weight {
+    _ = survey.save_species(first_sheet.species, Species { ..cubefish(), weighing: :aged_fish })
+  }
+
+  tab = open_survey(survey: survey)
+  match kind {
+    :heavy_fish => type_on(tab, "30 Tab 2700 Enter")
+    :short_pile => type_on(tab, "3x12 Enter")
+    :ear_bone => type_on(tab, "25 Tab 160 Enter")
+    :weight => type_on(tab, "25 Enter")
+    :heavy_weight => type_on(tab, "25 Enter y 600 Enter")
+    :correction => correct_fish(tab, 5, "Weight in g", "6000")
+  }
+
+  expect asked(tab).size == 1
+  tab
+}
 
 pub fn last_line(tab: BrowserTab) -> Text { tab.texts(css(".last-fish"))[0] }
 

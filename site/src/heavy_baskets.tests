@@ -1,9 +1,9 @@
 // A basket of over 100 kg is queried.
 import json
 import random
-import test_tabs { BrowserTab, css }
+import test_tabs { css }
 import ./deck {
-  Listener, asked, basket_weights, measure, open_board, open_survey, protocol_survey, random_typing,
+  Listener, asked, basket_weights, measure, open_baskets, open_board, open_survey, protocol_survey,
   saved_survey, type_on, weigh,
 }
 import ./rules/sheet { Sheet }
@@ -13,12 +13,6 @@ import ./state/chime { Speaker }
 with test_tabs, Speaker = Listener {}
 
 const unsorted_field = "Unsorted basket weight (kg)"
-
-fn open_baskets() -> BrowserTab {
-  tab = open_board(:every_fish, target: 0)
-  tab.click("Weigh baskets")
-  tab
-}
 
 test "a slip in a basket's weight is queried, and stays out of the estimate" {
   tab = open_baskets()
@@ -53,23 +47,6 @@ test "the query begins just over 100 kg, and Undo doesn't ask again" {
   expect basket_weights(tab) == [100, 100.001]
     and asked(tab).is_empty()
     and Speaker.heard == [:query]
-}
-
-test "typing on doesn't answer, and Y adds the basket as typed, as its grade's sample" {
-  var rng = random.new(0)
-  tab = open_baskets()
-  weigh(tab, "Large", "2485.125")
-  for control in ["Add large basket", "Weigh baskets", "Large basket weight (kg)"] {
-    tab.click(control)
-    if control.ends_with("(kg)") { tab.press("enter") }
-    type_on(tab, random_typing(edit rng, ["Tab", "Tab Tab", "Shift+Tab", "Enter", "Space"]))
-    expect basket_weights(tab).is_empty() and asked(tab).size == 1
-  }
-
-  for control in ["Details", "Save haul"] { tab.click(control) }
-  type_on(tab, "y 20 Enter")
-  expect saved_survey(tab).baskets.map(it => (it.grade, it.weight, it.is_sample))
-    == [(:large, 2485.125, true), (:large, 20, false)]
 }
 
 test "changing any basket's field withdraws the query, and ticking a basket doesn't" {

@@ -1,8 +1,7 @@
 // Entering haddock by the pile, in a class that's short of ear bones.
 import test_tabs { BrowserTab, css, open_tab }
 import ./deck {
-  Listener, NoLocks, ear_bones, last_line, measure_length, open_board, rows_of, saved_survey,
-  type_on,
+  Listener, NoLocks, ear_bones, last_line, measure_length, open_board, rows_of, type_on,
 }
 import ./state/chime { Speaker }
 import ./state/turn { Locks }
@@ -58,18 +57,6 @@ test "the line waits through a reload or a change of screen" {
   expect asks_to_weigh(tab, 2)
   type_on(tab, "n n")
   expect asks_to_weigh(tab, 3)
-}
-
-test "typing the next pile answers no question" {
-  tab = open_board(:aged_fish)
-  measure_length(tab, each("30*5", "3*5"))
-  (survey, before) = (saved_survey(tab), tab.screen())
-  for keys in ["31*4", "31x4", "31 Space Shift+X Space 4", "31*"] {
-    for ending in ["Enter", "Enter Tab", "Tab Enter"] {
-      type_on(tab, "{keys} {ending} 29 Space * Space 2 Enter Escape")
-      expect saved_survey(tab) == survey and tab.screen() == before
-    }
-  }
 }
 
 type Ending = struck | corrected | given_envelope | answered_by_moving | corrected_by_moving

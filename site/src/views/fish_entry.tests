@@ -1,10 +1,7 @@
 import test_tabs { css }
 import ../deck {
-  Listener, asked, choose_grade, last_line, measure, open_board, open_survey, saved_survey, type_on,
-  weigh, without_ear_bones,
+  asked, choose_grade, last_line, measure, open_survey, saved_survey, weigh, without_ear_bones,
 }
-import ../rules/fixtures { sized }
-import ../state/chime { Speaker }
 
 with test_tabs
 
@@ -90,23 +87,4 @@ test "fish go into the chosen grade, and are weighed against its sample baskets"
   tab.reload()
   measure(tab, "40", "640")
   expect tab.is_visible("1 large fish measured: 0.64 kg of the 2 kg sampled")
-}
-
-test "a mistyped length chimes, and again for each figure that's typed on after it"
-    with Speaker = Listener {} {
-  tab = open_board(:every_fish)
-  tab.type("Length (cm)", "30.55")
-  tab.press("enter")
-  expect Speaker.heard == [:refusal]
-  expect tab.texts(css(".field-error"))
-    == ["A length is from 0.1 to 999.9 cm with one decimal at most."]
-  type_on(tab, "280 Enter")
-  expect Speaker.heard == [:refusal, :refusal] and tab.value("Length (cm)") == "30.55"
-  expect saved_survey(tab).log.all.is_empty()
-
-  tab.type("Length (cm)", "30.5")
-  expect tab.count(css(".field-error")) == 0
-  type_on(tab, "Enter 280 Enter")
-  expect saved_survey(tab).log.all.map(it => it.measurement) == [sized(30.5, 280)]
-  expect asked(tab) == ["Collect an ear bone"]
 }

@@ -9,20 +9,20 @@ import ../state/turn { Locks }
 
 with test_tabs, Speaker = Listener {}
 
-fn asks_for_weight(tab: BrowserTab) -> Bool {
+pub fn asks_for_weight(tab: BrowserTab) -> Bool {
   asked(tab) == ["Weigh this fish"]
     and tab.is_focused(css(".question"))
     and tab.count(css(".question input")) == 0
 }
 
-fn open_request() -> BrowserTab {
+pub fn open_weight_request() -> BrowserTab {
   tab = open_board(:aged_fish)
   measure_length(tab, "30")
   tab
 }
 
 test "an aged fish is weighed before its ear bone is asked for, and a backup keeps the answers" {
-  tab = open_request()
+  tab = open_weight_request()
   expect Speaker.heard == [:ear_bone]
     and rows_of(tab, ".fish-table") == ["1 | Unsorted | 30.0 | – |  | ear bone due | "]
   before = tab.screen()
@@ -56,19 +56,8 @@ test "an aged fish is weighed before its ear bone is asked for, and a backup kee
   expect tab.count(css(".question")) == 0 and tab.texts(css(".entry label")) == ["Length (cm)"]
 }
 
-test "no way of typing the next lengths answers the question or opens its field" {
-  tab = open_request()
-  survey = saved_survey(tab)
-  for length in ["9", "31.5", "311 Backspace"] {
-    for ending in ["Enter", "Enter Enter", "Tab", "Tab Enter", "Enter Tab"] {
-      type_on(tab, "{length} {ending} 29 Enter")
-      expect asks_for_weight(tab) and saved_survey(tab) == survey
-    }
-  }
-}
-
 test "an odd weight is asked for again until it's confirmed, and is then fixed" {
-  tab = open_request()
+  tab = open_weight_request()
   type_on(tab, "y 400 Enter")
   expect asked(tab) == ["400 g is heavy for 30 cm"] and Speaker.heard == [:ear_bone, :query]
   tab.press("n")
@@ -113,7 +102,7 @@ type Exit = screen | species | step | reload | back
 
 test "leaving a queried weight saves none, and it's asked for again" {
   exit = each(Exit.all)
-  tab = open_request()
+  tab = open_weight_request()
   for screen in ["Files", "Haul sheet"] { tab.click(screen) }
   type_on(tab, "y 400 Enter")
   match exit {
@@ -132,7 +121,7 @@ test "leaving a queried weight saves none, and it's asked for again" {
 }
 
 test "staying leaves a queried weight as it was" {
-  tab = open_request()
+  tab = open_weight_request()
   type_on(tab, "y 400 Enter")
   tab.click("Cod")
   expect tab.has_text(css("dialog"), "The weight of 400 g hasn't been saved")
@@ -142,7 +131,7 @@ test "staying leaves a queried weight as it was" {
 }
 
 test "a held N or a double click declines the query, and doesn't also say that it can't be weighed" {
-  tab = open_request()
+  tab = open_weight_request()
   type_on(tab, "y 400 Enter")
   tab.key_down("n")
   for _ in 0..2 { tab.key_repeat("n") }
@@ -155,7 +144,7 @@ test "a held N or a double click declines the query, and doesn't also say that i
 }
 
 test "a correction or a restoring that asks for an ear bone chimes and asks for the weight, under either setting" {
-  tab = open_request()
+  tab = open_weight_request()
   type_on(tab, "n y 30 Enter n y 30 Enter")
   set_weighing(tab, each("every fish", "only aged fish"))
   heard = Speaker.heard.size
@@ -166,14 +155,14 @@ test "a correction or a restoring that asks for an ear bone chimes and asks for 
 }
 
 test "a weight's query is withdrawn if its fish's length is corrected meanwhile" {
-  tab = open_request()
+  tab = open_weight_request()
   type_on(tab, "y 400 Enter")
   correct_fish(tab, 1, "Length in cm", "35")
   expect asks_for_weight(tab)
 }
 
 test "once one tab has answered, another's query can't replace the weight" with Locks = NoLocks {} {
-  tab = open_request()
+  tab = open_weight_request()
   other = open_tab("/")
   type_on(tab, "y 400 Enter")
   type_on(other, "y 250 Enter")
@@ -184,7 +173,7 @@ test "once one tab has answered, another's query can't replace the weight" with 
 }
 
 test "the request for an ear bone is silent if it's a correction that gives the weight" {
-  tab = open_request()
+  tab = open_weight_request()
   for weight in ["250", ""] {
     correct_fish(tab, 1, "Weight in g", weight)
     expect asked(tab) == [if weight == "" { "Weigh this fish" } else { "Collect an ear bone" }]

@@ -1,10 +1,13 @@
 // Typing the next fish after a figure that she hasn't noticed was refused.
+import random
 import test_tabs { BrowserTab, css }
-import ./deck {
-  Listener, ear_bones, lengths, measure, open_board, refusals_heard, saved_survey, type_on,
+import ../deck {
+  Listener, asked, ear_bones, lengths, measure, open_board, random_typing, refusals_heard,
+  saved_survey, type_on,
 }
-import ./rules/fixtures { sized }
-import ./state/chime { Speaker }
+import ../rules/fixtures { sized }
+import ../state/chime { Speaker }
+import ../views/refusals { Field, open_field }
 
 with test_tabs, Speaker = Listener {}
 
@@ -118,4 +121,54 @@ test "after a refused weight, the next fish's weight lands in the length, and no
   expect tab.value("Length (cm)") == "30280" and tab.value("Weight (g)") == "250.55"
   type_on(tab, "Backspace Backspace Backspace Tab 250 Enter")
   expect saved_survey(tab).log.all.map(it => it.measurement) == [sized(30, 250)]
+}
+
+// One more digit would make each of these right. Envelope 11 is another fish's.
+table unfinished(field: Field) -> Str {
+  :envelope or :corrected_envelope => "11"
+  else                             => "0"
+}
+
+test "typing on changes no refused figure and saves nothing, wherever its cursor was" {
+  set_time_limit(3m)
+  field = each(Field.all)
+  var rng = random.new(Int(field))
+  tab = open_field(field)
+  survey = saved_survey(tab)
+
+  // Outside a question or a dialog, a second Tab leaves the form, as it's meant to.
+  others: List<Str> = if field is :length | :weight | :basket {
+    ["Enter", "Tab Enter"]
+  } else {
+    ["Enter", "Tab", "Tab Tab", "Shift+Tab"]
+  }
+
+  for cursor in ["End", "Home", "Ctrl+A"] {
+    tab.type(field.label, unfinished(field))
+    type_on(tab, "{cursor} Enter")
+    for typed in ["31 Enter", random_typing(edit rng, others), random_typing(edit rng, others)] {
+      heard = refusals_heard()
+      type_on(tab, typed)
+      expect saved_survey(tab) == survey and tab.value(field.label) == unfinished(field)
+      expect refusals_heard() - heard == typed.split(' ').list().count(key => key == "Enter")
+    }
+  }
+}
+
+test "a mistyped length chimes, and again for each figure that's typed on after it" {
+  tab = open_board(:every_fish)
+  tab.type("Length (cm)", "30.55")
+  tab.press("enter")
+  expect Speaker.heard == [:refusal]
+  expect tab.texts(css(".field-error"))
+    == ["A length is from 0.1 to 999.9 cm with one decimal at most."]
+  type_on(tab, "280 Enter")
+  expect Speaker.heard == [:refusal, :refusal] and tab.value("Length (cm)") == "30.55"
+  expect saved_survey(tab).log.all.is_empty()
+
+  tab.type("Length (cm)", "30.5")
+  expect tab.count(css(".field-error")) == 0
+  type_on(tab, "Enter 280 Enter")
+  expect saved_survey(tab).log.all.map(it => it.measurement) == [sized(30.5, 280)]
+  expect asked(tab) == ["Collect an ear bone"]
 }

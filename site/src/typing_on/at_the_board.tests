@@ -1,15 +1,15 @@
 // Typing the next fish when the focus isn't in the board's fields.
 import test_tabs { css }
-import ./deck {
-  Listener, asked, correct_fish, measure, open_board, open_survey, protocol_survey, rows_of,
-  saved_survey, type_on, weigh,
+import ../deck {
+  Listener, correct_fish, measure, open_board, open_survey, protocol_survey, rows_of, saved_survey,
+  type_on, weigh,
 }
-import ./rules/fixtures { sized }
-import ./rules/recording { Reading, record }
-import ./rules/sheet { Sheet }
-import ./rules/species { Weighing }
-import ./rules/units { Weight }
-import ./state/chime { Speaker }
+import ../rules/fixtures { sized }
+import ../rules/recording { Reading, record }
+import ../rules/sheet { Sheet }
+import ../rules/species { Weighing }
+import ../rules/units { Weight }
+import ../state/chime { Speaker }
 
 with test_tabs, Speaker = Listener {}
 
@@ -90,21 +90,6 @@ test "a digit goes to the end of a half-typed length, even if nothing has the fo
   tab.click(each(css("h1"), "Chime at each question"))
   type_on(tab, "1.5")
   expect tab.value("Length (cm)") == "31.5"
-}
-
-test "a digit goes to the question if one is open, and presses nothing" {
-  tab = open_board(:every_fish)
-  measure(tab, "30", "250")
-  if each(true, false) {
-    tab.press("y")
-    measure(tab, "30", "600")
-  }
-
-  (survey, question) = (saved_survey(tab), asked(tab))
-  tab.focus("Correct fish 1")
-  type_on(tab, "31 Tab 280 Enter")
-  expect saved_survey(tab) == survey and asked(tab) == question
-  expect tab.is_focused(css(".question"))
 }
 
 test "a text field, a dialog, a shortcut and another step keep their digits" {

@@ -1,17 +1,14 @@
-import random
 import test_tabs { BrowserTab, css, open_blank_tab }
-import ./deck {
-  Listener, measure, open_survey, random_typing, refusals_heard, saved_survey, type_on,
-}
-import ./rules/fish { Fish }
-import ./rules/fixtures { sorted_survey, unweighed_fish }
-import ./rules/survey { Survey }
-import ./state/chime { Speaker }
+import ../deck { Listener, measure, open_survey, refusals_heard, saved_survey, type_on }
+import ../rules/fish { Fish }
+import ../rules/fixtures { sorted_survey, unweighed_fish }
+import ../rules/survey { Survey }
+import ../state/chime { Speaker }
 
 with test_tabs, Speaker = Listener {}
 
 // Every field that takes a figure, with the ends of its range and the nearest entries beyond them.
-table Field          | label: Str                 | least: Str | most: Str   | beyond: Str {
+pub table Field      | label: Str                 | least: Str | most: Str   | beyond: Str {
   length             | "Length (cm)"              | "0.1"      | "999.9"     | "1000 30.55"
   weight             | "Weight (g)"               | "0.1"      | "2000000"   | "2000000.1 280.55"
   asked_weight       | "Its weight (g)"           | "0.1"      | "2000000"   | "2000000.1 280.55"
@@ -30,7 +27,7 @@ table range_of(field: Field) -> Str {
 }
 
 // Any other field of its form holds a sound figure.
-fn open_field(field: Field) -> BrowserTab {
+pub fn open_field(field: Field) -> BrowserTab {
   var survey = sorted_survey()
   if field == :asked_weight {
     survey.add_fish(Fish { ..unweighed_fish(30), ear_bone: :due })
@@ -92,38 +89,6 @@ test "every refused figure chimes once, and its field says what it accepts until
       and tab.has_text(css(".field-error"), range_of(field))
     tab.type(field.label, "5")
     expect tab.count(css(".field-error")) == 0
-  }
-}
-
-// One more digit would make each of these right. Envelope 11 is another fish's.
-table unfinished(field: Field) -> Str {
-  :envelope or :corrected_envelope => "11"
-  else                             => "0"
-}
-
-test "typing on changes no refused figure and saves nothing, wherever its cursor was" {
-  set_time_limit(3m)
-  field = each(Field.all)
-  var rng = random.new(Int(field))
-  tab = open_field(field)
-  survey = saved_survey(tab)
-
-  // Outside a question or a dialog, a second Tab leaves the form, as it's meant to.
-  others: List<Str> = if field is :length | :weight | :basket {
-    ["Enter", "Tab Enter"]
-  } else {
-    ["Enter", "Tab", "Tab Tab", "Shift+Tab"]
-  }
-
-  for cursor in ["End", "Home", "Ctrl+A"] {
-    tab.type(field.label, unfinished(field))
-    type_on(tab, "{cursor} Enter")
-    for typed in ["31 Enter", random_typing(edit rng, others), random_typing(edit rng, others)] {
-      heard = refusals_heard()
-      type_on(tab, typed)
-      expect saved_survey(tab) == survey and tab.value(field.label) == unfinished(field)
-      expect refusals_heard() - heard == typed.split(' ').list().count(key => key == "Enter")
-    }
   }
 }
 
