@@ -1,7 +1,11 @@
-// Figures with three decimals, where a comma could be mistaken for a thousands separator.
+// Figures that are typed with a decimal comma. Before three decimals, it could be mistaken for a
+// thousands separator.
 import random
 import test_tabs { BrowserTab, css, open_blank_tab }
-import ./deck { Listener, asked, basket_weights, download_rows, open_board, saved_survey, weigh }
+import ./deck {
+  Listener, asked, basket_weights, download_rows, measure, open_board, saved_survey, weigh,
+}
+import ./rules/fixtures { sized }
 import ./state/chime { Speaker }
 
 with test_tabs, Speaker = Listener {}
@@ -78,4 +82,15 @@ test "a heavy basket that's typed with a comma is queried and filed with a point
   expect asked(tab) == ["124.855 kg is heavy for a basket of small fish"]
   tab.press("y")
   expect download_rows(tab, "baskets") == ["1,Haddock,small,124.855,yes"]
+}
+
+test "a length, a weight and a basket take a decimal comma, in a language that has one" {
+  tab = open_blank_tab()
+  tab.set_language("de")
+  tab.visit("/")
+  measure(tab, "30,5", "280,5")
+  tab.click("Weigh baskets")
+  weigh(tab, "Small", "4,25")
+  expect saved_survey(tab).log.all.last()?.measurement == sized(30.5, 280.5)
+  expect basket_weights(tab).last() == 4.25
 }

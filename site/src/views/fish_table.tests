@@ -1,12 +1,8 @@
 import test_tabs { css, open_tab }
-import ../deck {
-  Listener, NoLocks, asked, begin_correction, correct_fish, measure, open_board, open_survey,
-  rows_of, saved_survey, type_on,
-}
+import ../deck { NoLocks, asked, begin_correction, measure, open_survey, rows_of, saved_survey }
 import ../rules/fish { EarBone, Fish }
 import ../rules/fixtures { a_fish, sorted_survey }
 import ../rules/plausibility { Doubt }
-import ../state/chime { Speaker }
 import ../state/turn { Locks }
 
 with test_tabs
@@ -128,17 +124,4 @@ test "any kind of fish can be struck out, regraded and restored, and loses nothi
   tab.click("Save fish")
   tab.click("Restore fish 6")
   expect saved_survey(tab).log.all == sorted_survey().log.all + [Fish { ..fish, grade: :small }]
-}
-
-test "neither a correction's query nor the request that it raises for a weighed fish chimes"
-    with Speaker = Listener {} {
-  tab = open_board(:every_fish)
-  type_on(tab, "30 Tab 250 Enter y 30 Tab 250 Enter y 30 Tab 250 Enter")
-  correct_fish(tab, 3, "Length in cm", "40")
-  expect asked(tab) == ["250 g is light for 40 cm"]
-  tab.press("y")
-  expect asked(tab) == ["Collect an ear bone"]
-  tab.press("y")
-  expect rows_of(tab, ".fish-table")[0] == "3 | Unsorted | 40.0 | 250.0 | 3 | confirmed light | "
-  expect Speaker.heard == [:ear_bone, :ear_bone]
 }

@@ -1,4 +1,4 @@
-import test_tabs { BrowserTab, css, open_blank_tab }
+import test_tabs { BrowserTab, css }
 import ../deck { Listener, measure, open_survey, refusals_heard, saved_survey, type_on }
 import ../rules/fish { Fish }
 import ../rules/fixtures { sorted_survey, unweighed_fish }
@@ -136,15 +136,4 @@ test "a figure that's submitted by its button is refused in the same way" {
   tab.click(button)
   expect refusals_heard() == 1 and tab.value(field.label) == "A12"
   expect tab.has_text(css(".field-error"), range_of(field))
-}
-
-test "a decimal comma is still read in a language that has one" {
-  tab = open_blank_tab()
-  tab.set_language("de")
-  tab.visit("/")
-  measure(tab, "30,5", "280,5")
-  tab.click("Weigh baskets")
-  submit(tab, :basket, "4,25")
-  expect [Field.length, :weight, :basket].map(field => saved_figure(saved_survey(tab), field))
-    == ["30.5", "280.5", "4.250"]
 }

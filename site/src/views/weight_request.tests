@@ -1,7 +1,7 @@
 import test_tabs { BrowserTab, css, open_tab }
 import ../deck {
   Listener, NoLocks, asked, correct_fish, last_download, measure_length, open_board, rows_of,
-  saved_survey, set_weighing, type_on,
+  saved_survey, type_on,
 }
 import ../rules/fixtures { sized }
 import ../state/chime { Speaker }
@@ -98,38 +98,6 @@ test "a fish that was confirmed long has only its weight queried, and keeps its 
   expect tab.is_disabled("Length in cm") and tab.is_disabled("Weight in g")
 }
 
-type Exit = screen | species | step | reload | back
-
-test "leaving a queried weight saves none, and it's asked for again" {
-  exit = each(Exit.all)
-  tab = open_weight_request()
-  for screen in ["Files", "Haul sheet"] { tab.click(screen) }
-  type_on(tab, "y 400 Enter")
-  match exit {
-    :screen => for control in ["Envelopes", "Leave", "Haul sheet"] { tab.click(control) }
-    :species => for control in ["Cod", "Leave", "Haddock"] { tab.click(control) }
-    :step => for control in ["Scale up", "Leave", "Measure fish"] { tab.click(control) }
-    :reload => tab.reload()
-    :back => {
-      tab.back()
-      tab.click("Haul sheet")
-    }
-  }
-
-  expect asks_for_weight(tab)
-    and saved_survey(tab).log.all.map(it => it.measurement) == [sized(30, none)]
-}
-
-test "staying leaves a queried weight as it was" {
-  tab = open_weight_request()
-  type_on(tab, "y 400 Enter")
-  tab.click("Cod")
-  expect tab.has_text(css("dialog"), "The weight of 400 g hasn't been saved")
-  tab.click("Stay")
-  tab.press("y")
-  expect saved_survey(tab).log.all.map(it => it.measurement) == [sized(30, 400)]
-}
-
 test "a held N or a double click declines the query, and doesn't also say that it can't be weighed" {
   tab = open_weight_request()
   type_on(tab, "y 400 Enter")
@@ -141,17 +109,6 @@ test "a held N or a double click declines the query, and doesn't also say that i
   type_on(tab, "y 400 Enter")
   tab.double_click("Measure again")
   expect asked(tab) == ["Weigh this fish"]
-}
-
-test "a correction or a restoring that asks for an ear bone chimes and asks for the weight, under either setting" {
-  tab = open_weight_request()
-  type_on(tab, "n y 30 Enter n y 30 Enter")
-  set_weighing(tab, each("every fish", "only aged fish"))
-  heard = Speaker.heard.size
-  correct_fish(tab, 3, "Length in cm", "31")
-  expect asks_for_weight(tab) and Speaker.heard[heard..] == [:ear_bone]
-  for control in ["Strike out fish 3", "Restore fish 3"] { tab.click(control) }
-  expect asks_for_weight(tab) and Speaker.heard[heard..] == [:ear_bone, :ear_bone]
 }
 
 test "a weight's query is withdrawn if its fish's length is corrected meanwhile" {
@@ -170,13 +127,4 @@ test "once one tab has answered, another's query can't replace the weight" with 
   tab.click("Files")
   expect tab.count(css("dialog")) == 0
     and saved_survey(tab).log.all.map(it => it.measurement) == [sized(30, 250)]
-}
-
-test "the request for an ear bone is silent if it's a correction that gives the weight" {
-  tab = open_weight_request()
-  for weight in ["250", ""] {
-    correct_fish(tab, 1, "Weight in g", weight)
-    expect asked(tab) == [if weight == "" { "Weigh this fish" } else { "Collect an ear bone" }]
-    expect Speaker.heard == List.filled(if weight == "" { 2 } else { 1 }, :ear_bone)
-  }
 }

@@ -1,9 +1,10 @@
+// Moving a struck-out fish's envelope to another fish.
 import test_tabs { BrowserTab, css, wait }
-import ./deck {
+import ../deck {
   Listener, asked, begin_correction, ear_bones, last_download, measure, open_board, rows_of,
   saved_survey,
 }
-import ./state/chime { Speaker }
+import ../state/chime { Speaker }
 
 with test_tabs, Speaker = Listener {}
 

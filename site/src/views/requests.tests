@@ -1,10 +1,12 @@
-// Entering haddock by the pile, in a class that's short of ear bones.
+// Which request is open on a sheet, and when it chimes.
 import test_tabs { BrowserTab, css, open_tab }
-import ./deck {
-  Listener, NoLocks, ear_bones, last_line, measure_length, open_board, rows_of, type_on,
+import ../deck {
+  Listener, NoLocks, asked, correct_fish, ear_bones, last_line, measure_length, open_board, rows_of,
+  set_weighing, type_on,
 }
-import ./state/chime { Speaker }
-import ./state/turn { Locks }
+import ../state/chime { Speaker }
+import ../state/turn { Locks }
+import ./weight_request { asks_for_weight, open_weight_request }
 
 with test_tabs, Speaker = Listener {}
 
@@ -112,4 +114,36 @@ test "a queried pile outlasts Remove haul, and each of its requests then chimes 
   expect last_line(tab)
     == "Last recorded: 3 fish of 3 cm, numbered 1 to 3, confirmed short. Ear bones: 2 collected, 0 missed."
   expect Speaker.heard == [:query, :ear_bone, :ear_bone, :ear_bone, :ear_bone]
+}
+
+test "a correction or a restoring that asks for an ear bone chimes and asks for the weight, under either setting" {
+  tab = open_weight_request()
+  type_on(tab, "n y 30 Enter n y 30 Enter")
+  set_weighing(tab, each("every fish", "only aged fish"))
+  heard = Speaker.heard.size
+  correct_fish(tab, 3, "Length in cm", "31")
+  expect asks_for_weight(tab) and Speaker.heard[heard..] == [:ear_bone]
+  for control in ["Strike out fish 3", "Restore fish 3"] { tab.click(control) }
+  expect asks_for_weight(tab) and Speaker.heard[heard..] == [:ear_bone, :ear_bone]
+}
+
+test "the request for an ear bone is silent if it's a correction that gives the weight" {
+  tab = open_weight_request()
+  for weight in ["250", ""] {
+    correct_fish(tab, 1, "Weight in g", weight)
+    expect asked(tab) == [if weight == "" { "Weigh this fish" } else { "Collect an ear bone" }]
+    expect Speaker.heard == List.filled(if weight == "" { 2 } else { 1 }, :ear_bone)
+  }
+}
+
+test "neither a correction's query nor the request that it raises for a weighed fish chimes" {
+  tab = open_board(:every_fish)
+  type_on(tab, "30 Tab 250 Enter y 30 Tab 250 Enter y 30 Tab 250 Enter")
+  correct_fish(tab, 3, "Length in cm", "40")
+  expect asked(tab) == ["250 g is light for 40 cm"]
+  tab.press("y")
+  expect asked(tab) == ["Collect an ear bone"]
+  tab.press("y")
+  expect rows_of(tab, ".fish-table")[0] == "3 | Unsorted | 40.0 | 250.0 | 3 | confirmed light | "
+  expect Speaker.heard == [:ear_bone, :ear_bone]
 }

@@ -1,10 +1,12 @@
 import test_tabs { BrowserTab, css, wait }
-import ./deck {
-  Listener, asked, haddock_survey, measure, open_board, open_survey, rows_of, saved_survey, type_on,
+import ../deck {
+  Listener, asked, basket_weights, haddock_survey, measure, open_baskets, open_board, open_survey,
+  rows_of, saved_survey, type_on, weigh,
 }
-import ./rules/fixtures { sized }
-import ./rules/haul { Haul }
-import ./state/chime { Speaker }
+import ../rules/fixtures { sized }
+import ../rules/haul { Haul }
+import ../state/chime { Speaker }
+import ./weight_request { asks_for_weight, open_weight_request }
 
 with test_tabs, Speaker = Listener {}
 
@@ -139,4 +141,63 @@ test "a new pile's query waits behind a weight's, and leaving names them both" {
   expect asked(tab) == ["3 cm is unusually short, for a pile of 12 fish"]
   tab.press("n")
   expect saved_survey(tab).log.all.size == 1 and tab.count(css(".question")) == 0
+}
+
+test "every way of leaving a basket but Back asks first, and leaving adds nothing" {
+  tab = open_baskets()
+  for screen in ["Files", "Haul sheet"] { tab.click(screen) }
+  weigh(tab, "Small", "2485")
+  control = each("Scale up", "Cod", "New haul", "Envelopes", "Back")
+  if control == "Back" {
+    tab.back()
+  } else {
+    tab.click(control)
+    expect tab.is_visible(
+      "The small basket of 2,485 kg hasn't been added, and won't be if you leave."
+    )
+    tab.click("Leave")
+    tab.press("escape")
+  }
+
+  tab.click("Protocol")
+  expect tab.texts(css("h1")) == ["Protocol"] and basket_weights(tab).is_empty()
+}
+
+test "removing the haul says that its queried basket goes too" {
+  tab = open_baskets()
+  weigh(tab, "Small", "2485")
+  for control in ["Details", "Remove haul"] { tab.click(control) }
+  expect tab.is_visible("Its details will go, and so will the queried small basket of 2,485 kg.")
+}
+
+type Exit = screen | species | step | reload | back
+
+test "leaving a queried weight saves none, and it's asked for again" {
+  exit = each(Exit.all)
+  tab = open_weight_request()
+  for screen in ["Files", "Haul sheet"] { tab.click(screen) }
+  type_on(tab, "y 400 Enter")
+  match exit {
+    :screen => for control in ["Envelopes", "Leave", "Haul sheet"] { tab.click(control) }
+    :species => for control in ["Cod", "Leave", "Haddock"] { tab.click(control) }
+    :step => for control in ["Scale up", "Leave", "Measure fish"] { tab.click(control) }
+    :reload => tab.reload()
+    :back => {
+      tab.back()
+      tab.click("Haul sheet")
+    }
+  }
+
+  expect asks_for_weight(tab)
+    and saved_survey(tab).log.all.map(it => it.measurement) == [sized(30, none)]
+}
+
+test "staying leaves a queried weight as it was" {
+  tab = open_weight_request()
+  type_on(tab, "y 400 Enter")
+  tab.click("Cod")
+  expect tab.has_text(css("dialog"), "The weight of 400 g hasn't been saved")
+  tab.click("Stay")
+  tab.press("y")
+  expect saved_survey(tab).log.all.map(it => it.measurement) == [sized(30, 400)]
 }
