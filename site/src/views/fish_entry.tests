@@ -1,7 +1,10 @@
 import test_tabs { css }
 import ../deck {
-  asked, choose_grade, last_line, measure, open_survey, saved_survey, weigh, without_ear_bones,
+  Listener, asked, choose_grade, download_rows, last_line, lengths, measure, measure_length,
+  open_board, open_survey, rows_of, saved_survey, type_on, weigh, without_ear_bones,
 }
+import ../rules/fixtures { sized }
+import ../state/chime { Speaker }
 
 with test_tabs
 
@@ -87,4 +90,101 @@ test "fish go into the chosen grade, and are weighed against its sample baskets"
   tab.reload()
   measure(tab, "40", "640")
   expect tab.is_visible("1 large fish measured: 0.64 kg of the 2 kg sampled")
+}
+
+test "a length and Enter records a fish, ready for the next, and other species still need a weight"
+    with Speaker = Listener {} {
+  tab = open_board(:aged_fish, target: 0)
+  expect tab.texts(css(".entry label")) == ["Length (cm)"]
+  tab.focus("Length (cm)")
+  type_on(tab, "30 Enter 31 Enter 30.5 Enter Enter")
+  expect Speaker.heard.is_empty() and tab.count(css(".question, .dot, .typed")) == 0
+  expect rows_of(tab, ".fish-table") == [
+    "3 | Unsorted | 30.5 | – |  |  | ",
+    "2 | Unsorted | 31.0 | – |  |  | ",
+    "1 | Unsorted | 30.0 | – |  |  | ",
+  ]
+
+  measure_length(tab, "30.55")
+  expect Speaker.heard == [:refusal]
+  expect tab.texts(css(".field-error"))
+    == ["A length is from 0.1 to 999.9 cm with one decimal at most."]
+
+  tab.click("Cod")
+  measure_length(tab, "30")
+  expect tab.is_focused("Weight (g)")
+  expect download_rows(tab, "fish") == [
+    "1,Haddock,unsorted,1,30.0,,,no,", "1,Haddock,unsorted,2,31.0,,,no,",
+    "1,Haddock,unsorted,3,30.5,,,no,",
+  ]
+}
+
+test "a short or long fish is queried, and is flagged if she confirms it"
+    with Speaker = Listener {} {
+  tab = open_board(:aged_fish, target: 0)
+  for length in ["5", "3"] { measure_length(tab, length) }
+  expect Speaker.heard == [:query]
+  expect tab.texts(css(".question h2, .question p")) == [
+    "3 cm is unusually short",
+    "Haddock under 5 cm are queried if they have no weight. It may be a slip for 30 cm. Is the entry right?",
+  ]
+  tab.click("Cod")
+  expect tab.has_text(css("dialog"), "The fish of 3 cm hasn't been recorded")
+  tab.click("Stay")
+  tab.press("n")
+
+  measure_length(tab, "4.9")
+  tab.press("y")
+  measure_length(tab, "95")
+  expect asked(tab) == ["95 cm is unusually long"]
+  tab.press("y")
+  expect rows_of(tab, ".fish-table") == [
+    "3 | Unsorted | 95.0 | – |  | confirmed long | ",
+    "2 | Unsorted | 4.9 | – |  | confirmed short | ",
+    "1 | Unsorted | 5.0 | – |  |  | ",
+  ]
+}
+
+test "a count records that many fish in a row, each with its own row in the record and the file"
+    with Speaker = Listener {} {
+  tab = open_board(:aged_fish, target: 0)
+  measure_length(tab, "30*4")
+  expect last_line(tab) == "Last recorded: 4 fish of 30 cm, numbered 1 to 4. No ear bone is needed."
+  expect tab.value("Length (cm)") == "" and tab.is_focused("Length (cm)")
+  type_on(tab, "31x2 Enter 30.5 Enter")
+  expect last_line(tab) == "Last recorded: fish 7, 30.5 cm, not weighed. No ear bone is needed."
+  measure_length(tab, "32 X 1")
+  expect last_line(tab) == "Last recorded: 1 fish of 32 cm, numbered 8. No ear bone is needed."
+  expect Speaker.heard.is_empty()
+
+  var rows = List<Text>(), lines = List<Text>()
+  for at, length in ["30.0", "30.0", "30.0", "30.0", "31.0", "31.0", "30.5", "32.0"] {
+    rows.insert(0, "{at + 1} | Unsorted | {length} | – |  |  | ")
+    lines.push("1,Haddock,unsorted,{at + 1},{length},,,no,")
+  }
+
+  expect rows_of(tab, ".fish-table") == rows
+  tab.reload()
+  expect rows_of(tab, ".fish-table") == rows and download_rows(tab, "fish") == lines
+}
+
+test "an odd length is queried once for its pile, which is recorded whole or not at all"
+    with Speaker = Listener {} {
+  tab = open_board(:aged_fish, target: 0)
+  measure_length(tab, "3*12")
+  expect asked(tab) == ["3 cm is unusually short, for a pile of 12 fish"]
+  tab.press("n")
+  measure_length(tab, "95*2")
+  tab.click("Cod")
+  expect tab.is_visible("The 2 fish of 95 cm haven't been recorded, and won't be if you leave.")
+  for control in ["Leave", "Haddock"] { tab.click(control) }
+  expect lengths(tab).is_empty()
+
+  measure_length(tab, "4.9*3")
+  tab.press("y")
+  expect Speaker.heard == [:query, :query, :query]
+  expect saved_survey(tab).log.all.map(it => (it.measurement, it.confirmed))
+    == List.filled(3, (sized(4.9, none), :too_short))
+  expect last_line(tab)
+    == "Last recorded: 3 fish of 4.9 cm, numbered 1 to 3, confirmed short. No ear bone is needed."
 }
