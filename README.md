@@ -1,113 +1,143 @@
 # Fish Catch Sampling Sheet
 
-A haul form for a survey boat. It says which fish still need an ear bone taken for ageing, queries unlikely measurements, and scales the measured baskets up to the whole catch. It runs in the browser with no server, and opens with a made-up haul to try.
+This is a form for measuring the catch on a survey boat. You weigh a haul's baskets, and measure the fish from a few of them. The page says which fish need an ear bone taken to read their age, asks about unlikely measurements, and estimates how many fish of each size were in the whole haul. It runs in the browser, with no server.
 
-It's written in Stet, whose pages are experimental, and it has only been tried in Chromium.
+## Start it
 
-    stet run --watch    # serves it at http://127.0.0.1:8080
-    stet test           # checks the code and runs its tests
-    stet prove          # proves the claims
-    stet release        # writes the site to site/dist, for any host of plain files
+The page is written in Stet. Run this in the project's folder, and open http://127.0.0.1:8080.
 
-## Using it
+    stet run --watch
 
-Choose **Start your own survey**, check the species under **Protocol**, and add a haul. Then, for each species:
+`stet release` writes the site to site/dist, for any host of plain files. After one visit over https or on localhost, the page opens without a network.
 
-1. **Weigh baskets.** Enter every basket as unsorted, small or large, and tick those that you'll measure. A grade's first basket is ticked for you. [One of over 100 kg](#a-heavy-basket) is queried.
-2. **Measure fish.** Type a length, Enter, a weight, Enter, or [just the length](#lengths-only), or [a length and a count](#a-pile-of-one-length). The page chimes and stops you if it doubts the fish or wants its ear bone. Answer with Y or N, in either case, from anywhere in the question. A held key answers once. [Typing on](#typing-on), from a digit, doesn't answer.
-3. **Scale up.** Read the numbers by size, with the working for each grade.
+## Work one haul
 
-Where the browser's language has a decimal comma, one comma is always the decimal mark in a basket's weight, a haul's position or a species' exponent, so 24,855 is weighed to the gram. A refused basket there says to use a comma. A figure that could be two numbers is still refused, such as 24.855 in German or 1,250 in English.
+1. The first visit shows a made-up survey. Press **Start your own survey**, name it `Practice`, and press **Erase and start**.
+2. Press **New haul**, type `30` for **Tow (minutes)**, and press **Save haul**. Haul 1 opens at haddock. One species in one haul is a *sheet*.
+3. Every basket is weighed under a *grade*, which is unsorted, small or large. Click the field under **Small**, and type `1` Enter `9` Enter. Under **Large**, type `1.2` Enter. Each grade's first basket is ticked for you as a *sample*, which is a basket whose fish you'll measure. Small now shows 10 kg caught and 1 kg sampled, and is scaled by ×10.00.
+4. Press **Measure fish**. This opens *the board*, where you type each fish's length in cm and weight in g. It starts at Small. Type `30` Enter `250` Enter.
+5. The page chimes and says "Collect an ear bone". That's a *request*. Fish are counted in *length classes*, and this one's class, 30.0–30.9 cm, is short of its *target* of two ear bones. Press Y to say that the bone is in envelope 1.
+6. Type `30` Enter `260` Enter, and press Y. Then type `30.5` Enter `270` Enter. The class is now full, so no ear bone is needed.
+7. Make a slip by typing `29` Enter `2300` Enter. The page says "2,300 g is heavy for 29 cm". That's a *query*. Y would confirm the fish, and *flag* it as heavy. Press N to measure again, type `29` Enter `230` Enter, and press Y for its ear bone.
+8. Press **Large**. Type `40` Enter `600` Enter Y, and then `40` Enter `620` Enter Y.
+9. Press **Scale up**. The estimate is 42 fish in 11.2 kg, with a mean length of 30.4 cm, and 84 fish per hour.
 
-A length, a weight, a basket weight or an envelope number that's refused sounds a third chime, in a correction too. Its field says what it accepts, or whose envelope that is, until you change the entry. Enter on an empty length or weight at the board only moves on.
+| Length (cm) | Measured | Small | Large | Whole haul |
+|-|-|-|-|-|
+| 29.0–29.9 | 1 | 10.0 | – | 10.0 |
+| 30.0–30.9 | 3 | 30.0 | – | 30.0 |
+| 40.0–40.9 | 2 | – | 2.0 | 2.0 |
 
-While a new fish, a weight or a basket is queried, the page asks before a change of step, species, haul or screen drops it. Staying leaves the query as it was, and leaving records nothing. Remove haul and Remove species ask too, and name what will go.
+*The record*, below the board, lists the sheet's fish. There you can correct one, or *strike out* a mistake as you would on paper. **Envelopes** lists the whole survey's ear bones, and a phone shows both lists as cards. **Files** has CSV files and backups. **Protocol** has each species' classes, target and limits. The six starting species have rough North Sea figures from no cited source, so check them before a real survey.
 
-A fish that's entered again can take over its struck-out entry's envelope. Give that number at the request or in a correction, and press **Move it to this fish**, which neither Y nor Enter in the field does. The old entry is then noted "envelope moved". Restoring it takes nothing back, and asks for no ear bone. Older versions of this page can't read a survey that has such a note.
+## The rules
 
-**Envelopes** lists the voyage's ear bones. There and in the record, a phone shows each fish as a card. **Files** has CSV files and backups. The survey is kept only in this browser, which has room for about 34,000 fish, so back it up after each haul. If a save fails, the page says so, and the browser asks before it's closed. After one visit over https or on localhost, the page opens without a network.
+An item that begins with **Proved** is proved for every input. The others are only tested, except as [What's proved](#whats-proved) says.
 
-### Typing on
+### Entering fish
 
-She types with her eyes on the fish, so the next fish may come wherever the focus is.
+- A fish goes into the grade at the board. That starts as the latest fish's, or else the first sample basket's. Once a sheet has fish, only you change it.
+- Under Protocol, a species' **Weigh** is "every fish" or "only aged fish". It starts as "every fish", in old surveys and backups too, and changing it alters no recorded fish.
+- **Proved:** Only under "only aged fish" can a fish be recorded with no weight, or have its weight cleared by a correction.
+- Under that setting, a length and Enter records a fish. You can also enter a *pile* of fish of one length, as in `24.5*12`. The sign is `*`, x, X or ×, with or without spaces. The count is a whole number from 1 to 30, so enter a bigger pile in parts. Any other count is refused, and so is a count under "every fish" or in a correction.
+- **Proved:** A pile records exactly that many fish, or none. They're numbered in a row, each with the pile's length, grade and any flag, and no weight.
+- The **×** button is for a touch keypad. It types at the cursor, just as a key does, and Tab skips it.
+- The line under the board gives the last fish. After a pile it gives the count instead, until one of those fish is struck out or given another length, or you leave the board.
 
-- **At the board, a digit that's typed outside a text field or a dialog** goes to the end of the length, or to the question if one is open. The buttons still work by Tab and Enter, and a dialog takes keys as usual.
-- **Once she has typed a digit at a question, outside its field, Tab and Enter do nothing** until she presses Escape or clicks. The question says so, and each such Enter sounds the refusal chime. Y and N still answer. A question gets the focus back when she chooses a grade or closes a dialog. The limit is that a Tab before any digit still reaches its field or a button.
-- **Whatever is typed at the end of a refused figure is ignored,** unless the figure is blank, until she deletes something, selects, clicks in it or moves the cursor. The field says so, and Enter chimes again. In a question, Y and N still answer, and an ignored digit holds Tab for as long.
+### Queries
 
-### A heavy basket
+Queries and requests are both *questions*. Y or N answers one, in either case and from anywhere in it, and a key that stays down answers once. A question gets the focus back when you choose a grade or close a dialog. Queries, requests and refused figures each have their own chime.
 
-A basket of over 100 kg is queried, with the query's chime. Y adds it as typed, since a bulk weight can be real. N adds nothing, and leaves its field empty and ready. Typing on doesn't answer, and changing any basket's field withdraws the query. Saved baskets, backups and Undo aren't queried, and a confirmed basket has no flag.
+- **Proved:** A doubtful fish, correction or weight is saved only once it's confirmed. A fish is doubtful if it's over its species' upper limit for length, or unweighed and under the lower limit. So is one whose weight is further from the typical one than both the species' tolerance and one gram. If a confirmed fish gains a weight, only the weight is doubted.
+- The typical weight is a × length^b, from the protocol, where the lower limit starts at 5 cm. A confirmed fish is flagged as long, short, heavy or light, and long wins over the others. A query names all that's odd, and may name a likely slip, but never applies it. A pile is queried once, with its count.
+- **Proved:** A confirmed odd measurement stays in the record as entered. The fish keeps its length, its flag and any weight that it has. If it has no weight, it can gain one.
+- **Proved:** A basket of over 100 kg is added only once it's confirmed, and then with the weight that's given. Any other is added at once, if its haul and species are there.
+- A confirmed basket has no flag, and N leaves its field empty and ready. One basket is queried at a time, so a second takes the query over, and the first stays in its field. Saved baskets, backups and Undo aren't queried.
+- Changing a queried fish's field withdraws its query, and changing any basket's field withdraws a basket's.
+- While a new fish, a weight or a basket is queried, the page asks before you change the step, species, haul or screen, or as you press New haul. Staying leaves the query as it was, and leaving saves nothing. Remove haul and Remove species ask too, and name what will go.
 
-The limit is that a slip of up to 100 kg passes, such as 85 for 8.5.
+### Ear bones and envelopes
 
-### Lengths only
+- A target counts in each haul or over the whole survey, as the protocol says. The grades share it.
+- **Proved:** A new fish's ear bone is wanted exactly when its class is short of the target. So is that of a fish whose length or weight is corrected, unless its ear bone has been collected, missed or moved already. Only the collected ear bones of fish that aren't struck out count toward the target and in the tally, whether or not they're weighed. A request that's answered with no envelope counts as missed only if its class is still short.
+- A request stays open until it's answered, even through a reload or a change of screen. If its class fills meanwhile, it says that the ear bone is no longer needed.
+- If the fish has no weight, you're asked for that first, under either setting, and even if its class has filled. Y opens a field, where Enter or Y saves it. A queried weight is asked for again unless you confirm it. N leaves the fish unweighed, and it's never asked for its weight again, though a correction can give it one.
+- A request for a weight chimes even if a correction or a restoring raised it. One for an ear bone chimes only when it follows a new fish or the answer for a weight. Neither chimes if it was waiting through a reload or a change of screen.
+- **Proved:** If a pile's class is short, its first fish's ear bone is wanted, and the rest wait *in line*. When no request is open on the sheet, moving the line up passes over the fish whose class is full, and stops at the first whose class is short. It skips any that are struck out.
+- The page moves the line up after an ear bone's answer, a correction, a striking out or a restoring, so a missed ear bone is made up from the same pile. The line is saved with the survey. A fish in line has no request or note, and once it's passed over it's never asked, even if its class falls short again. One that's struck out in line is judged when it's restored, and one whose length or weight is corrected is judged at once.
+- **Proved:** Each envelope number belongs to one fish, across the whole survey, so another's is refused. A struck-out fish keeps its number until that's corrected or moved. The number that's suggested is free at the time. A saved survey in which two fish share a number isn't loaded.
 
-Under **Protocol**, each species' **Weigh** is "every fish" or "only aged fish". It starts as "every fish", in old surveys and backups too, and changing it alters no recorded fish.
+### Putting mistakes right
 
-- **At the board,** under "only aged fish", a length and Enter records the fish with no weight. An unweighed fish that's under its species' limit, 5 cm to start with, is queried as short. Long wins if both apply.
-- **A fish that's asked for its ear bone and has no weight is asked for that first,** with a chime, under either setting. Y opens a field for it, where Enter or Y saves it, and N leaves the fish unweighed. Typing on answers nothing and fills no field. A heavy or light weight is queried, and is asked for again unless it's confirmed. The question waits through a reload or a change of screen.
-- **A correction** may add a weight or leave it blank, and may clear one only under "only aged fish". Adding or clearing one is a changed measurement. A fish that was confirmed long or short with no weight may be given one, once. Only that weight is queried, and the fish keeps its length and its flag.
-- **An unweighed fish is scaled like any other.** Against the sample baskets it counts at the typical weight for its length, and the page then says "about", and how many were unweighed. The warning comes when fish and baskets differ by more than a tenth of the baskets' weight plus a tenth of the guessed part.
-- **A guess is never given as a fish's own weight.** The record and Envelopes show a dash, the fish file has a blank, and the weight chart leaves the fish out.
+- Each fish in the record, even one of a pile, is corrected or struck out by itself. A struck-out fish counts toward nothing, and can be restored. Striking out is the only way to withdraw a confirmed measurement.
+- **Proved:** No fish is ever erased, except that starting a new survey or opening a backup replaces the whole record.
+- A correction may add a weight, or leave it blank. Adding or clearing one counts as a new measurement.
+- Correcting an envelope number frees the old one, and clearing it marks the ear bone as missed.
+- A fish can take over a struck-out fish's envelope. Give that number at the request or in a correction, and press **Move it to this fish**, which neither Y nor Enter in the field does. The old entry is noted "envelope moved" until it's given a number. Restoring it takes nothing back, and asks for no ear bone.
 
-Older versions of this page can't read a survey that has an unweighed fish or one that was confirmed short, and they forget the two settings.
+### Refused figures, and typing on
 
-### A pile of one length
+- A length, weight, basket weight or envelope number that's refused chimes, even in a correction. Its field says what it accepts, or whose envelope that is, until you change it. A blank basket weight is refused, but Enter on a blank at the board only moves on. A haul's details and a protocol don't chime.
+- Where the browser's language has a decimal comma, one comma is always the decimal mark in a basket's weight, a haul's position or a species' exponent, so 24,855 is weighed to the gram. A refused basket there says to use a comma. A figure that could be two numbers is refused, such as 24.855 in German or 1,250 in English.
 
-Under "only aged fish", type a length, a times sign and a count, as in `24.5*12`. The sign is `*`, x, X or ×, with or without spaces, and the **×** button types it for a touch keypad.
+With your eyes on the fish, you may type the next one without seeing that the page has stopped. That's *typing on*.
 
-- **Enter records that many fish, or none.** They go into the grade at the board, numbered in a row, and each is then corrected or struck out by itself. The estimate is the same as if they'd been entered singly.
-- **A count is a whole number from 1 to 30.** Enter a bigger pile in parts. Any other count is refused, and so is any count under "every fish" or in a correction.
-- **A short or long length is queried once,** with its count. Y records and flags them all, and N or leaving records none.
-- **Its fish are asked for their weights and ear bones one at a time,** as if they'd been entered singly. Each waits in line until no request is open on its sheet, and is asked only if its class is still short then. So a missed ear bone is made up from the same pile, and once the class is full the rest aren't weighed. The line waits through a reload or a change of screen.
+- At the board, a digit that's typed outside a text field or a dialog goes to the end of the length, or to the question if one is open. The buttons still work by Tab and Enter.
+- Typing on from a digit answers no question, and fills none of its fields. Once you've typed a digit at a question, outside its field, Tab and Enter do nothing until you press Escape or click. The question says so, and each such Enter sounds the refusal's chime. Y and N still answer.
+- A refusal puts the cursor at the end of its figure. Unless that's blank, what you type there is ignored until you delete something, select, click in the field or move the cursor. The field says so, and Enter chimes again. In a question or a correction, an ignored digit blocks Tab for as long. Y and N still answer a question from there.
 
-Older versions of this page can't read a survey in which a fish is in line.
+### The estimate
 
-### One tab at a time
+- **Proved:** Each fish falls in exactly one length class. A class holds the lengths from its lower bound up to the next one's, and a tally loses no fish and counts none twice.
+- **Proved:** Large and small fish are scaled separately. A grade's estimate for a class is its measured fish × the weight caught ÷ the weight sampled, to the nearest tenth. The total adds up the grades after scaling each. Nothing in another grade, haul or species changes a grade's estimate.
+- **Proved:** Every basket counts, and so does every fish that isn't struck out, however odd. If a grade has a sample basket, its estimate is never less than the fish that were measured.
+- **Proved:** Each grade's and class's estimate, and the total, are the same whether fish are entered singly or by the pile. Giving or clearing a weight changes none of them.
+- **Proved:** A grade is marked if it can't be scaled, or if its fish and its sample baskets differ too much in weight. They may differ by a tenth of the baskets' weight, plus a tenth of what's guessed for unweighed fish.
+- The page warns of both, and shows each grade's working. A grade with no sample basket or no measured fish is left out, and never borrows another's rate. The CSV file gives it a blank estimate, in a row with no class if it has no fish, and reports the weights in `weights_disagree`.
+- The guess for an unweighed fish is the typical weight for its length, by the protocol as it is now. The page then says "about", and how many were unweighed. The fish itself has a dash in the record and in Envelopes, a blank in the fish file, and no dot in the weight chart.
+- **Proved:** A saved weight is never a guess. Recording a fish, correcting it and answering for its weight each save just the weight that they're given, or none. No other change touches a weight.
 
-The first tab that's opened works on the survey, and goes on working if it's reloaded. Any other shows a notice and **Work here**, which succeeds once the working tab has closed, left the page or crashed. It brings all that was saved.
+### Saving, and tabs
 
-**That needs https or localhost,** and a browser with Web Locks, which the main ones have had since 2022. Over plain http, as from another computer on the boat's network, or where the browser refuses the lock, every tab works. Keep to one there, since two can lose a fish that's saved at the same moment, or after a failed save give one envelope to two. A tab that's still open from before this rule takes no lock either, so reload it.
+- If a save fails, the page says so, and the browser asks before it's closed.
+- **Proved:** The text that's saved reads back as the same survey, and so does a backup that's opened.
+- A saved survey or a backup is checked as it's read. It's refused if a value is out of range, if a fish or a basket has no haul or species, if its ids could clash, or if it repeats a haul's number or a species' name. So is a backup that lacks one of its main parts. A sum that overflowed would stop with an error, and not give a wrong figure.
+- Older versions of this page can't read a survey with a fish that's unweighed, confirmed short, in line or noted "envelope moved". They also forget the Weigh setting and the lower limit.
+- The first tab that's opened works on the survey, even after a reload. Any other shows **Work here**, which succeeds once the working tab has closed, left the page or crashed, and brings all that was saved.
+- That needs https or localhost, and a browser that grants a Web Lock, as the main ones have since 2022. Otherwise every tab works, and so does one that's still open from a version with no lock, until you reload it. There, a correction's query is withdrawn if another tab changes that fish's measurement, grade or envelope.
+- Once the survey is replaced, every tab drops its open forms and starts at the latest haul, and Undo doesn't bring a basket back.
 
-## The rules, and what's proved
+## Limits
 
-These are proved for the code in site/src/rules, for every call that returns. Three jobs that they rely on are only tested:
+- The survey is kept only in this browser, which has room for about 34,000 fish, so back it up after each haul.
+- Two copies of the page on one host share one survey, and the page doesn't open from a file.
+- Where every tab works, as over plain http, keep to one. Two can lose a fish that's saved at the same moment, or after a failed save give one envelope to two fish.
+- The browser's Back and reload drop a queried entry without asking. Nothing asks about a half-typed fish or basket, and Escape closes a half-filled dialog.
+- Figures are shown the English way in every language, so 2485 kg is "2,485 kg".
+- A slip in a basket's weight passes if it's 100 kg or less, such as 85 for 8.5.
+- After a refused weight, the next fish's weight can land in the length, though nothing is saved.
+- Tab into a refused field selects its figure, so typing then replaces it.
+- Typing on can press a dialog's button, such as Leave. A Tab before any digit can also reach a question's field or buttons.
+- A correction's query doesn't chime.
+- Y doesn't answer on a Russian or Greek keyboard layout.
+- Envelopes prints only the rows that are showing, and the estimate's chart prints its key only with backgrounds.
+- Stet's pages are experimental, and this one has only been tried in Chromium.
 
-- **Passing on what she did.** The page has to read her figures and counts, pick the right fish and grade, and call a measurement or a basket confirmed only when she has said yes.
-- **Showing the answers.** The page has to put each question, give each warning, and show and export each figure.
-- **Working out a fish's typical weight,** a × length^b. The weight queries use it, and so does the guess for unweighed fish.
+## What's proved
 
-The rules:
+`stet prove` proves the rules that are marked above, for every call of the code in site/src/rules that returns. It also proves that each change alters only what this table says. A change is refused only if a marked rule forbids it, if its haul, species, basket or fish isn't there, or for a reason in the table. It then alters nothing.
 
-- **Each fish falls in exactly one length class.** A class holds the lengths from its lower bound up to the next one's, and a tally loses no fish and counts none twice.
-- **Each envelope number belongs to one fish,** across the whole survey. A struck-out fish keeps its number, until that's corrected or moved to another fish. The number that's suggested is free at the time. A saved survey in which two fish share a number isn't loaded.
-- **Large and small fish are scaled separately.** A grade's estimate for a class is its measured fish × the weight caught ÷ the weight sampled, to the nearest tenth. The total adds up the grades after scaling each. Nothing in another grade, haul or species changes a grade's estimate.
-- **Every basket counts, and so does every fish that isn't struck out,** however odd. If a grade has a sample basket, its estimate is never less than the fish that were measured.
-- **A grade is flagged if it can't be scaled, or if its fish and its sample baskets differ too much in weight.** They may differ by a tenth of the baskets' weight, plus a tenth of what's guessed for unweighed fish.
-- **Giving or clearing a weight changes no estimate,** in any grade and class or in the total. An unweighed fish's ear bone counts toward the target as any other's does.
-- **A saved weight is never a guess.** Recording a fish, correcting it and answering for its weight each save just the weight that they're given, or none. No other change touches a weight.
-- **A confirmed odd measurement stays in the record as entered.** The fish keeps its length, its flag and any weight that it has. If it has no weight, it can gain one. No fish is ever erased, except that starting a new survey or opening a backup replaces the whole record.
-- **A doubtful fish is recorded only once it's confirmed,** and so is a doubtful correction or weight. A fish is doubtful if it's over its species' upper limit for length, or unweighed and under the lower limit. So is one whose weight is further from the typical one than both the tolerance and one gram. If a fish that's confirmed already gains a weight, only the weight is doubted.
-- **A basket of over 100 kg is added only once it's confirmed,** and then with the weight that's given. Any other is added at once, if its haul and species are there.
-- **A count records exactly that many fish, or none,** in a row, each with the pile's length, grade and flag and no weight.
-- **The estimate is the same whether fish are entered singly or by count,** in each grade and class and in the total.
-- **A new fish's ear bone is wanted exactly when its class is short of the target.** The same goes for a fish whose length or weight is corrected, unless its ear bone has been collected, missed or moved already. Only the collected ear bones of fish that aren't struck out count toward the target, and in the tally. A request that's answered with no envelope counts as missed only if its class is still short.
-- **If a pile's class is short, its first fish's ear bone is wanted, and the rest wait in line.** When no request is open, moving the line up passes over the fish whose class is full, and stops at the first whose class is short. It skips any that are struck out. That the page moves the line up whenever a request ends is only tested.
-- **The text that's saved reads back as the same survey,** and so does a backup that's opened. That no sound backup is turned away is only tested.
-- **Each change alters only what this table says.** It's refused only for the reasons given, or because its haul, species, basket or fish isn't there, and it then changes nothing.
-
-| Change | It alters | It's refused if |
+| Change | It alters | It's also refused if |
 |-|-|-|
-| Recording a fish | The list of fish, by adding it as entered | It's doubtful and unconfirmed, or has no weight under "every fish" |
-| Recording a pile | The list of fish, by adding that many | It's doubtful and unconfirmed, or its species is under "every fish" |
-| Moving the line up, after an ear bone's answer, a correction, a striking out or a restoring | The ear bones of that sheet's fish in line, as far as the first that's wanted | |
-| Answering for a weight | That fish's weight, and its flag if it had none, or else that it can't be weighed | None is due, or it's doubtful and unconfirmed |
-| Answering for an ear bone | That fish's ear bone | None is due, or the envelope is another's |
+| Recording a fish | The list of fish, by adding it as entered | |
+| Recording a pile | The list of fish, by adding that many | |
+| Moving the line up | The ear bones of that sheet's fish in line, as far as the first that's wanted | |
+| Answering for a weight | That fish's weight, and its flag if it had none, or else that it can't be weighed | None is due |
+| Answering for an ear bone | That fish's ear bone | None is due |
 | Striking out or restoring | Whether that fish is struck out | |
-| Correcting | That fish's grade, measurement and ear bone, and its flag if it had none and the measurement is new | The envelope is another's, a confirmed measurement changes other than by gaining a weight, the new one is doubtful and unconfirmed, or a weight is cleared under "every fish" |
-| Moving an envelope | What that answer or correction does, and the old entry's ear bone, which becomes "moved" | The envelope isn't another fish's that's struck out, or the answer or correction would be refused for any other reason |
-| Adding, ticking or removing a basket | That one basket, or just its tick | A new one is over 100 kg and unconfirmed |
+| Correcting | That fish's grade, measurement and ear bone, and its flag if it had none and the measurement is new | |
+| Moving an envelope | What that answer or correction does, and the old entry's ear bone, which becomes "moved" | The envelope isn't another fish's that's struck out, or the answer or correction would be refused anyway |
+| Adding, ticking or removing a basket | That one basket, or just its tick | |
 | Saving a haul or a species | That haul or species | Its number or name is another's |
 | Removing a haul or a species | That haul or species | It has a basket or a fish |
 | Renaming the survey | Its name | |
@@ -115,68 +145,35 @@ The rules:
 The claims in site/src/app.stet cover every screen:
 
 - A fish is added or altered only by the table's first eight changes.
-- Every basket that's added goes through the check for a heavy one, except in the made-up example and at Undo, which comes only after a removal.
-- The survey is replaced only after a yes, or from the dialog for a new survey.
-- A haul or a species is removed only after a yes.
-- Another step, species or haul is opened only after the check for a queried fish or basket.
-- Only six functions write to the browser's storage. One changes the survey, one replaces it, and four keep her place, the chime setting and the tab's turn.
+- Every basket goes through the check for a heavy one, except in the made-up survey and at Undo, which comes only after a removal.
+- The survey is replaced only after a yes, or from the dialog for a new survey. A haul or a species is removed only after a yes.
+- Another step, species or haul is opened only after the check for a queried entry.
+- Every change to the survey, and every replacement, first checks that this is the working tab.
+- Only six functions write to Stet's `Storage`. One changes the survey, one replaces it, and four keep your place, the chime setting and which tab is working.
 
-They don't say that the yes was to the right question, that Undo puts back the weight that was removed, which of the dialog's buttons erases, or that those six functions save the right thing under the right name. They cover Stet's `Storage`, but not the browser's own API.
+They don't say that the yes was to the right question, that Undo puts back the weight that was removed, which of the dialog's buttons erases, or that those six functions save the right thing under the right name. Nor do they cover the browser's own storage API.
 
-### Checked as it runs
+## What's only tested
 
-Changing or replacing the survey first checks that it's this tab's turn, and a claim proves that neither skips the check. A saved survey or a backup is refused if a value is out of range, if a fish or a basket has no haul or species, if its ids could clash, or if it repeats a haul's number or a species' name. So is a backup that lacks one of its main parts. A sum that overflowed would stop with an error, and not give a wrong figure.
+`stet test --scripts` runs the tests, which cover the unmarked rules and the example above. The proofs also rely on these jobs, which are only tested:
 
-### Only tested
+- **The page has to pass on what you did.** It reads your figures and counts, picks the fish and the grade, and calls an entry confirmed only when you've said yes. changes.tests takes random steps in two tabs, and checks the saved survey after each.
+- **It has to show the answers.** That means each question, warning, figure and CSV file, including a class's sum over its grades, the mean length and the hourly rate. Tests compare them with examples that were worked out by hand, and with rules/by_hand.tests, a slow version that shares none of their arithmetic.
+- **It has to work out a typical weight,** which the queries and the guess use.
+- **It has to accept every sound backup, and let just one tab work.** tabs.tests opens, closes and reloads tabs at random, and test/tabs.mjs has Chromium leave, crash and use plain http.
 
-The proofs stop at the rules' answers.
-
-- **That each control asks for the right change.** changes.tests takes random steps in two tabs that have no lock, and compares the saved survey after each.
-- **That only one tab has its turn.** tabs.tests opens, closes and reloads tabs at random. test/tabs.mjs has Chromium leave the page, come back, crash, and open it over plain http.
-- **All that the page draws, and the CSV files.** That includes a class's sum over its grades, the mean length and the hourly rate. Tests read them back for examples that were worked out by hand. figures.tests and rules/reports.tests also compare random surveys' tables and figures with rules/by_hand.tests, a slow version that shares none of their arithmetic.
-- **That a refused figure chimes, and that a queried fish is asked about.** refusals.tests tries every field for a figure. leaving.tests presses every link and button that has text while a weighed fish is queried, which is also all that covers a change of screen.
-- **All of [Typing on](#typing-on).** next_fish.tests types a fish from each control that Tab reaches. held_question.tests types random keys at each of the board's questions, and refusals.tests does after a refusal in every field. held_figure.tests tries the ways to go on.
-- **That a heavy basket is put to her, and only a yes confirms it,** in heavy_baskets.tests.
-- **Reading a decimal comma,** in decimal_comma.tests.
-- **That the weight is asked for before the ear bone,** with a chime, and that typing on fills no field, in views/weight_request.tests.
-- **A pile's entry, its query, the × button and the line under the board,** in piles.tests. pile_ear_bones.tests ends a request in each way and expects the next in line. rules/pile.tests compares piles with single fish, whichever ear bones are missed.
-- **That nothing in the top bar overlaps,** at 13 widths from 280 to 1,920 pixels.
-- **That only its button moves an envelope,** in moving.tests.
-- **The rest:** which reason a refusal gives, what a question says and which keys answer it, the grade at the board, the hints, the order of hauls and species, and the browser's storage.
-
-Nobody has listened to the chimes, and the printout has only been seen on a screen.
-
-## What was decided where the brief is silent
-
-- The six starting species have rough North Sea figures that come from no cited source. A real survey has to check them.
-- Light fish and overlong fish are queried, as well as heavy ones. A query names all that's odd about a fish, though one that's too long is flagged only as long. It may name a likely slip, but never applies it.
-- The weight question has the ear bone's chime, which sounds again for the request that follows. It also sounds when a correction or a restoring raises the question, but not for one that was waiting through a reload or a change of screen.
-- After "Can't weigh it", that fish is never asked for its weight again, though a correction can give it one. Any other fish whose weight is cleared is asked for it, if its ear bone is due. The weight is asked for even if the class has filled meanwhile.
-- A pile's fish that's in line has no request yet, and no note. Once it has been passed over it isn't asked later, even if its class falls short again. One that's struck out while in line is judged when it's restored, and one whose length or weight is corrected is judged at once.
-- A refused figure ignores typing in a correction and for a basket too, and in a correction an ignored digit holds Tab. A refusal puts the cursor at the end of its figure. Coming into a field by Tab selects its figure, so typing then replaces it.
-- The × button types at the cursor, so like any key in the field it withdraws a query, and is ignored at the end of a refused figure. Tab skips it. The line under the board gives a pile's count until one of its fish is struck out or given another length, or she leaves the board, and then gives the last fish.
-- One basket is queried at a time, so a second heavy one takes the query over and leaves the first in its field. The page shows figures the English way in any language, so a query of 2485 says "2,485 kg".
-- A blank basket weight chimes, as any refused figure does. A haul's details and a species' protocol don't, since they aren't typed with an eye on a fish.
-- New haul asks about a queried fish or basket when it's pressed, and not when the haul is saved. The browser's own Back and reload drop a queried fish, weight or basket unasked. Nothing asks about a half-typed fish or basket, and Escape closes a half-filled dialog.
-- A mistaken fish is struck out, as on paper. It counts toward nothing, but stays in the record and keeps its envelope unless that's moved. Striking out is also the only way to withdraw a confirmed measurement.
-- Correcting a fish's envelope number frees the old number, and clearing it marks the ear bone as missed. A fish whose envelope was moved keeps that note through corrections, until it's given a number.
-- Where two tabs can work at once, a correction's query is withdrawn if another tab changes that fish's measurement, grade or envelope. Once a tab has replaced the survey, every tab drops its open forms and starts at the latest haul, and Undo doesn't bring a basket back.
-- The grade at the board starts as the latest fish's, or else the first sample basket's. Once a sheet has fish, only the technician changes it.
-- A request for an ear bone stays open until it's answered. If its class reaches the target meanwhile, it says that the ear bone is no longer needed.
-- A target counts in each haul, or over the whole survey, as its species' protocol says. Small and large fish share it.
-- A grade with no sample basket or no measured fish is left out of the estimate, and the page says so. The CSV file gives it a blank estimate, in a row with no class if it has no fish. It never borrows another grade's rate.
-- Scaling uses the baskets' weights. The page warns if their fish weigh too much more or less, and so does the CSV file's `weights_disagree`. The guess for unweighed fish follows the protocol as it is now.
+Tests also type random keys at each kind of question and after a refusal in every field, press every link and button that has text during a query, and check at 13 widths that nothing in the top bar overlaps. Nobody has listened to the chimes, and the printout has only been seen on a screen.
 
 ## The code
 
-site/src/rules has the rules, with no vars or views. site/src/state has what's saved and where the technician is, and site/src/views has the screens.
+In site/src, rules/ has the rules, with no vars or views. state/ has what's saved and where you are, and views/ has the screens. For the board, start at views/fish_entry.stet. For the order in which keys are handled, read views/typing_on.stet.
 
-The page uses Stet's look, icons, data_table, dialog, toasts, tabs, tooltips, shortcuts and the file button from uploads. It leaves these:
+A file's tests are beside it. Those that span several files are in site/src itself and in typing_on/, and deck.tests has the steps that they share.
 
-- **data_table's grid,** since an edit in a cell has no place for a query.
-- **extra/undo,** since going back a step would erase a confirmed fish and free its envelope.
-- **shortcuts' Listener,** since it leaves a field its letters, and Y has to answer from the envelope's.
-- **the router's hold_before_leaving,** since it would also ask at Back and at a reload.
-- **menus and combobox,** since the choices are few, and a plain button or select takes fewer presses with wet gloves.
+The page uses Stet's look, icons, data_table, dialog, toasts, tabs, tooltips, shortcuts and the file button from uploads. Its charts are plain SVG, since this copy of Stet has no part for them. It leaves these parts:
 
-The charts are plain SVG, because this copy of Stet has no part for them.
+- data_table's grid has no place for a query in a cell.
+- extra/undo would erase a confirmed fish, and free its envelope.
+- shortcuts' Listener leaves a field its letters, but Y has to answer from the envelope's.
+- The router's hold_before_leaving would also ask at Back and at a reload.
+- menus and combobox take more presses with wet gloves than a button or a select does, and the choices are few.
